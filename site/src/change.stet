@@ -1,0 +1,68 @@
+// One change to a system: what its card says, and how far it has got.
+import json { Json }
+
+// A moment, in whole minutes since 1970. It has no time zone, so a night on which the clocks
+// change keeps its true length.
+pub type Minute = Int where 0 <= it <= 4_000_000_000
+
+pub type Minutes = Int where 1 <= it <= 1440, "Enter from 1 to 1440 minutes."
+pub type Crew = Int where 1 <= it <= 20, "Enter from 1 to 20 engineers."
+pub type Words = Text where not it.is_blank(), "This can't be left blank."
+
+pub type WayBack = undo(Minutes) | irreversible
+
+// What the manager writes on a card. `builds_on` holds the ids of other changes.
+pub data Card {
+  title: Words,
+  system: Text = "",
+  make: Minutes,
+  check: Minutes,
+  way_back: WayBack,
+  undo_note: Text = "",
+  builds_on: List<Int> = [],
+}
+
+// Undoing takes time, so a change is `undoing` before it's `backed_out`. Engineers count from 0.
+pub type Stage =
+  | waiting
+  | running(since: Minute)
+  | verified(since: Minute, at: Minute)
+  | undoing(since: Minute, engineer: Size)
+  | backed_out(at: Minute)
+
+pub data Change { key id: Int, card: Card, stage: Stage = :waiting }
+
+pub WayBack is Json
+pub Card is Json
+pub Stage is Json
+pub Change is Json
+
+// Whether any of the change is in the bank's systems, and so would have to be undone.
+pub fn Change.is_in_place(self) -> Bool { @stage is :running(_) | :verified(_, _) | :undoing(_, _) }
+
+pub fn Change.is_irreversible(self) -> Bool { @card.way_back is :irreversible }
+
+pub fn Change.is_built_on(self, base: Change) -> Bool { @card.builds_on.has(base.id) }
+
+// How much longer it would take to undo. Only an undo that's under way gets any credit, and one
+// that has overrun still holds its engineer for a minute, until someone says that it's done.
+pub fn Change.minutes_to_undo(self, now: Minute) -> Minutes {
+  require not @is_irreversible()
+  claim if @stage is not :undoing(_, _) { @card.way_back == :undo(result) }
+  claim if @stage is :undoing(since, _) and @card.way_back is :undo(whole) {
+    result <= whole and (result == whole or now + result >= since + whole)
+  }
+
+  :undo(whole) = @card.way_back else panic("an irreversible change has no time to undo")
+  :undoing(since, _) = @stage else return whole
+  (since + whole - now).clamp(1, whole)
+}
+
+// No id is used twice, and each change comes after all that it builds on, so there's no circle.
+pub fn is_in_build_order(changes: [Change]) -> Bool {
+  every later in 0..changes.size {
+    not changes[later].is_built_on(changes[later]) and every earlier in 0..later {
+      changes[earlier].id != changes[later].id and not changes[earlier].is_built_on(changes[later])
+    }
+  }
+}
