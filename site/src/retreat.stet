@@ -1,0 +1,59 @@
+// The retreat: the plan for undoing everything that has been started.
+import ./change { Change, Crew, Minute, is_in_build_order }
+import ./scope { is_in_undo_order, scope_of }
+import ./timetable { Step, is_workable, lay_out }
+
+// `staying` is what's in place but can't be undone, and `length` is in minutes.
+pub type Retreat {
+  pub readonly steps: List<Step>,
+  pub readonly staying: List<Change>,
+  pub readonly length: Int,
+}
+  // A change is undone before anything that it was built on, both on the sheet and by the clock.
+  claim every i, above in @steps {
+    every j, base in @steps {
+      if above.change.is_built_on(base.change) { i < j and above.end <= base.start }
+    }
+  }
+  claim every kept in @staying {
+    every step in @steps { not kept.is_built_on(step.change) }
+  }
+  // An irreversible change is never a step.
+  claim every step in @steps { not step.change.is_irreversible() }
+  // No change is undone twice, and no engineer does two things at once.
+  claim every j, later in @steps {
+    every i in 0..j { @steps[i].change.id != later.change.id }
+  }
+  claim is_workable(@steps)
+  claim @length >= 0 and every step in @steps { 0 <= step.start < step.end <= @length }
+
+pub fn plan_retreat(changes: [Change], crew: Crew, now: Minute) -> Retreat {
+  proved require is_in_build_order(changes)
+
+  // All that's in place is accounted for, and it only stays if something irreversible holds it.
+  claim every change in changes {
+    if change.is_in_place() {
+      result.steps.any(step => step.change == change) or result.staying.has(change)
+    }
+  }
+
+  claim every kept in result.staying {
+    changes.has(kept)
+      and kept.is_in_place()
+      and (kept.is_irreversible() or result.staying.any(above => above.is_built_on(kept)))
+  }
+
+  // Each step undoes something that's in place, and has a real engineer and enough time.
+  claim every step in result.steps {
+    changes.has(step.change)
+      and step.change.is_in_place()
+      and step.engineer < crew
+      and step.end - step.start == step.change.minutes_to_undo(now)
+  }
+
+  claim result.length == 0 or result.steps.any(step => step.end == result.length)
+
+  scope = scope_of(changes)
+  steps = lay_out(scope.going, crew, now)
+  Retreat { steps, staying: scope.staying, length: steps.map(step => step.end).max() else 0 }
+}

@@ -1,0 +1,36 @@
+import ./samples { for_good, ids, placed }
+
+// Each step as its change's id, its engineer, its start and its end.
+fn rows(retreat: Retreat) -> List<(Int, Int, Int, Int)> {
+  retreat.steps.map(step => (step.change.id, Int(step.engineer), step.start, step.end))
+}
+
+test "with nothing started there's nothing to undo" {
+  retreat = plan_retreat([placed(1, 10, stage: :waiting)], 2, 0)
+  expect retreat.steps.is_empty() and retreat.length == 0
+}
+
+test "a chain is undone from the top, and spare engineers can't hurry it" {
+  retreat = plan_retreat([placed(1, 10), placed(2, 20, on: [1]), placed(3, 5, on: [2])], 3, 0)
+  expect rows(retreat) == [(3, 0, 0, 5), (2, 0, 5, 25), (1, 0, 25, 35)]
+  expect retreat.length == 35
+}
+
+test "two engineers undo two branches at once, and their base waits for both" {
+  changes = [placed(1, 10), placed(2, 20, on: [1]), placed(3, 30, on: [1])]
+  expect rows(plan_retreat(changes, 2, 0)) == [(3, 0, 0, 30), (2, 1, 0, 20), (1, 0, 30, 40)]
+  expect plan_retreat(changes, 1, 0).length == 60
+}
+
+test "an irreversible change and its base are left out" {
+  retreat = plan_retreat([placed(1, 10), for_good(2, on: [1]), placed(3, 15, on: [2])], 2, 0)
+  expect rows(retreat) == [(3, 0, 0, 15)] and ids(retreat.staying) == [2, 1]
+}
+
+test "an undo that's under way keeps its engineer, and needs only what's left" {
+  changes = [placed(1, 10), placed(2, 30, on: [1], stage: :undoing(100, 1))]
+  expect rows(plan_retreat(changes, 2, 112)) == [(2, 1, 0, 18), (1, 1, 18, 28)]
+
+  // That engineer has gone home.
+  expect rows(plan_retreat(changes, 1, 112)) == [(2, 0, 0, 18), (1, 0, 18, 28)]
+}

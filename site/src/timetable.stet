@@ -1,0 +1,79 @@
+// Gives each undo an engineer and a time.
+import ./change { Change, Crew, Minute }
+
+// `start` and `end` are in minutes after the retreat is called.
+pub data Step { change: Change, engineer: Size, start: Int, end: Int }
+
+// Whether `later` needs the same engineer as `earlier`, or undoes something that it was built on.
+pub fn Step.holds_up(self, later: Step) -> Bool {
+  @engineer == later.engineer or @change.is_built_on(later.change)
+}
+
+// The steps are in order of time, and none begins until those that hold it up have ended.
+pub fn is_workable(steps: [Step]) -> Bool {
+  every later in 0..steps.size {
+    every earlier in 0..later {
+      steps[earlier].start <= steps[later].start
+        and (not steps[earlier].holds_up(steps[later]) or steps[earlier].end <= steps[later].start)
+    }
+  }
+}
+
+// Begins each undo as soon as it can, without overtaking the one before it.
+pub fn lay_out(order: [Change], crew: Crew, now: Minute) -> List<Step> {
+  proved require every change in order { not change.is_irreversible() }
+  claim result.size == order.size and is_workable(result)
+  claim every i, step in result {
+    step.change == order[i]
+      and step.engineer < crew
+      and step.start >= 0
+      and step.end == step.start + order[i].minutes_to_undo(now)
+  }
+
+  var steps = List<Step>(), free_at = List.filled(crew, 0)
+  for change in order {
+    invariant is_workable(steps) and free_at.size == crew
+    invariant every step in steps { step.engineer < crew and step.end <= free_at[step.engineer] }
+
+    ready_at = earliest_start(steps, change)
+    engineer = choose_engineer(change, free_at, ready_at)
+    start = max(ready_at, free_at[engineer])
+    end = start + change.minutes_to_undo(now)
+    free_at[engineer] = end
+    steps.push(Step { change, engineer, start, end })
+  }
+
+  steps
+}
+
+fn earliest_start(steps: [Step], change: Change) -> Int {
+  claim result >= 0
+  claim every step in steps {
+    step.start <= result and (not step.change.is_built_on(change) or step.end <= result)
+  }
+
+  var start = 0
+  for step in steps {
+    start = max(start, step.start)
+    if step.change.is_built_on(change) { start = max(start, step.end) }
+  }
+
+  start
+}
+
+// An undo that's under way keeps its engineer. Any other goes to whoever can begin it soonest, and
+// of those to the one who finished last, so that one person tends to follow a chain down.
+fn choose_engineer(change: Change, free_at: [Int], ready_at: Int) -> Size {
+  proved require not free_at.is_empty()
+  claim result < free_at.size
+
+  if change.stage is :undoing(_, engineer) and engineer < free_at.size { return engineer }
+  var chosen: Size = 0
+  for engineer, free in free_at {
+    if (max(free, ready_at), -free) < (max(free_at[chosen], ready_at), -free_at[chosen]) {
+      chosen = engineer
+    }
+  }
+
+  chosen
+}
