@@ -1,6 +1,7 @@
 // The retreat: the plan for undoing everything that has been started.
 import ./change { Change, Crew, Minute, is_in_build_order }
 import ./scope { is_in_undo_order, scope_of }
+import ./search { propose_order }
 import ./timetable { Step, is_workable, lay_out }
 
 // `staying` is what's in place but can't be undone, and `length` is in minutes.
@@ -54,6 +55,16 @@ pub fn plan_retreat(changes: [Change], crew: Crew, now: Minute) -> Retreat {
   claim result.length == 0 or result.steps.any(step => step.end == result.length)
 
   scope = scope_of(changes)
-  steps = lay_out(scope.going, crew, now)
+  steps = lay_out(quickest_order(scope.going, crew, now), crew, now)
   Retreat { steps, staying: scope.staying, length: steps.map(step => step.end).max() else 0 }
+}
+
+// Takes the search's advice if it's safe, and otherwise keeps the order that it was given.
+fn quickest_order(changes: [Change], crew: Crew, now: Minute) -> List<Change> {
+  proved require is_in_undo_order(changes)
+  claim is_in_undo_order(result) and is_permutation(result, changes)
+
+  places = propose_order(changes, crew, now)
+  proposed = changes.sorted_by(change => places.get(change.id) else 0)
+  if is_in_undo_order(proposed) { proposed } else { changes }
 }

@@ -20,3 +20,19 @@ pub fn for_good(id: Int, on: List<Int> = [], stage: Stage = :verified(0, 0)) -> 
 }
 
 pub fn ids(changes: [Change]) -> List<Int> { changes.map(change => change.id) }
+
+// What a generated test knows of one change. Few values are used, so that ties are common.
+pub type Short = Int where 1 <= it <= 7
+pub type Back = Int where 1 <= it <= 4
+pub data Sketch { undo: Short, steps_back: List<Back> }
+
+// Verified changes, numbered from 0, each built on some of the four before it.
+pub fn from_sketches(sketches: [Sketch]) -> List<Change> {
+  var changes = List<Change>()
+  for id, sketch in sketches {
+    bases = sketch.steps_back.map(back => id - back).filter(base => base >= 0)
+    changes.push(placed(id, sketch.undo, on: bases[..min(bases.size, 2)]))
+  }
+
+  changes
+}
