@@ -4,6 +4,8 @@ import ./change { Change, Crew, Minute }
 // `start` and `end` are in minutes after the retreat is called.
 pub data Step { change: Change, engineer: Size, start: Int, end: Int }
 
+pub fn Step.minutes(self) -> Int { @end - @start }
+
 // Whether `later` needs the same engineer as `earlier`, or undoes something that it was built on.
 pub fn Step.holds_up(self, later: Step) -> Bool {
   @engineer == later.engineer or @change.is_built_on(later.change)
