@@ -37,6 +37,15 @@ pub Card is Json
 pub Stage is Json
 pub Change is Json
 
+// The minutes from a change's start until it's known to have worked.
+pub fn Card.work(self) -> Int { @make + @check }
+
+// Who is undoing it, if anyone is.
+pub fn Change.engineer(self) -> Size? {
+  :undoing(_, engineer) = @stage else return none
+  engineer
+}
+
 // Whether any of the change is in the bank's systems, and so would have to be undone.
 pub fn Change.is_in_place(self) -> Bool { @stage is :running(_) | :verified(_, _) | :undoing(_, _) }
 

@@ -1,0 +1,24 @@
+// The record of the night.
+import json { Json }
+
+import ./change { Minute, Words }
+
+pub data Override { by: Words, reason: Words }
+
+// `minutes_late` is how far past opening the retreat would have run, and is 0 if it was in time.
+pub data Start { minutes_late: Int, is_irreversible: Bool, override: Override? }
+
+pub type Event = started(Start) | verified | began_undo | backed_out | requeued
+
+// An entry keeps the card's title, since the card may be renamed or removed later.
+pub data Entry { at: Minute, event: Event, change_id: Int? = none, title: Text = "" }
+
+pub Override is Json
+pub Start is Json
+pub Event is Json
+pub Entry is Json
+
+pub fn Entry.override(self) -> Override? {
+  :started(start) = @event else return none
+  start.override
+}

@@ -1,0 +1,186 @@
+// A night of changes, and the moves that a card can make in it.
+import json { Json }
+
+import ./change { Change, Crew, Minute, Stage, Words, is_in_build_order }
+import ./log { Entry, Event, Override, Start }
+import ./outlook { Outlook, all_checked_at, outlook_for }
+import ./retreat { Retreat, plan_retreat }
+
+// Why a move wasn't made. The texts are the titles of the changes that are in the way.
+pub type Refusal =
+  | gone
+  | wrong_stage
+  | base_not_verified(Text)
+  | needs_override
+  | irreversible
+  | still_built_on(Text)
+  | engineers_busy
+
+pub type Night {
+  pub readonly name: Words,
+  pub readonly opening: Minute,
+  pub readonly crew: Crew,
+  pub readonly changes: List<Change>,
+  pub readonly log: List<Entry> = [],
+}
+  claim is_in_build_order(@changes) and is_well_founded(@changes)
+  // `start` is the only way to put a change in place, and the log is only ever added to.
+  claim every method except [start] { starts_nothing(old @changes, @changes) }
+  claim every method {
+    @log.size >= old @log.size and @log[..old @log.size] == old @log
+  }
+
+pub Night is Json
+
+// Whatever is in place stands on verified changes, and nothing irreversible is being undone.
+pub fn is_well_founded(changes: [Change]) -> Bool {
+  changes.all(
+    above => not (above.is_irreversible() and above.stage is :undoing(_, _))
+      and (not above.is_in_place() or unverified_base(changes, above) is none)
+  )
+}
+
+// A change that has to be verified before this one can start.
+pub fn unverified_base(changes: [Change], change: Change) -> read Change? {
+  changes.first_where(base => change.is_built_on(base) and base.stage is not :verified(_, _))
+}
+
+// A change that has to be backed out before this one can be.
+pub fn placed_above(changes: [Change], change: Change) -> read Change? {
+  changes.first_where(above => above.is_in_place() and above.is_built_on(change))
+}
+
+spec fn starts_nothing(before: [Change], after: [Change]) -> Bool {
+  every change in after {
+    if change.is_in_place() { before.any(was => was.id == change.id and was.is_in_place()) }
+  }
+}
+
+// Returns none if the changes couldn't have come about.
+pub fn Night.of(name: Words, opening: Minute, crew: Crew, changes: [Change]) -> Night? {
+  if not is_in_build_order(changes) or not is_well_founded(changes) { return none }
+  Night { name, opening, crew, changes }
+}
+
+pub fn Night.find(self, id: Int) -> read Change? { @changes.first_where(change => change.id == id) }
+
+pub fn Night.retreat(self, now: Minute) -> Retreat { plan_retreat(@changes, @crew, now) }
+
+// Starts a waiting change. An irreversible one has no retreat that could end in time, so it always
+// needs an override. An override that turns out not to be needed isn't recorded.
+pub fn Night.start(edit self, id: Int, now: Minute, override: Override? = none) {
+  claim if fails { identical(self, old self) }
+  claim if succeeds {
+    @opening == old @opening
+      and @crew == old @crew
+      and @changes == (old @changes).map(change => if change.id == id {
+        Change { ..change, stage: :running(now) }
+      } else {
+        change
+      })
+  }
+
+  // Either everything running could fail its check and still be undone by opening, or the log has
+  // an override for this start.
+  claim if succeeds {
+    @log.size == old @log.size + 1
+      and @log.last() is some(entry)
+      and entry.at == now
+      and entry.change_id == id
+      and (@is_safe_with(id, now) or (override is not none and entry.override() == override))
+  }
+
+  // A change that's ready is refused for no other reason.
+  claim every at, change in old @changes {
+    if change.id == id
+        and change.stage is :waiting
+        and unverified_base(old @changes, change) is none {
+      is_in_time = outlook_for(old @changes, at, @crew, now).retreat_ends() <= @opening
+      succeeds == (override is not none or (is_in_time and not change.is_irreversible()))
+    }
+  }
+
+  at = @position(id)
+  change = @changes[at]
+  if change.stage is not :waiting { fail Refusal.wrong_stage }
+  if unverified_base(@changes, change) is some(base) {
+    fail Refusal.base_not_verified(base.card.title)
+  }
+
+  minutes_late = max(0, outlook_for(@changes, at, @crew, now).retreat_ends() - @opening)
+  is_irreversible = change.is_irreversible()
+  is_risky = minutes_late > 0 or is_irreversible
+  if is_risky and override is none { fail Refusal.needs_override }
+
+  start = Start { minutes_late, is_irreversible, override: if is_risky { override } else { none } }
+  @log.push(entry_about(change, :started(start), now))
+  @changes[at].stage = :running(now)
+}
+
+spec fn Night.is_safe_with(self, id: Int, now: Minute) -> Bool {
+  all_checked_at(@changes, now) + @retreat(now).length <= @opening
+    and every change in @changes { change.id != id or not change.is_irreversible() }
+}
+
+pub fn Night.verify(edit self, id: Int, now: Minute) {
+  claim if fails { identical(self, old self) }
+
+  at = @position(id)
+  :running(since) = @changes[at].stage else fail Refusal.wrong_stage
+  @log.push(entry_about(@changes[at], :verified, now))
+  @changes[at].stage = :verified(since, now)
+}
+
+pub fn Night.begin_undo(edit self, id: Int, now: Minute) {
+  claim if fails { identical(self, old self) }
+
+  at = @position(id)
+  change = @changes[at]
+  if change.stage is not :running(_) | :verified(_, _) { fail Refusal.wrong_stage }
+  if change.is_irreversible() { fail Refusal.irreversible }
+  if placed_above(@changes, change) is some(above) { fail Refusal.still_built_on(above.card.title) }
+
+  engineer = @free_engineer(id, now) else fail Refusal.engineers_busy
+  @log.push(entry_about(change, :began_undo, now))
+  @changes[at].stage = :undoing(now, engineer)
+}
+
+pub fn Night.finish_undo(edit self, id: Int, now: Minute) {
+  claim if fails { identical(self, old self) }
+
+  at = @position(id)
+  if @changes[at].stage is not :undoing(_, _) { fail Refusal.wrong_stage }
+  @log.push(entry_about(@changes[at], :backed_out, now))
+  @changes[at].stage = :backed_out(now)
+}
+
+// Puts a change that was backed out in line for another try.
+pub fn Night.requeue(edit self, id: Int, now: Minute) {
+  claim if fails { identical(self, old self) }
+
+  at = @position(id)
+  if @changes[at].stage is not :backed_out(_) { fail Refusal.wrong_stage }
+  @log.push(entry_about(@changes[at], :requeued, now))
+  @changes[at].stage = :waiting
+}
+
+// The engineer whom the retreat names for this undo, or another if that one is busy.
+fn Night.free_engineer(self, id: Int, now: Minute) -> Size? {
+  busy = @changes.filter_map(change => change.engineer())
+  if busy.size >= @crew { return none }
+  planned = @retreat(now).steps.first_where(step => step.change.id == id)?.engineer
+  if planned is some(engineer) and not busy.has(engineer) { return engineer }
+  for engineer in 0..@crew {
+    if not busy.has(engineer) { return engineer }
+  }
+
+  none
+}
+
+fn Night.position(self, id: Int) -> Size {
+  @changes.find_where(change => change.id == id) else fail Refusal.gone
+}
+
+fn entry_about(change: Change, event: Event, now: Minute) -> Entry {
+  Entry { at: now, event, change_id: change.id, title: change.card.title }
+}

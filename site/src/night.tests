@@ -1,0 +1,82 @@
+import ./samples { for_good, placed }
+
+const signed = Override { by: "Ada", reason: "The regulator's date is tomorrow." }
+
+// The bank opens at minute 600. Each change takes 30 minutes to make and check.
+fn night_of(crew: Crew, changes: [Change]) -> Night {
+  Night.of("Test", 600, crew, changes) else panic("the test's changes should fit together")
+}
+
+fn Night.stage(self, id: Int) -> Stage? { @find(id)?.stage }
+
+test "a change may start until its retreat would end exactly at opening" {
+  night = night_of(1, [placed(1, 40), placed(2, 20, on: [1], stage: :waiting)])
+  var in_time = copy night, late = copy night
+  in_time.start(2, 510)
+  expect in_time.stage(2) == :running(510)
+  expect late.start(2, 511) fails Refusal.needs_override
+
+  late.start(2, 511, override: signed)
+  start = Start { minutes_late: 1, is_irreversible: false, override: signed }
+  expect late.log == [Entry { at: 511, event: :started(start), change_id: 2, title: "A change" }]
+}
+
+test "a quick change can't take the time that a slow one needs for its retreat" {
+  var slow = placed(1, 40, stage: :running(400))
+  slow.card.make = 140
+  var night = night_of(1, [slow, placed(2, 20, stage: :waiting)])
+  expect night.start(2, 400) fails Refusal.needs_override
+  night.verify(1, 480)
+  night.start(2, 480)
+}
+
+test "an irreversible change needs an override however early it is" {
+  var night = night_of(1, [for_good(1, stage: :waiting)])
+  expect night.start(1, 0) fails Refusal.needs_override
+  night.start(1, 0, override: signed)
+  expect night.begin_undo(1, 5) fails Refusal.irreversible
+}
+
+test "an override that isn't needed isn't recorded" {
+  var night = night_of(1, [placed(1, 10, stage: :waiting)])
+  night.start(1, 0, override: signed)
+  expect night.log[0].override() is none
+}
+
+test "no override starts a change before its base is verified" {
+  var night =
+    night_of(1, [placed(1, 10, stage: :running(0)), placed(2, 10, on: [1], stage: :waiting)])
+  expect night.start(2, 0, override: signed) fails Refusal.base_not_verified(_)
+}
+
+test "a base can't be backed out until what's on it has gone" {
+  var night = night_of(2, [placed(1, 10), placed(2, 10, on: [1])])
+  expect night.begin_undo(1, 0) fails Refusal.still_built_on(_)
+  night.begin_undo(2, 0)
+  expect night.begin_undo(1, 5) fails Refusal.still_built_on(_)
+  night.finish_undo(2, 10)
+  night.begin_undo(1, 10)
+  night.requeue(2, 10)
+  expect night.stage(1) == :undoing(10, 0) and night.stage(2) == :waiting
+}
+
+test "each undo takes an engineer" {
+  var night = night_of(2, [placed(1, 10), placed(2, 20), placed(3, 30)])
+  night.begin_undo(2, 0)
+  night.begin_undo(1, 0)
+  expect night.stage(2) == :undoing(0, 1) and night.stage(1) == :undoing(0, 0)
+  expect night.begin_undo(3, 0) fails Refusal.engineers_busy
+}
+
+test "no move can be made twice, or on a card that isn't there" {
+  var night = night_of(1, [placed(1, 10, stage: :waiting)])
+  night.start(1, 0)
+  expect night.start(1, 0) fails Refusal.wrong_stage
+  night.verify(1, 30)
+  expect night.verify(1, 30) fails Refusal.wrong_stage
+  night.begin_undo(1, 40)
+  expect night.begin_undo(1, 40) fails Refusal.wrong_stage
+  night.finish_undo(1, 50)
+  expect night.finish_undo(1, 50) fails Refusal.wrong_stage
+  expect night.start(9, 0) fails Refusal.gone
+}

@@ -1,0 +1,44 @@
+// What would follow from starting a change now.
+import ./change { Change, Crew, Minute, is_in_build_order }
+import ./retreat { plan_retreat }
+
+// `checked_at` is when this change, and all that's running already, will have been made and
+// checked. That's when she may learn that it has to go, so that's when its retreat would begin.
+pub data Outlook { checked_at: Int, retreat_length: Int }
+
+pub fn Outlook.retreat_ends(self) -> Int { @checked_at + @retreat_length }
+
+pub fn outlook_for(changes: [Change], at: Size, crew: Crew, now: Minute) -> Outlook {
+  proved require is_in_build_order(changes) and at < changes.size
+
+  started = with_started(changes, at, now)
+  Outlook {
+    checked_at: all_checked_at(started, now),
+    retreat_length: plan_retreat(started, crew, now).length,
+  }
+}
+
+pub fn with_started(changes: [Change], at: Size, now: Minute) -> List<Change> {
+  proved require at < changes.size
+
+  var started: List<Change> = copy changes
+  started[at].stage = :running(now)
+  started
+}
+
+pub fn all_checked_at(changes: [Change], now: Minute) -> Int {
+  claim result >= now and every change in changes {
+    if change.stage is :running(since) { result >= since + change.card.make + change.card.check }
+  }
+
+  claim result == now or any change in changes {
+    change.stage is :running(since) and result == since + change.card.make + change.card.check
+  }
+
+  var checked_at: Int = now
+  for change in changes {
+    if change.stage is :running(since) { checked_at = max(checked_at, since + change.card.work()) }
+  }
+
+  checked_at
+}
