@@ -1,14 +1,24 @@
 // The record of the night.
 import json { Json }
 
-import ./change { Minute, Words }
+import ./change { Crew, Minute, WayBack, Words }
 
 pub data Override { by: Words, reason: Words }
 
 // `minutes_late` is how far past opening the retreat would have run, and is 0 if it was in time.
 pub data Start { minutes_late: Int, is_irreversible: Bool, override: Override? }
 
-pub type Event = started(Start) | verified | began_undo | backed_out | requeued
+pub type Event =
+  | started(Start)
+  | verified
+  | began_undo
+  | backed_out
+  | requeued
+  | added
+  | rewritten(from: WayBack, to: WayBack)
+  | removed
+  | crew_set(Crew)
+  | opening_moved(from: Minute, to: Minute)
 
 // An entry keeps the card's title, since the card may be renamed or removed later.
 pub data Entry { at: Minute, event: Event, change_id: Int? = none, title: Text = "" }

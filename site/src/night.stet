@@ -1,10 +1,13 @@
 // A night of changes, and the moves that a card can make in it.
 import json { Json }
 
-import ./change { Change, Crew, Minute, Stage, Words, is_in_build_order }
+import ./build_order { sort_for_building }
+import ./change { Card, Change, Crew, Minute, Stage, Words, is_in_build_order }
 import ./log { Entry, Event, Override, Start }
 import ./outlook { Outlook, all_checked_at, outlook_for }
 import ./retreat { Retreat, plan_retreat }
+
+part night_plan
 
 // Why a move wasn't made. The texts are the titles of the changes that are in the way.
 pub type Refusal =
@@ -15,6 +18,9 @@ pub type Refusal =
   | irreversible
   | still_built_on(Text)
   | engineers_busy
+  | already_started
+  | still_needed_by(Text)
+  | circle
 
 pub type Night {
   pub readonly name: Words,

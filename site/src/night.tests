@@ -1,4 +1,4 @@
-import ./samples { for_good, placed }
+import ./samples { card, for_good, ids, placed }
 
 const signed = Override { by: "Ada", reason: "The regulator's date is tomorrow." }
 
@@ -79,4 +79,34 @@ test "no move can be made twice, or on a card that isn't there" {
   night.finish_undo(1, 50)
   expect night.finish_undo(1, 50) fails Refusal.wrong_stage
   expect night.start(9, 0) fails Refusal.gone
+}
+
+test "a card can be built on one that was added after it, but not in a circle" {
+  var night = night_of(1, [])
+  first = night.add_card(card(:undo(10)), 0)
+  second = night.add_card(card(:undo(10)), 0)
+  night.rewrite_card(first, card(:undo(10), on: [second]), 0)
+  expect ids(night.changes) == [second, first]
+  expect night.rewrite_card(second, card(:undo(10), on: [first]), 0) fails Refusal.circle
+  expect night.rewrite_card(second, card(:undo(10), on: [second]), 0) fails Refusal.circle
+}
+
+test "a started card can have a new estimate, but not new bases, and can't be removed" {
+  var night = night_of(1, [placed(1, 10), placed(2, 10, on: [1])])
+  night.rewrite_card(2, card(:undo(45), on: [1]), 0)
+  expect night.retreat(0).length == 55
+  expect night.rewrite_card(2, card(:undo(45)), 0) fails Refusal.already_started
+  expect night.remove_card(2, 0) fails Refusal.already_started
+}
+
+test "a change that's being undone can't be marked irreversible" {
+  var night = night_of(1, [placed(1, 10, stage: :undoing(0, 0))])
+  expect night.rewrite_card(1, card(:irreversible), 0) fails Refusal.already_started
+}
+
+test "a card can go once nothing builds on it, and its id isn't used again" {
+  var night = night_of(1, [placed(1, 10, stage: :waiting), placed(2, 10, on: [1], stage: :waiting)])
+  expect night.remove_card(1, 0) fails Refusal.still_needed_by(_)
+  night.remove_card(2, 0)
+  expect night.add_card(card(:undo(10)), 0) == 3
 }

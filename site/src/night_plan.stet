@@ -1,0 +1,77 @@
+// Changes to the plan itself: its cards, its crew and its opening time.
+part of night
+
+// Adds a waiting card, and returns its id. No id that's in the log is ever used again.
+pub fn Night.add_card(edit self, card: Card, now: Minute) -> Int {
+  claim if fails { identical(self, old self) }
+
+  used = @changes.map(change => change.id) + @log.filter_map(entry => entry.change_id)
+  change = Change { id: (used.max() else 0) + 1, card }
+  @changes = arranged(copy @changes + [change])
+  @log.push(entry_about(change, :added, now))
+  change.id
+}
+
+// Estimates can be corrected at any time, but what a started change was built on is history.
+pub fn Night.rewrite_card(edit self, id: Int, card: Card, now: Minute) {
+  claim if fails { identical(self, old self) }
+
+  at = @position(id)
+  was = copy @changes[at]
+  if card == was.card { return }
+  if was.is_in_place() and card.builds_on != was.card.builds_on { fail Refusal.already_started }
+
+  var rewritten = copy @changes
+  rewritten[at].card = card
+  @changes = arranged(rewritten)
+  @log.push(entry_about(rewritten[at], :rewritten(was.card.way_back, card.way_back), now))
+}
+
+// A change that's in place can't be removed, since the retreat would then forget it.
+pub fn Night.remove_card(edit self, id: Int, now: Minute) {
+  claim if fails { identical(self, old self) }
+
+  at = @position(id)
+  removed = copy @changes[at]
+  if removed.is_in_place() { fail Refusal.already_started }
+  if @changes.first_where(change => change.is_built_on(removed)) is some(above) {
+    fail Refusal.still_needed_by(above.card.title)
+  }
+
+  _ = @changes.remove(at)
+  @log.push(entry_about(removed, :removed, now))
+}
+
+pub fn Night.set_crew(edit self, crew: Crew, now: Minute) {
+  if crew == @crew { return }
+  @crew = crew
+  @log.push(Entry { at: now, event: :crew_set(crew) })
+}
+
+pub fn Night.set_opening(edit self, opening: Minute, now: Minute) {
+  if opening == @opening { return }
+  @log.push(Entry { at: now, event: :opening_moved(@opening, opening) })
+  @opening = opening
+}
+
+pub fn Night.rename(edit self, name: Words) { @name = name }
+
+// The same cards, all waiting, with an empty log.
+pub fn afresh(night: Night, name: Words, opening: Minute) -> Night {
+  changes = night.changes.map(change => Change { ..change, stage: :waiting })
+  Night { name, opening, crew: night.crew, changes }
+}
+
+// Sorts an edited plan into build order, and refuses one that a night can't have.
+fn arranged(changes: [Change]) -> List<Change> {
+  claim if succeeds {
+    is_in_build_order(result)
+      and is_well_founded(result)
+      and every change in result { changes.has(change) }
+  }
+
+  sorted = sort_for_building(changes) else fail Refusal.circle
+  if not is_in_build_order(sorted) { fail Refusal.circle }
+  if not is_well_founded(sorted) { fail Refusal.already_started }
+  sorted
+}
