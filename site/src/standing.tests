@@ -1,0 +1,109 @@
+import ./change { Crew }
+import ./deadlines { last_safe_moment }
+import ./night { Refusal }
+import ./samples { Sketch, for_good, from_sketches, placed }
+
+// The bank opens at minute 600. Each change takes 30 minutes to make and check.
+fn deadlines_at(now: Minute, changes: [Change]) -> List<Deadline> {
+  night = Night.of("Test", 600, 1, changes) else panic("the test's changes should fit together")
+  standings(night, night.retreat(now), now).map(standing => standing.deadline)
+}
+
+test "a waiting card counts the bases that haven't started yet" {
+  changes = [placed(1, 40, stage: :waiting), placed(2, 20, on: [1], stage: :waiting)]
+  expect deadlines_at(100, changes) == [
+    :to_start(Prospect { start_by: 530, ready_at: 100, last_safe: 560, needs_override: false }),
+    :to_start(Prospect { start_by: 510, ready_at: 130, last_safe: 540, needs_override: false }),
+  ]
+}
+
+test "a held card names the irreversible change, however far up that is" {
+  var top = for_good(3, on: [2])
+  top.card.title = "Shred the keys"
+  expect deadlines_at(100, [placed(1, 10), placed(2, 10, on: [1]), top]) == [
+    :past_return("Shred the keys"),
+    :past_return("Shred the keys"),
+    :past_return(none),
+  ]
+}
+
+test "an undo that's under way has to end in time for the next" {
+  changes = [placed(1, 10), placed(2, 30, on: [1], stage: :undoing(100, 0))]
+  expect deadlines_at(110, changes) == [:to_decide(570), :to_finish_undo(590)]
+}
+
+type Pick = Int where 0 <= it <= 7
+type FewEngineers = Int where 1 <= it <= 3
+type Move = start(Pick) | verify(Pick) | undo(Pick) | finish(Pick) | requeue(Pick) | wait(Pick)
+
+// Plays a night with no overrides, and returns it with the time. It checks on the way that a card
+// warns of an override exactly when its start is refused for want of one.
+fn play(sketches: [Sketch], crew: Crew, moves: [Move]) -> (Night, Minute) {
+  changes = from_sketches(sketches[..min(sketches.size, 8)])
+    .map(change => Change { ..change, stage: :waiting })
+  var night = Night.of("Test", 600, crew, changes) else panic("sketches fit together")
+  var now: Minute = 540
+  for move in moves {
+    before = standings(night, night.retreat(now), now)
+    _ = match move {
+      :start(id) => {
+        night.start(id, now)
+        expect before[id].deadline is :to_start(prospect) and not prospect.needs_override
+        expect before[id].deadline is :to_start(prospect) and now <= prospect.start_by
+      }
+      :verify(id) => night.verify(id, now)
+      :undo(id) => night.begin_undo(id, now)
+      :finish(id) => night.finish_undo(id, now)
+      :requeue(id) => night.requeue(id, now)
+      :wait(minutes) => now += minutes
+    } catch refusal {
+      if move is :start(id) and refusal == Refusal.needs_override {
+        expect before[id].deadline is :to_start(prospect) and prospect.needs_override
+      }
+    }
+  }
+
+  (night, now)
+}
+
+// Does what the sheet says, a minute at a time, reading it afresh after every move as a person
+// would. Returns when the last undo ended.
+fn follow_the_sheet(edit night: Night, from: Minute) -> Minute {
+  var now = from
+  loop {
+    for change in copy night.changes {
+      if change.stage is :undoing(since, _) and change.card.way_back is :undo(minutes) {
+        if now >= since + minutes { night.finish_undo(change.id, now) }
+      }
+    }
+
+    while night.retreat(now).steps
+          .first_where(step => step.start == 0 and step.change.engineer() is none)
+        is some(step) {
+      night.begin_undo(step.change.id, now)
+    }
+
+    if night.retreat(now).steps.is_empty() { return now }
+    now += 1
+  }
+}
+
+test "however a night has gone, following the sheet takes no longer than it said" (
+  sketches: List<Sketch>,
+  crew: FewEngineers,
+  moves: List<Move>,
+) {
+  (played, now) = play(sketches, crew, moves)
+  var night = copy played
+  expect follow_the_sheet(edit night, now) <= now + played.retreat(now).length
+  expect not night.changes.any(change => change.is_in_place())
+}
+
+test "a retreat that's called at the last safe moment ends at opening" (
+  sketches: List<Sketch>,
+  crew: FewEngineers,
+) {
+  changes = from_sketches(sketches[..min(sketches.size, 8)])
+  var night = Night.of("Test", 600, crew, changes) else panic("sketches fit together")
+  expect follow_the_sheet(edit night, last_safe_moment(night.retreat(0), 600)) == 600
+}
