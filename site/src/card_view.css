@@ -1,0 +1,37 @@
+.change {
+  --accent-bar: var(--work);
+  display: grid;
+  flex: 1;
+  gap: .4rem;
+  min-width: 0;
+}
+
+.change.undoing { --accent-bar: var(--undo) }
+
+header { display: flex; align-items: start; justify-content: space-between; gap: .25rem; padding-right: 1.4rem }
+h3 { margin: 0; font-size: .95rem; line-height: 1.3; overflow-wrap: anywhere }
+p { margin: 0 }
+
+.about, .estimates, .activity, .note { color: var(--faint); font-size: .78rem; line-height: 1.35 }
+.about, .estimates { display: flex; flex-wrap: wrap; align-items: center; gap: .15rem .5rem }
+.about { overflow-wrap: anywhere }
+b { color: var(--foreground); font-weight: 600 }
+
+.base { padding: 0 .35rem; border: 1px solid var(--line); border-radius: 1rem; white-space: nowrap }
+.base.unmet { border-style: dashed; border-color: var(--faint) }
+
+.irreversible { display: inline-flex; align-items: center; gap: .2rem; color: var(--close) }
+
+.deadline {
+  padding: .3rem .5rem;
+  border-radius: 6px;
+  background: color-mix(in srgb, var(--tone) 11%, transparent);
+  color: var(--tone);
+}
+
+.when { display: flex; flex-wrap: wrap; align-items: baseline; justify-content: space-between; gap: 0 .4rem; font-size: .78rem }
+.when strong { font-size: 1.05rem }
+.when small, .deadline .note { color: inherit; font-size: .75rem }
+
+.meter { height: 4px; overflow: hidden; border-radius: 2px; background: var(--line) }
+.meter div { height: 100%; background: var(--accent-bar); transition: width .3s }

@@ -1,0 +1,14 @@
+// What the page tests share. Each opens the example, at 01:30 with opening at 06:00.
+import test_tabs { BrowserTab, css }
+
+// The text of the parts of one card that match a selector.
+pub fn on_card(tab: BrowserTab, id: Int, selector: Str) -> Text {
+  tab.texts(css("#card-{id} {selector}")).join(" ")
+}
+
+pub fn deadline(tab: BrowserTab, id: Int) -> Text { on_card(tab, id, ".deadline") }
+
+// The tags of a column's cards, from the top down.
+pub fn column(tab: BrowserTab, name: Str) -> Text {
+  tab.texts(css("#column-{name} .about > b")).join(" ")
+}
