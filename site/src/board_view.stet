@@ -3,12 +3,18 @@ import extra/sortable
 
 import ./card_view { CardView }
 import ./columns { Column, column_of }
+import ./moves
 import ./state
 
 pub view BoardView() {
   live lists =
     Column.all.map(column => state.standings.filter(it => column_of(it.change.stage) == column))
-  live board = sortable.board(@lists, it => it.change.id, it => it.change.card.title)
+  live board = sortable.board(
+    @lists,
+    it => it.change.id,
+    it => it.change.card.title,
+    on.move: moves.drop_card(value),
+  )
 
   <div class="board">
     for at, column in Column.all key column {

@@ -12,7 +12,7 @@ header { display: flex; align-items: start; justify-content: space-between; gap:
 h3 { margin: 0; font-size: .95rem; line-height: 1.3; overflow-wrap: anywhere }
 p { margin: 0 }
 
-.about, .estimates, .activity, .note { color: var(--faint); font-size: .78rem; line-height: 1.35 }
+.about, .estimates, .activity, .note, .blocked { color: var(--faint); font-size: .78rem; line-height: 1.35 }
 .about, .estimates { display: flex; flex-wrap: wrap; align-items: center; gap: .15rem .5rem }
 .about { overflow-wrap: anywhere }
 b { color: var(--foreground); font-weight: 600 }
@@ -35,3 +35,9 @@ b { color: var(--foreground); font-weight: 600 }
 
 .meter { height: 4px; overflow: hidden; border-radius: 2px; background: var(--line) }
 .meter div { height: 100%; background: var(--accent-bar); transition: width .3s }
+
+footer { display: flex; align-items: center; gap: .4rem }
+footer:empty { display: none }
+footer button { border-color: #3d4b78; background: var(--muted) }
+footer button:hover { background: var(--accent); border-color: var(--faint) }
+.blocked { font-style: italic }

@@ -2,8 +2,12 @@
 import icons { Icon }
 
 import ./change { Card, Change }
+import ./columns { Move }
+import ./moves
+import ./night { placed_above, unverified_base }
 import ./standing { Standing }
 import ./state
+import ./times { clock_text }
 import ./wording { Notice, activity_of, notice_for, tag }
 
 pub view CardView(standing: Standing) {
@@ -12,6 +16,7 @@ pub view CardView(standing: Standing) {
   <article
     id="card-{@change.id}"
     class="change"
+    tabindex="-1"
     class.undoing={@change.stage is :undoing(_, _)}
     aria-label={@change.card.title}
   >
@@ -26,6 +31,7 @@ pub view CardView(standing: Standing) {
     <Estimates card={@change.card}/>
     <DeadlineView notice={notice_for(standing, state.now)}/>
     <Progress change={@change}/>
+    <footer><Buttons standing={standing}/></footer>
   </article>
 }
 
@@ -69,4 +75,56 @@ view Progress(change: Change) {
   if activity.percent is some(percent) {
     <div class="meter" aria-hidden="true"><div style.width="{percent}%"></div></div>
   }
+}
+
+view Buttons(standing: Standing) {
+  change = standing.change
+
+  match change.stage {
+    :waiting => <StartButton standing={standing}/>
+    :running(_) => {
+      <MoveButton id={change.id} move={:verify} label="Verify"/>
+      <BackOutButton standing={standing}/>
+    }
+    :verified(_, _) => <BackOutButton standing={standing}/>
+    :undoing(_, _) => <MoveButton id={change.id} move={:finish_undo} label="Confirm undone"/>
+    :backed_out(_) => <MoveButton id={change.id} move={:requeue} label="Try again"/>
+  }
+}
+
+view StartButton(standing: Standing) {
+  :to_start(prospect) = standing.deadline else return
+
+  if unverified_base(state.night.changes, standing.change) is some(base) {
+    <p class="blocked">"Waits for {tag(base.id)} to be verified"</p>
+  } else if prospect.needs_override {
+    <MoveButton id={standing.change.id} move={:start} label="Override"/>
+  } else {
+    <MoveButton
+      id={standing.change.id}
+      move={:start}
+      label="Start"
+      data-tip="With this started, the last safe moment is {clock_text(prospect.last_safe)}"
+    />
+  }
+}
+
+view BackOutButton(standing: Standing) {
+  if standing.deadline is :past_return(_) { return }
+  if placed_above(state.night.changes, standing.change) is some(above) {
+    <p class="blocked">"To back out, undo {tag(above.id)} first"</p>
+  } else {
+    <MoveButton id={standing.change.id} move={:begin_undo} label="Back out"/>
+  }
+}
+
+view MoveButton(id: Int, move: Move, label: Str, ...button) {
+  <button
+    class="small {move.name}"
+    aria-label="{label} {tag(id)}"
+    on.click={moves.move_card(id, move)}
+    ...
+  >
+    {label}
+  </button>
 }

@@ -12,3 +12,13 @@ pub fn deadline(tab: BrowserTab, id: Int) -> Text { on_card(tab, id, ".deadline"
 pub fn column(tab: BrowserTab, name: Str) -> Text {
   tab.texts(css("#column-{name} .about > b")).join(" ")
 }
+
+// The newest toast.
+pub fn toast(tab: BrowserTab) -> Text { tab.texts(css(".toast")).first() else "" }
+
+pub fn sign_override(tab: BrowserTab, id: Int) {
+  tab.click("Override C{id}")
+  tab.type("Approved by", "Ada")
+  tab.type("Reason", "The audit is on Monday.")
+  tab.click("Record and start")
+}

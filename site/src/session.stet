@@ -19,3 +19,5 @@ pub fn Session.now(self, wall: Minute) -> Minute {
     :real => wall
   }
 }
+
+pub fn Session.place_of(self, id: Int) -> Size { @card_order.find(id) else @card_order.size }

@@ -1,5 +1,6 @@
 // The sentences that the page makes out of the rules' answers.
 import ./change { Change, Minute }
+import ./night { Refusal }
 import ./standing { Prospect, Standing }
 import ./times { Tone, clock_text, countdown_text, span_text, tone_of }
 
@@ -86,4 +87,19 @@ fn under_way(doing: Str, since: Minute, minutes: Int, now: Minute) -> Activity {
   }
 
   Activity { text, percent: ((now - since) * 100 / minutes).clamp(0, 100) }
+}
+
+pub fn refusal_text(refusal: Refusal) -> Text {
+  match refusal {
+    :gone => "That card has been removed."
+    :wrong_stage => "That card has already moved."
+    :base_not_verified(title) => "It builds on “{title}”, which has to be verified first."
+    :needs_override => "It can't start without an override."
+    :irreversible => "It's irreversible, so it can't be backed out."
+    :still_built_on(title) => "“{title}” is built on it, and has to be backed out first."
+    :engineers_busy => "Every engineer is already undoing something."
+    :already_started => "That can't be changed while the change is in place."
+    :still_needed_by(title) => "“{title}” builds on it, so change that card first."
+    :circle => "Those changes would build on each other in a circle."
+  }
 }

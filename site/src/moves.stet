@@ -1,0 +1,48 @@
+// What happens when a card's button is pressed, or the card is dropped.
+import extra/sortable
+import widgets/toasts
+
+import ./columns { Column, Move, move_for, way_on }
+import ./log { Override }
+import ./state
+import ./wording { refusal_text }
+
+// The card for which an override is being asked.
+pub var overriding: Int? = none
+
+// Returns false, and says why, if the rules refuse the move.
+pub fn move_card(id: Int, move: Move, override: Override? = none) -> ignorable Bool {
+  @overriding = none
+  state.change_night((edit night, now) => match move {
+    :start => night.start(id, now, override: override)
+    :verify => night.verify(id, now)
+    :begin_undo => night.begin_undo(id, now)
+    :finish_undo => night.finish_undo(id, now)
+    :requeue => night.requeue(id, now)
+  }) catch refusal {
+    if refusal is :needs_override {
+      @overriding = id
+    } else {
+      toasts.show(refusal_text(refusal), kind: :warning)
+    }
+
+    return false
+  }
+
+  // The button that was pressed has gone, so the focus follows the card.
+  Window.focus("card-{id}")
+  true
+}
+
+pub fn cancel_override() { @overriding = none }
+
+pub fn drop_card(drop: sortable.Move<Int>) {
+  if drop.from.list != drop.to.list {
+    stage = copy (state.night.find(drop.id)?.stage else return)
+    move = move_for(stage, Column.all[drop.to.list])
+      else return toasts.show(way_on(stage), kind: :warning)
+    if not move_card(drop.id, move) { return }
+  }
+
+  state.reorder(drop)
+}

@@ -1,0 +1,111 @@
+import test_tabs { browser_only, css, open_tab }
+
+import ./reading { column, deadline, on_card, sign_override, toast }
+
+with test_tabs
+
+test "a card goes all the way round the board, and is still there after a reload" {
+  tab = open_tab("/")
+  tab.click("Start C6")
+  expect column(tab, "running") == "C4 C5 C6" and tab.is_focused(css("#card-6"))
+  tab.click("Verify C6")
+  tab.reload()
+  expect column(tab, "verified") == "C1 C2 C3 C6"
+  tab.click("Back out C6")
+  expect on_card(tab, 6, ".activity") == "Undoing until 01:50"
+  tab.click("Confirm undone C6")
+  expect column(tab, "backed_out") == "C6 C10"
+  tab.click("Try again C6")
+  expect column(tab, "waiting") == "C6 C7 C8 C9"
+}
+
+test "starting a card brings forward the deadlines of all that's under it" {
+  tab = open_tab("/")
+  expect on_card(tab, 9, ".blocked") == "Waits for C4 to be verified"
+  tab.click("Verify C4")
+  tab.click("Verify C5")
+  tab.click("Start C9")
+  for id in [1, 2, 3, 4, 5, 9] { expect deadline(tab, id) == "Decide by 03:45 in 2 h 15 min" }
+  expect on_card(tab, 4, ".blocked") == "To back out, undo C9 first"
+}
+
+test "a late start shows its sum, and waits for both a name and a reason" {
+  tab = open_tab("/")
+  tab.click("Override C7")
+  expect tab.is_visible("Its retreat would end 20 min after opening.")
+  expect tab.texts(css(".sum dd")) == ["04:10", "2 h 10 min", "06:20", "06:00"]
+  tab.type("Approved by", "Ada")
+  tab.type("Reason", "   ")
+  tab.press_in("Approved by", "enter")
+  expect tab.is_disabled("Record and start")
+  tab.click("Don't start")
+  expect column(tab, "running") == "C4 C5"
+
+  // What was typed for one card isn't offered for the next.
+  tab.click("Override C8")
+  expect tab.value("Approved by") == ""
+  tab.press("escape")
+
+  sign_override(tab, 7)
+  expect column(tab, "running") == "C4 C5 C7"
+  expect deadline(tab, 7).ends_with("Its check won't have ended by then.")
+  expect deadline(tab, 6).ends_with("Needs an override while a slower change is running.")
+}
+
+test "an irreversible start names what it will hold, and then holds it" {
+  tab = open_tab("/")
+  tab.click("Override C8")
+  expect tab.texts(css("dialog .alert")) == [
+    "This change is irreversible. Once it starts, “Rotate certificates” can't be undone either.",
+  ]
+  tab.click("Don't start")
+  sign_override(tab, 8)
+  expect deadline(tab, 8) == "Deadline passed No way back"
+  expect deadline(tab, 3).ends_with("Held by “Destroy the old keys”, which is irreversible.")
+  expect tab.is_visible("Back out C5") and not tab.is_visible("Back out C8")
+}
+
+test "a drag is held to the same rules as a button" {
+  tab = open_tab("/")
+  tab.drag(css("#card-9 h3"), css("#card-4"))
+  expect toast(tab)
+    .contains("It builds on “Switch to the new hub”, which has to be verified first.")
+  tab.drag(css("#card-6 h3"), css("#card-1"))
+  expect toast(tab).contains("A waiting change has to be started first.")
+  tab.drag(css("#card-2 h3"), css("#card-10"))
+  expect toast(tab)
+    .contains("“Switch to the new hub” is built on it, and has to be backed out first.")
+  tab.drag(css("#card-7 h3"), css("#card-4"))
+  tab.click("Don't start")
+  expect column(tab, "waiting") == "C6 C7 C8 C9"
+
+  tab.drag(css("#card-6 h3"), css("#card-4"))
+  expect column(tab, "waiting") == "C7 C8 C9" and column(tab, "running").contains("C6")
+}
+
+test "cards stay in the order that they're put in" {
+  tab = open_tab("/")
+  tab.focus("Move Reindex the archive")
+  for key in ["space", "up", "space"] { tab.press(key) }
+  tab.reload()
+  expect column(tab, "waiting") == "C7 C6 C8 C9"
+}
+
+test "a double click doesn't also move the card that slides under the pointer" {
+  browser_only()
+  tab = open_tab("/")
+  tab.click("Start C6")
+  tab.double_click("Verify C4")
+  expect column(tab, "running") == "C5 C6"
+}
+
+test "an override that's signed after another tab has started the card does nothing" {
+  (first, second) = (open_tab("/"), open_tab("/"))
+  first.click("Override C7")
+  first.type("Approved by", "Bo")
+  first.type("Reason", "Too slow")
+  sign_override(second, 7)
+  first.click("Record and start")
+  expect toast(first).contains("That card has already moved.")
+  expect column(first, "running") == "C4 C5 C7"
+}
