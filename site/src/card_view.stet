@@ -122,7 +122,7 @@ view MoveButton(id: Int, move: Move, label: Str, ...button) {
   <button
     class="small {move.name}"
     aria-label="{label} {tag(id)}"
-    on.click={moves.move_card(id, move)}
+    on.click={moves.press(id, move, event)}
     ...
   >
     {label}

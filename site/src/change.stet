@@ -67,6 +67,15 @@ pub fn Change.minutes_to_undo(self, now: Minute) -> Minutes {
   (since + whole - now).clamp(1, whole)
 }
 
+// When the work that's under way on it should end.
+pub fn Change.due_at(self) -> Int? {
+  match (@stage, @card.way_back) {
+    (:running(since), _) => since + @card.work()
+    (:undoing(since, _), :undo(minutes)) => since + minutes
+    else => none
+  }
+}
+
 // No id is used twice, and each change comes after all that it builds on, so there's no circle.
 pub fn is_in_build_order(changes: [Change]) -> Bool {
   every later in 0..changes.size {

@@ -11,7 +11,7 @@ import ./wording { refusal_text }
 pub var overriding: Int? = none
 
 // Returns false, and says why, if the rules refuse the move.
-pub fn move_card(id: Int, move: Move, override: Override? = none) -> ignorable Bool {
+fn move_card(id: Int, move: Move, override: Override? = none) -> Bool {
   @overriding = none
   state.change_night((edit night, now) => match move {
     :start => night.start(id, now, override: override)
@@ -29,9 +29,17 @@ pub fn move_card(id: Int, move: Move, override: Override? = none) -> ignorable B
     return false
   }
 
-  // The button that was pressed has gone, so the focus follows the card.
-  Window.focus("card-{id}")
   true
+}
+
+// The button goes with the move, so for a keyboard the focus follows the card. For a pointer, that
+// would only scroll the page out from under it.
+pub fn press(id: Int, move: Move, click: PointerEvent) {
+  if move_card(id, move) and click.click_count == 0 { Window.focus("card-{id}") }
+}
+
+pub fn start_anyway(id: Int, override: Override) {
+  if move_card(id, :start, override: override) { Window.focus("card-{id}") }
 }
 
 pub fn cancel_override() { @overriding = none }

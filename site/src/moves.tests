@@ -1,4 +1,4 @@
-import test_tabs { browser_only, css, open_tab }
+import test_tabs { css, open_tab }
 
 import ./reading { column, deadline, on_card, sign_override, toast }
 
@@ -6,7 +6,7 @@ with test_tabs
 
 test "a card goes all the way round the board, and is still there after a reload" {
   tab = open_tab("/")
-  tab.click("Start C6")
+  tab.press_in("Start C6", "enter")
   expect column(tab, "running") == "C4 C5 C6" and tab.is_focused(css("#card-6"))
   tab.click("Verify C6")
   tab.reload()
@@ -92,10 +92,11 @@ test "cards stay in the order that they're put in" {
 }
 
 test "a double click doesn't also move the card that slides under the pointer" {
-  browser_only()
   tab = open_tab("/")
   tab.click("Start C6")
+  pressed = tab.bounding_box("Verify C4")
   tab.double_click("Verify C4")
+  expect tab.bounding_box("Verify C5").overlaps(pressed)
   expect column(tab, "running") == "C5 C6"
 }
 

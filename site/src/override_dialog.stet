@@ -19,7 +19,7 @@ pub view OverrideDialog(id: Int) {
   live override = signed(@by, @reason)
 
   <dialog.AlertDialog aria-label="Override" on.close={moves.cancel_override()}>
-    <form on.submit={if @override is not none { moves.move_card(id, :start, override: @override) }}>
+    <form on.submit={if @override is some(override) { moves.start_anyway(id, override) }}>
       <Risks id={id}/>
       <label>"Approved by" <input value={edit @by} autofocus/></label>
       <label>"Reason" <textarea value={edit @reason}></textarea></label>

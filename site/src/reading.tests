@@ -22,3 +22,11 @@ pub fn sign_override(tab: BrowserTab, id: Int) {
   tab.type("Reason", "The audit is on Monday.")
   tab.click("Record and start")
 }
+
+pub fn headline(tab: BrowserTab) -> Text { tab.texts(css(".verdict p")).join(" ") }
+
+pub fn clock(tab: BrowserTab) -> Text { tab.texts(css(".clock strong")).join(" ") }
+
+pub fn skip_through(tab: BrowserTab, times: [Str]) {
+  for time in times { tab.click("Skip to {time}") }
+}

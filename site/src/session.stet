@@ -21,3 +21,10 @@ pub fn Session.now(self, wall: Minute) -> Minute {
 }
 
 pub fn Session.place_of(self, id: Int) -> Size { @card_order.find(id) else @card_order.size }
+
+// Moves a rehearsal's clock on. Nothing moves the real one.
+pub fn Session.advance(edit self, minutes: Int) {
+  if @clock is :rehearsal(now) and Minute.of(now + minutes) is some(later) {
+    @clock = :rehearsal(later)
+  }
+}

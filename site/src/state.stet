@@ -3,6 +3,7 @@ import storage
 import extra/sortable
 
 import ./change { Minute }
+import ./deadlines { last_safe_moment }
 import ./example { example_session }
 import ./night { Night }
 import ./standing
@@ -17,6 +18,8 @@ pub live session = @saved.value
 pub live night = @session.night
 pub live now = @session.now(@wall)
 pub live retreat = @night.retreat(@now)
+
+pub live last_safe = last_safe_moment(@retreat, @night.opening)
 
 pub live standings =
   standing.standings(@night, @retreat, @now).sorted_by(it => @session.place_of(it.change.id))
@@ -37,3 +40,5 @@ pub fn reorder(move: sortable.Move<Int>) {
   move.apply(edit ids, id => id)
   @saved.change(it => it.card_order = copy ids)
 }
+
+pub fn advance(minutes: Int) { @saved.change(it => it.advance(minutes)) }
