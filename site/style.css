@@ -34,6 +34,10 @@
   }
 }
 
+@media print {
+  :root, body { color-scheme: light; background: #fff }
+}
+
 body { font-variant-numeric: tabular-nums }
 
 /* How pressing a time is. */

@@ -11,6 +11,18 @@
     linear-gradient(100deg, #0d1330, #151a42 55%, #281f52);
 }
 
+.floor { display: grid; grid-template-columns: minmax(0, 1fr) 20.5rem; gap: 1rem }
+
+@media (max-width: 80rem) {
+  .floor { grid-template-columns: minmax(0, 1fr) }
+}
+
+/* Only the retreat goes on paper. */
+@media print {
+  .page > :global(:not(.floor)), .floor > :global(.board) { display: none }
+  .floor { display: block }
+}
+
 @media (max-width: 40rem) {
   .sky { padding: .9rem .75rem }
 }

@@ -5,6 +5,8 @@ import ./board_view { BoardView }
 import ./headline { Headline }
 import ./moves
 import ./override_dialog { OverrideDialog }
+import ./retreat_sheet { RetreatSheet }
+import ./timeline { Timeline }
 import ./top_bar { TopBar }
 
 view Page() {
@@ -12,8 +14,12 @@ view Page() {
     <TopBar/>
     <section class="sky" aria-label="The night">
       <Headline/>
+      <Timeline/>
     </section>
-    <BoardView/>
+    <div class="floor">
+      <BoardView/>
+      <RetreatSheet/>
+    </div>
     if moves.overriding is some(id) { <OverrideDialog id={id} key={id}/> }
     <toasts.ToastList/>
     <tooltips.Tooltips/>

@@ -51,12 +51,14 @@ test "the headline owns up to what can't be undone" {
 }
 
 test "a rehearsal waits for an override, and stops at opening" {
+  set_time_limit(120s)
   tab = open_tab("/")
   tab.click("Play")
   tab.click("Override C7")
   wait(10s)
   expect clock(tab) == "01:30"
   tab.click("Don't start")
-  wait(3m)
+  skip_through(tab, ["01:40", "02:10", "04:10"])
+  wait(90s)
   expect clock(tab) == "06:00" and tab.is_visible("Play")
 }

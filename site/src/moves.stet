@@ -11,7 +11,7 @@ import ./wording { refusal_text }
 pub var overriding: Int? = none
 
 // Returns false, and says why, if the rules refuse the move.
-fn move_card(id: Int, move: Move, override: Override? = none) -> Bool {
+pub fn move_card(id: Int, move: Move, override: Override? = none) -> Bool {
   @overriding = none
   state.change_night((edit night, now) => match move {
     :start => night.start(id, now, override: override)

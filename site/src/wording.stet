@@ -1,5 +1,6 @@
 // The sentences that the page makes out of the rules' answers.
 import ./change { Change, Minute }
+import ./log { Start }
 import ./night { Refusal }
 import ./standing { Prospect, Standing }
 import ./times { Tone, clock_text, countdown_text, span_text, tone_of }
@@ -101,5 +102,15 @@ pub fn refusal_text(refusal: Refusal) -> Text {
     :already_started => "That can't be changed while the change is in place."
     :still_needed_by(title) => "“{title}” builds on it, so change that card first."
     :circle => "Those changes would build on each other in a circle."
+  }
+}
+
+// Why a start needed its override.
+pub fn risk_text(start: Start) -> Text {
+  late = "its retreat would end {span_text(start.minutes_late)} after opening"
+  match (start.is_irreversible, start.minutes_late > 0) {
+    (true, true) => "it's irreversible, and {late}"
+    (true, false) => "it's irreversible"
+    (false, _) => late
   }
 }

@@ -1,0 +1,152 @@
+// The order for undoing everything. It's beside the board, and it's what the page prints.
+import icons { Icon }
+import locale
+
+import ./columns { Move }
+import ./deadlines { latest_starts }
+import ./log { Entry }
+import ./moves
+import ./state
+import ./times { clock_text, date_text, span_text, tone_of }
+import ./timetable { Step }
+import ./wording { risk_text, tag }
+
+pub view RetreatSheet() {
+  live steps = state.retreat.steps
+  live latest = latest_starts(state.retreat, state.night.opening)
+
+  <section id="retreat" class="retreat">
+    <header>
+      <h2>"The retreat"</h2>
+      <button class="small" on.click={Window.print()}><Icon name={icons.printer}/>"Print"</button>
+    </header>
+    <PaperHeading/>
+    if @steps.is_empty() {
+      <p class="lead">"There's nothing to undo."</p>
+    } else {
+      <p class="lead">
+        "Undo in this order. The times suppose that it's called at {clock_text(state.now)}."
+      </p>
+      <ol class="steps" tabindex="-1">
+        for at, step in @steps key step.change.id {
+          <StepView number={at + 1} step={step} latest={@latest[at]}/>
+        }
+      </ol>
+    }
+    <Staying/>
+    <Overrides/>
+  </section>
+}
+
+// A printout leaves the page behind, so it has to say which night it's for, and how old it is.
+view PaperHeading() {
+  night = state.night
+
+  <p class="on-paper">
+    <strong>{night.name}</strong>
+    if state.session.clock is :rehearsal(_) { " (rehearsal)" }
+    ", as of {clock_text(state.now)} on {date_text(state.now)}. Opening is at {clock_text(night.opening)}."
+    if not state.retreat.steps.is_empty() {
+      " The retreat takes {span_text(state.retreat.length)} with {night.crew.with_noun("engineer", "engineers")}, so "
+      <strong>"the last safe moment is {clock_text(state.last_safe)}."</strong>
+    }
+  </p>
+}
+
+view StepView(number: Int, step: Step, latest: Int) {
+  live card = step.change.card
+  live is_under_way = step.change.stage is :undoing(_, _)
+
+  <li class="step" class.under-way={@is_under_way}>
+    <span class="number">"{number}"</span>
+    <div class="what">
+      <h3><b>{tag(step.change.id)}</b> " {@card.title}"</h3>
+      <p class="who">"Engineer {step.engineer + 1}{waits_text(step)}"</p>
+      <p class="times">
+        <span>"{clock_text(state.now + step.start)}–{clock_text(state.now + step.end)}"</span>
+        if @is_under_way {
+          <span>"Under way"</span>
+        } else {
+          <span class="latest tone-{tone_of(latest, state.now).name}">
+            "Begin by {clock_text(latest)}"
+          </span>
+        }
+      </p>
+      if not @card.undo_note.is_empty() { <p class="how">{@card.undo_note}</p> }
+    </div>
+    if @is_under_way {
+      <StepButton id={step.change.id} move={:finish_undo} label="Done"/>
+    } else if step.start == 0 {
+      <StepButton id={step.change.id} move={:begin_undo} label="Begin"/>
+    }
+    <span class="tick" aria-hidden="true"></span>
+  </li>
+}
+
+view StepButton(id: Int, move: Move, label: Str) {
+  <button
+    class="small"
+    aria-label="{label} undoing {tag(id)}"
+    on.click={_ = moves.move_card(id, move)}
+  >
+    {label}
+  </button>
+}
+
+// Names the steps that undo what was built on this one's change.
+fn waits_text(step: Step) -> Text {
+  var numbers = List<Text>()
+  for at, other in state.retreat.steps {
+    if other.change.is_built_on(step.change) { numbers.push("{at + 1}") }
+  }
+
+  match numbers.size {
+    0 => ""
+    1 => ", after step {numbers[0]}"
+    else => ", after steps {locale.list(numbers)}"
+  }
+}
+
+view Staying() {
+  if state.retreat.staying.is_empty() { return }
+
+  <h3 class="eyebrow">"Can't be undone"</h3>
+  <ul class="staying">
+    for change in state.retreat.staying {
+      <li>
+        <b>{tag(change.id)}</b>
+        " {change.card.title} "
+        <small>
+          if change.is_irreversible() {
+            "is irreversible"
+          } else {
+            "is under an irreversible change"
+          }
+        </small>
+      </li>
+    }
+  </ul>
+}
+
+view Overrides() {
+  live entries = state.night.log.filter(entry => entry.override() is not none)
+
+  if not @entries.is_empty() {
+    <h3 class="eyebrow">"Overrides"</h3>
+    <ul class="overrides">
+      for at, entry in @entries key at { <OverrideView entry={entry}/> }
+    </ul>
+  }
+}
+
+view OverrideView(entry: Entry) {
+  :started(start) = entry.event else return
+  override = start.override else return
+
+  <li>
+    "{clock_text(entry.at)} "
+    <b>{override.by}</b>
+    " let “{entry.title}” start, though {risk_text(start)}. "
+    <q>{override.reason}</q>
+  </li>
+}

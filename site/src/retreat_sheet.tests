@@ -1,0 +1,66 @@
+import test_tabs { css, open_tab }
+
+import ./reading { column, headline, sign_override, skip_through }
+
+with test_tabs
+
+test "the sheet gives each undo its engineer, its times and what it waits for" {
+  tab = open_tab("/")
+  expect tab.texts(css(".step .what > :not(.how)")) == [
+    "C4 Switch to the new hub", "Engineer 1", "01:30–02:15 Begin by 04:10",
+    "C5 Upgrade authorization", "Engineer 2", "01:30–02:10 Begin by 05:05",
+    "C3 Rotate certificates", "Engineer 2, after step 2", "02:10–02:25 Begin by 05:45",
+    "C2 Deploy ledger 8.2", "Engineer 1, after step 1", "02:15–02:45 Begin by 04:55",
+    "C1 Add ISO 20022 columns", "Engineer 1, after step 4", "02:45–03:20 Begin by 05:25",
+  ]
+  expect tab.texts(css(".step button")) == ["Begin", "Begin"]
+}
+
+test "a retreat that's called at the last safe moment and followed is over at opening" {
+  tab = open_tab("/")
+  skip_through(tab, ["01:40", "02:10", "04:10"])
+  tab.click("Begin undoing C4")
+  tab.click("Begin undoing C5")
+  for (time, done, next) in [("04:50", 5, 3), ("04:55", 4, 2)] {
+    tab.click("Skip to {time}")
+    tab.click("Done undoing C{done}")
+    tab.click("Begin undoing C{next}")
+    expect headline(tab).starts_with("{time} now")
+  }
+
+  tab.click("Skip to 05:05")
+  tab.click("Done undoing C3")
+  tab.click("Skip to 05:25")
+  tab.click("Done undoing C2")
+  tab.click("Begin undoing C1")
+  tab.click("Skip to 06:00")
+  tab.click("Done undoing C1")
+  expect column(tab, "backed_out") == "C1 C2 C3 C4 C5 C10"
+  expect tab.is_visible("There's nothing to undo.")
+}
+
+test "an irreversible change and its base are listed apart from the steps, with the override" {
+  tab = open_tab("/")
+  sign_override(tab, 8)
+  expect tab.texts(css(".step h3 b")) == ["C4", "C5", "C2", "C1"]
+  expect tab.texts(css(".staying li")) == [
+    "C8 Destroy the old keys is irreversible",
+    "C3 Rotate certificates is under an irreversible change",
+  ]
+  expect tab.texts(css(".overrides li")) == [
+    "01:30 Ada let “Destroy the old keys” start, though it's irreversible. The audit is on Monday.",
+  ]
+}
+
+test "the printout is the retreat alone, with its night and its time" {
+  set_time_limit(120s)
+  tab = open_tab("/")
+  expect tab.is_visible("Start C6") and tab.texts(css(".on-paper")).is_empty()
+  tab.set_printing(true)
+  expect not tab.is_visible("Start C6") and not tab.is_visible("Play")
+  expect tab.texts(css(".step")).size == 5
+  expect tab.texts(css(".on-paper")) == [
+    "Payments cutover (rehearsal), as of 01:30 on Mar 2, 2027. Opening is at 06:00. "
+      + "The retreat takes 1 h 50 min with 2 engineers, so the last safe moment is 04:10.",
+  ]
+}

@@ -1,0 +1,47 @@
+import test_tabs { BrowserTab, css, open_tab }
+
+import ./reading { skip_through }
+
+with test_tabs
+
+// Where each match begins and ends, as drawn, in minutes after 23:00. The scale is taken from the
+// first two ticks, as a reader would take it.
+fn drawn(tab: BrowserTab, selector: Str) -> List<(Int, Int)> {
+  ticks = tab.bounding_boxes(css(".timeline .tick"))
+  per_minute = (ticks[1].x - ticks[0].x) / 60.0
+  tab.bounding_boxes(css(".timeline {selector}")).map(
+    box => (
+      ((box.x - ticks[0].x) / per_minute).round().to_int() else -1,
+      ((box.x + box.width - ticks[0].x) / per_minute).round().to_int() else -1,
+    )
+  )
+}
+
+fn open_still() -> BrowserTab {
+  tab = open_tab("/")
+  tab.set_reduced_motion(true)
+  tab
+}
+
+test "the work and the retreat are drawn at their times" {
+  set_time_limit(120s)
+  tab = open_still()
+  expect tab.texts(css(".tick span"))
+    == ["23:00", "00:00", "01:00", "02:00", "03:00", "04:00", "05:00", "06:00"]
+  expect tab.texts(css(".bar b")) == ["C1", "C2", "C5", "C3", "C4", "C4", "C2", "C1", "C5", "C3"]
+  expect drawn(tab, ".verified") == [(0, 45), (50, 100), (5, 30)]
+  expect drawn(tab, ".running") == [(110, 160), (120, 190)]
+  expect drawn(tab, ".undo") == [(310, 355), (355, 385), (385, 420), (365, 405), (405, 420)]
+  expect drawn(tab, ".spare") == [(150, 310)]
+  expect [".now", ".safe", ".daylight"].map(marker => drawn(tab, marker)[0].0) == [150, 310, 420]
+}
+
+test "an undo that's under way is drawn where it is, and a late retreat runs past opening" {
+  set_time_limit(120s)
+  tab = open_still()
+  tab.click("Back out C5")
+  expect drawn(tab, ".under_way") == [(150, 190)]
+  skip_through(tab, ["02:10", "04:10"])
+  tab.click("+5 min")
+  expect drawn(tab, ".overdue") == [(390, 425)] and tab.texts(css(".overdue b")) == ["C1"]
+}
