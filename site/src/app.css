@@ -11,9 +11,9 @@
     linear-gradient(100deg, #0d1330, #151a42 55%, #281f52);
 }
 
-.floor { display: grid; grid-template-columns: minmax(0, 1fr) 20.5rem; gap: 1rem }
+.floor { display: grid; grid-template-columns: minmax(0, 1fr) clamp(18rem, 23vw, 23rem); gap: 1rem }
 
-@media (max-width: 80rem) {
+@media (max-width: 76rem) {
   .floor { grid-template-columns: minmax(0, 1fr) }
 }
 

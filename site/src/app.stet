@@ -2,6 +2,7 @@ import widgets/toasts
 import widgets/tooltips
 
 import ./board_view { BoardView }
+import ./card_dialog { CardDialog }
 import ./headline { Headline }
 import ./moves
 import ./override_dialog { OverrideDialog }
@@ -21,6 +22,7 @@ view Page() {
       <RetreatSheet/>
     </div>
     if moves.overriding is some(id) { <OverrideDialog id={id} key={id}/> }
+    <CardDialog/>
     <toasts.ToastList/>
     <tooltips.Tooltips/>
   </main>

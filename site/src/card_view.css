@@ -8,8 +8,7 @@
 
 .change.undoing { --accent-bar: var(--undo) }
 
-header { display: flex; align-items: start; justify-content: space-between; gap: .25rem; padding-right: 1.4rem }
-h3 { margin: 0; font-size: .95rem; line-height: 1.3; overflow-wrap: anywhere }
+h3 { margin: 0 1.4rem 0 0; font-size: .95rem; line-height: 1.3; overflow-wrap: anywhere }
 p { margin: 0 }
 
 .about, .estimates, .activity, .note, .blocked { color: var(--faint); font-size: .78rem; line-height: 1.35 }
@@ -37,7 +36,7 @@ b { color: var(--foreground); font-weight: 600 }
 .meter div { height: 100%; background: var(--accent-bar); transition: width .3s }
 
 footer { display: flex; align-items: center; gap: .4rem }
-footer:empty { display: none }
-footer button { border-color: #3d4b78; background: var(--muted) }
-footer button:hover { background: var(--accent); border-color: var(--faint) }
+footer button { background: #2b375e }
+footer button:hover { background: #3a497a }
+footer .pencil { flex: none; margin: 0 -.3rem 0 auto; background: none; color: var(--faint) }
 .blocked { font-style: italic }

@@ -1,6 +1,7 @@
 // One card on the board.
 import icons { Icon }
 
+import ./card_dialog { edit_card }
 import ./change { Card, Change }
 import ./columns { Move }
 import ./moves
@@ -20,9 +21,7 @@ pub view CardView(standing: Standing) {
     class.undoing={@change.stage is :undoing(_, _)}
     aria-label={@change.card.title}
   >
-    <header>
-      <h3>{@change.card.title}</h3>
-    </header>
+    <h3>{@change.card.title}</h3>
     <p class="about">
       <b>{tag(@change.id)}</b>
       if not @change.card.system.is_empty() { <span>{@change.card.system}</span> }
@@ -31,7 +30,12 @@ pub view CardView(standing: Standing) {
     <Estimates card={@change.card}/>
     <DeadlineView notice={notice_for(standing, state.now)}/>
     <Progress change={@change}/>
-    <footer><Buttons standing={standing}/></footer>
+    <footer>
+      <Buttons standing={standing}/>
+      <button class="ghost icon small pencil" aria-label="Edit {tag(@change.id)}" data-tip="Edit" on.click={edit_card(@change.id)}>
+        <Icon name={icons.pencil}/>
+      </button>
+    </footer>
   </article>
 }
 

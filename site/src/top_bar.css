@@ -6,3 +6,5 @@
 hgroup { display: grid; gap: 0; min-width: 0 }
 hgroup p { font-size: .68rem }
 h1 { margin: 0; overflow: hidden; font-size: 1.2rem; line-height: 1.25; text-overflow: ellipsis; white-space: nowrap }
+
+.tools { display: flex; align-items: center; gap: .25rem }

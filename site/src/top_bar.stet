@@ -1,5 +1,6 @@
 import icons { Icon }
 
+import ./card_dialog { write_new_card }
 import ./clock_view { ClockView }
 import ./state
 
@@ -10,5 +11,10 @@ pub view TopBar() {
       <hgroup><p class="eyebrow">"Backout Board"</p><h1>{state.night.name}</h1></hgroup>
     </div>
     <ClockView/>
+    <div class="tools">
+      <button class="primary" aria-label="Add a change" on.click={write_new_card()}>
+        <Icon name={icons.plus}/><span class="wide-only">"Add a change"</span>
+      </button>
+    </div>
   </header>
 }

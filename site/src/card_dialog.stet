@@ -1,0 +1,164 @@
+// The form for writing a new card, or changing one.
+import text_search
+import unicode
+import widgets/combobox
+import widgets/dialog
+
+import ./build_order { ids_above }
+import ./change { Card, Change, Minutes, WayBack, Words }
+import ./state
+import ./wording { refusal_text, tag }
+
+type Subject = new_card | existing(id: Int)
+
+var subject: Subject? = none
+
+pub fn write_new_card() { @subject = :new_card }
+
+pub fn edit_card(id: Int) { @subject = :existing(id) }
+
+pub view CardDialog() {
+  match @subject {
+    some(:new_card) => <CardForm change={none} key="new"/>
+    some(:existing(id)) => if state.night.find(id) is some(change) {
+      <CardForm change={copy change} key={id}/>
+    }
+    none => {}
+  }
+}
+
+const blank_card = Card { title: "New", make: 30, check: 15, way_back: :undo(30) }
+
+view CardForm(change: Change?) {
+  live card = change?.card else blank_card
+
+  var title: Text = change?.card.title else ""
+  var system = @card.system
+  var make: Minutes? = @card.make
+  var check: Minutes? = @card.check
+  var undo: Minutes? = if @card.way_back is :undo(minutes) { minutes } else { none }
+  var is_irreversible = @card.way_back is :irreversible
+  var undo_note = @card.undo_note
+  var builds_on = @card.builds_on
+  var problem = ""
+
+  fn written() -> Card? {
+    way_back: WayBack = if @is_irreversible { :irreversible } else { :undo(try @undo) }
+    Card {
+      title: try Words.of(unicode.trim(@title)),
+      system: unicode.trim(@system),
+      make: try @make,
+      check: try @check,
+      way_back,
+      undo_note: unicode.trim(@undo_note),
+      builds_on: @builds_on,
+    }
+  }
+
+  fn submit() {
+    @problem = if written() is some(finished) {
+      save(change?.id, finished)
+    } else {
+      "Give it a title, and each of its times."
+    }
+  }
+
+  <dialog.AlertDialog aria-label="Change" on.close={@subject = none}>
+    <form on.submit={submit()}>
+      <h2>
+        if change is some(it) { "Edit {tag(it.id)}" } else { "Add a change" }
+      </h2>
+      <div class="fields names">
+        <label>"Title" <input value={edit @title} autofocus/></label>
+        <label>"System" <input value={edit @system}/></label>
+      </div>
+      <div class="fields">
+        <label>"Minutes to make" <input inputmode="numeric" value={edit @make}/></label>
+        <label>"Minutes to check" <input inputmode="numeric" value={edit @check}/></label>
+        if not @is_irreversible {
+          <label>"Minutes to undo" <input inputmode="numeric" value={edit @undo}/></label>
+        }
+      </div>
+      <label>
+        <input type="checkbox" role="switch" checked={edit @is_irreversible}/>"Irreversible"
+      </label>
+      if @is_irreversible {
+        <p class="alert warning">
+          "It needs an override to start, and then nothing under it can be undone."
+        </p>
+      } else {
+        <label>"How to undo it" <textarea value={edit @undo_note}></textarea></label>
+      }
+      <Bases change={change} ids={edit @builds_on}/>
+      if not @problem.is_empty() { <p class="alert danger" role="alert">{@problem}</p> }
+      <footer>
+        if change is some(it) and not it.is_in_place() {
+          <button type="button" class="ghost remove" on.click={@problem = remove(it.id)}>
+            "Remove"
+          </button>
+        }
+        <button type="button" on.click={@subject = none}>"Cancel"</button>
+        <button class="primary">"Save"</button>
+      </footer>
+    </form>
+  </dialog.AlertDialog>
+}
+
+// This and `remove` close the form, or else return what's wrong.
+fn save(id: Int?, card: Card) -> Text {
+  state.change_night((edit night, now) => match id {
+    some(existing) => night.rewrite_card(existing, card, now)
+    none => _ = night.add_card(card, now)
+  }) catch refusal {
+    return refusal_text(refusal)
+  }
+
+  @subject = none
+  ""
+}
+
+fn remove(id: Int) -> Text {
+  state.change_night((edit night, now) => night.remove_card(id, now)) catch refusal {
+    return refusal_text(refusal)
+  }
+
+  @subject = none
+  ""
+}
+
+view Bases(change: Change?, edit ids: List<Int>) {
+  var search = ""
+
+  live chosen = @ids.filter_map(id => state.night.find(id).map(base => option_for(base)))
+  live offered = possible_bases(change)
+    .map(base => option_for(base))
+    .filter(it => text_search.contains(it.label, @search))
+
+  if change is some(it) and it.is_in_place() {
+    names = if @chosen.is_empty() { "nothing" } else { @chosen.map(base => base.label).join(", ") }
+    <p class="muted">"It was built on {names}. That can't change while it's in place."</p>
+  } else {
+    <div class="bases">
+      <label for="bases">"Builds on"</label>
+      <combobox.MultiSelect
+        id="bases"
+        chosen={@chosen}
+        options={@offered}
+        no_options="No other change can be chosen."
+        on.search={@search = value}
+        on.change={@ids = value.filter_map(option => option.value.to_int())}
+      />
+    </div>
+  }
+}
+
+// A change isn't offered itself, or anything that's built on it, since that would make a circle.
+fn possible_bases(change: Change?) -> List<Change> {
+  id = change?.id else return state.night.changes
+  above = ids_above(state.night.changes, id)
+  state.night.changes.filter(other => other.id != id and not above.has(other.id))
+}
+
+fn option_for(change: Change) -> combobox.Option {
+  combobox.Option { value: "{change.id}", label: "{tag(change.id)} {change.card.title}" }
+}

@@ -1,0 +1,79 @@
+import test_tabs { css, open_tab, role }
+
+import ./reading { column, deadline, headline, on_card }
+
+with test_tabs
+
+test "a new card gets a deadline from its times and its bases" {
+  tab = open_tab("/")
+  tab.click("Add a change")
+  tab.type("Title", "  Tune the hub ")
+  tab.type("Minutes to make", "12")
+  tab.type("Minutes to check", "7")
+  tab.type("Minutes to undo", "11")
+  tab.type("Builds on", "hub")
+  tab.click(role(:option, "C4 Switch to the new hub"))
+  tab.click("Save")
+  expect on_card(tab, 11, "h3") == "Tune the hub" and on_card(tab, 11, ".base") == "on C4"
+
+  // 06:00, less 110 + 11 minutes of retreat, less 19 of work.
+  expect deadline(tab, 11) == "Start by 03:40 in 2 h 10 min"
+}
+
+test "a half-filled form saves nothing, and is forgotten once it's closed" {
+  tab = open_tab("/")
+  tab.click("Add a change")
+  tab.click("Save")
+  expect tab.is_visible("Give it a title, and each of its times.")
+  tab.type("Title", "Half done")
+  for bad in ["", "0", "soon", "1441"] {
+    tab.type("Minutes to undo", bad)
+    tab.click("Save")
+  }
+
+  tab.click("Cancel")
+  expect column(tab, "waiting") == "C6 C7 C8 C9"
+  tab.click("Add a change")
+  expect tab.value("Title") == "" and tab.value("Minutes to undo") == "30"
+}
+
+test "a new estimate for a running change moves the last safe moment" {
+  tab = open_tab("/")
+  tab.click("Edit C4")
+  expect tab.value("Minutes to undo") == "45" and not tab.is_visible("Remove")
+  expect tab.is_visible(
+    "It was built on C2 Deploy ledger 8.2. That can't change while it's in place."
+  )
+  tab.type("Minutes to undo", "70")
+  tab.click("Save")
+  expect headline(tab).starts_with("03:45")
+}
+
+test "marking a started change irreversible takes it and its bases off the sheet" {
+  tab = open_tab("/")
+  tab.click("Edit C2")
+  tab.click("Irreversible")
+  tab.click("Save")
+  expect tab.texts(css(".step h3 b")) == ["C5", "C4", "C3"]
+}
+
+test "a card isn't offered a base that would make a circle" {
+  tab = open_tab("/")
+  tab.click("Back out C5")
+  tab.click("Confirm undone C5")
+  tab.click("Edit C5")
+  tab.type("Builds on", "C")
+  offered = tab.texts(role(:option)).map(text => Text(text.cut(' ').0))
+  expect offered == ["C1", "C2", "C4", "C6", "C7", "C8", "C10"]
+
+  tab.press("escape")
+  tab.click("Remove")
+  expect tab.is_visible("“Load new fraud rules” builds on it, so change that card first.")
+}
+
+test "a card can be removed" {
+  tab = open_tab("/")
+  tab.click("Edit C9")
+  tab.click("Remove")
+  expect column(tab, "waiting") == "C6 C7 C8" and tab.count(css("dialog")) == 0
+}
