@@ -4,6 +4,7 @@ import widgets/tooltips
 import ./board_view { BoardView }
 import ./card_dialog { CardDialog }
 import ./headline { Headline }
+import ./log_view { LogView }
 import ./moves
 import ./override_dialog { OverrideDialog }
 import ./retreat_sheet { RetreatSheet }
@@ -21,6 +22,7 @@ view Page() {
       <BoardView/>
       <RetreatSheet/>
     </div>
+    <LogView/>
     if moves.overriding is some(id) { <OverrideDialog id={id} key={id}/> }
     <CardDialog/>
     <toasts.ToastList/>

@@ -63,7 +63,7 @@ test "a card isn't offered a base that would make a circle" {
   tab.click("Confirm undone C5")
   tab.click("Edit C5")
   tab.type("Builds on", "C")
-  offered = tab.texts(role(:option)).map(text => Text(text.cut(' ').0))
+  offered = tab.texts(css("dialog [role=option]")).map(text => Text(text.cut(' ').0))
   expect offered == ["C1", "C2", "C4", "C6", "C7", "C8", "C10"]
 
   tab.press("escape")

@@ -32,7 +32,12 @@ pub view CardView(standing: Standing) {
     <Progress change={@change}/>
     <footer>
       <Buttons standing={standing}/>
-      <button class="ghost icon small pencil" aria-label="Edit {tag(@change.id)}" data-tip="Edit" on.click={edit_card(@change.id)}>
+      <button
+        class="ghost icon small pencil"
+        aria-label="Edit {tag(@change.id)}"
+        data-tip="Edit"
+        on.click={edit_card(@change.id)}
+      >
         <Icon name={icons.pencil}/>
       </button>
     </footer>

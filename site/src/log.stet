@@ -19,6 +19,8 @@ pub type Event =
   | removed
   | crew_set(Crew)
   | opening_moved(from: Minute, to: Minute)
+  // The entry at this place in the log was a slip, and the board was put back as it was before.
+  | took_back(Size)
 
 // An entry keeps the card's title, since the card may be renamed or removed later.
 pub data Entry { at: Minute, event: Event, change_id: Int? = none, title: Text = "" }
@@ -31,4 +33,8 @@ pub Entry is Json
 pub fn Entry.override(self) -> Override? {
   :started(start) = @event else return none
   start.override
+}
+
+pub fn was_taken_back(log: [Entry], at: Size) -> Bool {
+  log.any(entry => entry.event == :took_back(at))
 }

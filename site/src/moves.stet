@@ -5,7 +5,7 @@ import widgets/toasts
 import ./columns { Column, Move, move_for, way_on }
 import ./log { Override }
 import ./state
-import ./wording { refusal_text }
+import ./wording { detail_text, refusal_text }
 
 // The card for which an override is being asked.
 pub var overriding: Int? = none
@@ -53,4 +53,10 @@ pub fn drop_card(drop: sortable.Move<Int>) {
   }
 
   state.reorder(drop)
+}
+
+pub fn take_back() {
+  if state.take_back() and state.night.log.last() is some(entry) {
+    toasts.show("Took back {detail_text(entry.event, state.night.log)}.")
+  }
 }

@@ -30,8 +30,8 @@ pub type Night {
   pub readonly log: List<Entry> = [],
 }
   claim is_in_build_order(@changes) and is_well_founded(@changes)
-  // `start` is the only way to put a change in place, and the log is only ever added to.
-  claim every method except [start] { starts_nothing(old @changes, @changes) }
+  // Apart from mending a slip, only `start` puts a change in place. The log is only ever added to.
+  claim every method except [start, take_back] { starts_nothing(old @changes, @changes) }
   claim every method {
     @log.size >= old @log.size and @log[..old @log.size] == old @log
   }

@@ -110,3 +110,13 @@ test "a card can go once nothing builds on it, and its id isn't used again" {
   night.remove_card(2, 0)
   expect night.add_card(card(:undo(10)), 0) == 3
 }
+
+test "taking back can't be turned round to start a change" {
+  waiting = night_of(1, [placed(1, 10, stage: :waiting)])
+  var night = copy waiting
+  night.start(1, 0)
+  started = copy night
+  night.take_back(waiting, 5)
+  expect night.stage(1) == :waiting and night.log.size == 2
+  expect night.take_back(started, 599) fails Refusal.wrong_stage
+}

@@ -56,6 +56,28 @@ pub fn Night.set_opening(edit self, opening: Minute, now: Minute) {
 
 pub fn Night.rename(edit self, name: Words) { @name = name }
 
+// Puts the board back as it was before a slip. The log keeps both the slip and this. It can bring
+// back a change that was backed out by mistake, but is no way to start one that's waiting.
+pub fn Night.take_back(edit self, earlier: Night, now: Minute) {
+  claim if fails { identical(self, old self) } else { @changes == earlier.changes }
+  claim every change in @changes {
+    if change.is_in_place() { has_started(old @changes, change.id) }
+  }
+
+  if earlier.changes.any(change => change.is_in_place() and not has_started(@changes, change.id)) {
+    fail Refusal.wrong_stage
+  }
+
+  slip = @log.get(earlier.log.size) else fail Refusal.wrong_stage
+  entry = Entry { ..slip, at: now, event: :took_back(earlier.log.size) }
+  (@changes, @crew, @opening) = (earlier.changes, earlier.crew, earlier.opening)
+  @log.push(entry)
+}
+
+fn has_started(changes: [Change], id: Int) -> Bool {
+  changes.any(change => change.id == id and change.stage is not :waiting)
+}
+
 // The same cards, all waiting, with an empty log.
 pub fn afresh(night: Night, name: Words, opening: Minute) -> Night {
   changes = night.changes.map(change => Change { ..change, stage: :waiting })

@@ -4,7 +4,7 @@ import locale
 
 import ./columns { Move }
 import ./deadlines { latest_starts }
-import ./log { Entry }
+import ./log { Entry, was_taken_back }
 import ./moves
 import ./state
 import ./times { clock_text, date_text, span_text, tone_of }
@@ -129,17 +129,19 @@ view Staying() {
 }
 
 view Overrides() {
-  live entries = state.night.log.filter(entry => entry.override() is not none)
+  log = state.night.log
 
-  if not @entries.is_empty() {
-    <h3 class="eyebrow">"Overrides"</h3>
-    <ul class="overrides">
-      for at, entry in @entries key at { <OverrideView entry={entry}/> }
-    </ul>
-  }
+  if log.all(entry => entry.override() is none) { return }
+
+  <h3 class="eyebrow">"Overrides"</h3>
+  <ul class="overrides">
+    for at, entry in log key at {
+      <OverrideView entry={entry} is_taken_back={was_taken_back(log, at)}/>
+    }
+  </ul>
 }
 
-view OverrideView(entry: Entry) {
+view OverrideView(entry: Entry, is_taken_back: Bool) {
   :started(start) = entry.event else return
   override = start.override else return
 
@@ -148,5 +150,6 @@ view OverrideView(entry: Entry) {
     <b>{override.by}</b>
     " let “{entry.title}” start, though {risk_text(start)}. "
     <q>{override.reason}</q>
+    if is_taken_back { " The start was taken back." }
   </li>
 }

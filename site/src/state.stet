@@ -1,6 +1,7 @@
 // The session that's on the board, and what follows from it.
 import storage
 import extra/sortable
+import extra/undo
 
 import ./change { Minute }
 import ./deadlines { last_safe_moment }
@@ -11,14 +12,18 @@ import ./times { next_dawn, wall_minute }
 
 var wall = wall_minute()
 var example = example_session(next_dawn(wall_minute()))
+var history = undo.History<Night>.new(max_steps: 50)
 
-live saved = storage.slot("backout-board", @example, area: :unsent)
+// Once another tab has changed the night, taking back would erase that tab's work too.
+live saved =
+  storage.slot("backout-board", @example, area: :unsent, on.outside_change: @history.clear())
 
 pub live session = @saved.value
 pub live night = @session.night
 pub live now = @session.now(@wall)
 pub live retreat = @night.retreat(@now)
 
+pub live can_take_back = @history.can_undo()
 pub live last_safe = last_safe_moment(@retreat, @night.opening)
 
 pub live standings =
@@ -29,10 +34,30 @@ pub live standings =
 pub fn change_night<E>(make_change: pure fn(edit Night, Minute) fails E) {
   minute = wall_minute()
   @wall = minute
+  before = @saved.change(it => {
+    (was, at) = (copy it.night, it.now(minute))
+    make_change(edit it.night, at)
+    was
+  })
+
+  if @night.log.size > before.log.size { @history.record(before) }
+}
+
+// Returns false if there's nothing to take back.
+pub fn take_back() -> Bool {
+  @saved.read_again()
+  var earlier = copy @night
+  if not @history.undo(edit earlier) { return false }
+
+  minute = wall_minute()
   @saved.change(it => {
     at = it.now(minute)
-    make_change(edit it.night, at)
-  })
+    it.night.take_back(earlier, at)
+  }) catch _ {
+    return false
+  }
+
+  true
 }
 
 pub fn reorder(move: sortable.Move<Int>) {

@@ -2,6 +2,7 @@ import icons { Icon }
 
 import ./card_dialog { write_new_card }
 import ./clock_view { ClockView }
+import ./moves
 import ./state
 
 pub view TopBar() {
@@ -12,6 +13,15 @@ pub view TopBar() {
     </div>
     <ClockView/>
     <div class="tools">
+      <button
+        class="ghost"
+        aria-label="Take back"
+        data-tip="Mend a slip on the board. The log keeps it."
+        disabled={not state.can_take_back}
+        on.click={moves.take_back()}
+      >
+        <Icon name={icons.undo_2}/><span class="wide-only">"Take back"</span>
+      </button>
       <button class="primary" aria-label="Add a change" on.click={write_new_card()}>
         <Icon name={icons.plus}/><span class="wide-only">"Add a change"</span>
       </button>

@@ -1,9 +1,9 @@
 // The sentences that the page makes out of the rules' answers.
-import ./change { Change, Minute }
-import ./log { Start }
+import ./change { Change, Minute, WayBack }
+import ./log { Entry, Event, Start }
 import ./night { Refusal }
 import ./standing { Prospect, Standing }
-import ./times { Tone, clock_text, countdown_text, span_text, tone_of }
+import ./times { Tone, clock_text, countdown_text, date_text, span_text, tone_of }
 
 // A short name for a card, which can't be mistaken for a step's number.
 pub fn tag(id: Int) -> Text { "C{id}" }
@@ -112,5 +112,40 @@ pub fn risk_text(start: Start) -> Text {
     (true, true) => "it's irreversible, and {late}"
     (true, false) => "it's irreversible"
     (false, _) => late
+  }
+}
+
+pub fn event_text(event: Event) -> Text {
+  match event {
+    :started(start) => if start.override is none { "Started" } else { "Started with an override" }
+    :verified => "Verified"
+    :began_undo => "Began undoing"
+    :backed_out => "Backed out"
+    :requeued => "Put back in Waiting"
+    :added => "Added"
+    :rewritten(_, _) => "Edited"
+    :removed => "Removed"
+    :crew_set(crew) => "Engineers set to {crew}"
+    :opening_moved(_, to) => "Opening moved to {clock_text(to)}"
+    :took_back(_) => "Taken back"
+  }
+}
+
+pub fn detail_text(event: Event, log: [Entry]) -> Text {
+  match event {
+    :started(start) if start.override is some(override) =>
+      "{override.by} approved it, though {risk_text(start)}: “{override.reason}”"
+    :rewritten(from, to) if from != to => "From {way_back_text(from)} to {way_back_text(to)}"
+    :opening_moved(from, _) => "It was {clock_text(from)} on {date_text(from)}"
+    :took_back(at) if log.get(at) is some(slip) =>
+      "“{event_text(slip.event)}” at {clock_text(slip.at)}"
+    else => ""
+  }
+}
+
+fn way_back_text(way_back: WayBack) -> Text {
+  match way_back {
+    :undo(minutes) => "{span_text(minutes)} to undo"
+    :irreversible => "irreversible"
   }
 }
