@@ -1,3 +1,4 @@
+import widgets/dialog
 import widgets/toasts
 import widgets/tooltips
 
@@ -25,6 +26,7 @@ view Page() {
     <LogView/>
     if moves.overriding is some(id) { <OverrideDialog id={id} key={id}/> }
     <CardDialog/>
+    <dialog.ConfirmDialog/>
     <toasts.ToastList/>
     <tooltips.Tooltips/>
   </main>

@@ -10,10 +10,16 @@ import ./times { clock_text }
 const played_minute = 500ms
 
 pub view ClockView() {
+  live is_real = state.session.clock is :real
+
   <div class="clock">
-    <span class="badge warning">"Rehearsal"</span>
+    if @is_real {
+      <span class="badge success">"Live"</span>
+    } else {
+      <span class="badge warning">"Rehearsal"</span>
+    }
     <strong role="timer" aria-label="Time now">{clock_text(state.now)}</strong>
-    <RehearsalControls/>
+    if not @is_real { <RehearsalControls/> }
   </div>
 }
 

@@ -78,10 +78,12 @@ fn has_started(changes: [Change], id: Int) -> Bool {
   changes.any(change => change.id == id and change.stage is not :waiting)
 }
 
-// The same cards, all waiting, with an empty log.
-pub fn afresh(night: Night, name: Words, opening: Minute) -> Night {
-  changes = night.changes.map(change => Change { ..change, stage: :waiting })
-  Night { name, opening, crew: night.crew, changes }
+// Another night for the same crew, with an empty log. Any cards that it keeps are waiting.
+pub fn afresh(night: Night, name: Words, opening: Minute, keeps_cards: Bool) -> Night {
+  claim every change in result.changes { change.stage is :waiting }
+
+  waiting = night.changes.map(change => Change { ..change, stage: :waiting })
+  Night { name, opening, crew: night.crew, changes: if keeps_cards { waiting } else { [] } }
 }
 
 // Sorts an edited plan into build order, and refuses one that a night can't have.

@@ -30,3 +30,8 @@ pub fn clock(tab: BrowserTab) -> Text { tab.texts(css(".clock strong")).join(" "
 pub fn skip_through(tab: BrowserTab, times: [Str]) {
   for time in times { tab.click("Skip to {time}") }
 }
+
+pub fn choose(tab: BrowserTab, item: Str) {
+  tab.click("Night")
+  tab.click(item)
+}

@@ -7,6 +7,7 @@ import ./change { Minute }
 import ./deadlines { last_safe_moment }
 import ./example { example_session }
 import ./night { Night }
+import ./session { Session }
 import ./standing
 import ./times { next_dawn, wall_minute }
 
@@ -28,6 +29,15 @@ pub live last_safe = last_safe_moment(@retreat, @night.opening)
 
 pub live standings =
   standing.standings(@night, @retreat, @now).sorted_by(it => @session.place_of(it.change.id))
+
+task follow_the_clock {
+  run while @session.clock is :real
+
+  loop {
+    @wall = wall_minute()
+    await sleep(1s)
+  }
+}
 
 // Every change to the night goes through here. The clock is read afresh, since a tab that has been
 // asleep mustn't judge a start by the time at which it dozed off.
@@ -67,3 +77,9 @@ pub fn reorder(move: sortable.Move<Int>) {
 }
 
 pub fn advance(minutes: Int) { @saved.change(it => it.advance(minutes)) }
+
+pub fn replace_session(session: Session) {
+  @wall = wall_minute()
+  @saved.set(session)
+  @history.clear()
+}

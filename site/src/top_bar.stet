@@ -3,6 +3,7 @@ import icons { Icon }
 import ./card_dialog { write_new_card }
 import ./clock_view { ClockView }
 import ./moves
+import ./night_menu { NightMenu }
 import ./state
 
 pub view TopBar() {
@@ -22,6 +23,7 @@ pub view TopBar() {
       >
         <Icon name={icons.undo_2}/><span class="wide-only">"Take back"</span>
       </button>
+      <NightMenu/>
       <button class="primary" aria-label="Add a change" on.click={write_new_card()}>
         <Icon name={icons.plus}/><span class="wide-only">"Add a change"</span>
       </button>

@@ -1,0 +1,48 @@
+// What can be done to the night as a whole.
+import icons { Icon }
+import widgets/dialog
+import widgets/menus
+
+import ./example { example_session }
+import ./night_dialogs { NewNightDialog, SettingsDialog }
+import ./state
+import ./times { next_dawn, wall_minute }
+
+type Form = new_night | settings
+
+var form: Form? = none
+
+pub fn begin_new_night() { @form = :new_night }
+
+pub view NightMenu() {
+  <menus.Menu class="ghost" aria-label="Night">
+    view label() {
+      <span class="wide-only">"Night"</span><Icon name={icons.chevron_down}/>
+    }
+    <menus.MenuItem on.click={begin_new_night()}>"Begin a new night…"</menus.MenuItem>
+    <menus.MenuItem on.click={@form = :settings}>"Name and opening…"</menus.MenuItem>
+    <menus.MenuItem on.click={load_example()}>"Load the example"</menus.MenuItem>
+  </menus.Menu>
+  match @form {
+    some(:new_night) => <NewNightDialog on.close={@form = none}/>
+    some(:settings) => <SettingsDialog on.close={@form = none}/>
+    none => {}
+  }
+}
+
+action load_example() {
+  skip if running
+
+  if await may_replace("Load the example?") {
+    state.replace_session(example_session(next_dawn(wall_minute())))
+  }
+}
+
+fn may_replace(question: Str) -> Bool {
+  await dialog.confirm(
+    question,
+    detail: "This replaces the night that's on the board, and its log.",
+    accept: "Replace",
+    is_destructive: true,
+  )
+}

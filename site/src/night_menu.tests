@@ -1,0 +1,77 @@
+import test_tabs { css, open_blank_tab, open_tab, wait }
+
+import ./reading { choose, clock, column, deadline, headline }
+
+with test_tabs
+
+// A test's own clock begins at 09:00 on March 1, 2027.
+test "a real night follows the device's clock, even across a reload" {
+  tab = open_tab("/")
+  choose(tab, "Begin a new night…")
+  tab.type("The bank opens", "2027-03-01T10:22")
+  tab.click("Begin the night")
+  expect clock(tab) == "09:00" and tab.is_visible("Live") and not tab.is_visible("+5 min")
+  expect column(tab, "waiting") == "C1 C2 C3 C4 C5 C6 C7 C8 C9 C10"
+  expect tab.is_visible("Nothing has happened yet.")
+
+  // C1 takes 45 minutes, and 35 to undo.
+  expect deadline(tab, 1) == "Start by 09:02 in 2 min"
+  tab.reload()
+  wait(181s)
+  expect clock(tab) == "09:03" and tab.is_visible("Override C1")
+}
+
+test "an empty night says what to do" {
+  tab = open_tab("/")
+  choose(tab, "Begin a new night…")
+  tab.type("Name", "Quiet night")
+  tab.click("Keep the cards, and put them all in Waiting")
+  tab.click("Begin the night")
+  expect tab.texts(css("h1")) == ["Quiet night"] and tab.count(css(".change")) == 0
+  expect headline(tab)
+    == "Nothing to undo No change is in place. Start one, and its retreat is worked out here."
+
+  choose(tab, "Load the example")
+  tab.click("Cancel")
+  expect tab.count(css(".change")) == 0
+  choose(tab, "Load the example")
+  tab.click("Replace")
+  expect column(tab, "running") == "C4 C5"
+}
+
+test "a night can't end before it begins, or lose its opening time" {
+  tab = open_tab("/")
+  choose(tab, "Begin a new night…")
+  tab.type("The bank opens", "2027-03-01T06:00")
+  tab.click("Begin the night")
+  expect tab.is_visible("The bank has to open after the night begins.")
+  tab.click("Cancel")
+  choose(tab, "Name and opening…")
+  tab.type("The bank opens", "")
+  tab.click("Save")
+  expect tab.is_visible("Give it a name and an opening time.") and column(tab, "running") == "C4 C5"
+}
+
+test "a later opening moves the deadlines, and is logged" {
+  tab = open_tab("/")
+  choose(tab, "Name and opening…")
+  tab.type("The bank opens", "2027-03-02T06:30")
+  tab.click("Save")
+  expect headline(tab).starts_with("04:40") and tab.is_visible("Start C7")
+  expect tab.texts(css("#log tbody tr"))[0]
+    == "01:30 Opening moved to 06:30 It was 06:00 on Mar 2, 2027"
+}
+
+test "the hour that's lost when the clocks go forward isn't counted" {
+  tab = open_blank_tab()
+  tab.set_time_zone("Europe/London")
+  tab.visit("/")
+  choose(tab, "Begin a new night…")
+  tab.click("A rehearsal, where you move the clock")
+  tab.type("The rehearsal begins", "2027-03-27T23:00")
+  tab.type("The bank opens", "2027-03-28T03:00")
+  tab.click("Begin the night")
+
+  // 01:00 becomes 02:00, so 80 minutes before 03:00 is 00:40.
+  expect deadline(tab, 1) == "Start by 00:40 in 1 h 40 min"
+}
