@@ -9,12 +9,18 @@ import ./log_view { LogView }
 import ./moves
 import ./override_dialog { OverrideDialog }
 import ./retreat_sheet { RetreatSheet }
+import ./state
 import ./timeline { Timeline }
 import ./top_bar { TopBar }
 
 view Page() {
   <main class="page">
     <TopBar/>
+    if state.is_unreadable {
+      <p class="alert danger" role="alert">
+        "The night that was saved in this browser can't be read, so this is the example."
+      </p>
+    }
     <section class="sky" aria-label="The night">
       <Headline/>
       <Timeline/>

@@ -29,7 +29,7 @@ pub type Night {
   pub readonly changes: List<Change>,
   pub readonly log: List<Entry> = [],
 }
-  claim is_in_build_order(@changes) and is_well_founded(@changes)
+  claim is_in_build_order(@changes) and is_well_founded(@changes) and has_every_base(@changes)
   // Apart from mending a slip, only `start` puts a change in place. The log is only ever added to.
   claim every method except [start, take_back] { starts_nothing(old @changes, @changes) }
   claim every method {
@@ -44,6 +44,10 @@ pub fn is_well_founded(changes: [Change]) -> Bool {
     above => not (above.is_irreversible() and above.stage is :undoing(_, _))
       and (not above.is_in_place() or unverified_base(changes, above) is none)
   )
+}
+
+fn has_every_base(changes: [Change]) -> Bool {
+  changes.all(change => change.card.builds_on.all(id => changes.any(base => base.id == id)))
 }
 
 // A change that has to be verified before this one can start.
@@ -64,7 +68,10 @@ spec fn starts_nothing(before: [Change], after: [Change]) -> Bool {
 
 // Returns none if the changes couldn't have come about.
 pub fn Night.of(name: Words, opening: Minute, crew: Crew, changes: [Change]) -> Night? {
-  if not is_in_build_order(changes) or not is_well_founded(changes) { return none }
+  if not (is_in_build_order(changes) and is_well_founded(changes) and has_every_base(changes)) {
+    return none
+  }
+
   Night { name, opening, crew, changes }
 }
 

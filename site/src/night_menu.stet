@@ -5,10 +5,11 @@ import widgets/menus
 
 import ./example { example_session }
 import ./night_dialogs { NewNightDialog, SettingsDialog }
+import ./night_file { OpenDialog, save_copy }
 import ./state
 import ./times { next_dawn, wall_minute }
 
-type Form = new_night | settings
+type Form = new_night | settings | open
 
 var form: Form? = none
 
@@ -21,11 +22,14 @@ pub view NightMenu() {
     }
     <menus.MenuItem on.click={begin_new_night()}>"Begin a new night…"</menus.MenuItem>
     <menus.MenuItem on.click={@form = :settings}>"Name and opening…"</menus.MenuItem>
+    <menus.MenuItem on.click={save_copy()}>"Save a copy"</menus.MenuItem>
+    <menus.MenuItem on.click={@form = :open}>"Open a saved night…"</menus.MenuItem>
     <menus.MenuItem on.click={load_example()}>"Load the example"</menus.MenuItem>
   </menus.Menu>
   match @form {
     some(:new_night) => <NewNightDialog on.close={@form = none}/>
     some(:settings) => <SettingsDialog on.close={@form = none}/>
+    some(:open) => <OpenDialog on.close={@form = none}/>
     none => {}
   }
 }
@@ -33,16 +37,13 @@ pub view NightMenu() {
 action load_example() {
   skip if running
 
-  if await may_replace("Load the example?") {
-    state.replace_session(example_session(next_dawn(wall_minute())))
-  }
-}
-
-fn may_replace(question: Str) -> Bool {
-  await dialog.confirm(
-    question,
+  is_sure = await dialog.confirm(
+    "Load the example?",
     detail: "This replaces the night that's on the board, and its log.",
     accept: "Replace",
     is_destructive: true,
   )
+  if is_sure {
+    state.replace_session(example_session(next_dawn(wall_minute())))
+  }
 }

@@ -91,11 +91,13 @@ fn arranged(changes: [Change]) -> List<Change> {
   claim if succeeds {
     is_in_build_order(result)
       and is_well_founded(result)
+      and has_every_base(result)
       and every change in result { changes.has(change) }
   }
 
+  if not has_every_base(changes) { fail Refusal.gone }
   sorted = sort_for_building(changes) else fail Refusal.circle
-  if not is_in_build_order(sorted) { fail Refusal.circle }
+  if not is_in_build_order(sorted) or not has_every_base(sorted) { fail Refusal.circle }
   if not is_well_founded(sorted) { fail Refusal.already_started }
   sorted
 }

@@ -24,6 +24,7 @@ pub live night = @session.night
 pub live now = @session.now(@wall)
 pub live retreat = @night.retreat(@now)
 
+pub live is_unreadable = @saved.is_unreadable
 pub live can_take_back = @history.can_undo()
 pub live last_safe = last_safe_moment(@retreat, @night.opening)
 

@@ -1,0 +1,48 @@
+// A night as a file, to keep as a record or to hand to the next shift.
+import browser
+import json
+import uploads
+import widgets/dialog
+
+import ./session { Session }
+import ./state
+
+pub fn save_copy() {
+  Files.download(File([json.encode(state.session)], "{state.night.name}.json"))
+}
+
+pub view OpenDialog(on.close) {
+  var problem = ""
+
+  action open(file: File) {
+    restart if running
+
+    // Reading tests the night's claims too, so a file that breaks a rule is refused here.
+    text = (await Files.read_text(file)) else ""
+    if json.try_decode<Session>(text) is some(session) {
+      state.replace_session(session)
+      await on.close()
+    } else {
+      @problem = "That file isn't a night that this board can read. Nothing has been changed."
+    }
+  }
+
+  <dialog.Dialog aria-label="Open a saved night" on.close={on.close()}>
+    <div class="stack">
+      <h2>"Open a saved night"</h2>
+      <p class="alert warning">"This replaces the night that's on the board, and its log."</p>
+      <uploads.DropZone class="empty" on.files={if value.first() is some(file) { open(file) }}>
+        <p>"Drop its file here, or"</p>
+        <uploads.FileButton
+          accept=".json"
+          multiple={false}
+          on.files={if value.first() is some(file) { open(file) }}
+        >
+          "Choose a file"
+        </uploads.FileButton>
+      </uploads.DropZone>
+      if not @problem.is_empty() { <p class="alert danger" role="alert">{@problem}</p> }
+      <div class="row"><button class="end" on.click={on.close()}>"Cancel"</button></div>
+    </div>
+  </dialog.Dialog>
+}

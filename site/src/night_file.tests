@@ -1,0 +1,53 @@
+import test_tabs { BrowserTab, css, open_tab }
+
+import ./reading { choose, column, sign_override }
+
+with test_tabs
+
+fn saved_copy(tab: BrowserTab) -> Text {
+  choose(tab, "Save a copy")
+  tab.downloads()[0].text()
+}
+
+fn drop(tab: BrowserTab, text: Str) {
+  tab.add_file("night.json", "application/json", text.bytes)
+  tab.drop_files(css(".drop-zone"), ["night.json"])
+}
+
+test "a saved copy brings the night and its overrides to another browser" {
+  first = open_tab("/")
+  sign_override(first, 7)
+  second = open_tab("/", browser: "next shift")
+  choose(second, "Open a saved night…")
+  drop(second, saved_copy(first))
+  expect column(second, "running") == "C4 C5 C7" and second.count(css("dialog")) == 0
+  expect second.texts(css(".overrides q")) == ["The audit is on Monday."]
+}
+
+test "a file that's damaged, or that breaks a rule, changes nothing" {
+  tab = open_tab("/")
+  good = saved_copy(tab)
+  tab.click("Start C6")
+  damaged = [
+    "Not JSON",
+    good.replace(`"crew":2`, `"crew":0`),
+    good.replace(`"builds_on":[1]`, `"builds_on":[4]`),  // A circle.
+    good.replace(`"builds_on":[1]`, `"builds_on":[99]`),
+    good.replace(`"builds_on":[3]`, `"builds_on":[4]`),  // C5 would be running on unverified work.
+  ]
+  for text in damaged {
+    choose(tab, "Open a saved night…")
+    drop(tab, text)
+    expect tab.count(css("dialog .danger")) == 1 and column(tab, "running") == "C4 C5 C6"
+    tab.click("Cancel")
+  }
+}
+
+test "a night that can't be read back isn't silently swapped for the example" {
+  tab = open_tab("/")
+  warning = "The night that was saved in this browser can't be read, so this is the example."
+  expect not tab.is_visible(warning)
+  tab.store(:unsent, "backout-board", "Damaged")
+  tab.reload()
+  expect tab.is_visible(warning)
+}
