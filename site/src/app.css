@@ -1,3 +1,5 @@
+.welcome { margin: -.35rem 0; color: var(--faint) }
+
 /* The night runs from left to right, toward a glow where the bank opens. */
 .sky {
   display: grid;

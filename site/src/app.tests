@@ -1,4 +1,4 @@
-import test_tabs { open_tab }
+import test_tabs { css, open_tab }
 
 import ./reading { column, deadline, on_card }
 
@@ -31,4 +31,29 @@ test "every card shows its deadline" {
   expect deadline(tab, 9) == "Start by 02:55 in 1 h 25 min"
   expect deadline(tab, 7) == "Start by 01:10 20 min ago Too late to start without an override."
   expect deadline(tab, 8) == "Start by 03:50 in 2 h 20 min No way back, so it needs an override."
+}
+
+test "the shortcuts work, but not while she's typing" {
+  tab = open_tab("/")
+  tab.click("Start C6")
+  tab.type("Search the log", "n?")
+  expect tab.count(css("dialog")) == 0
+  tab.press_in("Play", "ctrl+z")
+  expect column(tab, "running") == "C4 C5"
+  tab.press("?")
+  tab.click("Close")
+  tab.press("n")
+  expect tab.is_focused("Title") and tab.value("Title") == ""
+}
+
+test "the page fits a phone" {
+  set_time_limit(120s)
+  tab = open_tab("/")
+  tab.resize(360, 740)
+  expect not tab.overflows_horizontally(css("html"))
+}
+
+test "nothing panics, whatever is pressed" {
+  set_time_limit(240s)
+  open_tab("/").run_random_steps(120)
 }

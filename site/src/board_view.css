@@ -1,11 +1,11 @@
-.board { display: grid; grid-template-columns: repeat(4, minmax(0, 1fr)); gap: .6rem }
+.board { display: grid; grid-template-columns: repeat(4, minmax(0, 1fr)); gap: .5rem }
 
 .lane {
   position: relative;
   display: flex;
   flex-direction: column;
   gap: .6rem;
-  padding: .75rem .5rem .5rem;
+  padding: .75rem .4rem .4rem;
   border-radius: 12px;
   background: var(--well);
 }
@@ -33,6 +33,8 @@ h2 span { color: var(--faint) }
   text-align: center;
   pointer-events: none;
 }
+
+.hint button { pointer-events: auto }
 
 @media (max-width: 62rem) {
   .board { grid-template-columns: repeat(2, minmax(0, 1fr)) }

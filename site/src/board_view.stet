@@ -1,6 +1,7 @@
 // The four columns of cards.
 import extra/sortable
 
+import ./card_dialog { write_new_card }
 import ./card_view { CardView }
 import ./columns { Column, column_of }
 import ./moves
@@ -23,7 +24,11 @@ pub view BoardView() {
         <sortable.Column board={@board} index={at} label={column.label} class="cards">
           view row(standing) { <CardView standing={standing}/> }
         </sortable.Column>
-        if @lists[at].is_empty() { <p class="hint">{column.when_empty}</p> }
+        if column is :waiting and state.night.changes.is_empty() {
+          <p class="hint"><button on.click={write_new_card()}>"Add the first change"</button></p>
+        } else if @lists[at].is_empty() {
+          <p class="hint">{column.when_empty}</p>
+        }
       </section>
     }
   </div>

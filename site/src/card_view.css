@@ -4,6 +4,7 @@
   flex: 1;
   gap: .4rem;
   min-width: 0;
+  container-type: inline-size;
 }
 
 .change.undoing { --accent-bar: var(--undo) }
@@ -40,3 +41,12 @@ footer button { background: #2b375e }
 footer button:hover { background: #3a497a }
 footer .pencil { flex: none; margin: 0 -.3rem 0 auto; background: none; color: var(--faint) }
 .blocked { font-style: italic }
+
+/* On a small laptop, this keeps the estimates and the deadline to a line each. */
+@container (max-width: 14.5rem) {
+  h3 { font-size: .88rem }
+  .about, .estimates { column-gap: .35rem; font-size: .73rem }
+  .deadline { padding-inline: .35rem }
+  .when, .when small { font-size: .71rem }
+  .when strong { font-size: .95rem }
+}

@@ -12,16 +12,16 @@ pub data Bar { key id: Int, title: Text, kind: BarKind, start: Int, end: Int }
 // `work` has as many lanes as it takes to keep its bars apart, and `undoing` one for each engineer.
 pub data Chart { from: Int, to: Int, work: List<List<Bar>>, undoing: List<List<Bar>> }
 
-// The room that's left after opening, or after whatever runs past it.
-const margin = 20
-
 pub fn chart_of(night: Night, retreat: Retreat, now: Minute) -> Chart {
   work = packed(night.changes.filter_map(change => work_bar(change, now)))
   undoing = retreat_lanes(night, retreat, now)
   times = (work + undoing).flat_map(lane => lane.flat_map(bar => [bar.start, bar.end]))
   first = min(times.min() else now, min(now, night.opening))
   last = max(times.max() else now, max(now, night.opening))
-  Chart { from: first - minute_of_day(first) % 60, to: last + margin, work, undoing }
+  from = first - minute_of_day(first) % 60
+
+  // A little room is left after opening, or after whatever runs past it.
+  Chart { from, to: last + (last - from) / 20 + 1, work, undoing }
 }
 
 pub fn Chart.percent(self, minute: Int) -> F64 { F64(minute - @from) * 100.0 / F64(@to - @from) }

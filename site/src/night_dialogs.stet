@@ -53,11 +53,11 @@ pub view SettingsDialog(on.close) {
 type Kind = rehearsal | real
 
 pub view NewNightDialog(on.close) {
-  var name: Text = state.night.name
+  var name: Text = if state.session.is_example { "Change night" } else { state.night.name }
   var opening: Moment? = moment_of(suggested_opening())
   var begins: Moment? = moment_of(suggested_opening() - usual_night)
   var kind = Kind.real
-  var keeps_cards = true
+  var keeps_cards = not state.session.is_example
   var problem = ""
 
   fn submit() {

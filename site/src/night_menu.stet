@@ -18,7 +18,7 @@ pub fn begin_new_night() { @form = :new_night }
 pub view NightMenu() {
   <menus.Menu class="ghost" aria-label="Night">
     view label() {
-      <span class="wide-only">"Night"</span><Icon name={icons.chevron_down}/>
+      <span class="wide-only">"Night"</span><Icon name={icons.ellipsis_vertical}/>
     }
     <menus.MenuItem on.click={begin_new_night()}>"Begin a new night…"</menus.MenuItem>
     <menus.MenuItem on.click={@form = :settings}>"Name and opening…"</menus.MenuItem>

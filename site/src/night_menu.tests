@@ -9,6 +9,7 @@ test "a real night follows the device's clock, even across a reload" {
   tab = open_tab("/")
   choose(tab, "Begin a new night…")
   tab.type("The bank opens", "2027-03-01T10:22")
+  tab.click("Keep the cards, and put them all in Waiting")
   tab.click("Begin the night")
   expect clock(tab) == "09:00" and tab.is_visible("Live") and not tab.is_visible("+5 min")
   expect column(tab, "waiting") == "C1 C2 C3 C4 C5 C6 C7 C8 C9 C10"
@@ -23,13 +24,13 @@ test "a real night follows the device's clock, even across a reload" {
 
 test "an empty night says what to do" {
   tab = open_tab("/")
-  choose(tab, "Begin a new night…")
+  tab.click("begin your own night")
   tab.type("Name", "Quiet night")
-  tab.click("Keep the cards, and put them all in Waiting")
   tab.click("Begin the night")
   expect tab.texts(css("h1")) == ["Quiet night"] and tab.count(css(".change")) == 0
   expect headline(tab)
     == "Nothing to undo No change is in place. Start one, and its retreat is worked out here."
+  expect tab.is_visible("Add the first change") and not tab.is_visible("begin your own night")
 
   choose(tab, "Load the example")
   tab.click("Cancel")
@@ -70,6 +71,7 @@ test "the hour that's lost when the clocks go forward isn't counted" {
   tab.click("A rehearsal, where you move the clock")
   tab.type("The rehearsal begins", "2027-03-27T23:00")
   tab.type("The bank opens", "2027-03-28T03:00")
+  tab.click("Keep the cards, and put them all in Waiting")
   tab.click("Begin the night")
 
   // 01:00 becomes 02:00, so 80 minutes before 03:00 is 00:40.

@@ -8,7 +8,12 @@ import ./night { Night }
 pub type Timekeeping = rehearsal(now: Minute) | real
 
 // `card_order` has ids, from the top of a column down. A card that it leaves out comes last.
-pub data Session { night: Night, clock: Timekeeping, card_order: List<Int> = [] }
+pub data Session {
+  night: Night,
+  clock: Timekeeping,
+  card_order: List<Int> = [],
+  is_example: Bool = false,
+}
 
 pub Timekeeping is Json
 pub Session is Json

@@ -8,3 +8,10 @@ hgroup p { font-size: .68rem }
 h1 { margin: 0; overflow: hidden; font-size: 1.2rem; line-height: 1.25; text-overflow: ellipsis; white-space: nowrap }
 
 .tools { display: flex; align-items: center; gap: .25rem }
+
+@media (max-width: 30rem) {
+  .top { column-gap: .25rem }
+  .name > :global(svg) { display: none }
+  h1 { font-size: 1.05rem }
+  .tools { gap: 0 }
+}

@@ -2,6 +2,7 @@ import icons { Icon }
 
 import ./card_dialog { write_new_card }
 import ./clock_view { ClockView }
+import ./help { open_help }
 import ./moves
 import ./night_menu { NightMenu }
 import ./state
@@ -24,6 +25,14 @@ pub view TopBar() {
         <Icon name={icons.undo_2}/><span class="wide-only">"Take back"</span>
       </button>
       <NightMenu/>
+      <button
+        class="ghost icon"
+        aria-label="How the board works"
+        data-tip="How the board works"
+        on.click={open_help()}
+      >
+        <Icon name={icons.circle_question_mark}/>
+      </button>
       <button class="primary" aria-label="Add a change" on.click={write_new_card()}>
         <Icon name={icons.plus}/><span class="wide-only">"Add a change"</span>
       </button>

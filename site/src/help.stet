@@ -1,0 +1,56 @@
+// The keyboard's shortcuts, and the sheet that explains the board's figures.
+import widgets/dialog
+import widgets/shortcuts
+
+import ./card_dialog { write_new_card }
+import ./moves
+
+type Shortcut = add | take_back | help
+
+const commands = [
+  shortcuts.Command { id: Shortcut.add, label: "Add a change", keys: "n" },
+  shortcuts.Command { id: Shortcut.take_back, label: "Take back a slip", keys: "mod+z" },
+  shortcuts.Command { id: Shortcut.help, label: "How the board works", keys: "?" },
+]
+
+var listener = shortcuts.Listener()
+var is_open = false
+
+pub fn open_help() { @is_open = true }
+
+pub fn hear_key(key: KeyEvent) {
+  match @listener.press(key, commands) else return {
+    :add => write_new_card()
+    :take_back => moves.take_back()
+    :help => open_help()
+  }
+}
+
+table Term     | word: Str          | meaning: Str {
+  retreat      | "The retreat"      | "Undoing everything that has been started, each change before anything it was built on, shared among the engineers. Running work is dropped, and takes its whole time to undo."
+  last_safe    | "Last safe moment" | "The last minute at which the retreat can be called and still end by opening."
+  decide_by    | "Decide by"        | "The last minute to decide against a change. Backing it out begins with whatever was built on it, and each deadline leaves room for all the others."
+  start_by     | "Start by"         | "The last minute to start a change and still have time to make it, check it and undo everything."
+  override     | "Override"         | "A name and a reason, which go in the log. A change needs one if its retreat would run past opening, counting from when all that's running has been checked."
+  irreversible | "Irreversible"     | "Such a change always needs an override. Once it has started, neither it nor anything under it can be undone."
+}
+
+pub view HelpSheet() {
+  if not @is_open { return }
+
+  <dialog.Sheet side={:right} aria-label="How the board works" on.close={@is_open = false}>
+    <div class="stack">
+      <header>
+        <h2>"How the board works"</h2>
+        <button on.click={@is_open = false}>"Close"</button>
+      </header>
+      <p>
+        "Move a card with its buttons, or drag it. The night is kept in this browser, and isn't sent anywhere."
+      </p>
+      <dl class="terms">
+        for term in Term.all { <div><dt>{term.word}</dt><dd>{term.meaning}</dd></div> }
+      </dl>
+      <shortcuts.Sheet commands={commands}/>
+    </div>
+  </dialog.Sheet>
+}
