@@ -57,3 +57,12 @@ test "nothing panics, whatever is pressed" {
   set_time_limit(240s)
   open_tab("/").run_random_steps(120)
 }
+
+test "pointing at a card picks out what backing it out would undo" {
+  tab = open_tab("/")
+  tab.hover(css("#card-2 h3"))
+  expect tab.texts(css(".step.lit h3 b")) == ["C4", "C2"]
+  expect tab.texts(css(".change.lit .about > b")) == ["C4", "C2"]
+  tab.hover(css("#card-6 h3"))
+  expect tab.count(css(".lit")) == 0
+}

@@ -6,6 +6,7 @@ import ./change { Card, Change }
 import ./columns { Move }
 import ./moves
 import ./night { placed_above, unverified_base }
+import ./spotlight
 import ./standing { Standing }
 import ./state
 import ./times { clock_text }
@@ -19,7 +20,10 @@ pub view CardView(standing: Standing) {
     class="change"
     tabindex="-1"
     class.undoing={@change.stage is :undoing(_, _)}
+    class.lit={spotlight.is_lit(@change.id)}
     aria-label={@change.card.title}
+    on.pointerenter={spotlight.point_at(@change.id)}
+    on.pointerleave={spotlight.point_at(none)}
   >
     <h3>{@change.card.title}</h3>
     <p class="about">

@@ -45,7 +45,7 @@ pub view HelpSheet() {
         <button on.click={@is_open = false}>"Close"</button>
       </header>
       <p>
-        "Move a card with its buttons, or drag it. The night is kept in this browser, and isn't sent anywhere."
+        "Move a card with its buttons, or drag it. Point at one to see what backing it out would undo. The night is kept in this browser, and isn't sent anywhere."
       </p>
       <dl class="terms">
         for term in Term.all { <div><dt>{term.word}</dt><dd>{term.meaning}</dd></div> }

@@ -34,6 +34,7 @@ q { font-style: italic }
   .how { color: #c3cbe4; white-space: pre-line }
   .number, .what b { color: var(--undo) }
   .under-way .number { background: var(--undo); color: #13132f }
+  .lit { background: #221f4a; box-shadow: -.5rem 0 #221f4a, .5rem 0 #221f4a }
   .latest { color: var(--tone) }
   button { flex: none; background: #2a2757 }
   button:hover { background: #3a3470 }

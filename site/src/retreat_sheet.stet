@@ -6,6 +6,7 @@ import ./columns { Move }
 import ./deadlines { latest_starts }
 import ./log { Entry, was_taken_back }
 import ./moves
+import ./spotlight
 import ./state
 import ./times { clock_text, date_text, span_text, tone_of }
 import ./timetable { Step }
@@ -57,7 +58,7 @@ view StepView(number: Int, step: Step, latest: Int) {
   live card = step.change.card
   live is_under_way = step.change.stage is :undoing(_, _)
 
-  <li class="step" class.under-way={@is_under_way}>
+  <li class="step" class.under-way={@is_under_way} class.lit={spotlight.is_lit(step.change.id)}>
     <span class="number">"{number}"</span>
     <div class="what">
       <h3><b>{tag(step.change.id)}</b> " {@card.title}"</h3>

@@ -43,6 +43,8 @@
   transition: left .3s, width .3s;
 }
 
+.bar.lit { box-shadow: inset 0 0 0 1.5px #fff }
+
 .running { --color: var(--work) }
 .verified { --color: var(--calm) }
 .undo, .under_way { --color: var(--undo) }

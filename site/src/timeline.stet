@@ -2,6 +2,7 @@
 import icons { Icon }
 
 import ./chart { Bar, Chart, chart_of }
+import ./spotlight
 import ./state
 import ./times { clock_text, tone_of }
 import ./wording { tag }
@@ -57,6 +58,7 @@ view Lane(label: Str, bars: [Bar], chart: Chart) {
     for bar in bars {
       <div
         class="bar {bar.kind.name}"
+        class.lit={spotlight.is_lit(bar.id)}
         class.overdue={bar.kind is not :verified and bar.end > state.night.opening}
         style.left="{chart.percent(bar.start)}%"
         style.width="{chart.percent(bar.end) - chart.percent(bar.start)}%"
