@@ -40,6 +40,13 @@ pub Change is Json
 // The minutes from a change's start until it's known to have worked.
 pub fn Card.work(self) -> Int { @make + @check }
 
+pub fn Change.started_at(self) -> Minute? {
+  match @stage {
+    :running(since) | :verified(since, _) => since
+    else => none
+  }
+}
+
 // Who is undoing it, if anyone is.
 pub fn Change.engineer(self) -> Size? {
   :undoing(_, engineer) = @stage else return none

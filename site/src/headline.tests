@@ -36,10 +36,12 @@ test "passing the last safe moment is only an alarm while something is unverifie
   tab.click("+5 min")
   expect headline(tab) == "04:10 5 min ago A full retreat would now end 5 min after opening."
   expect tab.count(css(".verdict.tone-late")) == 1
+  expect tab.count(css("#card-4 .tone-late")) == 1
   tab.click("Verify C4")
   tab.click("Verify C5")
   expect headline(tab)
     .ends_with("Everything in place is verified. It's too late to undo it all by opening.")
+  expect tab.count(css("#card-4 .tone-settled")) == 1
   tab.click("Skip to 06:00")
   expect headline(tab) == "06:00 5 verified, 1 backed out, 0 unfinished and 4 waiting."
 }

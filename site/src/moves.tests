@@ -48,7 +48,7 @@ test "a late start shows its sum, and waits for both a name and a reason" {
 
   sign_override(tab, 7)
   expect column(tab, "running") == "C4 C5 C7"
-  expect deadline(tab, 7).ends_with("Its check won't have ended by then.")
+  expect deadline(tab, 7).ends_with("Its check is due to end after that.")
   expect deadline(tab, 6).ends_with("Needs an override while a slower change is running.")
 }
 
@@ -60,8 +60,8 @@ test "an irreversible start names what it will hold, and then holds it" {
   ]
   tab.click("Don't start")
   sign_override(tab, 8)
-  expect deadline(tab, 8) == "Deadline passed No way back"
-  expect deadline(tab, 3).ends_with("Held by “Destroy the old keys”, which is irreversible.")
+  expect deadline(tab, 8) == "No way back since 01:30"
+  expect deadline(tab, 3) == "No way back since 01:30 Held by C8, which is irreversible."
   expect tab.is_visible("Back out C5") and not tab.is_visible("Back out C8")
 }
 
@@ -109,4 +109,13 @@ test "an override that's signed after another tab has started the card does noth
   first.click("Record and start")
   expect toast(first).contains("That card has already moved.")
   expect column(first, "running") == "C4 C5 C7"
+}
+
+test "a card warns when a backout below it means that it can't be ready in time" {
+  tab = open_tab("/")
+  tab.click("Back out C5")
+  expect deadline(tab, 5) == "Finish by 05:45 in 4 h 15 min"
+
+  // C5 needs 40 minutes to undo, and then 50 to make and check again.
+  expect deadline(tab, 9) == "Start by 02:55 in 1 h 25 min Its bases won't be verified until 03:00."
 }

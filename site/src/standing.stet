@@ -15,9 +15,8 @@ pub type Deadline =
   | to_start(Prospect)
   | to_decide(Int)
   | to_finish_undo(Int)
-  // It can't be undone any more. This names the irreversible change that holds it, or none if it's
-  // irreversible itself.
-  | past_return(held_by: Text?)
+  // It can't be undone any more. What holds it is itself, or an irreversible change on top of it.
+  | past_return(holder: Change)
 
 pub data Standing { change: Change, deadline: Deadline }
 
@@ -86,11 +85,15 @@ fn ready_times(changes: [Change], now: Minute) -> Map<Int, Int> {
   ready
 }
 
-fn holder_of(change: Change, changes: [Change]) -> Text? {
-  if change.is_irreversible() { return none }
+// The irreversible change that keeps this one in place. If there are several, it's the first to
+// have started.
+fn holder_of(change: Change, changes: [Change]) -> Change {
   above = ids_above(changes, change.id)
-  holder = try changes.first_where(
-    other => above.has(other.id) and other.is_in_place() and other.is_irreversible()
+  holders = changes.filter(
+    other => (other.id == change.id or above.has(other.id))
+      and other.is_in_place()
+      and other.is_irreversible()
   )
-  holder.card.title
+  holders.min_by(holder => holder.started_at() else 0)
+    else panic("a change only stays if it's held")
 }

@@ -17,14 +17,11 @@ test "a waiting card counts the bases that haven't started yet" {
   ]
 }
 
-test "a held card names the irreversible change, however far up that is" {
-  var top = for_good(3, on: [2])
-  top.card.title = "Shred the keys"
-  expect deadlines_at(100, [placed(1, 10), placed(2, 10, on: [1]), top]) == [
-    :past_return("Shred the keys"),
-    :past_return("Shred the keys"),
-    :past_return(none),
-  ]
+test "a held card names the first irreversible change to hold it, however far up that is" {
+  later = for_good(3, on: [1], stage: :running(90))
+  first = for_good(4, on: [2], stage: :running(80))
+  expect deadlines_at(100, [placed(1, 10), placed(2, 10, on: [1]), later, first])
+    == [:past_return(first), :past_return(first), :past_return(later), :past_return(first)]
 }
 
 test "an undo that's under way has to end in time for the next" {

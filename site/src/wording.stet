@@ -15,16 +15,17 @@ pub fn notice_for(standing: Standing, now: Minute) -> Notice {
   change = standing.change
   match standing.deadline {
     :to_start(prospect) => start_notice(change, prospect, now)
-    :to_decide(deadline) => Notice {
-      ..due("Decide by", deadline, now),
-      note: check_note(change, deadline),
-    }
-    :to_finish_undo(deadline) => due("Finish undo by", deadline, now)
+    :to_decide(deadline) => decide_notice(change, deadline, now)
+    :to_finish_undo(deadline) => due("Finish by", deadline, now)
     :past_return(holder) => Notice {
-      label: "Deadline passed",
-      time: "No way back",
+      label: "No way back since",
+      time: clock_text(holder.started_at() else now),
       tone: :settled,
-      note: if holder is some(title) { "Held by “{title}”, which is irreversible." } else { "" },
+      note: if holder.id == change.id {
+        ""
+      } else {
+        "Held by {tag(holder.id)}, which is irreversible."
+      },
     }
   }
 }
@@ -56,9 +57,18 @@ fn start_notice(change: Change, prospect: Prospect, now: Minute) -> Notice {
   Notice { ..notice, tone, note }
 }
 
-fn check_note(change: Change, deadline: Int) -> Text {
-  :running(since) = change.stage else return ""
-  if since + change.card.work() > deadline { "Its check won't have ended by then." } else { "" }
+// On a good night every verified card passes its deadline, so that isn't shown as an alarm.
+fn decide_notice(change: Change, deadline: Int, now: Minute) -> Notice {
+  notice = due("Decide by", deadline, now)
+  match change.stage {
+    :verified(_, _) if now > deadline => Notice { ..notice, tone: :settled }
+    :running(since) if since + change.card.work() > deadline => Notice {
+      ..notice,
+      tone: :late,
+      note: "Its check is due to end after that.",
+    }
+    else => notice
+  }
 }
 
 // What's happening to a change, and how much of that is done, out of 100.
