@@ -17,6 +17,11 @@ p, dl, dd { margin: 0 }
 .crew span { min-width: 1.5ch; text-align: center }
 .crew button { border-color: #ffffff30; background: #ffffff12 }
 
+/* The link is only needed where the retreat has dropped below the board. */
+@media (min-width: 76.01rem) {
+  .to-retreat { display: none }
+}
+
 @media (max-width: 40rem) {
   .facts { flex: 1 1 100%; display: grid; grid-template-columns: 1.1fr 1fr auto; gap: .75rem }
   .facts dd { font-size: 1.1rem }

@@ -18,6 +18,7 @@ pub view Headline() {
       <h2 class="eyebrow">{@summary.label}</h2>
       <p class="figure"><strong>{@summary.figure}</strong> <span>{@summary.countdown}</span></p>
       <p class="sentence" role="status">{@summary.sentence}</p>
+      <a class="to-retreat" href="#retreat">"See the order for undoing"</a>
     </div>
     <dl class="facts">
       <div>

@@ -68,7 +68,7 @@ view StepView(number: Int, step: Step, latest: Int) {
         if @is_under_way {
           <span>"Under way"</span>
         } else {
-          <span class="latest tone-{tone_of(latest, state.now).name}">
+          <span class="latest tone-{tone_of(latest, state.now + step.start).name}">
             "Begin by {clock_text(latest)}"
           </span>
         }

@@ -64,3 +64,12 @@ test "the printout is the retreat alone, with its night and its time" {
       + "The retreat takes 1 h 50 min with 2 engineers, so the last safe moment is 04:10.",
   ]
 }
+
+test "a step that can't be reached in time is red, though its own time hasn't come" {
+  tab = open_tab("/")
+  skip_through(tab, ["01:40", "02:10", "04:10"])
+  tab.click("+5 min")
+  tab.click("Begin undoing C4")
+  expect tab.texts(css(".step .tone-late")) == ["Begin by 04:55", "Begin by 05:25"]
+  expect tab.texts(css("#card-4 .tone-late")) == ["Finish by 04:55 in 40 min"]
+}

@@ -60,7 +60,8 @@ table tone_for(minutes_left: Int) -> Tone {
   else   => :late
 }
 
-pub fn tone_of(deadline: Int, now: Minute) -> Tone { tone_for(deadline - now) }
+// `soonest` is the first moment at which the thing could be done, which is often now.
+pub fn tone_of(deadline: Int, soonest: Int) -> Tone { tone_for(deadline - soonest) }
 
 expect [0, 59, 60, 61].map(span_text) == ["0 min", "59 min", "1 h", "1 h 1 min"]
 expect [99, 100, 175].map(at => countdown_text(at, 100)) == ["1 min ago", "now", "in 1 h 15 min"]

@@ -16,7 +16,10 @@ pub fn notice_for(standing: Standing, now: Minute) -> Notice {
   match standing.deadline {
     :to_start(prospect) => start_notice(change, prospect, now)
     :to_decide(deadline) => decide_notice(change, deadline, now)
-    :to_finish_undo(deadline) => due("Finish by", deadline, now)
+    :to_finish_undo(deadline) => Notice {
+      ..due("Finish by", deadline, now),
+      tone: tone_of(deadline, now + change.minutes_to_undo(now)),
+    }
     :past_return(holder) => Notice {
       label: "No way back since",
       time: clock_text(holder.started_at() else now),
