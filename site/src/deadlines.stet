@@ -57,6 +57,13 @@ pub fn decision_deadlines(retreat: Retreat, opening: Minute) -> List<Int> {
     }
   }
 
+  // It's no earlier than that, either.
+  claim every i, base in steps {
+    result[i] == starts[i] or any j in 0..i {
+      steps[j].change.is_built_on(base.change) and result[i] == result[j]
+    }
+  }
+
   var deadlines = List<Int>()
   for i, start in latest_starts(retreat, opening) {
     invariant deadlines.size == i and every base in 0..i {
