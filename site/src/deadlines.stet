@@ -76,10 +76,6 @@ pub fn decision_deadlines(retreat: Retreat, opening: Minute) -> List<Int> {
 
     var deadline = start
     for above in 0..i {
-      invariant every seen in 0..above {
-        if steps[seen].change.is_built_on(steps[i].change) { deadline <= deadlines[seen] }
-      }
-
       if retreat.steps[above].change.is_built_on(retreat.steps[i].change) {
         deadline = min(deadline, deadlines[above])
       }

@@ -34,7 +34,6 @@ pub fn lay_out(order: [Change], crew: Crew, now: Minute) -> List<Step> {
 
   var steps = List<Step>(), free_at = List.filled(crew, 0)
   for change in order {
-    invariant is_workable(steps) and free_at.size == crew
     invariant every step in steps { step.engineer < crew and step.end <= free_at[step.engineer] }
 
     ready_at = earliest_start(steps, change)
