@@ -66,3 +66,20 @@ test "pointing at a card picks out what backing it out would undo" {
   tab.hover(css("#card-6 h3"))
   expect tab.count(css(".lit")) == 0
 }
+
+test "a running card's meter shows how much of its time has gone" {
+  tab = open_tab("/")
+
+  // C4 is 30 minutes into its 70, and C5 is 40 into its 50.
+  for (id, width) in [(4, "width: 42%"), (5, "width: 80%")] {
+    expect (tab.attribute(css("#card-{id} .meter div"), "style") else "").contains(width)
+  }
+}
+
+test "Start says beforehand what the last safe moment will be" {
+  tab = open_tab("/")
+  tab.click("Verify C4")
+  tab.click("+5 min")
+  tab.click("Verify C5")
+  expect tab.attribute("Start C9", "data-tip") == "With this started, the last safe moment is 03:45"
+}

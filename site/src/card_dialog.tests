@@ -77,3 +77,13 @@ test "a card can be removed" {
   tab.click("Remove")
   expect column(tab, "waiting") == "C6 C7 C8" and tab.count(css("dialog")) == 0
 }
+
+test "a card's system and its way back reach the board and the sheet" {
+  tab = open_tab("/")
+  tab.click("Edit C4")
+  tab.type("System", "Faster payments")
+  tab.type("How to undo it", "Ring Bo first.")
+  tab.click("Save")
+  expect on_card(tab, 4, ".about") == "C4 Faster payments on C2"
+  expect tab.texts(css(".step .how"))[0] == "Ring Bo first."
+}

@@ -77,3 +77,11 @@ test "the hour that's lost when the clocks go forward isn't counted" {
   // 01:00 becomes 02:00, so 80 minutes before 03:00 is 00:40.
   expect deadline(tab, 1) == "Start by 00:40 in 1 h 40 min"
 }
+
+test "a move in the last night can't be taken back in the next" {
+  tab = open_tab("/")
+  tab.click("Start C6")
+  tab.click("begin your own night")
+  tab.click("Begin the night")
+  expect tab.is_disabled("Take back")
+}
