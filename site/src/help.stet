@@ -26,15 +26,6 @@ pub fn hear_key(key: KeyEvent) {
   }
 }
 
-table Term     | word: Str          | meaning: Str {
-  retreat      | "The retreat"      | "Undoing everything that has been started, each change before anything it was built on, shared among the engineers. Running work is dropped, and takes its whole time to undo."
-  last_safe    | "Last safe moment" | "The last minute at which the retreat can be called and still end by opening."
-  decide_by    | "Decide by"        | "The last minute to decide against a change. Backing it out begins with whatever was built on it, and each deadline leaves room for all the others."
-  start_by     | "Start by"         | "The last minute to start a change and still have time to make it, check it and undo everything."
-  override     | "Override"         | "A name and a reason, which go in the log. A change needs one if its retreat would run past opening, counting from when all that's running has been checked."
-  irreversible | "Irreversible"     | "Such a change always needs an override. Once it has started, neither it nor anything under it can be undone."
-}
-
 pub view HelpSheet() {
   if not @is_open { return }
 
@@ -45,12 +36,43 @@ pub view HelpSheet() {
         <button on.click={@is_open = false}>"Close"</button>
       </header>
       <p>
-        "Move a card with its buttons, or drag it. Point at one to see what backing it out would undo. The night is kept in this browser, and isn't sent anywhere."
+        "Move a card with its buttons, or drag it. Point at one to see what backing it out would "
+        "undo. The night is kept in this browser, and isn't sent anywhere."
       </p>
-      <dl class="terms">
-        for term in Term.all { <div><dt>{term.word}</dt><dd>{term.meaning}</dd></div> }
-      </dl>
+      <Terms/>
       <shortcuts.Sheet commands={commands}/>
     </div>
   </dialog.Sheet>
+}
+
+view Terms() {
+  <dl class="terms">
+    <Term word="The retreat">
+      "Undoing everything that has been started, each change before anything it was built on, "
+      "shared among the engineers. Running work is dropped, and takes its whole time to undo."
+    </Term>
+    <Term word="Last safe moment">
+      "The last minute at which the retreat can be called and still end by opening."
+    </Term>
+    <Term word="Decide by">
+      "The last minute to decide against a change. Backing it out begins with whatever was built "
+      "on it, and each deadline leaves room for all the others."
+    </Term>
+    <Term word="Start by">
+      "The last minute to start a change and still have time to make it, check it and undo "
+      "everything."
+    </Term>
+    <Term word="Override">
+      "A name and a reason, which go in the log. A change needs one if its retreat would run past "
+      "opening, counting from when all that's running has been checked."
+    </Term>
+    <Term word="Irreversible">
+      "Such a change always needs an override. Once it has started, neither it nor anything under "
+      "it can be undone."
+    </Term>
+  </dl>
+}
+
+view Term(word: Str, children: view()) {
+  <div><dt>{word}</dt><dd>children()</dd></div>
 }

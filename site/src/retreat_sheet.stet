@@ -48,7 +48,8 @@ view PaperHeading() {
     if state.session.clock is :rehearsal(_) { " (rehearsal)" }
     ", as of {clock_text(state.now)} on {date_text(state.now)}. Opening is at {clock_text(night.opening)}."
     if not state.retreat.steps.is_empty() {
-      " The retreat takes {span_text(state.retreat.length)} with {night.crew.with_noun("engineer", "engineers")}, so "
+      " The retreat takes {span_text(state.retreat.length)} "
+      "with {night.crew.with_noun("engineer", "engineers")}, so "
       <strong>"the last safe moment is {clock_text(state.last_safe)}."</strong>
     }
   </p>

@@ -68,7 +68,8 @@ fn after_opening(night: Night) -> Summary {
     label: "The bank opened at",
     figure: clock_text(night.opening),
     tone: if unfinished(night) == 0 { :calm } else { :late },
-    sentence: "{verified} verified, {backed_out} backed out, {unfinished(night)} unfinished and {waiting} waiting.",
+    sentence: "{verified} verified, {backed_out} backed out, "
+      + "{unfinished(night)} unfinished and {waiting} waiting.",
   }
 }
 
