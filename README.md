@@ -31,9 +31,9 @@ The night is kept in the browser. **Save a copy** writes it to a file, with its 
    undone until all that's in place on top of it has been, however long the chain.
 2. **A card can't start without a recorded override if its retreat would run past opening.** It's
    proved that after any start, either all that's running could fail its check and the retreat would
-   still end by opening, or the log has an override for that start. It's also proved that a card
-   that's ready is refused for no other reason, that nothing else starts a waiting card, and that
-   the night's log is only ever added to.
+   still end by opening, or the log has an override for that start. It's also proved that a
+   reversible card whose bases are verified is refused for no other reason, that no other move starts
+   a waiting card, and that the night's log is only ever added to.
 3. **An irreversible change is never a step to undo.** That's proved of every retreat.
 
 These are proved too:
