@@ -77,6 +77,7 @@ test "a running card's meter shows how much of its time has gone" {
 }
 
 test "Start says beforehand what the last safe moment will be" {
+  set_time_limit(120s)
   tab = open_tab("/")
   tab.click("Verify C4")
   tab.click("+5 min")

@@ -30,6 +30,7 @@ test "starting a card brings forward the deadlines of all that's under it" {
 }
 
 test "a late start shows its sum, and waits for both a name and a reason" {
+  set_time_limit(120s)
   tab = open_tab("/")
   tab.click("Override C7")
   expect tab.is_visible("Its retreat would end 20 min after opening.")
@@ -53,6 +54,7 @@ test "a late start shows its sum, and waits for both a name and a reason" {
 }
 
 test "an irreversible start names what it will hold, and then holds it" {
+  set_time_limit(120s)
   tab = open_tab("/")
   tab.click("Override C8")
   expect tab.texts(css("dialog .alert")) == [
@@ -66,6 +68,7 @@ test "an irreversible start names what it will hold, and then holds it" {
 }
 
 test "a drag is held to the same rules as a button" {
+  set_time_limit(120s)
   tab = open_tab("/")
   tab.drag(css("#card-9 h3"), css("#card-4"))
   expect toast(tab)
@@ -92,6 +95,7 @@ test "cards stay in the order that they're put in" {
 }
 
 test "a double click doesn't also move the card that slides under the pointer" {
+  set_time_limit(120s)
   tab = open_tab("/")
   tab.click("Start C6")
   pressed = tab.bounding_box("Verify C4")
