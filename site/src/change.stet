@@ -54,7 +54,12 @@ pub fn Change.engineer(self) -> Size? {
 }
 
 // Whether any of the change is in the bank's systems, and so would have to be undone.
-pub fn Change.is_in_place(self) -> Bool { @stage is :running(_) | :verified(_, _) | :undoing(_, _) }
+pub fn Change.is_in_place(self) -> Bool {
+  // Most other claims are in these terms, so they'd all share a slip here.
+  claim result == (@stage is not :waiting | :backed_out(_))
+
+  @stage is :running(_) | :verified(_, _) | :undoing(_, _)
+}
 
 pub fn Change.is_irreversible(self) -> Bool { @card.way_back is :irreversible }
 

@@ -137,6 +137,12 @@ spec fn Night.is_safe_with(self, id: Int, now: Minute) -> Bool {
 
 pub fn Night.verify(edit self, id: Int, now: Minute) {
   claim if fails { identical(self, old self) }
+  claim succeeds == any was in old @changes { was.id == id and was.stage is :running(_) }
+  claim every was in old @changes {
+    if was.id == id and was.stage is :running(since) {
+      is_move(old self, self, was, :verified(since, now), :verified, now)
+    }
+  }
 
   at = @position(id)
   :running(since) = @changes[at].stage else fail Refusal.wrong_stage
@@ -146,6 +152,17 @@ pub fn Night.verify(edit self, id: Int, now: Minute) {
 
 pub fn Night.begin_undo(edit self, id: Int, now: Minute) {
   claim if fails { identical(self, old self) }
+  claim every was in old @changes {
+    if succeeds and was.id == id {
+      any engineer: Size {
+        is_move(old self, self, was, :undoing(now, engineer), :began_undo, now)
+      }
+    }
+  }
+
+  claim if succeeds {
+    any was in old @changes { was.id == id and can_go(old @changes, was) }
+  }
 
   at = @position(id)
   change = @changes[at]
@@ -158,8 +175,21 @@ pub fn Night.begin_undo(edit self, id: Int, now: Minute) {
   @changes[at].stage = :undoing(now, engineer)
 }
 
+// It has been started and can be undone, and nothing is in place on top of it.
+spec fn can_go(changes: [Change], change: Change) -> Bool {
+  change.stage is :running(_) | :verified(_, _)
+    and change.card.way_back is :undo(_)
+    and every above in changes { not (above.is_in_place() and above.is_built_on(change)) }
+}
+
 pub fn Night.finish_undo(edit self, id: Int, now: Minute) {
   claim if fails { identical(self, old self) }
+  claim succeeds == any was in old @changes { was.id == id and was.stage is :undoing(_, _) }
+  claim every was in old @changes {
+    if succeeds and was.id == id {
+      is_move(old self, self, was, :backed_out(now), :backed_out, now)
+    }
+  }
 
   at = @position(id)
   if @changes[at].stage is not :undoing(_, _) { fail Refusal.wrong_stage }
@@ -170,11 +200,37 @@ pub fn Night.finish_undo(edit self, id: Int, now: Minute) {
 // Puts a change that was backed out in line for another try.
 pub fn Night.requeue(edit self, id: Int, now: Minute) {
   claim if fails { identical(self, old self) }
+  claim succeeds == any was in old @changes { was.id == id and was.stage is :backed_out(_) }
+  claim every was in old @changes {
+    if succeeds and was.id == id { is_move(old self, self, was, :waiting, :requeued, now) }
+  }
 
   at = @position(id)
   if @changes[at].stage is not :backed_out(_) { fail Refusal.wrong_stage }
   @log.push(entry_about(@changes[at], :requeued, now))
   @changes[at].stage = :waiting
+}
+
+// One card has gone to a new stage, the log has one more entry to say so, and that's all.
+spec fn is_move(
+  before: Night,
+  after: Night,
+  moved: Change,
+  stage: Stage,
+  event: Event,
+  now: Minute,
+) -> Bool {
+  after.changes == before.changes.map(change => if change.id == moved.id {
+    Change { ..change, stage }
+  } else {
+    change
+  }) and logs_only(before, after, moved, event, now)
+}
+
+// The log has one more entry, which is about this card, and the night's settings are as they were.
+spec fn logs_only(before: Night, after: Night, about: Change, event: Event, now: Minute) -> Bool {
+  after.log == before.log + [Entry { at: now, event, change_id: about.id, title: about.card.title }]
+    and (after.name, after.opening, after.crew) == (before.name, before.opening, before.crew)
 }
 
 // The engineer whom the retreat names for this undo, or another if that one is busy.
