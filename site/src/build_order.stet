@@ -1,15 +1,40 @@
 // Questions about what builds on what.
-import ./change { Change }
+import ./change { Change, is_in_build_order }
 
 // Puts each change after all that it builds on, and otherwise keeps their order. Returns none if
 // they build on each other in a circle, or on a change that isn't there.
 pub fn sort_for_building(changes: [Change]) -> List<Change>? {
-  claim if result is some(sorted) {
-    every change in sorted { changes.has(change) }
-  }
+  claim if result is some(sorted) { is_permutation(sorted, changes) }
+  claim if is_in_build_order(changes) and has_every_base(changes) { result == changes }
 
   var sorted = List<Change>(), sorted_ids = Set<Int>()
   while sorted.size < changes.size {
+    invariant sorted.size <= changes.size and sorted.all_distinct(change => change.id)
+    invariant every change in sorted { changes.has(change) and sorted_ids.has(change.id) }
+    invariant every id in sorted_ids { sorted.any(change => change.id == id) }
+    invariant if is_in_build_order(changes) and has_every_base(changes) {
+      sorted == changes[..sorted.size]
+    }
+
+    spec done = sorted.size
+    prove if is_in_build_order(changes) and has_every_base(changes) {
+      every i in 0..done { sorted_ids.has(changes[i].id) }
+    }
+
+    prove if is_in_build_order(changes) and has_every_base(changes) {
+      not sorted_ids.has(changes[done].id)
+    }
+
+    prove if is_in_build_order(changes) and has_every_base(changes) {
+      every id in changes[done].card.builds_on {
+        any i in 0..done { changes[i].id == id }
+      }
+    }
+
+    prove if is_in_build_order(changes) and has_every_base(changes) {
+      changes[done].card.builds_on.all(id => sorted_ids.has(id))
+    }
+
     next = try changes.first_where(
       change => not sorted_ids.has(change.id)
         and change.card.builds_on.all(id => sorted_ids.has(id))
@@ -18,7 +43,12 @@ pub fn sort_for_building(changes: [Change]) -> List<Change>? {
     sorted_ids.add(next.id)
   }
 
+  proof pigeonhole(sorted, change => change, changes)
   sorted
+}
+
+pub fn has_every_base(changes: [Change]) -> Bool {
+  changes.all(change => change.card.builds_on.all(id => changes.any(base => base.id == id)))
 }
 
 // The ids of all that a change builds on, however far down. `changes` is in build order.

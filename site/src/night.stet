@@ -1,7 +1,7 @@
 // A night of changes, and the moves that a card can make in it.
 import json { Json }
 
-import ./build_order { sort_for_building }
+import ./build_order { has_every_base, sort_for_building }
 import ./change { Card, Change, Crew, Minute, Stage, Words, is_in_build_order }
 import ./log { Entry, Event, Override, Start }
 import ./outlook { Outlook, all_checked_at, outlook_for }
@@ -44,10 +44,6 @@ pub fn is_well_founded(changes: [Change]) -> Bool {
     above => not (above.is_irreversible() and above.stage is :undoing(_, _))
       and (not above.is_in_place() or unverified_base(changes, above) is none)
   )
-}
-
-fn has_every_base(changes: [Change]) -> Bool {
-  changes.all(change => change.card.builds_on.all(id => changes.any(base => base.id == id)))
 }
 
 // A change that has to be verified before this one can start.

@@ -4,6 +4,16 @@ part of night
 // Adds a waiting card, and returns its id. No id that's in the log is ever used again.
 pub fn Night.add_card(edit self, card: Card, now: Minute) -> Int {
   claim if fails { identical(self, old self) }
+  claim succeeds == every id in card.builds_on { (old @changes).any(base => base.id == id) }
+  claim if succeeds {
+    added = Change { id: result, card, stage: :waiting }
+    is_permutation(@changes, old @changes + [added])
+      and logs_only(old self, self, added, :added, now)
+  }
+
+  claim if succeeds {
+    every entry in old @log { entry.change_id != result }
+  }
 
   used = @changes.map(change => change.id) + @log.filter_map(entry => entry.change_id)
   change = Change { id: (used.max() else 0) + 1, card }
@@ -15,6 +25,32 @@ pub fn Night.add_card(edit self, card: Card, now: Minute) -> Int {
 // Estimates can be corrected at any time, but what a started change was built on is history.
 pub fn Night.rewrite_card(edit self, id: Int, card: Card, now: Minute) {
   claim if fails { identical(self, old self) }
+  claim if succeeds {
+    is_permutation(@changes, (old @changes).map(change => if change.id == id {
+      Change { ..change, card }
+    } else {
+      change
+    }))
+  }
+
+  claim if succeeds {
+    any was in old @changes {
+      event = Event.rewritten(was.card.way_back, card.way_back)
+      was.id == id
+        and if card == was.card {
+          identical(self, old self)
+        } else {
+          logs_only(old self, self, Change { ..was, card }, event, now)
+        }
+    }
+  }
+
+  // With the same bases, an edit is only refused if it calls an undo that's under way impossible.
+  claim every was in old @changes {
+    if was.id == id and card.builds_on == was.card.builds_on {
+      fails == (was.stage is :undoing(_, _) and card.way_back is :irreversible)
+    }
+  }
 
   at = @position(id)
   was = copy @changes[at]
@@ -23,6 +59,8 @@ pub fn Night.rewrite_card(edit self, id: Int, card: Card, now: Minute) {
 
   var rewritten = copy @changes
   rewritten[at].card = card
+  prove rewritten
+    == @changes.map(change => if change.id == id { Change { ..change, card } } else { change })
   @changes = arranged(rewritten)
   @log.push(entry_about(rewritten[at], :rewritten(was.card.way_back, card.way_back), now))
 }
@@ -30,6 +68,16 @@ pub fn Night.rewrite_card(edit self, id: Int, card: Card, now: Minute) {
 // A change that's in place can't be removed, since the retreat would then forget it.
 pub fn Night.remove_card(edit self, id: Int, now: Minute) {
   claim if fails { identical(self, old self) }
+  claim succeeds == any was in old @changes {
+    was.id == id and not was.is_in_place() and not (old @changes).any(it => it.is_built_on(was))
+  }
+
+  claim every at, was in old @changes {
+    if succeeds and was.id == id {
+      @changes == (old @changes)[..at] + (old @changes)[at + 1..]
+        and logs_only(old self, self, was, :removed, now)
+    }
+  }
 
   at = @position(id)
   removed = copy @changes[at]
@@ -43,18 +91,36 @@ pub fn Night.remove_card(edit self, id: Int, now: Minute) {
 }
 
 pub fn Night.set_crew(edit self, crew: Crew, now: Minute) {
+  claim @crew == crew and (@name, @opening, @changes) == old (@name, @opening, @changes)
+  claim if crew == old @crew {
+    @log == old @log
+  } else {
+    @log == old @log + [Entry { at: now, event: :crew_set(crew) }]
+  }
+
   if crew == @crew { return }
   @crew = crew
   @log.push(Entry { at: now, event: :crew_set(crew) })
 }
 
 pub fn Night.set_opening(edit self, opening: Minute, now: Minute) {
+  claim @opening == opening and (@name, @crew, @changes) == old (@name, @crew, @changes)
+  claim if opening == old @opening {
+    @log == old @log
+  } else {
+    @log == old @log + [Entry { at: now, event: :opening_moved(old @opening, opening) }]
+  }
+
   if opening == @opening { return }
   @log.push(Entry { at: now, event: :opening_moved(@opening, opening) })
   @opening = opening
 }
 
-pub fn Night.rename(edit self, name: Words) { @name = name }
+pub fn Night.rename(edit self, name: Words) {
+  claim identical(self, Night { ..old self, name })
+
+  @name = name
+}
 
 // Puts the board back as it was before a slip. The log keeps both the slip and this. It can bring
 // back a change that was backed out by mistake, but is no way to start one that's waiting.
@@ -92,7 +158,12 @@ fn arranged(changes: [Change]) -> List<Change> {
     is_in_build_order(result)
       and is_well_founded(result)
       and has_every_base(result)
-      and every change in result { changes.has(change) }
+      and is_permutation(result, changes)
+  }
+
+  claim if succeeds { has_every_base(changes) }
+  claim if is_in_build_order(changes) and has_every_base(changes) {
+    succeeds == is_well_founded(changes)
   }
 
   if not has_every_base(changes) { fail Refusal.gone }
