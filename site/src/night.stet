@@ -32,6 +32,8 @@ pub type Night {
   claim is_in_build_order(@changes) and is_well_founded(@changes) and has_every_base(@changes)
   // Apart from mending a slip, only `start` puts a change in place. The log is only ever added to.
   claim every method except [start, take_back] { starts_nothing(old @changes, @changes) }
+  // And only confirming its undo takes one out of place, or changes what it was built on.
+  claim every method except [finish_undo, take_back] { drops_nothing(old @changes, @changes) }
   claim every method {
     @log.size >= old @log.size and @log[..old @log.size] == old @log
   }
@@ -62,6 +64,18 @@ spec fn starts_nothing(before: [Change], after: [Change]) -> Bool {
   }
 }
 
+spec fn drops_nothing(before: [Change], after: [Change]) -> Bool {
+  every was in before {
+    if was.is_in_place() {
+      after.any(
+        change => change.id == was.id
+          and change.is_in_place()
+          and change.card.builds_on == was.card.builds_on
+      )
+    }
+  }
+}
+
 // Returns none if the changes couldn't have come about.
 pub fn Night.of(name: Words, opening: Minute, crew: Crew, changes: [Change]) -> Night? {
   if not (is_in_build_order(changes) and is_well_founded(changes) and has_every_base(changes)) {
@@ -73,7 +87,17 @@ pub fn Night.of(name: Words, opening: Minute, crew: Crew, changes: [Change]) -> 
 
 pub fn Night.find(self, id: Int) -> read Change? { @changes.first_where(change => change.id == id) }
 
-pub fn Night.retreat(self, now: Minute) -> Retreat { plan_retreat(@changes, @crew, now) }
+pub fn Night.retreat(self, now: Minute) -> Retreat {
+  // It has all that's in place and nothing else, and is for the night's own crew.
+  claim every change in @changes {
+    change.is_in_place()
+      == (result.steps.any(step => step.change == change) or result.staying.has(change))
+  }
+
+  claim every step in result.steps { @changes.has(step.change) and step.engineer < @crew }
+
+  plan_retreat(@changes, @crew, now)
+}
 
 // Starts a waiting change. An irreversible one has no retreat that could end in time, so it always
 // needs an override. An override that turns out not to be needed isn't recorded.
