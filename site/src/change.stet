@@ -96,3 +96,11 @@ pub fn is_in_build_order(changes: [Change]) -> Bool {
     }
   }
 }
+
+// No engineer has two undos under way.
+pub fn has_one_undo_each(changes: [Change]) -> Bool {
+  changes.all(
+    change => change.engineer() is none
+      or changes.all(other => other.id == change.id or other.engineer() != change.engineer())
+  )
+}

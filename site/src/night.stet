@@ -2,7 +2,7 @@
 import json { Json }
 
 import ./build_order { has_every_base, sort_for_building }
-import ./change { Card, Change, Crew, Minute, Stage, Words, is_in_build_order }
+import ./change { Card, Change, Crew, Minute, Stage, Words, has_one_undo_each, is_in_build_order }
 import ./log { Entry, Event, Override, Start }
 import ./outlook { Outlook, all_checked_at, outlook_for }
 import ./retreat { Retreat, plan_retreat }
@@ -30,6 +30,7 @@ pub type Night {
   pub readonly log: List<Entry> = [],
 }
   claim is_in_build_order(@changes) and is_well_founded(@changes) and has_every_base(@changes)
+  claim has_one_undo_each(@changes)
   // Apart from mending a slip, only `start` puts a change in place. The log is only ever added to.
   claim every method except [start, take_back] { starts_nothing(old @changes, @changes) }
   // And only confirming its undo takes one out of place, or changes what it was built on.
@@ -82,6 +83,7 @@ pub fn Night.of(name: Words, opening: Minute, crew: Crew, changes: [Change]) -> 
     return none
   }
 
+  if not has_one_undo_each(changes) { return none }
   Night { name, opening, crew, changes }
 }
 
@@ -174,15 +176,23 @@ pub fn Night.begin_undo(edit self, id: Int, now: Minute) {
   claim if fails { identical(self, old self) }
   claim every was in old @changes {
     if succeeds and was.id == id {
-      any engineer: Size {
-        is_move(old self, self, was, :undoing(now, engineer), :began_undo, now)
-      }
+      @find(id)?.engineer() is some(engineer)
+        and is_free(old self, engineer)
+        and is_move(old self, self, was, :undoing(now, engineer), :began_undo, now)
     }
   }
 
-  claim if succeeds {
-    any was in old @changes { was.id == id and can_go(old @changes, was) }
+  // It goes to the engineer whom the sheet named, if that one is free.
+  claim every step in (old self).retreat(now).steps {
+    if succeeds and step.change.id == id and is_free(old self, step.engineer) {
+      @find(id)?.engineer() == step.engineer
+    }
   }
+
+  // Nothing else is asked of it, and no more undos are begun than the crew has engineers.
+  claim succeeds
+    == (undos_under_way(old @changes) < @crew
+      and any was in old @changes { was.id == id and can_go(old @changes, was) })
 
   at = @position(id)
   change = @changes[at]
@@ -193,6 +203,14 @@ pub fn Night.begin_undo(edit self, id: Int, now: Minute) {
   engineer = @free_engineer(id, now) else fail Refusal.engineers_busy
   @log.push(entry_about(change, :began_undo, now))
   @changes[at].stage = :undoing(now, engineer)
+}
+
+spec fn is_free(night: Night, engineer: Size) -> Bool {
+  engineer < night.crew and every change in night.changes { change.engineer() != engineer }
+}
+
+spec fn undos_under_way(changes: [Change]) -> Int {
+  changes.count(change => change.stage is :undoing(_, _))
 }
 
 // It has been started and can be undone, and nothing is in place on top of it.
@@ -255,6 +273,14 @@ spec fn logs_only(before: Night, after: Night, about: Change, event: Event, now:
 
 // The engineer whom the retreat names for this undo, or another if that one is busy.
 fn Night.free_engineer(self, id: Int, now: Minute) -> Size? {
+  claim (result is none) == (undos_under_way(@changes) >= @crew)
+  claim if result is some(engineer) { is_free(self, engineer) }
+  claim every step in @retreat(now).steps {
+    if result is not none and step.change.id == id and is_free(self, step.engineer) {
+      result == step.engineer
+    }
+  }
+
   busy = @changes.filter_map(change => change.engineer())
   if busy.size >= @crew { return none }
   planned = @retreat(now).steps.first_where(step => step.change.id == id)?.engineer
@@ -263,6 +289,8 @@ fn Night.free_engineer(self, id: Int, now: Minute) -> Size? {
     if not busy.has(engineer) { return engineer }
   }
 
+  prove busy.size == undos_under_way(@changes)
+  proof pigeonhole(range_list(0, @crew), engineer => engineer, busy.map(it => Int(it)))
   none
 }
 

@@ -43,6 +43,18 @@ test "a file that's damaged, or that breaks a rule, changes nothing" {
   }
 }
 
+test "a file in which one engineer has two undos under way is refused" {
+  tab = open_tab("/")
+  tab.click("Back out C4")
+  tab.click("Back out C5")
+  good = saved_copy(tab)
+  choose(tab, "Open a saved night…")
+  drop(tab, good.replace(`,1]}`, `,0]}`))  // An undo is saved as its start and its engineer.
+  expect tab.count(css("dialog .danger")) == 1
+  drop(tab, good)
+  expect tab.count(css("dialog")) == 0
+}
+
 test "a night that can't be read back isn't silently swapped for the example" {
   tab = open_tab("/")
   warning = "The night that was saved in this browser can't be read, so this is the example."
