@@ -53,10 +53,30 @@ pub fn has_every_base(changes: [Change]) -> Bool {
 
 // The ids of all that a change builds on, however far down. `changes` is in build order.
 pub fn ids_below(changes: [Change], id: Int) -> Set<Int> {
+  proved require is_in_build_order(changes)
+  claim every base: Int {
+    result.has(base) == any change in changes {
+      (change.id == id or result.has(change.id)) and change.card.builds_on.has(base)
+    }
+  }
+
   var below = Set<Int>()
-  for change in reverse changes {
+  for at, change in reverse changes {
+    invariant every base: Int {
+      below.has(base) == any i in at..changes.size {
+        (changes[i].id == id or below.has(changes[i].id)) and changes[i].card.builds_on.has(base)
+      }
+    }
+
     if change.id != id and not below.has(change.id) { continue }
-    for base in change.card.builds_on { below.add(base) }
+    spec before = below
+    for done, base in change.card.builds_on {
+      invariant every other: Int {
+        below.has(other) == (before.has(other) or change.card.builds_on[..done].has(other))
+      }
+
+      below.add(base)
+    }
   }
 
   below

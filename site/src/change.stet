@@ -104,3 +104,13 @@ pub fn has_one_undo_each(changes: [Change]) -> Bool {
       or changes.all(other => other.id == change.id or other.engineer() != change.engineer())
   )
 }
+
+// Each undo that's under way is possible, has an engineer to itself, and has nothing on top of it.
+pub spec fn are_undos_unhindered(changes: [Change]) -> Bool {
+  has_one_undo_each(changes) and every change in changes {
+    if change.stage is :undoing(_, _) {
+      not change.is_irreversible()
+        and every above in changes { not (above.is_in_place() and above.is_built_on(change)) }
+    }
+  }
+}

@@ -6,6 +6,7 @@ import ./change { Card, Change, Crew, Minute, Stage, Words, has_one_undo_each, i
 import ./log { Entry, Event, Override, Start }
 import ./outlook { Outlook, all_checked_at, outlook_for }
 import ./retreat { Retreat, plan_retreat }
+import ./timetable { carries_on }
 
 part night_plan
 
@@ -97,6 +98,7 @@ pub fn Night.retreat(self, now: Minute) -> Retreat {
   }
 
   claim every step in result.steps { @changes.has(step.change) and step.engineer < @crew }
+  claim carries_on(result.steps, @crew)
 
   plan_retreat(@changes, @crew, now)
 }

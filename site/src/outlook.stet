@@ -1,5 +1,5 @@
 // What would follow from starting a change now.
-import ./change { Change, Crew, Minute, is_in_build_order }
+import ./change { Change, Crew, Minute, are_undos_unhindered, is_in_build_order }
 import ./retreat { plan_retreat }
 
 // `checked_at` is when this change, and all that's running already, will have been made and
@@ -9,7 +9,10 @@ pub data Outlook { checked_at: Int, retreat_length: Int }
 pub fn Outlook.retreat_ends(self) -> Int { @checked_at + @retreat_length }
 
 pub fn outlook_for(changes: [Change], at: Size, crew: Crew, now: Minute) -> Outlook {
-  proved require is_in_build_order(changes) and at < changes.size
+  proved require is_in_build_order(changes) and are_undos_unhindered(changes) and at < changes.size
+  proved require every base in changes {
+    if changes[at].is_built_on(base) { base.stage is :verified(_, _) }
+  }
 
   started = with_started(changes, at, now)
   Outlook {

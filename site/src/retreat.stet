@@ -1,8 +1,8 @@
 // The retreat: the plan for undoing everything that has been started.
-import ./change { Change, Crew, Minute, is_in_build_order }
+import ./change { Change, Crew, Minute, are_undos_unhindered, is_in_build_order }
 import ./scope { is_in_undo_order, scope_of }
 import ./search { propose_order }
-import ./timetable { Step, is_workable, lay_out }
+import ./timetable { Step, carries_on, has_undos_first, is_workable, lay_out }
 
 // `staying` is what's in place but can't be undone, and `length` is in minutes.
 pub type Retreat {
@@ -29,7 +29,7 @@ pub type Retreat {
   claim @length >= 0 and every step in @steps { 0 <= step.start < step.end <= @length }
 
 pub fn plan_retreat(changes: [Change], crew: Crew, now: Minute) -> Retreat {
-  proved require is_in_build_order(changes)
+  proved require is_in_build_order(changes) and are_undos_unhindered(changes)
 
   // All that's in place is accounted for, and it only stays if something irreversible holds it.
   claim every change in changes {
@@ -52,6 +52,10 @@ pub fn plan_retreat(changes: [Change], crew: Crew, now: Minute) -> Retreat {
       and step.end - step.start == step.change.minutes_to_undo(now)
   }
 
+  // An undo that's under way is always a step. It comes before any that isn't, and isn't put off.
+  claim every kept in result.staying { kept.engineer() is none }
+  claim has_undos_first(result.steps.map(step => step.change)) and carries_on(result.steps, crew)
+
   claim result.length == 0 or result.steps.any(step => step.end == result.length)
 
   scope = scope_of(changes)
@@ -59,12 +63,17 @@ pub fn plan_retreat(changes: [Change], crew: Crew, now: Minute) -> Retreat {
   Retreat { steps, staying: scope.staying, length: steps.map(step => step.end).max() else 0 }
 }
 
-// Takes the search's advice if it's safe, and otherwise keeps the order that it was given.
+// Takes the search's advice if it's safe, and otherwise keeps the order that it was given. Either
+// way, the undos that are under way go first.
 fn quickest_order(changes: [Change], crew: Crew, now: Minute) -> List<Change> {
-  proved require is_in_undo_order(changes)
+  proved require is_in_undo_order(changes) and are_undos_unhindered(changes)
+  proved require every change in changes { change.is_in_place() }
   claim is_in_undo_order(result) and is_permutation(result, changes)
+  claim has_undos_first(result)
 
   places = propose_order(changes, crew, now)
-  proposed = changes.sorted_by(change => places.get(change.id) else 0)
-  if is_in_undo_order(proposed) { proposed } else { changes }
+  proposed = changes.sorted_by(change => (turn(change), places.get(change.id) else 0))
+  if is_in_undo_order(proposed) { proposed } else { changes.sorted_by(change => turn(change)) }
 }
+
+fn turn(change: Change) -> Int { change.engineer() else Int.max_value() }

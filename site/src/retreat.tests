@@ -34,3 +34,13 @@ test "an undo that's under way keeps its engineer, and needs only what's left" {
   // That engineer has gone home.
   expect rows(plan_retreat(changes, 1, 112)) == [(2, 0, 0, 18), (1, 0, 18, 28)]
 }
+
+test "when the crew is cut, an undo that has lost its engineer is taken over before any new one" {
+  changes = [
+    placed(1, 50),
+    placed(2, 10, stage: :undoing(0, 2)),
+    placed(3, 20, stage: :undoing(0, 1)),
+  ]
+  expect rows(plan_retreat(changes, 2, 0)) == [(3, 1, 0, 20), (2, 0, 0, 10), (1, 0, 10, 60)]
+  expect rows(plan_retreat(changes, 1, 0)) == [(3, 0, 0, 20), (2, 0, 20, 30), (1, 0, 30, 80)]
+}

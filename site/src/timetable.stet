@@ -21,6 +21,30 @@ pub fn is_workable(steps: [Step]) -> Bool {
   }
 }
 
+// The undos that are under way come first, by engineer, and none of them waits for another.
+pub spec fn has_undos_first(order: [Change]) -> Bool {
+  every later in 0..order.size {
+    every earlier in 0..later {
+      if order[later].engineer() is some(engineer) {
+        order[earlier].engineer() is some(other)
+          and other < engineer
+          and not order[earlier].is_built_on(order[later])
+      }
+    }
+  }
+}
+
+// An undo that's under way carries on at once, with its own engineer. If that one has gone home,
+// it only waits if as many undos as the crew has engineers are ahead of it.
+pub spec fn carries_on(steps: [Step], crew: Crew) -> Bool {
+  every ahead, step in steps {
+    if step.change.engineer() is some(engineer) {
+      (engineer >= crew or (step.engineer == engineer and step.start == 0))
+        and (ahead >= crew or step.start == 0)
+    }
+  }
+}
+
 // Begins each undo as soon as it can, without overtaking the one before it.
 pub fn lay_out(order: [Change], crew: Crew, now: Minute) -> List<Step> {
   proved require every change in order { not change.is_irreversible() }
@@ -32,9 +56,17 @@ pub fn lay_out(order: [Change], crew: Crew, now: Minute) -> List<Step> {
       and step.end == step.start + order[i].minutes_to_undo(now)
   }
 
+  claim if has_undos_first(order) { carries_on(result, crew) }
+
   var steps = List<Step>(), free_at = List.filled(crew, 0)
   for change in order {
     invariant every step in steps { step.engineer < crew and step.end <= free_at[step.engineer] }
+    invariant free_at.size == crew and free_at.count(free => free > 0) <= steps.size
+    invariant every engineer, free in free_at {
+      free == 0 or (free > 0 and steps.any(step => step.engineer == engineer))
+    }
+
+    invariant if has_undos_first(order) { carries_on(steps, crew) }
 
     ready_at = earliest_start(steps, change)
     engineer = choose_engineer(change, free_at, ready_at)
@@ -53,6 +85,10 @@ fn earliest_start(steps: [Step], change: Change) -> Int {
     step.start <= result and (not step.change.is_built_on(change) or step.end <= result)
   }
 
+  claim result == 0 or any step in steps {
+    step.start == result or (step.change.is_built_on(change) and step.end == result)
+  }
+
   var start = 0
   for step in steps {
     start = max(start, step.start)
@@ -67,6 +103,11 @@ fn earliest_start(steps: [Step], change: Change) -> Int {
 fn choose_engineer(change: Change, free_at: [Int], ready_at: Int) -> Size {
   proved require not free_at.is_empty()
   claim result < free_at.size
+  claim if change.engineer() is some(own) and own < free_at.size {
+    result == own
+  } else {
+    every free in free_at { max(free_at[result], ready_at) <= max(free, ready_at) }
+  }
 
   if change.stage is :undoing(_, engineer) and engineer < free_at.size { return engineer }
   var chosen: Size = 0
