@@ -71,7 +71,13 @@ pub fn Change.minutes_to_undo(self, now: Minute) -> Minutes {
   require not @is_irreversible()
   claim if @stage is not :undoing(_, _) { @card.way_back == :undo(result) }
   claim if @stage is :undoing(since, _) and @card.way_back is :undo(whole) {
-    result <= whole and (result == whole or now + result >= since + whole)
+    if now <= since {
+      result == whole
+    } else if now < since + whole {
+      now + result == since + whole
+    } else {
+      result == 1
+    }
   }
 
   :undo(whole) = @card.way_back else panic("an irreversible change has no time to undo")

@@ -7,6 +7,13 @@ import ./timetable { Step }
 pub fn last_safe_moment(retreat: Retreat, opening: Minute) -> Int {
   claim every step in retreat.steps { result + step.end <= opening }
 
+  // A minute later would be too late.
+  claim if retreat.steps.is_empty() {
+    result == opening
+  } else {
+    any step in retreat.steps { result + step.end == opening }
+  }
+
   opening - retreat.length
 }
 

@@ -52,6 +52,10 @@ pub fn is_well_founded(changes: [Change]) -> Bool {
 
 // A change that has to be verified before this one can start.
 pub fn unverified_base(changes: [Change], change: Change) -> read Change? {
+  claim (result is none) == every base in changes {
+    if change.card.builds_on.has(base.id) { base.stage is :verified(_, _) }
+  }
+
   changes.first_where(base => change.is_built_on(base) and base.stage is not :verified(_, _))
 }
 
@@ -125,6 +129,25 @@ pub fn Night.start(edit self, id: Int, now: Minute, override: Override? = none) 
       and entry.at == now
       and entry.change_id == id
       and (@is_safe_with(id, now) or (override is not none and entry.override() == override))
+  }
+
+  // The entry gives the very minutes by which that retreat would be late, and has the override
+  // just when one was needed.
+  claim every was in old @changes {
+    if succeeds and was.id == id {
+      minutes_late = max(0, all_checked_at(@changes, now) + @retreat(now).length - @opening)
+      is_irreversible = was.card.way_back is :irreversible
+      @log.last()?.event is some(:started(start))
+        and (start.minutes_late, start.is_irreversible) == (minutes_late, is_irreversible)
+        and start.override == (if minutes_late > 0 or is_irreversible { override } else { none })
+        and is_move(old self, self, was, :running(now), :started(start), now)
+    }
+  }
+
+  claim if succeeds {
+    any was in old @changes {
+      was.id == id and was.stage is :waiting and unverified_base(old @changes, was) is none
+    }
   }
 
   // A change that's ready is refused for no other reason.

@@ -2,7 +2,7 @@
 import ./change { Change, Crew, Minute, are_undos_unhindered, is_in_build_order }
 import ./scope { is_in_undo_order, scope_of }
 import ./search { propose_order }
-import ./timetable { Step, carries_on, has_undos_first, is_workable, lay_out }
+import ./timetable { Step, carries_on, has_no_delay, has_undos_first, is_workable, lay_out }
 
 // `staying` is what's in place but can't be undone, and `length` is in minutes.
 pub type Retreat {
@@ -27,6 +27,9 @@ pub type Retreat {
   }
   claim is_workable(@steps)
   claim @length >= 0 and every step in @steps { 0 <= step.start < step.end <= @length }
+  // It has no padding, either between its steps or after the last.
+  claim has_no_delay(@steps)
+  claim @length == 0 or @steps.any(step => step.end == @length)
 
 pub fn plan_retreat(changes: [Change], crew: Crew, now: Minute) -> Retreat {
   proved require is_in_build_order(changes) and are_undos_unhindered(changes)
@@ -55,8 +58,6 @@ pub fn plan_retreat(changes: [Change], crew: Crew, now: Minute) -> Retreat {
   // An undo that's under way is always a step. It comes before any that isn't, and isn't put off.
   claim every kept in result.staying { kept.engineer() is none }
   claim has_undos_first(result.steps.map(step => step.change)) and carries_on(result.steps, crew)
-
-  claim result.length == 0 or result.steps.any(step => step.end == result.length)
 
   scope = scope_of(changes)
   steps = lay_out(quickest_order(scope.going, crew, now), crew, now)

@@ -21,6 +21,17 @@ pub fn is_workable(steps: [Step]) -> Bool {
   }
 }
 
+// No step begins later than it has to: it's at once, with a step ahead of it, or just as one that
+// holds it up ends.
+pub spec fn has_no_delay(steps: [Step]) -> Bool {
+  every later, step in steps {
+    step.start == 0 or any earlier in 0..later {
+      steps[earlier].start == step.start
+        or (steps[earlier].holds_up(step) and steps[earlier].end == step.start)
+    }
+  }
+}
+
 // The undos that are under way come first, by engineer, and none of them waits for another.
 pub spec fn has_undos_first(order: [Change]) -> Bool {
   every later in 0..order.size {
@@ -48,7 +59,7 @@ pub spec fn carries_on(steps: [Step], crew: Crew) -> Bool {
 // Begins each undo as soon as it can, without overtaking the one before it.
 pub fn lay_out(order: [Change], crew: Crew, now: Minute) -> List<Step> {
   proved require every change in order { not change.is_irreversible() }
-  claim result.size == order.size and is_workable(result)
+  claim result.size == order.size and is_workable(result) and has_no_delay(result)
   claim every i, step in result {
     step.change == order[i]
       and step.engineer < crew
@@ -63,9 +74,10 @@ pub fn lay_out(order: [Change], crew: Crew, now: Minute) -> List<Step> {
     invariant every step in steps { step.engineer < crew and step.end <= free_at[step.engineer] }
     invariant free_at.size == crew and free_at.count(free => free > 0) <= steps.size
     invariant every engineer, free in free_at {
-      free == 0 or (free > 0 and steps.any(step => step.engineer == engineer))
+      free == 0 or (free > 0 and steps.any(step => step.engineer == engineer and step.end == free))
     }
 
+    invariant has_no_delay(steps)
     invariant if has_undos_first(order) { carries_on(steps, crew) }
 
     ready_at = earliest_start(steps, change)
