@@ -106,9 +106,9 @@ view CardForm(change: Change?) {
 
 // This and `remove` close the form, or else return what's wrong.
 fn save(id: Int?, card: Card) -> Text {
-  state.change_night((edit night, now) => match id {
-    some(existing) => night.rewrite_card(existing, card, now)
-    none => _ = night.add_card(card, now)
+  state.change_night(match id {
+    some(existing) => :rewrite_card(existing, card)
+    none => :add_card(card)
   }) catch refusal {
     return refusal_text(refusal)
   }
@@ -118,9 +118,7 @@ fn save(id: Int?, card: Card) -> Text {
 }
 
 fn remove(id: Int) -> Text {
-  state.change_night((edit night, now) => night.remove_card(id, now)) catch refusal {
-    return refusal_text(refusal)
-  }
+  state.change_night(:remove_card(id)) catch refusal { return refusal_text(refusal) }
 
   @subject = none
   ""

@@ -67,9 +67,7 @@ view CrewControl() {
 }
 
 fn add_engineers(count: Int) {
-  state.change_night((edit night, now) => if Crew.of(night.crew + count) is some(crew) {
-    night.set_crew(crew, now)
-  })
+  state.change_night(:add_engineers(count)) catch _ { panic("a change of crew is never refused") }
 }
 
 // The last safe moment if someone went home, or if someone else were called in.

@@ -13,12 +13,12 @@ pub var overriding: Int? = none
 // Returns false, and says why, if the rules refuse the move.
 pub fn move_card(id: Int, move: Move, override: Override? = none) -> Bool {
   @overriding = none
-  state.change_night((edit night, now) => match move {
-    :start => night.start(id, now, override: override)
-    :verify => night.verify(id, now)
-    :begin_undo => night.begin_undo(id, now)
-    :finish_undo => night.finish_undo(id, now)
-    :requeue => night.requeue(id, now)
+  state.change_night(match move {
+    :start => :start(id, override)
+    :verify => :verify(id)
+    :begin_undo => :begin_undo(id)
+    :finish_undo => :finish_undo(id)
+    :requeue => :requeue(id)
   }) catch refusal {
     if refusal is :needs_override {
       @overriding = id

@@ -64,13 +64,13 @@ pub fn placed_above(changes: [Change], change: Change) -> read Change? {
   changes.first_where(above => above.is_in_place() and above.is_built_on(change))
 }
 
-spec fn starts_nothing(before: [Change], after: [Change]) -> Bool {
+pub spec fn starts_nothing(before: [Change], after: [Change]) -> Bool {
   every change in after {
     if change.is_in_place() { before.any(was => was.id == change.id and was.is_in_place()) }
   }
 }
 
-spec fn drops_nothing(before: [Change], after: [Change]) -> Bool {
+pub spec fn drops_nothing(before: [Change], after: [Change]) -> Bool {
   every was in before {
     if was.is_in_place() {
       after.any(
@@ -114,11 +114,7 @@ pub fn Night.start(edit self, id: Int, now: Minute, override: Override? = none) 
   claim if succeeds {
     @opening == old @opening
       and @crew == old @crew
-      and @changes == (old @changes).map(change => if change.id == id {
-        Change { ..change, stage: :running(now) }
-      } else {
-        change
-      })
+      and @changes == with_stage(old @changes, id, :running(now))
   }
 
   // Either everything running could fail its check and still be undone by opening, or the log has
@@ -177,7 +173,7 @@ pub fn Night.start(edit self, id: Int, now: Minute, override: Override? = none) 
   @changes[at].stage = :running(now)
 }
 
-spec fn Night.is_safe_with(self, id: Int, now: Minute) -> Bool {
+pub spec fn Night.is_safe_with(self, id: Int, now: Minute) -> Bool {
   all_checked_at(@changes, now) + @retreat(now).length <= @opening
     and every change in @changes { change.id != id or not change.is_irreversible() }
 }
@@ -283,11 +279,12 @@ spec fn is_move(
   event: Event,
   now: Minute,
 ) -> Bool {
-  after.changes == before.changes.map(change => if change.id == moved.id {
-    Change { ..change, stage }
-  } else {
-    change
-  }) and logs_only(before, after, moved, event, now)
+  after.changes == with_stage(before.changes, moved.id, stage)
+    and logs_only(before, after, moved, event, now)
+}
+
+pub spec fn with_stage(changes: [Change], id: Int, stage: Stage) -> [Change] {
+  changes.map(change => if change.id == id { Change { ..change, stage } } else { change })
 }
 
 // The log has one more entry, which is about this card, and the night's settings are as they were.

@@ -25,10 +25,9 @@ pub view SettingsDialog(on.close) {
       return
     }
 
-    state.change_night((edit night, now) => {
-      night.rename(new_name)
-      night.set_opening(new_opening, now)
-    })
+    state.change_night(:set_name_and_opening(new_name, new_opening)) catch _ {
+      panic("a name and an opening are never refused")
+    }
 
     on.close()
   }

@@ -3,7 +3,7 @@ import storage
 import extra/sortable
 import extra/undo
 
-import ./change { Minute }
+import ./command { Command, carry_out }
 import ./deadlines { last_safe_moment }
 import ./example { example_session }
 import ./night { Night }
@@ -42,12 +42,12 @@ task follow_the_clock {
 
 // Every change to the night goes through here. The clock is read afresh, since a tab that has been
 // asleep mustn't judge a start by the time at which it dozed off.
-pub fn change_night<E>(make_change: pure fn(edit Night, Minute) fails E) {
+pub fn change_night(command: Command) {
   minute = wall_minute()
   @wall = minute
   before = @saved.change(it => {
     (was, at) = (copy it.night, it.now(minute))
-    make_change(edit it.night, at)
+    carry_out(edit it.night, command, at)
     was
   })
 
