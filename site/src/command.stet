@@ -2,9 +2,9 @@
 //
 // A handler only names one of these. It never holds the night that's saved, and doesn't say what
 // time it is, so it can't go round a rule by swapping the one or misstating the other.
-import ./change { Card, Crew, Minute, Words }
-import ./log { Override }
-import ./night { Night, drops_nothing, starts_nothing, with_stage }
+import ./change { Card, Change, Crew, Minute, Words }
+import ./log { Entry, Override }
+import ./night { Night, drops_nothing, is_placed, starts_nothing, with_stage }
 
 pub type Command =
   | start(id: Int, override: Override?)
@@ -18,7 +18,31 @@ pub type Command =
   | add_engineers(count: Int)
   | set_name_and_opening(name: Words, opening: Minute)
 
-pub fn carry_out(edit night: Night, command: Command, now: Minute) {
+// The night on either side of one command that went in its log. Taking back needs one of these,
+// and only `carry_out` can make one, so no night of a handler's own making will do.
+pub type Receipt { pub readonly before: Night, pub readonly after: Night }
+  claim @after.log.size == @before.log.size + 1 and @after.log.starts_with(@before.log)
+  claim is_explained(@before.changes, @after.changes, @after.log[@before.log.size])
+
+// A change only comes into place by the start, or leaves it by the finished undo, that's logged.
+spec fn is_explained(before: [Change], after: [Change], entry: Entry) -> Bool {
+  (starts_nothing(before, after)
+      or (entry.event is :started(_)
+        and entry.change_id is some(started)
+        and after == with_stage(before, started, :running(entry.at))))
+    and every was in before {
+      if was.is_in_place() {
+        is_placed(after, was.id)
+          or (entry.event is :backed_out
+            and entry.change_id == was.id
+            and was.stage is :undoing(_, _)
+            and after.has(Change { ..was, stage: :backed_out(entry.at) }))
+      }
+    }
+}
+
+// There's no receipt if nothing went in the log.
+pub fn carry_out(edit night: Night, command: Command, now: Minute) -> Receipt? {
   claim if fails {
     identical(night, old night)
   } else {
@@ -26,7 +50,14 @@ pub fn carry_out(edit night: Night, command: Command, now: Minute) {
   }
 
   claim if command is :add_engineers(_) | :set_name_and_opening(_, _) { succeeds }
+  claim if succeeds {
+    match result {
+      some(receipt) => identical(receipt.before, old night) and identical(receipt.after, night)
+      none => night.has_board_of(old night) and night.log == (old night).log
+    }
+  }
 
+  before = copy night
   match command {
     :start(id, override) => night.start(id, now, override: override)
     :verify(id) => night.verify(id, now)
@@ -44,6 +75,8 @@ pub fn carry_out(edit night: Night, command: Command, now: Minute) {
       night.set_opening(opening, now)
     }
   }
+
+  if night.log.size > before.log.size { Receipt { before, after: night } } else { none }
 }
 
 // What holds of every command, including any that's added later.

@@ -3,6 +3,7 @@ import json { Json }
 
 import ./build_order { has_every_base, sort_for_building }
 import ./change { Card, Change, Crew, Minute, Stage, Words, has_one_undo_each, is_in_build_order }
+import ./command { Receipt }
 import ./log { Entry, Event, Override, Start }
 import ./outlook { Outlook, all_checked_at, outlook_for }
 import ./retreat { Retreat, plan_retreat }

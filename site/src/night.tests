@@ -1,3 +1,4 @@
+import ./command { Command, carry_out }
 import ./samples { card, for_good, ids, placed }
 
 const signed = Override { by: "Ada", reason: "The regulator's date is tomorrow." }
@@ -111,12 +112,35 @@ test "a card can go once nothing builds on it, and its id isn't used again" {
   expect night.add_card(card(:undo(10)), 0) == 3
 }
 
+fn receipt_for(edit night: Night, command: Command, now: Minute) -> Receipt {
+  carry_out(edit night, command, now) else panic("that should have gone in the log")
+}
+
 test "taking back can't be turned round to start a change" {
-  waiting = night_of(1, [placed(1, 10, stage: :waiting)])
-  var night = copy waiting
-  night.start(1, 0)
-  started = copy night
-  night.take_back(waiting, 5)
+  var night = night_of(1, [placed(1, 10, stage: :waiting)])
+  start = receipt_for(edit night, :start(1, none), 0)
+
+  // A copy is verified, so that there's a receipt whose earlier night has the change running.
+  var other = copy night
+  was_running = receipt_for(edit other, :verify(1), 30)
+  night.take_back(start, 5)
   expect night.stage(1) == :waiting and night.log.size == 2
-  expect night.take_back(started, 599) fails Refusal.wrong_stage
+  expect night.take_back(was_running, 599) fails Refusal.wrong_stage
+}
+
+test "a receipt from a made-up night can't empty the retreat" {
+  var night = night_of(1, [placed(1, 10, stage: :waiting)]), empty = night_of(1, [])
+  night.start(1, 0)
+  forged = receipt_for(edit empty, :add_engineers(1), 0)
+  expect night.take_back(forged, 5) fails Refusal.wrong_stage
+}
+
+test "a slip can't be taken back over what was done after it" {
+  var night = night_of(1, [placed(1, 10, stage: :waiting), placed(2, 10, stage: :waiting)])
+  first = receipt_for(edit night, :start(1, none), 0)
+  second = receipt_for(edit night, :start(2, none), 0)
+  expect night.take_back(first, 5) fails Refusal.wrong_stage
+  night.take_back(second, 5)
+  night.take_back(first, 5)
+  expect night.retreat(5).steps.is_empty()
 }

@@ -124,23 +124,60 @@ pub fn Night.rename(edit self, name: Words) {
 
 // Puts the board back as it was before a slip. The log keeps both the slip and this. It can bring
 // back a change that was backed out by mistake, but is no way to start one that's waiting.
-pub fn Night.take_back(edit self, earlier: Night, now: Minute) {
-  claim if fails { identical(self, old self) } else { @changes == earlier.changes }
+pub fn Night.take_back(edit self, receipt: Receipt, now: Minute) {
+  spec place = receipt.before.log.size
+  spec slip = receipt.after.log[place]
+
+  // The slip has to be in this night's log, and the board has to be just as the slip left it.
+  claim succeeds
+    == ((old @log).starts_with(receipt.after.log) and (old self).has_board_of(receipt.after))
+  claim if fails { identical(self, old self) } else { @changes == receipt.before.changes }
+  claim if succeeds {
+    @has_board_of(receipt.before)
+      and @name == old @name
+      and @log == old @log + [Entry { ..slip, at: now, event: :took_back(place) }]
+  }
+
   claim every change in @changes {
     if change.is_in_place() { has_started(old @changes, change.id) }
   }
 
-  if earlier.changes.any(change => change.is_in_place() and not has_started(@changes, change.id)) {
+  // A change leaves the retreat only if the slip was its start. One comes back only if the slip
+  // was to confirm its undo, and then it's being undone again.
+  claim every was in old @changes {
+    if was.is_in_place() and not is_placed(@changes, was.id) {
+      slip.event is :started(_) and slip.change_id == was.id
+    }
+  }
+
+  claim every change in @changes {
+    if change.is_in_place() and not is_placed(old @changes, change.id) {
+      slip.event is :backed_out and slip.change_id == change.id and change.stage is :undoing(_, _)
+    }
+  }
+
+  if not @log.starts_with(receipt.after.log) or not @has_board_of(receipt.after) {
     fail Refusal.wrong_stage
   }
 
-  slip = @log.get(earlier.log.size) else fail Refusal.wrong_stage
-  entry = Entry { ..slip, at: now, event: :took_back(earlier.log.size) }
+  earlier = receipt.before
+  entry = Entry { ..@log[earlier.log.size], at: now, event: :took_back(earlier.log.size) }
   (@changes, @crew, @opening) = (earlier.changes, earlier.crew, earlier.opening)
   @log.push(entry)
 }
 
-fn has_started(changes: [Change], id: Int) -> Bool {
+// Whether all that a deadline depends on is the same in both.
+pub fn Night.has_board_of(self, other: Night) -> Bool {
+  claim result == ((@changes, @crew, @opening) == (other.changes, other.crew, other.opening))
+
+  @changes == other.changes and @crew == other.crew and @opening == other.opening
+}
+
+pub spec fn is_placed(changes: [Change], id: Int) -> Bool {
+  changes.any(change => change.id == id and change.is_in_place())
+}
+
+spec fn has_started(changes: [Change], id: Int) -> Bool {
   changes.any(change => change.id == id and change.stage is not :waiting)
 }
 

@@ -3,17 +3,16 @@ import storage
 import extra/sortable
 import extra/undo
 
-import ./command { Command, carry_out }
+import ./command { Command, Receipt, carry_out }
 import ./deadlines { last_safe_moment }
 import ./example { example_session }
-import ./night { Night }
 import ./session { Session }
 import ./standing
 import ./times { next_dawn, wall_minute }
 
 var wall = wall_minute()
 var example = example_session(next_dawn(wall_minute()))
-var history = undo.History<Night>.new(max_steps: 50)
+var history = undo.History<Receipt?>.new(max_steps: 50)
 
 // Once another tab has changed the night, taking back would erase that tab's work too.
 live saved =
@@ -45,25 +44,25 @@ task follow_the_clock {
 pub fn change_night(command: Command) {
   minute = wall_minute()
   @wall = minute
-  before = @saved.change(it => {
-    (was, at) = (copy it.night, it.now(minute))
+  receipt = @saved.change(it => {
+    at = it.now(minute)
     carry_out(edit it.night, command, at)
-    was
   })
 
-  if @night.log.size > before.log.size { @history.record(before) }
+  if receipt is not none { @history.record(receipt) }
 }
 
 // Returns false if there's nothing to take back.
 pub fn take_back() -> Bool {
   @saved.read_again()
-  var earlier = copy @night
-  if not @history.undo(edit earlier) { return false }
+  var latest: Receipt? = none
+  @history.undo(edit latest)
+  receipt = latest else return false
 
   minute = wall_minute()
   @saved.change(it => {
     at = it.now(minute)
-    it.night.take_back(earlier, at)
+    it.night.take_back(receipt, at)
   }) catch _ {
     return false
   }
