@@ -1,7 +1,7 @@
 // The record of the night.
 import json { Json }
 
-import ./change { Crew, Minute, WayBack, Words }
+import ./change { Change, Crew, Minute, WayBack, Words }
 
 pub data Override { by: Words, reason: Words }
 
@@ -33,6 +33,16 @@ pub Entry is Json
 pub fn Entry.override(self) -> Override? {
   :started(start) = @event else return none
   start.override
+}
+
+// A change that's being undone no longer says when it started, so any start of it will do.
+pub fn Entry.is_start_of(self, change: Change) -> Bool {
+  @event is :started(_) and @change_id == change.id and (change.started_at() else @at) == @at
+}
+
+pub fn Entry.lacks_override(self) -> Bool {
+  :started(start) = @event else return false
+  (start.minutes_late > 0 or start.is_irreversible) and start.override is none
 }
 
 pub fn was_taken_back(log: [Entry], at: Size) -> Bool {

@@ -33,6 +33,13 @@ pub type Night {
 }
   claim is_in_build_order(@changes) and is_well_founded(@changes) and has_every_base(@changes)
   claim has_one_undo_each(@changes)
+  // However a night was made, the log has the start of each change that's in place, and every start
+  // that it gives as late or irreversible has an override.
+  // allow(slow-guard): a night has tens of cards, and a few entries for each.
+  claim @changes.all(
+    change => not change.is_in_place() or @log.any(entry => entry.is_start_of(change))
+  )
+  claim @log.all(entry => not entry.lacks_override())
   // Apart from mending a slip, only `start` puts a change in place. The log is only ever added to.
   claim every method except [start, take_back] { starts_nothing(old @changes, @changes) }
   // And only confirming its undo takes one out of place, or changes what it was built on.
@@ -83,14 +90,18 @@ pub spec fn drops_nothing(before: [Change], after: [Change]) -> Bool {
   }
 }
 
-// Returns none if the changes couldn't have come about.
+// A night in which nothing has happened yet. Returns none if the changes don't fit together, or if
+// any of them isn't waiting.
 pub fn Night.of(name: Words, opening: Minute, crew: Crew, changes: [Change]) -> Night? {
-  if not (is_in_build_order(changes) and is_well_founded(changes) and has_every_base(changes)) {
-    return none
-  }
+  claim if result is some(night) { night.is_unbegun() and night.changes == changes }
 
-  if not has_one_undo_each(changes) { return none }
+  if changes.any(change => change.stage is not :waiting) { return none }
+  if not (is_in_build_order(changes) and has_every_base(changes)) { return none }
   Night { name, opening, crew, changes }
+}
+
+pub spec fn Night.is_unbegun(self) -> Bool {
+  @log.is_empty() and every change in @changes { change.stage is :waiting }
 }
 
 pub fn Night.find(self, id: Int) -> read Change? { @changes.first_where(change => change.id == id) }

@@ -1,12 +1,7 @@
 import ./command { Command, carry_out }
-import ./samples { card, for_good, ids, placed }
+import ./samples { card, for_good, ids, night_of, placed }
 
 const signed = Override { by: "Ada", reason: "The regulator's date is tomorrow." }
-
-// The bank opens at minute 600. Each change takes 30 minutes to make and check.
-fn night_of(crew: Crew, changes: [Change]) -> Night {
-  Night.of("Test", 600, crew, changes) else panic("the test's changes should fit together")
-}
 
 fn Night.stage(self, id: Int) -> Stage? { @find(id)?.stage }
 
@@ -19,7 +14,14 @@ test "a change may start until its retreat would end exactly at opening" {
 
   late.start(2, 511, override: signed)
   start = Start { minutes_late: 1, is_irreversible: false, override: signed }
-  expect late.log == [Entry { at: 511, event: :started(start), change_id: 2, title: "A change" }]
+  entry = Entry { at: 511, event: :started(start), change_id: 2, title: "A change" }
+  expect late.log == night.log + [entry]
+}
+
+test "a night can't be made with a change that has already started" {
+  expect Night.of("Test", 600, 1, [placed(1, 10, stage: :waiting)]) is not none
+  stage = each(Stage.running(0), :verified(0, 0), :undoing(0, 0), :backed_out(0))
+  expect Night.of("Test", 600, 1, [placed(1, 10, stage: stage)]) is none
 }
 
 test "a quick change can't take the time that a slow one needs for its retreat" {

@@ -43,6 +43,24 @@ test "a file that's damaged, or that breaks a rule, changes nothing" {
   }
 }
 
+test "a file in which a start isn't logged, or a late one has no override, is refused" {
+  tab = open_tab("/")
+  sign_override(tab, 7)
+  good = saved_copy(tab)
+  damaged = [
+    good.replace(`"override":{`, `"unknown":{`),
+    good.replace(`"change_id":7`, `"change_id":6`),
+    good.replace(`"running":`, `"running":1`),  // Not when the log says that they started.
+  ]
+  tab.click("Take back")
+  for text in damaged {
+    choose(tab, "Open a saved night…")
+    drop(tab, text)
+    expect tab.count(css("dialog .danger")) == 1 and column(tab, "running") == "C4 C5"
+    tab.click("Cancel")
+  }
+}
+
 test "a file in which one engineer has two undos under way is refused" {
   tab = open_tab("/")
   tab.click("Back out C4")

@@ -183,7 +183,9 @@ spec fn has_started(changes: [Change], id: Int) -> Bool {
 
 // Another night for the same crew, with an empty log. Any cards that it keeps are waiting.
 pub fn afresh(night: Night, name: Words, opening: Minute, keeps_cards: Bool) -> Night {
-  claim every change in result.changes { change.stage is :waiting }
+  claim result.is_unbegun()
+  claim result.changes.map(change => change.card)
+    == if keeps_cards { night.changes.map(change => change.card) } else { [] }
 
   waiting = night.changes.map(change => Change { ..change, stage: :waiting })
   Night { name, opening, crew: night.crew, changes: if keeps_cards { waiting } else { [] } }

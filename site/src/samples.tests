@@ -1,5 +1,9 @@
 // Short ways to write changes, for the tests of the rules.
-import ./change { Card, Change, Minutes, Stage, WayBack }
+import json { Json }
+
+import ./change { Card, Change, Crew, Minutes, Stage, WayBack }
+import ./log { Entry, Start }
+import ./night { Night }
 
 // It takes 20 minutes to make and 10 to check.
 pub fn card(way_back: WayBack, on: List<Int> = []) -> Card {
@@ -20,6 +24,23 @@ pub fn for_good(id: Int, on: List<Int> = [], stage: Stage = :verified(0, 0)) -> 
 }
 
 pub fn ids(changes: [Change]) -> List<Int> { changes.map(change => change.id) }
+
+data SavedNight { name: Text, opening: Int, crew: Crew, changes: List<Change>, log: List<Entry> }
+SavedNight is Json
+
+// A night that's part of the way through, for a bank that opens at minute 600. It's read as a saved
+// one would be, with a start in the log for each change that's in place.
+pub fn night_of(crew: Crew, changes: [Change]) -> Night {
+  start = Start { minutes_late: 0, is_irreversible: false, override: none }
+  log = changes.filter(change => change.is_in_place()).map(change => Entry {
+    at: change.started_at() else 0,
+    event: :started(start),
+    change_id: change.id,
+  })
+
+  json.try_decode<Night>(json.encode(SavedNight { name: "Test", opening: 600, crew, changes, log }))
+    else panic("the test's changes should fit together")
+}
 
 // What a generated test knows of one change. Few values are used, so that ties are common.
 pub type Short = Int where 1 <= it <= 7

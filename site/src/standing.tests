@@ -1,11 +1,11 @@
 import ./change { Crew }
 import ./deadlines { last_safe_moment }
 import ./night { Refusal }
-import ./samples { Sketch, for_good, from_sketches, placed }
+import ./samples { Sketch, for_good, from_sketches, night_of, placed }
 
 // The bank opens at minute 600. Each change takes 30 minutes to make and check.
 fn deadlines_at(now: Minute, changes: [Change]) -> List<Deadline> {
-  night = Night.of("Test", 600, 1, changes) else panic("the test's changes should fit together")
+  night = night_of(1, changes)
   standings(night, night.retreat(now), now).map(standing => standing.deadline)
 }
 
@@ -101,6 +101,6 @@ test "a retreat that's called at the last safe moment ends at opening" (
   crew: FewEngineers,
 ) {
   changes = from_sketches(sketches[..min(sketches.size, 8)])
-  var night = Night.of("Test", 600, crew, changes) else panic("sketches fit together")
+  var night = night_of(crew, changes)
   expect follow_the_sheet(edit night, last_safe_moment(night.retreat(0), 600)) == 600
 }
