@@ -4,16 +4,47 @@ import widgets/tooltips
 
 import ./board_view { BoardView }
 import ./card_dialog { CardDialog }
+import ./example
 import ./headline { Headline }
 import ./help
 import ./log_view { LogView }
 import ./moves
+import ./night
 import ./night_menu { begin_new_night }
 import ./override_dialog { OverrideDialog }
 import ./retreat_sheet { RetreatSheet }
+import ./session
 import ./state
 import ./timeline { Timeline }
+import ./times
 import ./top_bar { TopBar }
+
+// No handler can go round the rules. Only these few functions write to the browser's storage.
+claim never uses Storage.set except [
+  state.change_night,
+  state.take_back,
+  state.reorder,
+  state.advance,
+  state.replace_session,
+]
+
+// A command is given the time that the device's clock has just shown.
+claim before session.Session.obey(_, _, wall) { times.wall_minute returned wall }
+
+// The whole night is only replaced by one that hasn't begun, by the example, or from a file.
+claim never uses state.replace_session except [
+  state.begin_night,
+  state.load_example,
+  state.open_saved,
+]
+
+claim before state.load_example() { dialog.confirm returned true }
+
+claim before state.open_saved(text) {
+  any Files.read_text(_) returned read { read == text }
+}
+
+claim never uses night.Night.of except [example.example_session]
 
 view Page() {
   <main class="page" on.keydown={help.hear_key(event)}>

@@ -8,7 +8,7 @@ pub fn example_session(opening: Minute) -> Session {
     else panic("the example's cards fit together")
   began = opening - 420
   play_first_hours(edit night, began) catch _ { panic("the example keeps the rules") }
-  Session { night, clock: :rehearsal(began + 150), is_example: true }
+  Session.example(night, began + 150)
 }
 
 fn play_first_hours(edit night: Night, began: Minute) {

@@ -3,8 +3,7 @@ import unicode
 import widgets/dialog
 
 import ./change { Minute, Words }
-import ./night { afresh }
-import ./session { Session, Timekeeping }
+import ./session { Timekeeping }
 import ./state
 import ./times { minute_of, moment_of, next_dawn, wall_minute }
 
@@ -76,13 +75,7 @@ pub view NewNightDialog(on.close) {
     }
 
     clock: Timekeeping = if @kind is :real { :real } else { :rehearsal(start) }
-    night = afresh(state.night, new_name, opens, @keeps_cards)
-    state.replace_session(Session {
-      night,
-      clock,
-      card_order: if @keeps_cards { state.session.card_order } else { [] },
-    })
-
+    state.begin_night(new_name, opens, clock, @keeps_cards)
     on.close()
   }
 

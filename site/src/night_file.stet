@@ -4,7 +4,6 @@ import json
 import uploads
 import widgets/dialog
 
-import ./session { Session }
 import ./state
 
 pub fn save_copy() {
@@ -17,10 +16,7 @@ pub view OpenDialog(on.close) {
   action open(file: File) {
     restart if running
 
-    // Reading tests the night's claims too, so a file that breaks a rule is refused here.
-    text = (await Files.read_text(file)) else ""
-    if json.try_decode<Session>(text) is some(session) {
-      state.replace_session(session)
+    if await Files.read_text(file) is some(text) and state.open_saved(text) {
       await on.close()
     } else {
       @problem = "That file isn't a night that this board can read. Nothing has been changed."

@@ -3,11 +3,9 @@ import icons { Icon }
 import widgets/dialog
 import widgets/menus
 
-import ./example { example_session }
 import ./night_dialogs { NewNightDialog, SettingsDialog }
 import ./night_file { OpenDialog, save_copy }
 import ./state
-import ./times { next_dawn, wall_minute }
 
 type Form = new_night | settings | open
 
@@ -43,7 +41,5 @@ action load_example() {
     accept: "Replace",
     is_destructive: true,
   )
-  if is_sure {
-    state.replace_session(example_session(next_dawn(wall_minute())))
-  }
+  if is_sure { state.load_example() }
 }

@@ -1,24 +1,80 @@
 // All that the page saves: the night, its clock and the order of its cards.
 import json { Json }
 
-import ./change { Minute }
-import ./night { Night }
+import ./change { Minute, Words }
+import ./command { Command, Receipt, carry_out, keeps_the_rules }
+import ./night { Night, afresh }
 
 // In a rehearsal the clock moves only when it's told to. On the real night it's the device's.
 pub type Timekeeping = rehearsal(now: Minute) | real
 
 // `card_order` has ids, from the top of a column down. A card that it leaves out comes last.
-pub data Session {
-  night: Night,
-  clock: Timekeeping,
-  card_order: List<Int> = [],
-  is_example: Bool = false,
+pub type Session {
+  pub readonly night: Night,
+  pub readonly clock: Timekeeping,
+  pub card_order: List<Int> = [],
+  pub readonly is_example: Bool = false,
 }
+  claim every method except [obey, take_back] { identical(@night, old @night) }
+  // A clock can't be wound back to let a start through, or swapped for another kind.
+  claim every method {
+    if old @clock is :rehearsal(was) {
+      @clock is :rehearsal(now) and now >= was
+    } else {
+      @clock is :real
+    }
+  }
 
 pub Timekeeping is Json
 pub Session is Json
 
+pub fn Session.example(night: Night, now: Minute) -> Session {
+  Session { night, clock: :rehearsal(now), is_example: true }
+}
+
+// Another night, in which nothing has happened yet.
+pub fn Session.next(
+  self,
+  name: Words,
+  opening: Minute,
+  clock: Timekeeping,
+  keeps_cards: Bool,
+) -> Session {
+  claim result.night.is_unbegun() and result.night.opening == opening and result.clock == clock
+
+  Session {
+    night: afresh(@night, name, opening, keeps_cards),
+    clock,
+    card_order: if keeps_cards { @card_order } else { [] },
+  }
+}
+
+// A command is judged at the session's own time.
+pub fn Session.obey(edit self, command: Command, wall: Minute) -> Receipt? {
+  claim if fails {
+    identical(self, old self)
+  } else {
+    keeps_the_rules(old @night, @night, command, (old self).now(wall))
+  }
+
+  now = @now(wall)
+  carry_out(edit @night, command, now)
+}
+
+pub fn Session.take_back(edit self, receipt: Receipt, wall: Minute) {
+  claim if fails {
+    identical(self, old self)
+  } else {
+    (old @night).has_board_of(receipt.after) and @night.has_board_of(receipt.before)
+  }
+
+  now = @now(wall)
+  @night.take_back(receipt, now)
+}
+
 pub fn Session.now(self, wall: Minute) -> Minute {
+  claim if @clock is :rehearsal(now) { result == now } else { result == wall }
+
   match @clock {
     :rehearsal(now) => now
     :real => wall
@@ -29,7 +85,7 @@ pub fn Session.place_of(self, id: Int) -> Size { @card_order.find(id) else @card
 
 // Moves a rehearsal's clock on. Nothing moves the real one.
 pub fn Session.advance(edit self, minutes: Int) {
-  if @clock is :rehearsal(now) and Minute.of(now + minutes) is some(later) {
+  if @clock is :rehearsal(now) and minutes > 0 and Minute.of(now + minutes) is some(later) {
     @clock = :rehearsal(later)
   }
 }

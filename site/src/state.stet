@@ -1,12 +1,14 @@
 // The session that's on the board, and what follows from it.
+import json
 import storage
 import extra/sortable
 import extra/undo
 
-import ./command { Command, Receipt, carry_out }
+import ./change { Minute, Words }
+import ./command { Command, Receipt }
 import ./deadlines { last_safe_moment }
 import ./example { example_session }
-import ./session { Session }
+import ./session { Session, Timekeeping }
 import ./standing
 import ./times { next_dawn, wall_minute }
 
@@ -44,11 +46,7 @@ task follow_the_clock {
 pub fn change_night(command: Command) {
   minute = wall_minute()
   @wall = minute
-  receipt = @saved.change(it => {
-    at = it.now(minute)
-    carry_out(edit it.night, command, at)
-  })
-
+  receipt = @saved.change(it => it.obey(command, minute))
   if receipt is not none { @history.record(receipt) }
 }
 
@@ -60,12 +58,7 @@ pub fn take_back() -> Bool {
   receipt = latest else return false
 
   minute = wall_minute()
-  @saved.change(it => {
-    at = it.now(minute)
-    it.night.take_back(receipt, at)
-  }) catch _ {
-    return false
-  }
+  @saved.change(it => it.take_back(receipt, minute)) catch _ { return false }
 
   true
 }
@@ -78,7 +71,19 @@ pub fn reorder(move: sortable.Move<Int>) {
 
 pub fn advance(minutes: Int) { @saved.change(it => it.advance(minutes)) }
 
-pub fn replace_session(session: Session) {
+pub fn begin_night(name: Words, opening: Minute, clock: Timekeeping, keeps_cards: Bool) {
+  replace_session(@session.next(name, opening, clock, keeps_cards))
+}
+
+pub fn load_example() { replace_session(example_session(next_dawn(wall_minute()))) }
+
+// Reading tests the night's claims too, so this returns false for a file that breaks a rule.
+pub fn open_saved(text: Str) -> Bool {
+  replace_session(json.try_decode<Session>(text) else return false)
+  true
+}
+
+fn replace_session(session: Session) {
   @wall = wall_minute()
   @saved.set(session)
   @history.clear()
