@@ -84,8 +84,22 @@ pub fn ids_below(changes: [Change], id: Int) -> Set<Int> {
 
 // The ids of all that builds on a change, however far up. `changes` is in build order.
 pub fn ids_above(changes: [Change], id: Int) -> Set<Int> {
+  proved require is_in_build_order(changes)
+  claim every other: Int {
+    result.has(other) == any change in changes {
+      change.id == other and change.card.builds_on.any(base => base == id or result.has(base))
+    }
+  }
+
   var above = Set<Int>()
-  for change in changes {
+  for at, change in changes {
+    invariant every other: Int {
+      above.has(other) == any i in 0..at {
+        changes[i].id == other
+          and changes[i].card.builds_on.any(base => base == id or above.has(base))
+      }
+    }
+
     if change.card.builds_on.any(base => base == id or above.has(base)) { above.add(change.id) }
   }
 

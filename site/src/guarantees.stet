@@ -1,6 +1,9 @@
-// The harm that the first rule is there to prevent, stated from outside the code that keeps it.
+// The harms that the rules are there to prevent, stated from outside the code that keeps them.
 import ./change { Change, Minute }
-import ./night { Night }
+import ./deadlines { last_safe_moment }
+import ./night { Night, unverified_base }
+import ./outlook { outlook_for, with_started }
+import ./standing { outlook_of, standings }
 
 // Each change is one of the night's, and is built on the next.
 spec fn is_chain(night: Night, chain: [Change]) -> Bool {
@@ -27,4 +30,40 @@ pub proof fn nothing_is_undermined(night: Night, now: Minute, chain: [Change], a
     prove chain[1].is_in_place()
     nothing_is_undermined(night, now, chain[1..], at)
   }
+}
+
+// A card that's ready to start tells the truth. This reads the card, tries to start it with no
+// override, and compares the two. It's only here to be proved, and the page doesn't call it.
+pub fn start_by_is_true(night: Night, now: Minute, at: Size) -> ProofOnly<Bool> {
+  proved require at < night.changes.size and night.changes[at].stage is :waiting
+  proved require unverified_base(night.changes, night.changes[at]) is none
+  claim result
+
+  change = night.changes[at]
+  :to_start(shown) =
+    standings(night, night.retreat(now), now)[at].deadline else return proof_only(false)
+
+  // A proof only knows about calls that return, so the two that the claims name are made here.
+  (foretold, judged) = (outlook_of(night, at, now), outlook_for(night.changes, at, night.crew, now))
+  prove foretold == judged
+
+  var started = copy night, is_refused = false
+  started.start(change.id, now) catch _ { is_refused = true }
+  last_safe = last_safe_moment(started.retreat(now), started.opening)
+
+  spec is_slower_one_running = any other in night.changes {
+    other.stage is :running(since) and since + other.card.make + other.card.check > shown.last_safe
+  }
+
+  prove shown.needs_override == is_refused
+  prove is_refused or started.changes == with_started(night.changes, at, now)
+  prove is_refused or started.retreat(now).length == judged.retreat_length
+  prove last_safe == started.opening - started.retreat(now).length
+  prove shown.last_safe == night.opening - judged.retreat_length
+  prove is_refused or last_safe == shown.last_safe
+  proof_only(
+    shown.needs_override == is_refused
+      and is_refused == (now > shown.start_by or change.is_irreversible() or is_slower_one_running)
+      and (is_refused or last_safe == shown.last_safe)
+  )
 }

@@ -6,7 +6,7 @@ import ./change { Card, Change, Crew, Minute, Stage, Words, has_one_undo_each, i
 import ./command { Receipt }
 import ./log { Entry, Event, Override, Start }
 import ./outlook { Outlook, all_checked_at, outlook_for }
-import ./retreat { Retreat, plan_retreat }
+import ./retreat { Retreat, accounts_for, plan_retreat }
 import ./timetable { carries_on }
 
 part night_plan
@@ -107,13 +107,8 @@ pub spec fn Night.is_unbegun(self) -> Bool {
 pub fn Night.find(self, id: Int) -> read Change? { @changes.first_where(change => change.id == id) }
 
 pub fn Night.retreat(self, now: Minute) -> Retreat {
-  // It has all that's in place and nothing else, and is for the night's own crew.
-  claim every change in @changes {
-    change.is_in_place()
-      == (result.steps.any(step => step.change == change) or result.staying.has(change))
-  }
-
-  claim every step in result.steps { @changes.has(step.change) and step.engineer < @crew }
+  claim accounts_for(result, @changes)
+  claim every step in result.steps { step.engineer < @crew }
   claim carries_on(result.steps, @crew)
 
   plan_retreat(@changes, @crew, now)

@@ -31,6 +31,16 @@ pub type Retreat {
   claim has_no_delay(@steps)
   claim @length == 0 or @steps.any(step => step.end == @length)
 
+// The retreat has each of these changes that's in place, as a step or as staying, and no other.
+pub spec fn accounts_for(retreat: Retreat, changes: [Change]) -> Bool {
+  retreat.steps.all(step => changes.has(step.change))
+    and retreat.staying.all(kept => changes.has(kept))
+    and every change in changes {
+      change.is_in_place()
+        == (retreat.steps.any(step => step.change == change) or retreat.staying.has(change))
+    }
+}
+
 pub fn plan_retreat(changes: [Change], crew: Crew, now: Minute) -> Retreat {
   proved require is_in_build_order(changes) and are_undos_unhindered(changes)
 
