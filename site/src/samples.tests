@@ -1,5 +1,6 @@
 // Short ways to write changes, for the tests of the rules.
 import json { Json }
+import random
 
 import ./change { Card, Change, Crew, Minutes, Stage, WayBack }
 import ./log { Entry, Start }
@@ -46,6 +47,50 @@ pub fn night_of(crew: Crew, changes: [Change]) -> Night {
 pub type Short = Int where 1 <= it <= 7
 pub type Back = Int where 1 <= it <= 4
 pub data Sketch { undo: Short, steps_back: List<Back> }
+
+pub type Fate = verified | running | irreversible | undoing(engineer: Back, for_minutes: Short) | waiting | backed_out
+pub data Scene { sketch: Sketch, fate: Fate }
+
+pub const scene_time = 500
+
+// Changes in any stages that a night could have at `scene_time`. One whose fate is impossible, given
+// its bases, is waiting. An undo may have overrun, and its engineer may have left a smaller crew.
+pub fn from_scenes(scenes: [Scene]) -> List<Change> {
+  var changes = from_sketches(scenes.map(scene => scene.sketch))
+  for id, scene in scenes {
+    is_ready = changes[id].card.builds_on.all(base => changes[base].stage is :verified(_, _))
+    if scene.fate is :irreversible { changes[id].card.way_back = :irreversible }
+    changes[id].stage = match scene.fate {
+      :backed_out => :backed_out(0)
+      :verified | :irreversible if is_ready => :verified(0, 0)
+      :running if is_ready => :running(scene_time - 5)
+      :undoing(engineer, minutes) if is_ready and changes.all(other => other.engineer() != engineer - 1) =>
+        :undoing(scene_time + 1 - minutes, engineer - 1)
+      else => :waiting
+    }
+  }
+
+  changes
+}
+
+// Scenes that are mostly in place, since a generated list is often short, or all waiting.
+pub fn random_scenes(seed: Int, size: Int) -> List<Scene> {
+  var rng = random.new(seed), scenes = List<Scene>()
+  for _ in 0..size {
+    fate: Fate = match rng.below(12) {
+      0 => :irreversible
+      1 => :waiting
+      2 => :running
+      3..=5 => :undoing(1 + rng.below(4), 1 + rng.below(4))
+      else => :verified
+    }
+
+    steps_back: List<Back> = if rng.below(2) == 0 { [1 + rng.below(4)] } else { [] }
+    scenes.push(Scene { sketch: Sketch { undo: 1 + rng.below(7), steps_back }, fate })
+  }
+
+  scenes
+}
 
 // Verified changes, numbered from 0, each built on some of the four before it.
 pub fn from_sketches(sketches: [Sketch]) -> List<Change> {

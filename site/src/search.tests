@@ -1,7 +1,7 @@
 import random
 
 import ./retreat { plan_retreat }
-import ./samples { Sketch, from_sketches, placed }
+import ./samples { Scene, Sketch, from_scenes, from_sketches, placed, random_scenes, scene_time }
 
 type FewEngineers = Int where 1 <= it <= 3
 
@@ -23,6 +23,37 @@ fn shortest_possible(changes: [Change], ends: Map<Int, Int>, free_at: List<Int>)
   }
 
   lengths.min() else (free_at.max() else 0)
+}
+
+// Whether it's irreversible, or something that can't be undone is in place on top of it.
+fn must_stay(change: Change, changes: [Change]) -> Bool {
+  change.card.way_back is :irreversible
+    or changes.any(
+      above => above.stage is not :waiting | :backed_out(_)
+        and above.card.builds_on.has(change.id)
+        and must_stay(above, changes)
+    )
+}
+
+// The same, for changes in any stages. An undo that's under way goes on with its own engineer.
+// Those whose engineers have gone home are taken over next, in their order, by whoever is free
+// first.
+fn shortest_from_here(changes: [Change], crew: Crew, now: Minute) -> Int {
+  var ends = Map<Int, Int>(), free_at = List.filled(crew, 0)
+  for engineer in 0..20 {
+    for change in changes {
+      (:undoing(since, own), :undo(whole)) = (change.stage, change.card.way_back) else continue
+      if own != engineer { continue }
+      who = if own < crew { own } else { free_at.find(free_at.min() else 0) else 0 }
+      free_at[who] += max(1, since + whole - now)
+      ends[change.id] = free_at[who]
+    }
+  }
+
+  going = changes.filter(
+    change => change.stage is not :waiting | :backed_out(_) and not must_stay(change, changes)
+  )
+  shortest_possible(going, ends, free_at)
 }
 
 fn random_night(seed: Int, size: Int) -> List<Change> {
@@ -56,6 +87,29 @@ test "so is one of seven changes with uneven times" {
     changes = random_night(seed, 7)
     expect plan_retreat(changes, 2, 0).length == shortest_possible(changes, Map(), [0, 0])
   }
+}
+
+test "so is one with changes under way or irreversible" (scenes: List<Scene>, crew: FewEngineers) {
+  changes = from_scenes(scenes[..min(scenes.size, 5)])
+  expect plan_retreat(changes, crew, scene_time).length
+    == shortest_from_here(changes, crew, scene_time)
+}
+
+test "and so are those of seven such changes" {
+  set_time_limit(120s)
+  var mixed = 0, taken_over = 0
+  for seed in 0..300 {
+    (changes, crew) = (from_scenes(random_scenes(seed, 7)), 1 + seed % 3)
+    retreat = plan_retreat(changes, crew, scene_time)
+    expect retreat.length == shortest_from_here(changes, crew, scene_time)
+
+    engineers = changes.filter_map(change => change.engineer())
+    if not engineers.is_empty() and not retreat.staying.is_empty() { mixed += 1 }
+    if engineers.any(engineer => engineer >= crew) { taken_over += 1 }
+  }
+
+  // The nights that this test is for do come up.
+  expect mixed >= 50 and taken_over >= 50
 }
 
 test "on ten changes, far more effort finds nothing better" {
