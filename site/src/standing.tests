@@ -1,7 +1,10 @@
 import ./change { Crew }
 import ./deadlines { last_safe_moment }
+import ./log { Override }
 import ./night { Refusal }
-import ./samples { Sketch, for_good, from_sketches, night_of, placed }
+import ./samples {
+  Sketch, for_good, from_scenes, from_sketches, night_of, placed, random_scenes, scene_time,
+}
 
 // The bank opens at minute 600. Each change takes 30 minutes to make and check.
 fn deadlines_at(now: Minute, changes: [Change]) -> List<Deadline> {
@@ -103,4 +106,52 @@ test "a retreat that's called at the last safe moment ends at opening" (
   changes = from_sketches(sketches[..min(sketches.size, 8)])
   var night = night_of(crew, changes)
   expect follow_the_sheet(edit night, last_safe_moment(night.retreat(0), 600)) == 600
+}
+
+test "following the sheet takes no longer with undos under way, or with changes that stay" {
+  for seed in 0..150 {
+    begun = night_of(1 + seed % 3, from_scenes(random_scenes(seed, 7)))
+    retreat = begun.retreat(scene_time)
+    var night = copy begun
+    expect follow_the_sheet(edit night, scene_time) <= scene_time + retreat.length
+    expect night.changes.filter(change => change.is_in_place()) == retreat.staying.reversed()
+  }
+}
+
+// Starts and verifies all that a change builds on, with overrides, and then all that's running.
+fn clear_the_way(edit night: Night, id: Int, now: Minute) {
+  below = ids_below(night.changes, id)
+  for change in copy night.changes {
+    if below.has(change.id) and change.stage is :waiting {
+      night.start(change.id, now, override: Override { by: "Ada", reason: "A test" })
+    }
+
+    if night.find(change.id)?.stage is some(:running(_)) { night.verify(change.id, now) }
+  }
+}
+
+// The proof is about the minute at which a card is read. This waits until the minute that it names.
+test "a card can start at its Start by, and not a minute later, once its bases are verified" {
+  var tried = 0
+  for seed in 0..150 {
+    changes = from_scenes(random_scenes(seed, 7)).map(change => if change.engineer() is none {
+      change
+    } else {
+      Change { ..change, stage: :waiting }
+    })
+
+    read = night_of(1 + seed % 3, changes)
+    for standing in standings(read, read.retreat(scene_time), scene_time) {
+      :to_start(prospect) = standing.deadline else continue
+      if standing.change.is_irreversible() { continue }
+
+      var night = copy read
+      clear_the_way(edit night, standing.change.id, scene_time)
+      expect night.start(standing.change.id, prospect.start_by + 1) fails Refusal.needs_override
+      night.start(standing.change.id, prospect.start_by)
+      tried += 1
+    }
+  }
+
+  expect tried >= 150
 }
