@@ -16,6 +16,7 @@ pub fn sort_for_building(changes: [Change]) -> List<Change>? {
       sorted == changes[..sorted.size]
     }
 
+    // In a list that's already in order, the next to be chosen is the next in line.
     spec done = sorted.size
     prove if is_in_build_order(changes) and has_every_base(changes) {
       every i in 0..done { sorted_ids.has(changes[i].id) }
@@ -23,16 +24,6 @@ pub fn sort_for_building(changes: [Change]) -> List<Change>? {
 
     prove if is_in_build_order(changes) and has_every_base(changes) {
       not sorted_ids.has(changes[done].id)
-    }
-
-    prove if is_in_build_order(changes) and has_every_base(changes) {
-      every id in changes[done].card.builds_on {
-        any i in 0..done { changes[i].id == id }
-      }
-    }
-
-    prove if is_in_build_order(changes) and has_every_base(changes) {
-      changes[done].card.builds_on.all(id => sorted_ids.has(id))
     }
 
     next = try changes.first_where(

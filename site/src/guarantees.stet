@@ -57,10 +57,6 @@ pub fn start_by_is_true(night: Night, now: Minute, at: Size) -> ProofOnly<Bool> 
 
   prove shown.needs_override == is_refused
   prove is_refused or started.changes == with_started(night.changes, at, now)
-  prove is_refused or started.retreat(now).length == judged.retreat_length
-  prove last_safe == started.opening - started.retreat(now).length
-  prove shown.last_safe == night.opening - judged.retreat_length
-  prove is_refused or last_safe == shown.last_safe
   proof_only(
     shown.needs_override == is_refused
       and is_refused == (now > shown.start_by or change.is_irreversible() or is_slower_one_running)

@@ -48,13 +48,21 @@ pub type Short = Int where 1 <= it <= 7
 pub type Back = Int where 1 <= it <= 4
 pub data Sketch { undo: Short, steps_back: List<Back> }
 
-pub type Fate = verified | running | irreversible | undoing(engineer: Back, for_minutes: Short) | waiting | backed_out
+pub type Fate =
+  | verified
+  | running
+  | irreversible
+  | undoing(engineer: Back, for_minutes: Short)
+  | waiting
+  | backed_out
+
 pub data Scene { sketch: Sketch, fate: Fate }
 
 pub const scene_time = 500
 
-// Changes in any stages that a night could have at `scene_time`. One whose fate is impossible, given
-// its bases, is waiting. An undo may have overrun, and its engineer may have left a smaller crew.
+// Changes in any stages that a night could have at `scene_time`. One whose fate is impossible,
+// given its bases, is waiting. An undo may have overrun, and its engineer may have left a smaller
+// crew.
 pub fn from_scenes(scenes: [Scene]) -> List<Change> {
   var changes = from_sketches(scenes.map(scene => scene.sketch))
   for id, scene in scenes {
@@ -64,8 +72,9 @@ pub fn from_scenes(scenes: [Scene]) -> List<Change> {
       :backed_out => :backed_out(0)
       :verified | :irreversible if is_ready => :verified(0, 0)
       :running if is_ready => :running(scene_time - 5)
-      :undoing(engineer, minutes) if is_ready and changes.all(other => other.engineer() != engineer - 1) =>
-        :undoing(scene_time + 1 - minutes, engineer - 1)
+      :undoing(engineer, minutes)
+        if is_ready and changes.all(other => other.engineer() != engineer - 1) =>
+          :undoing(scene_time + 1 - minutes, engineer - 1)
       else => :waiting
     }
   }

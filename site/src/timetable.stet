@@ -72,12 +72,17 @@ pub fn lay_out(order: [Change], crew: Crew, now: Minute) -> List<Step> {
   var steps = List<Step>(), free_at = List.filled(crew, 0)
   for change in order {
     invariant every step in steps { step.engineer < crew and step.end <= free_at[step.engineer] }
+
+    // An engineer is only ever busy until the end of a step, and each step takes one engineer.
     invariant free_at.size == crew and free_at.count(free => free > 0) <= steps.size
     invariant every engineer, free in free_at {
       free == 0 or (free > 0 and steps.any(step => step.engineer == engineer and step.end == free))
     }
 
+    // So a step that waits for its engineer begins just as another ends.
     invariant has_no_delay(steps)
+
+    // So an undo that's under way finds its own engineer free.
     invariant if has_undos_first(order) { carries_on(steps, crew) }
 
     ready_at = earliest_start(steps, change)
