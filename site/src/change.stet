@@ -49,6 +49,8 @@ pub fn Change.started_at(self) -> Minute? {
 
 // Who is undoing it, if anyone is.
 pub fn Change.engineer(self) -> Size? {
+  claim if @stage is :undoing(_, engineer) { result == engineer } else { result is none }
+
   :undoing(_, engineer) = @stage else return none
   engineer
 }

@@ -26,19 +26,19 @@ pub type Receipt { pub readonly before: Night, pub readonly after: Night }
 
 // A change only comes into place by the start, or leaves it by the finished undo, that's logged.
 spec fn is_explained(before: [Change], after: [Change], entry: Entry) -> Bool {
-  (starts_nothing(before, after)
-      or (entry.event is :started(_)
-        and entry.change_id is some(started)
-        and after == with_stage(before, started, :running(entry.at))))
-    and every was in before {
-      if was.is_in_place() {
-        is_placed(after, was.id)
-          or (entry.event is :backed_out
-            and entry.change_id == was.id
-            and was.stage is :undoing(_, _)
-            and after.has(Change { ..was, stage: :backed_out(entry.at) }))
-      }
+  is_logged_start = entry.event is :started(_)
+    and entry.change_id is some(id)
+    and after == with_stage(before, id, :running(entry.at))
+  is_each_kept = every was in before {
+    if was.is_in_place() and not is_placed(after, was.id) {
+      entry.event is :backed_out
+        and entry.change_id == was.id
+        and was.stage is :undoing(_, _)
+        and after.has(Change { ..was, stage: :backed_out(entry.at) })
     }
+  }
+
+  (starts_nothing(before, after) or is_logged_start) and is_each_kept
 }
 
 // There's no receipt if nothing went in the log.

@@ -217,7 +217,7 @@ pub fn Night.begin_undo(edit self, id: Int, now: Minute) {
     }
   }
 
-  // Nothing else is asked of it, and no more undos are begun than the crew has engineers.
+  // It's refused just when the change can't go, or there are as many undos as engineers.
   claim succeeds
     == (undos_under_way(old @changes) < @crew
       and any was in old @changes { was.id == id and can_go(old @changes, was) })

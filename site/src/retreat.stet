@@ -25,6 +25,11 @@ pub type Retreat {
   claim every j, later in @steps {
     every i in 0..j { @steps[i].change.id != later.change.id }
   }
+  claim every j, later in @steps {
+    every i in 0..j {
+      @steps[i].engineer != later.engineer or @steps[i].end <= later.start
+    }
+  }
   claim is_workable(@steps)
   claim @length >= 0 and every step in @steps { 0 <= step.start < step.end <= @length }
   // It has no padding, either between its steps or after the last.
