@@ -4,7 +4,7 @@
 // time it is, so it can't go round a rule by swapping the one or misstating the other.
 import ./change { Card, Change, Crew, Minute, Words }
 import ./log { Entry, Override }
-import ./night { Night, drops_nothing, is_placed, starts_nothing, with_stage }
+import ./night { Night, drops_nothing, is_placed, keeps_bases, starts_nothing, with_stage }
 
 pub type Command =
   | start(id: Int, override: Override?)
@@ -23,6 +23,7 @@ pub type Command =
 pub type Receipt { pub readonly before: Night, pub readonly after: Night }
   claim @after.log.size == @before.log.size + 1 and @after.log.starts_with(@before.log)
   claim is_explained(@before.changes, @after.changes, @after.log[@before.log.size])
+  claim keeps_bases(@before.changes, @after.changes)
 
 // A change only comes into place by the start, or leaves it by the finished undo, that's logged.
 spec fn is_explained(before: [Change], after: [Change], entry: Entry) -> Bool {

@@ -142,6 +142,8 @@ pub fn Night.take_back(edit self, receipt: Receipt, now: Minute) {
     if change.is_in_place() { has_started(old @changes, change.id) }
   }
 
+  claim keeps_bases(old @changes, @changes)
+
   // A change leaves the retreat only if the slip was its start. One comes back only if the slip
   // was to confirm its undo, and then it's being undone again.
   claim every was in old @changes {
@@ -175,6 +177,17 @@ pub fn Night.has_board_of(self, other: Night) -> Bool {
 
 pub spec fn is_placed(changes: [Change], id: Int) -> Bool {
   changes.any(change => change.id == id and change.is_in_place())
+}
+
+// A change that's in place in both is built on the same changes in both.
+pub spec fn keeps_bases(before: [Change], after: [Change]) -> Bool {
+  every was in before {
+    every change in after {
+      if was.id == change.id and was.is_in_place() and change.is_in_place() {
+        was.card.builds_on == change.card.builds_on
+      }
+    }
+  }
 }
 
 spec fn has_started(changes: [Change], id: Int) -> Bool {
