@@ -31,31 +31,85 @@ The night is kept in the browser. **Save a copy** writes it to a file, with its 
    undone until all that's in place on top of it has been, however long the chain.
 2. **A card can't start without a recorded override if its retreat would run past opening.** It's
    proved that after any start, either all that's running could fail its check and the retreat would
-   still end by opening, or the log has an override for that start. It's also proved that a
-   reversible card whose bases are verified is refused for no other reason, that no other move starts
-   a waiting card, and that the night's log is only ever added to.
+   still end by opening, or the log has an override for that start, with the very minutes by which
+   it would be late. It's also proved that a reversible card whose bases are verified is refused for
+   no other reason, that no other move starts a waiting card, and that the night's log is only ever
+   added to.
 3. **An irreversible change is never a step to undo.** That's proved of every retreat.
 
-These are proved too:
+### Also proved
+
+The retreat:
 
 - Every change that's in place is either a step, once, or is listed as staying. It only stays if it's
   irreversible, or is under one that is.
-- Each step gets all the time that its undo still needs, and one of the available engineers, who has
-  no other step then.
-- A retreat that's called by the last safe moment ends by opening, and so does one in which every step
-  waits for its "Begin by". No "Decide by" is later than that of a change built on it.
+- Each step gets just the time that its undo still needs, and one of the available engineers, who has
+  no other step then. Each begins at once, with a step ahead of it, or as one that it waits for ends.
+- An undo that's under way is a step, ahead of all that aren't. It goes on at once with its own
+  engineer. If the crew was cut and that one has gone, it waits only when there are more undos under
+  way than engineers.
+
+The deadlines:
+
+- That retreat ends exactly at opening if it's called at the last safe moment. It also ends by opening
+  if every step waits for its "Begin by". No "Decide by" is later than that of a change built on it.
+- Each card has the kind of deadline that its stage calls for. "Decide by" and "Finish by" come from
+  its own step, and a card with no way back names an irreversible change that holds it.
+- "Start by" is opening, less the card's work and the retreat that there'd be with it and its bases
+  in place. A waiting card whose bases are verified asks for an override just when Start would: after
+  its "Start by", if it's irreversible, or if a slower change is running.
+
+The moves and edits:
+
+- A change that's in place stays in place, on the same bases, until its undo is confirmed, its own
+  start is taken back, or the whole night is replaced.
+- Starting, verifying, backing out, confirming and trying again each move that one card and write one
+  entry in the log. Adding, editing and removing a card change no other card, and write one entry,
+  unless an edit changed nothing. A new crew or opening is logged, and changes no card.
+- What's refused changes nothing. Each move, and adding or removing a card, is accepted whenever its
+  conditions are met. So is an edit that keeps the card's bases, unless it marks an undo that's under
+  way as irreversible.
+- An undo begins only with a free engineer, who is the one that the sheet named if that one is free.
+- Take back restores the board from before an entry in this night's log, and only if the board is
+  still as that entry left it. All that it can bring back into the retreat is an undo that was
+  confirmed by mistake.
+
+The page's handlers, including any that are added later:
+
+- They can only ask for one of the commands in command.stet, and each of those keeps rule 2. A command
+  is judged by the device's clock or the rehearsal's, and a rehearsal's never goes back.
+- They can't write to the saved night, or hand Take back a night of their own. They can replace the
+  whole night only from the New night form, with one in which nothing has started; with the example,
+  after a yes; or from the Open form, with a file that has been read.
+
+### Where the proofs stop
+
+- They're about calls that return, and they take the cards' estimates as true.
+- "The retreat" in them is the one on the sheet. That no shorter one exists is only tested.
+- The claims on handlers rest on Stet's experimental model of a page. They say which functions of
+  state.stet may save. That those few lines save what Session's methods gave them, and that a button
+  asks for the right command, is only tested.
+- No claim says what's drawn. They end at the deadlines and steps that the views are given.
+
+### Checked as it runs
+
+- The search's order is used only if a proved check finds it safe.
 - Whatever is in place stands on verified changes, and no changes build on each other in a circle.
-  For an edited card or an opened file, that's checked on every call.
+  That's proved of the moves, and checked on every call for a new or edited card.
+- A night that's read from a file or from the browser is refused if it breaks that rule, gives an
+  engineer two undos, has a change in place whose start isn't in its log, or logs a late or
+  irreversible start with no override. Those three are proved of the nights that the board makes.
 
-The proofs are about calls that return, and they take the cards' estimates as true.
+### Only tested
 
-These are only tested:
-
-- **That the retreat is the shortest.** A search proposes the order, and it's used only if a proved
-  check passes. It matched a brute-force search in tests of up to seven changes. Its effort is
-  limited, so on a large night the last safe moment may be earlier than it need be.
-- "Start by" and the warnings on waiting cards, and putting the right deadline on the right card.
-- That each of the other moves does what it says, and that a change in place can't be removed.
+- **That the retreat is the shortest.** It matched a brute-force search in tests of up to seven
+  changes, including ones that are irreversible or being undone, and crews that have been cut. The
+  search's effort is limited, so on a large night the last safe moment may be earlier than it need be.
+- That following the sheet, and reading it afresh after each move, takes no longer than it said.
+- That a card's "Start by" still holds when that minute comes, on nights with no undo under way.
+- When a card's bases could be verified, and which of several irreversible changes a card names.
+- That an edit which gives a card new bases is accepted when it should be.
+- That each command makes the move it's named for, and that slips are taken back newest first.
 - All that's drawn and printed, the clocks and time zones, saving, and use from two tabs.
 
 ## Where the brief was silent
@@ -71,9 +125,13 @@ These are only tested:
   count what's left of that undo as of now, so they ease as it goes on. One that has overrun counts as
   having a minute left: edit its estimate if it'll be longer.
 - Estimates, the crew and the opening can be changed at any time, with no override. The log notes it.
+  That includes marking a started change irreversible, which turns it and all that's under it from
+  steps into changes that stay, and so may leave time for other starts.
+- If the crew is cut, an undo whose engineer has gone is taken over before any new one is begun. If
+  there are several, they go in the order of their engineers' numbers.
 - The board goes by whole minutes, as a wall clock shows them. Ending exactly at opening is in time.
-- An override's name is whatever is typed, and an opened file's history is trusted. The log is a
-  record for honest people, and a new night begins a new one.
+- An override's name is whatever is typed, and an opened file's log is believed about how late a
+  start was. The log is a record for honest people, and a new night begins a new one.
 
 ## The code
 
@@ -81,8 +139,9 @@ It's all in site/src, where a view's styles and a file's tests are beside it.
 
 | For | Read |
 |-|-|
-| The retreat | change, scope, search, timetable, retreat, deadlines, guarantees |
-| The night and its moves | night, night_plan, outlook, build_order, log |
+| The retreat | change, scope, search, timetable, retreat, deadlines |
+| The night and its moves | night, night_plan, command, outlook, build_order, log |
+| Proofs that span several files | guarantees, and the top of app |
 | What's shown | standing, summary, chart, wording, times, columns |
 | The state | session, state, moves, spotlight, example |
 | The views | app, and the files that it imports |
