@@ -96,6 +96,10 @@ pub fn Change.due_at(self) -> Int? {
   }
 }
 
+pub spec fn with_stage(changes: [Change], id: Int, stage: Stage) -> [Change] {
+  changes.map(change => if change.id == id { Change { ..change, stage } } else { change })
+}
+
 // No id is used twice, and each change comes after all that it builds on, so there's no circle.
 pub fn is_in_build_order(changes: [Change]) -> Bool {
   every later in 0..changes.size {

@@ -2,9 +2,9 @@
 //
 // A handler only names one of these. It never holds the night that's saved, and doesn't say what
 // time it is, so it can't go round a rule by swapping the one or misstating the other.
-import ./change { Card, Change, Crew, Minute, Words }
+import ./change { Card, Change, Crew, Minute, Words, with_stage }
 import ./log { Entry, Override }
-import ./night { Night, drops_nothing, is_placed, keeps_bases, starts_nothing, with_stage }
+import ./night { Night, drops_nothing, is_placed, keeps_bases, starts_nothing }
 
 pub type Command =
   | start(id: Int, override: Override?)

@@ -2,10 +2,12 @@
 import json { Json }
 
 import ./build_order { has_every_base, sort_for_building }
-import ./change { Card, Change, Crew, Minute, Stage, Words, has_one_undo_each, is_in_build_order }
+import ./change {
+  Card, Change, Crew, Minute, Stage, Words, has_one_undo_each, is_in_build_order, with_stage,
+}
 import ./command { Receipt }
 import ./log { Entry, Event, Override, Start }
-import ./outlook { Outlook, all_checked_at, outlook_for }
+import ./outlook { Outlook, all_checked_at, outlook_for, with_started }
 import ./retreat { Retreat, accounts_for, plan_retreat }
 import ./timetable { carries_on }
 
@@ -178,6 +180,10 @@ pub fn Night.start(edit self, id: Int, now: Minute, override: Override? = none) 
   start = Start { minutes_late, is_irreversible, override: if is_risky { override } else { none } }
   @log.push(entry_about(change, :started(start), now))
   @changes[at].stage = :running(now)
+
+  // The board is now the one that the outlook was for.
+  prove @changes == with_started(old @changes, at, now)
+  prove minutes_late == max(0, all_checked_at(@changes, now) + @retreat(now).length - @opening)
 }
 
 pub spec fn Night.is_safe_with(self, id: Int, now: Minute) -> Bool {
@@ -290,10 +296,6 @@ spec fn is_move(
     and logs_only(before, after, moved, event, now)
 }
 
-pub spec fn with_stage(changes: [Change], id: Int, stage: Stage) -> [Change] {
-  changes.map(change => if change.id == id { Change { ..change, stage } } else { change })
-}
-
 // The log has one more entry, which is about this card, and the night's settings are as they were.
 spec fn logs_only(before: Night, after: Night, about: Change, event: Event, now: Minute) -> Bool {
   after.log == before.log + [Entry { at: now, event, change_id: about.id, title: about.card.title }]
@@ -311,6 +313,9 @@ fn Night.free_engineer(self, id: Int, now: Minute) -> Size? {
   }
 
   busy = @changes.filter_map(change => change.engineer())
+
+  // There's one busy engineer for each undo.
+  prove busy.size == undos_under_way(@changes)
   if busy.size >= @crew { return none }
   planned = @retreat(now).steps.first_where(step => step.change.id == id)?.engineer
   if planned is some(engineer) and not busy.has(engineer) { return engineer }

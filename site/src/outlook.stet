@@ -1,5 +1,5 @@
 // What would follow from starting a change now.
-import ./change { Change, Crew, Minute, are_undos_unhindered, is_in_build_order }
+import ./change { Change, Crew, Minute, are_undos_unhindered, is_in_build_order, with_stage }
 import ./retreat { plan_retreat }
 
 // `checked_at` is when this change, and all that's running already, will have been made and
@@ -22,7 +22,8 @@ pub fn outlook_for(changes: [Change], at: Size, crew: Crew, now: Minute) -> Outl
 }
 
 pub fn with_started(changes: [Change], at: Size, now: Minute) -> List<Change> {
-  proved require at < changes.size
+  proved require is_in_build_order(changes) and at < changes.size
+  claim result == with_stage(changes, changes[at].id, :running(now))
 
   var started: List<Change> = copy changes
   started[at].stage = :running(now)

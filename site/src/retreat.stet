@@ -89,7 +89,25 @@ fn quickest_order(changes: [Change], crew: Crew, now: Minute) -> List<Change> {
 
   places = propose_order(changes, crew, now)
   proposed = changes.sorted_by(change => (turn(change), places.get(change.id) else 0))
-  if is_in_undo_order(proposed) { proposed } else { changes.sorted_by(change => turn(change)) }
+  if is_in_undo_order(proposed) { proposed } else { with_undos_first(changes) }
+}
+
+fn with_undos_first(changes: [Change]) -> List<Change> {
+  proved require is_in_undo_order(changes) and are_undos_unhindered(changes)
+  proved require every change in changes { change.is_in_place() }
+  claim is_in_undo_order(result) and is_permutation(result, changes)
+  claim every later in 0..result.size {
+    every earlier in 0..later { turn(result[earlier]) <= turn(result[later]) }
+  }
+
+  // Nothing is built on an undo, so none is moved ahead of a change that has to go before it.
+  prove every base in changes {
+    every above in changes {
+      if above.is_built_on(base) { turn(above) <= turn(base) }
+    }
+  }
+
+  changes.sorted_by(change => turn(change))
 }
 
 fn turn(change: Change) -> Int { change.engineer() else Int.max_value() }
