@@ -64,3 +64,16 @@ test "a rehearsal waits for an override, and stops at opening" {
   wait(90s)
   expect clock(tab) == "06:00" and tab.is_visible("Play")
 }
+
+test "an undo that has lost its engineer gets no shorter while it waits" {
+  set_time_limit(120s)
+  tab = open_tab("/")
+  for step in ["Back out C4", "Back out C5", "+5 min", "+5 min", "One engineer fewer"] {
+    tab.click(step)
+  }
+
+  // One engineer has 35 minutes left of C4 and 30 of C5, and then 30 + 35 + 15 for their bases.
+  expect tab.texts(css(".facts dd"))[..2] == ["2 h 25 min", "Until 04:05 if called now"]
+  for _ in 0..5 { tab.click("+5 min") }
+  expect tab.texts(css(".facts dd"))[..2] == ["2 h", "Until 04:05 if called now"]
+}

@@ -73,3 +73,18 @@ test "a step that can't be reached in time is red, though its own time hasn't co
   expect tab.texts(css(".step .tone-late")) == ["Begin by 04:55", "Begin by 05:25"]
   expect tab.texts(css("#card-4 .tone-late")) == ["Finish by 04:55 in 40 min"]
 }
+
+test "an engineer who takes over an undo keeps it" {
+  set_time_limit(120s)
+  tab = open_tab("/")
+  for step in ["One engineer more", "Start C6", "Back out C4", "Back out C5", "Back out C6"] {
+    tab.click(step)
+  }
+
+  expect tab.texts(css(".under-way h3 b, .under-way .who"))
+    == ["C4", "Engineer 1", "C6", "Engineer 2", "C5", "Engineer 3"]
+  tab.click("Confirm undone C6")
+  tab.click("One engineer fewer")
+  tab.click("Confirm undone C4")
+  expect tab.texts(css(".under-way h3 b, .under-way .who")) == ["C5", "Engineer 2"]
+}
