@@ -46,6 +46,10 @@ pub type Night {
   claim every method except [start, take_back] { starts_nothing(old @changes, @changes) }
   // And only confirming its undo takes one out of place, or changes what it was built on.
   claim every method except [finish_undo, take_back] { drops_nothing(old @changes, @changes) }
+  // An undo that's under way counts down with the clock, so one of the crew has to be on it.
+  claim every method except [take_back] {
+    if is_staffed(old @changes, old @crew) { is_staffed(@changes, @crew) }
+  }
   claim every method {
     @log.size >= old @log.size and @log[..old @log.size] == old @log
   }
@@ -72,6 +76,12 @@ pub fn unverified_base(changes: [Change], change: Change) -> read Change? {
 // A change that has to be backed out before this one can be.
 pub fn placed_above(changes: [Change], change: Change) -> read Change? {
   changes.first_where(above => above.is_in_place() and above.is_built_on(change))
+}
+
+pub spec fn is_staffed(changes: [Change], crew: Crew) -> Bool {
+  every change in changes {
+    if change.stage is :undoing(_, engineer) { engineer < crew }
+  }
 }
 
 pub spec fn starts_nothing(before: [Change], after: [Change]) -> Bool {

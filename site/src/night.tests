@@ -1,5 +1,5 @@
 import ./command { Command, carry_out }
-import ./samples { card, for_good, ids, night_of, placed }
+import ./samples { Short, card, for_good, ids, night_of, placed }
 
 const signed = Override { by: "Ada", reason: "The regulator's date is tomorrow." }
 
@@ -145,4 +145,45 @@ test "a slip can't be taken back over what was done after it" {
   night.take_back(second, 5)
   night.take_back(first, 5)
   expect night.retreat(5).steps.is_empty()
+}
+
+type Pick = Int where 0 <= it <= 3
+type FewEngineers = Int where 1 <= it <= 4
+type Turn = begin(Pick) | finish(Pick) | set_crew(FewEngineers) | work(Short)
+
+// Who the sheet says is working on each undo just now, by its id.
+fn at_work(night: Night, now: Minute) -> Map<Int, Size> {
+  steps =
+    night.retreat(now).steps.filter(step => step.start == 0 and step.change.engineer() is not none)
+  Map.of(steps, step => (step.change.id, step.engineer))
+}
+
+test "an undo is shorter by just the minutes that were worked on it" (turns: List<Turn>) {
+  var night = night_of(4, [0, 1, 2, 3].map(id => placed(id, 20)))
+  var now: Minute = 100, worked = List.filled(4, 0)
+  for id in 0..3 { night.begin_undo(id, now) }
+  for turn in turns {
+    before = at_work(night, now)
+    match turn {
+      :begin(id) => _ = night.begin_undo(id, now) catch _ { continue }
+      :finish(id) => _ = night.finish_undo(id, now) catch _ { continue }
+      :set_crew(crew) => night.set_crew(crew, now)
+      :work(minutes) => {
+        for id, _ in before { worked[id] += minutes }
+        now += minutes
+      }
+    }
+
+    for step in night.retreat(now).steps {
+      expect step.minutes() == max(1, 20 - worked[step.change.id])
+    }
+
+    // Nobody who is still here is taken off an undo, and nobody who is free leaves one lying.
+    after = at_work(night, now)
+    for id, engineer in before {
+      if engineer < night.crew and turn != :finish(id) { expect after.get(id) == engineer }
+    }
+
+    if turn is :set_crew(crew) { expect after.size == min(before.size, crew) }
+  }
 }
