@@ -46,8 +46,7 @@ The retreat:
 - Each step gets just the time that its undo still needs, and one of the available engineers, who has
   no other step then. Each begins at once, with a step ahead of it, or as one that it waits for ends.
 - An undo that's under way is a step, ahead of all that aren't. It goes on at once with its own
-  engineer. If the crew was cut and that one has gone, it waits only when there are more undos under
-  way than engineers.
+  engineer, and no other step gets shorter as time passes.
 
 The deadlines:
 
@@ -65,10 +64,13 @@ The moves and edits:
   start is taken back, or the whole night is replaced.
 - Starting, verifying, backing out, confirming and trying again each move that one card and write one
   entry in the log. Adding, editing and removing a card change no other card, and write one entry,
-  unless an edit changed nothing. A new crew or opening is logged, and changes no card.
+  unless an edit changed nothing. A new opening is logged, and changes no card.
+- A new crew is logged, and changes only the undos whose engineers have gone. Each keeps the work
+  that was done on it, and is paused only if everyone else is busy. No move or edit leaves an undo
+  counting down without one of the crew on it.
 - What's refused changes nothing. Each move, and adding or removing a card, is accepted whenever its
-  conditions are met. So is an edit that keeps the card's bases, unless it marks an undo that's under
-  way as irreversible.
+  conditions are met. So is an edit that keeps the card's bases, unless it marks an undo that has
+  begun as irreversible.
 - An undo begins only with a free engineer, who is the one that the sheet named if that one is free.
 - Take back restores the board from before an entry in this night's log, and only if the board is
   still as that entry left it. All that it can bring back into the retreat is an undo that was
@@ -86,6 +88,8 @@ The page's handlers, including any that are added later:
 
 - They're about calls that return, and they take the cards' estimates as true.
 - "The retreat" in them is the one on the sheet. That no shorter one exists is only tested.
+- A saved night may have an undo whose engineer isn't in its crew, if it was edited by hand or is
+  from before undos could be paused. That undo counts down even while it waits for an engineer.
 - The claims on handlers rest on Stet's experimental model of a page. They say which functions of
   state.stet may save. That those few lines save what Session's methods gave them, and that a button
   asks for the right command, is only tested.
@@ -127,8 +131,8 @@ The page's handlers, including any that are added later:
 - Estimates, the crew and the opening can be changed at any time, with no override. The log notes it.
   That includes marking a started change irreversible, which turns it and all that's under it from
   steps into changes that stay, and so may leave time for other starts.
-- If the crew is cut, an undo whose engineer has gone is taken over before any new one is begun. If
-  there are several, they go in the order of their engineers' numbers.
+- When the crew is cut, it's the last engineer who goes. Anyone who is free takes over their undo.
+  Otherwise it's paused until **Resume** is pressed, and what's left of it is a step like any other.
 - The board goes by whole minutes, as a wall clock shows them. Ending exactly at opening is in time.
 - An override's name is whatever is typed, and an opened file's log is believed about how late a
   start was. The log is a record for honest people, and a new night begins a new one.
@@ -140,7 +144,7 @@ It's all in site/src, where a view's styles and a file's tests are beside it.
 | For | Read |
 |-|-|
 | The retreat | change, scope, search, timetable, retreat, deadlines |
-| The night and its moves | night, night_plan, command, outlook, build_order, log |
+| The night and its moves | night, night_plan, handover, command, outlook, build_order, log |
 | Proofs that span several files | guarantees, and the top of app |
 | What's shown | standing, summary, chart, wording, times, columns |
 | The state | session, state, moves, spotlight, example |

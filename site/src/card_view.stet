@@ -19,7 +19,7 @@ pub view CardView(standing: Standing) {
     id="card-{@change.id}"
     class="change"
     tabindex="-1"
-    class.undoing={@change.stage is :undoing(_, _)}
+    class.undoing={@change.is_partly_undone()}
     class.lit={spotlight.is_lit(@change.id)}
     aria-label={@change.card.title}
     on.pointerenter={spotlight.point_at(@change.id)}
@@ -101,6 +101,10 @@ view Buttons(standing: Standing) {
     }
     :verified(_, _) => <BackOutButton standing={standing}/>
     :undoing(_, _) => <MoveButton id={change.id} move={:finish_undo} label="Confirm undone"/>
+    :paused(_) => {
+      <MoveButton id={change.id} move={:begin_undo} label="Resume"/>
+      <MoveButton id={change.id} move={:finish_undo} label="Done"/>
+    }
     :backed_out(_) => <MoveButton id={change.id} move={:requeue} label="Try again"/>
   }
 }

@@ -23,11 +23,13 @@ pub data Card {
 }
 
 // Undoing takes time, so a change is `undoing` before it's `backed_out`. Engineers count from 0.
+// An undo is `paused` if its engineer went home and nobody was free to take it over.
 pub type Stage =
   | waiting
   | running(since: Minute)
   | verified(since: Minute, at: Minute)
   | undoing(since: Minute, engineer: Size)
+  | paused(minutes_done: Size)
   | backed_out(at: Minute)
 
 pub data Change { key id: Int, card: Card, stage: Stage = :waiting }
@@ -60,18 +62,24 @@ pub fn Change.is_in_place(self) -> Bool {
   // Most other claims are in these terms, so they'd all share a slip here.
   claim result == (@stage is not :waiting | :backed_out(_))
 
-  @stage is :running(_) | :verified(_, _) | :undoing(_, _)
+  @stage is :running(_) | :verified(_, _) | :undoing(_, _) | :paused(_)
 }
+
+pub fn Change.is_partly_undone(self) -> Bool { @stage is :undoing(_, _) | :paused(_) }
 
 pub fn Change.is_irreversible(self) -> Bool { @card.way_back is :irreversible }
 
 pub fn Change.is_built_on(self, base: Change) -> Bool { @card.builds_on.has(base.id) }
 
-// How much longer it would take to undo. Only an undo that's under way gets any credit, and one
-// that has overrun still holds its engineer for a minute, until someone says that it's done.
+// How much longer it would take to undo. Only an undo that's under way gets shorter with time, and
+// one that has overrun still holds its engineer for a minute, until someone says that it's done.
 pub fn Change.minutes_to_undo(self, now: Minute) -> Minutes {
   require not @is_irreversible()
-  claim if @stage is not :undoing(_, _) { @card.way_back == :undo(result) }
+  claim if @stage is not :undoing(_, _) | :paused(_) { @card.way_back == :undo(result) }
+  claim if @stage is :paused(done) and @card.way_back is :undo(whole) {
+    if done < whole { done + result == whole } else { result == 1 }
+  }
+
   claim if @stage is :undoing(since, _) and @card.way_back is :undo(whole) {
     if now <= since {
       result == whole
@@ -83,8 +91,20 @@ pub fn Change.minutes_to_undo(self, now: Minute) -> Minutes {
   }
 
   :undo(whole) = @card.way_back else panic("an irreversible change has no time to undo")
-  :undoing(since, _) = @stage else return whole
-  (since + whole - now).clamp(1, whole)
+  match @stage {
+    :undoing(since, _) => (since + whole - now).clamp(1, whole)
+    :paused(done) => max(1, whole - done)
+    else => whole
+  }
+}
+
+// The minute from which an undo that begins now is timed. One that was paused is timed as if it had
+// gone on without a break.
+pub fn Change.undo_timed_from(self, now: Minute) -> Minute {
+  claim if @stage is :paused(done) { result == max(0, now - done) } else { result == now }
+
+  :paused(done) = @stage else return now
+  max(0, now - done)
 }
 
 // When the work that's under way on it should end.

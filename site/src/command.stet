@@ -34,7 +34,7 @@ spec fn is_explained(before: [Change], after: [Change], entry: Entry) -> Bool {
     if was.is_in_place() and not is_placed(after, was.id) {
       entry.event is :backed_out
         and entry.change_id == was.id
-        and was.stage is :undoing(_, _)
+        and was.stage is :undoing(_, _) | :paused(_)
         and after.has(Change { ..was, stage: :backed_out(entry.at) })
     }
   }
@@ -77,7 +77,15 @@ pub fn carry_out(edit night: Night, command: Command, now: Minute) -> Receipt? {
     }
   }
 
+  proof kept_changes_keep_bases(before, night)
   if night.log.size > before.log.size { Receipt { before, after: night } } else { none }
+}
+
+// No two cards share an id, so a change that's kept with its bases can't also have others.
+proof fn kept_changes_keep_bases(before: Night, after: Night) {
+  claim if drops_nothing(before.changes, after.changes) {
+    keeps_bases(before.changes, after.changes)
+  }
 }
 
 // What holds of every command, including any that's added later.

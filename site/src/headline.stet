@@ -3,7 +3,6 @@ import icons { Icon }
 
 import ./change { Crew }
 import ./deadlines { last_safe_moment }
-import ./retreat { plan_retreat }
 import ./state
 import ./summary { summarize }
 import ./times { clock_text, date_text, span_text }
@@ -76,8 +75,9 @@ fn what_if_text() -> Text {
   crews = [night.crew - 1, night.crew + 1].filter_map(size => Crew.of(size))
   crews
     .map(crew => {
-      retreat = plan_retreat(night.changes, crew, state.now)
-      "{clock_text(last_safe_moment(retreat, night.opening))} with {crew}"
+      var supposed = copy night
+      supposed.set_crew(crew, state.now)
+      "{clock_text(last_safe_moment(supposed.retreat(state.now), night.opening))} with {crew}"
     })
     .join(", ")
 }

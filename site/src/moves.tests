@@ -123,3 +123,28 @@ test "a card warns when a backout below it means that it can't be ready in time"
   // C5 needs 40 minutes to undo, and then 50 to make and check again.
   expect deadline(tab, 9) == "Start by 02:55 in 1 h 25 min Its bases won't be verified until 03:00."
 }
+
+test "an undo that nobody is free to take over is paused, and resumes where it was left" {
+  set_time_limit(120s)
+  tab = open_tab("/")
+  for step in ["Back out C4", "Back out C5", "+5 min", "One engineer fewer", "+5 min"] {
+    tab.click(step)
+  }
+
+  tab.reload()
+  expect on_card(tab, 5, ".activity") == "Its engineer has gone, with 35 min left to undo"
+  expect deadline(tab, 5).starts_with("Resume by 04:35") and tab.is_visible("Partly undone")
+  expect not tab.overflows_horizontally(css("#column-backed_out"))
+  tab.click("Resume C5")
+  expect toast(tab).contains("Every engineer is already undoing something.")
+
+  // Its engineer may have finished it before leaving.
+  tab.click("Done C5")
+  expect on_card(tab, 5, ".activity") == "Backed out at 01:40"
+  tab.click("Take back")
+
+  tab.click("One engineer more")
+  tab.click("Resume undoing C5")
+  expect on_card(tab, 5, ".activity") == "Undoing until 02:15"
+    and not tab.is_visible("Partly undone")
+}

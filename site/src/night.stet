@@ -6,6 +6,7 @@ import ./change {
   Card, Change, Crew, Minute, Stage, Words, has_one_undo_each, is_in_build_order, with_stage,
 }
 import ./command { Receipt }
+import ./handover { handed_over, is_handover }
 import ./log { Entry, Event, Override, Start }
 import ./outlook { Outlook, all_checked_at, outlook_for, with_started }
 import ./retreat { Retreat, accounts_for, plan_retreat }
@@ -59,7 +60,7 @@ pub Night is Json
 // Whatever is in place stands on verified changes, and nothing irreversible is being undone.
 pub fn is_well_founded(changes: [Change]) -> Bool {
   changes.all(
-    above => not (above.is_irreversible() and above.stage is :undoing(_, _))
+    above => not (above.is_irreversible() and above.is_partly_undone())
       and (not above.is_in_place() or unverified_base(changes, above) is none)
   )
 }
@@ -216,13 +217,21 @@ pub fn Night.verify(edit self, id: Int, now: Minute) {
   @changes[at].stage = :verified(since, now)
 }
 
+// Begins an undo, or resumes one that was paused.
 pub fn Night.begin_undo(edit self, id: Int, now: Minute) {
   claim if fails { identical(self, old self) }
   claim every was in old @changes {
     if succeeds and was.id == id {
       @find(id)?.engineer() is some(engineer)
         and is_free(old self, engineer)
-        and is_move(old self, self, was, :undoing(now, engineer), :began_undo, now)
+        and is_move(
+          old self,
+          self,
+          was,
+          :undoing(was.undo_timed_from(now), engineer),
+          :began_undo,
+          now,
+        )
     }
   }
 
@@ -240,13 +249,13 @@ pub fn Night.begin_undo(edit self, id: Int, now: Minute) {
 
   at = @position(id)
   change = @changes[at]
-  if change.stage is not :running(_) | :verified(_, _) { fail Refusal.wrong_stage }
+  if change.stage is not :running(_) | :verified(_, _) | :paused(_) { fail Refusal.wrong_stage }
   if change.is_irreversible() { fail Refusal.irreversible }
   if placed_above(@changes, change) is some(above) { fail Refusal.still_built_on(above.card.title) }
 
   engineer = @free_engineer(id, now) else fail Refusal.engineers_busy
   @log.push(entry_about(change, :began_undo, now))
-  @changes[at].stage = :undoing(now, engineer)
+  @changes[at].stage = :undoing(change.undo_timed_from(now), engineer)
 }
 
 spec fn is_free(night: Night, engineer: Size) -> Bool {
@@ -259,14 +268,15 @@ spec fn undos_under_way(changes: [Change]) -> Int {
 
 // It has been started and can be undone, and nothing is in place on top of it.
 spec fn can_go(changes: [Change], change: Change) -> Bool {
-  change.stage is :running(_) | :verified(_, _)
+  change.stage is :running(_) | :verified(_, _) | :paused(_)
     and change.card.way_back is :undo(_)
     and every above in changes { not (above.is_in_place() and above.is_built_on(change)) }
 }
 
 pub fn Night.finish_undo(edit self, id: Int, now: Minute) {
   claim if fails { identical(self, old self) }
-  claim succeeds == any was in old @changes { was.id == id and was.stage is :undoing(_, _) }
+  claim succeeds
+    == any was in old @changes { was.id == id and was.stage is :undoing(_, _) | :paused(_) }
   claim every was in old @changes {
     if succeeds and was.id == id {
       is_move(old self, self, was, :backed_out(now), :backed_out, now)
@@ -274,7 +284,7 @@ pub fn Night.finish_undo(edit self, id: Int, now: Minute) {
   }
 
   at = @position(id)
-  if @changes[at].stage is not :undoing(_, _) { fail Refusal.wrong_stage }
+  if not @changes[at].is_partly_undone() { fail Refusal.wrong_stage }
   @log.push(entry_about(@changes[at], :backed_out, now))
   @changes[at].stage = :backed_out(now)
 }

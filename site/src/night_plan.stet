@@ -45,10 +45,10 @@ pub fn Night.rewrite_card(edit self, id: Int, card: Card, now: Minute) {
     }
   }
 
-  // With the same bases, an edit is only refused if it calls an undo that's under way impossible.
+  // With the same bases, an edit is only refused if it calls an undo that has begun impossible.
   claim every was in old @changes {
     if was.id == id and card.builds_on == was.card.builds_on {
-      fails == (was.stage is :undoing(_, _) and card.way_back is :irreversible)
+      fails == (was.stage is :undoing(_, _) | :paused(_) and card.way_back is :irreversible)
     }
   }
 
@@ -91,14 +91,16 @@ pub fn Night.remove_card(edit self, id: Int, now: Minute) {
 }
 
 pub fn Night.set_crew(edit self, crew: Crew, now: Minute) {
-  claim @crew == crew and (@name, @opening, @changes) == old (@name, @opening, @changes)
+  claim @crew == crew and (@name, @opening) == old (@name, @opening)
   claim if crew == old @crew {
-    @log == old @log
+    identical(self, old self)
   } else {
     @log == old @log + [Entry { at: now, event: :crew_set(crew) }]
+      and is_handover(old @changes, @changes, crew, now)
   }
 
   if crew == @crew { return }
+  @changes = handed_over(@changes, crew, now)
   @crew = crew
   @log.push(Entry { at: now, event: :crew_set(crew) })
 }
@@ -154,7 +156,9 @@ pub fn Night.take_back(edit self, receipt: Receipt, now: Minute) {
 
   claim every change in @changes {
     if change.is_in_place() and not is_placed(old @changes, change.id) {
-      slip.event is :backed_out and slip.change_id == change.id and change.stage is :undoing(_, _)
+      slip.event is :backed_out
+        and slip.change_id == change.id
+        and change.stage is :undoing(_, _) | :paused(_)
     }
   }
 

@@ -58,6 +58,7 @@ view PaperHeading() {
 view StepView(number: Int, step: Step, latest: Int) {
   live card = step.change.card
   live is_under_way = step.change.stage is :undoing(_, _)
+  live is_paused = step.change.stage is :paused(_)
 
   <li class="step" class.under-way={@is_under_way} class.lit={spotlight.is_lit(step.change.id)}>
     <span class="number">"{number}"</span>
@@ -73,13 +74,18 @@ view StepView(number: Int, step: Step, latest: Int) {
             "Begin by {clock_text(latest)}"
           </span>
         }
+        if @is_paused { <span>"Partly undone"</span> }
       </p>
       if not @card.undo_note.is_empty() { <p class="how">{@card.undo_note}</p> }
     </div>
     if @is_under_way {
       <StepButton id={step.change.id} move={:finish_undo} label="Done"/>
     } else if step.start == 0 {
-      <StepButton id={step.change.id} move={:begin_undo} label="Begin"/>
+      <StepButton
+        id={step.change.id}
+        move={:begin_undo}
+        label={if @is_paused { "Resume" } else { "Begin" }}
+      />
     }
     <span class="tick" aria-hidden="true"></span>
   </li>

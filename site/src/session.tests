@@ -12,7 +12,7 @@ type Act = onward(Pick) | back_out(Pick) | estimate(Pick) | hire | dismiss | wai
 
 // A plain picture of three cards, of which the last builds on the first. Each takes 30 minutes to
 // make and check.
-type Place = waiting | running | verified | undoing | backed_out
+type Place = waiting | running | verified | undoing | paused | backed_out
 data Picture { places: List<Place>, undo_minutes: List<Int>, crew: Int }
 
 fn picture_of(night: Night) -> Picture {
@@ -23,6 +23,7 @@ fn picture_of(night: Night) -> Picture {
       :running(_) => :running
       :verified(_, _) => :verified
       :undoing(_, _) => :undoing
+      :paused(_) => :paused
       :backed_out(_) => :backed_out
     }),
     undo_minutes: changes.map(change => if change.card.way_back is :undo(minutes) {
@@ -35,7 +36,8 @@ fn picture_of(night: Night) -> Picture {
 }
 
 // The command that an act stands for, and the picture after it, which is the same if it's refused.
-fn foresee(picture: Picture, act: Act) -> (Command, Picture) {
+// `last_has` is the card that the last engineer is undoing.
+fn foresee(picture: Picture, act: Act, last_has: Int?) -> (Command, Picture) {
   var next = copy picture
   places = picture.places
   command: Command = match act {
@@ -48,7 +50,7 @@ fn foresee(picture: Picture, act: Act) -> (Command, Picture) {
         next.places[id] = :verified
         :verify(id)
       }
-      :undoing => {
+      :undoing | :paused => {
         next.places[id] = :backed_out
         :finish_undo(id)
       }
@@ -60,7 +62,7 @@ fn foresee(picture: Picture, act: Act) -> (Command, Picture) {
     :back_out(id) => {
       is_clear = id != 0 or places[2] is :waiting | :backed_out
       has_engineer = places.count(place => place is :undoing) < picture.crew
-      if places[id] is :running | :verified and is_clear and has_engineer {
+      if places[id] is :running | :verified | :paused and is_clear and has_engineer {
         next.places[id] = :undoing
       }
 
@@ -76,6 +78,10 @@ fn foresee(picture: Picture, act: Act) -> (Command, Picture) {
     }
     :dismiss => {
       next.crew = max(1, picture.crew - 1)
+      if places.count(place => place is :undoing) > next.crew and last_has is some(id) {
+        next.places[id] = :paused
+      }
+
       :add_engineers(-1)
     }
     :wait | :take_back => panic("that isn't a command")
@@ -96,7 +102,8 @@ test "a session agrees with a plain picture, and each slip can be taken back" (a
         (picture, entries) = (earlier, entries + 1)
       }
       else => {
-        (command, next) = foresee(picture, act)
+        last = session.night.changes.first_where(it => it.engineer() == picture.crew - 1)
+        (command, next) = foresee(picture, act, last?.id)
         receipt = session.obey(command, 0) catch _ { none }
         expect (receipt is none) == (next == picture)
         if receipt is some(it) {

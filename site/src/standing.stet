@@ -54,7 +54,7 @@ pub fn standings(night: Night, retreat: Retreat, now: Minute) -> List<Standing> 
   var all = List<Standing>()
   for at, change in night.changes {
     deadline: Deadline = match retreat.steps.find_where(step => step.change.id == change.id) {
-      some(i) if change.stage is :undoing(_, _) =>
+      some(i) if change.is_partly_undone() =>
         :to_finish_undo(starts[i] + retreat.steps[i].minutes())
       some(i) => :to_decide(decisions[i])
       none if change.is_in_place() => :past_return(holder_of(change, night.changes))
@@ -86,9 +86,10 @@ spec fn is_right_for(
     :to_start(_) => change.stage is :waiting | :backed_out(_)
     :to_decide(by) => change.stage is :running(_) | :verified(_, _)
       and any i, step in retreat.steps { step.change == change and by == decisions[i] }
-    :to_finish_undo(by) => change.stage is :undoing(_, _) and any i, step in retreat.steps {
-      step.change == change and by == starts[i] + step.end - step.start
-    }
+    :to_finish_undo(by) => change.stage is :undoing(_, _) | :paused(_)
+      and any i, step in retreat.steps {
+        step.change == change and by == starts[i] + step.end - step.start
+      }
     :past_return(_) => retreat.staying.has(change)
   }
 }
@@ -194,7 +195,8 @@ fn ready_times(changes: [Change], now: Minute) -> Map<Int, Int> {
     verified[change.id] = match change.stage {
       :verified(_, _) => now
       :running(since) => max(now, since + change.card.work())
-      :undoing(_, _) => max(start, now + change.minutes_to_undo(now)) + change.card.work()
+      :undoing(_, _) | :paused(_) =>
+        max(start, now + change.minutes_to_undo(now)) + change.card.work()
       :waiting | :backed_out(_) => start + change.card.work()
     }
   }

@@ -74,7 +74,7 @@ fn after_opening(night: Night) -> Summary {
 }
 
 fn unfinished(night: Night) -> Int {
-  night.changes.count(change => change.stage is :running(_) | :undoing(_, _))
+  night.changes.count(change => change.stage is :running(_) or change.is_partly_undone())
 }
 
 // The next time after `now` at which something is due: a check or an undo ends, the last safe

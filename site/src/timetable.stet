@@ -45,8 +45,8 @@ pub spec fn has_undos_first(order: [Change]) -> Bool {
   }
 }
 
-// An undo that's under way carries on at once, with its own engineer. If that one has gone home,
-// it only waits if as many undos as the crew has engineers are ahead of it.
+// An undo that's under way carries on at once, with its own engineer. A saved night may name one
+// who isn't in the crew, and then it only waits if as many undos as there are engineers are ahead.
 pub spec fn carries_on(steps: [Step], crew: Crew) -> Bool {
   every ahead, step in steps {
     if step.change.engineer() is some(engineer) {

@@ -16,6 +16,8 @@ pub fn notice_for(standing: Standing, now: Minute) -> Notice {
   match standing.deadline {
     :to_start(prospect) => start_notice(change, prospect, now)
     :to_decide(deadline) => decide_notice(change, deadline, now)
+    :to_finish_undo(deadline) if change.stage is :paused(_) =>
+      due("Resume by", deadline - change.minutes_to_undo(now), now)
     :to_finish_undo(deadline) => Notice {
       ..due("Finish by", deadline, now),
       tone: tone_of(deadline, now + change.minutes_to_undo(now)),
@@ -88,6 +90,9 @@ pub fn activity_of(change: Change, now: Minute) -> Activity? {
     :running(since) => under_way("Checking", since, card.work(), now)
     :verified(_, at) => Activity { text: "Verified at {clock_text(at)}" }
     :undoing(since, _) => under_way("Undoing", since, change.minutes_to_undo(since), now)
+    :paused(_) => Activity {
+      text: "Its engineer has gone, with {span_text(change.minutes_to_undo(now))} left to undo",
+    }
     :backed_out(at) => Activity { text: "Backed out at {clock_text(at)}" }
   }
 }
