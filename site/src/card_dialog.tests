@@ -87,3 +87,12 @@ test "a card's system and its way back reach the board and the sheet" {
   expect on_card(tab, 4, ".about") == "C4 Faster payments on C2"
   expect tab.texts(css(".step .how"))[0] == "Ring Bo first."
 }
+
+test "a form that was left open doesn't put an irreversible change back on the sheet" {
+  (first, second) = (open_tab("/"), open_tab("/"))
+  first.click("Edit C4")
+  for step in ["Edit C4", "Irreversible", "Save"] { second.click(step) }
+  first.type("System", "Faster payments")
+  first.click("Save")
+  expect second.texts(css(".step h3 b")) == ["C5", "C3"]
+}

@@ -85,3 +85,13 @@ test "a move in the last night can't be taken back in the next" {
   tab.click("Begin the night")
   expect tab.is_disabled("Take back")
 }
+
+test "renaming the night in a form that was left open doesn't put the opening back" {
+  (first, second) = (open_tab("/"), open_tab("/"))
+  for tab in [first, second] { choose(tab, "Name and opening…") }
+  second.type("The bank opens", "2027-03-02T05:00")
+  second.click("Save")
+  first.type("Name", "Cutover")
+  first.click("Save")
+  expect headline(second).starts_with("03:10")
+}
