@@ -84,3 +84,39 @@ test "Start says beforehand what the last safe moment will be" {
   tab.click("Verify C5")
   expect tab.attribute("Start C9", "data-tip") == "With this started, the last safe moment is 03:45"
 }
+
+// `steps` open a form. One tab types `text` in `field`, and another then changes `other_field`.
+data Clash { steps: List<Text>, field: Text, text: Text, other_field: Text }
+
+const card: List<Text> = ["Edit C6"]
+const settings: List<Text> = ["Night", "Name and opening…"]
+
+const clashes: List<Clash> = [
+  Clash { steps: card, field: "Title", text: "Release 13", other_field: "System" },
+  Clash { steps: card, field: "System", text: "Phones", other_field: "Title" },
+  Clash { steps: card, field: "Minutes to make", text: "91", other_field: "Title" },
+  Clash { steps: card, field: "Minutes to check", text: "92", other_field: "Title" },
+  Clash { steps: card, field: "Minutes to undo", text: "93", other_field: "Title" },
+  Clash { steps: card, field: "How to undo it", text: "Ring Bo.", other_field: "Title" },
+  Clash { steps: settings, field: "The bank opens", text: "2027-03-02T05:00", other_field: "Name" },
+  Clash { steps: settings, field: "Name", text: "Cutover", other_field: "Name" },
+]
+
+test "no form saves over anything that it didn't show" {
+  set_time_limit(120s)
+  clash = clashes[each(0..clashes.size)]
+  (late, early) = (open_tab("/"), open_tab("/"))
+  for tab in [late, early] {
+    for step in clash.steps { tab.click(step) }
+  }
+
+  early.type(clash.field, clash.text)
+  early.click("Save")
+  late.type(clash.other_field, "Typed late")
+  late.click("Save")
+  for step in clash.steps { early.click(step) }
+  expect early.value(clash.field) == clash.text
+
+  // What she typed isn't thrown away either, and she's told why it wasn't saved.
+  expect late.value(clash.other_field) == "Typed late" and late.count(css("dialog .danger")) == 1
+}
