@@ -70,7 +70,8 @@ The moves and edits:
   counting down without one of the crew on it.
 - What's refused changes nothing. Each move, and adding or removing a card, is accepted whenever its
   conditions are met. So is an edit that keeps the card's bases, unless it marks an undo that has
-  begun as irreversible.
+  begun as irreversible. That's so of the night's own methods, and a form that's out of date is
+  refused before it reaches them.
 - An undo begins only with a free engineer, who is the one that the sheet named if that one is free.
 - Take back restores the board from before an entry in this night's log, and only if the board is
   still as that entry left it. All that it can bring back into the retreat is an undo that was
@@ -80,6 +81,9 @@ The page's handlers, including any that are added later:
 
 - They can only ask for one of the commands in command.stet, and each of those keeps rule 2. A command
   is judged by the device's clock or the rehearsal's, and a rehearsal's never goes back.
+- No command overwrites or removes a card, or changes the night's name or opening, unless it says
+  what was there. So a form that was open during another tab's edit is refused. That a form gives
+  what it showed when it opened is only tested.
 - They can't write to the saved night, or hand Take back a night of their own. They can replace the
   whole night only from the New night form, with one in which nothing has started; with the example,
   after a yes; or from the Open form, with a file that has been read.

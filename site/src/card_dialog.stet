@@ -30,7 +30,8 @@ pub view CardDialog() {
 const blank_card = Card { title: "New", make: 30, check: 15, way_back: :undo(30) }
 
 view CardForm(change: Change?) {
-  live card = change?.card else blank_card
+  // The card as it was when the form opened.
+  var card: Card = change?.card else blank_card
 
   var title: Text = change?.card.title else ""
   var system = @card.system
@@ -57,7 +58,7 @@ view CardForm(change: Change?) {
 
   fn submit() {
     @problem = if written() is some(finished) {
-      save(change?.id, finished)
+      save(change?.id, @card, finished)
     } else {
       "Give it a title, and each of its times."
     }
@@ -93,7 +94,7 @@ view CardForm(change: Change?) {
       if not @problem.is_empty() { <p class="alert danger" role="alert">{@problem}</p> }
       <footer>
         if change is some(it) and not it.is_in_place() {
-          <button type="button" class="ghost remove" on.click={@problem = remove(it.id)}>
+          <button type="button" class="ghost remove" on.click={@problem = remove(it.id, @card)}>
             "Remove"
           </button>
         }
@@ -105,9 +106,9 @@ view CardForm(change: Change?) {
 }
 
 // This and `remove` close the form, or else return what's wrong.
-fn save(id: Int?, card: Card) -> Text {
+fn save(id: Int?, seen: Card, card: Card) -> Text {
   state.change_night(match id {
-    some(existing) => :rewrite_card(existing, card)
+    some(existing) => :rewrite_card(existing, seen, card)
     none => :add_card(card)
   }) catch refusal {
     return refusal_text(refusal)
@@ -117,8 +118,8 @@ fn save(id: Int?, card: Card) -> Text {
   ""
 }
 
-fn remove(id: Int) -> Text {
-  state.change_night(:remove_card(id)) catch refusal { return refusal_text(refusal) }
+fn remove(id: Int, seen: Card) -> Text {
+  state.change_night(:remove_card(id, seen)) catch refusal { return refusal_text(refusal) }
 
   @subject = none
   ""

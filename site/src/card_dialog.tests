@@ -96,3 +96,14 @@ test "a form that was left open doesn't put an irreversible change back on the s
   first.click("Save")
   expect second.texts(css(".step h3 b")) == ["C5", "C3"]
 }
+
+test "another tab's move doesn't stop a form from saving, but its edit stops a removal" {
+  (first, second) = (open_tab("/"), open_tab("/"))
+  for tab in [first, second] { tab.click("Edit C9") }
+  first.type("System", "Scoring")
+  open_tab("/").click("Verify C5")
+  first.click("Save")
+  second.click("Remove")
+  expect second.is_visible("Another tab has changed this. Cancel, and open it again to see how.")
+  expect on_card(first, 9, ".about") == "C9 Scoring on C4 on C5"
+}

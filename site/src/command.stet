@@ -4,8 +4,15 @@
 // time it is, so it can't go round a rule by swapping the one or misstating the other.
 import ./change { Card, Change, Crew, Minute, Words, with_stage }
 import ./log { Entry, Override }
-import ./night { Night, drops_nothing, is_placed, keeps_bases, starts_nothing }
+import ./night { Night, Refusal, drops_nothing, is_placed, keeps_bases, starts_nothing }
 
+pub data Settings { name: Words, opening: Minute }
+
+pub fn settings_of(night: Night) -> Settings {
+  Settings { name: night.name, opening: night.opening }
+}
+
+// `seen` is what a form showed when it opened, which another tab may since have changed.
 pub type Command =
   | start(id: Int, override: Override?)
   | verify(id: Int)
@@ -13,10 +20,10 @@ pub type Command =
   | finish_undo(id: Int)
   | requeue(id: Int)
   | add_card(Card)
-  | rewrite_card(id: Int, card: Card)
-  | remove_card(id: Int)
+  | rewrite_card(id: Int, seen: Card, card: Card)
+  | remove_card(id: Int, seen: Card)
   | add_engineers(count: Int)
-  | set_name_and_opening(name: Words, opening: Minute)
+  | set_name_and_opening(seen: Settings, wanted: Settings)
 
 // The night on either side of one command that went in its log. Taking back needs one of these,
 // and only `carry_out` can make one, so no night of a handler's own making will do.
@@ -50,7 +57,12 @@ pub fn carry_out(edit night: Night, command: Command, now: Minute) -> Receipt? {
     keeps_the_rules(old night, night, command, now)
   }
 
-  claim if command is :add_engineers(_) | :set_name_and_opening(_, _) { succeeds }
+  claim if succeeds { loses_nothing_unseen(old night, night, command) }
+  claim if command is :add_engineers(_) { succeeds }
+  claim if command is :set_name_and_opening(seen, _) {
+    succeeds == ((seen.name, seen.opening) == old (night.name, night.opening))
+  }
+
   claim if succeeds {
     match result {
       some(receipt) => identical(receipt.before, old night) and identical(receipt.after, night)
@@ -58,6 +70,7 @@ pub fn carry_out(edit night: Night, command: Command, now: Minute) -> Receipt? {
     }
   }
 
+  if is_out_of_date(command, night) { fail Refusal.changed_meanwhile }
   before = copy night
   match command {
     :start(id, override) => night.start(id, now, override: override)
@@ -66,19 +79,42 @@ pub fn carry_out(edit night: Night, command: Command, now: Minute) -> Receipt? {
     :finish_undo(id) => night.finish_undo(id, now)
     :requeue(id) => night.requeue(id, now)
     :add_card(card) => _ = night.add_card(card, now)
-    :rewrite_card(id, card) => night.rewrite_card(id, card, now)
-    :remove_card(id) => night.remove_card(id, now)
+    :rewrite_card(id, _, card) => night.rewrite_card(id, card, now)
+    :remove_card(id, _) => night.remove_card(id, now)
     :add_engineers(count) => if Crew.of(night.crew + count) is some(crew) {
       night.set_crew(crew, now)
     }
-    :set_name_and_opening(name, opening) => {
-      night.rename(name)
-      night.set_opening(opening, now)
+    :set_name_and_opening(_, wanted) => {
+      night.rename(wanted.name)
+      night.set_opening(wanted.opening, now)
     }
   }
 
   proof kept_changes_keep_bases(before, night)
   if night.log.size > before.log.size { Receipt { before, after: night } } else { none }
+}
+
+fn is_out_of_date(command: Command, night: Night) -> Bool {
+  match command {
+    :rewrite_card(id, seen, _) | :remove_card(id, seen) =>
+      night.changes.any(change => change.id == id and change.card != seen)
+    :set_name_and_opening(seen, _) => seen != settings_of(night)
+    else => false
+  }
+}
+
+// What's written on a card, and the night's name and opening, only go by a command that saw them.
+spec fn loses_nothing_unseen(before: Night, after: Night, command: Command) -> Bool {
+  keeps_cards = every was in before.changes {
+    after.changes.any(change => change.id == was.id and change.card == was.card)
+      or (command is :rewrite_card(id, seen, _) | :remove_card(id, seen)
+        and (id, seen) == (was.id, was.card))
+  }
+
+  keeps_settings = (after.name, after.opening) == (before.name, before.opening)
+    or (command is :set_name_and_opening(seen, _)
+      and (seen.name, seen.opening) == (before.name, before.opening))
+  keeps_cards and keeps_settings
 }
 
 // No two cards share an id, so a change that's kept with its bases can't also have others.

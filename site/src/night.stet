@@ -26,6 +26,7 @@ pub type Refusal =
   | already_started
   | still_needed_by(Text)
   | circle
+  | changed_meanwhile
 
 pub type Night {
   pub readonly name: Words,

@@ -3,29 +3,34 @@ import unicode
 import widgets/dialog
 
 import ./change { Minute, Words }
+import ./command { Settings, settings_of }
 import ./session { Timekeeping }
 import ./state
 import ./times { minute_of, moment_of, next_dawn, wall_minute }
+import ./wording { refusal_text }
 
 // How long before opening a rehearsal is first offered to begin.
 const usual_night = 420
 
 pub view SettingsDialog(on.close) {
-  var name: Text = state.night.name
-  var opening: Moment? = moment_of(state.night.opening)
-  var is_incomplete = false
+  var seen = settings_of(state.night)
+  var name: Text = @seen.name
+  var opening: Moment? = moment_of(@seen.opening)
+  var problem = ""
 
   fn submit() {
     (some(new_name), some(new_opening)) = (
       Words.of(unicode.trim(@name)),
       minute_in(@opening),
     ) else {
-      @is_incomplete = true
+      @problem = "Give it a name and an opening time."
       return
     }
 
-    state.change_night(:set_name_and_opening(new_name, new_opening)) catch _ {
-      panic("a name and an opening are never refused")
+    wanted = Settings { name: new_name, opening: new_opening }
+    state.change_night(:set_name_and_opening(@seen, wanted)) catch refusal {
+      @problem = refusal_text(refusal)
+      return
     }
 
     on.close()
@@ -37,9 +42,7 @@ pub view SettingsDialog(on.close) {
       <label>"Name" <input value={edit @name}/></label>
       <label>"The bank opens" <input type="datetime-local" value={edit @opening}/></label>
       <small class="muted">"A new opening time moves every deadline, and goes in the log."</small>
-      if @is_incomplete {
-        <p class="alert danger" role="alert">"Give it a name and an opening time."</p>
-      }
+      if not @problem.is_empty() { <p class="alert danger" role="alert">{@problem}</p> }
       <footer>
         <button type="button" on.click={on.close()}>"Cancel"</button>
         <button class="primary">"Save"</button>

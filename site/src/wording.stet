@@ -119,6 +119,7 @@ pub fn refusal_text(refusal: Refusal) -> Text {
     :engineers_busy => "Every engineer is already undoing something."
     :already_started => "That can't be changed while the change is in place."
     :still_needed_by(title) => "“{title}” builds on it, so change that card first."
+    :changed_meanwhile => "Another tab has changed this. Cancel, and open it again to see how."
     :circle => "Those changes would build on each other in a circle."
   }
 }
