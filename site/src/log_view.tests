@@ -56,3 +56,12 @@ test "one tab can't take back over another's work" {
   second.click("Verify C5")
   expect first.is_disabled("Take back") and column(first, "running") == "C4 C6"
 }
+
+test "holding Ctrl+Z takes back just one slip" {
+  set_time_limit(120s)
+  tab = open_tab("/")
+  for step in ["Start C6", "Verify C4", "Verify C5"] { tab.click(step) }
+  for key in ["ctrl", "z"] { tab.key_down(key) }
+  for _ in 0..3 { tab.key_repeat("z") }
+  expect column(tab, "running") == "C5 C6"
+}
