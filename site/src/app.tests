@@ -120,3 +120,21 @@ test "no form saves over anything that it didn't show" {
   // What she typed isn't thrown away either, and she's told why it wasn't saved.
   expect late.value(clash.other_field) == "Typed late" and late.count(css("dialog .danger")) == 1
 }
+
+test "a key that's held on any control does no more than a tap" {
+  set_time_limit(120s)
+  (control, keys) = each<(Str, List<Str>)>(
+    ("Take back", ["enter"]),
+    ("Take back", ["ctrl", "z"]),
+    ("Take back", ["meta", "z"]),
+    ("Verify C6", ["enter"]),
+    ("Begin undoing C4", ["enter"]),
+  )
+  tab = open_tab("/")
+  for step in ["Start C6", "Verify C4", "Verify C5"] { tab.click(step) }
+  entries = tab.count(css("#log tbody tr"))
+  tab.focus(control)
+  for key in keys { tab.key_down(key) }
+  for _ in 0..3 { tab.key_repeat(keys[keys.size - 1]) }
+  expect tab.count(css("#log tbody tr")) == entries + 1
+}
