@@ -21,7 +21,8 @@ pub fn open_help() { @is_open = true }
 pub fn hear_key(key: KeyEvent) {
   match @listener.press(key, commands) else return {
     :add => write_new_card()
-    :take_back => moves.take_back()
+    // There's no redo, so a key that's held mustn't run back through the night.
+    :take_back => if not key.repeat { moves.take_back() }
     :help => open_help()
   }
 }
