@@ -138,3 +138,11 @@ test "a key that's held on any control does no more than a tap" {
   for _ in 0..3 { tab.key_repeat(keys[keys.size - 1]) }
   expect tab.count(css("#log tbody tr")) == entries + 1
 }
+
+test "the keyboard picks out what a backout would undo too" {
+  tab = open_tab("/")
+  tab.focus("Edit C2")
+  expect tab.texts(css(".step.lit h3 b")) == ["C4", "C2"]
+  tab.focus("Print")
+  expect tab.count(css(".lit")) == 0
+}
