@@ -146,3 +146,13 @@ test "the keyboard picks out what a backout would undo too" {
   tab.focus("Print")
   expect tab.count(css(".lit")) == 0
 }
+
+test "whatever the pointer picks out from a card, the focus does" {
+  set_time_limit(120s)
+  (mouse, keyboard) = (open_tab("/"), open_tab("/"))
+  for id in 1..=10 {
+    mouse.hover(css("#card-{id} h3"))
+    keyboard.focus("Edit C{id}")
+    expect keyboard.texts(css(".lit")) == mouse.texts(css(".lit"))
+  }
+}
