@@ -24,6 +24,8 @@ pub view CardView(standing: Standing) {
     aria-label={@change.card.title}
     on.pointerenter={spotlight.point_at(@change.id)}
     on.pointerleave={spotlight.point_at(none)}
+    on.focusin={spotlight.point_at(@change.id)}
+    on.focusout={spotlight.point_at(none)}
   >
     <h3>{@change.card.title}</h3>
     <p class="about">

@@ -37,8 +37,8 @@ pub view HelpSheet() {
         <button on.click={@is_open = false}>"Close"</button>
       </header>
       <p>
-        "Move a card with its buttons, or drag it. Point at one to see what backing it out would "
-        "undo. The night is kept in this browser, and isn't sent anywhere."
+        "Move a card with its buttons, or drag it. Point at one, or tab to it, to see what "
+        "backing it out would undo. The night is kept in this browser, and isn't sent anywhere."
       </p>
       <Terms/>
       <shortcuts.Sheet commands={commands}/>

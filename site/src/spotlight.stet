@@ -1,5 +1,5 @@
-// Pointing at a card picks out what would have to be undone to back it out: the change itself, and
-// all that's in place on top of it.
+// Pointing at a card, or tabbing to it, picks out what would have to be undone to back it out: the
+// change itself, and all that's in place on top of it.
 import ./build_order { ids_above }
 import ./state
 
