@@ -1,4 +1,4 @@
-import test_tabs { css, open_blank_tab, open_tab, wait }
+import test_tabs { BrowserTab, css, open_blank_tab, open_tab, wait }
 
 import ./reading { choose, clock, column, deadline, headline }
 
@@ -94,4 +94,27 @@ test "renaming the night in a form that was left open doesn't put the opening ba
   first.type("Name", "Cutover")
   first.click("Save")
   expect headline(second).starts_with("03:10")
+}
+
+fn rehearse_in(zone: Str, begins: Str, opens: Str) -> BrowserTab {
+  tab = open_blank_tab()
+  tab.set_time_zone(zone)
+  tab.visit("/")
+  choose(tab, "Begin a new night…")
+  tab.click("A rehearsal, where you move the clock")
+  tab.type("The rehearsal begins", begins)
+  tab.type("The bank opens", opens)
+  tab.click("Keep the cards, and put them all in Waiting")
+  tab.click("Begin the night")
+  tab
+}
+
+test "when the clocks go back, the sheet says which 01:40 it means" {
+  set_time_limit(120s)
+  tab = rehearse_in("Europe/London", "2027-10-30T23:00", "2027-10-31T02:30")
+  for step in ["Start C1", "Verify C1", "Start C2", "Verify C2", "Start C4"] { tab.click(step) }
+
+  // 02:00 becomes 01:00 again. The undos take 45, 30 and 35 minutes.
+  expect tab.texts(css(".step .latest"))
+    == ["Begin by 01:40 (1st)", "Begin by 01:25 (2nd)", "Begin by 01:55 (2nd)"]
 }
