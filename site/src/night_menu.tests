@@ -118,3 +118,27 @@ test "when the clocks go back, the sheet says which 01:40 it means" {
   expect tab.texts(css(".step .latest"))
     == ["Begin by 01:40 (1st)", "Begin by 01:25 (2nd)", "Begin by 01:55 (2nd)"]
 }
+
+// `repeated` is how many minutes the clocks go back by, in the night's first three hours.
+table Changeover | zone: Str             | begins: Str        | repeated: Int {
+  london_autumn  | "Europe/London"       | "2027-10-31T00:30" | 60
+  london_spring  | "Europe/London"       | "2027-03-28T00:30" | 0
+  santiago       | "America/Santiago"    | "2027-04-03T22:30" | 60
+  lord_howe      | "Australia/Lord_Howe" | "2027-04-04T00:30" | 30
+}
+
+test "no two times in a night read alike, and only those that come twice are marked" {
+  set_time_limit(120s)
+  night = Changeover.all[each(0..Changeover.all.size)]
+  tab = rehearse_in(night.zone, night.begins, "2027-12-01T06:00")
+  var shown = List<Text>()
+  for _ in 0..36 {
+    expect not shown.has(clock(tab))
+    shown.push(clock(tab))
+    tab.click("+5 min")
+  }
+
+  for mark in ["(1st)", "(2nd)"] {
+    expect shown.count(it => it.ends_with(mark)) * 5 == night.repeated
+  }
+}
