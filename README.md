@@ -138,6 +138,7 @@ The page's handlers, including any that are added later:
 - When the crew is cut, it's the last engineer who goes. Anyone who is free takes over their undo.
   Otherwise it's paused until **Resume** is pressed, and what's left of it is a step like any other.
 - The board goes by whole minutes, as a wall clock shows them. Ending exactly at opening is in time.
+  When the clocks go back, a time that comes twice is marked "(1st)" or "(2nd)".
 - An override's name is whatever is typed, and an opened file's log is believed about how late a
   start was. The log is a record for honest people, and a new night begins a new one.
 

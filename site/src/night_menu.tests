@@ -64,15 +64,7 @@ test "a later opening moves the deadlines, and is logged" {
 }
 
 test "the hour that's lost when the clocks go forward isn't counted" {
-  tab = open_blank_tab()
-  tab.set_time_zone("Europe/London")
-  tab.visit("/")
-  choose(tab, "Begin a new night…")
-  tab.click("A rehearsal, where you move the clock")
-  tab.type("The rehearsal begins", "2027-03-27T23:00")
-  tab.type("The bank opens", "2027-03-28T03:00")
-  tab.click("Keep the cards, and put them all in Waiting")
-  tab.click("Begin the night")
+  tab = rehearse_in("Europe/London", "2027-03-27T23:00", "2027-03-28T03:00")
 
   // 01:00 becomes 02:00, so 80 minutes before 03:00 is 00:40.
   expect deadline(tab, 1) == "Start by 00:40 in 1 h 40 min"

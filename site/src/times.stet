@@ -16,15 +16,24 @@ pub fn wall_minute() -> Minute {
 }
 
 // The minutes since midnight on the device's clock.
-pub fn minute_of_day(minute: Int) -> Int {
-  offset = locale.utc_offset(moment_of(minute)) else 0s
-  (minute + offset.ms() / 60_000).floor_mod(1440)
-}
+pub fn minute_of_day(minute: Int) -> Int { (minute + offset_at(minute)).floor_mod(1440) }
+
+// How many minutes the device's clock is ahead of UTC.
+fn offset_at(minute: Int) -> Int { (locale.utc_offset(moment_of(minute)) else 0s).ms() / 60_000 }
 
 // Always on the 24-hour clock, since "12:10" is easily misread at night.
 pub fn clock_text(minute: Int) -> Text {
   of_day = minute_of_day(minute)
-  "{(of_day / 60).zero_pad(2)}:{(of_day % 60).zero_pad(2)}"
+  "{(of_day / 60).zero_pad(2)}:{(of_day % 60).zero_pad(2)}{repeat_mark(minute)}"
+}
+
+// When the clocks go back, some times come twice, and the second is too late for the first's
+// deadline.
+fn repeat_mark(minute: Int) -> Str {
+  put_back = offset_at(minute - 720) - offset_at(minute + 720)
+  if put_back <= 0 { return "" }
+  if minute_of_day(minute + put_back) == minute_of_day(minute) { return " (1st)" }
+  if minute_of_day(minute - put_back) == minute_of_day(minute) { " (2nd)" } else { "" }
 }
 
 pub fn date_text(minute: Int) -> Text { locale.moment_date(moment_of(minute), :medium) }
