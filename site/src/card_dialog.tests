@@ -107,3 +107,11 @@ test "another tab's move doesn't stop a form from saving, but its edit stops a r
   expect second.is_visible("Another tab has changed this. Cancel, and open it again to see how.")
   expect on_card(first, 9, ".about") == "C9 Scoring on C4 on C5"
 }
+
+test "marking a started change irreversible says what that does" {
+  tab = open_tab("/")
+  for step in ["Edit C4", "Irreversible"] { tab.click(step) }
+  expect tab.texts(css("dialog .warning")) == [
+    "It has started, so no override is asked for. It and all that's under it leave the retreat.",
+  ]
+}
