@@ -115,3 +115,13 @@ test "marking a started change irreversible says what that does" {
     "It has started, so no override is asked for. It and all that's under it leave the retreat.",
   ]
 }
+
+test "in every stage, the form promises an override just when one is still to come" {
+  set_time_limit(120s)
+  id = each(1, 4, 6, 10)  // Verified, running, waiting and backed out.
+  tab = open_tab("/")
+  for step in ["Edit C{id}", "Irreversible"] { tab.click(step) }
+  is_promised = tab.has_text(css("dialog .warning"), "needs an override")
+  tab.click("Save")
+  expect is_promised == deadline(tab, id).contains("needs an override")
+}
