@@ -85,7 +85,11 @@ view CardForm(change: Change?) {
       </label>
       if @is_irreversible {
         <p class="alert warning">
-          "It needs an override to start, and then nothing under it can be undone."
+          if change is some(it) and it.is_in_place() {
+            "It has started, so no override is asked for. It and all that's under it leave the retreat."
+          } else {
+            "It needs an override to start, and then nothing under it can be undone."
+          }
         </p>
       } else {
         <label>"How to undo it" <textarea value={edit @undo_note}></textarea></label>
