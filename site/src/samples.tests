@@ -53,6 +53,7 @@ pub type Fate =
   | running
   | irreversible
   | undoing(engineer: Back, for_minutes: Short)
+  | paused(after_minutes: Short)
   | waiting
   | backed_out
 
@@ -72,6 +73,7 @@ pub fn from_scenes(scenes: [Scene]) -> List<Change> {
       :backed_out => :backed_out(0)
       :verified | :irreversible if is_ready => :verified(0, 0)
       :running if is_ready => :running(scene_time - 5)
+      :paused(minutes) if is_ready => :paused(minutes)
       :undoing(engineer, minutes)
         if is_ready and changes.all(other => other.engineer() != engineer - 1) =>
           :undoing(scene_time + 1 - minutes, engineer - 1)

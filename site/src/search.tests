@@ -11,7 +11,8 @@ fn shortest_possible(changes: [Change], ends: Map<Int, Int>, free_at: List<Int>)
   for change in changes {
     above = changes.filter(other => other.card.builds_on.has(change.id))
     if ends.has(change.id) or above.any(other => not ends.has(other.id)) { continue }
-    :undo(minutes) = change.card.way_back else panic("these can all be undone")
+    :undo(whole) = change.card.way_back else panic("these can all be undone")
+    minutes = if change.stage is :paused(done) { max(1, whole - done) } else { whole }
     for engineer, free in free_at {
       if free_at[..engineer].has(free) { continue }
       end = max(free, above.map(other => ends[other.id]).max() else 0) + minutes

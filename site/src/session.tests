@@ -118,4 +118,6 @@ test "a session agrees with a plain picture, and each slip can be taken back" (a
 
     expect picture_of(session.night) == picture and session.night.log.size == entries
   }
+
+  expect json.try_decode<Session>(json.encode(session)) == session
 }

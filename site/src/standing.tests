@@ -118,6 +118,19 @@ test "following the sheet takes no longer with undos under way, or with changes 
   }
 }
 
+test "following the sheet takes no longer after the crew is cut in the middle of a retreat" {
+  var paused = 0
+  for seed in 0..150 {
+    var night = night_of(4, from_scenes(random_scenes(seed, 7)))
+    night.set_crew(1 + seed % 2, scene_time)
+    paused += night.changes.count(change => change.stage is :paused(_))
+    length = night.retreat(scene_time).length
+    expect follow_the_sheet(edit night, scene_time) <= scene_time + length
+  }
+
+  expect paused >= 20
+}
+
 // Starts and verifies all that a change builds on, with overrides, and then all that's running.
 fn clear_the_way(edit night: Night, id: Int, now: Minute) {
   below = ids_below(night.changes, id)
