@@ -11,6 +11,28 @@ only been tried in Chromium.
     stet test           # runs its tests, some of them in Chromium
     stet release        # writes the site to site/dist
 
+## Open questions for the owner
+
+The brief doesn't settle these. The first two should be answered before a real night relies on it.
+
+1. **Should an edit that gets round an override need one?** A start is judged on the cards, crew and
+   opening as they are at that minute, and each can be changed with no name or reason. In the example,
+   C7 starts unsigned if its time to make is cut and then put back, or if C4 is marked irreversible
+   and then unmarked. C8 starts unsigned if it's marked irreversible only afterward. The log has
+   these edits, though not the old minutes to make or check, and the printout has none of them. Asking
+   for a name would record who did it, but would slow down honest corrections.
+2. **Should the board hold to a plan once it has shown it?** It plans afresh at every move, and every
+   minute while an undo is under way. So a "Decide by" can jump earlier when another plan is as
+   short, by 85 minutes in one trial. On a large night the search can also fail to find its last plan
+   again. Waiting for each "Begin by" on the screen ended after opening on 1 of 100 trial nights of
+   15 changes, and on 8 of 100 of 30, by up to 7 minutes. Keeping to one printout avoids that, and so
+   did beginning each step at once. Holding to a plan would mean sometimes missing a shorter one.
+3. **Should a start count an undo that will be over before its check is?** It does, which errs on the
+   safe side but can ask for an override that isn't needed. With C4 and C5 being undone, C7 is logged
+   as 55 minutes late, where it would be 15 if those undos kept to time.
+4. **How long is left of an undo that has overrun?** The board supposes one minute until its estimate
+   is edited, and judges starts by that. It could ask for a new estimate first.
+
 ## Using it
 
 The page opens on an example, with a clock that you move yourself. **Night → Begin a new night**
@@ -51,7 +73,8 @@ The retreat:
 The deadlines:
 
 - That retreat ends exactly at opening if it's called at the last safe moment. It also ends by opening
-  if every step waits for its "Begin by". No "Decide by" is later than that of a change built on it.
+  if every step waits for its "Begin by" on that same sheet. No "Decide by" is later than that of a
+  change built on it.
 - Each card has the kind of deadline that its stage calls for. "Decide by" and "Finish by" come from
   its own step, and a card with no way back names an irreversible change that holds it.
 - "Start by" is opening, less the card's work and the retreat that there'd be with it and its bases
@@ -68,10 +91,9 @@ The moves and edits:
 - A new crew is logged, and changes only the undos whose engineers have gone. Each keeps the work
   that was done on it, and is paused only if everyone else is busy. No move or edit leaves an undo
   counting down without one of the crew on it.
-- What's refused changes nothing. Each move, and adding or removing a card, is accepted whenever its
-  conditions are met. So is an edit that keeps the card's bases, unless it marks an undo that has
-  begun as irreversible. That's so of the night's own methods, and a form that's out of date is
-  refused before it reaches them.
+- What's refused changes nothing. The night accepts each move, and adding or removing a card, whenever
+  its conditions are met. So it does an edit that keeps the card's bases, unless that marks an undo
+  that has begun as irreversible. A form that's out of date is refused before it gets that far.
 - An undo begins only with a free engineer, who is the one that the sheet named if that one is free.
 - Take back restores the board from before an entry in this night's log, and only if the board is
   still as that entry left it. All that it can bring back into the retreat is an undo that was
@@ -91,7 +113,10 @@ The page's handlers, including any that are added later:
 ### Where the proofs stop
 
 - They're about calls that return, and they take the cards' estimates as true.
-- "The retreat" in them is the one on the sheet. That no shorter one exists is only tested.
+- "The retreat" in them is the one on the sheet at one minute. They don't compare it with the next
+  minute's. That no shorter one exists is only tested.
+- Rule 2 is about the minute of a start, and rule 3 about the card as it's marked now. Neither limits
+  an edit before or after.
 - A saved night may have an undo whose engineer isn't in its crew, if it was edited by hand or is
   from before undos could be paused. That undo counts down even while it waits for an engineer.
 - The claims on handlers rest on Stet's experimental model of a page. They say which functions of
@@ -111,13 +136,17 @@ The page's handlers, including any that are added later:
 ### Only tested
 
 - **That the retreat is the shortest.** It matched a brute-force search in tests of up to seven
-  changes, including ones that are irreversible or being undone, and crews that have been cut. The
-  search's effort is limited, so on a large night the last safe moment may be earlier than it need be.
-- That following the sheet, and reading it afresh after each move, takes no longer than it said.
+  changes, including ones that are irreversible, being undone or paused, and crews that have been
+  cut. The search's effort is limited, so on a large night the last safe moment may be earlier than it
+  need be.
+- That following the sheet, reading it afresh after each move and beginning each step as soon as it
+  can, takes no longer than it said. The tests go up to eight changes.
+- That a paused undo's "Resume by" leaves time to finish it.
 - That a card's "Start by" still holds when that minute comes, on nights with no undo under way.
 - When a card's bases could be verified, and which of several irreversible changes a card names.
 - That an edit which gives a card new bases is accepted when it should be.
-- That each command makes the move it's named for, and that slips are taken back newest first.
+- That each command makes the move it's named for, that a card's form isn't refused as out of date
+  when it's not, and that slips are taken back newest first.
 - All that's drawn and printed, the clocks and time zones, saving, and use from two tabs.
 
 ## Where the brief was silent
