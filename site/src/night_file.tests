@@ -1,6 +1,7 @@
 import test_tabs { BrowserTab, css, open_tab }
 
 import ./reading { choose, column, sign_override }
+import ./samples { placed, rehearsal_text }
 
 with test_tabs
 
@@ -80,4 +81,14 @@ test "a night that can't be read back isn't silently swapped for the example" {
   tab.store(:unsent, "backout-board", "Damaged")
   tab.reload()
   expect tab.is_visible(warning)
+}
+
+test "a file with an undo whose engineer isn't in the crew is refused" {
+  undos = [placed(1, 60, stage: :undoing(170, 0)), placed(2, 60, stage: :undoing(170, 1))]
+  tab = open_tab("/")
+  choose(tab, "Open a saved night…")
+  drop(tab, rehearsal_text(1, undos, 180))
+  expect tab.count(css("dialog .danger")) == 1 and column(tab, "running") == "C4 C5"
+  drop(tab, rehearsal_text(2, undos, 180))
+  expect column(tab, "backed_out") == "C1 C2"
 }

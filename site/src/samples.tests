@@ -29,9 +29,9 @@ pub fn ids(changes: [Change]) -> List<Int> { changes.map(change => change.id) }
 data SavedNight { name: Text, opening: Int, crew: Crew, changes: List<Change>, log: List<Entry> }
 SavedNight is Json
 
-// A night that's part of the way through, for a bank that opens at minute 600. It's read as a saved
-// one would be, with a start in the log for each change that's in place.
-pub fn night_of(crew: Crew, changes: [Change]) -> Night {
+// A night that's part of the way through, as it would be saved, with a start in the log for each
+// change that's in place.
+pub fn night_text(crew: Crew, changes: [Change], opening: Int = 600) -> Text {
   start = Start { minutes_late: 0, is_irreversible: false, override: none }
   log = changes.filter(change => change.is_in_place()).map(change => Entry {
     at: change.started_at() else 0,
@@ -39,8 +39,18 @@ pub fn night_of(crew: Crew, changes: [Change]) -> Night {
     change_id: change.id,
   })
 
-  json.try_decode<Night>(json.encode(SavedNight { name: "Test", opening: 600, crew, changes, log }))
+  json.encode(SavedNight { name: "Test", opening, crew, changes, log })
+}
+
+// That night, for a bank that opens at minute 600.
+pub fn night_of(crew: Crew, changes: [Change]) -> Night {
+  json.try_decode<Night>(night_text(crew, changes))
     else panic("the test's changes should fit together")
+}
+
+// The file of a rehearsal that's `now` minutes past midnight, for a bank that opens at 06:00.
+pub fn rehearsal_text(crew: Crew, changes: [Change], now: Int) -> Text {
+  `{"night":` + night_text(crew, changes, opening: 360) + `,"clock":{"rehearsal":` + "{now}}}"
 }
 
 // What a generated test knows of one change. Few values are used, so that ties are common.
