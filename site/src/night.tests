@@ -1,5 +1,7 @@
 import ./command { Command, carry_out }
-import ./samples { Short, card, for_good, ids, night_of, placed }
+import ./samples {
+  Scene, Short, card, for_good, from_scenes, ids, night_of, night_text, placed, scene_time,
+}
 
 const signed = Override { by: "Ada", reason: "The regulator's date is tomorrow." }
 
@@ -185,5 +187,18 @@ test "an undo is shorter by just the minutes that were worked on it" (turns: Lis
     }
 
     if turn is :set_crew(crew) { expect after.size == min(before.size, crew) }
+  }
+}
+
+test "in any night that can be read, a step only gets shorter while its own engineer is on it" (
+  scenes: List<Scene>,
+  crew: FewEngineers,
+) {
+  changes = from_scenes(scenes[..min(scenes.size, 8)])
+  night = json.try_decode<Night>(night_text(crew, changes)) else return
+  for step in night.retreat(scene_time).steps {
+    if step.change.minutes_to_undo(scene_time + 1) < step.minutes() {
+      expect step.start == 0 and step.change.engineer() == step.engineer
+    }
   }
 }
