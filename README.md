@@ -117,8 +117,6 @@ The page's handlers, including any that are added later:
   minute's. That no shorter one exists is only tested.
 - Rule 2 is about the minute of a start, and rule 3 about the card as it's marked now. Neither limits
   an edit before or after.
-- A saved night may have an undo whose engineer isn't in its crew, if it was edited by hand or is
-  from before undos could be paused. That undo counts down even while it waits for an engineer.
 - The claims on handlers rest on Stet's experimental model of a page. They say which functions of
   state.stet may save. That those few lines save what Session's methods gave them, and that a button
   asks for the right command, is only tested.
@@ -130,8 +128,9 @@ The page's handlers, including any that are added later:
 - Whatever is in place stands on verified changes, and no changes build on each other in a circle.
   That's proved of the moves, and checked on every call for a new or edited card.
 - A night that's read from a file or from the browser is refused if it breaks that rule, gives an
-  engineer two undos, has a change in place whose start isn't in its log, or logs a late or
-  irreversible start with no override. Those three are proved of the nights that the board makes.
+  engineer two undos, has an undo whose engineer isn't in its crew, has a change in place whose start
+  isn't in its log, or logs a late or irreversible start with no override. Those four are proved of
+  the nights that the board makes.
 
 ### Only tested
 

@@ -137,9 +137,14 @@ pub fn has_one_undo_each(changes: [Change]) -> Bool {
   )
 }
 
+// Each undo that's under way has one of the crew on it.
+pub fn is_staffed(changes: [Change], crew: Crew) -> Bool {
+  changes.all(change => if change.stage is :undoing(_, engineer) { engineer < crew } else { true })
+}
+
 // Each undo that's under way is possible, has an engineer to itself, and has nothing on top of it.
-pub spec fn are_undos_unhindered(changes: [Change]) -> Bool {
-  has_one_undo_each(changes) and every change in changes {
+pub spec fn are_undos_unhindered(changes: [Change], crew: Crew) -> Bool {
+  has_one_undo_each(changes) and is_staffed(changes, crew) and every change in changes {
     if change.stage is :undoing(_, _) {
       not change.is_irreversible()
         and every above in changes { not (above.is_in_place() and above.is_built_on(change)) }

@@ -67,8 +67,7 @@ fn retreat_lanes(night: Night, retreat: Retreat, now: Minute) -> List<List<Bar>>
     (change, start, end) = (step.change, now + step.start, now + step.end)
     while lanes.size <= step.engineer { lanes.push([]) }
     lanes[step.engineer].push(match change.stage {
-      :undoing(since, _) if step.start == 0 => bar_for(change, :under_way, min(since, now), end)
-      :undoing(_, _) => bar_for(change, :under_way, start, end)
+      :undoing(since, _) => bar_for(change, :under_way, min(since, now), end)
       _ if is_in_time => bar_for(change, :undo, latest[at], latest[at] + step.minutes())
       else => bar_for(change, :undo, start, end)
     })

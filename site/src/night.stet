@@ -3,7 +3,8 @@ import json { Json }
 
 import ./build_order { has_every_base, sort_for_building }
 import ./change {
-  Card, Change, Crew, Minute, Stage, Words, has_one_undo_each, is_in_build_order, with_stage,
+  Card, Change, Crew, Minute, Stage, Words, has_one_undo_each, is_in_build_order, is_staffed,
+  with_stage,
 }
 import ./command { Receipt }
 import ./handover { handed_over, is_handover }
@@ -36,7 +37,8 @@ pub type Night {
   pub readonly log: List<Entry> = [],
 }
   claim is_in_build_order(@changes) and is_well_founded(@changes) and has_every_base(@changes)
-  claim has_one_undo_each(@changes)
+  // An undo that's under way counts down with the clock, so one of the crew has to be on it.
+  claim has_one_undo_each(@changes) and is_staffed(@changes, @crew)
   // However a night was made, the log has the start of each change that's in place, and every start
   // that it gives as late or irreversible has an override.
   // allow(slow-guard): a night has tens of cards, and a few entries for each.
@@ -48,10 +50,6 @@ pub type Night {
   claim every method except [start, take_back] { starts_nothing(old @changes, @changes) }
   // And only confirming its undo takes one out of place, or changes what it was built on.
   claim every method except [finish_undo, take_back] { drops_nothing(old @changes, @changes) }
-  // An undo that's under way counts down with the clock, so one of the crew has to be on it.
-  claim every method except [take_back] {
-    if is_staffed(old @changes, old @crew) { is_staffed(@changes, @crew) }
-  }
   claim every method {
     @log.size >= old @log.size and @log[..old @log.size] == old @log
   }
@@ -78,12 +76,6 @@ pub fn unverified_base(changes: [Change], change: Change) -> read Change? {
 // A change that has to be backed out before this one can be.
 pub fn placed_above(changes: [Change], change: Change) -> read Change? {
   changes.first_where(above => above.is_in_place() and above.is_built_on(change))
-}
-
-pub spec fn is_staffed(changes: [Change], crew: Crew) -> Bool {
-  every change in changes {
-    if change.stage is :undoing(_, engineer) { engineer < crew }
-  }
 }
 
 pub spec fn starts_nothing(before: [Change], after: [Change]) -> Bool {
@@ -123,7 +115,7 @@ pub fn Night.find(self, id: Int) -> read Change? { @changes.first_where(change =
 pub fn Night.retreat(self, now: Minute) -> Retreat {
   claim accounts_for(result, @changes)
   claim every step in result.steps { step.engineer < @crew }
-  claim carries_on(result.steps, @crew)
+  claim carries_on(result.steps)
 
   plan_retreat(@changes, @crew, now)
 }

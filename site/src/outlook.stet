@@ -9,7 +9,9 @@ pub data Outlook { checked_at: Int, retreat_length: Int }
 pub fn Outlook.retreat_ends(self) -> Int { @checked_at + @retreat_length }
 
 pub fn outlook_for(changes: [Change], at: Size, crew: Crew, now: Minute) -> Outlook {
-  proved require is_in_build_order(changes) and are_undos_unhindered(changes) and at < changes.size
+  proved require is_in_build_order(changes)
+    and are_undos_unhindered(changes, crew)
+    and at < changes.size
   proved require every base in changes {
     if changes[at].is_built_on(base) { base.stage is :verified(_, _) }
   }

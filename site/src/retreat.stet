@@ -47,7 +47,7 @@ pub spec fn accounts_for(retreat: Retreat, changes: [Change]) -> Bool {
 }
 
 pub fn plan_retreat(changes: [Change], crew: Crew, now: Minute) -> Retreat {
-  proved require is_in_build_order(changes) and are_undos_unhindered(changes)
+  proved require is_in_build_order(changes) and are_undos_unhindered(changes, crew)
 
   // All that's in place is accounted for, and it only stays if something irreversible holds it.
   claim every change in changes {
@@ -72,7 +72,7 @@ pub fn plan_retreat(changes: [Change], crew: Crew, now: Minute) -> Retreat {
 
   // An undo that's under way is always a step. It comes before any that isn't, and isn't put off.
   claim every kept in result.staying { kept.engineer() is none }
-  claim has_undos_first(result.steps.map(step => step.change)) and carries_on(result.steps, crew)
+  claim has_undos_first(result.steps.map(step => step.change)) and carries_on(result.steps)
 
   scope = scope_of(changes)
   steps = lay_out(quickest_order(scope.going, crew, now), crew, now)
@@ -82,18 +82,18 @@ pub fn plan_retreat(changes: [Change], crew: Crew, now: Minute) -> Retreat {
 // Takes the search's advice if it's safe, and otherwise keeps the order that it was given. Either
 // way, the undos that are under way go first.
 fn quickest_order(changes: [Change], crew: Crew, now: Minute) -> List<Change> {
-  proved require is_in_undo_order(changes) and are_undos_unhindered(changes)
+  proved require is_in_undo_order(changes) and are_undos_unhindered(changes, crew)
   proved require every change in changes { change.is_in_place() }
   claim is_in_undo_order(result) and is_permutation(result, changes)
   claim has_undos_first(result)
 
   places = propose_order(changes, crew, now)
   proposed = changes.sorted_by(change => (turn(change), places.get(change.id) else 0))
-  if is_in_undo_order(proposed) { proposed } else { with_undos_first(changes) }
+  if is_in_undo_order(proposed) { proposed } else { with_undos_first(changes, crew) }
 }
 
-fn with_undos_first(changes: [Change]) -> List<Change> {
-  proved require is_in_undo_order(changes) and are_undos_unhindered(changes)
+fn with_undos_first(changes: [Change], crew: Crew) -> List<Change> {
+  proved require is_in_undo_order(changes) and are_undos_unhindered(changes, crew)
   proved require every change in changes { change.is_in_place() }
   claim is_in_undo_order(result) and is_permutation(result, changes)
   claim every later in 0..result.size {

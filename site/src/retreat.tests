@@ -1,3 +1,4 @@
+import ./handover { handed_over }
 import ./samples { for_good, ids, placed }
 
 // Each step as its change's id, its engineer, its start and its end.
@@ -32,7 +33,7 @@ test "an undo that's under way keeps its engineer, and needs only what's left" {
   expect rows(plan_retreat(changes, 2, 112)) == [(2, 1, 0, 18), (1, 1, 18, 28)]
 
   // That engineer has gone home.
-  expect rows(plan_retreat(changes, 1, 112)) == [(2, 0, 0, 18), (1, 0, 18, 28)]
+  expect rows(plan_retreat(handed_over(changes, 1, 112), 1, 112)) == [(2, 0, 0, 18), (1, 0, 18, 28)]
 }
 
 test "when the crew is cut, an undo that has lost its engineer is taken over before any new one" {
@@ -41,6 +42,10 @@ test "when the crew is cut, an undo that has lost its engineer is taken over bef
     placed(2, 10, stage: :undoing(0, 2)),
     placed(3, 20, stage: :undoing(0, 1)),
   ]
-  expect rows(plan_retreat(changes, 2, 0)) == [(3, 1, 0, 20), (2, 0, 0, 10), (1, 0, 10, 60)]
-  expect rows(plan_retreat(changes, 1, 0)) == [(3, 0, 0, 20), (2, 0, 20, 30), (1, 0, 30, 80)]
+  expect rows(plan_retreat(handed_over(changes, 2, 0), 2, 0))
+    == [(2, 0, 0, 10), (3, 1, 0, 20), (1, 0, 10, 60)]
+
+  // Alone, the engineer takes over one, and the other is paused.
+  expect rows(plan_retreat(handed_over(changes, 1, 0), 1, 0))
+    == [(2, 0, 0, 10), (1, 0, 10, 60), (3, 0, 60, 80)]
 }

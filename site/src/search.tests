@@ -1,5 +1,6 @@
 import random
 
+import ./handover { handed_over }
 import ./retreat { plan_retreat }
 import ./samples { Scene, Sketch, from_scenes, from_sketches, placed, random_scenes, scene_time }
 
@@ -37,18 +38,12 @@ fn must_stay(change: Change, changes: [Change]) -> Bool {
 }
 
 // The same, for changes in any stages. An undo that's under way goes on with its own engineer.
-// Those whose engineers have gone home are taken over next, in their order, by whoever is free
-// first.
 fn shortest_from_here(changes: [Change], crew: Crew, now: Minute) -> Int {
   var ends = Map<Int, Int>(), free_at = List.filled(crew, 0)
-  for engineer in 0..20 {
-    for change in changes {
-      (:undoing(since, own), :undo(whole)) = (change.stage, change.card.way_back) else continue
-      if own != engineer { continue }
-      who = if own < crew { own } else { free_at.find(free_at.min() else 0) else 0 }
-      free_at[who] += max(1, since + whole - now)
-      ends[change.id] = free_at[who]
-    }
+  for change in changes {
+    (:undoing(since, own), :undo(whole)) = (change.stage, change.card.way_back) else continue
+    free_at[own] = max(1, since + whole - now)
+    ends[change.id] = free_at[own]
   }
 
   going = changes.filter(
@@ -91,7 +86,7 @@ test "so is one of seven changes with uneven times" {
 }
 
 test "so is one with changes under way or irreversible" (scenes: List<Scene>, crew: FewEngineers) {
-  changes = from_scenes(scenes[..min(scenes.size, 5)])
+  changes = handed_over(from_scenes(scenes[..min(scenes.size, 5)]), crew, scene_time)
   expect plan_retreat(changes, crew, scene_time).length
     == shortest_from_here(changes, crew, scene_time)
 }
@@ -100,11 +95,12 @@ test "and so are those of seven such changes" {
   set_time_limit(120s)
   var mixed = 0, taken_over = 0
   for seed in 0..300 {
-    (changes, crew) = (from_scenes(random_scenes(seed, 7)), 1 + seed % 3)
+    (drawn, crew) = (from_scenes(random_scenes(seed, 7)), 1 + seed % 3)
+    changes = handed_over(drawn, crew, scene_time)
     retreat = plan_retreat(changes, crew, scene_time)
     expect retreat.length == shortest_from_here(changes, crew, scene_time)
 
-    engineers = changes.filter_map(change => change.engineer())
+    engineers = drawn.filter_map(change => change.engineer())
     if not engineers.is_empty() and not retreat.staying.is_empty() { mixed += 1 }
     if engineers.any(engineer => engineer >= crew) { taken_over += 1 }
   }

@@ -110,7 +110,8 @@ test "a retreat that's called at the last safe moment ends at opening" (
 
 test "following the sheet takes no longer with undos under way, or with changes that stay" {
   for seed in 0..150 {
-    begun = night_of(1 + seed % 3, from_scenes(random_scenes(seed, 7)))
+    var begun = night_of(4, from_scenes(random_scenes(seed, 7)))
+    begun.set_crew(1 + seed % 3, scene_time)
     retreat = begun.retreat(scene_time)
     var night = copy begun
     expect follow_the_sheet(edit night, scene_time) <= scene_time + retreat.length

@@ -1,5 +1,5 @@
 // Gives each undo an engineer and a time.
-import ./change { Change, Crew, Minute }
+import ./change { Change, Crew, Minute, is_staffed }
 
 // `start` and `end` are in minutes after the retreat is called.
 pub data Step { change: Change, engineer: Size, start: Int, end: Int }
@@ -45,20 +45,17 @@ pub spec fn has_undos_first(order: [Change]) -> Bool {
   }
 }
 
-// An undo that's under way carries on at once, with its own engineer. A saved night may name one
-// who isn't in the crew, and then it only waits if as many undos as there are engineers are ahead.
-pub spec fn carries_on(steps: [Step], crew: Crew) -> Bool {
-  every ahead, step in steps {
-    if step.change.engineer() is some(engineer) {
-      (engineer >= crew or (step.engineer == engineer and step.start == 0))
-        and (ahead >= crew or step.start == 0)
-    }
+// An undo that's under way carries on at once, with its own engineer.
+pub spec fn carries_on(steps: [Step]) -> Bool {
+  every step in steps {
+    if step.change.engineer() is some(engineer) { step.engineer == engineer and step.start == 0 }
   }
 }
 
 // Begins each undo as soon as it can, without overtaking the one before it.
 pub fn lay_out(order: [Change], crew: Crew, now: Minute) -> List<Step> {
   proved require every change in order { not change.is_irreversible() }
+  proved require is_staffed(order, crew)
   claim result.size == order.size and is_workable(result) and has_no_delay(result)
   claim every i, step in result {
     step.change == order[i]
@@ -67,14 +64,14 @@ pub fn lay_out(order: [Change], crew: Crew, now: Minute) -> List<Step> {
       and step.end == step.start + order[i].minutes_to_undo(now)
   }
 
-  claim if has_undos_first(order) { carries_on(result, crew) }
+  claim if has_undos_first(order) { carries_on(result) }
 
   var steps = List<Step>(), free_at = List.filled(crew, 0)
   for change in order {
     invariant every step in steps { step.engineer < crew and step.end <= free_at[step.engineer] }
 
-    // An engineer is only ever busy until the end of a step, and each step takes one engineer.
-    invariant free_at.size == crew and free_at.count(free => free > 0) <= steps.size
+    // An engineer is only ever busy until the end of a step.
+    invariant free_at.size == crew
     invariant every engineer, free in free_at {
       free == 0 or (free > 0 and steps.any(step => step.engineer == engineer and step.end == free))
     }
@@ -83,7 +80,7 @@ pub fn lay_out(order: [Change], crew: Crew, now: Minute) -> List<Step> {
     invariant has_no_delay(steps)
 
     // So an undo that's under way finds its own engineer free.
-    invariant if has_undos_first(order) { carries_on(steps, crew) }
+    invariant if has_undos_first(order) { carries_on(steps) }
 
     ready_at = earliest_start(steps, change)
     engineer = choose_engineer(change, free_at, ready_at)
@@ -118,15 +115,15 @@ fn earliest_start(steps: [Step], change: Change) -> Int {
 // An undo that's under way keeps its engineer. Any other goes to whoever can begin it soonest, and
 // of those to the one who finished last, so that one person tends to follow a chain down.
 fn choose_engineer(change: Change, free_at: [Int], ready_at: Int) -> Size {
-  proved require not free_at.is_empty()
+  proved require not free_at.is_empty() and (change.engineer() else 0) < free_at.size
   claim result < free_at.size
-  claim if change.engineer() is some(own) and own < free_at.size {
+  claim if change.engineer() is some(own) {
     result == own
   } else {
     every free in free_at { max(free_at[result], ready_at) <= max(free, ready_at) }
   }
 
-  if change.stage is :undoing(_, engineer) and engineer < free_at.size { return engineer }
+  if change.stage is :undoing(_, engineer) { return engineer }
   var chosen: Size = 0
   for engineer, free in free_at {
     if (max(free, ready_at), -free) < (max(free_at[chosen], ready_at), -free_at[chosen]) {
