@@ -1,19 +1,9 @@
-import test_tabs { BrowserTab, css, open_tab }
+import test_tabs { css, open_tab }
 
-import ./reading { choose, column, sign_override }
+import ./reading { choose, column, drop, saved_copy, sign_override }
 import ./samples { placed, rehearsal_text }
 
 with test_tabs
-
-fn saved_copy(tab: BrowserTab) -> Text {
-  choose(tab, "Save a copy")
-  tab.downloads()[0].text()
-}
-
-fn drop(tab: BrowserTab, text: Str) {
-  tab.add_file("night.json", "application/json", text.bytes)
-  tab.drop_files(css(".drop-zone"), ["night.json"])
-}
 
 test "a saved copy brings the night and its overrides to another browser" {
   first = open_tab("/")

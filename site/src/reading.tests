@@ -1,5 +1,13 @@
 // What the page tests share. Each opens the example, at 01:30 with opening at 06:00.
-import test_tabs { BrowserTab, css }
+import test_tabs { BrowserTab, css, open_tab }
+
+// A tab in a browser that has this text as its saved night.
+pub fn open_with(saved: Str) -> BrowserTab {
+  tab = open_tab("/")
+  tab.store(:unsent, "backout-board", saved)
+  tab.reload()
+  tab
+}
 
 // The text of the parts of one card that match a selector.
 pub fn on_card(tab: BrowserTab, id: Int, selector: Str) -> Text {
@@ -34,4 +42,14 @@ pub fn skip_through(tab: BrowserTab, times: [Str]) {
 pub fn choose(tab: BrowserTab, item: Str) {
   tab.click("Night")
   tab.click(item)
+}
+
+pub fn saved_copy(tab: BrowserTab) -> Text {
+  choose(tab, "Save a copy")
+  tab.downloads()[0].text()
+}
+
+pub fn drop(tab: BrowserTab, text: Str) {
+  tab.add_file("night.json", "application/json", text.bytes)
+  tab.drop_files(css(".drop-zone"), ["night.json"])
 }

@@ -24,6 +24,11 @@ pub fn for_good(id: Int, on: List<Int> = [], stage: Stage = :verified(0, 0)) -> 
   Change { id, card: card(:irreversible, on: on), stage }
 }
 
+// Verified changes with no bases, numbered from 1.
+pub fn side_by_side(undos: [Minutes]) -> List<Change> {
+  List.filled_by(undos.size, at => placed(at + 1, undos[at]))
+}
+
 pub fn ids(changes: [Change]) -> List<Int> { changes.map(change => change.id) }
 
 data SavedNight { name: Text, opening: Int, crew: Crew, changes: List<Change>, log: List<Entry> }

@@ -1,0 +1,69 @@
+import test_tabs { BrowserTab, css, open_tab, wait }
+
+import ./reading { choose, clock, deadline, drop, open_with, saved_copy }
+import ./samples { rehearsal_text, side_by_side }
+
+with test_tabs
+
+fn sheet(tab: BrowserTab) -> List<Text> { tab.texts(css(".step .what")) }
+
+// Each step's card and engineer, by card.
+fn engineers(tab: BrowserTab) -> List<Text> {
+  (tags, names) = (tab.texts(css(".step h3 b")), tab.texts(css(".step .who")))
+  List.filled_by(tags.size, at => "{tags[at]} {names[at]}").sorted()
+}
+
+// The first move that the sheet says is due now, as its button's label.
+fn move_due(tab: BrowserTab) -> Text? {
+  shown = clock(tab)
+  (tags, times) = (tab.texts(css(".step h3 b")), tab.texts(css(".step .times")))
+  for at, tag in tags {
+    if tab.texts(css("#card-{tag[1..]} .activity")) == ["Undoing until {shown}"] {
+      return "Done undoing {tag}"
+    }
+
+    is_due = times[at].cut_text("Begin by ").1 is some(time) and time <= shown
+    if is_due and tab.is_visible("Begin undoing {tag}") { return "Begin undoing {tag}" }
+  }
+
+  none
+}
+
+test "waiting for each Begin by on the screen ends by opening, with or without reloads" {
+  set_time_limit(240s)
+  reloads = each(false, true)
+  tab = open_with(rehearsal_text(3, side_by_side([70, 30, 65, 50, 50, 60, 25, 50, 50, 35, 70]), 60))
+  while clock(tab) != "06:00" {
+    tab.click("+5 min")
+    while move_due(tab) is some(move) {
+      tab.click(move)
+      shown = sheet(tab)
+      if reloads { tab.reload() }
+      expect sheet(tab) == shown
+    }
+  }
+
+  expect sheet(tab) == []
+}
+
+test "the clock alone moves no Decide by, and every tab and copy shows the same plan" {
+  set_time_limit(120s)
+  tab = open_with(rehearsal_text(2, side_by_side([50, 20, 90, 70]), 0))
+  tab.click("Back out C4")
+  given = engineers(tab)
+  for minute in 1..=70 {
+    tab.click("Play")
+    wait(600ms)
+    tab.click("Pause")
+    expect deadline(tab, 1).starts_with("Decide by 05:10") and engineers(tab) == given
+    if minute != 40 { continue }
+
+    other = open_tab("/", browser: "next shift")
+    choose(other, "Open a saved night…")
+    drop(other, saved_copy(tab))
+    expect clock(other) == "00:40" and sheet(other) == sheet(tab)
+    expect sheet(open_tab("/")) == sheet(tab)
+  }
+
+  expect clock(tab) == "01:10"
+}
