@@ -1,5 +1,6 @@
 // The retreat: the plan for undoing everything that has been started.
 import ./change { Change, Crew, Minute, are_undos_unhindered, is_in_build_order }
+import ./plan { Duty, engineer_in, fits, turn_in }
 import ./scope { is_in_undo_order, scope_of }
 import ./search { propose_order }
 import ./timetable { Step, carries_on, has_no_delay, has_undos_first, is_workable, lay_out }
@@ -30,7 +31,10 @@ pub type Retreat {
       @steps[i].engineer != later.engineer or @steps[i].end <= later.start
     }
   }
-  claim is_workable(@steps)
+  // The steps are in order of time.
+  claim is_workable(@steps) and every j, later in @steps {
+    every i in 0..j { @steps[i].start <= later.start }
+  }
   claim @length >= 0 and every step in @steps { 0 <= step.start < step.end <= @length }
   // It has no padding, either between its steps or after the last.
   claim has_no_delay(@steps)
@@ -46,7 +50,17 @@ pub spec fn accounts_for(retreat: Retreat, changes: [Change]) -> Bool {
     }
 }
 
-pub fn plan_retreat(changes: [Change], crew: Crew, now: Minute) -> Retreat {
+// Each step has the engineer whom the plan names, and only waits for steps that are ahead in it.
+pub spec fn follows(steps: [Step], plan: [Duty]) -> Bool {
+  every j, later in steps {
+    engineer_in(plan, later.change) == later.engineer and every i in 0..j {
+      if steps[i].holds_up(later) { turn_in(plan, steps[i].change) < turn_in(plan, later.change) }
+    }
+  }
+}
+
+// The retreat by the plan that's `held`, or by a new one if that doesn't fit.
+pub fn plan_retreat(changes: [Change], crew: Crew, now: Minute, held: [Duty] = []) -> Retreat {
   proved require is_in_build_order(changes) and are_undos_unhindered(changes, crew)
 
   // All that's in place is accounted for, and it only stays if something irreversible holds it.
@@ -74,9 +88,89 @@ pub fn plan_retreat(changes: [Change], crew: Crew, now: Minute) -> Retreat {
   claim every kept in result.staying { kept.engineer() is none }
   claim has_undos_first(result.steps.map(step => step.change)) and carries_on(result.steps)
 
+  claim if fits(held, scope_of(changes).going, crew) { follows(result.steps, held) }
+
   scope = scope_of(changes)
-  steps = lay_out(quickest_order(scope.going, crew, now), crew, now)
-  Retreat { steps, staying: scope.staying, length: steps.map(step => step.end).max() else 0 }
+  plan = if fits(held, scope.going, crew) { copy held } else { new_plan(scope.going, crew, now) }
+  steps = steps_by(plan, scope.going, crew, now)
+  Retreat { steps, staying: scope.staying, length: length_of(steps) }
+}
+
+fn length_of(steps: [Step]) -> Int { steps.map(step => step.end).max() else 0 }
+
+// These are the changes of a retreat, in an order in which they could be undone.
+spec fn can_all_go(going: [Change], crew: Crew) -> Bool {
+  is_in_undo_order(going) and are_undos_unhindered(going, crew) and every change in going {
+    change.is_in_place() and not change.is_irreversible() and not change.is_built_on(change)
+  }
+}
+
+fn steps_by(plan: [Duty], going: [Change], crew: Crew, now: Minute) -> List<Step> {
+  proved require can_all_go(going, crew) and fits(plan, going, crew)
+  claim every change in going { result.any(step => step.change == change) }
+  claim every step in result {
+    going.has(step.change)
+      and step.engineer < crew
+      and step.start >= 0
+      and step.end == step.start + step.change.minutes_to_undo(now)
+  }
+
+  claim is_in_sheet_order(result) and is_workable(result) and has_no_delay(result)
+  claim follows(result, plan) and carries_on(result)
+  claim has_undos_first(result.map(step => step.change))
+
+  order = going.sorted_by(change => turn_in(plan, change))
+  prove order.all_distinct(change => change.id) and has_undos_first(order)
+  unsorted = lay_out(order, plan, crew, now)
+
+  // Sorting keeps these facts, since they don't speak of positions.
+  spec all = unsorted
+  prove every a in all {
+    every b in all {
+      if a != b and a.holds_up(b) {
+        if turn_in(plan, a.change) < turn_in(plan, b.change) {
+          a.end <= b.start
+        } else {
+          b.end <= a.start and not a.change.is_built_on(b.change)
+        }
+      }
+    }
+  }
+
+  prove every b in all {
+    b.start == 0 or all.any(a => a.holds_up(b) and a.end == b.start)
+  }
+
+  steps = unsorted.sorted_by(step => (step.start, turn_in(plan, step.change)))
+  prove every step in steps { all.has(step) and 0 <= step.start < step.end }
+  prove every step in all { steps.has(step) }
+  prove steps.all_distinct(step => step.change.id)
+  prove is_in_sheet_order(steps)
+  steps
+}
+
+// The steps are in order of time, and none is listed twice, or after one that it was built on.
+spec fn is_in_sheet_order(steps: [Step]) -> Bool {
+  every j, later in steps {
+    every i in 0..j {
+      steps[i].start <= later.start
+        and steps[i].change.id != later.change.id
+        and not later.change.is_built_on(steps[i].change)
+    }
+  }
+}
+
+fn new_plan(going: [Change], crew: Crew, now: Minute) -> List<Duty> {
+  proved require can_all_go(going, crew)
+  claim fits(result, going, crew)
+
+  order = quickest_order(going, crew, now)
+  plan =
+    lay_out(order, [], crew, now).map(step => Duty { id: step.change.id, engineer: step.engineer })
+  prove every at, change in order { plan[at].id == change.id }
+  prove every at, change in order { plan.find_where(duty => duty.id == change.id) == at }
+
+  plan
 }
 
 // Takes the search's advice if it's safe, and otherwise keeps the order that it was given. Either

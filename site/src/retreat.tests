@@ -6,6 +6,24 @@ fn rows(retreat: Retreat) -> List<(Int, Int, Int, Int)> {
   retreat.steps.map(step => (step.change.id, Int(step.engineer), step.start, step.end))
 }
 
+fn plan_of(duties: [(Int, Size)]) -> List<Duty> {
+  duties.map(((id, engineer)) => Duty { id, engineer })
+}
+
+test "a plan that fits is followed, though it's slow, and its steps are listed by time" {
+  changes = [placed(1, 10), placed(2, 20), placed(3, 30), placed(4, 5, stage: :backed_out(0))]
+  held = plan_of([(4, 1), (2, 0), (3, 0), (1, 1)])
+  expect rows(plan_retreat(changes, 2, 0, held: held))
+    == [(2, 0, 0, 20), (1, 1, 0, 10), (3, 0, 20, 50)]
+}
+
+test "a plan isn't followed if it misses a change, undoes a base first or names nobody" {
+  changes = [placed(1, 10), placed(2, 20, on: [1])]
+  for held in [plan_of([(2, 1)]), plan_of([(1, 1), (2, 1)]), plan_of([(2, 1), (1, 2)])] {
+    expect rows(plan_retreat(changes, 2, 0, held: held)) == [(2, 0, 0, 20), (1, 0, 20, 30)]
+  }
+}
+
 test "with nothing started there's nothing to undo" {
   retreat = plan_retreat([placed(1, 10, stage: :waiting)], 2, 0)
   expect retreat.steps.is_empty() and retreat.length == 0

@@ -1,5 +1,6 @@
 // Gives each undo an engineer and a time.
-import ./change { Change, Crew, Minute, is_staffed }
+import ./change { Change, Crew, Minute }
+import ./plan { Duty, engineer_in }
 
 // `start` and `end` are in minutes after the retreat is called.
 pub data Step { change: Change, engineer: Size, start: Int, end: Int }
@@ -11,23 +12,20 @@ pub fn Step.holds_up(self, later: Step) -> Bool {
   @engineer == later.engineer or @change.is_built_on(later.change)
 }
 
-// The steps are in order of time, and none begins until those that hold it up have ended.
-pub fn is_workable(steps: [Step]) -> Bool {
+// No step begins until those ahead of it that hold it up have ended.
+pub spec fn is_workable(steps: [Step]) -> Bool {
   every later in 0..steps.size {
     every earlier in 0..later {
-      steps[earlier].start <= steps[later].start
-        and (not steps[earlier].holds_up(steps[later]) or steps[earlier].end <= steps[later].start)
+      if steps[earlier].holds_up(steps[later]) { steps[earlier].end <= steps[later].start }
     }
   }
 }
 
-// No step begins later than it has to: it's at once, with a step ahead of it, or just as one that
-// holds it up ends.
+// No step begins later than it has to: it's at once, or just as one that holds it up ends.
 pub spec fn has_no_delay(steps: [Step]) -> Bool {
   every later, step in steps {
     step.start == 0 or any earlier in 0..later {
-      steps[earlier].start == step.start
-        or (steps[earlier].holds_up(step) and steps[earlier].end == step.start)
+      steps[earlier].holds_up(step) and steps[earlier].end == step.start
     }
   }
 }
@@ -52,14 +50,17 @@ pub spec fn carries_on(steps: [Step]) -> Bool {
   }
 }
 
-// Begins each undo as soon as it can, without overtaking the one before it.
-pub fn lay_out(order: [Change], crew: Crew, now: Minute) -> List<Step> {
-  proved require every change in order { not change.is_irreversible() }
-  proved require is_staffed(order, crew)
+// Begins each undo as soon as it can, with the engineer whom the plan names, if it names one.
+pub fn lay_out(order: [Change], plan: [Duty], crew: Crew, now: Minute) -> List<Step> {
+  proved require every change in order {
+    not change.is_irreversible() and (engineer_in(plan, change) else 0) < crew
+  }
+
   claim result.size == order.size and is_workable(result) and has_no_delay(result)
   claim every i, step in result {
     step.change == order[i]
       and step.engineer < crew
+      and (engineer_in(plan, order[i]) else step.engineer) == step.engineer
       and step.start >= 0
       and step.end == step.start + order[i].minutes_to_undo(now)
   }
@@ -83,7 +84,7 @@ pub fn lay_out(order: [Change], crew: Crew, now: Minute) -> List<Step> {
     invariant if has_undos_first(order) { carries_on(steps) }
 
     ready_at = earliest_start(steps, change)
-    engineer = choose_engineer(change, free_at, ready_at)
+    engineer = engineer_in(plan, change) else choose_engineer(free_at, ready_at)
     start = max(ready_at, free_at[engineer])
     end = start + change.minutes_to_undo(now)
     free_at[engineer] = end
@@ -95,35 +96,24 @@ pub fn lay_out(order: [Change], crew: Crew, now: Minute) -> List<Step> {
 
 fn earliest_start(steps: [Step], change: Change) -> Int {
   claim result >= 0
-  claim every step in steps {
-    step.start <= result and (not step.change.is_built_on(change) or step.end <= result)
-  }
-
-  claim result == 0 or any step in steps {
-    step.start == result or (step.change.is_built_on(change) and step.end == result)
-  }
+  claim every step in steps { not step.change.is_built_on(change) or step.end <= result }
+  claim result == 0 or any step in steps { step.change.is_built_on(change) and step.end == result }
 
   var start = 0
   for step in steps {
-    start = max(start, step.start)
     if step.change.is_built_on(change) { start = max(start, step.end) }
   }
 
   start
 }
 
-// An undo that's under way keeps its engineer. Any other goes to whoever can begin it soonest, and
-// of those to the one who finished last, so that one person tends to follow a chain down.
-fn choose_engineer(change: Change, free_at: [Int], ready_at: Int) -> Size {
-  proved require not free_at.is_empty() and (change.engineer() else 0) < free_at.size
+// Whoever can begin it soonest, and of those the one who finished last, so that one person tends to
+// follow a chain down.
+fn choose_engineer(free_at: [Int], ready_at: Int) -> Size {
+  proved require not free_at.is_empty()
   claim result < free_at.size
-  claim if change.engineer() is some(own) {
-    result == own
-  } else {
-    every free in free_at { max(free_at[result], ready_at) <= max(free, ready_at) }
-  }
+  claim every free in free_at { max(free_at[result], ready_at) <= max(free, ready_at) }
 
-  if change.stage is :undoing(_, engineer) { return engineer }
   var chosen: Size = 0
   for engineer, free in free_at {
     if (max(free, ready_at), -free) < (max(free_at[chosen], ready_at), -free_at[chosen]) {
