@@ -13,7 +13,7 @@ only been tried in Chromium.
 
 ## Open questions for the owner
 
-The brief doesn't settle these. The first two should be answered before a real night relies on it.
+The brief doesn't settle this, and it should be answered before a real night relies on it.
 
 1. **Should an edit that gets round an override need one?** A start is judged on the cards, crew and
    opening as they are at that minute, and each can be changed with no name or reason. In the example,
@@ -21,17 +21,6 @@ The brief doesn't settle these. The first two should be answered before a real n
    and then unmarked. C8 starts unsigned if it's marked irreversible only afterward. The log has
    these edits, though not the old minutes to make or check, and the printout has none of them. Asking
    for a name would record who did it, but would slow down honest corrections.
-2. **Should the board hold to a plan once it has shown it?** It plans afresh at every move, and every
-   minute while an undo is under way. So a "Decide by" can jump earlier when another plan is as
-   short, by 85 minutes in one trial. On a large night the search can also fail to find its last plan
-   again. Waiting for each "Begin by" on the screen ended after opening on 1 of 100 trial nights of
-   15 changes, and on 8 of 100 of 30, by up to 7 minutes. Keeping to one printout avoids that, and so
-   did beginning each step at once. Holding to a plan would mean sometimes missing a shorter one.
-3. **Should a start count an undo that will be over before its check is?** It does, which errs on the
-   safe side but can ask for an override that isn't needed. With C4 and C5 being undone, C7 is logged
-   as 55 minutes late, where it would be 15 if those undos kept to time.
-4. **How long is left of an undo that has overrun?** The board supposes one minute until its estimate
-   is edited, and judges starts by that. It could ask for a new estimate first.
 
 ## Using it
 
@@ -47,6 +36,19 @@ starts your own, as a rehearsal or on the real clock.
 
 The night is kept in the browser. **Save a copy** writes it to a file, with its log.
 
+## The board holds to its plan
+
+A plan says which engineer undoes what, and in what order. It's saved with the night, so a reload, a
+second tab and a saved copy show the same one. A night from an older build is planned as it's opened.
+
+- The clock alone never changes the plan, even if a shorter one has become possible. The sheet lists
+  the steps by time, so one engineer's step may still pass another's, and change its number.
+- After a move or an edit, what's left of the plan stays, unless it no longer fits or a strictly
+  shorter one is found. It no longer fits if it lacks a step, as after a start, or gives one to an
+  engineer who has gone. An undo that's begun out of turn goes ahead of its engineer's other steps.
+- A start is judged by the plan that it would put on the sheet.
+- Take back brings back the plan from before the slip, unless the sheet's is strictly shorter.
+
 ## The rules, and what's proved
 
 1. **The retreat undoes a change before anything it was built on.** It's proved that nothing is
@@ -59,6 +61,12 @@ The night is kept in the browser. **Save a copy** writes it to a file, with its 
    added to.
 3. **An irreversible change is never a step to undo.** That's proved of every retreat.
 
+The owner has settled two points of rule 2:
+
+- A start counts what's left of an undo as of now, even if that will be over before the start's check
+  is. This errs on the safe side, and can ask for an override that turns out not to be needed.
+- An undo that has overrun counts as having one minute left. Edit its estimate if it'll be longer.
+
 ### Also proved
 
 The retreat:
@@ -66,7 +74,7 @@ The retreat:
 - Every change that's in place is either a step, once, or is listed as staying. It only stays if it's
   irreversible, or is under one that is.
 - Each step gets just the time that its undo still needs, and one of the available engineers, who has
-  no other step then. Each begins at once, with a step ahead of it, or as one that it waits for ends.
+  no other step then. Each begins at once, or as one that it waits for ends.
 - An undo that's under way is a step, ahead of all that aren't. It goes on at once with its own
   engineer, and no other step gets shorter as time passes.
 
@@ -158,8 +166,7 @@ The page's handlers, including any that are added later:
 - Engineers limit the undoing, one change each, and any of them can undo anything. They don't limit
   how many changes run. A running change can be dropped at once, and takes its whole time to undo.
 - Undoing takes time, so a backed-out card stays in the retreat until it's confirmed undone. Deadlines
-  count what's left of that undo as of now, so they ease as it goes on. One that has overrun counts as
-  having a minute left: edit its estimate if it'll be longer.
+  count what's left of that undo as of now, so they ease as it goes on.
 - Estimates, the crew and the opening can be changed at any time, with no override. The log notes it.
   That includes marking a started change irreversible, which turns it and all that's under it from
   steps into changes that stay, and so may leave time for other starts.
@@ -176,7 +183,7 @@ It's all in site/src, where a view's styles and a file's tests are beside it.
 
 | For | Read |
 |-|-|
-| The retreat | change, scope, search, timetable, retreat, deadlines |
+| The retreat | change, scope, search, plan, timetable, retreat, deadlines |
 | The night and its moves | night, night_plan, handover, command, outlook, build_order, log |
 | Proofs that span several files | guarantees, and the top of app |
 | What's shown | standing, summary, chart, wording, times, columns |

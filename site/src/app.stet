@@ -26,6 +26,7 @@ claim never uses Storage.set except [
   state.reorder,
   state.advance,
   state.replace_session,
+  state.plan_old_night,
 ]
 
 // A command is given the time that the device's clock has just shown.

@@ -54,7 +54,7 @@ test "marking a started change irreversible takes it and its bases off the sheet
   tab.click("Edit C2")
   tab.click("Irreversible")
   tab.click("Save")
-  expect tab.texts(css(".step h3 b")) == ["C5", "C4", "C3"]
+  expect tab.texts(css(".step h3 b")) == ["C4", "C5", "C3"]
 }
 
 test "a card isn't offered a base that would make a circle" {

@@ -4,7 +4,9 @@
 // time it is, so it can't go round a rule by swapping the one or misstating the other.
 import ./change { Card, Change, Crew, Minute, Words, with_stage }
 import ./log { Entry, Override }
-import ./night { Night, Refusal, drops_nothing, is_placed, keeps_bases, starts_nothing }
+import ./night {
+  Night, Refusal, drops_nothing, holds_the_plan, is_placed, keeps_bases, starts_nothing,
+}
 
 pub data Settings { name: Words, opening: Minute }
 
@@ -140,5 +142,8 @@ pub spec fn keeps_the_rules(before: Night, after: Night, command: Command, now: 
     drops_nothing(before.changes, after.changes)
   }
 
-  starts_fairly and drops_fairly and after.log.starts_with(before.log)
+  starts_fairly
+    and drops_fairly
+    and holds_the_plan(before, after, now)
+    and after.log.starts_with(before.log)
 }

@@ -10,7 +10,11 @@ import ./command { Receipt }
 import ./handover { handed_over, is_handover }
 import ./log { Entry, Event, Override, Start }
 import ./outlook { Outlook, all_checked_at, outlook_for, with_started }
-import ./retreat { Retreat, accounts_for, plan_retreat }
+import ./plan { Duty, fits }
+import ./retreat {
+  Retreat, accounts_for, better_of, follows, is_fair_revision, plan_retreat, revised,
+}
+import ./scope { scope_of }
 import ./timetable { carries_on }
 
 part night_plan
@@ -35,6 +39,8 @@ pub type Night {
   pub readonly crew: Crew,
   pub readonly changes: List<Change>,
   pub readonly log: List<Entry> = [],
+  // The plan that's on the sheet. A night that was saved by an older build has none.
+  pub readonly plan: List<Duty> = [],
 }
   claim is_in_build_order(@changes) and is_well_founded(@changes) and has_every_base(@changes)
   // An undo that's under way counts down with the clock, so one of the crew has to be on it.
@@ -50,6 +56,10 @@ pub type Night {
   claim every method except [start, take_back] { starts_nothing(old @changes, @changes) }
   // And only confirming its undo takes one out of place, or changes what it was built on.
   claim every method except [finish_undo, take_back] { drops_nothing(old @changes, @changes) }
+  // Once a night has a plan that fits, it always has.
+  claim every method except [take_back] {
+    if (old self).is_planned() { @is_planned() }
+  }
   claim every method {
     @log.size >= old @log.size and @log[..old @log.size] == old @log
   }
@@ -116,8 +126,24 @@ pub fn Night.retreat(self, now: Minute) -> Retreat {
   claim accounts_for(result, @changes)
   claim every step in result.steps { step.engineer < @crew }
   claim carries_on(result.steps)
+  claim if @is_planned() { follows(result.steps, @plan) }
 
-  plan_retreat(@changes, @crew, now)
+  plan_retreat(@changes, @crew, now, held: @plan)
+}
+
+pub fn Night.is_planned(self) -> Bool { fits(@plan, scope_of(@changes).going, @crew) }
+
+// Each move and edit ends with this. The clock never calls it, so between moves the plan holds.
+pub fn Night.revise_plan(edit self, now: Minute) {
+  claim identical(self, Night { ..old self, plan: revised(old @plan, @changes, @crew, now) })
+  claim holds_the_plan(old self, self, now) and @is_planned()
+
+  @plan = revised(@plan, @changes, @crew, now)
+}
+
+// The plan has stayed, unless it no longer fits the board or the new one is strictly shorter.
+pub spec fn holds_the_plan(before: Night, after: Night, now: Minute) -> Bool {
+  is_fair_revision(before.plan, after.plan, after.changes, after.crew, now)
 }
 
 // Starts a waiting change. An irreversible one has no retreat that could end in time, so it always
@@ -128,6 +154,7 @@ pub fn Night.start(edit self, id: Int, now: Minute, override: Override? = none) 
     @opening == old @opening
       and @crew == old @crew
       and @changes == with_stage(old @changes, id, :running(now))
+      and @plan == revised(old @plan, @changes, @crew, now)
   }
 
   // Either everything running could fail its check and still be undone by opening, or the log has
@@ -164,7 +191,7 @@ pub fn Night.start(edit self, id: Int, now: Minute, override: Override? = none) 
     if change.id == id
         and change.stage is :waiting
         and unverified_base(old @changes, change) is none {
-      is_in_time = outlook_for(old @changes, at, @crew, now).retreat_ends() <= @opening
+      is_in_time = outlook_for(old @changes, old @plan, at, @crew, now).retreat_ends() <= @opening
       succeeds == (override is not none or (is_in_time and not change.is_irreversible()))
     }
   }
@@ -176,7 +203,7 @@ pub fn Night.start(edit self, id: Int, now: Minute, override: Override? = none) 
     fail Refusal.base_not_verified(base.card.title)
   }
 
-  minutes_late = max(0, outlook_for(@changes, at, @crew, now).retreat_ends() - @opening)
+  minutes_late = max(0, outlook_for(@changes, @plan, at, @crew, now).retreat_ends() - @opening)
   is_irreversible = change.is_irreversible()
   is_risky = minutes_late > 0 or is_irreversible
   if is_risky and override is none { fail Refusal.needs_override }
@@ -184,6 +211,7 @@ pub fn Night.start(edit self, id: Int, now: Minute, override: Override? = none) 
   start = Start { minutes_late, is_irreversible, override: if is_risky { override } else { none } }
   @log.push(entry_about(change, :started(start), now))
   @changes[at].stage = :running(now)
+  @revise_plan(now)
 
   // The board is now the one that the outlook was for.
   prove @changes == with_started(old @changes, at, now)
@@ -208,6 +236,7 @@ pub fn Night.verify(edit self, id: Int, now: Minute) {
   :running(since) = @changes[at].stage else fail Refusal.wrong_stage
   @log.push(entry_about(@changes[at], :verified, now))
   @changes[at].stage = :verified(since, now)
+  @revise_plan(now)
 }
 
 // Begins an undo, or resumes one that was paused.
@@ -249,6 +278,7 @@ pub fn Night.begin_undo(edit self, id: Int, now: Minute) {
   engineer = @free_engineer(id, now) else fail Refusal.engineers_busy
   @log.push(entry_about(change, :began_undo, now))
   @changes[at].stage = :undoing(change.undo_timed_from(now), engineer)
+  @revise_plan(now)
 }
 
 spec fn is_free(night: Night, engineer: Size) -> Bool {
@@ -280,6 +310,7 @@ pub fn Night.finish_undo(edit self, id: Int, now: Minute) {
   if not @changes[at].is_partly_undone() { fail Refusal.wrong_stage }
   @log.push(entry_about(@changes[at], :backed_out, now))
   @changes[at].stage = :backed_out(now)
+  @revise_plan(now)
 }
 
 // Puts a change that was backed out in line for another try.
@@ -294,6 +325,7 @@ pub fn Night.requeue(edit self, id: Int, now: Minute) {
   if @changes[at].stage is not :backed_out(_) { fail Refusal.wrong_stage }
   @log.push(entry_about(@changes[at], :requeued, now))
   @changes[at].stage = :waiting
+  @revise_plan(now)
 }
 
 // One card has gone to a new stage, the log has one more entry to say so, and that's all.
@@ -309,10 +341,13 @@ spec fn is_move(
     and logs_only(before, after, moved, event, now)
 }
 
-// The log has one more entry, which is about this card, and the night's settings are as they were.
+// The log has one more entry, which is about this card. The night's settings are as they were, and
+// so is its plan, unless that had to give way.
 spec fn logs_only(before: Night, after: Night, about: Change, event: Event, now: Minute) -> Bool {
   after.log == before.log + [Entry { at: now, event, change_id: about.id, title: about.card.title }]
     and (after.name, after.opening, after.crew) == (before.name, before.opening, before.crew)
+    and after.is_planned()
+    and holds_the_plan(before, after, now)
 }
 
 // The engineer whom the retreat names for this undo, or another if that one is busy.

@@ -1,6 +1,7 @@
 import ./command { Command, carry_out }
 import ./samples {
   Scene, Short, card, for_good, from_scenes, ids, night_of, night_text, placed, scene_time,
+  side_by_side,
 }
 
 const signed = Override { by: "Ada", reason: "The regulator's date is tomorrow." }
@@ -201,4 +202,44 @@ test "in any night that can be read, a step only gets shorter while its own engi
       expect step.start == 0 and step.change.engineer() == step.engineer
     }
   }
+}
+
+// Each step's card and engineer, as the sheet lists them.
+fn Night.duties(self, now: Minute) -> List<(Int, Int)> {
+  @retreat(now).steps.map(step => (step.change.id, Int(step.engineer)))
+}
+
+// One engineer has C3 and C2, for 110 minutes. The other has begun C4, of 70, and then has C1.
+fn night_in_retreat() -> Night {
+  var night = night_of(2, side_by_side([50, 20, 90, 70]))
+  night.revise_plan(0)
+  night.begin_undo(4, 0)
+  night
+}
+
+test "a move keeps the plan if another is only as short, and drops it for a shorter one" {
+  var night = night_in_retreat()
+  _ = night.add_card(card(:undo(5)), 30)
+  expect night.duties(30) == [(4, 1), (3, 0), (1, 1), (2, 0)] and night.retreat(31).length == 110
+  night.remove_card(5, 31)
+  expect night.duties(31) == [(4, 1), (3, 0), (1, 1), (2, 1)] and night.retreat(31).length == 109
+}
+
+test "an undo that's begun out of turn goes first, and the rest of the plan stays" {
+  var night = night_of(2, side_by_side([30, 30, 30, 30]))
+  night.revise_plan(0)
+  expect night.duties(0) == [(4, 0), (3, 1), (2, 0), (1, 1)]
+  night.begin_undo(1, 0)
+  expect night.duties(0) == [(1, 1), (4, 0), (3, 1), (2, 0)]
+}
+
+test "taking back a slip brings back its plan, unless the sheet's is shorter" {
+  var night = night_in_retreat()
+  before = night.duties(40)
+  cut = receipt_for(edit night, :add_engineers(-1), 40)
+  night.take_back(cut, 40)
+  expect night.duties(40) == before and night.retreat(40).length == 110
+  added = receipt_for(edit night, :add_card(card(:undo(5))), 40)
+  night.take_back(added, 40)
+  expect night.retreat(40).length == 100
 }

@@ -1,4 +1,4 @@
-// Changes to the plan itself: its cards, its crew and its opening time.
+// Changes to the night itself: its cards, its crew and its opening time.
 part of night
 
 // Adds a waiting card, and returns its id. No id that's in the log is ever used again.
@@ -19,6 +19,7 @@ pub fn Night.add_card(edit self, card: Card, now: Minute) -> Int {
   change = Change { id: (used.max() else 0) + 1, card }
   @changes = arranged(copy @changes + [change])
   @log.push(entry_about(change, :added, now))
+  @revise_plan(now)
   change.id
 }
 
@@ -63,6 +64,7 @@ pub fn Night.rewrite_card(edit self, id: Int, card: Card, now: Minute) {
     == @changes.map(change => if change.id == id { Change { ..change, card } } else { change })
   @changes = arranged(rewritten)
   @log.push(entry_about(rewritten[at], :rewritten(was.card.way_back, card.way_back), now))
+  @revise_plan(now)
 }
 
 // A change that's in place can't be removed, since the retreat would then forget it.
@@ -88,10 +90,12 @@ pub fn Night.remove_card(edit self, id: Int, now: Minute) {
 
   _ = @changes.remove(at)
   @log.push(entry_about(removed, :removed, now))
+  @revise_plan(now)
 }
 
 pub fn Night.set_crew(edit self, crew: Crew, now: Minute) {
   claim @crew == crew and (@name, @opening) == old (@name, @opening)
+  claim holds_the_plan(old self, self, now)
   claim if crew == old @crew {
     identical(self, old self)
   } else {
@@ -103,10 +107,12 @@ pub fn Night.set_crew(edit self, crew: Crew, now: Minute) {
   @changes = handed_over(@changes, crew, now)
   @crew = crew
   @log.push(Entry { at: now, event: :crew_set(crew) })
+  @revise_plan(now)
 }
 
 pub fn Night.set_opening(edit self, opening: Minute, now: Minute) {
   claim @opening == opening and (@name, @crew, @changes) == old (@name, @crew, @changes)
+  claim holds_the_plan(old self, self, now)
   claim if opening == old @opening {
     @log == old @log
   } else {
@@ -116,6 +122,7 @@ pub fn Night.set_opening(edit self, opening: Minute, now: Minute) {
   if opening == @opening { return }
   @log.push(Entry { at: now, event: :opening_moved(@opening, opening) })
   @opening = opening
+  @revise_plan(now)
 }
 
 pub fn Night.rename(edit self, name: Words) {
@@ -146,6 +153,11 @@ pub fn Night.take_back(edit self, receipt: Receipt, now: Minute) {
 
   claim keeps_bases(old @changes, @changes)
 
+  // The plan from before the slip comes back too, unless the sheet's is strictly shorter.
+  claim if succeeds {
+    holds_the_plan(receipt.before, self, now) and (@is_planned() or not receipt.before.is_planned())
+  }
+
   // A change leaves the retreat only if the slip was its start. One comes back only if the slip
   // was to confirm its undo, and then it's being undone again.
   claim every was in old @changes {
@@ -170,9 +182,10 @@ pub fn Night.take_back(edit self, receipt: Receipt, now: Minute) {
   entry = Entry { ..@log[earlier.log.size], at: now, event: :took_back(earlier.log.size) }
   (@changes, @crew, @opening) = (earlier.changes, earlier.crew, earlier.opening)
   @log.push(entry)
+  @plan = better_of(earlier.plan, @plan, @changes, @crew, now)
 }
 
-// Whether all that a deadline depends on is the same in both.
+// Whether the cards, the crew and the opening are the same in both.
 pub fn Night.has_board_of(self, other: Night) -> Bool {
   claim result == ((@changes, @crew, @opening) == (other.changes, other.crew, other.opening))
 
@@ -205,10 +218,16 @@ pub fn afresh(night: Night, name: Words, opening: Minute, keeps_cards: Bool) -> 
     == if keeps_cards { night.changes.map(change => change.card) } else { [] }
 
   waiting = night.changes.map(change => Change { ..change, stage: :waiting })
-  Night { name, opening, crew: night.crew, changes: if keeps_cards { waiting } else { [] } }
+  Night {
+    name,
+    opening,
+    crew: night.crew,
+    changes: if keeps_cards { waiting } else { [] },
+    plan: [],
+  }
 }
 
-// Sorts an edited plan into build order, and refuses one that a night can't have.
+// Sorts edited cards into build order, and refuses any that a night can't have.
 fn arranged(changes: [Change]) -> List<Change> {
   claim if succeeds {
     is_in_build_order(result)

@@ -1,6 +1,7 @@
 // What would follow from starting a change now.
 import ./change { Change, Crew, Minute, are_undos_unhindered, is_in_build_order, with_stage }
-import ./retreat { plan_retreat }
+import ./plan { Duty }
+import ./retreat { plan_retreat, revised }
 
 // `checked_at` is when this change, and all that's running already, will have been made and
 // checked. That's when she may learn that it has to go, so that's when its retreat would begin.
@@ -8,7 +9,8 @@ pub data Outlook { checked_at: Int, retreat_length: Int }
 
 pub fn Outlook.retreat_ends(self) -> Int { @checked_at + @retreat_length }
 
-pub fn outlook_for(changes: [Change], at: Size, crew: Crew, now: Minute) -> Outlook {
+// It goes by the plan that the start would put on the sheet, in place of the one that's `held`.
+pub fn outlook_for(changes: [Change], held: [Duty], at: Size, crew: Crew, now: Minute) -> Outlook {
   proved require is_in_build_order(changes)
     and are_undos_unhindered(changes, crew)
     and at < changes.size
@@ -19,7 +21,12 @@ pub fn outlook_for(changes: [Change], at: Size, crew: Crew, now: Minute) -> Outl
   started = with_started(changes, at, now)
   Outlook {
     checked_at: all_checked_at(started, now),
-    retreat_length: plan_retreat(started, crew, now).length,
+    retreat_length: plan_retreat(
+      started,
+      crew,
+      now,
+      held: revised(held, started, crew, now),
+    ).length,
   }
 }
 

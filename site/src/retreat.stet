@@ -93,10 +93,55 @@ pub fn plan_retreat(changes: [Change], crew: Crew, now: Minute, held: [Duty] = [
   scope = scope_of(changes)
   plan = if fits(held, scope.going, crew) { copy held } else { new_plan(scope.going, crew, now) }
   steps = steps_by(plan, scope.going, crew, now)
-  Retreat { steps, staying: scope.staying, length: length_of(steps) }
+  Retreat { steps, staying: scope.staying, length: steps.map(step => step.end).max() else 0 }
 }
 
-fn length_of(steps: [Step]) -> Int { steps.map(step => step.end).max() else 0 }
+// The plan to hold once the board has changed to this.
+pub fn revised(held: [Duty], changes: [Change], crew: Crew, now: Minute) -> List<Duty> {
+  proved require is_in_build_order(changes) and are_undos_unhindered(changes, crew)
+  claim fits(result, scope_of(changes).going, crew)
+    and is_fair_revision(held, result, changes, crew, now)
+
+  better_of(held, new_plan(scope_of(changes).going, crew, now), changes, crew, now)
+}
+
+// The plan has stayed, unless it no longer fits or the new one is strictly shorter.
+pub spec fn is_fair_revision(
+  held: [Duty],
+  plan: [Duty],
+  changes: [Change],
+  crew: Crew,
+  now: Minute,
+) -> Bool {
+  require is_in_build_order(changes) and are_undos_unhindered(changes, crew)
+
+  plan == held
+    or not fits(held, scope_of(changes).going, crew)
+    or plan_retreat(changes, crew, now, held: plan).length
+      < plan_retreat(changes, crew, now, held: held).length
+}
+
+pub fn better_of(
+  held: [Duty],
+  offered: [Duty],
+  changes: [Change],
+  crew: Crew,
+  now: Minute,
+) -> List<Duty> {
+  proved require is_in_build_order(changes) and are_undos_unhindered(changes, crew)
+  spec all_going = scope_of(changes).going
+  claim result == held or result == offered
+  claim fits(result, all_going, crew)
+    == (fits(held, all_going, crew) or fits(offered, all_going, crew))
+  claim is_fair_revision(held, result, changes, crew, now)
+
+  going = scope_of(changes).going
+  if not fits(held, going, crew) { return copy offered }
+  is_shorter = fits(offered, going, crew)
+    and plan_retreat(changes, crew, now, held: offered).length
+      < plan_retreat(changes, crew, now, held: held).length
+  if is_shorter { copy offered } else { copy held }
+}
 
 // These are the changes of a retreat, in an order in which they could be undone.
 spec fn can_all_go(going: [Change], crew: Crew) -> Bool {

@@ -15,7 +15,7 @@ pub type Session {
   pub card_order: List<Int> = [],
   pub readonly is_example: Bool = false,
 }
-  claim every method except [obey, take_back] { identical(@night, old @night) }
+  claim every method except [obey, take_back, plan_old_night] { identical(@night, old @night) }
   // A clock can't be wound back to let a start through, or swapped for another kind.
   claim every method {
     if old @clock is :rehearsal(was) {
@@ -70,6 +70,15 @@ pub fn Session.take_back(edit self, receipt: Receipt, wall: Minute) {
 
   now = @now(wall)
   @night.take_back(receipt, now)
+}
+
+// A night that was saved without a plan gets one when it's opened.
+pub fn Session.plan_old_night(edit self, wall: Minute) {
+  claim @night.is_planned() and @night.has_board_of(old @night) and @night.log == (old @night).log
+  claim if (old @night).is_planned() { identical(self, old self) }
+
+  now = @now(wall)
+  if not @night.is_planned() { @night.revise_plan(now) }
 }
 
 pub fn Session.now(self, wall: Minute) -> Minute {

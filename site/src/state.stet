@@ -41,6 +41,14 @@ task follow_the_clock {
   }
 }
 
+// The plan is saved at once, so that a reload or another tab doesn't make a different one later.
+task plan_old_night {
+  run while not @night.is_planned()
+
+  minute = wall_minute()
+  @saved.change(it => it.plan_old_night(minute))
+}
+
 // Every change to the night goes through here. The clock is read afresh, since a tab that has been
 // asleep mustn't judge a start by the time at which it dozed off.
 pub fn change_night(command: Command) {

@@ -1,7 +1,7 @@
 import test_tabs { BrowserTab, css, open_tab, wait }
 
 import ./reading { choose, clock, deadline, drop, open_with, saved_copy }
-import ./samples { rehearsal_text, side_by_side }
+import ./samples { night_text, placed, rehearsal_text, side_by_side }
 
 with test_tabs
 
@@ -66,4 +66,37 @@ test "the clock alone moves no Decide by, and every tab and copy shows the same 
   }
 
   expect clock(tab) == "01:10"
+}
+
+test "a night that was saved without a plan is planned as it's opened, and then holds" {
+  set_time_limit(120s)
+
+  // It's 09:00 on the real clock, and C4 was begun at 08:40. By 09:11 a new plan would be shorter.
+  nine = wall_minute()
+  changes = side_by_side([50, 20, 90]) + [placed(4, 70, stage: :undoing(nine - 20, 1))]
+  text = `{"clock":"real","night":` + night_text(2, changes, opening: nine + 300) + "}"
+  is_file = each(false, true)
+  tab = if is_file { open_tab("/") } else { open_with(text) }
+  if is_file {
+    choose(tab, "Open a saved night…")
+    drop(tab, text)
+  }
+
+  given: List<Text> = ["C1 Engineer 2", "C2 Engineer 1", "C3 Engineer 1", "C4 Engineer 2"]
+  expect engineers(tab) == given
+  tab.close()
+  wait(20m)
+  later = open_tab("/")
+  expect clock(later) == "09:20" and engineers(later) == given
+}
+
+test "two tabs that both make moves keep one plan between them" {
+  set_time_limit(120s)
+  first = open_with(rehearsal_text(2, side_by_side([50, 20, 90, 70]), 0))
+  second = open_tab("/")
+  moves = ["Back out C4", "Skip to 01:10", "Begin undoing C3", "+5 min", "One engineer more"]
+  for at, move in moves {
+    [first, second][at % 2].click(move)
+    expect sheet(first) == sheet(second)
+  }
 }
