@@ -83,6 +83,8 @@ The deadlines:
 - That retreat ends exactly at opening if it's called at the last safe moment. It also ends by opening
   if every step waits for its "Begin by" on that same sheet. No "Decide by" is later than that of a
   change built on it.
+- From one minute to any later one, every step keeps its engineer and its turn with that engineer, and
+  no "Begin by" or "Decide by" gets earlier.
 - Each card has the kind of deadline that its stage calls for. "Decide by" and "Finish by" come from
   its own step, and a card with no way back names an irreversible change that holds it.
 - "Start by" is opening, less the card's work and the retreat that there'd be with it and its bases
@@ -185,7 +187,7 @@ It's all in site/src, where a view's styles and a file's tests are beside it.
 |-|-|
 | The retreat | change, scope, search, plan, timetable, retreat, deadlines |
 | The night and its moves | night, night_plan, handover, command, outlook, build_order, log |
-| Proofs that span several files | guarantees, and the top of app |
+| Proofs that span several files | guarantees, holding, and the top of app |
 | What's shown | standing, summary, chart, wording, times, columns |
 | The state | session, state, moves, spotlight, example |
 | The views | app, and the files that it imports |
