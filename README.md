@@ -85,6 +85,10 @@ The deadlines:
   change built on it.
 - From one minute to any later one, every step keeps its engineer and its turn with that engineer, and
   no "Begin by" or "Decide by" gets earlier.
+- If the board says that there's time, and each step is begun in turn by its "Begin by" on the screen
+  and confirmed when its minutes are up, nothing is left to undo after opening. That's so on a night
+  of any size, even if those moves find shorter plans, and none of them is refused. It's proved a
+  minute and a move at a time, and supposes that no other move or edit is made meanwhile.
 - Each card has the kind of deadline that its stage calls for. "Decide by" and "Finish by" come from
   its own step, and a card with no way back names an irreversible change that holds it.
 - "Start by" is opening, less the card's work and the retreat that there'd be with it and its bases
@@ -123,8 +127,8 @@ The page's handlers, including any that are added later:
 ### Where the proofs stop
 
 - They're about calls that return, and they take the cards' estimates as true.
-- "The retreat" in them is the one on the sheet at one minute. They don't compare it with the next
-  minute's. That no shorter one exists is only tested.
+- Those that compare one minute with another are about a night that has a plan, and a clock that goes
+  forward. That an old night is given its plan as it's opened is only tested.
 - Rule 2 is about the minute of a start, and rule 3 about the card as it's marked now. Neither limits
   an edit before or after.
 - The claims on handlers rest on Stet's experimental model of a page. They say which functions of
@@ -187,7 +191,7 @@ It's all in site/src, where a view's styles and a file's tests are beside it.
 |-|-|
 | The retreat | change, scope, search, plan, timetable, retreat, deadlines |
 | The night and its moves | night, night_plan, handover, command, outlook, build_order, log |
-| Proofs that span several files | guarantees, holding, and the top of app |
+| Proofs that span several files | guarantees, holding, following, and the top of app |
 | What's shown | standing, summary, chart, wording, times, columns |
 | The state | session, state, moves, spotlight, example |
 | The views | app, and the files that it imports |

@@ -13,7 +13,7 @@ spec fn finish_by(retreat: Retreat, opening: Minute, at: Int) -> Int {
 }
 
 // Each step of `after` is one of `before`, and takes no longer. It only holds up those that it did.
-spec fn is_left_of(before: [Step], after: [Step]) -> Bool {
+pub spec fn is_left_of(before: [Step], after: [Step]) -> Bool {
   is_each_kept = every step in after {
     any was in before {
       was.change.id == step.change.id and step.end - step.start <= was.end - was.start
@@ -36,7 +36,7 @@ spec fn is_left_of(before: [Step], after: [Step]) -> Bool {
 }
 
 // So no step has to begin or end any sooner than it did.
-proof fn is_no_earlier(before: Retreat, after: Retreat, opening: Minute, was: Size, at: Size) {
+pub proof fn is_no_earlier(before: Retreat, after: Retreat, opening: Minute, was: Size, at: Size) {
   require is_left_of(before.steps, after.steps)
   require was < before.steps.size and at < after.steps.size
   require before.steps[was].change.id == after.steps[at].change.id
@@ -91,8 +91,26 @@ proof fn is_decided_no_earlier(
   }
 }
 
-// The clock alone changes no engineer's steps or their order, and moves no deadline earlier.
-pub proof fn the_clock_changes_no_plan(night: Night, now: Minute, later: Minute) {
+// The clock alone changes no engineer's steps or their order.
+pub proof fn the_clock_moves_no_step(night: Night, now: Minute, later: Minute) {
+  spec before = night.retreat(now).steps
+  spec after = night.retreat(later).steps
+
+  require night.is_planned() and now <= later
+  require night.retreat(now) returns _ and night.retreat(later) returns _
+
+  claim every was in before {
+    after.any(step => (step.change, step.engineer) == (was.change, was.engineer))
+  }
+
+  claim every step in after { before.any(was => was.change == step.change) }
+  claim is_left_of(before, after)
+
+  prove every was in before { after.any(step => step.change == was.change) }
+}
+
+// Nor does it move a "Begin by" or a "Decide by" earlier.
+pub proof fn the_clock_brings_nothing_forward(night: Night, now: Minute, later: Minute) {
   spec before = night.retreat(now)
   spec after = night.retreat(later)
   spec opening = night.opening
@@ -102,11 +120,6 @@ pub proof fn the_clock_changes_no_plan(night: Night, now: Minute, later: Minute)
   require decision_deadlines(before, opening) returns _
     and decision_deadlines(after, opening) returns _
 
-  claim every was in before.steps {
-    after.steps.any(step => (step.change, step.engineer) == (was.change, was.engineer))
-  }
-
-  claim is_left_of(before.steps, after.steps)
   claim every i, was in before.steps {
     every j, step in after.steps {
       if step.change == was.change {
@@ -119,8 +132,5 @@ pub proof fn the_clock_changes_no_plan(night: Night, now: Minute, later: Minute)
     is_decided_no_earlier(before, after, opening, i, j)
   }
 
-  prove before.staying == after.staying
-  prove every step in after.steps { before.steps.any(it => it.change == step.change) }
-  prove every step in before.steps { after.steps.any(it => it.change == step.change) }
-  prove is_left_of(before.steps, after.steps)
+  the_clock_moves_no_step(night, now, later)
 }

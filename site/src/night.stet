@@ -281,16 +281,16 @@ pub fn Night.begin_undo(edit self, id: Int, now: Minute) {
   @revise_plan(now)
 }
 
-spec fn is_free(night: Night, engineer: Size) -> Bool {
+pub spec fn is_free(night: Night, engineer: Size) -> Bool {
   engineer < night.crew and every change in night.changes { change.engineer() != engineer }
 }
 
-spec fn undos_under_way(changes: [Change]) -> Int {
+pub spec fn undos_under_way(changes: [Change]) -> Int {
   changes.count(change => change.stage is :undoing(_, _))
 }
 
 // It has been started and can be undone, and nothing is in place on top of it.
-spec fn can_go(changes: [Change], change: Change) -> Bool {
+pub spec fn can_go(changes: [Change], change: Change) -> Bool {
   change.stage is :running(_) | :verified(_, _) | :paused(_)
     and change.card.way_back is :undo(_)
     and every above in changes { not (above.is_in_place() and above.is_built_on(change)) }

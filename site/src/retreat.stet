@@ -88,6 +88,9 @@ pub fn plan_retreat(changes: [Change], crew: Crew, now: Minute, held: [Duty] = [
   claim every kept in result.staying { kept.engineer() is none }
   claim has_undos_first(result.steps.map(step => step.change)) and carries_on(result.steps)
 
+  // Which changes are steps doesn't depend on the plan or on the time.
+  claim every step in result.steps { scope_of(changes).going.has(step.change) }
+  claim every change in scope_of(changes).going { result.steps.any(step => step.change == change) }
   claim if fits(held, scope_of(changes).going, crew) { follows(result.steps, held) }
 
   scope = scope_of(changes)

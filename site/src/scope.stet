@@ -49,3 +49,26 @@ pub fn scope_of(changes: [Change]) -> Scope {
 
   Scope { going, staying }
 }
+
+// What stays on one board stays on another, if all that's in place and irreversible there is here
+// too.
+pub proof fn stays_too(one: [Change], other: [Change], at: Size) {
+  require is_in_build_order(one)
+    and is_in_build_order(other)
+    and at < one.size
+    and one.size == other.size
+  require scope_of(one) returns _ and scope_of(other) returns _
+  require every i, change in one {
+    if scope_of(one).staying.has(change) { other[i] == change }
+  }
+
+  claim if scope_of(one).staying.has(one[at]) { scope_of(other).staying.has(other[at]) }
+
+  decreases one.size - at
+
+  prove every above in at + 1..one.size {
+    if scope_of(one).staying.has(one[above]) { scope_of(other).staying.has(other[above]) }
+  } by {
+    stays_too(one, other, above)
+  }
+}
