@@ -125,3 +125,10 @@ test "in every stage, the form promises an override just when one is still to co
   tab.click("Save")
   expect is_promised == deadline(tab, id).contains("needs an override")
 }
+
+test "marking a started change irreversible takes nothing off the sheet until it's signed for" {
+  tab = open_tab("/")
+  for step in ["Edit C4", "Irreversible", "Save"] { tab.click(step) }
+  other = open_tab("/")
+  expect other.count(css(".step")) == 5 and other.is_visible("Override C7")
+}
