@@ -7,6 +7,7 @@ import ./log { Entry, Override }
 import ./night {
   Night, Refusal, drops_nothing, holds_the_plan, is_placed, keeps_bases, starts_nothing,
 }
+import ./scope { scope_of }
 
 pub data Settings { name: Words, opening: Minute }
 
@@ -126,6 +127,14 @@ proof fn kept_changes_keep_bases(before: Night, after: Night) {
   }
 }
 
+// A change only loses its way back by a command that has put an override in the log.
+spec fn gives_up_nothing_unsigned(before: Night, after: Night) -> Bool {
+  is_signed = after.log.size > before.log.size and after.log.last()?.override() is not none
+  is_signed or every kept in scope_of(after.changes).staying {
+    scope_of(before.changes).staying.any(was => was.id == kept.id)
+  }
+}
+
 // What holds of every command, including any that's added later.
 pub spec fn keeps_the_rules(before: Night, after: Night, command: Command, now: Minute) -> Bool {
   starts_fairly = if command is :start(id, override) {
@@ -144,6 +153,7 @@ pub spec fn keeps_the_rules(before: Night, after: Night, command: Command, now: 
 
   starts_fairly
     and drops_fairly
+    and gives_up_nothing_unsigned(before, after)
     and holds_the_plan(before, after, now)
     and after.log.starts_with(before.log)
 }

@@ -150,6 +150,33 @@ test "a slip can't be taken back over what was done after it" {
   expect night.retreat(5).steps.is_empty()
 }
 
+type Deed = start(Pick) | verify(Pick) | mark(Pick) | unmark(Pick) | rebase(Pick)
+
+test "no unsigned start or edit takes a step off the sheet" (
+  scenes: List<Scene>,
+  deeds: List<Deed>,
+) {
+  var night = night_of(4, from_scenes(scenes[..min(scenes.size, 4)]))
+  for deed in deeds {
+    before = night.retreat(scene_time).steps.map(step => step.change.id)
+    do_unsigned(edit night, deed) catch _ { continue }
+    after = night.retreat(scene_time).steps.map(step => step.change.id)
+    expect before.all(id => after.has(id))
+  }
+}
+
+fn do_unsigned(edit night: Night, deed: Deed) {
+  (:start(id) | :verify(id) | :mark(id) | :unmark(id) | :rebase(id)) = deed
+  was = copy (night.find(id)?.card else return)
+  match deed {
+    :start(_) => night.start(id, scene_time)
+    :verify(_) => night.verify(id, scene_time)
+    :mark(_) => night.rewrite_card(id, Card { ..was, way_back: :irreversible }, scene_time)
+    :unmark(_) => night.rewrite_card(id, Card { ..was, way_back: :undo(5) }, scene_time)
+    :rebase(_) => night.rewrite_card(id, Card { ..was, builds_on: [0] }, scene_time)
+  }
+}
+
 type Pick = Int where 0 <= it <= 3
 type FewEngineers = Int where 1 <= it <= 4
 type Turn = begin(Pick) | finish(Pick) | set_crew(FewEngineers) | work(Short)
