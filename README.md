@@ -11,17 +11,6 @@ only been tried in Chromium.
     stet test           # runs its tests, some of them in Chromium
     stet release        # writes the site to site/dist
 
-## Open questions for the owner
-
-The brief doesn't settle this, and it should be answered before a real night relies on it.
-
-1. **Should an edit that gets round an override need one?** A start is judged on the cards, crew and
-   opening as they are at that minute, and each can be changed with no name or reason. In the example,
-   C7 starts unsigned if its time to make is cut and then put back, or if C4 is marked irreversible
-   and then unmarked. C8 starts unsigned if it's marked irreversible only afterward. The log has
-   these edits, though not the old minutes to make or check, and the printout has none of them. Asking
-   for a name would record who did it, but would slow down honest corrections.
-
 ## Using it
 
 The page opens on an example, with a clock that you move yourself. **Night → Begin a new night**
@@ -48,6 +37,13 @@ second tab and a saved copy show the same one. A night from an older build is pl
   engineer who has gone. An undo that's begun out of turn goes ahead of its engineer's other steps.
 - A start is judged by the plan that it would put on the sheet.
 - Take back brings back the plan from before the slip, unless the sheet's is strictly shorter.
+
+## Edits and overrides
+
+- Marking a change that's in place irreversible needs an override, even if another change already
+  holds it. The page first lists what will leave the retreat. Cancel drops the whole edit.
+- Marking a waiting or backed-out card needs none, and nor does unmarking any card.
+- Minutes, the crew and the opening can be changed at any time, with no override.
 
 ## The rules, and what's proved
 
@@ -99,6 +95,9 @@ The moves and edits:
 
 - A change that's in place stays in place, on the same bases, until its undo is confirmed, its own
   start is taken back, or the whole night is replaced.
+- No start or edit takes a started change off the retreat unless it puts an override in the log.
+- After any command, the plan is as it was, unless it no longer fits or the new one is strictly
+  shorter. After a move or an edit, it fits.
 - Starting, verifying, backing out, confirming and trying again each move that one card and write one
   entry in the log. Adding, editing and removing a card change no other card, and write one entry,
   unless an edit changed nothing. A new opening is logged, and changes no card.
@@ -107,7 +106,8 @@ The moves and edits:
   counting down without one of the crew on it.
 - What's refused changes nothing. The night accepts each move, and adding or removing a card, whenever
   its conditions are met. So it does an edit that keeps the card's bases, unless that marks an undo
-  that has begun as irreversible. A form that's out of date is refused before it gets that far.
+  that has begun as irreversible, or lacks an override that it needs. A form that's out of date is
+  refused before it gets that far.
 - An undo begins only with a free engineer, who is the one that the sheet named if that one is free.
 - Take back restores the board from before an entry in this night's log, and only if the board is
   still as that entry left it. All that it can bring back into the retreat is an undo that was
@@ -129,8 +129,9 @@ The page's handlers, including any that are added later:
 - They're about calls that return, and they take the cards' estimates as true.
 - Those that compare one minute with another are about a night that has a plan, and a clock that goes
   forward. That an old night is given its plan as it's opened is only tested.
-- Rule 2 is about the minute of a start, and rule 3 about the card as it's marked now. Neither limits
-  an edit before or after.
+- Rule 2 is about the minute of a start, so it doesn't limit an edit of the minutes, the crew or the
+  opening, before or after. Rule 3 is about the card as it's marked now.
+- Taking back an unmarking asks for no new override. It restores the card as it was marked before.
 - The claims on handlers rest on Stet's experimental model of a page. They say which functions of
   state.stet may save. That those few lines save what Session's methods gave them, and that a button
   asks for the right command, is only tested.
@@ -157,6 +158,7 @@ The page's handlers, including any that are added later:
 - That a paused undo's "Resume by" leaves time to finish it.
 - That a card's "Start by" still holds when that minute comes, on nights with no undo under way.
 - When a card's bases could be verified, and which of several irreversible changes a card names.
+- That the changes which an override names are those that leave the retreat.
 - That an edit which gives a card new bases is accepted when it should be.
 - That each command makes the move it's named for, that a card's form isn't refused as out of date
   when it's not, and that slips are taken back newest first.
@@ -173,9 +175,6 @@ The page's handlers, including any that are added later:
   how many changes run. A running change can be dropped at once, and takes its whole time to undo.
 - Undoing takes time, so a backed-out card stays in the retreat until it's confirmed undone. Deadlines
   count what's left of that undo as of now, so they ease as it goes on.
-- Estimates, the crew and the opening can be changed at any time, with no override. The log notes it.
-  That includes marking a started change irreversible, which turns it and all that's under it from
-  steps into changes that stay, and so may leave time for other starts.
 - When the crew is cut, it's the last engineer who goes. Anyone who is free takes over their undo.
   Otherwise it's paused until **Resume** is pressed, and what's left of it is a step like any other.
 - The board goes by whole minutes, as a wall clock shows them. Ending exactly at opening is in time.

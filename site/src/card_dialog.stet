@@ -6,10 +6,13 @@ import widgets/dialog
 
 import ./build_order { ids_above }
 import ./change { Card, Change, Minutes, WayBack, Words }
+import ./log { Override }
+import ./override_dialog { MarkingDialog }
 import ./state
 import ./wording { refusal_text, tag }
 
-type Subject = new_card | existing(id: Int)
+// An edit that needs an override is only kept here, until it's signed for or canceled.
+type Subject = new_card | existing(id: Int) | unsigned(id: Int, seen: Card, card: Card)
 
 var subject: Subject? = none
 
@@ -23,8 +26,21 @@ pub view CardDialog() {
     some(:existing(id)) => if state.night.find(id) is some(change) {
       <CardForm change={copy change} key={id}/>
     }
+    some(:unsigned(id, seen, card)) => <UnsignedEdit id={id} seen={seen} card={card} key={id}/>
     none => {}
   }
+}
+
+view UnsignedEdit(id: Int, seen: Card, card: Card) {
+  var problem = ""
+
+  <MarkingDialog
+    id={id}
+    title={card.title}
+    problem={@problem}
+    on.sign={@problem = save(id, seen, card, override: value)}
+    on.close={@subject = none}
+  />
 }
 
 const blank_card = Card { title: "New", make: 30, check: 15, way_back: :undo(30) }
@@ -84,13 +100,7 @@ view CardForm(change: Change?) {
         <input type="checkbox" role="switch" checked={edit @is_irreversible}/>"Irreversible"
       </label>
       if @is_irreversible {
-        <p class="alert warning">
-          if change is some(it) and it.is_in_place() {
-            "It has started, so no override is asked for. It and all that's under it leave the retreat."
-          } else {
-            "It needs an override to start, and then nothing under it can be undone."
-          }
-        </p>
+        <p class="alert warning">{irreversible_text(change)}</p>
       } else {
         <label>"How to undo it" <textarea value={edit @undo_note}></textarea></label>
       }
@@ -109,13 +119,26 @@ view CardForm(change: Change?) {
   </dialog.AlertDialog>
 }
 
+fn irreversible_text(change: Change?) -> Str {
+  match change {
+    some(it) if it.is_partly_undone() => "Its undo has begun, so it can't be marked irreversible."
+    some(it) if it.is_in_place() and it.is_irreversible() =>
+      "It has started, so nothing under it can be undone."
+    some(it) if it.is_in_place() =>
+      "It has started, so this needs an override. It and all that's under it leave the retreat."
+    else => "It needs an override to start, and then nothing under it can be undone."
+  }
+}
+
 // This and `remove` close the form, or else return what's wrong.
-fn save(id: Int?, seen: Card, card: Card) -> Text {
+fn save(id: Int?, seen: Card, card: Card, override: Override? = none) -> Text {
   state.change_night(match id {
-    some(existing) => :rewrite_card(existing, seen, card)
+    some(existing) => :rewrite_card(existing, seen, card, override)
     none => :add_card(card)
   }) catch refusal {
-    return refusal_text(refusal)
+    (:needs_override, some(existing)) = (refusal, id) else return refusal_text(refusal)
+    @subject = :unsigned(existing, seen, card)
+    return ""
   }
 
   @subject = none

@@ -1,6 +1,6 @@
 import test_tabs { css, open_tab, role }
 
-import ./reading { column, deadline, headline, on_card }
+import ./reading { column, deadline, headline, on_card, sign_marking }
 
 with test_tabs
 
@@ -51,9 +51,7 @@ test "a new estimate for a running change moves the last safe moment" {
 
 test "marking a started change irreversible takes it and its bases off the sheet" {
   tab = open_tab("/")
-  tab.click("Edit C2")
-  tab.click("Irreversible")
-  tab.click("Save")
+  sign_marking(tab, 2)
   expect tab.texts(css(".step h3 b")) == ["C4", "C5", "C3"]
 }
 
@@ -91,7 +89,7 @@ test "a card's system and its way back reach the board and the sheet" {
 test "a form that was left open doesn't put an irreversible change back on the sheet" {
   (first, second) = (open_tab("/"), open_tab("/"))
   first.click("Edit C4")
-  for step in ["Edit C4", "Irreversible", "Save"] { second.click(step) }
+  sign_marking(second, 4)
   first.type("System", "Faster payments")
   first.click("Save")
   expect second.texts(css(".step h3 b")) == ["C5", "C3"]
@@ -111,9 +109,8 @@ test "another tab's move doesn't stop a form from saving, but its edit stops a r
 test "marking a started change irreversible says what that does" {
   tab = open_tab("/")
   for step in ["Edit C4", "Irreversible"] { tab.click(step) }
-  expect tab.texts(css("dialog .warning")) == [
-    "It has started, so no override is asked for. It and all that's under it leave the retreat.",
-  ]
+  expect tab.texts(css("dialog .warning"))
+    == ["It has started, so this needs an override. It and all that's under it leave the retreat."]
 }
 
 test "in every stage, the form promises an override just when one is still to come" {
@@ -123,7 +120,9 @@ test "in every stage, the form promises an override just when one is still to co
   for step in ["Edit C{id}", "Irreversible"] { tab.click(step) }
   is_promised = tab.has_text(css("dialog .warning"), "needs an override")
   tab.click("Save")
-  expect is_promised == deadline(tab, id).contains("needs an override")
+  is_asked = tab.is_visible("Approved by")
+  expect is_asked == (id is 1 | 4)
+  expect is_promised == (is_asked or deadline(tab, id).contains("needs an override"))
 }
 
 test "marking a started change irreversible takes nothing off the sheet until it's signed for" {
@@ -131,4 +130,66 @@ test "marking a started change irreversible takes nothing off the sheet until it
   for step in ["Edit C4", "Irreversible", "Save"] { tab.click(step) }
   other = open_tab("/")
   expect other.count(css(".step")) == 5 and other.is_visible("Override C7")
+}
+
+test "the override names what will leave the retreat, and Cancel saves nothing of the edit" {
+  set_time_limit(120s)
+  tab = open_tab("/")
+  before = tab.texts(css(".step, #log tbody tr, #card-4"))
+  tab.click("Edit C4")
+  tab.type("Minutes to make", "5")
+  for step in ["Irreversible", "Save"] { tab.click(step) }
+  expect tab.texts(css(".leaving li"))
+    == ["C4 Switch to the new hub", "C2 Deploy ledger 8.2", "C1 Add ISO 20022 columns"]
+  for (by, reason) in [(" ", "Old hub is gone"), ("Ada", " ")] {
+    tab.type("Approved by", by)
+    tab.type("Reason", reason)
+    tab.press_in("Approved by", "enter")
+    expect tab.is_disabled("Record and save")
+  }
+
+  tab.click("Cancel")
+  expect tab.count(css("dialog")) == 0 and headline(tab).starts_with("04:10")
+  expect tab.texts(css(".step, #log tbody tr, #card-4")) == before
+}
+
+test "a marking that's signed for is logged and printed, and unmarking needs no override" {
+  set_time_limit(120s)
+  tab = open_tab("/")
+  sign_marking(tab, 4)
+  tab.reload()
+  expect tab.texts(css(".step h3 b")) == ["C5", "C3"] and headline(tab).starts_with("05:05")
+  expect tab.texts(css("#log tbody tr"))[0]
+    == "01:30 Edited with an override C4 Switch to the new hub From 45 min to undo to irreversible. "
+      + "Ada approved it, and C4, C2, and C1 left the retreat: “Old hub is gone”"
+
+  for step in ["Edit C4", "Irreversible"] { tab.click(step) }
+  tab.type("Minutes to undo", "45")
+  tab.click("Save")
+  expect tab.count(css("dialog")) == 0 and headline(tab).starts_with("04:10")
+  tab.set_printing(true)
+  expect tab.texts(css(".overrides li")) == [
+    "01:30 Ada let “Switch to the new hub” be marked irreversible, and C4, C2, and C1 left the "
+      + "retreat. Old hub is gone",
+  ]
+}
+
+test "the override follows what other tabs do while it waits to be signed" {
+  set_time_limit(120s)
+  (first, second) = (open_tab("/"), open_tab("/"))
+  for step in ["Edit C6", "Irreversible"] { first.click(step) }
+  second.click("Start C6")
+  first.click("Save")
+  expect first.texts(css(".leaving b")) == ["C6", "C2", "C1"]
+  sign_marking(second, 4)
+  expect first.texts(css(".leaving b")) == ["C6"]
+
+  second.click("Edit C6")
+  second.type("Minutes to undo", "25")
+  second.click("Save")
+  first.type("Approved by", "Bo")
+  first.type("Reason", "No way back")
+  first.click("Record and save")
+  expect first.is_visible("Another tab has changed this. Cancel, and open it again to see how.")
+  expect second.texts(css(".step h3 b")).has("C6")
 }

@@ -5,7 +5,8 @@
 import ./change { Card, Change, Crew, Minute, Words, with_stage }
 import ./log { Entry, Override }
 import ./night {
-  Night, Refusal, drops_nothing, holds_the_plan, is_placed, keeps_bases, starts_nothing,
+  Night, Refusal, adds_override, drops_nothing, marks_nothing, holds_the_plan, is_placed,
+  keeps_bases, starts_nothing,
 }
 import ./scope { scope_of }
 
@@ -23,7 +24,7 @@ pub type Command =
   | finish_undo(id: Int)
   | requeue(id: Int)
   | add_card(Card)
-  | rewrite_card(id: Int, seen: Card, card: Card)
+  | rewrite_card(id: Int, seen: Card, card: Card, override: Override?)
   | remove_card(id: Int, seen: Card)
   | add_engineers(count: Int)
   | set_name_and_opening(seen: Settings, wanted: Settings)
@@ -82,7 +83,7 @@ pub fn carry_out(edit night: Night, command: Command, now: Minute) -> Receipt? {
     :finish_undo(id) => night.finish_undo(id, now)
     :requeue(id) => night.requeue(id, now)
     :add_card(card) => _ = night.add_card(card, now)
-    :rewrite_card(id, _, card) => night.rewrite_card(id, card, now)
+    :rewrite_card(id, _, card, override) => night.rewrite_card(id, card, now, override: override)
     :remove_card(id, _) => night.remove_card(id, now)
     :add_engineers(count) => if Crew.of(night.crew + count) is some(crew) {
       night.set_crew(crew, now)
@@ -94,12 +95,14 @@ pub fn carry_out(edit night: Night, command: Command, now: Minute) -> Receipt? {
   }
 
   proof kept_changes_keep_bases(before, night)
+  prove keeps_bases(before.changes, night.changes)
+  proof only_marking_gives_up(before, night)
   if night.log.size > before.log.size { Receipt { before, after: night } } else { none }
 }
 
 fn is_out_of_date(command: Command, night: Night) -> Bool {
   match command {
-    :rewrite_card(id, seen, _) | :remove_card(id, seen) =>
+    :rewrite_card(id, seen, _, _) | :remove_card(id, seen) =>
       night.changes.any(change => change.id == id and change.card != seen)
     :set_name_and_opening(seen, _) => seen != settings_of(night)
     else => false
@@ -110,7 +113,7 @@ fn is_out_of_date(command: Command, night: Night) -> Bool {
 spec fn loses_nothing_unseen(before: Night, after: Night, command: Command) -> Bool {
   keeps_cards = every was in before.changes {
     after.changes.any(change => change.id == was.id and change.card == was.card)
-      or (command is :rewrite_card(id, seen, _) | :remove_card(id, seen)
+      or (command is :rewrite_card(id, seen, _, _) | :remove_card(id, seen)
         and (id, seen) == (was.id, was.card))
   }
 
@@ -129,9 +132,48 @@ proof fn kept_changes_keep_bases(before: Night, after: Night) {
 
 // A change only loses its way back by a command that has put an override in the log.
 spec fn gives_up_nothing_unsigned(before: Night, after: Night) -> Bool {
-  is_signed = after.log.size > before.log.size and after.log.last()?.override() is not none
-  is_signed or every kept in scope_of(after.changes).staying {
+  adds_override(before.log, after.log) or every kept in scope_of(after.changes).staying {
     scope_of(before.changes).staying.any(was => was.id == kept.id)
+  }
+}
+
+// A change only stays under one that's irreversible, so no more stay unless more are marked.
+proof fn only_marking_gives_up(before: Night, after: Night) {
+  require keeps_bases(before.changes, after.changes)
+
+  claim if marks_nothing(before.changes, after.changes) { gives_up_nothing_unsigned(before, after) }
+
+  if marks_nothing(before.changes, after.changes) {
+    prove every at, kept in after.changes {
+      if scope_of(after.changes).staying.has(kept) {
+        scope_of(before.changes).staying.any(was => was.id == kept.id)
+      }
+    } by {
+      stayed_already(before, after, at)
+    }
+  }
+}
+
+proof fn stayed_already(before: Night, after: Night, at: Size) {
+  spec stayed = scope_of(before.changes).staying
+  spec staying = scope_of(after.changes).staying
+
+  require keeps_bases(before.changes, after.changes)
+    and marks_nothing(before.changes, after.changes)
+  require at < after.changes.size
+  require scope_of(before.changes) returns _ and scope_of(after.changes) returns _
+
+  claim if staying.has(after.changes[at]) { stayed.any(was => was.id == after.changes[at].id) }
+
+  decreases after.changes.size - at
+
+  if after.changes.find_where(it => staying.has(it) and it.is_built_on(after.changes[at]))
+      is some(above) {
+    stayed_already(before, after, above)
+    if stayed.first_where(it => it.id == after.changes[above].id) is some(holder) {
+      prove before.changes.has(holder) and holder.card.builds_on.has(after.changes[at].id)
+      prove before.changes.any(was => was.id == after.changes[at].id and was.is_in_place())
+    }
   }
 }
 

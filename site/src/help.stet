@@ -68,8 +68,8 @@ view Terms() {
       "opening, counting from when all that's running has been checked."
     </Term>
     <Term word="Irreversible">
-      "Such a change always needs an override. Once it has started, neither it nor anything under "
-      "it can be undone."
+      "Such a change always needs an override, either to start or to be marked after it has. Once "
+      "it's in place, neither it nor anything under it can be undone."
     </Term>
   </dl>
 }

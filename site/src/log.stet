@@ -1,12 +1,20 @@
 // The record of the night.
 import json { Json }
 
-import ./change { Change, Crew, Minute, WayBack, Words }
+import ./change { Card, Change, Crew, Minute, Minutes, WayBack, Words }
 
 pub data Override { by: Words, reason: Words }
 
 // `minutes_late` is how far past opening the retreat would have run, and is 0 if it was in time.
 pub data Start { minutes_late: Int, is_irreversible: Bool, override: Override? }
+
+pub data Estimates { make: Minutes, check: Minutes, way_back: WayBack }
+
+// A change that was in place was marked irreversible, and the changes in `leaving` left the
+// retreat.
+pub data Marking { leaving: List<Int>, override: Override }
+
+pub data Edit { from: Estimates, to: Estimates, marking: Marking? = none }
 
 pub type Event =
   | started(Start)
@@ -15,6 +23,8 @@ pub type Event =
   | backed_out
   | requeued
   | added
+  | edited(Edit)
+  // An edit, as older builds logged it.
   | rewritten(from: WayBack, to: WayBack)
   | removed
   | crew_set(Crew)
@@ -27,12 +37,22 @@ pub data Entry { at: Minute, event: Event, change_id: Int? = none, title: Text =
 
 pub Override is Json
 pub Start is Json
+pub Estimates is Json
+pub Marking is Json
+pub Edit is Json
 pub Event is Json
 pub Entry is Json
 
+pub fn estimates_of(card: Card) -> Estimates {
+  Estimates { make: card.make, check: card.check, way_back: card.way_back }
+}
+
 pub fn Entry.override(self) -> Override? {
-  :started(start) = @event else return none
-  start.override
+  match @event {
+    :started(start) => start.override
+    :edited(made) => made.marking?.override
+    else => none
+  }
 }
 
 // A change that's being undone no longer says when it started, so any start of it will do.

@@ -8,13 +8,13 @@ import ./change {
 }
 import ./command { Receipt }
 import ./handover { handed_over, is_handover }
-import ./log { Entry, Event, Override, Start }
+import ./log { Edit, Entry, Event, Marking, Override, Start, estimates_of }
 import ./outlook { Outlook, all_checked_at, outlook_for, with_started }
 import ./plan { Duty, fits }
 import ./retreat {
   Retreat, accounts_for, better_of, follows, is_fair_revision, plan_retreat, revised,
 }
-import ./scope { scope_of }
+import ./scope { leaving_with, scope_of }
 import ./timetable { carries_on }
 
 part night_plan
@@ -56,6 +56,10 @@ pub type Night {
   claim every method except [start, take_back] { starts_nothing(old @changes, @changes) }
   // And only confirming its undo takes one out of place, or changes what it was built on.
   claim every method except [finish_undo, take_back] { drops_nothing(old @changes, @changes) }
+  // Nothing irreversible comes to be in place, unless an override goes in the log for it.
+  claim every method except [take_back] {
+    marks_nothing(old @changes, @changes) or adds_override(old @log, @log)
+  }
   // Once a night has a plan that fits, it always has.
   claim every method except [take_back] {
     if (old self).is_planned() { @is_planned() }
@@ -92,6 +96,18 @@ pub spec fn starts_nothing(before: [Change], after: [Change]) -> Bool {
   every change in after {
     if change.is_in_place() { before.any(was => was.id == change.id and was.is_in_place()) }
   }
+}
+
+pub spec fn marks_nothing(before: [Change], after: [Change]) -> Bool {
+  every change in after {
+    if change.is_in_place() and change.is_irreversible() {
+      before.any(was => was.id == change.id and was.is_in_place() and was.is_irreversible())
+    }
+  }
+}
+
+pub spec fn adds_override(before: [Entry], after: [Entry]) -> Bool {
+  after.size > before.size and after.last()?.override() is not none
 }
 
 pub spec fn drops_nothing(before: [Change], after: [Change]) -> Bool {

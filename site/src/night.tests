@@ -105,6 +105,35 @@ test "a started card can have a new estimate, but not new bases, and can't be re
   expect night.remove_card(2, 0) fails Refusal.already_started
 }
 
+test "only marking a change that's in place needs an override, even if it's already held" {
+  changes = [
+    placed(1, 10),
+    for_good(2, on: [1]),
+    placed(3, 10, stage: :waiting),
+    placed(4, 10, stage: :backed_out(0)),
+  ]
+  var night = night_of(1, changes)
+  expect night.rewrite_card(1, card(:irreversible), 0) fails Refusal.needs_override
+  for id in [3, 4] {
+    night.rewrite_card(id, card(:irreversible), 0, override: signed)
+  }
+
+  night.rewrite_card(2, Card { ..card(:irreversible, on: [1]), make: 5 }, 0)
+  night.rewrite_card(2, card(:undo(5), on: [1]), 0)
+  expect night.log.all(entry => entry.override() is none)
+}
+
+test "a marking names just the steps that leave the sheet" (scenes: List<Scene>, id: Pick) {
+  var night = night_of(4, from_scenes(scenes[..min(scenes.size, 6)]))
+  before = night.retreat(scene_time).steps.map(step => step.change.id)
+  foretold = leaving_with(night.changes, id)
+  marked = Card { ..(night.find(id)?.card else return), way_back: :irreversible }
+  night.rewrite_card(id, marked, scene_time, override: signed) catch _ { return }
+  left =
+    before.filter(other => night.retreat(scene_time).steps.all(step => step.change.id != other))
+  expect foretold.sorted() == left.sorted()
+}
+
 test "a change that's being undone can't be marked irreversible" {
   var night = night_of(1, [placed(1, 10, stage: :undoing(0, 0))])
   expect night.rewrite_card(1, card(:irreversible), 0) fails Refusal.already_started

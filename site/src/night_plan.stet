@@ -23,8 +23,9 @@ pub fn Night.add_card(edit self, card: Card, now: Minute) -> Int {
   change.id
 }
 
-// Estimates can be corrected at any time, but what a started change was built on is history.
-pub fn Night.rewrite_card(edit self, id: Int, card: Card, now: Minute) {
+// Estimates can be corrected at any time, but what a started change was built on is history, and
+// giving up its way back needs an override. An override that isn't needed isn't recorded.
+pub fn Night.rewrite_card(edit self, id: Int, card: Card, now: Minute, override: Override? = none) {
   claim if fails { identical(self, old self) }
   claim if succeeds {
     is_permutation(@changes, (old @changes).map(change => if change.id == id {
@@ -36,20 +37,26 @@ pub fn Night.rewrite_card(edit self, id: Int, card: Card, now: Minute) {
 
   claim if succeeds {
     any was in old @changes {
-      event = Event.rewritten(was.card.way_back, card.way_back)
       was.id == id
         and if card == was.card {
           identical(self, old self)
         } else {
-          logs_only(old self, self, Change { ..was, card }, event, now)
+          @log.last()?.event is some(:edited(made))
+            and (made.from, made.to) == (estimates_of(was.card), estimates_of(card))
+            and made.marking?.override
+              == (if gives_up_way_back(was, card) { override } else { none })
+            and logs_only(old self, self, Change { ..was, card }, :edited(made), now)
         }
     }
   }
 
-  // With the same bases, an edit is only refused if it calls an undo that has begun impossible.
+  // With the same bases, an edit is only refused if it calls an undo that has begun impossible, or
+  // gives up a way back with no override.
   claim every was in old @changes {
     if was.id == id and card.builds_on == was.card.builds_on {
-      fails == (was.stage is :undoing(_, _) | :paused(_) and card.way_back is :irreversible)
+      fails
+        == ((was.stage is :undoing(_, _) | :paused(_) and card.way_back is :irreversible)
+          or (gives_up_way_back(was, card) and override is none))
     }
   }
 
@@ -62,9 +69,20 @@ pub fn Night.rewrite_card(edit self, id: Int, card: Card, now: Minute) {
   rewritten[at].card = card
   prove rewritten
     == @changes.map(change => if change.id == id { Change { ..change, card } } else { change })
-  @changes = arranged(rewritten)
-  @log.push(entry_about(rewritten[at], :rewritten(was.card.way_back, card.way_back), now))
+  sorted = arranged(rewritten)
+  var made = Edit { from: estimates_of(was.card), to: estimates_of(card) }
+  if gives_up_way_back(was, card) {
+    signed = override else fail Refusal.needs_override
+    made.marking = Marking { leaving: leaving_with(@changes, id), override: signed }
+  }
+
+  @changes = sorted
+  @log.push(entry_about(rewritten[at], :edited(made), now))
   @revise_plan(now)
+}
+
+fn gives_up_way_back(was: Change, card: Card) -> Bool {
+  was.is_in_place() and not was.is_irreversible() and card.way_back is :irreversible
 }
 
 // A change that's in place can't be removed, since the retreat would then forget it.

@@ -1,4 +1,4 @@
-// Asks who takes responsibility for a start that the rules would refuse.
+// Asks who takes responsibility for a start or an edit that the rules would refuse.
 import locale
 import unicode
 import widgets/dialog
@@ -8,25 +8,67 @@ import ./change { Change, Words }
 import ./log { Override }
 import ./moves
 import ./outlook { Outlook }
+import ./scope { leaving_with }
 import ./standing { outlook_of }
 import ./state
 import ./times { clock_text, span_text }
+import ./wording { tag }
 
 pub view OverrideDialog(id: Int) {
+  <Signature
+    accept="Record and start"
+    decline="Don't start"
+    on.sign={moves.start_anyway(id, value)}
+    on.close={moves.cancel_override()}
+  >
+    <Risks id={id}/>
+  </Signature>
+}
+
+// For marking a change that's in place irreversible. The list follows other tabs' moves, so what
+// she signs for is what's on the screen.
+pub view MarkingDialog(id: Int, title: Str, problem: Str, on.sign: Override, on.close) {
+  live leaving = leaving_with(state.night.changes, id)
+
+  <Signature
+    accept="Record and save"
+    decline="Cancel"
+    on.sign={on.sign(value)}
+    on.close={on.close()}
+  >
+    <h2>"Mark “{title}” irreversible?"</h2>
+    if @leaving.is_empty() {
+      <p class="alert warning">
+        "This needs an override, though nothing more will leave the retreat."
+      </p>
+    } else {
+      <p class="alert warning">"This needs an override, since these will leave the retreat:"</p>
+      <ul class="leaving">
+        for other in @leaving {
+          change = state.night.find(other) else continue
+          <li><b>{tag(other)}</b>" {change.card.title}"</li>
+        }
+      </ul>
+    }
+    if not problem.is_empty() { <p class="alert danger" role="alert">{problem}</p> }
+  </Signature>
+}
+
+view Signature(accept: Str, decline: Str, children: view(), on.sign: Override, on.close) {
   var by = ""
   var reason = ""
 
   live override = signed(@by, @reason)
 
-  <dialog.AlertDialog aria-label="Override" on.close={moves.cancel_override()}>
-    <form on.submit={if @override is some(override) { moves.start_anyway(id, override) }}>
-      <Risks id={id}/>
+  <dialog.AlertDialog aria-label="Override" on.close={on.close()}>
+    <form on.submit={if @override is some(override) { on.sign(override) }}>
+      children()
       <label>"Approved by" <input value={edit @by} autofocus/></label>
       <label>"Reason" <textarea value={edit @reason}></textarea></label>
       <small class="muted">"Both go in the log, and on the printed retreat."</small>
       <footer>
-        <button type="button" on.click={moves.cancel_override()}>"Don't start"</button>
-        <button class="danger" disabled={@override is none}>"Record and start"</button>
+        <button type="button" on.click={on.close()}>{decline}</button>
+        <button class="danger" disabled={@override is none}>{accept}</button>
       </footer>
     </form>
   </dialog.AlertDialog>

@@ -31,6 +31,14 @@ pub fn sign_override(tab: BrowserTab, id: Int) {
   tab.click("Record and start")
 }
 
+// Marks a change that's in place irreversible, and signs for it.
+pub fn sign_marking(tab: BrowserTab, id: Int) {
+  for step in ["Edit C{id}", "Irreversible", "Save"] { tab.click(step) }
+  tab.type("Approved by", "Ada")
+  tab.type("Reason", "Old hub is gone")
+  tab.click("Record and save")
+}
+
 pub fn headline(tab: BrowserTab) -> Text { tab.texts(css(".verdict p")).join(" ") }
 
 pub fn clock(tab: BrowserTab) -> Text { tab.texts(css(".clock strong")).join(" ") }

@@ -10,7 +10,7 @@ import ./spotlight
 import ./state
 import ./times { clock_text, date_text, span_text, tone_of }
 import ./timetable { Step }
-import ./wording { risk_text, tag }
+import ./wording { loss_text, risk_text, tag }
 
 pub view RetreatSheet() {
   live steps = state.retreat.steps
@@ -150,14 +150,26 @@ view Overrides() {
 }
 
 view OverrideView(entry: Entry, is_taken_back: Bool) {
-  :started(start) = entry.event else return
-  override = start.override else return
+  override = entry.override() else return
 
   <li>
     "{clock_text(entry.at)} "
     <b>{override.by}</b>
-    " let “{entry.title}” start, though {risk_text(start)}. "
+    match entry.event {
+      :started(start) => " let “{entry.title}” start, though {risk_text(start)}. "
+      :edited(made)
+        if made.marking is some(
+          marking
+        ) => " let “{entry.title}” be marked irreversible, and {loss_text(marking)}. "
+      else => {}
+    }
     <q>{override.reason}</q>
-    if is_taken_back { " The start was taken back." }
+    if is_taken_back {
+      if entry.event is :started(_) {
+        " The start was taken back."
+      } else {
+        " The edit was taken back."
+      }
+    }
   </li>
 }

@@ -2,7 +2,7 @@
 //
 // A change is undone before anything that it was built on, and an irreversible one is never undone.
 // So once an irreversible change has started, everything under it has to stay as well.
-import ./change { Change, is_in_build_order }
+import ./change { Card, Change, is_in_build_order }
 
 pub data Scope { going: List<Change>, staying: List<Change> }
 
@@ -48,6 +48,20 @@ pub fn scope_of(changes: [Change]) -> Scope {
   }
 
   Scope { going, staying }
+}
+
+// The ids of the changes that would leave the retreat if this one were marked irreversible.
+pub fn leaving_with(changes: [Change], id: Int) -> List<Int> {
+  proved require is_in_build_order(changes)
+
+  marked = changes.map(change => if change.id == id {
+    Change { ..change, card: Card { ..change.card, way_back: :irreversible } }
+  } else {
+    change
+  })
+
+  staying = scope_of(marked).staying.map(kept => kept.id)
+  scope_of(changes).going.map(change => change.id).filter(other => staying.has(other))
 }
 
 // What stays on one board stays on another, if all that's in place and irreversible there is here

@@ -72,7 +72,7 @@ fn foresee(picture: Picture, act: Act, last_has: Int?) -> (Command, Picture) {
       next.undo_minutes[id] = picture.undo_minutes[id] % 20 + 10
       bases: List<Int> = if id == 2 { [0] } else { [] }
       seen = card(:undo(picture.undo_minutes[id]), on: bases)
-      :rewrite_card(id, seen, card(:undo(next.undo_minutes[id]), on: bases))
+      :rewrite_card(id, seen, card(:undo(next.undo_minutes[id]), on: bases), none)
     }
     :hire => {
       next.crew = min(20, picture.crew + 1)

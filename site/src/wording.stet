@@ -1,6 +1,8 @@
 // The sentences that the page makes out of the rules' answers.
+import locale
+
 import ./change { Change, Minute, WayBack }
-import ./log { Entry, Event, Start }
+import ./log { Entry, Event, Marking, Start }
 import ./night { Refusal }
 import ./standing { Prospect, Standing }
 import ./times { Tone, clock_text, countdown_text, date_text, span_text, tone_of }
@@ -113,7 +115,7 @@ pub fn refusal_text(refusal: Refusal) -> Text {
     :gone => "That card has been removed."
     :wrong_stage => "That card has already moved."
     :base_not_verified(title) => "It builds on “{title}”, which has to be verified first."
-    :needs_override => "It can't start without an override."
+    :needs_override => "That can't be done without an override."
     :irreversible => "It's irreversible, so it can't be backed out."
     :still_built_on(title) => "“{title}” is built on it, and has to be backed out first."
     :engineers_busy => "Every engineer is already undoing something."
@@ -134,6 +136,12 @@ pub fn risk_text(start: Start) -> Text {
   }
 }
 
+// What a marking cost.
+pub fn loss_text(marking: Marking) -> Text {
+  if marking.leaving.is_empty() { return "another irreversible change already held it" }
+  "{locale.list(marking.leaving.map(tag))} left the retreat"
+}
+
 pub fn event_text(event: Event) -> Text {
   match event {
     :started(start) => if start.override is none { "Started" } else { "Started with an override" }
@@ -142,7 +150,8 @@ pub fn event_text(event: Event) -> Text {
     :backed_out => "Backed out"
     :requeued => "Put back in Waiting"
     :added => "Added"
-    :rewritten(_, _) => "Edited"
+    :edited(made) if made.marking is not none => "Edited with an override"
+    :edited(_) | :rewritten(_, _) => "Edited"
     :removed => "Removed"
     :crew_set(crew) => "Engineers set to {crew}"
     :opening_moved(_, to) => "Opening moved to {clock_text(to)}"
@@ -154,12 +163,21 @@ pub fn detail_text(event: Event, log: [Entry]) -> Text {
   match event {
     :started(start) if start.override is some(override) =>
       "{override.by} approved it, though {risk_text(start)}: “{override.reason}”"
-    :rewritten(from, to) if from != to => "From {way_back_text(from)} to {way_back_text(to)}"
+    :edited(made) if made.marking is some(marking) =>
+      "{way_back_change(made.from.way_back, made.to.way_back)}. "
+        + "{marking.override.by} approved it, and {loss_text(marking)}: “{marking.override.reason}”"
+    :edited(made) if made.from.way_back != made.to.way_back =>
+      way_back_change(made.from.way_back, made.to.way_back)
+    :rewritten(from, to) if from != to => way_back_change(from, to)
     :opening_moved(from, _) => "It was {clock_text(from)} on {date_text(from)}"
     :took_back(at) if log.get(at) is some(slip) =>
       "“{event_text(slip.event)}” at {clock_text(slip.at)}"
     else => ""
   }
+}
+
+fn way_back_change(from: WayBack, to: WayBack) -> Text {
+  "From {way_back_text(from)} to {way_back_text(to)}"
 }
 
 fn way_back_text(way_back: WayBack) -> Text {
