@@ -43,7 +43,10 @@ second tab and a saved copy show the same one. A night from an older build is pl
 - Marking a change that's in place irreversible needs an override, even if another change already
   holds it. The page first lists what will leave the retreat. Cancel drops the whole edit.
 - Marking a waiting or backed-out card needs none, and nor does unmarking any card.
-- Minutes, the crew and the opening can be changed at any time, with no override.
+- Minutes, the crew and the opening can be changed at any time, with no override. The log gives a
+  card's old and new minutes to make, check and undo.
+- Below the overrides, the sheet and its printout list those edits and each unmarking, from the night's
+  first start on. A start counts even if it was taken back, and an edit that was taken back says so.
 
 ## The rules, and what's proved
 
@@ -158,6 +161,7 @@ The page's handlers, including any that are added later:
 - That a paused undo's "Resume by" leaves time to finish it.
 - That a card's "Start by" still holds when that minute comes, on nights with no undo under way.
 - When a card's bases could be verified, and which of several irreversible changes a card names.
+- Which edits the printout lists.
 - That the changes which an override names are those that leave the retreat.
 - That an edit which gives a card new bases is accepted when it should be.
 - That each command makes the move it's named for, that a card's form isn't refused as out of date

@@ -172,6 +172,8 @@ test "a marking that's signed for is logged and printed, and unmarking needs no 
     "01:30 Ada let “Switch to the new hub” be marked irreversible, and C4, C2, and C1 left the "
       + "retreat. Old hub is gone",
   ]
+  expect tab.texts(css(".corrections li"))
+    == ["01:30 Edited C4 Switch to the new hub. From irreversible to 45 min to undo."]
 }
 
 test "the override follows what other tabs do while it waits to be signed" {

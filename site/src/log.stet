@@ -65,6 +65,31 @@ pub fn Entry.lacks_override(self) -> Bool {
   (start.minutes_late > 0 or start.is_irreversible) and start.override is none
 }
 
+// Whether it changed a card's minutes, the crew or the opening, or unmarked a card. These move the
+// deadlines, and need no override.
+pub fn Event.is_correction(self) -> Bool {
+  match self {
+    :edited(made) => (made.from.make, made.from.check) != (made.to.make, made.to.check)
+      or is_new_undo(made.from.way_back, made.to.way_back)
+    :rewritten(from, to) => is_new_undo(from, to)
+    :crew_set(_) | :opening_moved(_, _) => true
+    else => false
+  }
+}
+
+fn is_new_undo(from: WayBack, to: WayBack) -> Bool { to is :undo(_) and to != from }
+
+// The places in the log of the corrections that were made since the night's first start.
+pub fn corrections(log: [Entry]) -> List<Size> {
+  first_start = log.find_where(entry => entry.event is :started(_)) else return []
+  var places = List<Size>()
+  for at in first_start..log.size {
+    if log[at].event.is_correction() { places.push(at) }
+  }
+
+  places
+}
+
 pub fn was_taken_back(log: [Entry], at: Size) -> Bool {
   log.any(entry => entry.event == :took_back(at))
 }

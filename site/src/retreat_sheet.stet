@@ -4,13 +4,13 @@ import locale
 
 import ./columns { Move }
 import ./deadlines { latest_starts }
-import ./log { Entry, was_taken_back }
+import ./log { Entry, corrections, was_taken_back }
 import ./moves
 import ./spotlight
 import ./state
 import ./times { clock_text, date_text, span_text, tone_of }
 import ./timetable { Step }
-import ./wording { loss_text, risk_text, tag }
+import ./wording { detail_text, event_text, loss_text, risk_text, tag }
 
 pub view RetreatSheet() {
   live steps = state.retreat.steps
@@ -36,6 +36,7 @@ pub view RetreatSheet() {
     }
     <Staying/>
     <Overrides/>
+    <Corrections/>
   </section>
 }
 
@@ -172,4 +173,27 @@ view OverrideView(entry: Entry, is_taken_back: Bool) {
       }
     }
   </li>
+}
+
+// Nobody signs for these, so the sheet shows them to whoever relies on it.
+view Corrections() {
+  log = state.night.log
+  places = corrections(log)
+
+  if places.is_empty() { return }
+
+  <h3 class="eyebrow">"Edits since the first start"</h3>
+  <ul class="corrections">
+    for at in places {
+      entry = log[at]
+      detail = detail_text(entry.event, log)
+      <li>
+        "{clock_text(entry.at)} {event_text(entry.event)}"
+        if entry.change_id is some(id) { " " <b>{tag(id)}</b> " {entry.title}" }
+        if not detail.is_empty() { ". {detail}" }
+        if was_taken_back(log, at) { ". It was taken back" }
+        "."
+      </li>
+    }
+  </ul>
 }

@@ -1,6 +1,8 @@
-import test_tabs { css, open_tab }
+import test_tabs { BrowserTab, css, open_tab }
 
-import ./reading { column, headline, sign_override, skip_through }
+import ./reading {
+  choose, column, headline, open_with, saved_copy, sign_marking, sign_override, skip_through,
+}
 
 with test_tabs
 
@@ -87,4 +89,65 @@ test "an engineer who takes over an undo keeps it" {
   tab.click("One engineer fewer")
   tab.click("Confirm undone C4")
   expect tab.texts(css(".under-way h3 b, .under-way .who")) == ["C5", "Engineer 2"]
+}
+
+fn rewrite(tab: BrowserTab, id: Int, fields: [(Str, Str)]) {
+  tab.click("Edit C{id}")
+  for (field, text) in fields { tab.type(field, text) }
+  tab.click("Save")
+}
+
+test "minutes that are cut for a start and put back are in the log and on the printout" {
+  set_time_limit(120s)
+  tab = open_tab("/")
+  rewrite(tab, 7, [("Minutes to make", "10")])
+  tab.click("Start C7")
+  rewrite(tab, 7, [("Minutes to make", "120")])
+  rewrite(tab, 7, [("Title", "Reindex it all")])
+  expect tab.texts(css("#log tbody tr"))[..4] == [
+    "01:30 Edited C7 Reindex it all",
+    "01:30 Edited C7 Reindex the archive From 10 min to make to 120 min to make",
+    "01:30 Started C7 Reindex the archive",
+    "01:30 Edited C7 Reindex the archive From 120 min to make to 10 min to make",
+  ]
+
+  tab.set_printing(true)
+  expect tab.texts(css(".overrides li, .corrections li")) == [
+    "01:30 Edited C7 Reindex the archive. From 120 min to make to 10 min to make.",
+    "01:30 Edited C7 Reindex the archive. From 10 min to make to 120 min to make.",
+  ]
+}
+
+test "the printout has each kind of edit below the overrides, and says which were taken back" {
+  set_time_limit(120s)
+  tab = open_tab("/")
+  rewrite(tab, 6, [("Minutes to check", "16"), ("Minutes to undo", "25")])
+  for step in ["+5 min", "One engineer more", "Take back", "Edit C9", "Irreversible", "Save"] {
+    tab.click(step)
+  }
+
+  choose(tab, "Name and opening…")
+  tab.type("The bank opens", "2027-03-02T06:30")
+  tab.click("Save")
+  sign_marking(tab, 3)
+  tab.click("Take back")
+  tab.set_printing(true)
+  expect tab.texts(css(".overrides li, .corrections li")) == [
+    "01:35 Ada let “Rotate certificates” be marked irreversible, and C3 left the retreat. "
+      + "Old hub is gone The edit was taken back.",
+    "01:30 Edited C6 Release mobile API 12. From 15 min to check to 16 min to check. "
+      + "From 20 min to undo to 25 min to undo.",
+    "01:35 Engineers set to 3. It was taken back.",
+    "01:35 Opening moved to 06:30. It was 06:00 on Mar 2, 2027.",
+  ]
+}
+
+test "edits from before the first start aren't printed, and an older build's later ones are" {
+  old_edit = `{"at":60,"event":{"rewritten":[{"undo":5},{"undo":9}]},"change_id":1,"title":"Old"}`
+  saved = saved_copy(open_tab("/", browser: "another"))
+  tab = open_with(saved.replace(`"log":[`, `"log":[` + old_edit + ","))
+  expect tab.count(css(".corrections li")) == 0
+  later = open_with(saved.replace(`],"plan"`, "," + old_edit + `],"plan"`))
+  expect later.texts(css(".corrections li"))
+    == ["01:00 Edited C1 Old. From 5 min to undo to 9 min to undo."]
 }

@@ -2,7 +2,7 @@
 import locale
 
 import ./change { Change, Minute, WayBack }
-import ./log { Entry, Event, Marking, Start }
+import ./log { Edit, Entry, Event, Marking, Start }
 import ./night { Refusal }
 import ./standing { Prospect, Standing }
 import ./times { Tone, clock_text, countdown_text, date_text, span_text, tone_of }
@@ -163,17 +163,34 @@ pub fn detail_text(event: Event, log: [Entry]) -> Text {
   match event {
     :started(start) if start.override is some(override) =>
       "{override.by} approved it, though {risk_text(start)}: “{override.reason}”"
-    :edited(made) if made.marking is some(marking) =>
-      "{way_back_change(made.from.way_back, made.to.way_back)}. "
-        + "{marking.override.by} approved it, and {loss_text(marking)}: “{marking.override.reason}”"
-    :edited(made) if made.from.way_back != made.to.way_back =>
-      way_back_change(made.from.way_back, made.to.way_back)
+    :edited(made) => edit_text(made)
     :rewritten(from, to) if from != to => way_back_change(from, to)
     :opening_moved(from, _) => "It was {clock_text(from)} on {date_text(from)}"
     :took_back(at) if log.get(at) is some(slip) =>
       "“{event_text(slip.event)}” at {clock_text(slip.at)}"
     else => ""
   }
+}
+
+fn edit_text(made: Edit) -> Text {
+  (from, to) = (made.from, made.to)
+  var parts = List<Text>()
+  if from.make != to.make {
+    parts.push("From {from.make} min to make to {to.make} min to make")
+  }
+
+  if from.check != to.check {
+    parts.push("From {from.check} min to check to {to.check} min to check")
+  }
+
+  if from.way_back != to.way_back { parts.push(way_back_change(from.way_back, to.way_back)) }
+  if made.marking is some(marking) {
+    parts.push(
+      "{marking.override.by} approved it, and {loss_text(marking)}: “{marking.override.reason}”"
+    )
+  }
+
+  parts.join(". ")
 }
 
 fn way_back_change(from: WayBack, to: WayBack) -> Text {
