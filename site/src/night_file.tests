@@ -1,6 +1,6 @@
 import test_tabs { css, open_tab }
 
-import ./reading { choose, column, drop, saved_copy, sign_override }
+import ./reading { choose, column, drop, open_with, saved_copy, sign_override }
 import ./samples { placed, rehearsal_text }
 
 with test_tabs
@@ -81,4 +81,15 @@ test "a file with an undo whose engineer isn't in the crew is refused" {
   expect tab.count(css("dialog .danger")) == 1 and column(tab, "running") == "C4 C5"
   drop(tab, rehearsal_text(2, undos, 180))
   expect column(tab, "backed_out") == "C1 C2"
+}
+
+test "a night that can't be read can be saved to a file, even after the board has been used" {
+  text = `{"night":{"name":"Real"`
+  tab = open_with(text)
+  tab.click("Save its text to a file")
+  expect tab.downloads().map(file => file.text()) == [text]
+  tab.click("Start C6")
+  tab.reload()
+  tab.click("Save its text to a file")
+  expect tab.downloads().map(file => file.text()) == [text, text]
 }
