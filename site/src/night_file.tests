@@ -93,3 +93,37 @@ test "a night that can't be read can be saved to a file, even after the board ha
   tab.click("Save its text to a file")
   expect tab.downloads().map(file => file.text()) == [text, text]
 }
+
+test "whatever is saved over an unreadable night, its exact text can be had from every tab" {
+  set_time_limit(120s)
+  steps = each<List<Str>>(
+    [],
+    ["+5 min"],
+    ["Start C6", "Take back"],
+    ["Night", "Begin a new night…", "Begin the night"],
+    ["Night", "Load the example", "Replace"],
+  )
+  text = " Zoë's “log” \\u0041\r\n\t"
+  tab = open_with(text)
+  other = open_tab("/")
+  for step in steps { tab.click(step) }
+  for reader in [tab, other, open_tab("/")] {
+    choose(reader, "Save each unreadable night")
+    expect reader.downloads().map(file => file.text()) == [text]
+  }
+}
+
+test "neither a second unreadable night nor full storage loses the first" {
+  set_time_limit(120s)
+  tab = open_tab("/")
+  tab.click("Night")
+  expect tab.is_visible("Save a copy") and not tab.is_visible("Save each unreadable night")
+  tab.press("escape")
+  tab.store(:unsent, "backout-board", "First")
+  tab.click("Start C6")
+  tab.store(:unsent, "backout-board", "Second")
+  tab.set_storage_full(each(false, true))
+  tab.click("Start C6")
+  choose(tab, "Save each unreadable night")
+  expect tab.downloads().map(file => file.text()) == ["First", "Second"]
+}
