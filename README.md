@@ -23,7 +23,9 @@ starts your own, as a rehearsal or on the real clock.
 - The retreat beside the board is the order for undoing, by engineer. **Print** puts it on paper.
 - **Take back** mends a slip on the board, and the log keeps both the slip and the mending.
 
-The night is kept in the browser. **Save a copy** writes it to a file, with its log.
+The night is kept in the browser. **Save a copy** writes it to a file, with its log. If the
+browser's night can't be read, the page says so and offers to save its exact text. That text is never
+erased, and stays on offer as **Night → Save each unreadable night**.
 
 ## The board holds to its plan
 

@@ -1,4 +1,5 @@
 .welcome { margin: -.35rem 0; color: var(--faint) }
+.unreadable { display: flex; flex-wrap: wrap; align-items: center; gap: .5rem 1rem }
 
 /* The night runs from left to right, toward a glow where the bank opens. */
 .sky {

@@ -10,6 +10,7 @@ import ./help
 import ./log_view { LogView }
 import ./moves
 import ./night
+import ./night_file { save_unreadable }
 import ./night_menu { begin_new_night }
 import ./override_dialog { OverrideDialog }
 import ./retreat_sheet { RetreatSheet }
@@ -71,8 +72,9 @@ view Page() {
 
 view Banner() {
   if state.is_unreadable {
-    <p class="alert danger" role="alert">
-      "The night that was saved in this browser can't be read, so this is the example."
+    <p class="alert danger unreadable" role="alert">
+      <span>"The night that was saved in this browser can't be read, so this is the example."</span>
+      <button class="small" on.click={save_unreadable()}>"Save its text to a file"</button>
     </p>
   } else if state.session.is_example {
     <p class="welcome">
@@ -80,5 +82,12 @@ view Banner() {
       <button class="link" on.click={begin_new_night()}>"begin your own night"</button>
       "."
     </p>
+    if state.has_unreadable {
+      <p class="welcome">
+        "A night that was saved in this browser can't be read. "
+        <button class="link" on.click={save_unreadable()}>"Save its text to a file"</button>
+        "."
+      </p>
+    }
   }
 }

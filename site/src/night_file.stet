@@ -10,6 +10,12 @@ pub fn save_copy() {
   Files.download(File([json.encode(state.session)], "{state.night.name}.json"))
 }
 
+pub fn save_unreadable() {
+  for at, text in state.unreadable_nights() {
+    Files.download(File([text], "Unreadable night {at + 1}.json"))
+  }
+}
+
 pub view OpenDialog(on.close) {
   var problem = ""
 

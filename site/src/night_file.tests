@@ -107,9 +107,11 @@ test "whatever is saved over an unreadable night, its exact text can be had from
   tab = open_with(text)
   other = open_tab("/")
   for step in steps { tab.click(step) }
-  for reader in [tab, other, open_tab("/")] {
+  for at, reader in [tab, other, open_tab("/")] {
     choose(reader, "Save each unreadable night")
-    expect reader.downloads().map(file => file.text()) == [text]
+
+    // A browser's tabs share one list of downloads.
+    expect reader.downloads().map(file => file.text()) == List.filled(at + 1, Text(text))
   }
 }
 
@@ -122,6 +124,7 @@ test "neither a second unreadable night nor full storage loses the first" {
   tab.store(:unsent, "backout-board", "First")
   tab.click("Start C6")
   tab.store(:unsent, "backout-board", "Second")
+  tab.reload()
   tab.set_storage_full(each(false, true))
   tab.click("Start C6")
   choose(tab, "Save each unreadable night")

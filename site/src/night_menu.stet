@@ -4,7 +4,7 @@ import widgets/dialog
 import widgets/menus
 
 import ./night_dialogs { NewNightDialog, SettingsDialog }
-import ./night_file { OpenDialog, save_copy }
+import ./night_file { OpenDialog, save_copy, save_unreadable }
 import ./state
 
 type Form = new_night | settings | open
@@ -21,6 +21,9 @@ pub view NightMenu() {
     <menus.MenuItem on.click={begin_new_night()}>"Begin a new night…"</menus.MenuItem>
     <menus.MenuItem on.click={@form = :settings}>"Name and opening…"</menus.MenuItem>
     <menus.MenuItem on.click={save_copy()}>"Save a copy"</menus.MenuItem>
+    if state.has_unreadable {
+      <menus.MenuItem on.click={save_unreadable()}>"Save each unreadable night"</menus.MenuItem>
+    }
     <menus.MenuItem on.click={@form = :open}>"Open a saved night…"</menus.MenuItem>
     <menus.MenuItem on.click={load_example()}>"Load the example"</menus.MenuItem>
   </menus.Menu>

@@ -12,13 +12,17 @@ import ./session { Session, Timekeeping }
 import ./standing
 import ./times { next_dawn, wall_minute }
 
+const saved_key = "backout-board"
+
 var wall = wall_minute()
 var example = example_session(next_dawn(wall_minute()))
 var history = undo.History<Receipt?>.new(max_steps: 50)
 
 // Once another tab has changed the night, taking back would erase that tab's work too.
-live saved =
-  storage.slot("backout-board", @example, area: :unsent, on.outside_change: @history.clear())
+live saved = storage.slot(saved_key, @example, area: :unsent, on.outside_change: @history.clear())
+
+// Whether this browser has a night that can't be read, either in the slot or set aside.
+pub var has_unreadable = false
 
 pub live session = @saved.value
 pub live night = @session.night
@@ -39,6 +43,19 @@ task follow_the_clock {
     @wall = wall_minute()
     await sleep(1s)
   }
+}
+
+task look_for_unreadable {
+  restart on @is_unreadable
+
+  @has_unreadable = not unreadable_nights().is_empty()
+}
+
+// Their exact texts. Before the slot saves over one, it copies it to a key of its own.
+pub fn unreadable_nights() -> List<Text> {
+  var keys = Storage.keys(:unsent).filter(key => key.starts_with("{saved_key}.unread"))
+  if @is_unreadable { keys.push(saved_key) }
+  keys.filter_map(key => Storage.get(:unsent, key))
 }
 
 // The plan is saved at once, so that a reload or another tab doesn't make a different one later.
