@@ -130,3 +130,13 @@ test "neither a second unreadable night nor full storage loses the first" {
   choose(tab, "Save each unreadable night")
   expect tab.downloads().map(file => file.text()) == ["First", "Second"]
 }
+
+test "a card can be added to a night whose only card has the largest number" {
+  tab = open_tab("/")
+  choose(tab, "Open a saved night…")
+  drop(tab, rehearsal_text(1, [placed(9223372036854775807, 10, stage: :waiting)], 0))
+  tab.click("Add a change")
+  tab.type("Title", "One more")
+  tab.click("Save")
+  expect column(tab, "waiting") == "C9223372036854775807 C1"
+}
