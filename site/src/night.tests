@@ -299,3 +299,31 @@ test "taking back a slip brings back its plan, unless the sheet's is shorter" {
   night.take_back(added, 40)
   expect night.retreat(40).length == 100
 }
+
+table Number   | id: Int {
+  least        | Int.min_value()
+  minus_one    | -1
+  one          | 1
+  two          | 2
+  next_to_most | Int.max_value() - 1
+  most         | Int.max_value()
+}
+
+test "however its cards are or were numbered, a night takes new ones with numbers of their own" (
+  numbers: Set<Number>,
+  are_removed: Bool,
+) {
+  var changes = List<Change>()
+  for number in numbers { changes.push(placed(number.id, 10, stage: :waiting)) }
+  var night = night_of(2, changes), used = ids(changes)
+  for id in used {
+    if are_removed { night.remove_card(id, 0) } else { night.start(id, 0) }
+  }
+
+  for _ in 0..3 {
+    id = night.add_card(card(:undo(10)), 0)
+    expect not used.has(id)
+    used.push(id)
+    night.start(id, 0)
+  }
+}
