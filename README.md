@@ -181,6 +181,8 @@ The page's handlers, including any that are added later:
   how many changes run. A running change can be dropped at once, and takes its whole time to undo.
 - Undoing takes time, so a backed-out card stays in the retreat until it's confirmed undone. Deadlines
   count what's left of that undo as of now, so they ease as it goes on.
+- A new card gets the next number after the highest that the night has used. If a file has used the
+  highest there is, it gets the lowest from 1 up that's unused.
 - When the crew is cut, it's the last engineer who goes. Anyone who is free takes over their undo.
   Otherwise it's paused until **Resume** is pressed, and what's left of it is a step like any other.
 - The board goes by whole minutes, as a wall clock shows them. Ending exactly at opening is in time.

@@ -16,11 +16,20 @@ pub fn Night.add_card(edit self, card: Card, now: Minute) -> Int {
   }
 
   used = @changes.map(change => change.id) + @log.filter_map(entry => entry.change_id)
-  change = Change { id: (used.max() else 0) + 1, card }
+  change = Change { id: unused_id(used), card }
   @changes = arranged(copy @changes + [change])
   @log.push(entry_about(change, :added, now))
   @revise_plan(now)
   change.id
+}
+
+// The next after the highest. A file may have used the highest there is, and then a gap is filled.
+fn unused_id(used: [Int]) -> Int {
+  claim not used.has(result)
+
+  var id = (used.max() else 0).checked_add(1) else 1
+  while used.has(id) { id += 1 }
+  id
 }
 
 // Estimates can be corrected at any time, but what a started change was built on is history, and
