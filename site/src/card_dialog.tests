@@ -195,3 +195,11 @@ test "the override follows what other tabs do while it waits to be signed" {
   expect first.is_visible("Another tab has changed this. Cancel, and open it again to see how.")
   expect second.texts(css(".step h3 b")).has("C6")
 }
+
+test "0 minutes to make gets the range" {
+  tab = open_tab("/")
+  tab.click("Edit C6")
+  tab.type("Minutes to make", "0")
+  tab.click("Save")
+  expect tab.is_visible("Enter from 1 to 1440 minutes.")
+}
