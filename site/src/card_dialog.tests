@@ -203,3 +203,23 @@ test "0 minutes to make gets the range" {
   tab.click("Save")
   expect tab.is_visible("Enter from 1 to 1440 minutes.")
 }
+
+test "each field of minutes gives the range for a number outside it, and takes both of its ends" {
+  set_time_limit(120s)
+  field = each("Minutes to make", "Minutes to check", "Minutes to undo")
+  tab = open_tab("/")
+  for (opener, good) in [("Edit C6", "1"), ("Add a change", "1440")] {
+    tab.click(opener)
+    tab.type("Title", "Tried")
+    for bad in ["0", "1441", "-5"] {
+      tab.type(field, bad)
+      tab.click("Save")
+      expect tab.texts(css("dialog .danger")) == ["Enter from 1 to 1440 minutes."]
+      expect tab.attribute(field, "aria-invalid") == "true"
+    }
+
+    tab.type(field, good)
+    tab.click("Save")
+    expect tab.count(css("dialog")) == 0
+  }
+}
