@@ -4,5 +4,5 @@ h2, p { margin: 0 }
 .names { grid-template-columns: minmax(0, 3fr) minmax(0, 2fr) }
 .bases { display: grid; gap: .4rem }
 
-input:invalid { border-color: var(--late) }
+input:invalid, input[aria-invalid="true"] { border-color: var(--late) }
 .remove { margin-right: auto; color: var(--late) }

@@ -51,21 +51,26 @@ view CardForm(change: Change?) {
 
   var title: Text = change?.card.title else ""
   var system = @card.system
-  var make: Minutes? = @card.make
-  var check: Minutes? = @card.check
-  var undo: Minutes? = if @card.way_back is :undo(minutes) { minutes } else { none }
+  var make: Int? = @card.make
+  var check: Int? = @card.check
+  var undo: Int? = if @card.way_back is :undo(minutes) { minutes } else { none }
   var is_irreversible = @card.way_back is :irreversible
   var undo_note = @card.undo_note
   var builds_on = @card.builds_on
   var problem = ""
 
   fn written() -> Card? {
-    way_back: WayBack = if @is_irreversible { :irreversible } else { :undo(try @undo) }
+    way_back: WayBack = if @is_irreversible {
+      :irreversible
+    } else {
+      :undo(try Minutes.of(try @undo))
+    }
+
     Card {
       title: try Words.of(unicode.trim(@title)),
       system: unicode.trim(@system),
-      make: try @make,
-      check: try @check,
+      make: try Minutes.of(try @make),
+      check: try Minutes.of(try @check),
       way_back,
       undo_note: unicode.trim(@undo_note),
       builds_on: @builds_on,
@@ -75,6 +80,10 @@ view CardForm(change: Change?) {
   fn submit() {
     @problem = if written() is some(finished) {
       save(change?.id, @card, finished)
+    } else if is_out_of_range(@make)
+        or is_out_of_range(@check)
+        or (not @is_irreversible and is_out_of_range(@undo)) {
+      "Enter from 1 to 1440 minutes."
     } else {
       "Give it a title, and each of its times."
     }
@@ -90,10 +99,10 @@ view CardForm(change: Change?) {
         <label>"System" <input value={edit @system}/></label>
       </div>
       <div class="fields">
-        <label>"Minutes to make" <input inputmode="numeric" value={edit @make}/></label>
-        <label>"Minutes to check" <input inputmode="numeric" value={edit @check}/></label>
+        <MinutesField label="Minutes to make" minutes={edit @make}/>
+        <MinutesField label="Minutes to check" minutes={edit @check}/>
         if not @is_irreversible {
-          <label>"Minutes to undo" <input inputmode="numeric" value={edit @undo}/></label>
+          <MinutesField label="Minutes to undo" minutes={edit @undo}/>
         }
       </div>
       <label>
@@ -118,6 +127,16 @@ view CardForm(change: Change?) {
     </form>
   </dialog.AlertDialog>
 }
+
+// It's tied to an Int, since a field of Minutes would stop the form without giving the range.
+view MinutesField(label: Str, edit minutes: Int?) {
+  <label>
+    {label}
+    <input inputmode="numeric" value={edit @minutes} aria-invalid={is_out_of_range(@minutes)}/>
+  </label>
+}
+
+fn is_out_of_range(minutes: Int?) -> Bool { minutes is some(it) and Minutes.of(it) is none }
 
 fn irreversible_text(change: Change?) -> Str {
   match change {
