@@ -1,6 +1,8 @@
 import test_tabs { BrowserTab, css, open_tab }
 
-import ./reading { skip_through }
+import ./change { Crew }
+import ./reading { open_with, skip_through }
+import ./samples { placed, rehearsal_text }
 
 with test_tabs
 
@@ -44,4 +46,23 @@ test "an undo that's under way is drawn where it is, and a late retreat runs pas
   skip_through(tab, ["02:10", "04:10"])
   tab.click("+5 min")
   expect drawn(tab, ".overdue") == [(390, 425)] and tab.texts(css(".overdue b")) == ["C1"]
+}
+
+// A screen of 1440 by 900 at 01:00, with this many changes running at once.
+fn open_busy(crew: Crew, running: Size) -> BrowserTab {
+  changes = List.filled_by(running, at => placed(at + 1, 10, stage: :running(60)))
+  tab = open_with(rehearsal_text(crew, changes, 60))
+  tab.set_reduced_motion(true)
+  tab.resize(1440, 900)
+  tab
+}
+
+fn is_first_card_in_view(tab: BrowserTab) -> Bool {
+  card = tab.bounding_box(css("#card-1"))
+  card.y >= 0.0 and card.y + card.height <= 900.0
+}
+
+test "with 21 changes running, the first of them is in view without scrolling" {
+  set_time_limit(120s)
+  expect is_first_card_in_view(open_busy(4, 21))
 }
