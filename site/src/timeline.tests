@@ -66,3 +66,18 @@ test "with 21 changes running, the first of them is in view without scrolling" {
   set_time_limit(120s)
   expect is_first_card_in_view(open_busy(4, 21))
 }
+
+test "however many lanes there are, the board is in view, and the last bar can be scrolled to" {
+  set_time_limit(120s)
+  (crew, running) = each<(Crew, Size)>((1, 1), (1, 40), (20, 20))
+  tab = open_busy(crew, running)
+  expect is_first_card_in_view(tab) and tab.count(css(".bar")) == 2 * running
+
+  // The first tick is at 01:00, so the scrollbar hasn't put the bars off the scale.
+  expect drawn(tab, ".running").all(bar => bar == (0, 30))
+  frame = tab.bounding_box(css(".timeline"))
+  expect tab.bounding_boxes(css(".bar"))[0].overlaps(frame)
+  tab.scroll_by(css(".lanes"), 0.0, 5000.0)
+  last = tab.bounding_boxes(css(".bar"))[2 * running - 1]
+  expect last.y >= frame.y and last.y + last.height <= frame.y + frame.height
+}
