@@ -21,6 +21,7 @@ starts your own, as a rehearsal or on the real clock.
 - Each card shows its deadline. **Start by** leaves time to make it, check it and undo everything.
   **Decide by** is when its backout has to begin, with whatever was built on it going first.
 - The retreat beside the board is the order for undoing, by engineer. **Print** puts it on paper.
+- The timeline takes at most about a third of the screen. Past that, its work and its retreat scroll.
 - **Take back** mends a slip on the board, and the log keeps both the slip and the mending.
 
 The night is kept in the browser. **Save a copy** writes it to a file, with its log. If the

@@ -2,12 +2,29 @@
   --gutter: 4.8rem;
   position: relative;
   display: grid;
+  grid-template: repeat(2, minmax(0, max-content)) / minmax(0, 1fr);
   align-content: center;
   gap: 3px;
   min-height: 7rem;
+  max-height: max(10rem, 33vh);
   margin-left: var(--gutter);
   padding: 1.5rem 0 1.6rem;
   font-size: .72rem;
+  container-type: inline-size;
+}
+
+/* The work and the retreat each scroll, under a scale that stays put. They keep its width, so a
+   scrollbar hangs outside it. */
+.lanes {
+  position: relative;
+  display: grid;
+  grid-template-columns: 100cqw;
+  gap: 3px;
+  margin: -1px -.75rem -1px calc(-1 * var(--gutter));
+  padding: 1px 0 1px var(--gutter);
+  overflow: hidden auto;
+  scrollbar-width: thin;
+  scrollbar-color: var(--faint) transparent;
 }
 
 .backdrop { position: absolute; inset: 0 0 1.25rem; border-bottom: 1px solid #ffffff2e }
@@ -25,7 +42,7 @@
 .marker > span { position: absolute; top: -.1rem; left: .3rem; font-weight: 600; white-space: nowrap }
 .marker.leftward > span { right: .45rem; left: auto }
 
-.undoing { display: grid; gap: 3px }
+.lanes:not(:has(.track)) { display: none }
 .track { position: relative; height: 1.35rem }
 .label { position: absolute; left: calc(-1 * var(--gutter)); color: var(--faint); line-height: 1.35rem }
 

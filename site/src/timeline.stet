@@ -10,17 +10,19 @@ import ./wording { tag }
 pub view Timeline() {
   live chart = chart_of(state.night, state.retreat, state.now)
 
-  <div class="timeline" role="img" aria-label="The work so far and the retreat, drawn to scale">
-    <div class="backdrop">
+  <div class="timeline">
+    <div class="backdrop" aria-hidden="true">
       for tick in @chart.ticks() {
         <div class="tick" style.left="{@chart.percent(tick)}%"><span>{clock_text(tick)}</span></div>
       }
       <Markers chart={@chart}/>
     </div>
-    for at, bars in @chart.work key at {
-      <Lane label={if at == 0 { "Work" } else { "" }} bars={bars} chart={@chart}/>
-    }
-    <div class="undoing">
+    <div class="lanes" tabindex="0" role="img" aria-label="The work so far, drawn to scale">
+      for at, bars in @chart.work key at {
+        <Lane label={if at == 0 { "Work" } else { "" }} bars={bars} chart={@chart}/>
+      }
+    </div>
+    <div class="lanes" tabindex="0" role="img" aria-label="The retreat, drawn to scale">
       for at, bars in @chart.undoing key at {
         <Lane label="Engineer {at + 1}" bars={bars} chart={@chart}/>
       }

@@ -75,9 +75,13 @@ test "however many lanes there are, the board is in view, and the last bar can b
 
   // The first tick is at 01:00, so the scrollbar hasn't put the bars off the scale.
   expect drawn(tab, ".running").all(bar => bar == (0, 30))
-  frame = tab.bounding_box(css(".timeline"))
-  expect tab.bounding_boxes(css(".bar"))[0].overlaps(frame)
-  tab.scroll_by(css(".lanes"), 0.0, 5000.0)
-  last = tab.bounding_boxes(css(".bar"))[2 * running - 1]
-  expect last.y >= frame.y and last.y + last.height <= frame.y + frame.height
+  for lanes in [".lanes:nth-child(2)", ".lanes:nth-child(3)"] {
+    expect tab.bounding_box(css(lanes)).overlaps(tab.bounding_boxes(css("{lanes} .bar"))[0])
+    tab.scroll_by(css(lanes), 0.0, 5000.0)
+
+    // Lanes that all fit pass the wheel on to the page, so their frame may have moved.
+    frame = tab.bounding_box(css(lanes))
+    last = tab.bounding_boxes(css("{lanes} .bar"))[running - 1]
+    expect last.y >= frame.y and last.y + last.height <= frame.y + frame.height
+  }
 }
