@@ -68,6 +68,7 @@ The owner has settled two points of rule 2:
 - A start counts what's left of an undo as of now, even if that will be over before the start's check
   is. This errs on the safe side, and can ask for an override that turns out not to be needed.
 - An undo that has overrun counts as having one minute left. Edit its estimate if it'll be longer.
+  That begins as its minutes are up, so the board can read a minute late until it's confirmed.
 
 ### Also proved
 
@@ -103,7 +104,7 @@ The moves and edits:
   start is taken back, or the whole night is replaced.
 - No start or edit takes a started change off the retreat unless it puts an override in the log.
 - After any command, the plan is as it was, unless it no longer fits or the new one is strictly
-  shorter. After a move or an edit, it fits.
+  shorter. A night whose plan fits still has one that fits afterward.
 - Starting, verifying, backing out, confirming and trying again each move that one card and write one
   entry in the log. Adding, editing and removing a card change no other card, and write one entry,
   unless an edit changed nothing. A new opening is logged, and changes no card.
@@ -135,6 +136,8 @@ The page's handlers, including any that are added later:
 - They're about calls that return, and they take the cards' estimates as true.
 - Those that compare one minute with another are about a night that has a plan, and a clock that goes
   forward. That an old night is given its plan as it's opened is only tested.
+- What it means for a plan to fit is defined in plan.stet, which the claims and the code share. That
+  it turns down no good plan is only tested.
 - Rule 2 is about the minute of a start, so it doesn't limit an edit of the minutes, the crew or the
   opening, before or after. Rule 3 is about the card as it's marked now.
 - Taking back an unmarking asks for no new override. It restores the card as it was marked before.
@@ -155,16 +158,16 @@ The page's handlers, including any that are added later:
 
 ### Only tested
 
-- **That the retreat is the shortest.** It matched a brute-force search in tests of up to seven
+- **That a new plan is the shortest.** It matched a brute-force search in tests of up to seven
   changes, including ones that are irreversible, being undone or paused, and crews that have been
-  cut. The search's effort is limited, so on a large night the last safe moment may be earlier than it
-  need be.
+  cut. The search's effort is limited, and it only runs at a move or an edit, so the last safe moment
+  may be earlier than it need be.
 - That following the sheet, reading it afresh after each move and beginning each step as soon as it
   can, takes no longer than it said. The tests go up to eight changes.
 - That a paused undo's "Resume by" leaves time to finish it.
 - That a card's "Start by" still holds when that minute comes, on nights with no undo under way.
 - When a card's bases could be verified, and which of several irreversible changes a card names.
-- Which edits the printout lists.
+- Which edits the printout lists, and that a night that can't be read can be saved to a file.
 - That the changes which an override names are those that leave the retreat.
 - That an edit which gives a card new bases is accepted when it should be.
 - That each command makes the move it's named for, that a card's form isn't refused as out of date

@@ -50,7 +50,8 @@ view Terms() {
   <dl class="terms">
     <Term word="The retreat">
       "Undoing everything that has been started, each change before anything it was built on, "
-      "shared among the engineers. Running work is dropped, and takes its whole time to undo."
+      "shared among the engineers. Running work is dropped, and takes its whole time to undo. "
+      "The clock alone never changes who undoes what."
     </Term>
     <Term word="Last safe moment">
       "The last minute at which the retreat can be called and still end by opening."

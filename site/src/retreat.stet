@@ -124,6 +124,7 @@ pub spec fn is_fair_revision(
       < plan_retreat(changes, crew, now, held: held).length
 }
 
+// The plan that's held wins a tie.
 pub fn better_of(
   held: [Duty],
   offered: [Duty],

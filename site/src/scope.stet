@@ -64,8 +64,7 @@ pub fn leaving_with(changes: [Change], id: Int) -> List<Int> {
   scope_of(changes).going.map(change => change.id).filter(other => staying.has(other))
 }
 
-// What stays on one board stays on another, if all that's in place and irreversible there is here
-// too.
+// If two boards only differ in changes that don't stay on the one, what stays there stays on both.
 pub proof fn stays_too(one: [Change], other: [Change], at: Size) {
   require is_in_build_order(one)
     and is_in_build_order(other)
