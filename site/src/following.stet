@@ -54,8 +54,6 @@ pub proof fn what_is_due_can_begin(retreat: Retreat, opening: Minute, now: Minut
   require at < retreat.steps.size and latest_starts(retreat, opening)[at] == now
 
   claim retreat.steps[at].start == 0
-
-  is_reached_in_time(retreat, opening, now, at)
 }
 
 // The clock may tick once each step that's due has been begun or confirmed.
