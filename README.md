@@ -41,6 +41,31 @@ second tab and a saved copy show the same one. A night from an older build is pl
 - A start is judged by the plan that it would put on the sheet.
 - Take back brings back the plan from before the slip, unless the sheet's is strictly shorter.
 
+## Tonight's list
+
+**The list** is every waiting card that isn't deferred, and whose bases are each verified, running or
+on the list. Any other waiting card names the deferred or backed-out change that keeps it off.
+
+- The **finish** is when all that's running or listed would have been checked, if each starts once its
+  bases could be verified. An overdue check counts as ending now.
+- The **cut-off** is the last safe moment that there'd be with the whole list in place. An irreversible
+  change that hasn't started is left out of that retreat, and holds nothing yet.
+- The list **fits** if the finish is no later than the cut-off. One that doesn't fit stops no start.
+- **For the whole list, by** is a card's latest start that lets it, and all that's listed on top of it,
+  be checked by the cut-off. The clock alone never moves one earlier.
+- **Defer** takes a waiting card off the list. It can't start, even with an override, until it's restored.
+- The flag marks a card **Must go tonight**. The page names each that isn't verified, running or listed.
+- Deferring, restoring and marking are logged, need no override, and can be taken back.
+- **The running order** gives the list by list time and then by number, and then the cards that are off
+  it. It's printed last, on a sheet of its own.
+
+When the list doesn't fit, the page proposes cards to defer, and one press defers just those.
+
+- A proposal includes all that's listed on top of its cards. It never includes a listed must-go card,
+  or anything under one. If leaving off all the rest isn't enough, there's no proposal.
+- It has the fewest cards, then leaves the most minutes to spare, and then has the highest numbers.
+  **That's only so on a night of up to ten cards.** On a larger one it works, but may not be the best.
+
 ## Edits and overrides
 
 - Marking a change that's in place irreversible needs an override, even if another change already
