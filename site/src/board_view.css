@@ -19,6 +19,7 @@ h2 span { color: var(--faint) }
 
 .cards { flex: 1; min-height: 5rem }
 .cards > :global(li) { position: relative; padding: .65rem }
+.cards > :global(li:has(.deferred)) { border: 1px dashed var(--faint); background: none }
 .cards > :global(li:has(.lit)) { border-color: var(--undo) }
 
 /* The handle for dragging goes in the corner, which leaves the card its whole width. */

@@ -8,6 +8,7 @@
 }
 
 .change.undoing { --accent-bar: var(--undo) }
+.change.deferred h3 { color: var(--faint) }
 
 h3 { margin: 0 1.4rem 0 0; font-size: .95rem; line-height: 1.3; overflow-wrap: anywhere }
 p { margin: 0 }

@@ -20,6 +20,7 @@ pub view CardView(standing: Standing) {
     class="change"
     tabindex="-1"
     class.undoing={@change.is_partly_undone()}
+    class.deferred={@change.stage is :deferred}
     class.lit={spotlight.is_lit(@change.id)}
     aria-label={@change.card.title}
     on.pointerenter={spotlight.point_at(@change.id)}
@@ -32,6 +33,7 @@ pub view CardView(standing: Standing) {
       <b>{tag(@change.id)}</b>
       if not @change.card.system.is_empty() { <span>{@change.card.system}</span> }
       for id in @change.card.builds_on { <Base id={id}/> }
+      if @change.stage is :deferred { <span class="badge warning">"Deferred"</span> }
     </p>
     <Estimates card={@change.card}/>
     <DeadlineView notice={notice_for(standing, state.now)}/>
@@ -96,7 +98,11 @@ view Buttons(standing: Standing) {
   change = standing.change
 
   match change.stage {
-    :waiting => <StartButton standing={standing}/>
+    :waiting => {
+      <StartButton standing={standing}/>
+      <MoveButton id={change.id} move={:defer} label="Defer"/>
+    }
+    :deferred => <MoveButton id={change.id} move={:restore} label="Restore"/>
     :running(_) => {
       <MoveButton id={change.id} move={:verify} label="Verify"/>
       <BackOutButton standing={standing}/>

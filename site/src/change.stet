@@ -23,9 +23,11 @@ pub data Card {
 }
 
 // Undoing takes time, so a change is `undoing` before it's `backed_out`. Engineers count from 0.
-// An undo is `paused` if its engineer went home and nobody was free to take it over.
+// An undo is `paused` if its engineer went home and nobody was free to take it over. A
+// `deferred` card is shown in Waiting, but has to be restored before it can start.
 pub type Stage =
   | waiting
+  | deferred
   | running(since: Minute)
   | verified(since: Minute, at: Minute)
   | undoing(since: Minute, engineer: Size)
@@ -60,7 +62,7 @@ pub fn Change.engineer(self) -> Size? {
 // Whether any of the change is in the bank's systems, and so would have to be undone.
 pub fn Change.is_in_place(self) -> Bool {
   // Most other claims are in these terms, so they'd all share a slip here.
-  claim result == (@stage is not :waiting | :backed_out(_))
+  claim result == (@stage is not :waiting | :deferred | :backed_out(_))
 
   @stage is :running(_) | :verified(_, _) | :undoing(_, _) | :paused(_)
 }

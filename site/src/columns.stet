@@ -9,13 +9,13 @@ pub table Column | label: Str   | when_empty: Str {
 }
 
 pub table column_of(stage: Stage) -> Column {
-  :waiting                                       => :waiting
+  :waiting or :deferred                          => :waiting
   :running(_)                                    => :running
   :verified(_, _)                                => :verified
   :undoing(_, _) or :paused(_) or :backed_out(_) => :backed_out
 }
 
-pub type Move = start | verify | begin_undo | finish_undo | requeue
+pub type Move = start | verify | begin_undo | finish_undo | requeue | defer | restore
 
 // What it means to drop a card in another column.
 pub table move_for(from: Stage, to: Column) -> Move? {
@@ -29,6 +29,7 @@ pub table move_for(from: Stage, to: Column) -> Move? {
 // What to say when a drop means nothing.
 pub table way_on(from: Stage) -> Str {
   :waiting                     => "A waiting change has to be started first."
+  :deferred                    => "A deferred change has to be restored first."
   :running(_)                  => "A running change can only be verified or backed out."
   :verified(_, _)              => "A verified change can only be backed out."
   :undoing(_, _) or :paused(_) => "Confirm that it has been undone first."

@@ -23,6 +23,8 @@ pub type Command =
   | begin_undo(id: Int)
   | finish_undo(id: Int)
   | requeue(id: Int)
+  | defer(id: Int)
+  | restore(id: Int)
   | add_card(Card)
   | rewrite_card(id: Int, seen: Card, card: Card, override: Override?)
   | remove_card(id: Int, seen: Card)
@@ -82,6 +84,8 @@ pub fn carry_out(edit night: Night, command: Command, now: Minute) -> Receipt? {
     :begin_undo(id) => night.begin_undo(id, now)
     :finish_undo(id) => night.finish_undo(id, now)
     :requeue(id) => night.requeue(id, now)
+    :defer(id) => night.defer(id, now)
+    :restore(id) => night.restore(id, now)
     :add_card(card) => _ = night.add_card(card, now)
     :rewrite_card(id, _, card, override) => night.rewrite_card(id, card, now, override: override)
     :remove_card(id, _) => night.remove_card(id, now)

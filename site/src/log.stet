@@ -22,6 +22,8 @@ pub type Event =
   | began_undo
   | backed_out
   | requeued
+  | deferred
+  | restored
   | added
   | edited(Edit)
   // An edit, as older builds logged it.

@@ -19,6 +19,8 @@ pub fn move_card(id: Int, move: Move, override: Override? = none) -> Bool {
     :begin_undo => :begin_undo(id)
     :finish_undo => :finish_undo(id)
     :requeue => :requeue(id)
+    :defer => :defer(id)
+    :restore => :restore(id)
   }) catch refusal {
     if refusal is :needs_override {
       @overriding = id

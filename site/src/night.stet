@@ -17,12 +17,14 @@ import ./retreat {
 import ./scope { leaving_with, scope_of }
 import ./timetable { carries_on }
 
+part night_list
 part night_plan
 
 // Why a move wasn't made. The texts are the titles of the changes that are in the way.
 pub type Refusal =
   | gone
   | wrong_stage
+  | deferred
   | base_not_verified(Text)
   | needs_override
   | irreversible
@@ -214,6 +216,7 @@ pub fn Night.start(edit self, id: Int, now: Minute, override: Override? = none) 
 
   at = @position(id)
   change = @changes[at]
+  if change.stage is :deferred { fail Refusal.deferred }
   if change.stage is not :waiting { fail Refusal.wrong_stage }
   if unverified_base(@changes, change) is some(base) {
     fail Refusal.base_not_verified(base.card.title)

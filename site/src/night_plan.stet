@@ -235,7 +235,7 @@ pub spec fn keeps_bases(before: [Change], after: [Change]) -> Bool {
 }
 
 spec fn has_started(changes: [Change], id: Int) -> Bool {
-  changes.any(change => change.id == id and change.stage is not :waiting)
+  changes.any(change => change.id == id and change.stage is not :waiting | :deferred)
 }
 
 // Another night for the same crew, with an empty log. Any cards that it keeps are waiting.

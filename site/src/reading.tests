@@ -41,6 +41,8 @@ pub fn sign_marking(tab: BrowserTab, id: Int) {
 
 pub fn headline(tab: BrowserTab) -> Text { tab.texts(css(".verdict p")).join(" ") }
 
+pub fn newest_entry(tab: BrowserTab) -> Text { tab.texts(css("#log tbody tr"))[0] }
+
 pub fn clock(tab: BrowserTab) -> Text { tab.texts(css(".clock strong")).join(" ") }
 
 pub fn skip_through(tab: BrowserTab, times: [Str]) {

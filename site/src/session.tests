@@ -8,11 +8,20 @@ test "a rehearsal's clock doesn't go back" {
 }
 
 type Pick = Int where 0 <= it <= 2
-type Act = onward(Pick) | back_out(Pick) | estimate(Pick) | hire | dismiss | wait | take_back
+
+type Act =
+  | onward(Pick)
+  | back_out(Pick)
+  | estimate(Pick)
+  | defer(Pick)
+  | hire
+  | dismiss
+  | wait
+  | take_back
 
 // A plain picture of three cards, of which the last builds on the first. Each takes 30 minutes to
 // make and check.
-type Place = waiting | running | verified | undoing | paused | backed_out
+type Place = waiting | deferred | running | verified | undoing | paused | backed_out
 data Picture { places: List<Place>, undo_minutes: List<Int>, crew: Int }
 
 fn picture_of(night: Night) -> Picture {
@@ -20,6 +29,7 @@ fn picture_of(night: Night) -> Picture {
   Picture {
     places: changes.map(change => match change.stage {
       :waiting => Place.waiting
+      :deferred => :deferred
       :running(_) => :running
       :verified(_, _) => :verified
       :undoing(_, _) => :undoing
@@ -46,6 +56,10 @@ fn foresee(picture: Picture, act: Act, last_has: Int?) -> (Command, Picture) {
         if id != 2 or places[0] is :verified { next.places[id] = :running }
         :start(id, Override { by: "Ada", reason: "A test" })
       }
+      :deferred => {
+        next.places[id] = :waiting
+        :restore(id)
+      }
       :running | :verified => {
         next.places[id] = :verified
         :verify(id)
@@ -60,7 +74,7 @@ fn foresee(picture: Picture, act: Act, last_has: Int?) -> (Command, Picture) {
       }
     }
     :back_out(id) => {
-      is_clear = id != 0 or places[2] is :waiting | :backed_out
+      is_clear = id != 0 or places[2] is :waiting | :deferred | :backed_out
       has_engineer = places.count(place => place is :undoing) < picture.crew
       if places[id] is :running | :verified | :paused and is_clear and has_engineer {
         next.places[id] = :undoing
@@ -73,6 +87,10 @@ fn foresee(picture: Picture, act: Act, last_has: Int?) -> (Command, Picture) {
       bases: List<Int> = if id == 2 { [0] } else { [] }
       seen = card(:undo(picture.undo_minutes[id]), on: bases)
       :rewrite_card(id, seen, card(:undo(next.undo_minutes[id]), on: bases), none)
+    }
+    :defer(id) => {
+      if places[id] is :waiting { next.places[id] = :deferred }
+      :defer(id)
     }
     :hire => {
       next.crew = min(20, picture.crew + 1)

@@ -27,7 +27,7 @@ pub fn standings(night: Night, retreat: Retreat, now: Minute) -> List<Standing> 
   claim every at, standing in result {
     standing.change == night.changes[at]
       and (standing.deadline is :to_start(_))
-        == (standing.change.stage is :waiting | :backed_out(_))
+        == (standing.change.stage is :waiting | :deferred | :backed_out(_))
   }
 
   claim every standing in result {
@@ -83,7 +83,7 @@ spec fn is_right_for(
 
   change = standing.change
   match standing.deadline {
-    :to_start(_) => change.stage is :waiting | :backed_out(_)
+    :to_start(_) => change.stage is :waiting | :deferred | :backed_out(_)
     :to_decide(by) => change.stage is :running(_) | :verified(_, _)
       and any i, step in retreat.steps { step.change == change and by == decisions[i] }
     :to_finish_undo(by) => change.stage is :undoing(_, _) | :paused(_)
@@ -197,7 +197,7 @@ fn ready_times(changes: [Change], now: Minute) -> Map<Int, Int> {
       :running(since) => max(now, since + change.card.work())
       :undoing(_, _) | :paused(_) =>
         max(start, now + change.minutes_to_undo(now)) + change.card.work()
-      :waiting | :backed_out(_) => start + change.card.work()
+      :waiting | :deferred | :backed_out(_) => start + change.card.work()
     }
   }
 

@@ -63,7 +63,7 @@ fn nothing_to_undo(retreat: Retreat) -> Summary {
 fn after_opening(night: Night) -> Summary {
   verified = night.changes.count(change => change.stage is :verified(_, _))
   backed_out = night.changes.count(change => change.stage is :backed_out(_))
-  waiting = night.changes.count(change => change.stage is :waiting)
+  waiting = night.changes.count(change => change.stage is :waiting | :deferred)
   Summary {
     label: "The bank opened at",
     figure: clock_text(night.opening),

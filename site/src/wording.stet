@@ -47,9 +47,11 @@ fn due(label: Str, deadline: Int, now: Minute) -> Notice {
 }
 
 fn start_notice(change: Change, prospect: Prospect, now: Minute) -> Notice {
-  label = if change.stage is :waiting { "Start by" } else { "Retry by" }
+  label = if change.stage is :waiting | :deferred { "Start by" } else { "Retry by" }
   notice = due(label, prospect.start_by, now)
-  (tone, note) = if change.is_irreversible() {
+  (tone, note) = if change.stage is :deferred {
+    (Tone.settled, "It can't start until it's restored.")
+  } else if change.is_irreversible() {
     (if notice.tone is :late { Tone.late } else { :close }, "No way back, so it needs an override.")
   } else if prospect.start_by < now {
     (:late, "Too late to start without an override.")
@@ -84,7 +86,7 @@ pub data Activity { text: Text, percent: Int? = none }
 pub fn activity_of(change: Change, now: Minute) -> Activity? {
   card = change.card
   match change.stage {
-    :waiting => none
+    :waiting | :deferred => none
     :running(since) if now < since + card.make => Activity {
       text: "Making, checked by {clock_text(since + card.work())}",
       percent: max(0, now - since) * 100 / card.work(),
@@ -114,6 +116,7 @@ pub fn refusal_text(refusal: Refusal) -> Text {
   match refusal {
     :gone => "That card has been removed."
     :wrong_stage => "That card has already moved."
+    :deferred => "A deferred change has to be restored first."
     :base_not_verified(title) => "It builds on “{title}”, which has to be verified first."
     :needs_override => "That can't be done without an override."
     :irreversible => "It's irreversible, so it can't be backed out."
@@ -149,6 +152,8 @@ pub fn event_text(event: Event) -> Text {
     :began_undo => "Began undoing"
     :backed_out => "Backed out"
     :requeued => "Put back in Waiting"
+    :deferred => "Deferred"
+    :restored => "Restored"
     :added => "Added"
     :edited(made) if made.marking is not none => "Edited with an override"
     :edited(_) | :rewritten(_, _) => "Edited"
