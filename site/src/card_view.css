@@ -40,7 +40,9 @@ b { color: var(--foreground); font-weight: 600 }
 footer { display: flex; align-items: center; gap: .4rem }
 footer button { background: #2b375e }
 footer button:hover { background: #3a497a }
-footer .pencil { flex: none; margin: 0 -.3rem 0 auto; background: none; color: var(--faint) }
+footer .flag, footer .pencil { flex: none; margin: 0 -.3rem 0 0; background: none; color: var(--faint) }
+footer .flag { margin-left: auto }
+.flag[aria-pressed="true"] :global(svg) { color: var(--work); fill: currentColor }
 .blocked { font-style: italic }
 
 /* On a small laptop, this keeps the estimates and the deadline to a line each. */

@@ -34,12 +34,22 @@ pub view CardView(standing: Standing) {
       if not @change.card.system.is_empty() { <span>{@change.card.system}</span> }
       for id in @change.card.builds_on { <Base id={id}/> }
       if @change.stage is :deferred { <span class="badge warning">"Deferred"</span> }
+      if @change.must_go { <span class="badge primary">"Must go tonight"</span> }
     </p>
     <Estimates card={@change.card}/>
     <DeadlineView notice={notice_for(standing, state.now)}/>
     <Progress change={@change}/>
     <footer>
       <Buttons standing={standing}/>
+      <button
+        class="ghost icon small flag"
+        aria-label="Must go tonight {tag(@change.id)}"
+        aria-pressed={@change.must_go}
+        data-tip="Must go tonight"
+        on.click={moves.set_must_go(@change.id, not @change.must_go)}
+      >
+        <Icon name={icons.flag}/>
+      </button>
       <button
         class="ghost icon small pencil"
         aria-label="Edit {tag(@change.id)}"

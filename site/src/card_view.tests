@@ -1,6 +1,6 @@
 import test_tabs { css, open_tab }
 
-import ./reading { column, deadline, newest_entry, on_card, toast }
+import ./reading { choose, column, deadline, newest_entry, on_card, toast }
 
 with test_tabs
 
@@ -51,4 +51,33 @@ test "nor does an override that was being signed when another tab deferred it" {
   signing.click("Record and start")
   expect toast(signing).contains("A deferred change has to be restored first.")
   expect column(signing, "running") == "C4 C5"
+}
+
+test "a must-go mark shows on its card, is logged, and outlasts moves and edits" {
+  tab = open_tab("/")
+  tab.click("Must go tonight C6")
+  expect newest_entry(tab) == "01:30 Marked must go tonight C6 Release mobile API 12"
+  tab.click("Defer C6")
+  expect on_card(tab, 6, ".badge") == "Deferred Must go tonight"
+  for step in ["Restore C6", "Start C6", "Edit C6"] { tab.click(step) }
+  tab.type("System", "Phones")
+  tab.click("Save")
+  tab.reload()
+  expect on_card(tab, 6, ".badge") == "Must go tonight"
+
+  tab.click("Must go tonight C6")
+  expect newest_entry(tab) == "01:30 No longer must go tonight C6 Release mobile API 12"
+  expect on_card(tab, 6, ".badge") == ""
+  tab.click("Take back")
+  expect on_card(tab, 6, ".badge") == "Must go tonight"
+}
+
+test "a new night that keeps the cards has nothing deferred or marked" {
+  tab = open_tab("/")
+  for step in ["Must go tonight C6", "Defer C7"] { tab.click(step) }
+  expect tab.count(css(".change .badge")) == 2
+  choose(tab, "Begin a new night…")
+  tab.click("Keep the cards, and put them all in Waiting")
+  tab.click("Begin the night")
+  expect tab.count(css(".change")) == 10 and tab.count(css(".change .badge")) == 0
 }

@@ -34,7 +34,8 @@ pub type Stage =
   | paused(minutes_done: Size)
   | backed_out(at: Minute)
 
-pub data Change { key id: Int, card: Card, stage: Stage = :waiting }
+// `must_go` is the manager's mark on a change that has to go in tonight.
+pub data Change { key id: Int, card: Card, stage: Stage = :waiting, must_go: Bool = false }
 
 pub WayBack is Json
 pub Card is Json

@@ -25,6 +25,7 @@ pub type Command =
   | requeue(id: Int)
   | defer(id: Int)
   | restore(id: Int)
+  | set_must_go(id: Int, must_go: Bool)
   | add_card(Card)
   | rewrite_card(id: Int, seen: Card, card: Card, override: Override?)
   | remove_card(id: Int, seen: Card)
@@ -86,6 +87,7 @@ pub fn carry_out(edit night: Night, command: Command, now: Minute) -> Receipt? {
     :requeue(id) => night.requeue(id, now)
     :defer(id) => night.defer(id, now)
     :restore(id) => night.restore(id, now)
+    :set_must_go(id, must_go) => night.set_must_go(id, must_go, now)
     :add_card(card) => _ = night.add_card(card, now)
     :rewrite_card(id, _, card, override) => night.rewrite_card(id, card, now, override: override)
     :remove_card(id, _) => night.remove_card(id, now)

@@ -24,6 +24,7 @@ pub type Event =
   | requeued
   | deferred
   | restored
+  | must_go_set(Bool)
   | added
   | edited(Edit)
   // An edit, as older builds logged it.

@@ -46,6 +46,12 @@ pub fn start_anyway(id: Int, override: Override) {
 
 pub fn cancel_override() { @overriding = none }
 
+pub fn set_must_go(id: Int, must_go: Bool) {
+  state.change_night(:set_must_go(id, must_go)) catch refusal {
+    toasts.show(refusal_text(refusal), kind: :warning)
+  }
+}
+
 pub fn drop_card(drop: sortable.Move<Int>) {
   if drop.from.list != drop.to.list {
     stage = copy (state.night.find(drop.id)?.stage else return)

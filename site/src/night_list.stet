@@ -28,3 +28,29 @@ pub fn Night.restore(edit self, id: Int, now: Minute) {
   @changes[at].stage = :waiting
   @revise_plan(now)
 }
+
+// A card can be marked at any stage, since one that's in place may yet be backed out.
+pub fn Night.set_must_go(edit self, id: Int, must_go: Bool, now: Minute) {
+  claim if fails { identical(self, old self) }
+  claim succeeds == (old @changes).any(was => was.id == id)
+  claim if succeeds {
+    @changes
+      == (old @changes).map(was => if was.id == id { Change { ..was, must_go } } else { was })
+  }
+
+  claim every was in old @changes {
+    if was.id == id {
+      if was.must_go == must_go {
+        identical(self, old self)
+      } else {
+        logs_only(old self, self, was, :must_go_set(must_go), now)
+      }
+    }
+  }
+
+  at = @position(id)
+  if @changes[at].must_go == must_go { return }
+  @log.push(entry_about(@changes[at], :must_go_set(must_go), now))
+  @changes[at].must_go = must_go
+  @revise_plan(now)
+}

@@ -238,13 +238,14 @@ spec fn has_started(changes: [Change], id: Int) -> Bool {
   changes.any(change => change.id == id and change.stage is not :waiting | :deferred)
 }
 
-// Another night for the same crew, with an empty log. Any cards that it keeps are waiting.
+// Another night for the same crew, with an empty log. Any cards that it keeps are waiting, and
+// none is marked must-go.
 pub fn afresh(night: Night, name: Words, opening: Minute, keeps_cards: Bool) -> Night {
   claim result.is_unbegun()
   claim result.changes.map(change => change.card)
     == if keeps_cards { night.changes.map(change => change.card) } else { [] }
 
-  waiting = night.changes.map(change => Change { ..change, stage: :waiting })
+  waiting = night.changes.map(change => Change { ..change, stage: :waiting, must_go: false })
   Night {
     name,
     opening,

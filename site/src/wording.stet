@@ -154,6 +154,7 @@ pub fn event_text(event: Event) -> Text {
     :requeued => "Put back in Waiting"
     :deferred => "Deferred"
     :restored => "Restored"
+    :must_go_set(must_go) => if must_go { "Marked must go tonight" } else { "No longer must go tonight" }
     :added => "Added"
     :edited(made) if made.marking is not none => "Edited with an override"
     :edited(_) | :rewritten(_, _) => "Edited"
