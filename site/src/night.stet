@@ -16,6 +16,7 @@ import ./retreat {
 }
 import ./scope { leaving_with, scope_of }
 import ./timetable { carries_on }
+import ./tonight { with_list_in_place }
 
 part night_list
 part night_plan
@@ -43,6 +44,8 @@ pub type Night {
   pub readonly log: List<Entry> = [],
   // The plan that's on the sheet. A night that was saved by an older build has none.
   pub readonly plan: List<Duty> = [],
+  // The plan for undoing everything with the whole list in place. It's held as the sheet's is.
+  pub readonly list_plan: List<Duty> = [],
 }
   claim is_in_build_order(@changes) and is_well_founded(@changes) and has_every_base(@changes)
   // An undo that's under way counts down with the clock, so one of the crew has to be on it.
@@ -151,12 +154,33 @@ pub fn Night.retreat(self, now: Minute) -> Retreat {
 
 pub fn Night.is_planned(self) -> Bool { fits(@plan, scope_of(@changes).going, @crew) }
 
-// Each move and edit ends with this. The clock never calls it, so between moves the plan holds.
-pub fn Night.revise_plan(edit self, now: Minute) {
-  claim identical(self, Night { ..old self, plan: revised(old @plan, @changes, @crew, now) })
-  claim holds_the_plan(old self, self, now) and @is_planned()
+// The retreat that there'd be with the whole list in place.
+pub fn Night.list_retreat(self, now: Minute) -> Retreat {
+  plan_retreat(with_list_in_place(@changes), @crew, now, held: @list_plan)
+}
 
+pub fn Night.is_list_planned(self) -> Bool {
+  fits(@list_plan, scope_of(with_list_in_place(@changes)).going, @crew)
+}
+
+// Each move and edit ends with this. The clock never calls it, so between moves the plans hold.
+pub fn Night.revise_plan(edit self, now: Minute) {
+  claim identical(self, Night {
+    ..old self,
+    plan: revised(old @plan, @changes, @crew, now),
+    list_plan: @list_plan,
+  })
+
+  claim holds_the_plan(old self, self, now) and @is_planned() and @is_list_planned()
+
+  @revise_list_plan(now)
   @plan = revised(@plan, @changes, @crew, now)
+}
+
+pub fn Night.revise_list_plan(edit self, now: Minute) {
+  claim identical(self, Night { ..old self, list_plan: @list_plan }) and @is_list_planned()
+
+  @list_plan = revised(@list_plan, with_list_in_place(@changes), @crew, now)
 }
 
 // The plan has stayed, unless it no longer fits the board or the new one is strictly shorter.

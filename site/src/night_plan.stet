@@ -210,6 +210,7 @@ pub fn Night.take_back(edit self, receipt: Receipt, now: Minute) {
   (@changes, @crew, @opening) = (earlier.changes, earlier.crew, earlier.opening)
   @log.push(entry)
   @plan = better_of(earlier.plan, @plan, @changes, @crew, now)
+  @list_plan = better_of(earlier.list_plan, @list_plan, with_list_in_place(@changes), @crew, now)
 }
 
 // Whether the cards, the crew and the opening are the same in both.
@@ -252,6 +253,7 @@ pub fn afresh(night: Night, name: Words, opening: Minute, keeps_cards: Bool) -> 
     crew: night.crew,
     changes: if keeps_cards { waiting } else { [] },
     plan: [],
+    list_plan: [],
   }
 }
 

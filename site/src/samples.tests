@@ -20,6 +20,10 @@ pub fn placed(
   Change { id, card: card(:undo(undo), on: on), stage }
 }
 
+pub fn waiting(id: Int, undo: Minutes, on: List<Int> = [], make: Minutes = 20, check: Minutes = 10) -> Change {
+  Change { id, card: Card { ..card(:undo(undo), on: on), make, check } }
+}
+
 pub fn for_good(id: Int, on: List<Int> = [], stage: Stage = :verified(0, 0)) -> Change {
   Change { id, card: card(:irreversible, on: on), stage }
 }
@@ -127,4 +131,31 @@ pub fn from_sketches(sketches: [Sketch]) -> List<Change> {
   }
 
   changes
+}
+
+// A night at `scene_time` that's mostly still to come, with cards in every stage. Its cards aren't
+// numbered in build order.
+pub fn random_list(seed: Int, size: Int) -> Night {
+  var rng = random.new(seed), scenes = random_scenes(seed, size)
+  for at, edit scene in scenes {
+    if at >= size / 3 or rng.below(3) == 0 { scene.fate = if rng.below(15) == 0 { :backed_out } else { :waiting } }
+  }
+
+  var numbers = List.filled_by(size, at => at + 1), changes = from_scenes(scenes)
+  rng.shuffle(edit numbers)
+  for at, edit change in changes {
+    if change.stage is :waiting and at > 0 and rng.below(5) == 0 { change.card.builds_on.push(rng.below(at)) }
+    change.id = numbers[at]
+    change.card.builds_on = change.card.builds_on.map(base => numbers[base])
+    (change.card.make, change.card.check) = (1 + rng.below(40), 1 + rng.below(3))
+    change.must_go = rng.below(10) == 0
+    if not change.is_irreversible() { change.card.way_back = :undo(5 + 5 * rng.below(9)) }
+    if change.stage is :waiting and rng.below(10) == 0 { change.card.way_back = :irreversible }
+    if change.stage is :waiting and rng.below(15) == 0 { change.stage = :deferred }
+  }
+
+  // Setting the crew hands over its undos, and plans it.
+  var night = night_of(5, changes)
+  night.set_crew(1 + seed % 4, scene_time)
+  night
 }

@@ -72,13 +72,16 @@ pub fn Session.take_back(edit self, receipt: Receipt, wall: Minute) {
   @night.take_back(receipt, now)
 }
 
-// A night that was saved without a plan gets one when it's opened.
+// A night that was saved without a plan, for its sheet or its list, gets one when it's opened.
 pub fn Session.plan_old_night(edit self, wall: Minute) {
   claim @night.is_planned() and @night.has_board_of(old @night) and @night.log == (old @night).log
-  claim if (old @night).is_planned() { identical(self, old self) }
+  claim @night.is_list_planned()
+  claim if (old @night).is_planned() { @night.plan == (old @night).plan }
+  claim if (old @night).is_planned() and (old @night).is_list_planned() { identical(self, old self) }
 
   now = @now(wall)
   if not @night.is_planned() { @night.revise_plan(now) }
+  if not @night.is_list_planned() { @night.revise_list_plan(now) }
 }
 
 pub fn Session.now(self, wall: Minute) -> Minute {

@@ -187,7 +187,7 @@ fn prospect(night: Night, at: Size, ready_at: Int, now: Minute) -> Prospect {
 }
 
 // The soonest that each change could start, by its id, if every estimate holds.
-fn ready_times(changes: [Change], now: Minute) -> Map<Int, Int> {
+pub fn ready_times(changes: [Change], now: Minute) -> Map<Int, Int> {
   var ready = Map<Int, Int>(), verified = Map<Int, Int>()
   for change in changes {
     start = change.card.builds_on.filter_map(id => verified.get(id)).max() else now

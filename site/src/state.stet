@@ -60,7 +60,7 @@ pub fn unreadable_nights() -> List<Text> {
 
 // The plan is saved at once, so that a reload or another tab doesn't make a different one later.
 task plan_old_night {
-  run while not @night.is_planned()
+  run while not (@night.is_planned() and @night.is_list_planned())
 
   minute = wall_minute()
   @saved.change(it => it.plan_old_night(minute))

@@ -1,0 +1,78 @@
+// Tonight's list: the waiting changes that can still go in.
+import ./change { Change, Crew, are_undos_unhindered, is_in_build_order }
+
+// The ids of the changes that are verified, running or on the list.
+pub fn ids_going_in(changes: [Change]) -> Set<Int> {
+  proved require is_in_build_order(changes)
+
+  var ids = Set<Int>()
+  for change in changes {
+    goes_in = match change.stage {
+      :running(_) | :verified(_, _) => true
+      :waiting => change.card.builds_on.all(base => ids.has(base))
+      else => false
+    }
+
+    if goes_in { ids.add(change.id) }
+  }
+
+  ids
+}
+
+// The list, in build order.
+pub fn listed(changes: [Change]) -> List<Change> {
+  proved require is_in_build_order(changes)
+
+  going_in = ids_going_in(changes)
+  changes.filter(change => change.stage is :waiting and going_in.has(change.id))
+}
+
+// The board that the cut-off supposes. An irreversible change stays waiting, so it holds nothing. A
+// retreat doesn't depend on when a change was verified, so this has no need of the time.
+pub fn with_list_in_place(changes: [Change]) -> List<Change> {
+  proved require is_in_build_order(changes)
+
+  going_in = ids_going_in(changes)
+  changes.map(
+    change => if change.stage is :waiting
+        and going_in.has(change.id)
+        and not change.is_irreversible() {
+      Change { ..change, stage: :verified(0, 0) }
+    } else {
+      change
+    }
+  )
+}
+
+// A card in Waiting that isn't on the list. `cause` is the change that's deferred or backed out,
+// which is the card itself or one that's under it.
+pub data LeftOff { change: Change, cause: Change }
+
+pub fn left_off(changes: [Change]) -> List<LeftOff> {
+  proved require is_in_build_order(changes)
+
+  going_in = ids_going_in(changes)
+  var causes = Map<Int, Change>(), all = List<LeftOff>()
+  for change in changes {
+    if going_in.has(change.id) { continue }
+    cause = if change.stage is :waiting {
+      change.card.builds_on.filter_map(base => copy causes.get(base)).min_by(it => it.id)
+        else panic("a waiting card is only off the list if one of its bases is")
+    } else {
+      change
+    }
+
+    causes[change.id] = cause
+    if change.stage is :waiting | :deferred { all.push(LeftOff { change, cause }) }
+  }
+
+  all.sorted_by(it => it.change.id)
+}
+
+// The must-go cards that won't go in, as things stand.
+pub fn missing_must_go(changes: [Change]) -> List<Change> {
+  proved require is_in_build_order(changes)
+
+  going_in = ids_going_in(changes)
+  changes.filter(change => change.must_go and not going_in.has(change.id))
+}
