@@ -1,5 +1,8 @@
 import json
+import random
 
+import ./change { Minutes }
+import ./log { Override }
 import ./samples { for_good, night_of, placed, random_list, scene_time, waiting }
 
 fn times(forecast: Forecast) -> List<(Int, Int)> {
@@ -85,4 +88,67 @@ test "the clock alone moves no list time earlier, and nor does a reload" {
       for at, slot in forecast_of(night, now).slots { expect later.slots[at].latest >= slot.latest }
     }
   }
+}
+
+test "starting each change by its list time needs no override for being late, on large nights too" {
+  set_time_limit(240s)
+  for seed in 0..24 {
+    var night = random_list(seed, 14 + seed), rng = random.new(seed)
+
+    // The list fits, with hardly a minute to spare.
+    night.set_opening(
+      night.opening - forecast_of(night, scene_time).minutes_spare() + seed % 3,
+      scene_time,
+    )
+    var now: Minute = scene_time
+    while not listed(night.changes).is_empty() {
+      for change in copy night.changes {
+        if change.stage is :running(since) and since + change.card.work() <= now {
+          night.verify(change.id, now)
+        }
+      }
+
+      forecast = forecast_of(night, now)
+      expect forecast.fits()
+      for slot in forecast.slots {
+        if now < slot.latest and not (slot.soonest == now and rng.below(100) < seed % 2) {
+          continue
+        }
+
+        override: Override? = if slot.change.is_irreversible() {
+          Override { by: "Ada", reason: "A test" }
+        } else {
+          none
+        }
+
+        night.start(slot.change.id, now, override: override)
+        expect night.log.last()?.event is some(:started(start)) and start.minutes_late == 0
+      }
+
+      now += 1
+    }
+  }
+}
+
+// The search finds a retreat of 165 minutes for all of these, but only one of 170 without the last.
+test "a start can use the list's plan, if the search finds none as short" {
+  undos: List<Minutes> = [
+    60, 60, 25, 25, 15, 35, 30, 15, 50, 25, 50, 40, 60, 55, 10, 10, 60, 10, 30, 60, 50, 10,
+  ]
+  bases = [0, 0, 0, 3, 3, 1, 4, 4, 8, 6, 5, 4, 12, 0, 12, 10, 0, 11, 18, 17, 0, 6]
+  var night = night_of(
+    1,
+    List.filled_by(
+      22,
+      at => placed(
+        at + 1,
+        undos[at],
+        on: [bases[at]].filter(id => id > 0),
+        stage: if at < 20 { :verified(0, 0) } else { :waiting },
+      ),
+    ),
+  )
+  night.set_crew(5, 0)
+  expect times(forecast_of(night, 405)) == [(405, 405), (405, 405)]
+  for id in [21, 22] { expect night.start(id, 405) succeeds }
 }

@@ -44,8 +44,10 @@ pub fn start_by_is_true(night: Night, now: Minute, at: Size) -> ProofOnly<Bool> 
     standings(night, night.retreat(now), now)[at].deadline else return proof_only(false)
 
   // A proof only knows about calls that return, so the two that the claims name are made here.
-  (foretold, judged) =
-    (outlook_of(night, at, now), outlook_for(night.changes, night.plan, at, night.crew, now))
+  (foretold, judged) = (
+    outlook_of(night, at, now),
+    outlook_for(night.changes, night.plan, night.list_plan, at, night.crew, now),
+  )
   prove foretold == judged
 
   var started = copy night, is_refused = false

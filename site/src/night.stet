@@ -163,24 +163,24 @@ pub fn Night.is_list_planned(self) -> Bool {
   fits(@list_plan, scope_of(with_list_in_place(@changes)).going, @crew)
 }
 
-// Each move and edit ends with this. The clock never calls it, so between moves the plans hold.
+// Each move and edit revises both plans. The clock never does, so between moves they hold.
 pub fn Night.revise_plan(edit self, now: Minute) {
   claim identical(self, Night {
     ..old self,
-    plan: revised(old @plan, @changes, @crew, now),
+    plan: revised(old @plan, @list_plan, @changes, @crew, now),
     list_plan: @list_plan,
   })
 
   claim holds_the_plan(old self, self, now) and @is_planned() and @is_list_planned()
 
   @revise_list_plan(now)
-  @plan = revised(@plan, @changes, @crew, now)
+  @plan = revised(@plan, @list_plan, @changes, @crew, now)
 }
 
 pub fn Night.revise_list_plan(edit self, now: Minute) {
   claim identical(self, Night { ..old self, list_plan: @list_plan }) and @is_list_planned()
 
-  @list_plan = revised(@list_plan, with_list_in_place(@changes), @crew, now)
+  @list_plan = revised(@list_plan, @plan, with_list_in_place(@changes), @crew, now)
 }
 
 // The plan has stayed, unless it no longer fits the board or the new one is strictly shorter.
@@ -196,7 +196,7 @@ pub fn Night.start(edit self, id: Int, now: Minute, override: Override? = none) 
     @opening == old @opening
       and @crew == old @crew
       and @changes == with_stage(old @changes, id, :running(now))
-      and @plan == revised(old @plan, @changes, @crew, now)
+      and @plan == revised(old @plan, old @list_plan, @changes, @crew, now)
   }
 
   // Either everything running could fail its check and still be undone by opening, or the log has
@@ -233,7 +233,9 @@ pub fn Night.start(edit self, id: Int, now: Minute, override: Override? = none) 
     if change.id == id
         and change.stage is :waiting
         and unverified_base(old @changes, change) is none {
-      is_in_time = outlook_for(old @changes, old @plan, at, @crew, now).retreat_ends() <= @opening
+      is_in_time = outlook_for(old @changes, old @plan, old @list_plan, at, @crew, now)
+          .retreat_ends()
+        <= @opening
       succeeds == (override is not none or (is_in_time and not change.is_irreversible()))
     }
   }
@@ -246,7 +248,8 @@ pub fn Night.start(edit self, id: Int, now: Minute, override: Override? = none) 
     fail Refusal.base_not_verified(base.card.title)
   }
 
-  minutes_late = max(0, outlook_for(@changes, @plan, at, @crew, now).retreat_ends() - @opening)
+  minutes_late =
+    max(0, outlook_for(@changes, @plan, @list_plan, at, @crew, now).retreat_ends() - @opening)
   is_irreversible = change.is_irreversible()
   is_risky = minutes_late > 0 or is_irreversible
   if is_risky and override is none { fail Refusal.needs_override }
@@ -254,7 +257,10 @@ pub fn Night.start(edit self, id: Int, now: Minute, override: Override? = none) 
   start = Start { minutes_late, is_irreversible, override: if is_risky { override } else { none } }
   @log.push(entry_about(change, :started(start), now))
   @changes[at].stage = :running(now)
-  @revise_plan(now)
+
+  // The sheet's plan comes first here, since it has to be the one that the start was judged by.
+  @plan = revised(@plan, @list_plan, @changes, @crew, now)
+  @revise_list_plan(now)
 
   // The board is now the one that the outlook was for.
   prove @changes == with_started(old @changes, at, now)

@@ -99,13 +99,15 @@ pub fn plan_retreat(changes: [Change], crew: Crew, now: Minute, held: [Duty] = [
   Retreat { steps, staying: scope.staying, length: steps.map(step => step.end).max() else 0 }
 }
 
-// The plan to hold once the board has changed to this.
-pub fn revised(held: [Duty], changes: [Change], crew: Crew, now: Minute) -> List<Duty> {
+// The plan to hold once the board has changed to this. The search can miss a plan that it found for
+// another board, so the sheet's plan and the list's are each `offered` in place of the other.
+pub fn revised(held: [Duty], offered: [Duty], changes: [Change], crew: Crew, now: Minute) -> List<Duty> {
   proved require is_in_build_order(changes) and are_undos_unhindered(changes, crew)
   claim fits(result, scope_of(changes).going, crew)
     and is_fair_revision(held, result, changes, crew, now)
 
-  better_of(held, new_plan(scope_of(changes).going, crew, now), changes, crew, now)
+  found = better_of(held, new_plan(scope_of(changes).going, crew, now), changes, crew, now)
+  better_of(found, offered, changes, crew, now)
 }
 
 // The plan has stayed, unless it no longer fits or the new one is strictly shorter.

@@ -119,7 +119,7 @@ spec fn holds(holder: Change, change: Change, changes: [Change]) -> Bool {
 pub fn outlook_of(night: Night, at: Size, now: Minute) -> Outlook {
   require at < night.changes.size
 
-  outlook_for(with_bases_verified(night, at, now), night.plan, at, night.crew, now)
+  outlook_for(with_bases_verified(night, at, now), night.plan, night.list_plan, at, night.crew, now)
 }
 
 fn with_bases_verified(night: Night, at: Size, now: Minute) -> List<Change> {
