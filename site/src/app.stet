@@ -7,6 +7,7 @@ import ./card_dialog { CardDialog }
 import ./example
 import ./headline { Headline }
 import ./help
+import ./list_view { ListView }
 import ./log_view { LogView }
 import ./moves
 import ./night
@@ -54,6 +55,7 @@ view Page() {
     <Banner/>
     <section class="sky" aria-label="The night">
       <Headline/>
+      <ListView/>
       <Timeline/>
     </section>
     <div class="floor">

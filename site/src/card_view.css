@@ -34,6 +34,8 @@ b { color: var(--foreground); font-weight: 600 }
 .when strong { font-size: 1.05rem }
 .when small, .deadline .note { color: inherit; font-size: .75rem }
 
+.list-time { color: var(--tone); font-size: .78rem; line-height: 1.35 }
+
 .meter { height: 4px; overflow: hidden; border-radius: 2px; background: var(--line) }
 .meter div { height: 100%; background: var(--accent-bar); transition: width .3s }
 

@@ -9,8 +9,8 @@ import ./night { placed_above, unverified_base }
 import ./spotlight
 import ./standing { Standing }
 import ./state
-import ./times { clock_text }
-import ./wording { Notice, activity_of, notice_for, tag }
+import ./times { clock_text, tone_of }
+import ./wording { Notice, activity_of, notice_for, off_list_text, tag }
 
 pub view CardView(standing: Standing) {
   live change = standing.change
@@ -38,6 +38,7 @@ pub view CardView(standing: Standing) {
     </p>
     <Estimates card={@change.card}/>
     <DeadlineView notice={notice_for(standing, state.now)}/>
+    <ListTime id={@change.id}/>
     <Progress change={@change}/>
     <footer>
       <Buttons standing={standing}/>
@@ -93,6 +94,17 @@ view DeadlineView(notice: Notice) {
     </p>
     if not notice.note.is_empty() { <p class="note">{notice.note}</p> }
   </div>
+}
+
+view ListTime(id: Int) {
+  if state.forecast.slots.first_where(it => it.change.id == id) is some(slot) {
+    <p class="list-time tone-{tone_of(slot.latest, slot.soonest).name}">
+      "For the whole list, by " <strong>{clock_text(slot.latest)}</strong>
+      if slot.latest < state.now { " (passed)" }
+    </p>
+  } else if state.left_off.first_where(it => it.change.id == id) is some(off) {
+    <p class="list-time tone-settled">{off_list_text(off)}</p>
+  }
 }
 
 view Progress(change: Change) {

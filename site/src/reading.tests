@@ -16,6 +16,15 @@ pub fn on_card(tab: BrowserTab, id: Int, selector: Str) -> Text {
 
 pub fn deadline(tab: BrowserTab, id: Int) -> Text { on_card(tab, id, ".deadline") }
 
+pub fn list_time(tab: BrowserTab, id: Int) -> Text { on_card(tab, id, ".list-time") }
+
+// Just the times, from each of these cards.
+pub fn list_times(tab: BrowserTab, ids: [Int]) -> Text {
+  ids.map(id => list_time(tab, id).replace("For the whole list, by ", "")).join(", ")
+}
+
+pub fn fit(tab: BrowserTab) -> Text { tab.texts(css(".tonight .fit")).join(" ") }
+
 // The tags of a column's cards, from the top down.
 pub fn column(tab: BrowserTab, name: Str) -> Text {
   tab.texts(css("#column-{name} .about > b")).join(" ")

@@ -8,9 +8,11 @@ import ./change { Minute, Words }
 import ./command { Command, Receipt }
 import ./deadlines { last_safe_moment }
 import ./example { example_session }
+import ./forecast { forecast_of }
 import ./session { Session, Timekeeping }
 import ./standing
 import ./times { next_dawn, wall_minute }
+import ./tonight
 
 const saved_key = "backout-board"
 
@@ -35,6 +37,9 @@ pub live last_safe = last_safe_moment(@retreat, @night.opening)
 
 pub live standings =
   standing.standings(@night, @retreat, @now).sorted_by(it => @session.place_of(it.change.id))
+
+pub live forecast = forecast_of(@night, @now)
+pub live left_off = tonight.left_off(@night.changes)
 
 task follow_the_clock {
   run while @session.clock is :real

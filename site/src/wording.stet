@@ -6,6 +6,7 @@ import ./log { Edit, Entry, Event, Marking, Start }
 import ./night { Refusal }
 import ./standing { Prospect, Standing }
 import ./times { Tone, clock_text, countdown_text, date_text, span_text, tone_of }
+import ./tonight { LeftOff }
 
 // A short name for a card, which can't be mistaken for a step's number.
 pub fn tag(id: Int) -> Text { "C{id}" }
@@ -78,6 +79,21 @@ fn decide_notice(change: Change, deadline: Int, now: Minute) -> Notice {
     }
     else => notice
   }
+}
+
+pub fn spare_text(minutes_spare: Int) -> Text {
+  if minutes_spare >= 0 { "{minutes_spare} min to spare" } else { "{-minutes_spare} min over" }
+}
+
+pub fn off_list_text(off: LeftOff) -> Text {
+  if off.cause.id == off.change.id { return "Off the list, because it's deferred." }
+  fate = match off.cause.stage {
+    :deferred => "is deferred"
+    :backed_out(_) => "was backed out"
+    else => "is being backed out"
+  }
+
+  "Off the list, because {tag(off.cause.id)} {fate}."
 }
 
 // What's happening to a change, and how much of that is done, out of 100.

@@ -1,0 +1,17 @@
+.tonight {
+  display: flex;
+  flex-wrap: wrap;
+  align-items: baseline;
+  gap: .3rem 1rem;
+  padding: .45rem .75rem;
+  border-radius: 8px;
+  background: #ffffff0d;
+  color: #ccd4ec;
+  overflow-wrap: anywhere;
+}
+
+p { margin: 0 }
+strong { color: var(--tone) }
+b { color: var(--foreground) }
+
+.missing { flex-basis: 100%; color: var(--late) }

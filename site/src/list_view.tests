@@ -1,0 +1,114 @@
+import test_tabs { BrowserTab, css, open_tab }
+
+import ./reading { clock, column, deadline, fit, headline, list_time, list_times, open_with }
+import ./samples { for_good, night_text, rehearsal_text, waiting }
+
+with test_tabs
+
+// C1, C2 on C1 and C3 on C2, for one engineer.
+fn open_chain(now: Int) -> BrowserTab {
+  changes = [1, 2, 3].map(
+    id => waiting(id, 30, on: if id == 1 { [] } else { [id - 1] }, make: 40, check: 20)
+  )
+  open_with(rehearsal_text(1, changes, now))
+}
+
+fn move_clock_to(tab: BrowserTab, time: Str) {
+  while clock(tab) != time { tab.click("+5 min") }
+}
+
+fn missing(tab: BrowserTab) -> Text { tab.texts(css(".tonight .missing")).join(" ") }
+
+test "a chain's list times leave room for what's on top, and its Start by is as it was" {
+  set_time_limit(120s)
+  tab = open_chain(60)
+  expect fit(tab) == "It fits, with 30 min to spare. Finish 04:00, cut-off 04:30."
+  expect list_time(tab, 1) == "For the whole list, by 01:30"
+  expect list_times(tab, [1, 2, 3]) == "01:30, 02:30, 03:30"
+  for id, time in ["04:30", "04:00", "03:30"] {
+    expect deadline(tab, id + 1).starts_with("Start by {time}")
+  }
+
+  move_clock_to(tab, "01:30")
+  for (id, due) in [(1, "02:30"), (2, "03:30"), (3, "04:30")] {
+    expect list_times(tab, [id]) == clock(tab)
+    for step in ["Start C{id}", "Skip to {due}", "Verify C{id}"] { tab.click(step) }
+  }
+
+  expect column(tab, "verified") == "C1 C2 C3" and fit(tab) == "The list is empty."
+}
+
+test "a list time that has passed is marked, and stops no start" {
+  tab = open_chain(90)
+  expect fit(tab) == "It fits, with 0 min to spare. Finish 04:30, cut-off 04:30."
+  expect list_times(tab, [1]) == "01:30"
+  tab.click("+5 min")
+  expect fit(tab) == "It's 5 min over. Finish 04:35, cut-off 04:30."
+  expect list_times(tab, [1, 2, 3]) == "01:30 (passed), 02:30, 03:30"
+  tab.click("Start C1")
+  expect column(tab, "running") == "C1"
+}
+
+test "deferring a base takes all that's on it off the list, and a must-go card is named" {
+  tab = open_chain(95)
+  tab.click("Must go tonight C3")
+  expect missing(tab) == ""
+  tab.click("Defer C1")
+  expect fit(tab) == "The list is empty."
+    and list_time(tab, 1) == "Off the list, because it's deferred."
+  for id in [2, 3] {
+    expect list_time(tab, id) == "Off the list, because C1 is deferred."
+  }
+
+  expect missing(tab) == "Must go tonight, but won't go in: C3 A change."
+}
+
+test "a base that's backed out keeps a card off the list" {
+  tab = open_tab("/")
+  for step in ["Must go tonight C7", "Defer C7", "Back out C5"] { tab.click(step) }
+  expect list_time(tab, 9) == "Off the list, because C5 is being backed out."
+  expect missing(tab) == "Must go tonight, but won't go in: C7 Reindex the archive."
+  expect fit(tab) == "It fits, with 105 min to spare. Finish 02:10, cut-off 03:55."
+  expect list_times(tab, [6, 8]) == "03:20, 03:35"
+  tab.click("Confirm undone C5")
+  expect list_time(tab, 9) == "Off the list, because C5 was backed out." and list_time(tab, 5) == ""
+}
+
+test "an irreversible change on the list holds nothing yet, and still needs its override" {
+  tab = open_with(rehearsal_text(1, [waiting(1, 120), for_good(2, on: [1], stage: :waiting)], 180))
+  expect fit(tab) == "It fits, with 0 min to spare. Finish 04:00, cut-off 04:00."
+  expect list_times(tab, [1, 2]) == "03:00, 03:30"
+  for step in ["Start C1", "Skip to 03:30", "Verify C1"] { tab.click(step) }
+  expect fit(tab) == "It fits, with 0 min to spare. Finish 04:00, cut-off 04:00."
+  tab.click("Override C2")
+  expect tab.texts(css("dialog .alert"))
+    == ["This change is irreversible. Once it starts, “A change” can't be undone either."]
+}
+
+test "thirty changes all go in, if each is started as its list time comes" {
+  set_time_limit(300s)
+  changes = List.filled_by(
+    30,
+    at => waiting(at + 1, 10 + 5 * ((at + 1) % 9), on: if at < 10 { [] } else { [at - 9] }),
+  )
+  tab = open_with(
+    `{"clock":{"rehearsal":1380},"night":` + night_text(4, changes, opening: 1800) + "}"
+  )
+  expect clock(tab) == "23:00"
+    and fit(tab) == "It fits, with 110 min to spare. Finish 00:30, cut-off 02:20."
+
+  // The undos come to 870 minutes, in fives, so four engineers need 220.
+  move_clock_to(tab, "00:50")
+  for layer, due in ["01:20", "01:50", "02:20"] {
+    ids = List.filled_by(10, at => layer * 10 + at + 1)
+    for id in ids {
+      expect list_times(tab, [id]) == clock(tab)
+      tab.click("Start C{id}")
+    }
+
+    tab.click("Skip to {due}")
+    for id in ids { tab.click("Verify C{id}") }
+  }
+
+  expect tab.count(css("#column-verified .change")) == 30 and headline(tab).starts_with("02:20 now")
+}
