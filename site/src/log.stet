@@ -16,6 +16,9 @@ pub data Marking { leaving: List<Int>, override: Override }
 
 pub data Edit { from: Estimates, to: Estimates, marking: Marking? = none }
 
+// One of several cards that an entry is about.
+pub data Mention { id: Int, title: Text }
+
 pub type Event =
   | started(Start)
   | verified
@@ -23,6 +26,7 @@ pub type Event =
   | backed_out
   | requeued
   | deferred
+  | deferred_together(List<Mention>)
   | restored
   | must_go_set(Bool)
   | added
@@ -43,6 +47,7 @@ pub Start is Json
 pub Estimates is Json
 pub Marking is Json
 pub Edit is Json
+pub Mention is Json
 pub Event is Json
 pub Entry is Json
 

@@ -8,7 +8,7 @@ import ./change {
 }
 import ./command { Receipt }
 import ./handover { handed_over, is_handover }
-import ./log { Edit, Entry, Event, Marking, Override, Start, estimates_of }
+import ./log { Edit, Entry, Event, Marking, Mention, Override, Start, estimates_of }
 import ./outlook { Outlook, all_checked_at, outlook_for, with_started }
 import ./plan { Duty, fits }
 import ./retreat {

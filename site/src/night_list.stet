@@ -15,6 +15,20 @@ pub fn Night.defer(edit self, id: Int, now: Minute) {
   @revise_plan(now)
 }
 
+// The night that there'd be if the waiting cards with these ids were deferred, as one move.
+pub fn with_deferred(night: Night, ids: [Int], now: Minute) -> Night {
+  var after = copy night
+  after.defer_together(ids, now)
+  after
+}
+
+fn Night.defer_together(edit self, ids: [Int], now: Minute) {
+  cards = @changes.filter(it => ids.has(it.id)).map(it => Mention { id: it.id, title: it.card.title })
+  @changes = @changes.map(it => if it.stage is :waiting and ids.has(it.id) { Change { ..it, stage: :deferred } } else { it })
+  @log.push(Entry { at: now, event: :deferred_together(cards.sorted_by(card => card.id)) })
+  @revise_plan(now)
+}
+
 pub fn Night.restore(edit self, id: Int, now: Minute) {
   claim if fails { identical(self, old self) }
   claim succeeds == any was in old @changes { was.id == id and was.stage is :deferred }

@@ -169,6 +169,7 @@ pub fn event_text(event: Event) -> Text {
     :backed_out => "Backed out"
     :requeued => "Put back in Waiting"
     :deferred => "Deferred"
+    :deferred_together(cards) => "Deferred {locale.list(cards.map(card => tag(card.id)))}"
     :restored => "Restored"
     :must_go_set(must_go) => if must_go { "Marked must go tonight" } else { "No longer must go tonight" }
     :added => "Added"
