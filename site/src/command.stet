@@ -24,6 +24,7 @@ pub type Command =
   | finish_undo(id: Int)
   | requeue(id: Int)
   | defer(id: Int)
+  | accept_proposal(ids: List<Int>)
   | restore(id: Int)
   | set_must_go(id: Int, must_go: Bool)
   | add_card(Card)
@@ -86,6 +87,7 @@ pub fn carry_out(edit night: Night, command: Command, now: Minute) -> Receipt? {
     :finish_undo(id) => night.finish_undo(id, now)
     :requeue(id) => night.requeue(id, now)
     :defer(id) => night.defer(id, now)
+    :accept_proposal(ids) => night.accept_proposal(ids, now)
     :restore(id) => night.restore(id, now)
     :set_must_go(id, must_go) => night.set_must_go(id, must_go, now)
     :add_card(card) => _ = night.add_card(card, now)

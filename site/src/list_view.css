@@ -13,5 +13,7 @@
 p { margin: 0 }
 strong { color: var(--tone) }
 b { color: var(--foreground) }
+button { border-color: #ffffff30; background: #ffffff12 }
+button:hover { background: #ffffff26 }
 
 .missing { flex-basis: 100%; color: var(--late) }

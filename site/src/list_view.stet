@@ -1,10 +1,11 @@
-// Whether tonight's list fits. It's just below the last safe moment.
+// Whether tonight's list fits, and what to leave off if not. It's just below the last safe moment.
 import locale
 
+import ./moves
 import ./state
 import ./times { clock_text, tone_of }
 import ./tonight { missing_must_go }
-import ./wording { spare_text, tag }
+import ./wording { proposal_text, spare_text, tag }
 
 pub view ListView() {
   live forecast = state.forecast
@@ -24,8 +25,26 @@ pub view ListView() {
         ", cut-off " <b>{clock_text(@forecast.cut_off)}</b> "."
       </p>
     }
+    <AdviceView/>
     if not @missing.is_empty() {
       <p class="missing">"Must go tonight, but won't go in: {locale.list(@missing)}."</p>
     }
   </div>
+}
+
+view AdviceView() {
+  match state.advice {
+    :none_needed => {}
+    :defer(proposal) => {
+      <p class="advice">{proposal_text(proposal)}</p>
+      <button class="small" on.click={moves.accept_proposal(proposal.ids)}>
+        "Defer as proposed"
+      </button>
+    }
+    :still_over(minutes) => {
+      <p class="advice">
+        "Leaving off all that may be left off, it would still be {spare_text(-minutes)}."
+      </p>
+    }
+  }
 }

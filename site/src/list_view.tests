@@ -1,7 +1,10 @@
-import test_tabs { BrowserTab, css, open_tab }
+import test_tabs { BrowserTab, css, open_tab, wait }
 
-import ./reading { clock, column, deadline, fit, headline, list_time, list_times, open_with }
+import ./reading {
+  clock, column, deadline, fit, headline, list_time, list_times, newest_entry, open_with,
+}
 import ./samples { for_good, night_text, rehearsal_text, waiting }
+import ./times { wall_minute }
 
 with test_tabs
 
@@ -111,4 +114,70 @@ test "thirty changes all go in, if each is started as its list time comes" {
   }
 
   expect tab.count(css("#column-verified .change")) == 30 and headline(tab).starts_with("02:20 now")
+}
+
+fn advice(tab: BrowserTab) -> Text { tab.texts(css(".tonight .advice")).join(" ") }
+
+fn deferred(tab: BrowserTab) -> Text { tab.texts(css(".deferred .about > b")).join(" ") }
+
+fn open_six() -> BrowserTab {
+  open_with(
+    rehearsal_text(1, List.filled_by(6, at => waiting(at + 1, 45, make: 40, check: 20)), 120)
+  )
+}
+
+test "there's no proposal if a must-go card needs all of the list" {
+  tab = open_chain(95)
+  expect advice(tab) == "Deferring C3 would leave 85 min to spare."
+  tab.click("Must go tonight C3")
+  expect advice(tab) == "Leaving off all that may be left off, it would still be 5 min over."
+  expect not tab.is_visible("Defer as proposed")
+}
+
+test "nor if leaving off all the rest isn't enough" {
+  tab = open_tab("/")
+  tab.click("Must go tonight C7")
+  expect advice(tab) == "Leaving off all that may be left off, it would still be 20 min over."
+}
+
+test "one press defers the proposal, and one Take back restores it" {
+  tab = open_six()
+  for id in 1..=6 {
+    expect deadline(tab, id).starts_with("Start by 04:15")
+      and list_times(tab, [id]) == "00:30 (passed)"
+  }
+
+  expect fit(tab) == "It's 90 min over. Finish 03:00, cut-off 01:30."
+  expect advice(tab) == "Deferring C5 and C6 would leave 0 min to spare."
+  tab.click("Must go tonight C6")
+  expect advice(tab) == "Deferring C4 and C5 would leave 0 min to spare."
+
+  tab.click("Defer as proposed")
+  expect fit(tab) == "It fits, with 0 min to spare. Finish 03:00, cut-off 03:00."
+  expect list_times(tab, [1, 2, 3, 6]) == "02:00, 02:00, 02:00, 02:00" and deferred(tab) == "C4 C5"
+  expect newest_entry(tab) == "02:00 Deferred as proposed C4 A change and C5 A change"
+
+  tab.click("Take back")
+  expect deferred(tab) == ""
+    and newest_entry(tab) == "02:00 Taken back “Deferred as proposed” at 02:00"
+  tab.click("One engineer more")
+  expect fit(tab) == "It fits, with 45 min to spare. Finish 03:00, cut-off 03:45."
+    and advice(tab) == ""
+}
+
+test "a proposal follows another tab's marks" {
+  (first, second) = (open_six(), open_tab("/"))
+  second.click("Must go tonight C5")
+  first.click("Defer as proposed")
+  expect deferred(second) == "C4 C6"
+}
+
+test "a proposal says if it would empty the list, and follows the real clock" {
+  night = night_text(1, [waiting(1, 30)], opening: wall_minute() + 60)
+  tab = open_with(`{"clock":"real","night":` + night + "}")
+  expect advice(tab) == ""
+  wait(61s)
+  expect advice(tab) == "Deferring C1 would empty the list, and leave 59 min to spare."
+  tab.click("Defer as proposed")
+  expect fit(tab) == "The list is empty."
 }

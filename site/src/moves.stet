@@ -3,6 +3,7 @@ import extra/sortable
 import widgets/toasts
 
 import ./columns { Column, Move, move_for, way_on }
+import ./command { Command }
 import ./log { Override }
 import ./state
 import ./wording { detail_text, refusal_text }
@@ -46,8 +47,12 @@ pub fn start_anyway(id: Int, override: Override) {
 
 pub fn cancel_override() { @overriding = none }
 
-pub fn set_must_go(id: Int, must_go: Bool) {
-  state.change_night(:set_must_go(id, must_go)) catch refusal {
+pub fn set_must_go(id: Int, must_go: Bool) { ask(:set_must_go(id, must_go)) }
+
+pub fn accept_proposal(ids: List<Int>) { ask(:accept_proposal(ids)) }
+
+fn ask(command: Command) {
+  state.change_night(command) catch refusal {
     toasts.show(refusal_text(refusal), kind: :warning)
   }
 }

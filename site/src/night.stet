@@ -11,6 +11,7 @@ import ./handover { handed_over, is_handover }
 import ./log { Edit, Entry, Event, Marking, Mention, Override, Start, estimates_of }
 import ./outlook { Outlook, all_checked_at, outlook_for, with_started }
 import ./plan { Duty, fits }
+import ./proposal { advice_for }
 import ./retreat {
   Retreat, accounts_for, better_of, follows, is_fair_revision, plan_retreat, revised,
 }
@@ -35,6 +36,7 @@ pub type Refusal =
   | still_needed_by(Text)
   | circle
   | changed_meanwhile
+  | proposal_changed
 
 pub type Night {
   pub readonly name: Words,

@@ -15,6 +15,13 @@ pub fn Night.defer(edit self, id: Int, now: Minute) {
   @revise_plan(now)
 }
 
+// `ids` are the cards that she was shown. The clock or another tab may have changed the proposal
+// since, and then they might not be enough, or might take a must-go card with them.
+pub fn Night.accept_proposal(edit self, ids: [Int], now: Minute) {
+  if not (advice_for(self, now) is :defer(proposal) and proposal.ids == ids) { fail Refusal.proposal_changed }
+  self = with_deferred(self, ids, now)
+}
+
 // The night that there'd be if the waiting cards with these ids were deferred, as one move.
 pub fn with_deferred(night: Night, ids: [Int], now: Minute) -> Night {
   var after = copy night

@@ -1,5 +1,6 @@
 import ./build_order { ids_above, ids_below }
 import ./change { Minutes }
+import ./night { Refusal }
 import ./samples { ids, night_of, placed, random_list, scene_time, waiting }
 
 fn proposing(ids: List<Int>, minutes_spare: Int, empties_list: Bool = false) -> Advice {
@@ -118,4 +119,19 @@ test "on a larger night, it's allowed, and it works" {
   }
 
   expect proposed >= 20
+}
+
+test "a proposal that has changed since it was shown defers nothing" {
+  var night = night_of(1, [waiting(1, 30), waiting(2, 30), waiting(3, 30)]), now: Minute = 510
+  expect advice_for(night, now) == proposing([3], 0)
+  match each(0..4) {
+    0 => now += 1
+    1 => night.set_must_go(3, true, now)
+    2 => night.start(3, now)
+    else => night.set_crew(2, now)
+  }
+
+  before = copy night
+  expect night.accept_proposal([3], now) fails Refusal.proposal_changed
+  expect night == before
 }

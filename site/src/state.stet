@@ -9,6 +9,7 @@ import ./command { Command, Receipt }
 import ./deadlines { last_safe_moment }
 import ./example { example_session }
 import ./forecast { forecast_of }
+import ./proposal { advice_for }
 import ./session { Session, Timekeeping }
 import ./standing
 import ./times { next_dawn, wall_minute }
@@ -39,6 +40,7 @@ pub live standings =
   standing.standings(@night, @retreat, @now).sorted_by(it => @session.place_of(it.change.id))
 
 pub live forecast = forecast_of(@night, @now)
+pub live advice = advice_for(@night, @now)
 pub live left_off = tonight.left_off(@night.changes)
 
 task follow_the_clock {

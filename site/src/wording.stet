@@ -4,6 +4,7 @@ import locale
 import ./change { Change, Minute, WayBack }
 import ./log { Edit, Entry, Event, Marking, Start }
 import ./night { Refusal }
+import ./proposal { Proposal }
 import ./standing { Prospect, Standing }
 import ./times { Tone, clock_text, countdown_text, date_text, span_text, tone_of }
 import ./tonight { LeftOff }
@@ -85,6 +86,17 @@ pub fn spare_text(minutes_spare: Int) -> Text {
   if minutes_spare >= 0 { "{minutes_spare} min to spare" } else { "{-minutes_spare} min over" }
 }
 
+pub fn proposal_text(proposal: Proposal) -> Text {
+  spare = spare_text(proposal.minutes_spare)
+  outcome = match (proposal.empties_list, proposal.minutes_spare >= 0) {
+    (false, _) => "leave {spare}"
+    (true, true) => "empty the list, and leave {spare}"
+    (true, false) => "empty the list, though what's in place would still be {spare}"
+  }
+
+  "Deferring {locale.list(proposal.ids.map(tag))} would {outcome}."
+}
+
 pub fn off_list_text(off: LeftOff) -> Text {
   if off.cause.id == off.change.id { return "Off the list, because it's deferred." }
   fate = match off.cause.stage {
@@ -141,6 +153,7 @@ pub fn refusal_text(refusal: Refusal) -> Text {
     :already_started => "That can't be changed while the change is in place."
     :still_needed_by(title) => "“{title}” builds on it, so change that card first."
     :changed_meanwhile => "Another tab has changed this. Cancel, and open it again to see how."
+    :proposal_changed => "The proposal has just changed, so nothing was deferred."
     :circle => "Those changes would build on each other in a circle."
   }
 }
@@ -169,7 +182,7 @@ pub fn event_text(event: Event) -> Text {
     :backed_out => "Backed out"
     :requeued => "Put back in Waiting"
     :deferred => "Deferred"
-    :deferred_together(cards) => "Deferred {locale.list(cards.map(card => tag(card.id)))}"
+    :deferred_together(_) => "Deferred as proposed"
     :restored => "Restored"
     :must_go_set(must_go) => if must_go { "Marked must go tonight" } else { "No longer must go tonight" }
     :added => "Added"
@@ -186,6 +199,7 @@ pub fn detail_text(event: Event, log: [Entry]) -> Text {
   match event {
     :started(start) if start.override is some(override) =>
       "{override.by} approved it, though {risk_text(start)}: “{override.reason}”"
+    :deferred_together(cards) => locale.list(cards.map(card => "{tag(card.id)} {card.title}"))
     :edited(made) => edit_text(made)
     :rewritten(from, to) if from != to => way_back_change(from, to)
     :opening_moved(from, _) => "It was {clock_text(from)} on {date_text(from)}"
