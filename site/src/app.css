@@ -20,9 +20,9 @@
   .floor { grid-template-columns: minmax(0, 1fr) }
 }
 
-/* Only the retreat goes on paper. */
+/* Only the retreat and the running order go on paper. */
 @media print {
-  .page > :global(:not(.floor)), .floor > :global(.board) { display: none }
+  .page > :global(:not(.floor, .running-order)), .floor > :global(.board) { display: none }
   .floor { display: block }
 }
 

@@ -15,6 +15,7 @@ import ./night_file { save_unreadable }
 import ./night_menu { begin_new_night }
 import ./override_dialog { OverrideDialog }
 import ./retreat_sheet { RetreatSheet }
+import ./running_order { RunningOrder }
 import ./session
 import ./state
 import ./timeline { Timeline }
@@ -62,6 +63,7 @@ view Page() {
       <BoardView/>
       <RetreatSheet/>
     </div>
+    <RunningOrder/>
     <LogView/>
     if moves.overriding is some(id) { <OverrideDialog id={id} key={id}/> }
     <CardDialog/>

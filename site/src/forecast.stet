@@ -17,6 +17,10 @@ pub fn Forecast.minutes_spare(self) -> Int { @cut_off - @finish }
 
 pub fn Forecast.fits(self) -> Bool { @finish <= @cut_off }
 
+pub fn Forecast.running_order(self) -> List<Slot> {
+  @slots.sorted_by(slot => (slot.latest, slot.change.id))
+}
+
 pub fn forecast_of(night: Night, now: Minute) -> Forecast {
   cut_off = last_safe_moment(night.list_retreat(now), night.opening)
   list = listed(night.changes)

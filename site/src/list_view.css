@@ -10,9 +10,12 @@
   overflow-wrap: anywhere;
 }
 
-p { margin: 0 }
-strong { color: var(--tone) }
-b { color: var(--foreground) }
+@media screen {
+  p { margin: 0 }
+  strong { color: var(--tone) }
+  b { color: var(--foreground) }
+}
+
 button { border-color: #ffffff30; background: #ffffff12 }
 button:hover { background: #ffffff26 }
 

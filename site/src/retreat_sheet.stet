@@ -1,4 +1,4 @@
-// The order for undoing everything. It's beside the board, and it's what the page prints.
+// The order for undoing everything. It's beside the board, and it's printed first.
 import icons { Icon }
 import locale
 

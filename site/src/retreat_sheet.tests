@@ -54,7 +54,7 @@ test "an irreversible change and its base are listed apart from the steps, with 
   ]
 }
 
-test "the printout is the retreat alone, with its night and its time" {
+test "the printout has the retreat and not the board, with its night and its time" {
   set_time_limit(120s)
   tab = open_tab("/")
   expect tab.is_visible("Start C6") and tab.texts(css(".on-paper")).is_empty()
