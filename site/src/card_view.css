@@ -47,11 +47,13 @@ footer .flag { margin-left: auto }
 .flag[aria-pressed="true"] :global(svg) { color: var(--work); fill: currentColor }
 .blocked { font-style: italic }
 
-/* On a small laptop, this keeps the estimates and the deadline to a line each. */
+/* On a small laptop, this keeps the estimates, the deadline and the buttons to a line each. */
 @container (max-width: 14.5rem) {
   h3 { font-size: .88rem }
   .about, .estimates { column-gap: .35rem; font-size: .73rem }
   .deadline { padding-inline: .35rem }
   .when, .when small { font-size: .71rem }
   .when strong { font-size: .95rem }
+  footer { gap: .25rem }
+  footer button:not(.icon) { padding-inline: .5rem }
 }

@@ -81,3 +81,13 @@ test "a new night that keeps the cards has nothing deferred or marked" {
   tab.click("Begin the night")
   expect tab.count(css(".change")) == 10 and tab.count(css(".change .badge")) == 0
 }
+
+test "a card's buttons fit it where the columns are narrowest" {
+  set_time_limit(120s)
+  tab = open_tab("/")
+  tab.resize(1230, 900)
+  for id in [4, 7] {
+    expect tab.bounding_box(css("#card-{id} footer")).width
+      <= tab.bounding_box(css("#card-{id}")).width
+  }
+}
