@@ -6,7 +6,7 @@ import ./change { Card, Change, Crew, Minute, Words, with_stage }
 import ./log { Entry, Override }
 import ./night {
   Night, Refusal, adds_override, drops_nothing, marks_nothing, holds_the_plan, is_placed,
-  keeps_bases, starts_nothing,
+  keeps_bases, restores_nothing, starts_nothing,
 }
 import ./scope { scope_of }
 
@@ -201,8 +201,15 @@ pub spec fn keeps_the_rules(before: Night, after: Night, command: Command, now: 
     drops_nothing(before.changes, after.changes)
   }
 
+  restores_fairly = if command is :restore(id) {
+    after.changes == with_stage(before.changes, id, :waiting)
+  } else {
+    restores_nothing(before.changes, after.changes)
+  }
+
   starts_fairly
     and drops_fairly
+    and restores_fairly
     and gives_up_nothing_unsigned(before, after)
     and holds_the_plan(before, after, now)
     and after.log.starts_with(before.log)

@@ -18,10 +18,25 @@ pub fn Forecast.minutes_spare(self) -> Int { @cut_off - @finish }
 pub fn Forecast.fits(self) -> Bool { @finish <= @cut_off }
 
 pub fn Forecast.running_order(self) -> List<Slot> {
+  claim is_permutation(result, @slots)
+  claim every at in 1..result.size {
+    (result[at - 1].latest, result[at - 1].change.id) <= (result[at].latest, result[at].change.id)
+  }
+
   @slots.sorted_by(slot => (slot.latest, slot.change.id))
 }
 
 pub fn forecast_of(night: Night, now: Minute) -> Forecast {
+  claim result.slots.map(slot => slot.change) == listed(night.changes)
+  claim result.cut_off + night.list_retreat(now).length == night.opening
+  claim result.slots.map(slot => slot.latest) == list_times(listed(night.changes), result.cut_off)
+
+  // The finish is when the last of all that's running or listed is checked.
+  claim result.finish >= all_checked_at(night.changes, now)
+    and every slot in result.slots { result.finish >= slot.soonest + slot.change.card.work() }
+  claim result.finish == all_checked_at(night.changes, now)
+    or any slot in result.slots { result.finish == slot.soonest + slot.change.card.work() }
+
   cut_off = last_safe_moment(night.list_retreat(now), night.opening)
   list = listed(night.changes)
   (ready, latest) = (ready_times(night.changes, now), list_times(list, cut_off))
@@ -37,7 +52,10 @@ pub fn forecast_of(night: Night, now: Minute) -> Forecast {
 
 // The latest start for each change that lets it, and all that's on top of it, be checked by the
 // cut-off.
-fn list_times(list: [Change], cut_off: Int) -> List<Int> {
+pub fn list_times(list: [Change], cut_off: Int) -> List<Int> {
+  claim result.size == list.size
+  claim every at in 0..list.size { is_list_time(list, result, at, cut_off) }
+
   var starts = List<Int>.filled(list.size, 0)
   for at, change in reverse list {
     var checked_by = cut_off
@@ -49,4 +67,21 @@ fn list_times(list: [Change], cut_off: Int) -> List<Int> {
   }
 
   starts
+}
+
+// The change is checked in time for the cut-off and for each one on top of it, with no minute to
+// spare.
+spec fn is_list_time(list: [Change], starts: [Int], at: Int, cut_off: Int) -> Bool {
+  require starts.size == list.size and 0 <= at < list.size
+
+  checked_at = starts[at] + list[at].card.make + list[at].card.check
+  is_in_time = checked_at <= cut_off and every above in at + 1..list.size {
+    if list[above].is_built_on(list[at]) { checked_at <= starts[above] }
+  }
+
+  is_tight = checked_at == cut_off or any above in at + 1..list.size {
+    list[above].is_built_on(list[at]) and checked_at == starts[above]
+  }
+
+  is_in_time and is_tight
 }

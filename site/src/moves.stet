@@ -52,9 +52,7 @@ pub fn set_must_go(id: Int, must_go: Bool) { ask(:set_must_go(id, must_go)) }
 pub fn accept_proposal(ids: List<Int>) { ask(:accept_proposal(ids)) }
 
 fn ask(command: Command) {
-  state.change_night(command) catch refusal {
-    toasts.show(refusal_text(refusal), kind: :warning)
-  }
+  state.change_night(command) catch refusal { toasts.show(refusal_text(refusal), kind: :warning) }
 }
 
 pub fn drop_card(drop: sortable.Move<Int>) {

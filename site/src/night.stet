@@ -71,6 +71,11 @@ pub type Night {
   claim every method except [take_back] {
     if (old self).is_planned() { @is_planned() }
   }
+  claim every method except [take_back] {
+    if (old self).is_list_planned() { @is_list_planned() }
+  }
+  // A deferred card stays so until it's restored, whatever override is offered.
+  claim every method except [restore, take_back] { restores_nothing(old @changes, @changes) }
   claim every method {
     @log.size >= old @log.size and @log[..old @log.size] == old @log
   }
@@ -102,6 +107,14 @@ pub fn placed_above(changes: [Change], change: Change) -> read Change? {
 pub spec fn starts_nothing(before: [Change], after: [Change]) -> Bool {
   every change in after {
     if change.is_in_place() { before.any(was => was.id == change.id and was.is_in_place()) }
+  }
+}
+
+pub spec fn restores_nothing(before: [Change], after: [Change]) -> Bool {
+  every was in before {
+    every change in after {
+      if was.id == change.id and was.stage is :deferred { change.stage is :deferred }
+    }
   }
 }
 
@@ -173,14 +186,16 @@ pub fn Night.revise_plan(edit self, now: Minute) {
     list_plan: @list_plan,
   })
 
-  claim holds_the_plan(old self, self, now) and @is_planned() and @is_list_planned()
+  claim holds_the_plan(old self, self, now) and @is_planned()
+  claim holds_the_list_plan(old self, self, now) and @is_list_planned()
 
   @revise_list_plan(now)
   @plan = revised(@plan, @list_plan, @changes, @crew, now)
 }
 
 pub fn Night.revise_list_plan(edit self, now: Minute) {
-  claim identical(self, Night { ..old self, list_plan: @list_plan }) and @is_list_planned()
+  claim identical(self, Night { ..old self, list_plan: @list_plan })
+  claim holds_the_list_plan(old self, self, now) and @is_list_planned()
 
   @list_plan = revised(@list_plan, @plan, with_list_in_place(@changes), @crew, now)
 }
@@ -188,6 +203,16 @@ pub fn Night.revise_list_plan(edit self, now: Minute) {
 // The plan has stayed, unless it no longer fits the board or the new one is strictly shorter.
 pub spec fn holds_the_plan(before: Night, after: Night, now: Minute) -> Bool {
   is_fair_revision(before.plan, after.plan, after.changes, after.crew, now)
+}
+
+pub spec fn holds_the_list_plan(before: Night, after: Night, now: Minute) -> Bool {
+  is_fair_revision(
+    before.list_plan,
+    after.list_plan,
+    with_list_in_place(after.changes),
+    after.crew,
+    now,
+  )
 }
 
 // Starts a waiting change. An irreversible one has no retreat that could end in time, so it always

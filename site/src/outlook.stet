@@ -10,7 +10,14 @@ pub data Outlook { checked_at: Int, retreat_length: Int }
 pub fn Outlook.retreat_ends(self) -> Int { @checked_at + @retreat_length }
 
 // It goes by the plan that the start would put on the sheet, in place of the one that's `held`.
-pub fn outlook_for(changes: [Change], held: [Duty], list_plan: [Duty], at: Size, crew: Crew, now: Minute) -> Outlook {
+pub fn outlook_for(
+  changes: [Change],
+  held: [Duty],
+  list_plan: [Duty],
+  at: Size,
+  crew: Crew,
+  now: Minute,
+) -> Outlook {
   proved require is_in_build_order(changes)
     and are_undos_unhindered(changes, crew)
     and at < changes.size

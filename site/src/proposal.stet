@@ -12,6 +12,14 @@ pub data Proposal { ids: List<Int>, minutes_spare: Int, empties_list: Bool }
 pub type Advice = none_needed | defer(Proposal) | still_over(Int)
 
 pub fn advice_for(night: Night, now: Minute) -> Advice {
+  spec before = forecast_of(night, now)
+  claim (result is :none_needed) == (before.slots.is_empty() or before.finish <= before.cut_off)
+  claim if result is :defer(proposal) {
+    is_allowed(proposal.ids, listed(night.changes))
+      and is_true_to(proposal, night, now)
+      and proposal.is_enough()
+  }
+
   forecast = forecast_of(night, now)
   if forecast.slots.is_empty() or forecast.fits() { return :none_needed }
 
@@ -28,10 +36,19 @@ pub fn advice_for(night: Night, now: Minute) -> Advice {
   :defer(if is_allowed(ids, list) and found.is_enough() { found } else { everything })
 }
 
+// The proposal says just what deferring its cards would leave.
+spec fn is_true_to(proposal: Proposal, night: Night, now: Minute) -> Bool {
+  after = forecast_of(with_deferred(night, proposal.ids, now), now)
+  proposal.minutes_spare == after.cut_off - after.finish
+    and proposal.empties_list == after.slots.is_empty()
+}
+
 fn Proposal.is_enough(self) -> Bool { @minutes_spare >= 0 or @empties_list }
 
 // This makes the very move that accepting would, so the minutes that it promises are exact.
 fn leaving_off(night: Night, ids: [Int], now: Minute) -> Proposal {
+  claim result.ids == ids and is_true_to(result, night, now)
+
   after = forecast_of(with_deferred(night, ids, now), now)
   Proposal { ids, minutes_spare: after.minutes_spare(), empties_list: after.slots.is_empty() }
 }
@@ -47,8 +64,29 @@ fn is_allowed(ids: [Int], list: [Change]) -> Bool {
 
 // All that may be left off: the listed cards that neither must go, nor are under one that must.
 fn optional_ids(list: [Change]) -> List<Int> {
+  proved require is_in_build_order(list)
+  claim is_allowed(result, list)
+  claim every change in list {
+    result.has(change.id)
+      or change.must_go
+      or list.any(above => above.is_built_on(change) and not result.has(above.id))
+  }
+
   var needed = List<Change>(), optional = List<Int>()
-  for change in reverse list {
+  for at, change in reverse list {
+    invariant every id in optional {
+      any i in at..list.size { list[i].id == id }
+    }
+
+    invariant every kept in needed {
+      any i in at..list.size { list[i] == kept }
+    }
+
+    invariant every i in at..list.size { needed.has(list[i]) != optional.has(list[i].id) }
+    invariant every i in at..list.size {
+      needed.has(list[i]) == (list[i].must_go or needed.any(above => above.is_built_on(list[i])))
+    }
+
     if change.must_go or needed.any(above => above.is_built_on(change)) {
       needed.push(change)
     } else {
@@ -56,5 +94,7 @@ fn optional_ids(list: [Change]) -> List<Int> {
     }
   }
 
+  prove every kept in needed { list.has(kept) and not optional.has(kept.id) }
+  prove every kept in needed { not optional.sorted().has(kept.id) }
   optional.sorted()
 }

@@ -101,10 +101,17 @@ pub fn plan_retreat(changes: [Change], crew: Crew, now: Minute, held: [Duty] = [
 
 // The plan to hold once the board has changed to this. The search can miss a plan that it found for
 // another board, so the sheet's plan and the list's are each `offered` in place of the other.
-pub fn revised(held: [Duty], offered: [Duty], changes: [Change], crew: Crew, now: Minute) -> List<Duty> {
+pub fn revised(
+  held: [Duty],
+  offered: [Duty],
+  changes: [Change],
+  crew: Crew,
+  now: Minute,
+) -> List<Duty> {
   proved require is_in_build_order(changes) and are_undos_unhindered(changes, crew)
   claim fits(result, scope_of(changes).going, crew)
     and is_fair_revision(held, result, changes, crew, now)
+  claim is_as_short(result, offered, changes, crew, now)
 
   found = better_of(held, new_plan(scope_of(changes).going, crew, now), changes, crew, now)
   better_of(found, offered, changes, crew, now)
@@ -126,6 +133,21 @@ pub spec fn is_fair_revision(
       < plan_retreat(changes, crew, now, held: held).length
 }
 
+spec fn is_as_short(
+  plan: [Duty],
+  offered: [Duty],
+  changes: [Change],
+  crew: Crew,
+  now: Minute,
+) -> Bool {
+  require is_in_build_order(changes) and are_undos_unhindered(changes, crew)
+
+  plan == offered
+    or not fits(offered, scope_of(changes).going, crew)
+    or plan_retreat(changes, crew, now, held: plan).length
+      <= plan_retreat(changes, crew, now, held: offered).length
+}
+
 // The plan that's held wins a tie.
 pub fn better_of(
   held: [Duty],
@@ -140,6 +162,7 @@ pub fn better_of(
   claim fits(result, all_going, crew)
     == (fits(held, all_going, crew) or fits(offered, all_going, crew))
   claim is_fair_revision(held, result, changes, crew, now)
+  claim is_as_short(result, offered, changes, crew, now)
 
   going = scope_of(changes).going
   if not fits(held, going, crew) { return copy offered }

@@ -20,7 +20,13 @@ pub fn placed(
   Change { id, card: card(:undo(undo), on: on), stage }
 }
 
-pub fn waiting(id: Int, undo: Minutes, on: List<Int> = [], make: Minutes = 20, check: Minutes = 10) -> Change {
+pub fn waiting(
+  id: Int,
+  undo: Minutes,
+  on: List<Int> = [],
+  make: Minutes = 20,
+  check: Minutes = 10,
+) -> Change {
   Change { id, card: Card { ..card(:undo(undo), on: on), make, check } }
 }
 
@@ -138,13 +144,18 @@ pub fn from_sketches(sketches: [Sketch]) -> List<Change> {
 pub fn random_list(seed: Int, size: Int) -> Night {
   var rng = random.new(seed), scenes = random_scenes(seed, size)
   for at, edit scene in scenes {
-    if at >= size / 3 or rng.below(3) == 0 { scene.fate = if rng.below(15) == 0 { :backed_out } else { :waiting } }
+    if at >= size / 3 or rng.below(3) == 0 {
+      scene.fate = if rng.below(15) == 0 { :backed_out } else { :waiting }
+    }
   }
 
   var numbers = List.filled_by(size, at => at + 1), changes = from_scenes(scenes)
   rng.shuffle(edit numbers)
   for at, edit change in changes {
-    if change.stage is :waiting and at > 0 and rng.below(5) == 0 { change.card.builds_on.push(rng.below(at)) }
+    if change.stage is :waiting and at > 0 and rng.below(5) == 0 {
+      change.card.builds_on.push(rng.below(at))
+    }
+
     change.id = numbers[at]
     change.card.builds_on = change.card.builds_on.map(base => numbers[base])
     (change.card.make, change.card.check) = (1 + rng.below(40), 1 + rng.below(3))

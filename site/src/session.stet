@@ -77,7 +77,9 @@ pub fn Session.plan_old_night(edit self, wall: Minute) {
   claim @night.is_planned() and @night.has_board_of(old @night) and @night.log == (old @night).log
   claim @night.is_list_planned()
   claim if (old @night).is_planned() { @night.plan == (old @night).plan }
-  claim if (old @night).is_planned() and (old @night).is_list_planned() { identical(self, old self) }
+  claim if (old @night).is_planned() and (old @night).is_list_planned() {
+    identical(self, old self)
+  }
 
   now = @now(wall)
   if not @night.is_planned() { @night.revise_plan(now) }

@@ -4,9 +4,16 @@ import ./change { Change, Crew, are_undos_unhindered, is_in_build_order }
 // The ids of the changes that are verified, running or on the list.
 pub fn ids_going_in(changes: [Change]) -> Set<Int> {
   proved require is_in_build_order(changes)
+  claim every change in changes { result.has(change.id) == can_go_in(change, result) }
 
   var ids = Set<Int>()
-  for change in changes {
+  for at, change in changes {
+    invariant every id in ids {
+      any i in 0..at { changes[i].id == id }
+    }
+
+    invariant every i in 0..at { ids.has(changes[i].id) == can_go_in(changes[i], ids) }
+
     goes_in = match change.stage {
       :running(_) | :verified(_, _) => true
       :waiting => change.card.builds_on.all(base => ids.has(base))
@@ -19,9 +26,26 @@ pub fn ids_going_in(changes: [Change]) -> Set<Int> {
   ids
 }
 
+spec fn can_go_in(change: Change, going_in: Set<Int>) -> Bool {
+  change.stage is :running(_) | :verified(_, _)
+    or (change.stage is :waiting and every base in change.card.builds_on { going_in.has(base) })
+}
+
+pub spec fn is_listed(change: Change, changes: [Change]) -> Bool {
+  require is_in_build_order(changes)
+
+  change.stage is :waiting and ids_going_in(changes).has(change.id)
+}
+
 // The list, in build order.
 pub fn listed(changes: [Change]) -> List<Change> {
   proved require is_in_build_order(changes)
+  claim every change in changes {
+    if is_listed(change, changes) { result.has(change) }
+  }
+
+  claim every change in result { changes.has(change) and is_listed(change, changes) }
+  claim is_in_build_order(result)
 
   going_in = ids_going_in(changes)
   changes.filter(change => change.stage is :waiting and going_in.has(change.id))
@@ -31,6 +55,18 @@ pub fn listed(changes: [Change]) -> List<Change> {
 // retreat doesn't depend on when a change was verified, so this has no need of the time.
 pub fn with_list_in_place(changes: [Change]) -> List<Change> {
   proved require is_in_build_order(changes)
+  claim result.size == changes.size and every at, change in changes {
+    if is_listed(change, changes) and change.card.way_back is :undo(_) {
+      result[at] == Change { ..change, stage: :verified(0, 0) }
+    } else {
+      result[at] == change
+    }
+  }
+
+  claim is_in_build_order(result)
+  claim every crew: Crew {
+    if are_undos_unhindered(changes, crew) { are_undos_unhindered(result, crew) }
+  }
 
   going_in = ids_going_in(changes)
   changes.map(

@@ -16,7 +16,12 @@ type Piece { id: Int, builds_on: List<Int>, checked_at: Int, undo: Int = 0, belo
 
 // `optional` is all that may be left off, by number, and is the answer if nothing less will do.
 // `spare_without` is exact, but plans a whole retreat, so it's asked as seldom as can be.
-pub fn cards_to_trim(night: Night, optional: [Int], now: Minute, spare_without: fn([Int]) -> Int) -> List<Int> {
+pub fn cards_to_trim(
+  night: Night,
+  optional: [Int],
+  now: Minute,
+  spare_without: fn([Int]) -> Int,
+) -> List<Int> {
   pieces = pieces_of(night, now)
   if night.changes.size <= small_night {
     best_trim(night, pieces, optional, spare_without)
@@ -30,7 +35,8 @@ fn pieces_of(night: Night, now: Minute) -> List<Piece> {
   var pieces = Map<Int, Piece>()
   for step in reverse night.list_retreat(now).steps {
     (id, builds_on) = (step.change.id, step.change.card.builds_on)
-    below = builds_on.filter_map(base => pieces.get(base).map(it => it.undo + it.below)).max() else 0
+    below =
+      builds_on.filter_map(base => pieces.get(base).map(it => it.undo + it.below)).max() else 0
     pieces[id] = Piece { id, builds_on, checked_at, undo: step.minutes(), below }
   }
 
@@ -48,7 +54,12 @@ type Trim { minutes_spare: Int, ids: List<Int> }
 
 Trim is Ordered
 
-fn best_trim(night: Night, pieces: [Piece], optional: [Int], spare_without: fn([Int]) -> Int) -> List<Int> {
+fn best_trim(
+  night: Night,
+  pieces: [Piece],
+  optional: [Int],
+  spare_without: fn([Int]) -> Int,
+) -> List<Int> {
   choices = subsets(optional.reversed())
   for size in 1..optional.size {
     hopes = choices.filter(ids => ids.size == size).filter_map(ids => at_best(night, pieces, ids))
@@ -71,7 +82,8 @@ fn subsets(ids: [Int]) -> List<List<Int>> {
   all
 }
 
-// The most that leaving these off could leave to spare. It's none if that would strand another card.
+// The most that leaving these off could leave to spare. It's none if that would strand another
+// card.
 fn at_best(night: Night, pieces: [Piece], ids: [Int]) -> Trim? {
   kept = pieces.filter(piece => not ids.has(piece.id))
   if kept.any(piece => piece.builds_on.any(base => ids.has(base))) { return none }

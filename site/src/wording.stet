@@ -184,7 +184,11 @@ pub fn event_text(event: Event) -> Text {
     :deferred => "Deferred"
     :deferred_together(_) => "Deferred as proposed"
     :restored => "Restored"
-    :must_go_set(must_go) => if must_go { "Marked must go tonight" } else { "No longer must go tonight" }
+    :must_go_set(must_go) => if must_go {
+      "Marked must go tonight"
+    } else {
+      "No longer must go tonight"
+    }
     :added => "Added"
     :edited(made) if made.marking is not none => "Edited with an override"
     :edited(_) | :rewritten(_, _) => "Edited"
