@@ -64,6 +64,22 @@ view Terms() {
       "The last minute to start a change and still have time to make it, check it and undo "
       "everything."
     </Term>
+    <Term word="Tonight's list">
+      "Every waiting card that isn't deferred, and whose bases are verified, running or on the "
+      "list. It fits if its finish, when it would all have been checked, is no later than its "
+      "cut-off, which is the last safe moment with all of it in place."
+    </Term>
+    <Term word="For the whole list, by">
+      "The last minute to start a change so that it, and all that's listed on top of it, is "
+      "checked by the cut-off."
+    </Term>
+    <Term word="Deferred">
+      "Off the list, with all that's built on it. It can't start until it's restored."
+    </Term>
+    <Term word="Must go tonight">
+      "Set by a card's flag. While it's on the list, the board never proposes to defer it or its "
+      "bases."
+    </Term>
     <Term word="Override">
       "A name and a reason, which go in the log. A change needs one if its retreat would run past "
       "opening, counting from when all that's running has been checked."
