@@ -11,6 +11,13 @@ only been tried in Chromium.
     stet test           # runs its tests, some of them in Chromium
     stet release        # writes the site to site/dist
 
+## Open questions
+
+1. If what's in place is already over by itself, should the page still propose to defer the whole list?
+   It does, since a proposal may leave the list empty, and it says how far over the night would still be.
+2. If C3 is built on an irreversible C2 that hasn't started, and C2 on C1, must the cut-off's retreat undo
+   C3 before C1? It doesn't, since C2 is left out, and no real retreat could ever have both.
+
 ## Using it
 
 The page opens on an example, with a clock that you move yourself. **Night → Begin a new night**
@@ -36,10 +43,12 @@ second tab and a saved copy show the same one. A night from an older build is pl
 - The clock alone never changes the plan, even if a shorter one has become possible. The sheet lists
   the steps by time, so one engineer's step may still pass another's, and change its number.
 - After a move or an edit, what's left of the plan stays, unless it no longer fits or a strictly
-  shorter one is found. It no longer fits if it lacks a step, as after a start, or gives one to an
+  shorter one is found. It no longer fits if it lacks a step, as after most starts, or gives one to an
   engineer who has gone. An undo that's begun out of turn goes ahead of its engineer's other steps.
 - A start is judged by the plan that it would put on the sheet.
 - Take back brings back the plan from before the slip, unless the sheet's is strictly shorter.
+- The cut-off below has a plan of its own, which is saved and held in the same way. The sheet takes that
+  plan over whenever it's strictly shorter, so a start is never judged by a worse one than the list was.
 
 ## Tonight's list
 
@@ -65,6 +74,7 @@ When the list doesn't fit, the page proposes cards to defer, and one press defer
   or anything under one. If leaving off all the rest isn't enough, there's no proposal.
 - It has the fewest cards, then leaves the most minutes to spare, and then has the highest numbers.
   **That's only so on a night of up to ten cards.** On a larger one it works, but may not be the best.
+- If the clock or another tab changes the proposal just as it's pressed, nothing is deferred.
 
 ## Edits and overrides
 
@@ -123,6 +133,15 @@ The deadlines:
   in place. A waiting card whose bases are verified asks for an override just when Start would: after
   its "Start by", if it's irreversible, or if a slower change is running.
 
+The list:
+
+- Deferring a proposal's cards leaves a list that fits or is empty, with just the minutes to spare that
+  it gave. It has no must-go card, and has all that's listed on top of its cards. That the press makes
+  that very move, and is refused if the proposal has changed, is only tested.
+- No command but Restore moves a deferred card, with or without an override, and Take back can't start it.
+- The list, the cut-off and the list times are as defined above, and the running order is sorted as it
+  says. The finish is the end of the last check, given the soonest starts, which are only tested.
+
 The moves and edits:
 
 - A change that's in place stays in place, on the same bases, until its undo is confirmed, its own
@@ -130,9 +149,9 @@ The moves and edits:
 - No start or edit takes a started change off the retreat unless it puts an override in the log.
 - After any command, the plan is as it was, unless it no longer fits or the new one is strictly
   shorter. A night whose plan fits still has one that fits afterward.
-- Starting, verifying, backing out, confirming and trying again each move that one card and write one
-  entry in the log. Adding, editing and removing a card change no other card, and write one entry,
-  unless an edit changed nothing. A new opening is logged, and changes no card.
+- Starting, verifying, backing out, confirming, trying again, deferring and restoring each move that one
+  card and write one entry in the log. Adding, editing, marking and removing a card change no other
+  card, and write one entry, unless nothing changed. A new opening is logged, and changes no card.
 - A new crew is logged, and changes only the undos whose engineers have gone. Each keeps the work
   that was done on it, and is paused only if everyone else is busy. No move or edit leaves an undo
   counting down without one of the crew on it.
@@ -159,8 +178,8 @@ The page's handlers, including any that are added later:
 ### Where the proofs stop
 
 - They're about calls that return, and they take the cards' estimates as true.
-- Those that compare one minute with another are about a night that has a plan, and a clock that goes
-  forward. That an old night is given its plan as it's opened is only tested.
+- Those that compare one minute with another are about a night that has its plans, and a clock that goes
+  forward. That an old night is given its plans as it's opened is only tested.
 - What it means for a plan to fit is defined in plan.stet, which the claims and the code share. That
   it turns down no good plan is only tested.
 - Rule 2 is about the minute of a start, so it doesn't limit an edit of the minutes, the crew or the
@@ -174,6 +193,8 @@ The page's handlers, including any that are added later:
 ### Checked as it runs
 
 - The search's order is used only if a proved check finds it safe.
+- The search's choice of cards to leave off is used only if it's allowed and is enough. Otherwise the
+  proposal is all that may be left off.
 - Whatever is in place stands on verified changes, and no changes build on each other in a circle.
   That's proved of the moves, and checked on every call for a new or edited card.
 - A night that's read from a file or from the browser is refused if it breaks that rule, gives an
@@ -187,6 +208,14 @@ The page's handlers, including any that are added later:
   changes, including ones that are irreversible, being undone or paused, and crews that have been
   cut. The search's effort is limited, and it only runs at a move or an edit, so the last safe moment
   may be earlier than it need be.
+- **That on a list that fits, no start by its list time is late.** The tests go up to 37 cards.
+- That the clock alone moves no list time earlier.
+- **That a proposal is the best,** that there's none only when none would do, and the minutes still
+  over. They matched a model that tries every choice, on nights of up to ten cards. Both go by the
+  board's own cut-off, which may be earlier than it need be, as the last safe moment may.
+- That on a list that fits, a card's bases have been verified by its list time, if each is when it's due.
+- Which change a card names as keeping it off the list, which must-go cards the page names, and that
+  the log names a proposal's cards.
 - That following the sheet, reading it afresh after each move and beginning each step as soon as it
   can, takes no longer than it said. The tests go up to eight changes.
 - That a paused undo's "Resume by" leaves time to finish it.
@@ -210,6 +239,7 @@ The page's handlers, including any that are added later:
   how many changes run. A running change can be dropped at once, and takes its whole time to undo.
 - Undoing takes time, so a backed-out card stays in the retreat until it's confirmed undone. Deadlines
   count what's left of that undo as of now, so they ease as it goes on.
+- A card can be marked must-go at any stage. A new night that keeps the cards has none deferred or marked.
 - A new card gets the next number after the highest that the night has used. If a file has used the
   highest there is, it gets the lowest from 1 up that's unused.
 - When the crew is cut, it's the last engineer who goes. Anyone who is free takes over their undo.
@@ -227,6 +257,7 @@ It's all in site/src, where a view's styles and a file's tests are beside it.
 |-|-|
 | The retreat | change, scope, search, plan, timetable, retreat, deadlines |
 | The night and its moves | night, night_plan, handover, command, outlook, build_order, log |
+| Tonight's list | tonight, forecast, proposal, trimming, night_list |
 | Proofs that span several files | guarantees, holding, following, and the top of app |
 | What's shown | standing, summary, chart, wording, times, columns |
 | The state | session, state, moves, spotlight, example |
