@@ -13,10 +13,8 @@ only been tried in Chromium.
 
 ## Open questions
 
-1. If what's in place is already over by itself, should the page still propose to defer the whole list?
-   It does, since a proposal may leave the list empty, and it says how far over the night would still be.
-2. If C3 is built on an irreversible C2 that hasn't started, and C2 on C1, must the cut-off's retreat undo
-   C3 before C1? It doesn't, since C2 is left out, and no real retreat could ever have both.
+1. Should "Start all that's ready" offer one override for the ready cards that need one? It doesn't.
+   It starts the others, and names those that it leaves, each of which keeps its own Override button.
 
 ## Using it
 
@@ -46,7 +44,8 @@ second tab and a saved copy show the same one. A night from an older build is pl
   shorter one is found. It no longer fits if it lacks a step, as after most starts, or gives one to an
   engineer who has gone. An undo that's begun out of turn goes ahead of its engineer's other steps.
 - A start is judged by the plan that it would put on the sheet.
-- Take back brings back the plan from before the slip, unless the sheet's is strictly shorter.
+- Take back brings back the plan from before the slip, unless the sheet's is strictly shorter. After
+  "Start all that's ready" it always brings it back.
 - The cut-off below has a plan of its own, which is saved and held in the same way. The sheet takes that
   plan over whenever it's strictly shorter, so a start is never judged by a worse one than the list was.
 
@@ -75,6 +74,28 @@ When the list doesn't fit, the page proposes cards to defer, and one press defer
 - It has the fewest cards, then leaves the most minutes to spare, and then has the highest numbers.
   **That's only so on a night of up to ten cards.** On a larger one it works, but may not be the best.
 - If the clock or another tab changes the proposal just as it's pressed, nothing is deferred.
+
+The owner has settled two points of the list:
+
+- A proposal may empty the list even when what's in place is already over. It says how far over the
+  night would still be.
+- The cut-off's retreat needn't keep an order across an irreversible card that hasn't started. If C3
+  is built on such a C2, and C2 on C1, it may undo C1 before C3.
+
+## Starting all that's ready
+
+A card is **ready** if it's on tonight's list and each of its bases is verified. While any is, the page
+names them in the running order, beside **Start all that's ready**. That's never printed.
+
+- One press starts them at the same minute, and the page says which it started. One entry in the log
+  names each, with its title.
+- **The press gives no override, so it leaves waiting any card that would need one** (rule 2 below).
+  That's each irreversible card, and any that would make the retreat late. The cards are judged
+  together. If they can't all go, each in the running order goes if it's in time with those before it.
+- The page names the cards that would be left, both before the press and after it.
+- Nothing is started, and the page says so, if another tab changes which cards are ready just as it's
+  pressed, or if the clock or another tab has just made those that it would start late.
+- One Take back returns them all to Waiting, with the very plans that there were before.
 
 ## Edits and overrides
 
