@@ -5,7 +5,7 @@
 import ./change { Card, Change, Crew, Minute, Words, with_stage }
 import ./log { Entry, Override }
 import ./night {
-  Night, Refusal, adds_override, drops_nothing, marks_nothing, holds_the_plan, is_placed,
+  Night, Refusal, adds_override, drops_nothing, marks_nothing, holds_the_plan, is_placed, is_started_from,
   keeps_bases, restores_nothing, starts_nothing,
 }
 import ./scope { scope_of }
@@ -19,6 +19,7 @@ pub fn settings_of(night: Night) -> Settings {
 // `seen` is what a form showed when it opened, which another tab may since have changed.
 pub type Command =
   | start(id: Int, override: Override?)
+  | start_together(seen_ready: List<Int>, ids: List<Int>)
   | verify(id: Int)
   | begin_undo(id: Int)
   | finish_undo(id: Int)
@@ -45,6 +46,8 @@ spec fn is_explained(before: [Change], after: [Change], entry: Entry) -> Bool {
   is_logged_start = entry.event is :started(_)
     and entry.change_id is some(id)
     and after == with_stage(before, id, :running(entry.at))
+  is_logged_together = entry.event is :started_together(cards)
+    and is_started_from(before, after, cards.map(card => card.id), entry.at)
   is_each_kept = every was in before {
     if was.is_in_place() and not is_placed(after, was.id) {
       entry.event is :backed_out
@@ -54,7 +57,7 @@ spec fn is_explained(before: [Change], after: [Change], entry: Entry) -> Bool {
     }
   }
 
-  (starts_nothing(before, after) or is_logged_start) and is_each_kept
+  (starts_nothing(before, after) or is_logged_start or is_logged_together) and is_each_kept
 }
 
 // There's no receipt if nothing went in the log.
@@ -82,6 +85,7 @@ pub fn carry_out(edit night: Night, command: Command, now: Minute) -> Receipt? {
   before = copy night
   match command {
     :start(id, override) => night.start(id, now, override: override)
+    :start_together(seen_ready, ids) => night.start_together(seen_ready, ids, now)
     :verify(id) => night.verify(id, now)
     :begin_undo(id) => night.begin_undo(id, now)
     :finish_undo(id) => night.finish_undo(id, now)
@@ -191,6 +195,9 @@ pub spec fn keeps_the_rules(before: Night, after: Night, command: Command, now: 
     is_overridden = override is not none and after.log.last()?.override() == override
     after.changes == with_stage(before.changes, id, :running(now))
       and (after.is_safe_with(id, now) or is_overridden)
+  } else if command is :start_together(_, ids) {
+    is_started_from(before.changes, after.changes, ids, now)
+      and every id in ids { after.is_safe_with(id, now) }
   } else {
     starts_nothing(before.changes, after.changes)
   }

@@ -21,6 +21,8 @@ pub data Mention { id: Int, title: Text }
 
 pub type Event =
   | started(Start)
+  // None of these was late or irreversible.
+  | started_together(List<Mention>)
   | verified
   | began_undo
   | backed_out
@@ -63,9 +65,19 @@ pub fn Entry.override(self) -> Override? {
   }
 }
 
+pub fn Event.is_start(self) -> Bool { self is :started(_) | :started_together(_) }
+
+pub fn Entry.starts(self, id: Int) -> Bool {
+  match @event {
+    :started(_) => @change_id == id
+    :started_together(cards) => cards.any(card => card.id == id)
+    else => false
+  }
+}
+
 // A change that's being undone no longer says when it started, so any start of it will do.
 pub fn Entry.is_start_of(self, change: Change) -> Bool {
-  @event is :started(_) and @change_id == change.id and (change.started_at() else @at) == @at
+  @starts(change.id) and (change.started_at() else @at) == @at
 }
 
 pub fn Entry.lacks_override(self) -> Bool {
@@ -89,7 +101,7 @@ fn is_new_undo(from: WayBack, to: WayBack) -> Bool { to is :undo(_) and to != fr
 
 // The places in the log of the corrections that were made since the night's first start.
 pub fn corrections(log: [Entry]) -> List<Size> {
-  first_start = log.find_where(entry => entry.event is :started(_)) else return []
+  first_start = log.find_where(entry => entry.event.is_start()) else return []
   var places = List<Size>()
   for at in first_start..log.size {
     if log[at].event.is_correction() { places.push(at) }

@@ -9,7 +9,7 @@ import ./change {
 import ./command { Receipt }
 import ./handover { handed_over, is_handover }
 import ./log { Edit, Entry, Event, Marking, Mention, Override, Start, estimates_of }
-import ./outlook { Outlook, all_checked_at, outlook_for, with_started }
+import ./outlook { Outlook, all_checked_at, outlook_after, outlook_for, with_started }
 import ./plan { Duty, fits }
 import ./proposal { advice_for }
 import ./retreat {
@@ -21,6 +21,7 @@ import ./tonight { with_list_in_place }
 
 part night_list
 part night_plan
+part night_ready
 
 // Why a move wasn't made. The texts are the titles of the changes that are in the way.
 pub type Refusal =
@@ -37,6 +38,7 @@ pub type Refusal =
   | circle
   | changed_meanwhile
   | proposal_changed
+  | ready_changed
 
 pub type Night {
   pub readonly name: Words,
@@ -59,8 +61,10 @@ pub type Night {
     change => not change.is_in_place() or @log.any(entry => entry.is_start_of(change))
   )
   claim @log.all(entry => not entry.lacks_override())
-  // Apart from mending a slip, only `start` puts a change in place. The log is only ever added to.
-  claim every method except [start, take_back] { starts_nothing(old @changes, @changes) }
+  // Apart from mending a slip, only a start puts a change in place. The log is only ever added to.
+  claim every method except [start, start_together, take_back] {
+    starts_nothing(old @changes, @changes)
+  }
   // And only confirming its undo takes one out of place, or changes what it was built on.
   claim every method except [finish_undo, take_back] { drops_nothing(old @changes, @changes) }
   // Nothing irreversible comes to be in place, unless an override goes in the log for it.

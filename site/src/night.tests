@@ -1,7 +1,10 @@
+import json
+
 import ./command { Command, carry_out }
+import ./log { corrections }
 import ./samples {
   Scene, Short, card, for_good, from_scenes, ids, night_of, night_text, placed, scene_time,
-  side_by_side,
+  side_by_side, waiting,
 }
 
 const signed = Override { by: "Ada", reason: "The regulator's date is tomorrow." }
@@ -326,4 +329,33 @@ test "however its cards are or were numbered, a night takes new ones with number
     used.push(id)
     night.start(id, 0)
   }
+}
+
+test "cards that start together are judged together, and are logged in one entry" {
+  night = night_of(1, [waiting(1, 40), waiting(2, 20), waiting(3, 10, on: [1])])
+  var in_time = copy night, late = copy night
+  in_time.start_together([1, 2], [2, 1], 510)
+  expect in_time.changes.map(change => change.stage) == [:running(510), :running(510), :waiting]
+  cards = [2, 1].map(id => Mention { id, title: "A change" })
+  expect in_time.log == [Entry { at: 510, event: :started_together(cards) }]
+  expect json.try_decode<Night>(json.encode(in_time)) == in_time
+
+  expect late.can_start_together([1], 511) and late.can_start_together([2], 511)
+  expect late.start_together([1, 2], [1, 2], 511) fails Refusal.needs_override
+}
+
+test "a card that's irreversible, unseen or not ready isn't started with others" {
+  var night = night_of(1, [waiting(1, 10), for_good(2, stage: :waiting), waiting(3, 10, on: [1])])
+  expect night.start_together([1, 2], [1, 2], 0) fails Refusal.needs_override
+  expect night.start_together([1, 2], [1, 3], 0) fails Refusal.wrong_stage
+  seen = each<List<Int>>([1], [1, 2, 3], [1, 2, 9])
+  expect night.start_together(seen, [1], 0) fails Refusal.ready_changed
+}
+
+test "a start together counts as the night's first, for the edits that the sheet lists" {
+  var night = night_of(1, [waiting(1, 10)])
+  night.set_crew(2, 0)
+  night.start_together([1], [1], 0)
+  night.set_crew(3, 0)
+  expect corrections(night.log) == [2]
 }

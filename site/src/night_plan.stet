@@ -188,9 +188,7 @@ pub fn Night.take_back(edit self, receipt: Receipt, now: Minute) {
   // A change leaves the retreat only if the slip was its start. One comes back only if the slip
   // was to confirm its undo, and then it's being undone again.
   claim every was in old @changes {
-    if was.is_in_place() and not is_placed(@changes, was.id) {
-      slip.event is :started(_) and slip.change_id == was.id
-    }
+    if was.is_in_place() and not is_placed(@changes, was.id) { slip.starts(was.id) }
   }
 
   claim every change in @changes {

@@ -25,7 +25,19 @@ pub fn outlook_for(
     if changes[at].is_built_on(base) { base.stage is :verified(_, _) }
   }
 
-  started = with_started(changes, at, now)
+  outlook_after(with_started(changes, at, now), held, list_plan, crew, now)
+}
+
+// `started` is the board as a start would leave it.
+pub fn outlook_after(
+  started: [Change],
+  held: [Duty],
+  list_plan: [Duty],
+  crew: Crew,
+  now: Minute,
+) -> Outlook {
+  proved require is_in_build_order(started) and are_undos_unhindered(started, crew)
+
   Outlook {
     checked_at: all_checked_at(started, now),
     retreat_length: plan_retreat(

@@ -154,6 +154,7 @@ pub fn refusal_text(refusal: Refusal) -> Text {
     :still_needed_by(title) => "“{title}” builds on it, so change that card first."
     :changed_meanwhile => "Another tab has changed this. Cancel, and open it again to see how."
     :proposal_changed => "The proposal has just changed, so nothing was deferred."
+    :ready_changed => "Another tab has just changed which cards are ready, so nothing was started."
     :circle => "Those changes would build on each other in a circle."
   }
 }
@@ -177,6 +178,7 @@ pub fn loss_text(marking: Marking) -> Text {
 pub fn event_text(event: Event) -> Text {
   match event {
     :started(start) => if start.override is none { "Started" } else { "Started with an override" }
+    :started_together(_) => "Started with one press"
     :verified => "Verified"
     :began_undo => "Began undoing"
     :backed_out => "Backed out"
@@ -203,7 +205,8 @@ pub fn detail_text(event: Event, log: [Entry]) -> Text {
   match event {
     :started(start) if start.override is some(override) =>
       "{override.by} approved it, though {risk_text(start)}: “{override.reason}”"
-    :deferred_together(cards) => locale.list(cards.map(card => "{tag(card.id)} {card.title}"))
+    :started_together(cards) | :deferred_together(cards) =>
+      locale.list(cards.map(card => "{tag(card.id)} {card.title}"))
     :edited(made) => edit_text(made)
     :rewritten(from, to) if from != to => way_back_change(from, to)
     :opening_moved(from, _) => "It was {clock_text(from)} on {date_text(from)}"
