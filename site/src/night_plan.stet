@@ -185,6 +185,12 @@ pub fn Night.take_back(edit self, receipt: Receipt, now: Minute) {
     holds_the_plan(receipt.before, self, now) and (@is_planned() or not receipt.before.is_planned())
   }
 
+  // After a start of all that's ready, the retreat has to be just as it was, so both plans always
+  // do.
+  claim if succeeds and slip.event is :started_together(_) {
+    (@plan, @list_plan) == (receipt.before.plan, receipt.before.list_plan)
+  }
+
   // A change leaves the retreat only if the slip was its start. One comes back only if the slip
   // was to confirm its undo, and then it's being undone again.
   claim every was in old @changes {
@@ -207,8 +213,12 @@ pub fn Night.take_back(edit self, receipt: Receipt, now: Minute) {
   entry = Entry { ..@log[earlier.log.size], at: now, event: :took_back(earlier.log.size) }
   (@changes, @crew, @opening) = (earlier.changes, earlier.crew, earlier.opening)
   @log.push(entry)
-  @plan = better_of(earlier.plan, @plan, @changes, @crew, now)
-  @list_plan = better_of(earlier.list_plan, @list_plan, with_list_in_place(@changes), @crew, now)
+  if @log[earlier.log.size].event is :started_together(_) {
+    (@plan, @list_plan) = (earlier.plan, earlier.list_plan)
+  } else {
+    @plan = better_of(earlier.plan, @plan, @changes, @crew, now)
+    @list_plan = better_of(earlier.list_plan, @list_plan, with_list_in_place(@changes), @crew, now)
+  }
 }
 
 // Whether the cards, the crew and the opening are the same in both.
