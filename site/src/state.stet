@@ -10,6 +10,7 @@ import ./deadlines { last_safe_moment }
 import ./example { example_session }
 import ./forecast { forecast_of }
 import ./proposal { advice_for }
+import ./ready { offer_for }
 import ./session { Session, Timekeeping }
 import ./standing
 import ./times { next_dawn, wall_minute }
@@ -41,6 +42,7 @@ pub live standings =
 
 pub live forecast = forecast_of(@night, @now)
 pub live advice = advice_for(@night, @now)
+pub live offer = offer_for(@night, @forecast, @now)
 pub live left_off = tonight.left_off(@night.changes)
 
 task follow_the_clock {

@@ -1,0 +1,79 @@
+import json
+
+import ./command { carry_out }
+import ./forecast { forecast_of }
+import ./samples { for_good, night_of, placed, random_list, scene_time, waiting }
+
+fn offer_at(night: Night, now: Minute) -> Offer { offer_for(night, forecast_of(night, now), now) }
+
+// The bank opens at minute 600, and a change takes 30 minutes unless it says otherwise.
+test "a card that would be late is passed over, and a later one in the order may still go" {
+  night = night_of(1, [waiting(1, 10), waiting(2, 40), waiting(3, 40, make: 25)])
+  expect offer_at(night, 475) == Offer { ready: [3, 1, 2], starting: [3, 1, 2] }
+  expect offer_at(night, 476).starting == [3, 1] and offer_at(night, 476).held_back() == [2]
+  expect offer_at(night, 525).starting == [3] and offer_at(night, 526).starting == [1]
+  expect offer_at(night, 561).starting == []
+}
+
+test "a quick card is held back if it would take a slow one's way back" {
+  var slow = placed(1, 40, stage: :running(400))
+  slow.card.make = 140
+  expect offer_at(night_of(1, [slow, waiting(2, 20)]), 400) == Offer { ready: [2], starting: [] }
+}
+
+test "an irreversible card is ready, but is always held back" {
+  night = night_of(1, [for_good(1, stage: :waiting), waiting(2, 10)])
+  expect offer_at(night, 0) == Offer { ready: [1, 2], starting: [2] }
+}
+
+// The night's list has this many minutes to spare.
+fn with_spare(take night: Night, minutes: Int) -> Night {
+  spare = forecast_of(night, scene_time).minutes_spare()
+  night.set_opening(night.opening - spare + minutes, scene_time)
+  night
+}
+
+test "one press does what pressing Start on each ready card in the running order would" {
+  set_time_limit(120s)
+  var partial = 0
+  for seed in 0..300 {
+    night = with_spare(random_list(seed, 8), -(seed % 120))
+    var by_hand = copy night, ready = List<Int>(), started = List<Int>()
+    for slot in forecast_of(night, scene_time).running_order() {
+      if slot.change.card.builds_on.all(id => night.find(id)?.stage is some(:verified(_, _))) {
+        ready.push(slot.change.id)
+        by_hand.start(slot.change.id, scene_time) catch :needs_override { continue }
+        started.push(slot.change.id)
+      }
+    }
+
+    expect offer_at(night, scene_time) == Offer { ready, starting: started }
+    if started.is_empty() { continue }
+    if started != ready { partial += 1 }
+
+    var pressed = copy night
+    pressed.start_together(ready, started, scene_time)
+    expect pressed.changes == by_hand.changes
+  }
+
+  expect partial >= 30
+}
+
+test "on a list that fits, one press starts each reversible ready card, and can be taken back" {
+  set_time_limit(120s)
+  for seed in 0..48 {
+    before = with_spare(random_list(seed, 14 + seed % 24), 0)
+    offer = offer_at(before, scene_time)
+    expect offer.held_back().all(id => before.find(id)?.card.way_back is some(:irreversible))
+    if offer.starting.is_empty() { continue }
+
+    var night = copy before
+    receipt = carry_out(edit night, :start_together(offer.ready, offer.starting), scene_time)
+      else panic("a start goes in the log")
+    expect json.try_decode<Night>(json.encode(night)) == night
+    night.take_back(receipt, scene_time)
+    expect night.changes == before.changes
+      and night.retreat(scene_time) == before.retreat(scene_time)
+      and forecast_of(night, scene_time) == forecast_of(before, scene_time)
+  }
+}
