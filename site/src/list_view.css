@@ -19,4 +19,6 @@
 button { border-color: #ffffff30; background: #ffffff12 }
 button:hover { background: #ffffff26 }
 
+.ready { display: flex; flex-wrap: wrap; align-items: baseline; gap: .3rem .6rem }
+.held-back { color: var(--close) }
 .missing { flex-basis: 100%; color: var(--late) }

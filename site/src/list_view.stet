@@ -1,11 +1,13 @@
-// Whether tonight's list fits, and what to leave off if not. It's just below the last safe moment.
+// Whether tonight's list fits, what's ready to start, and what to leave off if it doesn't fit. It's
+// just below the last safe moment.
 import locale
 
 import ./moves
+import ./ready { Offer }
 import ./state
 import ./times { clock_text, tone_of }
 import ./tonight { missing_must_go }
-import ./wording { proposal_text, spare_text, tag }
+import ./wording { held_back_text, proposal_text, spare_text, tag, tags }
 
 pub view ListView() {
   live missing = missing_must_go(state.night.changes).map(it => "{tag(it.id)} {it.card.title}")
@@ -13,6 +15,7 @@ pub view ListView() {
   <div class="tonight">
     <h2 class="eyebrow">"Tonight's list"</h2>
     <Fit/>
+    if not state.offer.ready.is_empty() { <ReadyView offer={state.offer}/> }
     <AdviceView/>
     if not @missing.is_empty() {
       <p class="missing">"Must go tonight, but won't go in: {locale.list(@missing)}."</p>
@@ -35,6 +38,21 @@ pub view Fit() {
       ", cut-off " <b>{clock_text(@forecast.cut_off)}</b> "."
     </p>
   }
+}
+
+// A parameter holds what was last drawn, so the press is for just the cards that she was shown.
+view ReadyView(offer: Offer) {
+  <div class="ready">
+    <button class="small" on.click={moves.start_ready(offer, event)}>
+      "Start all that's ready"
+    </button>
+    <p>
+      <b>{tags(offer.ready)}</b> "."
+      if offer.starting != offer.ready {
+        " " <span class="held-back">{held_back_text(offer)}</span>
+      }
+    </p>
+  </div>
 }
 
 view AdviceView() {

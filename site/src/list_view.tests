@@ -1,7 +1,9 @@
 import test_tabs { BrowserTab, css, open_tab, wait }
 
+import ./change { Change }
 import ./reading {
-  clock, column, deadline, fit, headline, list_time, list_times, newest_entry, open_with,
+  choose, clock, column, deadline, drop, fit, headline, list_time, list_times, newest_entry,
+  open_with, saved_copy, toast,
 }
 import ./samples { for_good, night_text, rehearsal_text, waiting }
 import ./times { wall_minute }
@@ -88,15 +90,18 @@ test "an irreversible change on the list holds nothing yet, and still needs its 
     == ["This change is irreversible. Once it starts, “A change” can't be undone either."]
 }
 
-test "thirty changes all go in, if each is started as its list time comes" {
-  set_time_limit(300s)
+// Three layers of ten, for four engineers at 23:00.
+fn open_thirty() -> BrowserTab {
   changes = List.filled_by(
     30,
     at => waiting(at + 1, 10 + 5 * ((at + 1) % 9), on: if at < 10 { [] } else { [at - 9] }),
   )
-  tab = open_with(
-    `{"clock":{"rehearsal":1380},"night":` + night_text(4, changes, opening: 1800) + "}"
-  )
+  open_with(`{"clock":{"rehearsal":1380},"night":` + night_text(4, changes, opening: 1800) + "}")
+}
+
+test "thirty changes all go in, if each is started as its list time comes" {
+  set_time_limit(300s)
+  tab = open_thirty()
   expect clock(tab) == "23:00"
     and fit(tab) == "It fits, with 110 min to spare. Finish 00:30, cut-off 02:20."
 
@@ -180,4 +185,124 @@ test "a proposal says if it would empty the list, and follows the real clock" {
   expect advice(tab) == "Deferring C1 would empty the list, and leave 59 min to spare."
   tab.click("Defer as proposed")
   expect fit(tab) == "The list is empty."
+}
+
+const start_all = "Start all that's ready"
+
+// What's said beside the button, which is there just when something is.
+fn ready(tab: BrowserTab) -> Text {
+  said = tab.texts(css(".ready p")).join(" ")
+  expect tab.is_visible(start_all) == not said.is_empty()
+  said
+}
+
+fn open_five() -> BrowserTab {
+  var changes: List<Change> = [
+    waiting(1, 20, make: 30),
+    waiting(2, 30),
+    waiting(3, 25, make: 40, check: 20),
+    waiting(4, 15, on: [1]),
+    waiting(5, 10, on: [2, 3], make: 10),
+  ]
+  for at, title in ["Hub", "Ledger", "Cards", "Portal", "Fraud"] { changes[at].card.title = title }
+  open_with(rehearsal_text(2, changes, 60))
+}
+
+const five_started = "01:00 Started with one press C3 Cards, C1 Hub, and C2 Ledger"
+
+fn log_rows(tab: BrowserTab) -> List<Text> { tab.texts(css("#log tbody tr")) }
+
+fn activities(tab: BrowserTab) -> List<Text> { tab.texts(css("#column-running .activity")) }
+
+test "one press starts all that's ready, and a reload, a tab and a copy show the same" {
+  set_time_limit(120s)
+  (tab, second) = (open_five(), open_tab("/"))
+  expect ready(tab) == "C3, C1, and C2."
+  tab.click(start_all)
+  expect toast(tab) == "Started C3, C1, and C2. ×"
+
+  copied = open_tab("/", browser: "next shift")
+  choose(copied, "Open a saved night…")
+  drop(copied, saved_copy(tab))
+  reloaded = open_tab("/")
+  reloaded.reload()
+  for it in [tab, second, reloaded, copied] {
+    expect column(it, "running") == "C1 C2 C3" and column(it, "waiting") == "C4 C5"
+    expect activities(it) == ["01:40", "01:30", "02:00"].map(time => "Making, checked by {time}")
+    expect log_rows(it) == [five_started] and ready(it) == ""
+    expect it.count(css(".step")) == 3 and headline(it).starts_with("05:15")
+    expect fit(it).starts_with("It fits, with 165 min to spare.")
+  }
+}
+
+test "one Take back returns them all to Waiting, and the log keeps both" {
+  tab = open_five()
+  for step in [start_all, "Take back"] { tab.click(step) }
+  expect tab.is_disabled("Take back")
+  for _ in 0..2 {
+    expect column(tab, "waiting") == "C1 C2 C3 C4 C5" and tab.is_visible("There's nothing to undo.")
+    expect ready(tab) == "C3, C1, and C2."
+    expect log_rows(tab) == ["01:00 Taken back “Started with one press” at 01:00", five_started]
+    tab.reload()
+  }
+}
+
+test "cards become ready as their bases are verified, and Take back leaves those verified" {
+  set_time_limit(120s)
+  tab = open_five()
+  tab.click(start_all)
+  for (time, id, named) in [("01:30", 2, ""), ("01:40", 1, "C4."), ("02:00", 3, "C4 and C5.")] {
+    for step in ["Skip to {time}", "Verify C{id}"] { tab.click(step) }
+    expect ready(tab) == named
+  }
+
+  tab.click(start_all)
+  expect activities(tab) == ["Making, checked by 02:30", "Making, checked by 02:20"]
+  expect newest_entry(tab) == "02:00 Started with one press C4 Portal and C5 Fraud"
+  expect headline(tab).starts_with("05:05") and fit(tab) == "The list is empty."
+  tab.click("Take back")
+  expect column(tab, "waiting") == "C4 C5" and column(tab, "verified") == "C1 C2 C3"
+}
+
+test "the ready cards follow another tab, and each that's started can be backed out by itself" {
+  set_time_limit(120s)
+  (tab, second) = (open_five(), open_tab("/"))
+  second.click("Defer C2")
+  expect ready(tab) == "C1 and C3."
+  tab.click(start_all)
+  expect column(tab, "running") == "C1 C3" and deferred(tab) == "C2"
+  expect headline(tab).starts_with("05:35")
+
+  for step in ["Back out C1", "Skip to 01:20", "Confirm undone C1"] { tab.click(step) }
+  expect column(tab, "running") == "C3" and ready(tab) == ""
+  tab.click("Try again C1")
+  expect ready(tab) == "C1."
+}
+
+test "a list that doesn't fit stops no press" {
+  tab = open_chain(95)
+  expect fit(tab).starts_with("It's 5 min over.") and ready(tab) == "C1."
+  tab.click(start_all)
+  expect column(tab, "running") == "C1" and headline(tab).starts_with("05:30")
+  expect fit(tab).starts_with("It's 5 min over.") and advice(tab).starts_with("Deferring C3 would")
+}
+
+test "thirty changes go in with three presses, and the button is never printed" {
+  set_time_limit(300s)
+  tab = open_thirty()
+  for layer, due in ["23:30", "00:00", "00:30"] {
+    ids = List.filled_by(10, at => layer * 10 + at + 1)
+    tab.set_printing(true)
+    expect tab.is_visible("The running order") and not tab.screen().contains("ready")
+    tab.set_printing(false)
+
+    tab.click(start_all)
+    expect column(tab, "running") == ids.map(id => "C{id}").join(" ")
+    tab.set_printing(true)
+    expect tab.count(css(".step")) == ids[9] and not tab.screen().contains("Start")
+    tab.set_printing(false)
+
+    tab.click("Skip to {due}")
+    for id in ids { tab.click("Verify C{id}") }
+  }
 }

@@ -5,8 +5,9 @@ import widgets/toasts
 import ./columns { Column, Move, move_for, way_on }
 import ./command { Command }
 import ./log { Override }
+import ./ready { Offer }
 import ./state
-import ./wording { detail_text, refusal_text }
+import ./wording { detail_text, refusal_text, started_text }
 
 // The card for which an override is being asked.
 pub var overriding: Int? = none
@@ -39,6 +40,16 @@ pub fn move_card(id: Int, move: Move, override: Override? = none) -> Bool {
 // would only scroll the page out from under it.
 pub fn press(id: Int, move: Move, click: PointerEvent) {
   if move_card(id, move) and click.click_count == 0 { Window.focus("card-{id}") }
+}
+
+// `offer` is what she was shown. For a keyboard, the focus follows the first card, as in `press`.
+pub fn start_ready(offer: Offer, click: PointerEvent) {
+  state.change_night(:start_together(offer.ready, offer.starting)) catch refusal {
+    return toasts.show("Nothing was started. {refusal_text(refusal)}", kind: :warning)
+  }
+
+  toasts.show(started_text(offer), kind: if offer.starting == offer.ready { :success } else { :warning })
+  if click.click_count == 0 { Window.focus("card-{offer.starting[0]}") }
 }
 
 pub fn start_anyway(id: Int, override: Override) {

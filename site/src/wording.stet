@@ -5,12 +5,15 @@ import ./change { Change, Minute, WayBack }
 import ./log { Edit, Entry, Event, Marking, Start }
 import ./night { Refusal }
 import ./proposal { Proposal }
+import ./ready { Offer }
 import ./standing { Prospect, Standing }
 import ./times { Tone, clock_text, countdown_text, date_text, span_text, tone_of }
 import ./tonight { LeftOff }
 
 // A short name for a card, which can't be mistaken for a step's number.
 pub fn tag(id: Int) -> Text { "C{id}" }
+
+pub fn tags(ids: [Int]) -> Text { locale.list(ids.map(tag)) }
 
 // The deadline on a card, as in "Decide by", "04:10" and "in 2 h". `note` is a line below it.
 pub data Notice { label: Text, time: Text, countdown: Text = "", tone: Tone, note: Text = "" }
@@ -94,7 +97,18 @@ pub fn proposal_text(proposal: Proposal) -> Text {
     (true, false) => "empty the list, though what's in place would still be {spare}"
   }
 
-  "Deferring {locale.list(proposal.ids.map(tag))} would {outcome}."
+  "Deferring {tags(proposal.ids)} would {outcome}."
+}
+
+pub fn held_back_text(offer: Offer) -> Text {
+  "This won't start {tags(offer.held_back())}, which would need an override."
+}
+
+// What a press of "Start all that's ready" did.
+pub fn started_text(offer: Offer) -> Text {
+  started = "Started {tags(offer.starting)}."
+  if offer.starting == offer.ready { return started }
+  "{started} Didn't start {tags(offer.held_back())}, which would need an override."
 }
 
 pub fn off_list_text(off: LeftOff) -> Text {
@@ -154,7 +168,7 @@ pub fn refusal_text(refusal: Refusal) -> Text {
     :still_needed_by(title) => "“{title}” builds on it, so change that card first."
     :changed_meanwhile => "Another tab has changed this. Cancel, and open it again to see how."
     :proposal_changed => "The proposal has just changed, so nothing was deferred."
-    :ready_changed => "Another tab has just changed which cards are ready, so nothing was started."
+    :ready_changed => "Another tab has just changed which cards are ready."
     :circle => "Those changes would build on each other in a circle."
   }
 }
@@ -172,7 +186,7 @@ pub fn risk_text(start: Start) -> Text {
 // What a marking cost.
 pub fn loss_text(marking: Marking) -> Text {
   if marking.leaving.is_empty() { return "another irreversible change already held it" }
-  "{locale.list(marking.leaving.map(tag))} left the retreat"
+  "{tags(marking.leaving)} left the retreat"
 }
 
 pub fn event_text(event: Event) -> Text {
