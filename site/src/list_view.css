@@ -19,6 +19,8 @@
 button { border-color: #ffffff30; background: #ffffff12 }
 button:hover { background: #ffffff26 }
 
-.ready { display: flex; flex-wrap: wrap; align-items: baseline; gap: .3rem .6rem }
+/* Each button wraps with its words, so that neither slides under a pointer that has pressed the other. */
+.ready, .proposal { display: flex; flex-wrap: wrap; align-items: baseline; gap: .6rem }
+
 .held-back { color: var(--close) }
 .missing { flex-basis: 100%; color: var(--late) }

@@ -59,10 +59,12 @@ view AdviceView() {
   match state.advice {
     :none_needed => {}
     :defer(proposal) => {
-      <p class="advice">{proposal_text(proposal)}</p>
-      <button class="small" on.click={moves.accept_proposal(proposal.ids)}>
-        "Defer as proposed"
-      </button>
+      <div class="proposal">
+        <p class="advice">{proposal_text(proposal)}</p>
+        <button class="small" on.click={moves.accept_proposal(proposal.ids)}>
+          "Defer as proposed"
+        </button>
+      </div>
     }
     :still_over(minutes) => {
       <p class="advice">

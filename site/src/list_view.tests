@@ -306,3 +306,88 @@ test "thirty changes go in with three presses, and the button is never printed" 
     for id in ids { tab.click("Verify C{id}") }
   }
 }
+
+test "a press leaves a card that's late or irreversible waiting, and says so before and after" {
+  tab = open_tab("/")
+  expect ready(tab) == "C7, C6, and C8. This won't start C7 and C8, which would need an override."
+  tab.click(start_all)
+  expect toast(tab) == "Started C6. Didn't start C7 and C8, which would need an override. ×"
+  entry = "01:30 Started with one press C6 Release mobile API 12"
+  expect column(tab, "running") == "C4 C5 C6" and newest_entry(tab) == entry
+
+  tab.click(start_all)
+  expect toast(tab) == "Nothing was started. That can't be done without an override. ×"
+  expect column(tab, "running") == "C4 C5 C6" and newest_entry(tab) == entry
+}
+
+test "cards that are each in time alone aren't all started if they'd be late together" {
+  tab = open_six()
+  expect ready(tab).ends_with(" This won't start C5 and C6, which would need an override.")
+  tab.click(start_all)
+  expect column(tab, "running") == "C1 C2 C3 C4" and headline(tab).starts_with("03:00")
+  expect tab.is_visible("Override C5") and tab.is_visible("Override C6")
+}
+
+// Another tab takes these steps, and this one hasn't heard of them yet.
+fn race(tab: BrowserTab, steps: [Str]) {
+  other = open_tab("/", browser: "elsewhere")
+  other.store(:unsent, "backout-board", tab.stored(:unsent, "backout-board"))
+  for step in steps { other.click(step) }
+  tab.store(:unsent, "backout-board", other.stored(:unsent, "backout-board"), is_heard: false)
+}
+
+test "nothing is started if another tab changes which cards are ready just as it's pressed" {
+  set_time_limit(120s)
+  (steps, running, named) = each<(List<Str>, Str, Str)>(
+    (["Defer C2"], "", "C1 and C3."),
+    ([start_all], "C1 C2 C3", ""),
+    (["Start C1", "Verify C1"], "", "C3, C2, and C4."),
+  )
+  tab = open_five()
+  race(tab, steps)
+  expect ready(tab) == "C3, C1, and C2."
+  tab.click(start_all)
+  expect toast(tab) == "Nothing was started. Another tab has just changed which cards are ready. ×"
+  expect column(tab, "running") == running and ready(tab) == named
+}
+
+test "nor if it only makes one more card ready" {
+  tab = open_five()
+  tab.click("Start C1")
+  race(tab, ["Verify C1"])
+  tab.click(start_all)
+  expect toast(tab).starts_with("Nothing was started.") and column(tab, "running") == ""
+}
+
+test "another tab's move that only changes the ready cards' order stops no press" {
+  tab = open_five()
+  race(tab, ["Defer C4"])
+  tab.click(start_all)
+  expect column(tab, "running") == "C1 C2 C3" and deferred(tab) == "C4"
+}
+
+test "a press is judged as it's made, and starts no card that it was shown to leave" {
+  (step, running) = each(("+5 min", ""), ("One engineer more", "C1 C2 C3 C4"))
+  tab = open_six()
+  race(tab, [step])
+  tab.click(start_all)
+  expect column(tab, "running") == running
+}
+
+test "for a keyboard, the focus goes to the first card that was started" {
+  tab = open_five()
+  tab.press_in(start_all, "enter")
+  expect tab.is_focused(css("#card-3"))
+}
+
+test "at no width does a second click on the spot defer the proposal" {
+  set_time_limit(120s)
+  tab = open_chain(95)
+  for width in 360..1000 by 40 {
+    tab.resize(width, 800)
+    was = tab.bounding_box(start_all)
+    tab.click(start_all)
+    expect not tab.bounding_box("Defer as proposed").overlaps(was)
+    tab.press_in("Take back", "enter")
+  }
+}
