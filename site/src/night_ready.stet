@@ -43,7 +43,7 @@ pub fn Night.can_start_together(self, ids: [Int], now: Minute) -> Bool {
       <= @opening
 }
 
-fn Night.with_all_started(self, ids: [Int], now: Minute) -> List<Change> {
+pub fn Night.with_all_started(self, ids: [Int], now: Minute) -> List<Change> {
   @changes.map(change => if ids.has(change.id) and @is_ready(change) {
     Change { ..change, stage: :running(now) }
   } else {

@@ -2,6 +2,8 @@
 import ./change { Minute }
 import ./forecast { Forecast }
 import ./night { Night }
+import ./outlook { all_checked_at }
+import ./scope { scope_of }
 
 // Both have ids, in the running order.
 pub data Offer { ready: List<Int>, starting: List<Int> }
@@ -13,18 +15,32 @@ pub fn Offer.held_back(self) -> List<Int> { @ready.filter(id => not @starting.ha
 pub fn offer_for(night: Night, forecast: Forecast, now: Minute) -> Offer {
   ready = forecast.running_order().map(slot => slot.change).filter(change => night.is_ready(change))
   reversible = ready.filter(change => not change.is_irreversible()).map(change => change.id)
-  Offer { ready: ready.map(change => change.id), starting: those_in_time(night, reversible, now) }
+  Offer {
+    ready: ready.map(change => change.id),
+    // No part of a list that fits is late, so there's no need to plan its retreat.
+    starting: if forecast.fits() {
+      reversible
+    } else {
+      with_those_in_time(night, [], reversible, now)
+    },
+  }
 }
 
-// If they can't all go, those that come first have the first call on the time.
-fn those_in_time(night: Night, ids: [Int], now: Minute) -> List<Int> {
-  if ids.is_empty() or night.can_start_together(ids, now) { return copy ids }
+// Adds each of `ids` in turn, if it's in time with those before it. Planning a retreat is slow, and
+// this is done at every move, so it tries them all at once, and then by halves.
+fn with_those_in_time(night: Night, chosen: [Int], ids: [Int], now: Minute) -> List<Int> {
+  all = chosen + ids
+  if ids.is_empty() { return all }
+  if not is_surely_late(night, all, now) and night.can_start_together(all, now) { return all }
+  if ids.size == 1 { return copy chosen }
 
-  var chosen = List<Int>()
-  for id in ids {
-    chosen.push(id)
-    if not night.can_start_together(chosen, now) { _ = chosen.pop() }
-  }
+  half = ids.size / 2
+  with_those_in_time(night, with_those_in_time(night, chosen, ids[..half], now), ids[half..], now)
+}
 
-  chosen
+// No retreat is shorter than its work would be if the crew shared it evenly.
+fn is_surely_late(night: Night, ids: [Int], now: Minute) -> Bool {
+  started = night.with_all_started(ids, now)
+  work = scope_of(started).going.sum(change => Int(change.minutes_to_undo(now)))
+  all_checked_at(started, now) + work.ceil_div(night.crew) > night.opening
 }
