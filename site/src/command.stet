@@ -5,8 +5,8 @@
 import ./change { Card, Change, Crew, Minute, Words, with_stage }
 import ./log { Entry, Override }
 import ./night {
-  Night, Refusal, adds_override, drops_nothing, marks_nothing, holds_the_plan, is_placed, is_started_from,
-  keeps_bases, restores_nothing, starts_nothing,
+  Night, Refusal, adds_override, drops_nothing, marks_nothing, holds_the_plan, is_placed,
+  is_started_from, keeps_bases, restores_nothing, starts_nothing,
 }
 import ./scope { scope_of }
 

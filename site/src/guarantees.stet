@@ -1,5 +1,6 @@
 // The harms that the rules are there to prevent, stated from outside the code that keeps them.
 import ./change { Change, Minute }
+import ./command { carry_out }
 import ./deadlines { last_safe_moment }
 import ./night { Night, unverified_base }
 import ./outlook { outlook_for, with_started }
@@ -64,5 +65,30 @@ pub fn start_by_is_true(night: Night, now: Minute, at: Size) -> ProofOnly<Bool> 
     shown.needs_override == is_refused
       and is_refused == (now > shown.start_by or change.is_irreversible() or is_slower_one_running)
       and (is_refused or last_safe == shown.last_safe)
+  )
+}
+
+// A press of "Start all that's ready" that was a slip costs nothing. This makes one and takes it
+// back, at any later time. Like the last, it's only here to be proved.
+pub fn press_can_be_taken_back(
+  night: Night,
+  seen_ready: List<Int>,
+  ids: List<Int>,
+  now: Minute,
+  later: Minute,
+) -> ProofOnly<Bool> {
+  claim result
+
+  var after = copy night
+  made = carry_out(edit after, :start_together(seen_ready, ids), now) catch _ {
+    return proof_only(true)
+  }
+
+  after.take_back(made else return proof_only(false), later) catch _ { return proof_only(false) }
+  (was, retreat) = (night.retreat(later), after.retreat(later))
+  proof_only(
+    after.has_board_of(night)
+      and (after.plan, after.list_plan) == (night.plan, night.list_plan)
+      and retreat == was
   )
 }

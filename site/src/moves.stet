@@ -48,7 +48,10 @@ pub fn start_ready(offer: Offer, click: PointerEvent) {
     return toasts.show("Nothing was started. {refusal_text(refusal)}", kind: :warning)
   }
 
-  toasts.show(started_text(offer), kind: if offer.starting == offer.ready { :success } else { :warning })
+  toasts.show(
+    started_text(offer),
+    kind: if offer.starting == offer.ready { :success } else { :warning },
+  )
   if click.click_count == 0 { Window.focus("card-{offer.starting[0]}") }
 }
 

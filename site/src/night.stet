@@ -3,8 +3,8 @@ import json { Json }
 
 import ./build_order { has_every_base, sort_for_building }
 import ./change {
-  Card, Change, Crew, Minute, Stage, Words, has_one_undo_each, is_in_build_order, is_staffed,
-  with_stage,
+  Card, Change, Crew, Minute, Stage, Words, are_undos_unhindered, has_one_undo_each,
+  is_in_build_order, is_staffed, with_stage,
 }
 import ./command { Receipt }
 import ./handover { handed_over, is_handover }

@@ -11,10 +11,24 @@ pub fn Night.is_ready(self, change: Change) -> Bool {
 // need one.
 pub fn Night.start_together(edit self, seen_ready: [Int], ids: [Int], now: Minute) {
   claim if fails { identical(self, old self) }
-  claim if succeeds { is_started_from(old @changes, @changes, ids, now) }
   claim if succeeds {
-    every id in ids { seen_ready.has(id) and @is_safe_with(id, now) }
+    is_started_from(old @changes, @changes, ids, now)
+      and logs_start_of(old self, self, ids, now)
+      and (@name, @opening, @crew) == old (@name, @opening, @crew)
+      and holds_the_plan(old self, self, now)
   }
+
+  // Everything running could fail its check and still be undone by opening.
+  claim if succeeds {
+    every id in ids { @is_safe_with(id, now) }
+  }
+
+  // It starts only cards that she saw, and only if those are still just the ones that are ready.
+  claim succeeds
+    == (are_the_ready(seen_ready, old @changes)
+      and ids.size > 0
+      and (every id in ids { seen_ready.has(id) })
+      and (old self).can_start_together(ids, now))
 
   if not @has_just_ready(seen_ready) { fail Refusal.ready_changed }
   if not ids.all(id => seen_ready.has(id)) { fail Refusal.wrong_stage }
@@ -27,6 +41,8 @@ pub fn Night.start_together(edit self, seen_ready: [Int], ids: [Int], now: Minut
   // As for one start, the sheet's plan has to be the one that they were judged by.
   @plan = revised(@plan, @list_plan, @changes, @crew, now)
   @revise_list_plan(now)
+
+  prove all_checked_at(@changes, now) + @retreat(now).length <= @opening
 }
 
 // Whether these are the ids of the ready cards, in any order.
@@ -44,11 +60,45 @@ pub fn Night.can_start_together(self, ids: [Int], now: Minute) -> Bool {
 }
 
 pub fn Night.with_all_started(self, ids: [Int], now: Minute) -> List<Change> {
+  claim result.size == @changes.size and every at, was in @changes {
+    result[at]
+      == if ids.has(was.id) and @is_ready(was) {
+        Change { ..was, stage: :running(now) }
+      } else {
+        was
+      }
+  }
+
+  claim is_in_build_order(result) and is_well_founded(result) and has_every_base(result)
+  claim are_undos_unhindered(result, @crew)
+
   @changes.map(change => if ids.has(change.id) and @is_ready(change) {
     Change { ..change, stage: :running(now) }
   } else {
     change
   })
+}
+
+// These are the ids of the waiting cards whose bases are all verified, and of no others.
+pub spec fn are_the_ready(ids: [Int], changes: [Change]) -> Bool {
+  (every id in ids { changes.any(change => change.id == id) }) and every change in changes {
+    ids.has(change.id)
+      == (change.stage is :waiting and every base in changes {
+        if change.card.builds_on.has(base.id) { base.stage is :verified(_, _) }
+      })
+  }
+}
+
+// The log has one more entry, at this minute, which names just these cards, with their titles.
+spec fn logs_start_of(before: Night, after: Night, ids: [Int], now: Minute) -> Bool {
+  after.log.size == before.log.size + 1
+    and after.log.last() is some(entry)
+    and entry.at == now
+    and entry.event is :started_together(cards)
+    and cards.map(card => card.id) == ids
+    and every card in cards {
+      before.changes.any(was => was.id == card.id and was.card.title == card.title)
+    }
 }
 
 // The cards with these ids have gone from waiting to running, and no other has changed.

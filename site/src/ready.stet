@@ -1,7 +1,7 @@
 // The cards that are ready, and which of them one press would start.
 import ./change { Minute }
-import ./forecast { Forecast }
-import ./night { Night }
+import ./forecast { Forecast, forecast_of }
+import ./night { Night, are_the_ready }
 import ./outlook { all_checked_at }
 import ./scope { scope_of }
 
@@ -11,9 +11,15 @@ pub data Offer { ready: List<Int>, starting: List<Int> }
 // The ready cards that the press leaves waiting, since they'd need an override.
 pub fn Offer.held_back(self) -> List<Int> { @ready.filter(id => not @starting.has(id)) }
 
-// `forecast` is the night's own, as of now.
 pub fn offer_for(night: Night, forecast: Forecast, now: Minute) -> Offer {
-  ready = forecast.running_order().map(slot => slot.change).filter(change => night.is_ready(change))
+  proved require forecast == forecast_of(night, now)
+  claim are_the_ready(result.ready, night.changes)
+  claim every id in result.starting { result.ready.has(id) }
+
+  order = forecast.running_order().map(slot => slot.change.id)
+  ready = night.changes
+    .filter(change => night.is_ready(change))
+    .sorted_by(change => order.find(change.id) else panic("a ready card is on the list"))
   reversible = ready.filter(change => not change.is_irreversible()).map(change => change.id)
   Offer {
     ready: ready.map(change => change.id),
@@ -29,6 +35,8 @@ pub fn offer_for(night: Night, forecast: Forecast, now: Minute) -> Offer {
 // Adds each of `ids` in turn, if it's in time with those before it. Planning a retreat is slow, and
 // this is done at every move, so it tries them all at once, and then by halves.
 fn with_those_in_time(night: Night, chosen: [Int], ids: [Int], now: Minute) -> List<Int> {
+  claim every id in result { chosen.has(id) or ids.has(id) }
+
   all = chosen + ids
   if ids.is_empty() { return all }
   if not is_surely_late(night, all, now) and night.can_start_together(all, now) { return all }

@@ -1,7 +1,6 @@
 import json
 
 import ./command { carry_out }
-import ./forecast { forecast_of }
 import ./samples { for_good, night_of, placed, random_list, scene_time, waiting }
 
 fn offer_at(night: Night, now: Minute) -> Offer { offer_for(night, forecast_of(night, now), now) }
