@@ -352,6 +352,13 @@ test "a card that's irreversible, unseen or not ready isn't started with others"
   expect night.start_together(seen, [1], 0) fails Refusal.ready_changed
 }
 
+test "a night isn't read if a card that started with others isn't named in the log" {
+  var night = night_of(1, [waiting(1, 10), waiting(2, 10)])
+  night.start_together([1, 2], [1, 2], 5)
+  (from, to) = each((`{"id":2,"title"`, `{"id":3,"title"`), (`"at":5`, `"at":6`))
+  expect json.try_decode<Night>(json.encode(night).replace(from, to)) is none
+}
+
 test "a start together counts as the night's first, for the edits that the sheet lists" {
   var night = night_of(1, [waiting(1, 10)])
   night.set_crew(2, 0)
