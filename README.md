@@ -114,8 +114,9 @@ names them in the running order, beside **Start all that's ready**. That's never
 2. **A card can't start without a recorded override if its retreat would run past opening.** It's
    proved that after any start, either all that's running could fail its check and the retreat would
    still end by opening, or the log has an override for that start, with the very minutes by which
-   it would be late. It's also proved that a reversible card whose bases are verified is refused for
-   no other reason, that no other move starts a waiting card, and that the night's log is only ever
+   it would be late. After "Start all that's ready" it's always the first, and none of its cards is
+   irreversible. It's also proved that Start refuses a reversible card whose bases are verified for no
+   other reason, that only those two moves start a waiting card, and that the night's log is only ever
    added to.
 3. **An irreversible change is never a step to undo.** That's proved of every retreat.
 
@@ -162,6 +163,16 @@ The list:
 - No command but Restore moves a deferred card, with or without an override, and Take back can't start it.
 - The list, the cut-off and the list times are as defined above, and the running order is sorted as it
   says. The finish is the end of the last check, given the soonest starts, which are only tested.
+
+Starting all that's ready:
+
+- The ready cards are just the waiting ones whose bases are all verified.
+- A press starts the cards that it asks for, at one minute, and changes no other card. One entry in the
+  log has that minute, and just those cards, with their titles.
+- It's accepted just when the cards that it gives as shown are still the ready ones, and it asks for one
+  or more of those, which together need no override. That the button gives what it showed is only tested.
+- Take back straight afterward is accepted, and leaves the cards, both plans and the retreat as they
+  would have been with no press.
 
 The moves and edits:
 
@@ -231,6 +242,9 @@ The page's handlers, including any that are added later:
   may be earlier than it need be.
 - **That on a list that fits, no start by its list time is late.** The tests go up to 37 cards.
 - That the clock alone moves no list time earlier.
+- **Which ready cards a press asks for,** and that they're named in the running order. On nights of eight
+  cards, it matched pressing Start on each in that order. On lists that fit, of up to 37, it started all
+  that were reversible.
 - **That a proposal is the best,** that there's none only when none would do, and the minutes still
   over. They matched a model that tries every choice, on nights of up to ten cards. Both go by the
   board's own cut-off, which may be earlier than it need be, as the last safe moment may.
@@ -279,6 +293,7 @@ It's all in site/src, where a view's styles and a file's tests are beside it.
 | The retreat | change, scope, search, plan, timetable, retreat, deadlines |
 | The night and its moves | night, night_plan, handover, command, outlook, build_order, log |
 | Tonight's list | tonight, forecast, proposal, trimming, night_list |
+| Starting all that's ready | ready, night_ready |
 | Proofs that span several files | guarantees, holding, following, and the top of app |
 | What's shown | standing, summary, chart, wording, times, columns |
 | The state | session, state, moves, spotlight, example |

@@ -73,6 +73,10 @@ view Terms() {
       "The last minute to start a change so that it, and all that's listed on top of it, is "
       "checked by the cut-off."
     </Term>
+    <Term word="Ready">
+      "On the list, with all its bases verified. One press starts all that's ready, apart from any "
+      "change that would need an override, and one Take back returns them to Waiting."
+    </Term>
     <Term word="Deferred">
       "Off the list, with all that's built on it. It can't start until it's restored."
     </Term>
