@@ -170,7 +170,8 @@ Starting all that's ready:
 - A press starts the cards that it asks for, at one minute, and changes no other card. One entry in the
   log has that minute, and just those cards, with their titles.
 - It's accepted just when the cards that it gives as shown are still the ready ones, and it asks for one
-  or more of those, which together need no override. That the button gives what it showed is only tested.
+  or more of those, which the board finds need no override together. That it never finds one needed when
+  Start wouldn't, on small nights, and that the button gives what it showed, are only tested.
 - Take back straight afterward is accepted, and leaves the cards, both plans and the retreat as they
   would have been with no press.
 
