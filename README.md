@@ -27,7 +27,8 @@ starts your own, as a rehearsal or on the real clock.
   **Decide by** is when its backout has to begin, with whatever was built on it going first.
 - The retreat beside the board is the order for undoing, by engineer. **Print** puts it on paper.
 - The timeline takes at most about a third of the screen. Past that, its work and its retreat scroll.
-- **Take back** mends a slip on the board, and the log keeps both the slip and the mending.
+- **Take back** mends a slip on the board, and the log keeps both the slip and the mending. It reaches
+  this tab's last 50 moves and edits, and forgets them at a reload or when another tab changes the night.
 
 The night is kept in the browser. **Save a copy** writes it to a file, with its log. If the
 browser's night can't be read, the page says so and offers to save its exact text. That text is never
@@ -114,10 +115,9 @@ names them in the running order, beside **Start all that's ready**. That's never
 2. **A card can't start without a recorded override if its retreat would run past opening.** It's
    proved that after any start, either all that's running could fail its check and the retreat would
    still end by opening, or the log has an override for that start, with the very minutes by which
-   it would be late. After "Start all that's ready" it's always the first, and none of its cards is
-   irreversible. It's also proved that Start refuses a reversible card whose bases are verified for no
-   other reason, that only those two moves start a waiting card, and that the night's log is only ever
-   added to.
+   it would be late. "Start all that's ready" never starts a card that's late or irreversible. It's
+   also proved that there's no third way to start a waiting card, that Start refuses a ready, reversible
+   card only for being late, and that a night's log is only ever added to.
 3. **An irreversible change is never a step to undo.** That's proved of every retreat.
 
 The owner has settled two points of rule 2:
@@ -140,26 +140,26 @@ The retreat:
 
 The deadlines:
 
-- That retreat ends exactly at opening if it's called at the last safe moment. It also ends by opening
+- The retreat ends exactly at opening if it's called at the last safe moment. It also ends by opening
   if every step waits for its "Begin by" on that same sheet. No "Decide by" is later than that of a
   change built on it.
-- From one minute to any later one, every step keeps its engineer and its turn with that engineer, and
-  no "Begin by" or "Decide by" gets earlier.
-- If the board says that there's time, and each step is begun in turn by its "Begin by" on the screen
-  and confirmed when its minutes are up, nothing is left to undo after opening. That's so on a night
-  of any size, even if those moves find shorter plans, and none of them is refused. It's proved a
-  minute and a move at a time, and supposes that no other move or edit is made meanwhile.
+- While only the clock moves, every step keeps its engineer and its turn with that engineer, and no
+  "Begin by" or "Decide by" gets earlier. A move or an edit can bring them forward.
+- Following the screen ends by opening, on a night of any size. That means setting out by the last safe
+  moment, beginning each step in turn by its "Begin by", confirming it when its minutes are up, and
+  making no other move or edit. None of those moves is refused. It's proved a minute and a move at a time.
 - Each card has the kind of deadline that its stage calls for. "Decide by" and "Finish by" come from
   its own step, and a card with no way back names an irreversible change that holds it.
 - "Start by" is opening, less the card's work and the retreat that there'd be with it and its bases
-  in place. A waiting card whose bases are verified asks for an override just when Start would: after
-  its "Start by", if it's irreversible, or if a slower change is running.
+  in place. A ready card shows Override just when Start would need one: if its "Start by" has passed,
+  if it's irreversible, or if a running change would be checked too late to undo them all. That's
+  proved of the time that the card shows now. While an undo is under way, the clock alone can move
+  "Start by" earlier.
 
 The list:
 
 - Deferring a proposal's cards leaves a list that fits or is empty, with just the minutes to spare that
-  it gave. It has no must-go card, and has all that's listed on top of its cards. That the press makes
-  that very move, and is refused if the proposal has changed, is only tested.
+  the proposal gave. A proposal has no must-go card, and has all that's listed on top of its cards.
 - No command but Restore moves a deferred card, with or without an override, and Take back can't start it.
 - The list, the cut-off and the list times are as defined above, and the running order is sorted as it
   says. The finish is the end of the last check, given the soonest starts, which are only tested.
@@ -167,13 +167,13 @@ The list:
 Starting all that's ready:
 
 - The ready cards are just the waiting ones whose bases are all verified.
-- A press starts the cards that it asks for, at one minute, and changes no other card. One entry in the
-  log has that minute, and just those cards, with their titles.
-- It's accepted just when the cards that it gives as shown are still the ready ones, and it asks for one
-  or more of those, which the board finds need no override together. That it never finds one needed when
-  Start wouldn't, on small nights, and that the button gives what it showed, are only tested.
-- Take back straight afterward is accepted, and leaves the cards, both plans and the retreat as they
-  would have been with no press.
+- A press starts only ready cards, all at one minute, and changes no other card. One entry in the log
+  has that minute, and just those cards, with their titles.
+- The button sends the numbers of the ready cards, and of those to start. The press goes through just
+  when the same numbers are still the ready ones, there's a card to start, and the board finds that
+  those cards need no override together.
+- Taking a press back straight afterward leaves the cards, both plans and the retreat as they would have
+  been with no press.
 
 The moves and edits:
 
@@ -188,25 +188,24 @@ The moves and edits:
 - A new crew is logged, and changes only the undos whose engineers have gone. Each keeps the work
   that was done on it, and is paused only if everyone else is busy. No move or edit leaves an undo
   counting down without one of the crew on it.
-- What's refused changes nothing. The night accepts each move, and adding or removing a card, whenever
-  its conditions are met. So it does an edit that keeps the card's bases, unless that marks an undo
-  that has begun as irreversible, or lacks an override that it needs. A form that's out of date is
-  refused before it gets that far.
+- What's refused changes nothing. Moving, adding or removing a card is accepted whenever its conditions
+  are met. An edit that keeps a card's bases is refused only if it marks the card irreversible once its
+  undo has begun, if it lacks an override that it needs, or if its form is out of date.
 - An undo begins only with a free engineer, who is the one that the sheet named if that one is free.
 - Take back restores the board from before an entry in this night's log, and only if the board is
-  still as that entry left it. All that it can bring back into the retreat is an undo that was
-  confirmed by mistake.
+  still as that entry left it. It never starts a waiting card. The only change that it can put back in
+  place is one whose undo was confirmed by mistake.
 
 The page's handlers, including any that are added later:
 
-- They can only ask for one of the commands in command.stet, and each of those keeps rule 2. A command
-  is judged by the device's clock or the rehearsal's, and a rehearsal's never goes back.
+- Apart from Take back, they can only move or edit a card by a command in command.stet, and each of
+  those keeps rule 2. A command is judged by the device's clock or the rehearsal's, and a rehearsal's
+  never goes back.
 - No command overwrites or removes a card, or changes the night's name or opening, unless it says
-  what was there. So a form that was open during another tab's edit is refused. That a form gives
-  what it showed when it opened is only tested.
-- They can't write to the saved night, or hand Take back a night of their own. They can replace the
-  whole night only from the New night form, with one in which nothing has started; with the example,
-  after a yes; or from the Open form, with a file that has been read.
+  what was there. So those forms are refused if another tab has changed the same thing meanwhile.
+- They can't write to the saved night directly, or hand Take back a night of their own. They can replace
+  the whole night in just three ways: with a new one in which nothing has started, with the example
+  after a yes, or with a file from the Open form. Those replace it whatever another tab has done.
 
 ### Where the proofs stop
 
@@ -219,8 +218,10 @@ The page's handlers, including any that are added later:
   opening, before or after. Rule 3 is about the card as it's marked now.
 - Taking back an unmarking asks for no new override. It restores the card as it was marked before.
 - The claims on handlers rest on Stet's experimental model of a page. They say which functions of
-  state.stet may save. That those few lines save what Session's methods gave them, and that a button
-  asks for the right command, is only tested.
+  state.stet may save. That those save the right night is only tested.
+- **No claim says that a button or a form acts on what you saw,** or that Take back is on offer. Those
+  are only tested. If the board changes while "Start all that's ready" or "Defer as proposed" is held
+  down, it acts on the new cards. That's a bug, which REVIEWS.md describes.
 - No claim says what's drawn. They end at the deadlines and steps that the views are given.
 
 ### Checked as it runs
@@ -232,8 +233,8 @@ The page's handlers, including any that are added later:
   That's proved of the moves, and checked on every call for a new or edited card.
 - A night that's read from a file or from the browser is refused if it breaks that rule, gives an
   engineer two undos, has an undo whose engineer isn't in its crew, has a change in place whose start
-  isn't in its log, or logs a late or irreversible start with no override. Those four are proved of
-  the nights that the board makes.
+  isn't in its log, or has a start that its log calls late or irreversible, with no override. The last
+  four are proved of the nights that the board makes.
 
 ### Only tested
 
@@ -243,15 +244,15 @@ The page's handlers, including any that are added later:
   may be earlier than it need be.
 - **That on a list that fits, no start by its list time is late.** The tests go up to 37 cards.
 - That the clock alone moves no list time earlier.
-- **Which ready cards a press asks for,** and that they're named in the running order. On nights of eight
+- **Which ready cards a press starts,** and that they're named in the running order. On nights of eight
   cards, it matched pressing Start on each in that order. On lists that fit, of up to 37, it started all
   that were reversible.
 - **That a proposal is the best,** that there's none only when none would do, and the minutes still
   over. They matched a model that tries every choice, on nights of up to ten cards. Both go by the
   board's own cut-off, which may be earlier than it need be, as the last safe moment may.
 - That on a list that fits, a card's bases have been verified by its list time, if each is when it's due.
-- Which change a card names as keeping it off the list, which must-go cards the page names, and that
-  the log names a proposal's cards.
+- Which change a card names as keeping it off the list, and which must-go cards the page names.
+- That "Defer as proposed" is refused just when the proposal has changed, and that the log names its cards.
 - That following the sheet, reading it afresh after each move and beginning each step as soon as it
   can, takes no longer than it said. The tests go up to eight changes.
 - That a paused undo's "Resume by" leaves time to finish it.
