@@ -66,3 +66,59 @@ names C3 and C2. Press the button, verify C1 in a second tab, and let go.
    C6, and the second puts that message above the first's.
 9. **Is a proposal that's a card too large good enough past ten cards?** On 29 of 1,500 nights of 11 to 16
    cards, it proposed two cards where one would have done.
+
+## 2027-01-09, a second review, of 4d352c6
+
+One new bug, which is rare and needs a rehearsal playing in a second tab. I found no way to break the
+brief's three rules. The code hasn't changed since the review above, so its bug and questions still stand.
+
+I looked where that review didn't, all on the built page in Chromium:
+
+- Some 12,000 random moves, edits, overrides, changes of crew and Take backs, on 201 nights of 4 to 22
+  cards. After each, the retreat and the deadlines *as drawn* kept rules that I wrote separately.
+- A killed browser, a frozen tab, the Back button, four unreadable nights in a row, and files that were
+  cut short, doubled or edited by hand.
+- Forms left open while another tab acts, shortcuts inside forms, held keys, dragging by keyboard, and
+  the limit of 50 Take backs.
+- The clocks going forward, six other languages and time zones, screens from 320 pixels wide, and the
+  print layout with a form open.
+
+### Bug: a rehearsal that's playing in one tab can erase what's done in another
+
+Open the ticket's five in two windows, and press Play in the second. Then act in the first, within a few
+milliseconds of a tick. Aiming at the tick, I saw (a) in 3 of 38 tries and (b) in 2 of 39. Without
+aiming, 2 of 1,080 presses of a card's flag were lost, on nights of 5 to 100 cards.
+
+**(a) A move and its entry in the log are lost.** Press "Start all that's ready".
+
+- Right: C3, C1 and C2 are running and logged, in both tabs and after a reload, as in the ticket's case 1.
+- Seen: the page says "Started C3, C1, and C2." But all five are waiting in both tabs, there's "Nothing
+  to undo", and the log is empty. There's no warning, and a reload doesn't bring the starts back.
+
+**(b) A new night is lost.** Begin a new night on the real clock.
+
+- Right: the board has the new night, and says "Live".
+- Seen: the form closes with no warning, and the board still has the old rehearsal, with its name and clock.
+
+### For the owner to decide
+
+10. **Should the sheet say that its numbers aren't the order of its deadlines?** Press in the five. Under
+    "Undo in this order", step 1 says "Begin by 05:30", and step 2, another engineer's, "Begin by 05:15".
+    A crew that waits for step 1's time, and then goes down the sheet, ends 15 minutes after opening.
+    The sheet's heading does give 05:15 as the last safe moment.
+11. **Should the printout say that the retreat is already late?** On that night at 05:30, the screen says
+    that it would end 15 minutes after opening. The paper gives the times with no warning, and doesn't
+    mark "Begin by 05:15" as passed, as the running order marks its own.
+12. **Should the log say when a card's bases change?** In the five, start C1, edit C4 to build on nothing,
+    and start C4. The retreat now undoes the two side by side, with C1 as step 1. The log says only
+    "Edited", and the sheet's list of edits leaves it out. Nothing shows that C4 was ever built on C1.
+13. **What should she do when an irreversible change fails its check?** Its only move is Verify. With C1
+    20/10/irreversible started at 01:00 and left running, and C2 20/10/20 on it, the page still says at
+    03:00 that the list fits, with 130 minutes to spare. The failure can't be logged.
+14. **Should "No way back since" give the time of the marking?** Start a card at 01:00, and mark it
+    irreversible at 03:00. It says "No way back since 01:00", though it was in the retreat until 03:00.
+15. **Is a last safe moment that's up to 10 minutes early good enough?** README.md names this gap. Another
+    search found a shorter retreat on 2 of 100 nights of 16 cards, and on 8 of 100 of 30 cards, by at most
+    10 minutes. It found none on 10 or 12 cards. That errs on the safe side, but could cost an override.
+16. **Should a new rehearsal begin paused?** Press Play, and then open a saved rehearsal. Its clock runs
+    on at once, and can't be wound back.
