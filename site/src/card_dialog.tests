@@ -1,6 +1,6 @@
 import test_tabs { css, open_tab, role }
 
-import ./reading { column, deadline, headline, on_card, sign_marking }
+import ./reading { column, deadline, headline, log_rows, on_card, open_five, sign_marking }
 
 with test_tabs
 
@@ -222,4 +222,37 @@ test "each field of minutes gives the range for a number outside it, and takes b
     tab.click("Save")
     expect tab.count(css("dialog")) == 0
   }
+}
+
+const pick_or_clear = "Pick a change from the list in “Builds on”, or clear the text there."
+
+test "a base that's typed but not picked stops a new card, until it's picked" {
+  tab = open_five()
+  tab.click("Add a change")
+  tab.type("Title", "Statements")
+  tab.type("Builds on", "C3")
+  if each(false, true) { tab.press("tab") }
+  tab.click("Save")
+  expect tab.texts(css("dialog .danger")) == [pick_or_clear]
+  expect tab.value("Title") == "Statements" and tab.value("Builds on") == "C3"
+  expect column(tab, "waiting") == "C1 C2 C3 C4 C5" and log_rows(tab) == []
+
+  tab.press_in("Builds on", "down")
+  tab.click(role(:option, "C3 Cards"))
+  tab.click("Save")
+  expect on_card(tab, 6, ".base") == "on C3"
+    and on_card(tab, 6, ".blocked") == "Waits for C3 to be verified"
+}
+
+test "it stops an edit too, but blank space doesn't" {
+  tab = open_five()
+  tab.click("Edit C4")
+  tab.type("Builds on", "no such thing")
+  tab.click("Save")
+  expect tab.texts(css("dialog .danger")) == [pick_or_clear]
+  expect tab.value("Builds on") == "no such thing" and log_rows(tab) == []
+
+  tab.type("Builds on", " ")
+  tab.click("Save")
+  expect tab.count(css("dialog")) == 0 and on_card(tab, 4, ".base") == "on C1"
 }

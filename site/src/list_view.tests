@@ -1,9 +1,8 @@
 import test_tabs { BrowserTab, css, open_tab, wait }
 
-import ./change { Change }
 import ./reading {
-  choose, clock, column, deadline, drop, fit, headline, list_time, list_times, newest_entry,
-  open_with, saved_copy, toast,
+  choose, clock, column, deadline, drop, fit, headline, list_time, list_times, log_rows, newest_entry,
+  open_five, open_with, saved_copy, toast,
 }
 import ./samples { for_good, night_text, rehearsal_text, waiting }
 import ./times { wall_minute }
@@ -196,21 +195,7 @@ fn ready(tab: BrowserTab) -> Text {
   said
 }
 
-fn open_five() -> BrowserTab {
-  var changes: List<Change> = [
-    waiting(1, 20, make: 30),
-    waiting(2, 30),
-    waiting(3, 25, make: 40, check: 20),
-    waiting(4, 15, on: [1]),
-    waiting(5, 10, on: [2, 3], make: 10),
-  ]
-  for at, title in ["Hub", "Ledger", "Cards", "Portal", "Fraud"] { changes[at].card.title = title }
-  open_with(rehearsal_text(2, changes, 60))
-}
-
 const five_started = "01:00 Started with one press C3 Cards, C1 Hub, and C2 Ledger"
-
-fn log_rows(tab: BrowserTab) -> List<Text> { tab.texts(css("#log tbody tr")) }
 
 fn activities(tab: BrowserTab) -> List<Text> { tab.texts(css("#column-running .activity")) }
 

@@ -1,12 +1,28 @@
 // What the page tests share. Each opens the example, at 01:30 with opening at 06:00.
 import test_tabs { BrowserTab, css, open_tab }
 
+import ./change { Change }
+import ./samples { rehearsal_text, waiting }
+
 // A tab in a browser that has this text as its saved night.
 pub fn open_with(saved: Str) -> BrowserTab {
   tab = open_tab("/")
   tab.store(:unsent, "backout-board", saved)
   tab.reload()
   tab
+}
+
+// Two engineers at 01:00. C4 is on C1, and C5 on C2 and C3.
+pub fn open_five() -> BrowserTab {
+  var changes: List<Change> = [
+    waiting(1, 20, make: 30),
+    waiting(2, 30),
+    waiting(3, 25, make: 40, check: 20),
+    waiting(4, 15, on: [1]),
+    waiting(5, 10, on: [2, 3], make: 10),
+  ]
+  for at, title in ["Hub", "Ledger", "Cards", "Portal", "Fraud"] { changes[at].card.title = title }
+  open_with(rehearsal_text(2, changes, 60))
 }
 
 // The text of the parts of one card that match a selector.
@@ -49,6 +65,8 @@ pub fn sign_marking(tab: BrowserTab, id: Int) {
 }
 
 pub fn headline(tab: BrowserTab) -> Text { tab.texts(css(".verdict p")).join(" ") }
+
+pub fn log_rows(tab: BrowserTab) -> List<Text> { tab.texts(css("#log tbody tr")) }
 
 pub fn newest_entry(tab: BrowserTab) -> Text { tab.texts(css("#log tbody tr"))[0] }
 
