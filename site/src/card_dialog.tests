@@ -1,4 +1,4 @@
-import test_tabs { css, open_tab, role }
+import test_tabs { BrowserTab, css, open_tab, role }
 
 import ./reading { column, deadline, headline, log_rows, on_card, open_five, sign_marking }
 
@@ -255,4 +255,67 @@ test "it stops an edit too, but blank space doesn't" {
   tab.type("Builds on", " ")
   tab.click("Save")
   expect tab.count(css("dialog")) == 0 and on_card(tab, 4, ".base") == "on C1"
+}
+
+// Presses Save on C6's form. What was typed has to be on the card, or still there with a reason.
+fn save_and_find(tab: BrowserTab, typed: [(Str, Str)]) {
+  tab.press_in("Save", "enter")
+  if tab.count(css("dialog")) == 0 {
+    tab.click("Edit C6")
+  } else {
+    expect tab.count(css("dialog .danger, dialog input:invalid")) > 0
+  }
+
+  for (field, text) in typed { expect tab.value(field) == text }
+  tab.click("Cancel")
+}
+
+const typings: List<(Str, Str)> = [
+  ("Title", "Renamed"),
+  ("System", "Phones"),
+  ("Minutes to make", "91"),
+  ("Minutes to check", "soon"),
+  ("Minutes to undo", "1.5"),
+  ("How to undo it", "Ring Bo."),
+  ("Builds on", "C3 Rotate certificates"),
+]
+
+test "Save either stores what's in each field, or keeps it and says why" {
+  set_time_limit(120s)
+  tab = open_tab("/")
+  for (field, text) in typings {
+    tab.click("Edit C6")
+    expect tab.count(css("dialog textarea, dialog input:not([role=switch])")) == typings.size
+    tab.type(field, text)
+    save_and_find(tab, [(field, text)])
+  }
+}
+
+test "whatever another tab does to the card, its form loses nothing that was typed" {
+  set_time_limit(120s)
+  steps = each<List<Str>>(["Start C6"], ["Defer C6"], ["Edit C6", "Remove"])
+  typed = typings.filter(((field, _)) => not field.starts_with("Minutes"))
+  (tab, other) = (open_tab("/"), open_tab("/"))
+  tab.click("Edit C6")
+  for (field, text) in typed { tab.type(field, text) }
+  for step in steps { other.click(step) }
+  save_and_find(tab, typed)
+}
+
+test "what's left in “Builds on” stops Save just when it's more than blank space" {
+  set_time_limit(120s)
+  tab = open_five()
+  for (key, text, is_saved, bases) in [
+    ("enter", " c2 ", false, "on C1"),
+    ("escape", "\u{a0}\u{3000} ", true, "on C1"),
+    ("enter", "", true, "on C1 on C3"),
+  ] {
+    tab.click("Edit C4")
+    tab.type("Builds on", "C3")
+    tab.press(key)
+    if not text.is_empty() { tab.type("Builds on", text) }
+    tab.press_in("Title", "enter")
+    expect (tab.count(css("dialog")) == 0) == is_saved and on_card(tab, 4, ".base") == bases
+    if not is_saved { tab.click("Cancel") }
+  }
 }
