@@ -22,6 +22,8 @@ The page opens on an example, with a clock that you move yourself. **Night → B
 starts your own, as a rehearsal or on the real clock.
 
 - Write a card for each change: the minutes to make, check and undo it, and what it builds on.
+  A base has to be picked from the list. While **Builds on** holds any other text but blank space, Save
+  saves nothing, and says so. The form keeps what's typed even if another tab starts or removes the card.
 - Move cards through Waiting, Running, Verified and Backed out, by their buttons or by dragging.
 - Each card shows its deadline. **Start by** leaves time to make it, check it and undo everything.
   **Decide by** is when its backout has to begin, with whatever was built on it going first.

@@ -12,20 +12,22 @@ import ./state
 import ./wording { refusal_text, tag }
 
 // An edit that needs an override is only kept here, until it's signed for or canceled.
-type Subject = new_card | existing(id: Int) | unsigned(id: Int, seen: Card, card: Card)
+type Subject = new_card | existing(Change) | unsigned(id: Int, seen: Card, card: Card)
 
 var subject: Subject? = none
 
 pub fn write_new_card() { @subject = :new_card }
 
-pub fn edit_card(id: Int) { @subject = :existing(id) }
+pub fn edit_card(change: Change) { @subject = :existing(change) }
 
 pub view CardDialog() {
   match @subject {
     some(:new_card) => <CardForm change={none} key="new"/>
-    some(:existing(id)) => if state.night.find(id) is some(change) {
-      <CardForm change={copy change} key={id}/>
-    }
+    // If another tab removes the card, the form stays, and Save says what has happened.
+    some(:existing(opened)) => <CardForm
+      change={copy (state.night.find(opened.id) else opened)}
+      key={opened.id}
+    />
     some(:unsigned(id, seen, card)) => <UnsignedEdit id={id} seen={seen} card={card} key={id}/>
     none => {}
   }
@@ -57,6 +59,7 @@ view CardForm(change: Change?) {
   var is_irreversible = @card.way_back is :irreversible
   var undo_note = @card.undo_note
   var builds_on = @card.builds_on
+  var unpicked = ""
   var problem = ""
 
   fn written() -> Card? {
@@ -78,7 +81,9 @@ view CardForm(change: Change?) {
   }
 
   fn submit() {
-    @problem = if written() is some(finished) {
+    @problem = if has_words(@unpicked) {
+      "Pick a change from the list in “Builds on”, or clear the text there."
+    } else if written() is some(finished) {
       save(change?.id, @card, finished)
     } else if is_out_of_range(@make)
         or is_out_of_range(@check)
@@ -113,7 +118,7 @@ view CardForm(change: Change?) {
       } else {
         <label>"How to undo it" <textarea value={edit @undo_note}></textarea></label>
       }
-      <Bases change={change} ids={edit @builds_on}/>
+      <Bases change={change} ids={edit @builds_on} search={edit @unpicked}/>
       if not @problem.is_empty() { <p class="alert danger" role="alert">{@problem}</p> }
       <footer>
         if change is some(it) and not it.is_in_place() {
@@ -171,15 +176,17 @@ fn remove(id: Int, seen: Card) -> Text {
   ""
 }
 
-view Bases(change: Change?, edit ids: List<Int>) {
-  var search = ""
+fn has_words(text: Str) -> Bool { not unicode.trim(text).is_empty() }
 
+// `search` is what has been typed in the field, and not picked.
+view Bases(change: Change?, edit ids: List<Int>, edit search: Text) {
   live chosen = @ids.filter_map(id => state.night.find(id).map(base => option_for(base)))
   live offered = possible_bases(change)
     .map(base => option_for(base))
     .filter(it => text_search.contains(it.label, @search))
 
-  if change is some(it) and it.is_in_place() {
+  // If another tab starts the card, the field stays until what's typed in it has been dealt with.
+  if change is some(it) and it.is_in_place() and not has_words(@search) {
     names = if @chosen.is_empty() { "nothing" } else { @chosen.map(base => base.label).join(", ") }
     <p class="muted">"It was built on {names}. That can't change while it's in place."</p>
   } else {

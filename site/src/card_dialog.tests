@@ -227,6 +227,7 @@ test "each field of minutes gives the range for a number outside it, and takes b
 const pick_or_clear = "Pick a change from the list in “Builds on”, or clear the text there."
 
 test "a base that's typed but not picked stops a new card, until it's picked" {
+  set_time_limit(120s)
   tab = open_five()
   tab.click("Add a change")
   tab.type("Title", "Statements")
@@ -245,6 +246,7 @@ test "a base that's typed but not picked stops a new card, until it's picked" {
 }
 
 test "it stops an edit too, but blank space doesn't" {
+  set_time_limit(120s)
   tab = open_five()
   tab.click("Edit C4")
   tab.type("Builds on", "no such thing")

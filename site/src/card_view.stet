@@ -55,7 +55,7 @@ pub view CardView(standing: Standing) {
         class="ghost icon small pencil"
         aria-label="Edit {tag(@change.id)}"
         data-tip="Edit"
-        on.click={edit_card(@change.id)}
+        on.click={edit_card(@change)}
       >
         <Icon name={icons.pencil}/>
       </button>

@@ -1,8 +1,8 @@
 import test_tabs { BrowserTab, css, open_tab, wait }
 
 import ./reading {
-  choose, clock, column, deadline, drop, fit, headline, list_time, list_times, log_rows, newest_entry,
-  open_five, open_with, saved_copy, toast,
+  choose, clock, column, deadline, drop, fit, headline, list_time, list_times, log_rows,
+  newest_entry, open_five, open_with, saved_copy, toast,
 }
 import ./samples { for_good, night_text, rehearsal_text, waiting }
 import ./times { wall_minute }
