@@ -1,6 +1,8 @@
-import test_tabs { BrowserTab, css, open_tab, wait }
+import test_tabs { BrowserTab, TabStorageArea, css, open_tab, wait }
 
-import ./reading { choose, clock, deadline, drop, open_with, saved_copy }
+import ./reading {
+  choose, clock, column, deadline, drop, log_rows, open_five, open_with, saved_copy,
+}
 import ./samples { night_text, placed, rehearsal_text, side_by_side }
 
 with test_tabs
@@ -98,5 +100,55 @@ test "two tabs that both make moves keep one plan between them" {
   for at, move in moves {
     [first, second][at % 2].click(move)
     expect sheet(first) == sheet(second)
+  }
+}
+
+fn tick(tab: BrowserTab) {
+  tab.click("Play")
+  wait(600ms)
+  tab.click("Pause")
+}
+
+// A browser has no lock on its storage. So another window can read it just before these steps, and
+// save its tick just after them.
+fn at_a_tick(tab: BrowserTab, steps: fn()) {
+  other = open_tab("/", browser: "a moment behind")
+  areas = [TabStorageArea.local, :unsent]
+  for area in areas {
+    for key in tab.stored_keys(area) { other.store(area, key, tab.stored(area, key)) }
+  }
+
+  tick(other)
+  var writes = List<(TabStorageArea, Text)>()
+  for area in areas {
+    for key in other.stored_keys(area) {
+      if other.stored(area, key) != tab.stored(area, key) { writes.push((area, key)) }
+    }
+  }
+
+  steps()
+  for (area, key) in writes { tab.store(area, key, other.stored(area, key)) }
+}
+
+test "a press that's made just at another window's tick is kept" {
+  tab = open_five()
+  at_a_tick(tab, () => tab.click("Start all that's ready"))
+  for it in [tab, open_tab("/")] {
+    expect column(it, "running") == "C1 C2 C3" and log_rows(it).size == 1 and clock(it) == "01:01"
+  }
+}
+
+test "so is a new night on the real clock" {
+  tab = open_five()
+  at_a_tick(tab, () => {
+    choose(tab, "Begin a new night…")
+    tab.type("Name", "The real one")
+    tab.click("Begin the night")
+  })
+
+  for it in [tab, open_tab("/")] {
+    expect it.texts(css("h1")) == ["The real one"]
+      and it.is_visible("Live")
+      and clock(it) == "09:00"
   }
 }
