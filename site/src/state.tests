@@ -152,3 +152,32 @@ test "so is a new night on the real clock" {
       and clock(it) == "09:00"
   }
 }
+
+test "whatever is done at another window's tick, the saved night is as that left it" {
+  set_time_limit(120s)
+  steps = each<List<Str>>(
+    ["Verify C1"],
+    ["Take back"],
+    ["Must go tonight C2"],
+    ["One engineer more"],
+    ["Edit C2", "Irreversible", "Save"],
+    ["Night", "Load the example", "Replace"],
+  )
+  tab = open_five()
+  tab.click("Start C1")
+  before = tab.stored(:unsent, "backout-board")
+  var after: Text? = none
+  at_a_tick(tab, () => {
+    for step in steps { tab.click(step) }
+    after = tab.stored(:unsent, "backout-board")
+  })
+
+  expect after != before and tab.stored(:unsent, "backout-board") == after
+  expect clock(open_tab("/")) == clock(tab)
+}
+
+test "nor does a tick put the clock back" {
+  tab = open_five()
+  at_a_tick(tab, () => tab.click("+5 min"))
+  expect clock(tab) == "01:05" and clock(open_tab("/")) == "01:05"
+}
