@@ -30,11 +30,20 @@ starts your own, as a rehearsal or on the real clock.
 - The retreat beside the board is the order for undoing, by engineer. **Print** puts it on paper.
 - The timeline takes at most about a third of the screen. Past that, its work and its retreat scroll.
 - **Take back** mends a slip on the board, and the log keeps both the slip and the mending. It reaches
-  this tab's last 50 moves and edits, and forgets them at a reload or when another tab changes the night.
+  this tab's last 50 moves and edits, and forgets them at a reload or when another tab changes the night
+  or moves its clock.
 
 The night is kept in the browser. **Save a copy** writes it to a file, with its log. If the
 browser's night can't be read, the page says so and offers to save its exact text. That text is never
 erased, and stays on offer as **Night → Save each unreadable night**.
+
+A rehearsal's time is saved apart from its night, so moving the clock never undoes a move, an edit or a
+new night, in any tab. Tabs, reloads and saved copies agree on the time. There are some limits:
+
+- **If two tabs each make a move or an edit within a few milliseconds, one may be lost, with no warning.**
+  A browser has no lock on its storage. That goes for replacing the night, and for ordering cards, too.
+- A browser that's killed may lose its last minute of ticks. The clock never goes back past the last move.
+- The example isn't saved until a move or an edit. Until then, it begins afresh after each real 06:00.
 
 ## The board holds to its plan
 

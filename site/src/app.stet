@@ -23,11 +23,12 @@ import ./times
 import ./top_bar { TopBar }
 
 // No handler can go round the rules. Only these few functions write to the browser's storage.
-// Moving the clock isn't one of them, since a night that it saved could be out of date.
+// Moving the clock saves only the time, since a night that it saved could be out of date.
 claim never uses Storage.set except [
   state.change_night,
   state.take_back,
   state.reorder,
+  state.save_clock,
   state.replace_session,
   state.plan_old_night,
 ]

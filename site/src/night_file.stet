@@ -6,8 +6,9 @@ import widgets/dialog
 
 import ./state
 
+// Whoever opens it gives it an id of its own.
 pub fn save_copy() {
-  Files.download(File([json.encode(state.session)], "{state.night.name}.json"))
+  Files.download(File([json.encode(state.session.with_id(""))], "{state.night.name}.json"))
 }
 
 pub fn save_unreadable() {

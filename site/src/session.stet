@@ -1,5 +1,7 @@
 // All that the page saves: the night, its clock and the order of its cards.
+import codec
 import json { Json }
+import sha256
 
 import ./change { Minute, Words }
 import ./command { Command, Receipt, carry_out, keeps_the_rules }
@@ -8,13 +10,20 @@ import ./night { Night, afresh }
 // In a rehearsal the clock moves only when it's told to. On the real night it's the device's.
 pub type Timekeeping = rehearsal(now: Minute) | real
 
+// How far the rehearsal of one night has got. It's saved apart from the night, so that a tick never
+// has to write that.
+pub data Reading { night_id: Text = "", now: Minute = 0 }
+
 // `card_order` has ids, from the top of a column down. A card that it leaves out comes last.
 pub type Session {
   pub readonly night: Night,
   pub readonly clock: Timekeeping,
   pub card_order: List<Int> = [],
   pub readonly is_example: Bool = false,
+  // It's new each time that the night is replaced, even by a copy of itself.
+  pub readonly night_id: Text = "",
 }
+  claim every method { @night_id == old @night_id }
   claim every method except [obey, take_back, plan_old_night] { identical(@night, old @night) }
   // A clock can't be wound back to let a start through, or swapped for another kind.
   claim every method {
@@ -26,10 +35,20 @@ pub type Session {
   }
 
 pub Timekeeping is Json
+pub Reading is Json
 pub Session is Json
 
+// An older build saved no id. Its night is known by its text, on which every tab agrees.
+pub fn read_session(text: Str) -> Session? {
+  session = try json.try_decode<Session>(text)
+  if not session.night_id.is_empty() { return session }
+  session.with_id(codec.hex(sha256.sha256(text)))
+}
+
+pub fn Session.with_id(self, night_id: Str) -> Session { Session { ..self, night_id } }
+
 pub fn Session.example(night: Night, now: Minute) -> Session {
-  Session { night, clock: :rehearsal(now), is_example: true }
+  Session { night, clock: :rehearsal(now), is_example: true, night_id: "example {now}" }
 }
 
 // Another night, in which nothing has happened yet.
@@ -102,4 +121,20 @@ pub fn Session.advance(edit self, minutes: Int) {
   if @clock is :rehearsal(now) and minutes > 0 and Minute.of(now + minutes) is some(later) {
     @clock = :rehearsal(later)
   }
+}
+
+pub fn Session.reading(self) -> Reading? {
+  :rehearsal(now) = @clock else return none
+  Reading { night_id: @night_id, now }
+}
+
+// A reading that's left from another night, or that this one has passed, counts for nothing.
+pub fn Session.catch_up(edit self, reading: Reading) {
+  claim if reading.night_id == @night_id and old @clock is :rehearsal(was) {
+    @clock == :rehearsal(max(was, reading.now))
+  } else {
+    @clock == old @clock
+  }
+
+  if reading.night_id == @night_id and @clock is :rehearsal(now) { @advance(reading.now - now) }
 }

@@ -1,5 +1,6 @@
 // The session that's on the board, and what follows from it.
 import json
+import page
 import storage
 import extra/sortable
 import extra/undo
@@ -11,7 +12,7 @@ import ./example { example_session }
 import ./forecast { forecast_of }
 import ./proposal { advice_for }
 import ./ready { offer_for }
-import ./session { Session, Timekeeping }
+import ./session { Reading, Session, Timekeeping, read_session }
 import ./standing
 import ./times { next_dawn, wall_minute }
 import ./tonight
@@ -22,13 +23,25 @@ var wall = wall_minute()
 var example = example_session(next_dawn(wall_minute()))
 var history = undo.History<Receipt?>.new(max_steps: 50)
 
+// Where this tab last put a rehearsal's clock.
+var moved_to = Reading {}
+
 // Once another tab has changed the night, taking back would erase that tab's work too.
-live saved = storage.slot(saved_key, @example, area: :unsent, on.outside_change: @history.clear())
+live saved = storage.slot(
+  saved_key,
+  @example,
+  from_text: read_session,
+  area: :unsent,
+  on.outside_change: @history.clear(),
+)
+
+// This isn't in :unsent, where each write also backs up the night, as this tab last heard of it.
+live clock = storage.slot("backout-clock", Reading {}, on.outside_change: hear_clock())
 
 // Whether this browser has a night that can't be read, either in the slot or set aside.
 pub var has_unreadable = false
 
-pub live session = @saved.value
+pub live session = caught_up(@saved.value, @clock.value)
 pub live night = @session.night
 pub live now = @session.now(@wall)
 pub live retreat = @night.retreat(@now)
@@ -44,6 +57,11 @@ pub live forecast = forecast_of(@night, @now)
 pub live advice = advice_for(@night, @now)
 pub live offer = offer_for(@night, @forecast, @now)
 pub live left_off = tonight.left_off(@night.changes)
+
+fn caught_up(take session: Session, reading: Reading) -> Session {
+  session.catch_up(reading)
+  session
+}
 
 task follow_the_clock {
   run while @session.clock is :real
@@ -71,28 +89,41 @@ pub fn unreadable_nights() -> List<Text> {
 task plan_old_night {
   run while not (@night.is_planned() and @night.is_list_planned())
 
-  minute = wall_minute()
-  @saved.change(it => it.plan_old_night(minute))
+  (minute, reading) = (wall_minute(), latest_reading())
+  @saved.change(it => {
+    it.catch_up(reading)
+    it.plan_old_night(minute)
+  })
 }
 
 // Every change to the night goes through here. The clock is read afresh, since a tab that has been
 // asleep mustn't judge a start by the time at which it dozed off.
 pub fn change_night(command: Command) {
-  minute = wall_minute()
+  (minute, reading) = (wall_minute(), latest_reading())
   @wall = minute
-  receipt = @saved.change(it => it.obey(command, minute))
+  receipt = @saved.change(it => {
+    it.catch_up(reading)
+    it.obey(command, minute)
+  })
+
   if receipt is not none { @history.record(receipt) }
 }
 
 // Returns false if there's nothing to take back.
 pub fn take_back() -> Bool {
   @saved.read_again()
+  reading = latest_reading()
   var latest: Receipt? = none
   @history.undo(edit latest)
   receipt = latest else return false
 
   minute = wall_minute()
-  @saved.change(it => it.take_back(receipt, minute)) catch _ { return false }
+  @saved.change(it => {
+    it.catch_up(reading)
+    it.take_back(receipt, minute)
+  }) catch _ {
+    return false
+  }
 
   true
 }
@@ -103,7 +134,30 @@ pub fn reorder(move: sortable.Move<Int>) {
   @saved.change(it => it.card_order = copy ids)
 }
 
-pub fn advance(minutes: Int) { @saved.change(it => it.advance(minutes)) }
+pub fn advance(minutes: Int) {
+  @saved.read_again()
+  var later = caught_up(@saved.value, latest_reading())
+  later.advance(minutes)
+  if later.reading() is some(reading) { save_clock(reading) }
+}
+
+fn latest_reading() -> Reading {
+  @clock.read_again()
+  @clock.value
+}
+
+fn save_clock(reading: Reading) {
+  @moved_to = reading
+  @clock.set(reading)
+}
+
+// Another tab has moved the clock. If its tick crossed with a longer step here, that's saved again.
+fn hear_clock() {
+  @history.clear()
+  if @clock.value.night_id == @moved_to.night_id and @clock.value.now < @moved_to.now {
+    save_clock(@moved_to)
+  }
+}
 
 pub fn begin_night(name: Words, opening: Minute, clock: Timekeeping, keeps_cards: Bool) {
   replace_session(@session.next(name, opening, clock, keeps_cards))
@@ -117,8 +171,11 @@ pub fn open_saved(text: Str) -> Bool {
   true
 }
 
+// It's planned before it's saved, or every tab that heard of it would plan it and save it again.
 fn replace_session(session: Session) {
   @wall = wall_minute()
-  @saved.set(session)
+  var next = session.with_id(page.uuid())
+  next.plan_old_night(@wall)
+  @saved.set(next)
   @history.clear()
 }

@@ -181,3 +181,56 @@ test "nor does a tick put the clock back" {
   at_a_tick(tab, () => tab.click("+5 min"))
   expect clock(tab) == "01:05" and clock(open_tab("/")) == "01:05"
 }
+
+test "a night that replaces a rehearsal has its own time, even if it's a copy of that one" {
+  (tab, second) = (open_five(), open_tab("/"))
+  text = saved_copy(tab)
+  for opener in [tab, second, tab] {
+    tab.click("+5 min")
+    expect clock(second) == "01:05"
+    choose(opener, "Open a saved night…")
+    drop(opener, text)
+    expect clock(tab) == "01:00" and clock(second) == "01:00"
+  }
+}
+
+test "an older build's night keeps its time through reloads and moves, and passes it to no other" {
+  tab = open_five()
+  for step in ["+5 min", "Start C1", "+5 min"] {
+    tab.click(step)
+    tab.reload()
+  }
+
+  expect clock(tab) == "01:10" and log_rows(tab) == ["01:05 Started C1 Hub"]
+  for now in [30, 31] {
+    other = open_with(rehearsal_text(1, [], now))
+    expect clock(other) == "00:{now}"
+    other.click("+5 min")
+  }
+}
+
+test "a move is made at the time that another tab has set, even if this one hasn't heard" {
+  (tab, second) = (open_five(), open_tab("/"))
+  tab.click("+5 min")
+  later = (tab.stored(:local, "backout-clock") else "").replace(`"now":65`, `"now":70`)
+  tab.store(:local, "backout-clock", later, is_heard: false)
+  tab.click("Start C1")
+  expect log_rows(second) == ["01:10 Started C1 Hub"] and clock(second) == "01:10"
+}
+
+test "this tab's clock leaves Take back on offer, and another tab's doesn't" {
+  (tab, second) = (open_five(), open_tab("/"))
+  for step in ["Start C1", "Start C2", "+5 min", "Take back"] { tab.click(step) }
+  expect log_rows(tab)[0].starts_with("01:05 Taken back") and tab.is_enabled("Take back")
+  second.click("+5 min")
+  expect tab.is_disabled("Take back")
+}
+
+test "with storage full, the clock still moves, and undoes no move" {
+  tab = open_five()
+  tab.click("+5 min")
+  tab.set_storage_full(true)
+  for step in ["Start C1", "+5 min", "Start C2", "+5 min"] { tab.click(step) }
+  expect clock(tab) == "01:15"
+    and log_rows(tab) == ["01:10 Started C2 Ledger", "01:05 Started C1 Hub"]
+}
