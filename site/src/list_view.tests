@@ -1,8 +1,8 @@
 import test_tabs { BrowserTab, css, open_tab, wait }
 
 import ./reading {
-  choose, clock, column, deadline, drop, fit, headline, list_time, list_times, log_rows,
-  newest_entry, open_five, open_with, saved_copy, toast,
+  choose, clock, column, deadline, deferred, drop, fit, headline, list_time, list_times, log_rows,
+  newest_entry, open_five, open_six, open_with, saved_copy, toast,
 }
 import ./samples { for_good, night_text, rehearsal_text, waiting }
 import ./times { wall_minute }
@@ -121,14 +121,6 @@ test "thirty changes all go in, if each is started as its list time comes" {
 }
 
 fn advice(tab: BrowserTab) -> Text { tab.texts(css(".tonight .advice")).join(" ") }
-
-fn deferred(tab: BrowserTab) -> Text { tab.texts(css(".deferred .about > b")).join(" ") }
-
-fn open_six() -> BrowserTab {
-  open_with(
-    rehearsal_text(1, List.filled_by(6, at => waiting(at + 1, 45, make: 40, check: 20)), 120)
-  )
-}
 
 test "there's no proposal if a must-go card needs all of the list" {
   tab = open_chain(95)

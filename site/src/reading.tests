@@ -1,5 +1,5 @@
 // What the page tests share. Each opens the example, at 01:30 with opening at 06:00.
-import test_tabs { BrowserTab, css, open_tab }
+import test_tabs { BrowserTab, css, open_tab, wait }
 
 import ./change { Change }
 import ./samples { rehearsal_text, waiting }
@@ -25,6 +25,13 @@ pub fn open_five() -> BrowserTab {
   open_with(rehearsal_text(2, changes, 60))
 }
 
+// One engineer at 02:00, with time for four of them.
+pub fn open_six() -> BrowserTab {
+  open_with(
+    rehearsal_text(1, List.filled_by(6, at => waiting(at + 1, 45, make: 40, check: 20)), 120)
+  )
+}
+
 // The text of the parts of one card that match a selector.
 pub fn on_card(tab: BrowserTab, id: Int, selector: Str) -> Text {
   tab.texts(css("#card-{id} {selector}")).join(" ")
@@ -45,6 +52,8 @@ pub fn fit(tab: BrowserTab) -> Text { tab.texts(css(".tonight .fit")).join(" ") 
 pub fn column(tab: BrowserTab, name: Str) -> Text {
   tab.texts(css("#column-{name} .about > b")).join(" ")
 }
+
+pub fn deferred(tab: BrowserTab) -> Text { tab.texts(css(".deferred .about > b")).join(" ") }
 
 // The newest toast.
 pub fn toast(tab: BrowserTab) -> Text { tab.texts(css(".toast")).first() else "" }
@@ -71,6 +80,13 @@ pub fn log_rows(tab: BrowserTab) -> List<Text> { tab.texts(css("#log tbody tr"))
 pub fn newest_entry(tab: BrowserTab) -> Text { tab.texts(css("#log tbody tr"))[0] }
 
 pub fn clock(tab: BrowserTab) -> Text { tab.texts(css(".clock strong")).join(" ") }
+
+// Plays one minute.
+pub fn tick(tab: BrowserTab) {
+  tab.click("Play")
+  wait(600ms)
+  tab.click("Pause")
+}
 
 pub fn skip_through(tab: BrowserTab, times: [Str]) {
   for time in times { tab.click("Skip to {time}") }

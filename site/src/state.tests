@@ -1,7 +1,7 @@
 import test_tabs { BrowserTab, TabStorageArea, css, open_tab, wait }
 
 import ./reading {
-  choose, clock, column, deadline, drop, log_rows, open_five, open_with, saved_copy,
+  choose, clock, column, deadline, drop, log_rows, open_five, open_with, saved_copy, tick,
 }
 import ./samples { night_text, placed, rehearsal_text, side_by_side }
 
@@ -101,12 +101,6 @@ test "two tabs that both make moves keep one plan between them" {
     [first, second][at % 2].click(move)
     expect sheet(first) == sheet(second)
   }
-}
-
-fn tick(tab: BrowserTab) {
-  tab.click("Play")
-  wait(600ms)
-  tab.click("Pause")
 }
 
 // A browser has no lock on its storage. So another window can read it just before these steps, and
