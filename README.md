@@ -85,7 +85,7 @@ When the list doesn't fit, the page proposes cards to defer, and one press defer
   or anything under one. If leaving off all the rest isn't enough, there's no proposal.
 - It has the fewest cards, then leaves the most minutes to spare, and then has the highest numbers.
   **That's only so on a night of up to ten cards.** On a larger one it works, but may not be the best.
-- If the clock or another tab changes the proposal just as it's pressed, nothing is deferred.
+- If the clock or another tab changes the proposal while the button is down, nothing is deferred.
 
 The owner has settled two points of the list:
 
@@ -105,9 +105,21 @@ names them in the running order, beside **Start all that's ready**. That's never
   That's each irreversible card, and any that would make the retreat late. The cards are judged
   together. If they can't all go, each in the running order goes if it's in time with those before it.
 - The page names the cards that would be left, both before the press and after it.
-- Nothing is started, and the page says so, if another tab changes which cards are ready just as it's
-  pressed, or if the clock or another tab has just made those that it would start late.
+- Nothing is started, and the page says so, if another tab changes which cards are ready while the button
+  is down, or if the clock or another tab has just made those that it would start late.
 - One Take back returns them all to Waiting, with the very plans that there were before.
+
+## A press does what it showed
+
+That goes for **Start all that's ready**, **Defer as proposed**, and the buttons that move one card, on
+the board or on the sheet, whether by pointer, finger or key.
+
+- A press is for what the button showed when it went down. It's judged when it's let go, and then does
+  just that, or else does nothing and says so.
+- A tick that changes none of its cards doesn't stop it, even if the button moves from under it.
+- It never carries over to a night that has replaced its own, even a copy of the same one. Nor does an
+  override that was asked for in the old night, or a drag.
+- Letting go away from the button cancels it.
 
 ## Edits and overrides
 
@@ -231,8 +243,7 @@ The page's handlers, including any that are added later:
 - The claims on handlers rest on Stet's experimental model of a page. They say which functions of
   state.stet may save. That those save the right night is only tested.
 - **No claim says that a button or a form acts on what you saw,** or that Take back is on offer. Those
-  are only tested. If the board changes while "Start all that's ready" or "Defer as proposed" is held
-  down, it acts on the new cards. That's a bug, which REVIEWS.md describes.
+  are only tested.
 - No claim says what's drawn. They end at the deadlines and steps that the views are given.
 
 ### Checked as it runs
@@ -309,7 +320,7 @@ It's all in site/src, where a view's styles and a file's tests are beside it.
 | Starting all that's ready | ready, night_ready |
 | Proofs that span several files | guarantees, holding, following, and the top of app |
 | What's shown | standing, summary, chart, wording, times, columns |
-| The state | session, state, moves, spotlight, example |
+| The state | session, state, moves, press, spotlight, example |
 | The views | app, and the files that it imports |
 
 The page uses Stet's look, sortable, data_table, undo, uploads, icons, dialog, toasts, menus,

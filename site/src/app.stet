@@ -14,6 +14,7 @@ import ./night
 import ./night_file { save_unreadable }
 import ./night_menu { begin_new_night }
 import ./override_dialog { OverrideDialog }
+import ./press
 import ./retreat_sheet { RetreatSheet }
 import ./running_order { RunningOrder }
 import ./session
@@ -34,7 +35,7 @@ claim never uses Storage.set except [
 ]
 
 // A command is given the time that the device's clock has just shown.
-claim before session.Session.obey(_, _, wall) { times.wall_minute returned wall }
+claim before session.Session.obey(_, _, wall, _) { times.wall_minute returned wall }
 
 // The whole night is only replaced by one that hasn't begun, by the example, or from a file.
 claim never uses state.replace_session except [
@@ -52,7 +53,13 @@ claim before state.open_saved(text) {
 claim never uses night.Night.of except [example.example_session]
 
 view Page() {
-  <main class="page" on.keydown={help.hear_key(event)}>
+  // allow(a11y): its click only ends a press that began on a button.
+  <main
+    class="page"
+    on.keydown={help.hear_key(event)}
+    on.keyup={press.hear_key_up(event)}
+    on.click={press.hear_click(event)}
+  >
     <TopBar/>
     <Banner/>
     <section class="sky" aria-label="The night">
@@ -61,7 +68,8 @@ view Page() {
       <Timeline/>
     </section>
     <div class="floor">
-      <BoardView/>
+      // A drag ends with its night.
+      <BoardView key={state.night_id}/>
       <RetreatSheet/>
     </div>
     <RunningOrder/>

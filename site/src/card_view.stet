@@ -4,8 +4,9 @@ import icons { Icon }
 import ./card_dialog { edit_card }
 import ./change { Card, Change }
 import ./columns { Move }
-import ./moves
+import ./moves { Press }
 import ./night { placed_above, unverified_base }
+import ./press { PressButton }
 import ./spotlight
 import ./standing { Standing }
 import ./state
@@ -166,12 +167,12 @@ view BackOutButton(standing: Standing) {
 }
 
 view MoveButton(id: Int, move: Move, label: Str, ...button) {
-  <button
+  <PressButton
     class="small {move.name}"
     aria-label="{label} {tag(id)}"
-    on.click={moves.press(id, move, event)}
+    press={Press { night_id: state.night_id, act: :card(id, move) }}
     ...
   >
     {label}
-  </button>
+  </PressButton>
 }

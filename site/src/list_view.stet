@@ -2,7 +2,8 @@
 // just below the last safe moment.
 import locale
 
-import ./moves
+import ./moves { Press }
+import ./press { PressButton }
 import ./ready { Offer }
 import ./state
 import ./times { clock_text, tone_of }
@@ -40,12 +41,11 @@ pub view Fit() {
   }
 }
 
-// A parameter holds what was last drawn, so the press is for just the cards that she was shown.
 view ReadyView(offer: Offer) {
   <div class="ready">
-    <button class="small" on.click={moves.start_ready(offer, event)}>
+    <PressButton class="small" press={Press { night_id: state.night_id, act: :start_ready(offer) }}>
       "Start all that's ready"
-    </button>
+    </PressButton>
     <p>
       <b>{tags(offer.ready)}</b> "."
       if offer.starting != offer.ready {
@@ -61,9 +61,12 @@ view AdviceView() {
     :defer(proposal) => {
       <div class="proposal">
         <p class="advice">{proposal_text(proposal)}</p>
-        <button class="small" on.click={moves.accept_proposal(proposal.ids)}>
+        <PressButton
+          class="small"
+          press={Press { night_id: state.night_id, act: :accept_proposal(proposal.ids) }}
+        >
           "Defer as proposed"
-        </button>
+        </PressButton>
       </div>
     }
     :still_over(minutes) => {

@@ -311,6 +311,7 @@ fn race(tab: BrowserTab, steps: [Str]) {
   other.store(:unsent, "backout-board", tab.stored(:unsent, "backout-board"))
   for step in steps { other.click(step) }
   tab.store(:unsent, "backout-board", other.stored(:unsent, "backout-board"), is_heard: false)
+  tab.store(:local, "backout-clock", other.stored(:local, "backout-clock"), is_heard: false)
 }
 
 test "nothing is started if another tab changes which cards are ready just as it's pressed" {

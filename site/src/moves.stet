@@ -12,10 +12,52 @@ import ./wording { detail_text, refusal_text, started_text }
 // The card for which an override is being asked.
 pub var overriding: Int? = none
 
+// What a button does. A `step` is on the retreat's sheet.
+pub type Act =
+  | start_ready(Offer)
+  | accept_proposal(ids: List<Int>)
+  | card(id: Int, move: Move)
+  | step(id: Int, move: Move)
+
+// All that a button showed, which includes the night that it was in.
+pub data Press { night_id: Text, act: Act }
+
+pub fn Press.is_same_button(self, other: Press) -> Bool {
+  match (@act, other.act) {
+    (:start_ready(_), :start_ready(_)) | (:accept_proposal(_), :accept_proposal(_)) => true
+    else => @act == other.act
+  }
+}
+
+// The button goes with the move, so for a keyboard the focus follows the card. For a pointer, that
+// would only scroll the page out from under it.
+pub fn carry_out(press: Press, is_by_key: Bool) {
+  match press.act {
+    :start_ready(offer) => if start_ready(press.night_id, offer) and is_by_key {
+      Window.focus("card-{offer.starting[0]}")
+    }
+    :accept_proposal(ids) => accept_proposal(press.night_id, ids)
+    :card(id, move) => if move_card(press.night_id, id, move) and is_by_key {
+      Window.focus("card-{id}")
+    }
+    :step(id, move) => _ = move_card(press.night_id, id, move)
+  }
+}
+
+pub fn say_missed(press: Press) {
+  outcome = match press.act {
+    :start_ready(_) => "Nothing was started."
+    :accept_proposal(_) => "Nothing was deferred."
+    else => "Nothing was moved."
+  }
+
+  toasts.show("{outcome} The button had changed, or the press slid off it.", kind: :warning)
+}
+
 // Returns false, and says why, if the rules refuse the move.
-pub fn move_card(id: Int, move: Move, override: Override? = none) -> Bool {
+fn move_card(night_id: Text, id: Int, move: Move, override: Override? = none) -> Bool {
   @overriding = none
-  state.change_night(match move {
+  command: Command = match move {
     :start => :start(id, override)
     :verify => :verify(id)
     :begin_undo => :begin_undo(id)
@@ -23,7 +65,9 @@ pub fn move_card(id: Int, move: Move, override: Override? = none) -> Bool {
     :requeue => :requeue(id)
     :defer => :defer(id)
     :restore => :restore(id)
-  }) catch refusal {
+  }
+
+  state.change_night(command, meant_for: night_id) catch refusal {
     if refusal is :needs_override {
       @overriding = id
     } else {
@@ -36,37 +80,38 @@ pub fn move_card(id: Int, move: Move, override: Override? = none) -> Bool {
   true
 }
 
-// The button goes with the move, so for a keyboard the focus follows the card. For a pointer, that
-// would only scroll the page out from under it.
-pub fn press(id: Int, move: Move, click: PointerEvent) {
-  if move_card(id, move) and click.click_count == 0 { Window.focus("card-{id}") }
-}
-
-// `offer` is what she was shown. For a keyboard, the focus follows the first card, as in `press`.
-pub fn start_ready(offer: Offer, click: PointerEvent) {
-  state.change_night(:start_together(offer.ready, offer.starting)) catch refusal {
-    return toasts.show("Nothing was started. {refusal_text(refusal)}", kind: :warning)
+fn start_ready(night_id: Text, offer: Offer) -> Bool {
+  state.change_night(
+    :start_together(offer.ready, offer.starting),
+    meant_for: night_id,
+  ) catch refusal {
+    toasts.show("Nothing was started. {refusal_text(refusal)}", kind: :warning)
+    return false
   }
 
   toasts.show(
     started_text(offer),
     kind: if offer.starting == offer.ready { :success } else { :warning },
   )
-  if click.click_count == 0 { Window.focus("card-{offer.starting[0]}") }
+  true
 }
 
-pub fn start_anyway(id: Int, override: Override) {
-  if move_card(id, :start, override: override) { Window.focus("card-{id}") }
+fn accept_proposal(night_id: Text, ids: List<Int>) {
+  state.change_night(:accept_proposal(ids), meant_for: night_id) catch refusal {
+    toasts.show("Nothing was deferred. {refusal_text(refusal)}", kind: :warning)
+  }
+}
+
+pub fn start_anyway(night_id: Text, id: Int, override: Override) {
+  if move_card(night_id, id, :start, override: override) { Window.focus("card-{id}") }
 }
 
 pub fn cancel_override() { @overriding = none }
 
-pub fn set_must_go(id: Int, must_go: Bool) { ask(:set_must_go(id, must_go)) }
-
-pub fn accept_proposal(ids: List<Int>) { ask(:accept_proposal(ids)) }
-
-fn ask(command: Command) {
-  state.change_night(command) catch refusal { toasts.show(refusal_text(refusal), kind: :warning) }
+pub fn set_must_go(id: Int, must_go: Bool) {
+  state.change_night(:set_must_go(id, must_go)) catch refusal {
+    toasts.show(refusal_text(refusal), kind: :warning)
+  }
 }
 
 pub fn drop_card(drop: sortable.Move<Int>) {
@@ -74,7 +119,7 @@ pub fn drop_card(drop: sortable.Move<Int>) {
     stage = copy (state.night.find(drop.id)?.stage else return)
     move = move_for(stage, Column.all[drop.to.list])
       else return toasts.show(way_on(stage), kind: :warning)
-    if not move_card(drop.id, move) { return }
+    if not move_card(state.night_id, drop.id, move) { return }
   }
 
   state.reorder(drop)

@@ -1,4 +1,4 @@
-import test_tabs { css, open_tab }
+import test_tabs { css, open_tab, wait }
 
 import ./reading { column, deadline, on_card, sign_override, toast }
 
@@ -102,6 +102,8 @@ test "a double click doesn't also move the card that slides under the pointer" {
   tab.double_click("Verify C4")
   expect tab.bounding_box("Verify C5").overlaps(pressed)
   expect column(tab, "running") == "C5 C6"
+  wait(1s)
+  expect toast(tab) == ""
 }
 
 test "an override that's signed after another tab has started the card does nothing" {

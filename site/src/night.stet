@@ -39,6 +39,7 @@ pub type Refusal =
   | changed_meanwhile
   | proposal_changed
   | ready_changed
+  | night_replaced
 
 pub type Night {
   pub readonly name: Words,

@@ -15,10 +15,13 @@ import ./times { clock_text, span_text }
 import ./wording { tag }
 
 pub view OverrideDialog(id: Int) {
+  // The night in which it was asked for.
+  var night_id = state.night_id
+
   <Signature
     accept="Record and start"
     decline="Don't start"
-    on.sign={moves.start_anyway(id, value)}
+    on.sign={moves.start_anyway(@night_id, id, value)}
     on.close={moves.cancel_override()}
   >
     <Risks id={id}/>

@@ -66,7 +66,7 @@ test "a tick that changes the proposal stops its press" {
   set_time_limit(120s)
   (tab, second) = (open_six(), open_tab("/"))
   hold(tab, defer_all, Means.all[each(0..Means.all.size)], () => tick(second))
-  expect deferred(tab) == "" and toast(tab).contains("othing was deferred")
+  expect deferred(tab) == "" and toast(tab).starts_with("Nothing was deferred")
 }
 
 test "a card that another tab makes ready stops a press" {
@@ -158,4 +158,30 @@ test "an override isn't signed for a night that has replaced its own" {
   })
 
   expect column(tab, "running") == "C4 C5" and toast(tab).contains("replaced the night")
+}
+
+test "a press that's dragged off its button does nothing, and leaves nothing for the next" {
+  set_time_limit(120s)
+  tab = open_five()
+  hold(tab, start_all, :pointer, () => tab.point_at(css("h1"), 5.0, 5.0))
+  expect log_rows(tab) == [] and toast(tab).starts_with("Nothing was started.")
+  tab.click("Defer C2")
+  tab.press_in(start_all, "enter")
+  expect column(tab, "running") == "C1 C3"
+}
+
+test "a drag ends with its night" {
+  set_time_limit(120s)
+  is_replaced = each(false, true)
+  (tab, second) = (open_tab("/"), open_tab("/"))
+  tab.point_at(css("#card-6 h3"), 5.0, 5.0)
+  tab.pointer_down()
+  tab.point_at(css("#card-6 h3"), 25.0, 5.0)
+  if is_replaced {
+    for step in ["Night", "Load the example", "Replace"] { second.click(step) }
+  }
+
+  tab.point_at(css("#card-4"), 50.0, 20.0)
+  tab.pointer_up()
+  expect column(tab, "running").contains("C6") == not is_replaced
 }

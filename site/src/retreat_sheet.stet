@@ -5,7 +5,8 @@ import locale
 import ./columns { Move }
 import ./deadlines { latest_starts }
 import ./log { Entry, corrections, was_taken_back }
-import ./moves
+import ./moves { Press }
+import ./press { PressButton }
 import ./spotlight
 import ./state
 import ./times { clock_text, date_text, span_text, tone_of }
@@ -93,13 +94,13 @@ view StepView(number: Int, step: Step, latest: Int) {
 }
 
 view StepButton(id: Int, move: Move, label: Str) {
-  <button
+  <PressButton
     class="small"
     aria-label="{label} undoing {tag(id)}"
-    on.click={_ = moves.move_card(id, move)}
+    press={Press { night_id: state.night_id, act: :step(id, move) }}
   >
     {label}
-  </button>
+  </PressButton>
 }
 
 // Names the steps that undo what was built on this one's change.

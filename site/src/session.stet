@@ -5,7 +5,7 @@ import sha256
 
 import ./change { Minute, Words }
 import ./command { Command, Receipt, carry_out, keeps_the_rules }
-import ./night { Night, afresh }
+import ./night { Night, Refusal, afresh }
 
 // In a rehearsal the clock moves only when it's told to. On the real night it's the device's.
 pub type Timekeeping = rehearsal(now: Minute) | real
@@ -68,14 +68,21 @@ pub fn Session.next(
   }
 }
 
-// A command is judged at the session's own time.
-pub fn Session.obey(edit self, command: Command, wall: Minute) -> Receipt? {
+// A command is judged at the session's own time. If it's `meant_for` one night, no other takes it.
+pub fn Session.obey(
+  edit self,
+  command: Command,
+  wall: Minute,
+  meant_for: Text? = none,
+) -> Receipt? {
+  claim if succeeds and meant_for is some(id) { id == @night_id }
   claim if fails {
     identical(self, old self)
   } else {
     keeps_the_rules(old @night, @night, command, (old self).now(wall))
   }
 
+  if meant_for is some(id) and id != @night_id { fail Refusal.night_replaced }
   now = @now(wall)
   carry_out(edit @night, command, now)
 }

@@ -43,6 +43,7 @@ pub var has_unreadable = false
 
 pub live session = caught_up(@saved.value, @clock.value)
 pub live night = @session.night
+pub live night_id = @session.night_id
 pub live now = @session.now(@wall)
 pub live retreat = @night.retreat(@now)
 
@@ -98,12 +99,12 @@ task plan_old_night {
 
 // Every change to the night goes through here. The clock is read afresh, since a tab that has been
 // asleep mustn't judge a start by the time at which it dozed off.
-pub fn change_night(command: Command) {
+pub fn change_night(command: Command, meant_for: Text? = none) {
   (minute, reading) = (wall_minute(), latest_reading())
   @wall = minute
   receipt = @saved.change(it => {
     it.catch_up(reading)
-    it.obey(command, minute)
+    it.obey(command, minute, meant_for: meant_for)
   })
 
   if receipt is not none { @history.record(receipt) }

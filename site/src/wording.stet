@@ -167,8 +167,9 @@ pub fn refusal_text(refusal: Refusal) -> Text {
     :already_started => "That can't be changed while the change is in place."
     :still_needed_by(title) => "“{title}” builds on it, so change that card first."
     :changed_meanwhile => "Another tab has changed this. Cancel, and open it again to see how."
-    :proposal_changed => "The proposal has just changed, so nothing was deferred."
+    :proposal_changed => "The proposal has just changed."
     :ready_changed => "Another tab has just changed which cards are ready."
+    :night_replaced => "Another tab has just replaced the night."
     :circle => "Those changes would build on each other in a circle."
   }
 }
