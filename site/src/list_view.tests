@@ -1,5 +1,6 @@
 import test_tabs { BrowserTab, css, open_tab, wait }
 
+import ./change { Change, Minutes }
 import ./reading {
   choose, clock, column, deadline, deferred, drop, fit, headline, list_time, list_times, log_rows,
   newest_entry, open_five, open_six, open_with, saved_copy, toast,
@@ -368,4 +369,54 @@ test "at no width does a second click on the spot defer the proposal" {
     expect not tab.bounding_box("Defer as proposed").overlaps(was)
     tab.press_in("Take back", "enter")
   }
+}
+
+fn must_go(change: Change) -> Change { Change { ..change, must_go: true } }
+
+// One engineer at 02:00, with C1 to C4 and then the rest.
+fn open_four_and(undo: Minutes, rest: [Change]) -> BrowserTab {
+  four = List.filled_by(4, at => waiting(at + 1, undo, make: 40, check: 20))
+  open_with(rehearsal_text(1, four + rest, 120))
+}
+
+test "a must-go card has the first turn, and is still named in the running order" {
+  tab = open_four_and(45, [must_go(waiting(5, 45, make: 10, check: 5))])
+  expect ready(tab) == "C1, C2, C3, C4, and C5. This won't start C4, which would need an override."
+  tab.click(start_all)
+  expect toast(tab)
+    == "Started C1, C2, C3, and C5. Didn't start C4, which would need an override. ×"
+  expect column(tab, "running") == "C1 C2 C3 C5" and headline(tab).starts_with("03:00")
+  tab.click("Take back")
+  expect column(tab, "waiting") == "C1 C2 C3 C4 C5"
+}
+
+test "a card that isn't marked has no first turn, and one that's late by itself takes none" {
+  unmarked = waiting(5, 45, make: 10, check: 5)
+  too_slow = must_go(waiting(5, 240, make: 10, check: 5))
+  tab = open_four_and(45, [each(unmarked, too_slow)])
+  tab.click(start_all)
+  expect column(tab, "running") == "C1 C2 C3 C4"
+}
+
+fn open_must_go_on_a_base() -> BrowserTab {
+  open_four_and(40, [
+    waiting(5, 30, make: 10, check: 5),
+    must_go(waiting(6, 10, on: [5], make: 10, check: 5)),
+  ])
+}
+
+test "a card that's under a must-go card has the first turn too" {
+  set_time_limit(120s)
+  tab = open_must_go_on_a_base()
+  tab.click(start_all)
+  expect column(tab, "running") == "C1 C2 C3 C5" and headline(tab).starts_with("03:30")
+  for step in ["Skip to 02:15", "Verify C5", start_all] { tab.click(step) }
+  expect newest_entry(tab) == "02:15 Started with one press C6 A change"
+  expect column(tab, "waiting") == "C4" and headline(tab).starts_with("03:20")
+}
+
+test "but not if the must-go card is off the list" {
+  tab = open_must_go_on_a_base()
+  for step in ["Defer C6", start_all] { tab.click(step) }
+  expect column(tab, "running") == "C1 C2 C3 C4" and headline(tab).starts_with("03:20")
 }
