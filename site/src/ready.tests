@@ -1,5 +1,6 @@
 import json
 
+import ./build_order { ids_below }
 import ./command { carry_out }
 import ./samples { for_good, night_of, placed, random_list, scene_time, waiting }
 
@@ -32,20 +33,45 @@ fn with_spare(take night: Night, minutes: Int) -> Night {
   night
 }
 
-test "one press does what pressing Start on each ready card in the running order would" {
+// Eight cards that don't fit. Past the first 300 nights, more of them must go.
+fn tight_night(seed: Int) -> Night {
+  var night = random_list(seed, 8)
+  if seed >= 300 {
+    for id in [1 + seed % 8, 1 + seed / 8 % 8] {
+      night.set_must_go(id, true, scene_time) catch _ { panic("the cards are C1 to C8") }
+    }
+  }
+
+  with_spare(night, -(seed % 120))
+}
+
+// Whether the card must go, or is anywhere under a listed one that must.
+fn has_first_turn(night: Night, id: Int) -> Bool {
+  forecast_of(night, scene_time).slots.any(
+    slot => slot.change.must_go
+      and (slot.change.id == id or ids_below(night.changes, slot.change.id).has(id))
+  )
+}
+
+test "one press does what pressing Start on each ready card in its turn would" {
   set_time_limit(120s)
   var partial = 0
-  for seed in 0..300 {
-    night = with_spare(random_list(seed, 8), -(seed % 120))
-    var by_hand = copy night, ready = List<Int>(), started = List<Int>()
-    for slot in forecast_of(night, scene_time).running_order() {
-      if slot.change.card.builds_on.all(id => night.find(id)?.stage is some(:verified(_, _))) {
-        ready.push(slot.change.id)
-        by_hand.start(slot.change.id, scene_time) catch :needs_override { continue }
-        started.push(slot.change.id)
+  for seed in 0..500 {
+    night = tight_night(seed)
+    ready = forecast_of(night, scene_time)
+      .running_order()
+      .filter(
+        slot => slot.change.card.builds_on.all(id => night.find(id)?.stage is some(:verified(_, _)))
+      )
+      .map(slot => slot.change.id)
+    var by_hand = copy night
+    for is_first in [true, false] {
+      for id in ready.filter(it => has_first_turn(night, it) == is_first) {
+        by_hand.start(id, scene_time) catch :needs_override { continue }
       }
     }
 
+    started = ready.filter(id => by_hand.find(id)?.stage is some(:running(_)))
     expect offer_at(night, scene_time) == Offer { ready, starting: started }
     if started.is_empty() { continue }
     if started != ready { partial += 1 }
@@ -55,7 +81,24 @@ test "one press does what pressing Start on each ready card in the running order
     expect pressed.changes == by_hand.changes
   }
 
-  expect partial >= 30
+  expect partial >= 50
+}
+
+test "a must-go card is never left for the sake of cards that needn't go" {
+  set_time_limit(120s)
+  var left = 0
+  for seed in 0..500 {
+    night = tight_night(seed)
+    offer = offer_at(night, scene_time)
+    needed = offer.starting.filter(id => has_first_turn(night, id))
+    for id in offer.held_back() {
+      if night.find(id)?.must_go != true { continue }
+      expect not night.can_start_together(needed + [id], scene_time)
+      left += 1
+    }
+  }
+
+  expect left >= 30
 }
 
 test "on a list that fits, one press starts each reversible ready card, and can be taken back" {
