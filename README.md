@@ -11,11 +11,6 @@ only been tried in Chromium.
     stet test           # runs its tests, some of them in Chromium
     stet release        # writes the site to site/dist
 
-## Open questions
-
-1. Should "Start all that's ready" offer one override for the ready cards that need one? It doesn't.
-   It starts the others, and names those that it leaves, each of which keeps its own Override button.
-
 ## Using it
 
 The page opens on an example, with a clock that you move yourself. **Night → Begin a new night**
@@ -102,9 +97,14 @@ names them in the running order, beside **Start all that's ready**. That's never
 - One press starts them at the same minute, and the page says which it started. One entry in the log
   names each, with its title.
 - **The press gives no override, so it leaves waiting any card that would need one** (rule 2 below).
-  That's each irreversible card, and any that would make the retreat late. The cards are judged
-  together. If they can't all go, each in the running order goes if it's in time with those before it.
-- The page names the cards that would be left, both before the press and after it.
+  That's each irreversible card, and any that would make the retreat late. Each keeps its own Override
+  button. The owner has settled that.
+- The cards are judged together. If they can't all go, each in its turn goes if it's in time with those
+  before it. **The first turns go to cards that are must-go, or are anywhere under a must-go card on the
+  list.** The rest follow, and each group goes by the running order.
+- **The press keeps no time for a must-go card that isn't ready yet,** so that card may later need an override.
+- The page names the cards that would be left, both before the press and after it. It always names cards
+  in the running order.
 - Nothing is started, and the page says so, if another tab changes which cards are ready while the button
   is down, or if the clock or another tab has just made those that it would start late.
 - One Take back returns them all to Waiting, with the very plans that there were before.
@@ -267,8 +267,8 @@ The page's handlers, including any that are added later:
 - **That on a list that fits, no start by its list time is late.** The tests go up to 37 cards.
 - That the clock alone moves no list time earlier.
 - **Which ready cards a press starts,** and that they're named in the running order. On nights of eight
-  cards, it matched pressing Start on each in that order. On lists that fit, of up to 37, it started all
-  that were reversible.
+  cards, it matched pressing Start on each in its turn, and never left a must-go card for the sake of one
+  that needn't go. On lists that fit, of up to 37, it started all that were reversible.
 - **That a proposal is the best,** that there's none only when none would do, and the minutes still
   over. They matched a model that tries every choice, on nights of up to ten cards. Both go by the
   board's own cut-off, which may be earlier than it need be, as the last safe moment may.

@@ -82,7 +82,7 @@ view Terms() {
     </Term>
     <Term word="Must go tonight">
       "Set by a card's flag. While it's on the list, the board never proposes to defer it or its "
-      "bases."
+      "bases, and they have the first turns if the ready cards can't all start."
     </Term>
     <Term word="Override">
       "A name and a reason, which go in the log. A change needs one if its retreat would run past "

@@ -63,7 +63,7 @@ fn is_allowed(ids: [Int], list: [Change]) -> Bool {
 }
 
 // All that may be left off: the listed cards that neither must go, nor are under one that must.
-fn optional_ids(list: [Change]) -> List<Int> {
+pub fn optional_ids(list: [Change]) -> List<Int> {
   proved require is_in_build_order(list)
   claim is_allowed(result, list)
   claim every change in list {

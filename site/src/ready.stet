@@ -3,7 +3,9 @@ import ./change { Minute }
 import ./forecast { Forecast, forecast_of }
 import ./night { Night, are_the_ready }
 import ./outlook { all_checked_at }
+import ./proposal { optional_ids }
 import ./scope { scope_of }
+import ./tonight { listed }
 
 // Both have ids, in the running order.
 pub data Offer { ready: List<Int>, starting: List<Int> }
@@ -27,9 +29,16 @@ pub fn offer_for(night: Night, forecast: Forecast, now: Minute) -> Offer {
     starting: if forecast.fits() {
       reversible
     } else {
-      with_those_in_time(night, [], reversible, now)
+      in_time = with_those_in_time(night, [], in_turn(night, reversible), now)
+      reversible.filter(id => in_time.has(id))
     },
   }
+}
+
+// The first turns go to the cards that must go, or are under one on the list that must.
+fn in_turn(night: Night, ids: [Int]) -> List<Int> {
+  optional = optional_ids(listed(night.changes))
+  ids.filter(id => not optional.has(id)) + ids.filter(id => optional.has(id))
 }
 
 // Adds each of `ids` in turn, if it's in time with those before it. Planning a retreat is slow, and
