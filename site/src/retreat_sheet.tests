@@ -1,7 +1,8 @@
 import test_tabs { BrowserTab, css, open_tab }
 
 import ./reading {
-  choose, column, headline, open_with, saved_copy, sign_marking, sign_override, skip_through,
+  choose, clock, column, headline, open_five, open_with, saved_copy, sign_marking, sign_override,
+  skip_through,
 }
 
 with test_tabs
@@ -150,4 +151,26 @@ test "edits from before the first start aren't printed, and an older build's lat
   later = open_with(saved.replace(`],"plan"`, "," + old_edit + `],"plan"`))
   expect later.texts(css(".corrections li"))
     == ["01:00 Edited C1 Old. From 5 min to undo to 9 min to undo."]
+}
+
+// What's printed between the retreat's heading and its first step.
+fn above_the_steps(tab: BrowserTab) -> Text {
+  tab.texts(css("#retreat > p:has(~ .steps)")).join(" ")
+}
+
+test "the printout says how late the retreat is, and marks each Begin by that has passed" {
+  set_time_limit(120s)
+  tab = open_five()
+  tab.click("Start all that's ready")
+  skip_through(tab, ["01:30", "01:40", "02:00", "05:15"])
+  tab.set_printing(true)
+  expect not above_the_steps(tab).contains("after opening")
+  expect tab.texts(css(".step .latest")) == ["Begin by 05:30", "Begin by 05:15", "Begin by 05:40"]
+
+  tab.set_printing(false)
+  while clock(tab) != "05:30" { tab.click("+5 min") }
+  tab.set_printing(true)
+  expect above_the_steps(tab).contains("A full retreat would now end 15 min after opening.")
+  expect tab.texts(css(".step h3 b, .step .latest"))
+    == ["C2", "Begin by 05:30", "C3", "Begin by 05:15 (passed)", "C1", "Begin by 05:40"]
 }
