@@ -174,3 +174,28 @@ test "the printout says how late the retreat is, and marks each Begin by that ha
   expect tab.texts(css(".step h3 b, .step .latest"))
     == ["C2", "Begin by 05:30", "C3", "Begin by 05:15 (passed)", "C1", "Begin by 05:40"]
 }
+
+test "all night, the paper is as late as the screen, and marks just the times that have passed" {
+  set_time_limit(240s)
+  first_moves = each<List<Str>>([], ["Verify C4", "Verify C5"], ["Back out C4"])
+  tab = open_tab("/")
+  while clock(tab) != "04:05" { tab.click("+5 min") }
+  for move in first_moves { tab.click(move) }
+  var warnings = 0
+  while clock(tab) <= "06:05" {
+    (now, said) = (clock(tab), tab.texts(css(".verdict .sentence"))[0])
+    is_late = said.contains("after opening") or said.contains("too late")
+    tab.set_printing(true)
+    expect above_the_steps(tab).contains(said) == is_late
+    for text in tab.texts(css(".step .latest")) {
+      time = text.replace("Begin by ", "").first_bytes(5)
+      expect text == "Begin by {time}" + if time < now { " (passed)" } else { "" }
+    }
+
+    if is_late { warnings += 1 }
+    tab.set_printing(false)
+    tab.click("+5 min")
+  }
+
+  expect warnings > 0
+}
