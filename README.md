@@ -11,6 +11,11 @@ only been tried in Chromium.
     stet test           # runs its tests, some of them in Chromium
     stet release        # writes the site to site/dist
 
+## Open questions
+
+1. Should the paper warn that the retreat is late once the bank has opened? It doesn't. It follows the
+   headline, which then only says that the bank opened. Its "Begin by" times are still marked as passed.
+
 ## Using it
 
 The page opens on an example, with a clock that you move yourself. **Night → Begin a new night**
@@ -23,6 +28,8 @@ starts your own, as a rehearsal or on the real clock.
 - Each card shows its deadline. **Start by** leaves time to make it, check it and undo everything.
   **Decide by** is when its backout has to begin, with whatever was built on it going first.
 - The retreat beside the board is the order for undoing, by engineer. **Print** puts it on paper.
+  Whenever the headline says that the retreat is late, the paper has the same sentence above its steps.
+  On both, a **Begin by** that's earlier than now is marked "(passed)".
 - The timeline takes at most about a third of the screen. Past that, its work and its retreat scroll.
 - **Take back** mends a slip on the board, and the log keeps both the slip and the mending. It reaches
   this tab's last 50 moves and edits, and forgets them at a reload or when another tab changes the night

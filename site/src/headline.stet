@@ -4,11 +4,10 @@ import icons { Icon }
 import ./change { Crew }
 import ./deadlines { last_safe_moment }
 import ./state
-import ./summary { summarize }
 import ./times { clock_text, date_text, span_text }
 
 pub view Headline() {
-  live summary = summarize(state.night, state.retreat, state.now)
+  live summary = state.summary
   live length = state.retreat.length
 
   <title>"{@summary.figure} {@summary.countdown} · Backout Board"</title>

@@ -50,6 +50,7 @@ q { font-style: italic }
   ul, small { font-size: 11pt }
   .what h3 { font-size: 12pt; font-weight: 700 }
   .latest { font-weight: 700 }
+  .late { padding: .4rem .6rem; border: 2px solid; font-size: 13pt; font-weight: 700 }
   .how { white-space: pre-line }
   .tick { flex: none; width: 1.4rem; height: 1.4rem; border: 1.5px solid #000; border-radius: 3px }
 }

@@ -23,6 +23,7 @@ pub view RetreatSheet() {
       <button class="small" on.click={Window.print()}><Icon name={icons.printer}/>"Print"</button>
     </header>
     <PaperHeading/>
+    if state.summary.is_late { <p class="on-paper late">{state.summary.sentence}</p> }
     if @steps.is_empty() {
       <p class="lead">"There's nothing to undo."</p>
     } else {
@@ -74,6 +75,7 @@ view StepView(number: Int, step: Step, latest: Int) {
         } else {
           <span class="latest tone-{tone_of(latest, state.now + step.start).name}">
             "Begin by {clock_text(latest)}"
+            if latest < state.now { " (passed)" }
           </span>
         }
         if @is_paused { <span>"Partly undone"</span> }

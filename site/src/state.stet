@@ -14,6 +14,7 @@ import ./proposal { advice_for }
 import ./ready { offer_for }
 import ./session { Reading, Session, Timekeeping, read_session }
 import ./standing
+import ./summary { summarize }
 import ./times { next_dawn, wall_minute }
 import ./tonight
 
@@ -50,6 +51,7 @@ pub live retreat = @night.retreat(@now)
 pub live is_unreadable = @saved.is_unreadable
 pub live can_take_back = @history.can_undo()
 pub live last_safe = last_safe_moment(@retreat, @night.opening)
+pub live summary = summarize(@night, @retreat, @now)
 
 pub live standings =
   standing.standings(@night, @retreat, @now).sorted_by(it => @session.place_of(it.change.id))

@@ -5,7 +5,8 @@ import ./night { Night }
 import ./retreat { Retreat }
 import ./times { Tone, clock_text, countdown_text, span_text, tone_of }
 
-pub data Summary { label: Text, figure: Text, countdown: Text = "", tone: Tone, sentence: Text }
+// `is_late` is whether the sentence says that the retreat can no longer end by opening.
+pub data Summary { label: Text, figure: Text, countdown: Text = "", tone: Tone, sentence: Text, is_late: Bool = false }
 
 pub fn summarize(night: Night, retreat: Retreat, now: Minute) -> Summary {
   var summary = if now >= night.opening {
@@ -47,6 +48,7 @@ fn with_retreat(night: Night, retreat: Retreat, now: Minute) -> Summary {
     countdown: countdown_text(last_safe, now),
     tone,
     sentence,
+    is_late: late_by > 0,
   }
 }
 
