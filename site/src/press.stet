@@ -68,7 +68,7 @@ fn finish(is_by_key: Bool) {
 action expect_click(delay: Duration, is_down: Bool = false) {
   restart if running
 
-  if is_down { await Window.wait_for(["pointerup"]) }
+  if is_down { await Window.wait_for(["pointerup", "pointercancel"]) }
   await sleep(delay)
   if @held.take() is some(hold) and not hold.is_second_half { moves.say_missed(hold.press) }
 }
