@@ -229,8 +229,9 @@ The moves and edits:
 The page's handlers, including any that are added later:
 
 - Apart from Take back, they can only move or edit a card by a command in command.stet, and each of
-  those keeps rule 2. A command is judged by the device's clock or the rehearsal's, and a rehearsal's
-  never goes back.
+  those keeps rule 2. A command is judged by the device's clock or the rehearsal's. A rehearsal's is
+  never earlier than the time that was saved with its night, and ignores a time with another night's id.
+- A command that's sent with one night's id is refused by a night that has another.
 - No command overwrites or removes a card, or changes the night's name or opening, unless it says
   what was there. So those forms are refused if another tab has changed the same thing meanwhile.
 - They can't write to the saved night directly, or hand Take back a night of their own. They can replace
@@ -248,7 +249,8 @@ The page's handlers, including any that are added later:
   opening, before or after. Rule 3 is about the card as it's marked now.
 - Taking back an unmarking asks for no new override. It restores the card as it was marked before.
 - The claims on handlers rest on Stet's experimental model of a page. They say which functions of
-  state.stet may save. That those save the right night is only tested.
+  state.stet may save. That those save the right night, and that the clock's saves only the time, is
+  only tested. So is that each night gets a new id, and that a button sends the one that it showed.
 - **No claim says that a button or a form acts on what you saw,** or that Take back is on offer. Those
   are only tested.
 - No claim says what's drawn. They end at the deadlines and steps that the views are given.
@@ -292,6 +294,8 @@ The page's handlers, including any that are added later:
 - That an edit which gives a card new bases is accepted when it should be.
 - That each command makes the move it's named for, that a card's form isn't refused as out of date
   when it's not, and that slips are taken back newest first.
+- That the card's form keeps what was typed, and that the paper is as late as the screen.
+- That a press does what it showed, by pointer, finger and key, and that a tick erases nothing.
 - All that's drawn and printed, the clocks and time zones, saving, and use from two tabs.
 
 ## Where the brief was silent

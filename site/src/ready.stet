@@ -22,6 +22,7 @@ pub fn offer_for(night: Night, forecast: Forecast, now: Minute) -> Offer {
   ready = night.changes
     .filter(change => night.is_ready(change))
     .sorted_by(change => order.find(change.id) else panic("a ready card is on the list"))
+  prove are_the_ready(ready.map(change => change.id), night.changes)
   reversible = ready.filter(change => not change.is_irreversible()).map(change => change.id)
   Offer {
     ready: ready.map(change => change.id),

@@ -6,7 +6,14 @@ import ./retreat { Retreat }
 import ./times { Tone, clock_text, countdown_text, span_text, tone_of }
 
 // `is_late` is whether the sentence says that the retreat can no longer end by opening.
-pub data Summary { label: Text, figure: Text, countdown: Text = "", tone: Tone, sentence: Text, is_late: Bool = false }
+pub data Summary {
+  label: Text,
+  figure: Text,
+  countdown: Text = "",
+  tone: Tone,
+  sentence: Text,
+  is_late: Bool = false,
+}
 
 pub fn summarize(night: Night, retreat: Retreat, now: Minute) -> Summary {
   var summary = if now >= night.opening {
