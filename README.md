@@ -11,11 +11,6 @@ only been tried in Chromium.
     stet test           # runs its tests, some of them in Chromium
     stet release        # writes the site to site/dist
 
-## Open questions
-
-1. Should the paper warn that the retreat is late once the bank has opened? It doesn't. It follows the
-   headline, which then only says that the bank opened. Its "Begin by" times are still marked as passed.
-
 ## Using it
 
 The page opens on an example, with a clock that you move yourself. **Night → Begin a new night**
@@ -30,14 +25,18 @@ starts your own, as a rehearsal or on the real clock.
 - The retreat beside the board is the order for undoing, by engineer. **Print** puts it on paper.
   Whenever the headline says that the retreat is late, the paper has the same sentence above its steps.
   On both, a **Begin by** that's earlier than now is marked "(passed)".
+  Once the bank has opened, the paper has no such warning, though its times are still marked.
+- The steps' numbers aren't the order of their "Begin by" times.
+- The paper gives no date for the opening.
 - The timeline takes at most about a third of the screen. Past that, its work and its retreat scroll.
 - **Take back** mends a slip on the board, and the log keeps both the slip and the mending. It reaches
   this tab's last 50 moves and edits, and forgets them at a reload or when another tab changes the night
-  or moves its clock.
+  or moves its clock. It passes over a renaming of the night.
 
 The night is kept in the browser. **Save a copy** writes it to a file, with its log. If the
 browser's night can't be read, the page says so and offers to save its exact text. That text is never
-erased, and stays on offer as **Night → Save each unreadable night**.
+erased, and stays on offer as **Night → Save each unreadable night**. A night that's replaced is gone,
+unless a copy was saved.
 
 A rehearsal's time is saved apart from its night, so moving the clock never undoes a move, an edit or a
 new night, in any tab. Tabs, reloads and saved copies agree on the time. There are some limits:
@@ -134,7 +133,9 @@ the board or on the sheet, whether by pointer, finger or key.
   holds it. The page first lists what will leave the retreat. Cancel drops the whole edit.
 - Marking a waiting or backed-out card needs none, and nor does unmarking any card.
 - Minutes, the crew and the opening can be changed at any time, with no override. The log gives a
-  card's old and new minutes to make, check and undo.
+  card's old and new minutes to make, check and undo. A change of bases is logged only as "Edited".
+- An irreversible change can't be logged as failed, and "No way back since" gives its start, even if it
+  was marked later.
 - Below the overrides, the sheet and its printout list those edits and each unmarking, from the night's
   first start on. A start counts even if it was taken back, and an edit that was taken back says so.
 
