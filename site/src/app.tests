@@ -1,6 +1,6 @@
 import test_tabs { css, open_tab }
 
-import ./reading { column, deadline, on_card }
+import ./reading { column, deadline, log_rows, on_card }
 
 with test_tabs
 
@@ -132,11 +132,11 @@ test "a key that's held on any control does no more than a tap" {
   )
   tab = open_tab("/")
   for step in ["Start C6", "Verify C4", "Verify C5"] { tab.click(step) }
-  entries = tab.count(css("#log tbody tr"))
+  entries = log_rows(tab).size
   tab.focus(control)
   for key in keys { tab.key_down(key) }
   for _ in 0..3 { tab.key_repeat(keys[keys.size - 1]) }
-  expect tab.count(css("#log tbody tr")) == entries + 1
+  expect log_rows(tab).size == entries + 1
 }
 
 test "the keyboard picks out what a backout would undo too" {

@@ -1,6 +1,8 @@
 import test_tabs { BrowserTab, css, open_tab, role }
 
-import ./reading { column, deadline, headline, log_rows, on_card, open_five, sign_marking }
+import ./acting { sign_marking }
+import ./reading { column, deadline, headline, log_rows, newest_entry, on_card }
+import ./tabs { open_five }
 
 with test_tabs
 
@@ -159,7 +161,7 @@ test "a marking that's signed for is logged and printed, and unmarking needs no 
   sign_marking(tab, 4)
   tab.reload()
   expect tab.texts(css(".step h3 b")) == ["C5", "C3"] and headline(tab).starts_with("05:05")
-  expect tab.texts(css("#log tbody tr"))[0]
+  expect newest_entry(tab)
     == "01:30 Edited with an override C4 Switch to the new hub From 45 min to undo to irreversible. "
       + "Ada approved it, and C4, C2, and C1 left the retreat: “Old hub is gone”"
 

@@ -1,6 +1,7 @@
 import test_tabs { css, open_tab }
 
-import ./reading { choose, column, deadline, newest_entry, on_card, toast }
+import ./acting { choose }
+import ./reading { column, deadline, newest_entry, on_card, toast }
 
 with test_tabs
 

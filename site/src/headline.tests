@@ -1,6 +1,7 @@
 import test_tabs { css, open_tab, wait }
 
-import ./reading { clock, deadline, headline, on_card, sign_override, skip_through }
+import ./acting { move_clock_to, sign_override, skip_through, tick }
+import ./reading { clock, deadline, headline, on_card }
 
 with test_tabs
 
@@ -19,11 +20,9 @@ test "the last safe moment follows the number of engineers" {
 
 test "a start is allowed at its deadline, and needs an override a minute later" {
   tab = open_tab("/")
-  for _ in 0..25 { tab.click("+5 min") }
+  move_clock_to(tab, "03:35")
   expect deadline(tab, 6) == "Start by 03:35 now" and tab.is_visible("Start C6")
-  tab.click("Play")
-  wait(600ms)
-  tab.click("Pause")
+  tick(tab)
   wait(5s)
   expect clock(tab) == "03:36" and tab.is_visible("Override C6")
   expect on_card(tab, 4, ".activity") == "Checking, 1 h 26 min over"
@@ -74,6 +73,6 @@ test "an undo that has lost its engineer gets no shorter while it waits" {
 
   // One engineer has 35 minutes left of C4 and 30 of C5, and then 30 + 35 + 15 for their bases.
   expect tab.texts(css(".facts dd"))[..2] == ["2 h 25 min", "Until 04:05 if called now"]
-  for _ in 0..5 { tab.click("+5 min") }
+  move_clock_to(tab, "02:05")
   expect tab.texts(css(".facts dd"))[..2] == ["2 h", "Until 04:05 if called now"]
 }

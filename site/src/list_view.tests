@@ -1,11 +1,13 @@
 import test_tabs { BrowserTab, css, open_tab, wait }
 
+import ./acting { move_clock_to, open_file, saved_copy, start_all }
 import ./change { Change, Minutes }
 import ./reading {
-  choose, clock, column, deadline, deferred, drop, fit, headline, list_time, list_times, log_rows,
-  newest_entry, open_five, open_six, open_with, saved_copy, toast,
+  clock, column, deadline, deferred, fit, headline, list_time, list_times, log_rows, newest_entry,
+  toast,
 }
 import ./samples { for_good, night_text, rehearsal_text, waiting }
+import ./tabs { open_five, open_six, open_with }
 import ./times { wall_minute }
 
 with test_tabs
@@ -16,10 +18,6 @@ fn open_chain(now: Int) -> BrowserTab {
     id => waiting(id, 30, on: if id == 1 { [] } else { [id - 1] }, make: 40, check: 20)
   )
   open_with(rehearsal_text(1, changes, now))
-}
-
-fn move_clock_to(tab: BrowserTab, time: Str) {
-  while clock(tab) != time { tab.click("+5 min") }
 }
 
 fn missing(tab: BrowserTab) -> Text { tab.texts(css(".tonight .missing")).join(" ") }
@@ -179,8 +177,6 @@ test "a proposal says if it would empty the list, and follows the real clock" {
   expect fit(tab) == "The list is empty."
 }
 
-const start_all = "Start all that's ready"
-
 // What's said beside the button, which is there just when something is.
 fn ready(tab: BrowserTab) -> Text {
   said = tab.texts(css(".ready p")).join(" ")
@@ -200,8 +196,7 @@ test "one press starts all that's ready, and a reload, a tab and a copy show the
   expect toast(tab) == "Started C3, C1, and C2. ×"
 
   copied = open_tab("/", browser: "next shift")
-  choose(copied, "Open a saved night…")
-  drop(copied, saved_copy(tab))
+  open_file(copied, saved_copy(tab))
   reloaded = open_tab("/")
   reloaded.reload()
   for it in [tab, second, reloaded, copied] {

@@ -1,10 +1,9 @@
-import test_tabs { BrowserTab, css, open_tab }
+import test_tabs { css, open_tab }
 
-import ./reading { clock, column, headline, sign_override }
+import ./acting { sign_override }
+import ./reading { clock, column, headline, log_rows }
 
 with test_tabs
-
-fn rows(tab: BrowserTab) -> List<Text> { tab.texts(css("#log tbody tr")) }
 
 test "the log has each thing that happened, newest first" {
   tab = open_tab("/")
@@ -14,7 +13,7 @@ test "the log has each thing that happened, newest first" {
   tab.click("Edit C4")
   tab.type("Minutes to undo", "70")
   tab.click("Save")
-  expect rows(tab)[..4] == [
+  expect log_rows(tab)[..4] == [
     "01:35 Edited C4 Switch to the new hub From 45 min to undo to 1 h 10 min to undo",
     "01:35 Engineers set to 3",
     "01:30 Started with an override C7 Reindex the archive Ada approved it, though its retreat "
@@ -23,7 +22,7 @@ test "the log has each thing that happened, newest first" {
   ]
 
   tab.type("Search the log", "ATM")
-  expect rows(tab) == [
+  expect log_rows(tab) == [
     "00:30 Backed out C10 Patch the ATM switch",
     "00:10 Began undoing C10 Patch the ATM switch",
     "23:35 Started C10 Patch the ATM switch",
@@ -42,7 +41,7 @@ test "slips are taken back one at a time, and neither the clock nor the log goes
   expect column(tab, "running") == "C4 C5"
     and clock(tab) == "01:35"
     and tab.is_disabled("Take back")
-  expect rows(tab)[..2] == [
+  expect log_rows(tab)[..2] == [
     "01:35 Taken back C8 Destroy the old keys “Started with an override” at 01:30",
     "01:35 Taken back “Engineers set to 1” at 01:30",
   ]

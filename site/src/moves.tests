@@ -1,6 +1,7 @@
 import test_tabs { css, open_tab, wait }
 
-import ./reading { column, deadline, on_card, sign_override, toast }
+import ./acting { sign_override }
+import ./reading { column, deadline, on_card, toast }
 
 with test_tabs
 

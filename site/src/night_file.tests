@@ -1,7 +1,9 @@
 import test_tabs { css, open_tab }
 
-import ./reading { choose, column, drop, open_with, saved_copy, sign_override }
+import ./acting { choose, drop, open_file, saved_copy, sign_override }
+import ./reading { column }
 import ./samples { placed, rehearsal_text }
+import ./tabs { open_with }
 
 with test_tabs
 
@@ -9,8 +11,7 @@ test "a saved copy brings the night and its overrides to another browser" {
   first = open_tab("/")
   sign_override(first, 7)
   second = open_tab("/", browser: "next shift")
-  choose(second, "Open a saved night…")
-  drop(second, saved_copy(first))
+  open_file(second, saved_copy(first))
   expect column(second, "running") == "C4 C5 C7" and second.count(css("dialog")) == 0
   expect second.texts(css(".overrides q")) == ["The audit is on Monday."]
 }
@@ -27,8 +28,7 @@ test "a file that's damaged, or that breaks a rule, changes nothing" {
     good.replace(`"builds_on":[3]`, `"builds_on":[4]`),  // C5 would be running on unverified work.
   ]
   for text in damaged {
-    choose(tab, "Open a saved night…")
-    drop(tab, text)
+    open_file(tab, text)
     expect tab.count(css("dialog .danger")) == 1 and column(tab, "running") == "C4 C5 C6"
     tab.click("Cancel")
   }
@@ -45,8 +45,7 @@ test "a file in which a start isn't logged, or a late one has no override, is re
   ]
   tab.click("Take back")
   for text in damaged {
-    choose(tab, "Open a saved night…")
-    drop(tab, text)
+    open_file(tab, text)
     expect tab.count(css("dialog .danger")) == 1 and column(tab, "running") == "C4 C5"
     tab.click("Cancel")
   }
@@ -57,8 +56,7 @@ test "a file in which one engineer has two undos under way is refused" {
   tab.click("Back out C4")
   tab.click("Back out C5")
   good = saved_copy(tab)
-  choose(tab, "Open a saved night…")
-  drop(tab, good.replace(`,1]}`, `,0]}`))  // An undo is saved as its start and its engineer.
+  open_file(tab, good.replace(`,1]}`, `,0]}`))  // An undo is saved as its start and its engineer.
   expect tab.count(css("dialog .danger")) == 1
   drop(tab, good)
   expect tab.count(css("dialog")) == 0
@@ -76,8 +74,7 @@ test "a night that can't be read back isn't silently swapped for the example" {
 test "a file with an undo whose engineer isn't in the crew is refused" {
   undos = [placed(1, 60, stage: :undoing(170, 0)), placed(2, 60, stage: :undoing(170, 1))]
   tab = open_tab("/")
-  choose(tab, "Open a saved night…")
-  drop(tab, rehearsal_text(1, undos, 180))
+  open_file(tab, rehearsal_text(1, undos, 180))
   expect tab.count(css("dialog .danger")) == 1 and column(tab, "running") == "C4 C5"
   drop(tab, rehearsal_text(2, undos, 180))
   expect column(tab, "backed_out") == "C1 C2"
@@ -133,8 +130,7 @@ test "neither a second unreadable night nor full storage loses the first" {
 
 test "a card can be added to a night whose only card has the largest number" {
   tab = open_tab("/")
-  choose(tab, "Open a saved night…")
-  drop(tab, rehearsal_text(1, [placed(9223372036854775807, 10, stage: :waiting)], 0))
+  open_file(tab, rehearsal_text(1, [placed(9223372036854775807, 10, stage: :waiting)], 0))
   tab.click("Add a change")
   tab.type("Title", "One more")
   tab.click("Save")

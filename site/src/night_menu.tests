@@ -1,6 +1,7 @@
 import test_tabs { BrowserTab, css, open_blank_tab, open_tab, wait }
 
-import ./reading { choose, clock, column, deadline, headline }
+import ./acting { choose }
+import ./reading { clock, column, deadline, headline, newest_entry }
 
 with test_tabs
 
@@ -59,8 +60,7 @@ test "a later opening moves the deadlines, and is logged" {
   tab.type("The bank opens", "2027-03-02T06:30")
   tab.click("Save")
   expect headline(tab).starts_with("04:40") and tab.is_visible("Start C7")
-  expect tab.texts(css("#log tbody tr"))[0]
-    == "01:30 Opening moved to 06:30 It was 06:00 on Mar 2, 2027"
+  expect newest_entry(tab) == "01:30 Opening moved to 06:30 It was 06:00 on Mar 2, 2027"
 }
 
 test "the hour that's lost when the clocks go forward isn't counted" {

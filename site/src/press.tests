@@ -1,13 +1,12 @@
 import test_tabs { BrowserTab, css, open_tab, wait }
 
-import ./reading {
-  choose, clock, column, deferred, drop, log_rows, open_five, open_six, open_with, tick, toast,
-}
+import ./acting { choose, drop, open_file, start_all, tick }
+import ./reading { clock, column, deferred, log_rows, toast }
 import ./samples { placed, rehearsal_text, waiting }
+import ./tabs { open_five, open_six, open_with }
 
 with test_tabs
 
-const start_all = "Start all that's ready"
 const defer_all = "Defer as proposed"
 
 type Means = pointer | finger | key
@@ -105,11 +104,11 @@ test "whatever comes between, a button does just what it showed, or nothing and 
   (tab, second) = (open_tab("/"), open_tab("/"))
   for (button, entry) in buttons {
     for meanwhile in Meanwhile.all {
-      open_saved(second, night)
+      open_file(second, night)
       hold(tab, button, means, () => match meanwhile {
         :a_tick => second.click("+5 min")
         :the_same_press => second.click(button)
-        :the_night_again => open_saved(second, night)
+        :the_night_again => open_file(second, night)
       })
 
       // The oldest entry is C7's start.
@@ -126,11 +125,6 @@ test "whatever comes between, a button does just what it showed, or nothing and 
       wait(6s)
     }
   }
-}
-
-fn open_saved(tab: BrowserTab, text: Str) {
-  choose(tab, "Open a saved night…")
-  drop(tab, text)
 }
 
 test "a button that a tick moves from under the press still acts" {

@@ -1,9 +1,10 @@
 import test_tabs { BrowserTab, css, open_tab }
 
-import ./reading {
-  choose, clock, column, headline, open_five, open_with, saved_copy, sign_marking, sign_override,
-  skip_through,
+import ./acting {
+  choose, move_clock_to, saved_copy, sign_marking, sign_override, skip_through, start_all,
 }
+import ./reading { clock, column, headline, log_rows }
+import ./tabs { open_five, open_with }
 
 with test_tabs
 
@@ -105,7 +106,7 @@ test "minutes that are cut for a start and put back are in the log and on the pr
   tab.click("Start C7")
   rewrite(tab, 7, [("Minutes to make", "120")])
   rewrite(tab, 7, [("Title", "Reindex it all")])
-  expect tab.texts(css("#log tbody tr"))[..4] == [
+  expect log_rows(tab)[..4] == [
     "01:30 Edited C7 Reindex it all",
     "01:30 Edited C7 Reindex the archive From 10 min to make to 120 min to make",
     "01:30 Started C7 Reindex the archive",
@@ -161,14 +162,14 @@ fn above_the_steps(tab: BrowserTab) -> Text {
 test "the printout says how late the retreat is, and marks each Begin by that has passed" {
   set_time_limit(120s)
   tab = open_five()
-  tab.click("Start all that's ready")
+  tab.click(start_all)
   skip_through(tab, ["01:30", "01:40", "02:00", "05:15"])
   tab.set_printing(true)
   expect not above_the_steps(tab).contains("after opening")
   expect tab.texts(css(".step .latest")) == ["Begin by 05:30", "Begin by 05:15", "Begin by 05:40"]
 
   tab.set_printing(false)
-  while clock(tab) != "05:30" { tab.click("+5 min") }
+  move_clock_to(tab, "05:30")
   tab.set_printing(true)
   expect above_the_steps(tab).contains("A full retreat would now end 15 min after opening.")
   expect tab.texts(css(".step h3 b, .step .latest"))
@@ -179,7 +180,7 @@ test "all night, the paper is as late as the screen, and marks just the times th
   set_time_limit(240s)
   first_moves = each<List<Str>>([], ["Verify C4", "Verify C5"], ["Back out C4"])
   tab = open_tab("/")
-  while clock(tab) != "04:05" { tab.click("+5 min") }
+  move_clock_to(tab, "04:05")
   for move in first_moves { tab.click(move) }
   var warnings = 0
   while clock(tab) <= "06:05" {

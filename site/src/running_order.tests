@@ -1,7 +1,9 @@
 import test_tabs { BrowserTab, css, open_tab }
 
-import ./reading { choose, drop, fit, headline, list_times, open_with, saved_copy }
+import ./acting { open_file, saved_copy }
+import ./reading { fit, headline, list_times }
 import ./samples { rehearsal_text, waiting }
+import ./tabs { open_with }
 
 with test_tabs
 
@@ -28,8 +30,7 @@ test "the example's running order is the same after a reload, in a tab, in a cop
 
   tab.reload()
   copied = open_tab("/", browser: "next shift")
-  choose(copied, "Open a saved night…")
-  drop(copied, saved_copy(tab))
+  open_file(copied, saved_copy(tab))
   printed = open_tab("/")
   printed.set_printing(true)
   for other in [tab, open_tab("/"), copied, printed] {

@@ -1,9 +1,9 @@
 import test_tabs { BrowserTab, TabStorageArea, css, open_tab, wait }
 
-import ./reading {
-  choose, clock, column, deadline, drop, log_rows, open_five, open_with, saved_copy, tick,
-}
+import ./acting { choose, open_file, saved_copy, start_all, tick }
+import ./reading { clock, column, deadline, log_rows, newest_entry }
 import ./samples { night_text, placed, rehearsal_text, side_by_side }
+import ./tabs { open_five, open_with }
 
 with test_tabs
 
@@ -54,15 +54,12 @@ test "the clock alone moves no Decide by, and every tab and copy shows the same 
   tab.click("Back out C4")
   given = engineers(tab)
   for minute in 1..=70 {
-    tab.click("Play")
-    wait(600ms)
-    tab.click("Pause")
+    tick(tab)
     expect deadline(tab, 1).starts_with("Decide by 05:10") and engineers(tab) == given
     if minute != 40 { continue }
 
     other = open_tab("/", browser: "next shift")
-    choose(other, "Open a saved night…")
-    drop(other, saved_copy(tab))
+    open_file(other, saved_copy(tab))
     expect clock(other) == "00:40" and sheet(other) == sheet(tab)
     expect sheet(open_tab("/")) == sheet(tab)
   }
@@ -79,10 +76,7 @@ test "a night that was saved without a plan is planned as it's opened, and then 
   text = `{"clock":"real","night":` + night_text(2, changes, opening: nine + 300) + "}"
   is_file = each(false, true)
   tab = if is_file { open_tab("/") } else { open_with(text) }
-  if is_file {
-    choose(tab, "Open a saved night…")
-    drop(tab, text)
-  }
+  if is_file { open_file(tab, text) }
 
   given: List<Text> = ["C1 Engineer 2", "C2 Engineer 1", "C3 Engineer 1", "C4 Engineer 2"]
   expect engineers(tab) == given
@@ -126,7 +120,7 @@ fn at_a_tick(tab: BrowserTab, steps: fn()) {
 
 test "a press that's made just at another window's tick is kept" {
   tab = open_five()
-  at_a_tick(tab, () => tab.click("Start all that's ready"))
+  at_a_tick(tab, () => tab.click(start_all))
   for it in [tab, open_tab("/")] {
     expect column(it, "running") == "C1 C2 C3" and log_rows(it).size == 1 and clock(it) == "01:01"
   }
@@ -182,8 +176,7 @@ test "a night that replaces a rehearsal has its own time, even if it's a copy of
   for opener in [tab, second, tab] {
     tab.click("+5 min")
     expect clock(second) == "01:05"
-    choose(opener, "Open a saved night…")
-    drop(opener, text)
+    open_file(opener, text)
     expect clock(tab) == "01:00" and clock(second) == "01:00"
   }
 }
@@ -215,7 +208,7 @@ test "a move is made at the time that another tab has set, even if this one hasn
 test "this tab's clock leaves Take back on offer, and another tab's doesn't" {
   (tab, second) = (open_five(), open_tab("/"))
   for step in ["Start C1", "Start C2", "+5 min", "Take back"] { tab.click(step) }
-  expect log_rows(tab)[0].starts_with("01:05 Taken back") and tab.is_enabled("Take back")
+  expect newest_entry(tab).starts_with("01:05 Taken back") and tab.is_enabled("Take back")
   second.click("+5 min")
   expect tab.is_disabled("Take back")
 }

@@ -1,8 +1,9 @@
 import test_tabs { BrowserTab, css, open_tab }
 
+import ./acting { skip_through }
 import ./change { Crew }
-import ./reading { open_with, skip_through }
 import ./samples { placed, rehearsal_text }
+import ./tabs { open_with }
 
 with test_tabs
 

@@ -1,0 +1,36 @@
+// Tabs for the page tests, each open on a night of its own.
+//
+// A plain `open_tab` shows the browser's saved night. If there's none, that's the example, at 01:30
+// with opening at 06:00.
+import test_tabs { BrowserTab, open_tab }
+
+import ./change { Change }
+import ./samples { rehearsal_text, waiting }
+
+// A tab in a browser that has this text as its saved night.
+pub fn open_with(saved: Str) -> BrowserTab {
+  tab = open_tab("/")
+  tab.store(:unsent, "backout-board", saved)
+  tab.reload()
+  tab
+}
+
+// Two engineers at 01:00. C4 is on C1, and C5 on C2 and C3.
+pub fn open_five() -> BrowserTab {
+  var changes: List<Change> = [
+    waiting(1, 20, make: 30),
+    waiting(2, 30),
+    waiting(3, 25, make: 40, check: 20),
+    waiting(4, 15, on: [1]),
+    waiting(5, 10, on: [2, 3], make: 10),
+  ]
+  for at, title in ["Hub", "Ledger", "Cards", "Portal", "Fraud"] { changes[at].card.title = title }
+  open_with(rehearsal_text(2, changes, 60))
+}
+
+// One engineer at 02:00, with time for four of them.
+pub fn open_six() -> BrowserTab {
+  open_with(
+    rehearsal_text(1, List.filled_by(6, at => waiting(at + 1, 45, make: 40, check: 20)), 120)
+  )
+}
