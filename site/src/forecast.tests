@@ -3,7 +3,7 @@ import random
 
 import ./change { Minutes }
 import ./log { Override }
-import ./samples { for_good, night_of, placed, random_list, scene_time, waiting }
+import ./samples { for_good, night_of, placed, random_list, scene_time, waiting, with_spare }
 
 fn times(forecast: Forecast) -> List<(Int, Int)> {
   forecast.slots.map(slot => (slot.soonest, slot.latest))
@@ -42,7 +42,7 @@ test "an irreversible change only holds its base once it has started" {
   ).cut_off == 590
 }
 
-// A plain model, from the ticket's words.
+// A plain model of the list and its times, as README.md defines them.
 fn is_on_list(change: Change, all: [Change]) -> Bool {
   change.stage is :waiting
     and all.all(
@@ -93,13 +93,8 @@ test "the clock alone moves no list time earlier, and nor does a reload" {
 test "starting each change by its list time needs no override for being late, on large nights too" {
   set_time_limit(240s)
   for seed in 0..24 {
-    var night = random_list(seed, 14 + seed), rng = random.new(seed)
-
     // The list fits, with hardly a minute to spare.
-    night.set_opening(
-      night.opening - forecast_of(night, scene_time).minutes_spare() + seed % 3,
-      scene_time,
-    )
+    var night = with_spare(random_list(seed, 14 + seed), seed % 3), rng = random.new(seed)
     var now: Minute = scene_time
     while not listed(night.changes).is_empty() {
       for change in copy night.changes {
@@ -136,18 +131,12 @@ test "a start can use the list's plan, if the search finds none as short" {
     60, 60, 25, 25, 15, 35, 30, 15, 50, 25, 50, 40, 60, 55, 10, 10, 60, 10, 30, 60, 50, 10,
   ]
   bases = [0, 0, 0, 3, 3, 1, 4, 4, 8, 6, 5, 4, 12, 0, 12, 10, 0, 11, 18, 17, 0, 6]
-  var night = night_of(
-    1,
-    List.filled_by(
-      22,
-      at => placed(
-        at + 1,
-        undos[at],
-        on: [bases[at]].filter(id => id > 0),
-        stage: if at < 20 { :verified(0, 0) } else { :waiting },
-      ),
-    ),
-  )
+  changes = List.filled_by(22, at => {
+    on = [bases[at]].filter(id => id > 0)
+    if at < 20 { placed(at + 1, undos[at], on: on) } else { waiting(at + 1, undos[at], on: on) }
+  })
+
+  var night = night_of(1, changes)
   night.set_crew(5, 0)
   expect times(forecast_of(night, 405)) == [(405, 405), (405, 405)]
   for id in [21, 22] { expect night.start(id, 405) succeeds }

@@ -12,7 +12,7 @@ const signed = Override { by: "Ada", reason: "The regulator's date is tomorrow."
 fn Night.stage(self, id: Int) -> Stage? { @find(id)?.stage }
 
 test "a change may start until its retreat would end exactly at opening" {
-  night = night_of(1, [placed(1, 40), placed(2, 20, on: [1], stage: :waiting)])
+  night = night_of(1, [placed(1, 40), waiting(2, 20, on: [1])])
   var in_time = copy night, late = copy night
   in_time.start(2, 510)
   expect in_time.stage(2) == :running(510)
@@ -25,7 +25,7 @@ test "a change may start until its retreat would end exactly at opening" {
 }
 
 test "a night can't be made with a change that has already started" {
-  expect Night.of("Test", 600, 1, [placed(1, 10, stage: :waiting)]) is not none
+  expect Night.of("Test", 600, 1, [waiting(1, 10)]) is not none
   stage = each(Stage.running(0), :verified(0, 0), :undoing(0, 0), :backed_out(0))
   expect Night.of("Test", 600, 1, [placed(1, 10, stage: stage)]) is none
 }
@@ -33,7 +33,7 @@ test "a night can't be made with a change that has already started" {
 test "a quick change can't take the time that a slow one needs for its retreat" {
   var slow = placed(1, 40, stage: :running(400))
   slow.card.make = 140
-  var night = night_of(1, [slow, placed(2, 20, stage: :waiting)])
+  var night = night_of(1, [slow, waiting(2, 20)])
   expect night.start(2, 400) fails Refusal.needs_override
   night.verify(1, 480)
   night.start(2, 480)
@@ -47,14 +47,13 @@ test "an irreversible change needs an override however early it is" {
 }
 
 test "an override that isn't needed isn't recorded" {
-  var night = night_of(1, [placed(1, 10, stage: :waiting)])
+  var night = night_of(1, [waiting(1, 10)])
   night.start(1, 0, override: signed)
   expect night.log[0].override() is none
 }
 
 test "no override starts a change before its base is verified" {
-  var night =
-    night_of(1, [placed(1, 10, stage: :running(0)), placed(2, 10, on: [1], stage: :waiting)])
+  var night = night_of(1, [placed(1, 10, stage: :running(0)), waiting(2, 10, on: [1])])
   expect night.start(2, 0, override: signed) fails Refusal.base_not_verified(_)
 }
 
@@ -78,7 +77,7 @@ test "each undo takes an engineer" {
 }
 
 test "no move can be made twice, or on a card that isn't there" {
-  var night = night_of(1, [placed(1, 10, stage: :waiting)])
+  var night = night_of(1, [waiting(1, 10)])
   night.start(1, 0)
   expect night.start(1, 0) fails Refusal.wrong_stage
   night.verify(1, 30)
@@ -112,7 +111,7 @@ test "only marking a change that's in place needs an override, even if it's alre
   changes = [
     placed(1, 10),
     for_good(2, on: [1]),
-    placed(3, 10, stage: :waiting),
+    waiting(3, 10),
     placed(4, 10, stage: :backed_out(0)),
   ]
   var night = night_of(1, changes)
@@ -143,7 +142,7 @@ test "a change that's being undone can't be marked irreversible" {
 }
 
 test "a card can go once nothing builds on it, and its id isn't used again" {
-  var night = night_of(1, [placed(1, 10, stage: :waiting), placed(2, 10, on: [1], stage: :waiting)])
+  var night = night_of(1, [waiting(1, 10), waiting(2, 10, on: [1])])
   expect night.remove_card(1, 0) fails Refusal.still_needed_by(_)
   night.remove_card(2, 0)
   expect night.add_card(card(:undo(10)), 0) == 3
@@ -154,7 +153,7 @@ fn receipt_for(edit night: Night, command: Command, now: Minute) -> Receipt {
 }
 
 test "taking back can't be turned round to start a change" {
-  var night = night_of(1, [placed(1, 10, stage: :waiting)])
+  var night = night_of(1, [waiting(1, 10)])
   start = receipt_for(edit night, :start(1, none), 0)
 
   // A copy is verified, so that there's a receipt whose earlier night has the change running.
@@ -166,14 +165,14 @@ test "taking back can't be turned round to start a change" {
 }
 
 test "a receipt from a made-up night can't empty the retreat" {
-  var night = night_of(1, [placed(1, 10, stage: :waiting)]), empty = night_of(1, [])
+  var night = night_of(1, [waiting(1, 10)]), empty = night_of(1, [])
   night.start(1, 0)
   forged = receipt_for(edit empty, :add_engineers(1), 0)
   expect night.take_back(forged, 5) fails Refusal.wrong_stage
 }
 
 test "a slip can't be taken back over what was done after it" {
-  var night = night_of(1, [placed(1, 10, stage: :waiting), placed(2, 10, stage: :waiting)])
+  var night = night_of(1, [waiting(1, 10), waiting(2, 10)])
   first = receipt_for(edit night, :start(1, none), 0)
   second = receipt_for(edit night, :start(2, none), 0)
   expect night.take_back(first, 5) fails Refusal.wrong_stage
@@ -317,7 +316,7 @@ test "however its cards are or were numbered, a night takes new ones with number
   are_removed: Bool,
 ) {
   var changes = List<Change>()
-  for number in numbers { changes.push(placed(number.id, 10, stage: :waiting)) }
+  for number in numbers { changes.push(waiting(number.id, 10)) }
   var night = night_of(2, changes), used = ids(changes)
   for id in used {
     if are_removed { night.remove_card(id, 0) } else { night.start(id, 0) }

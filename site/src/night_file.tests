@@ -2,7 +2,7 @@ import test_tabs { css, open_tab }
 
 import ./acting { choose, drop, open_file, saved_copy, sign_override }
 import ./reading { column }
-import ./samples { placed, rehearsal_text }
+import ./samples { placed, rehearsal_text, waiting }
 import ./tabs { open_with }
 
 with test_tabs
@@ -130,7 +130,7 @@ test "neither a second unreadable night nor full storage loses the first" {
 
 test "a card can be added to a night whose only card has the largest number" {
   tab = open_tab("/")
-  open_file(tab, rehearsal_text(1, [placed(9223372036854775807, 10, stage: :waiting)], 0))
+  open_file(tab, rehearsal_text(1, [waiting(9223372036854775807, 10)], 0))
   tab.click("Add a change")
   tab.type("Title", "One more")
   tab.click("Save")

@@ -1,7 +1,7 @@
 import ./build_order { ids_above, ids_below }
 import ./change { Minutes }
 import ./night { Refusal }
-import ./samples { ids, night_of, placed, random_list, scene_time, waiting }
+import ./samples { ids, night_of, placed, random_list, scene_time, waiting, with_spare }
 
 fn proposing(ids: List<Int>, minutes_spare: Int, empties_list: Bool = false) -> Advice {
   :defer(Proposal { ids, minutes_spare, empties_list })
@@ -41,16 +41,6 @@ test "on a large night, it finds the two slow cards that are each enough to spoi
   expect advice_for(night_of(4, changes), 100) == proposing([7, 37], 320)
 }
 
-// A night whose list is so many minutes over.
-fn night_over(seed: Int, size: Int, minutes: Int) -> Night {
-  var night = random_list(seed, size)
-  night.set_opening(
-    night.opening - forecast_of(night, scene_time).minutes_spare() - minutes,
-    scene_time,
-  )
-  night
-}
-
 fn spare_by_hand(night: Night, chosen: [Int]) -> Int {
   var after = copy night
   for id in chosen { after.defer(id, scene_time) }
@@ -64,7 +54,7 @@ fn may_leave_off(night: Night, chosen: [Int]) -> Bool {
   }))
 }
 
-// A plain model, from the ticket's words, which tries every choice.
+// A plain model of the proposal, as README.md defines it, which tries every choice.
 fn plain_advice(night: Night) -> Advice {
   list = ids(listed(night.changes)).sorted()
   if list.is_empty() { return :none_needed }
@@ -97,7 +87,7 @@ test "on a night of up to ten cards, it's the best of every choice" {
   set_time_limit(240s)
   var several = 0, hopeless = 0
   for seed in 0..300 {
-    night = night_over(seed, 6 + seed % 5, 1 + seed % 61)
+    night = with_spare(random_list(seed, 6 + seed % 5), -(1 + seed % 61))
     advice = advice_for(night, scene_time)
     expect advice == plain_advice(night)
     if advice is :defer(proposal) and proposal.ids.size > 1 { several += 1 }
@@ -111,7 +101,7 @@ test "on a larger night, it's allowed, and it works" {
   set_time_limit(240s)
   var proposed = 0
   for seed in 0..50 {
-    night = night_over(seed, 11 + seed, 1 + seed)
+    night = with_spare(random_list(seed, 11 + seed), -(1 + seed))
     :defer(proposal) = advice_for(night, scene_time) else continue
     expect may_leave_off(night, proposal.ids)
     expect proposal.empties_list or spare_by_hand(night, proposal.ids) >= 0

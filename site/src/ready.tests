@@ -2,7 +2,7 @@ import json
 
 import ./build_order { ids_below }
 import ./command { carry_out }
-import ./samples { for_good, night_of, placed, random_list, scene_time, waiting }
+import ./samples { for_good, night_of, placed, random_list, scene_time, waiting, with_spare }
 
 fn offer_at(night: Night, now: Minute) -> Offer { offer_for(night, forecast_of(night, now), now) }
 
@@ -24,13 +24,6 @@ test "a quick card is held back if it would take a slow one's way back" {
 test "an irreversible card is ready, but is always held back" {
   night = night_of(1, [for_good(1, stage: :waiting), waiting(2, 10)])
   expect offer_at(night, 0) == Offer { ready: [1, 2], starting: [2] }
-}
-
-// The night's list has this many minutes to spare.
-fn with_spare(take night: Night, minutes: Int) -> Night {
-  spare = forecast_of(night, scene_time).minutes_spare()
-  night.set_opening(night.opening - spare + minutes, scene_time)
-  night
 }
 
 // Eight cards that don't fit. Past the first 300 nights, more of them must go.

@@ -1,5 +1,5 @@
 import ./handover { handed_over }
-import ./samples { for_good, ids, placed }
+import ./samples { for_good, ids, placed, waiting }
 
 // Each step as its change's id, its engineer, its start and its end.
 fn rows(retreat: Retreat) -> List<(Int, Int, Int, Int)> {
@@ -25,7 +25,7 @@ test "a plan isn't followed if it misses a change, undoes a base first or names 
 }
 
 test "with nothing started there's nothing to undo" {
-  retreat = plan_retreat([placed(1, 10, stage: :waiting)], 2, 0)
+  retreat = plan_retreat([waiting(1, 10)], 2, 0)
   expect retreat.steps.is_empty() and retreat.length == 0
 }
 

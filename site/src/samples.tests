@@ -3,6 +3,7 @@ import json { Json }
 import random
 
 import ./change { Card, Change, Crew, Minutes, Stage, WayBack }
+import ./forecast { forecast_of }
 import ./log { Entry, Start }
 import ./night { Night }
 
@@ -11,12 +12,15 @@ pub fn card(way_back: WayBack, on: List<Int> = []) -> Card {
   Card { title: "A change", make: 20, check: 10, way_back, builds_on: on }
 }
 
+// A change at any stage but waiting, which has its own function below.
 pub fn placed(
   id: Int,
   undo: Minutes,
   on: List<Int> = [],
   stage: Stage = :verified(0, 0),
 ) -> Change {
+  require stage is not :waiting
+
   Change { id, card: card(:undo(undo), on: on), stage }
 }
 
@@ -168,5 +172,13 @@ pub fn random_list(seed: Int, size: Int) -> Night {
   // Setting the crew hands over its undos, and plans it.
   var night = night_of(5, changes)
   night.set_crew(1 + seed % 4, scene_time)
+  night
+}
+
+// Moves the opening, so that the list has this many minutes to spare at `scene_time`. If they're
+// negative, it's over.
+pub fn with_spare(take night: Night, minutes: Int) -> Night {
+  spare = forecast_of(night, scene_time).minutes_spare()
+  night.set_opening(night.opening - spare + minutes, scene_time)
   night
 }

@@ -1,10 +1,10 @@
-import ./samples { for_good, ids, placed }
+import ./samples { for_good, ids, placed, waiting }
 
 test "whatever is in place goes, from the top down" {
   scope = scope_of([
     placed(1, 10),
     placed(2, 10, on: [1], stage: :running(0)),
-    placed(3, 10, stage: :waiting),
+    waiting(3, 10),
     placed(4, 10, stage: :backed_out(0)),
     placed(5, 10, stage: :undoing(0, 0)),
   ])

@@ -1,5 +1,5 @@
 import ./log { Override }
-import ./samples { card, night_of, placed }
+import ./samples { card, night_of, placed, waiting }
 
 test "a rehearsal's clock doesn't go back" {
   var session = Session.example(night_of(1, []), 100)
@@ -111,7 +111,7 @@ fn foresee(picture: Picture, act: Act, last_has: Int?) -> (Command, Picture) {
 }
 
 test "a session agrees with a plain picture, and each slip can be taken back" (acts: List<Act>) {
-  changes = [placed(0, 10), placed(1, 10, stage: :waiting), placed(2, 10, on: [0], stage: :waiting)]
+  changes = [placed(0, 10), waiting(1, 10), waiting(2, 10, on: [0])]
   var session = Session.example(night_of(1, changes), 540), picture = picture_of(session.night)
   var slips = List<(Receipt, Picture)>(), entries = session.night.log.size
   for act in acts {

@@ -4,6 +4,7 @@ import ./log { Override }
 import ./night { Refusal }
 import ./samples {
   Sketch, for_good, from_scenes, from_sketches, night_of, placed, random_scenes, scene_time,
+  waiting,
 }
 
 // The bank opens at minute 600. Each change takes 30 minutes to make and check.
@@ -13,7 +14,7 @@ fn deadlines_at(now: Minute, changes: [Change]) -> List<Deadline> {
 }
 
 test "a waiting card counts the bases that haven't started yet" {
-  changes = [placed(1, 40, stage: :waiting), placed(2, 20, on: [1], stage: :waiting)]
+  changes = [waiting(1, 40), waiting(2, 20, on: [1])]
   expect deadlines_at(100, changes) == [
     :to_start(Prospect { start_by: 530, ready_at: 100, last_safe: 560, needs_override: false }),
     :to_start(Prospect { start_by: 510, ready_at: 130, last_safe: 540, needs_override: false }),
