@@ -17,6 +17,8 @@ pub fn list_times(tab: BrowserTab, ids: [Int]) -> Text {
 
 pub fn fit(tab: BrowserTab) -> Text { tab.texts(css(".tonight .fit")).join(" ") }
 
+pub fn advice(tab: BrowserTab) -> Text { tab.texts(css(".tonight .advice")).join(" ") }
+
 // The tags of a column's cards, from the top down.
 pub fn column(tab: BrowserTab, name: Str) -> Text {
   tab.texts(css("#column-{name} .about > b")).join(" ")

@@ -5,7 +5,7 @@
 import test_tabs { BrowserTab, open_tab }
 
 import ./change { Change }
-import ./samples { rehearsal_text, waiting }
+import ./samples { night_text, rehearsal_text, waiting }
 
 // A tab in a browser that has this text as its saved night.
 pub fn open_with(saved: Str) -> BrowserTab {
@@ -33,4 +33,21 @@ pub fn open_six() -> BrowserTab {
   open_with(
     rehearsal_text(1, List.filled_by(6, at => waiting(at + 1, 45, make: 40, check: 20)), 120)
   )
+}
+
+// C1, C2 on C1 and C3 on C2, for one engineer.
+pub fn open_chain(now: Int) -> BrowserTab {
+  changes = [1, 2, 3].map(
+    id => waiting(id, 30, on: if id == 1 { [] } else { [id - 1] }, make: 40, check: 20)
+  )
+  open_with(rehearsal_text(1, changes, now))
+}
+
+// Three layers of ten, for four engineers at 23:00.
+pub fn open_thirty() -> BrowserTab {
+  changes = List.filled_by(
+    30,
+    at => waiting(at + 1, 10 + 5 * ((at + 1) % 9), on: if at < 10 { [] } else { [at - 9] }),
+  )
+  open_with(`{"clock":{"rehearsal":1380},"night":` + night_text(4, changes, opening: 1800) + "}")
 }
