@@ -139,7 +139,7 @@ test "a key that's held on any control does no more than a tap" {
   expect log_rows(tab).size == entries + 1
 }
 
-test "the keyboard picks out what a backout would undo too" {
+test "focusing a card picks out what backing it out would undo" {
   tab = open_tab("/")
   tab.focus("Edit C2")
   expect tab.texts(css(".step.lit h3 b")) == ["C4", "C2"]

@@ -198,14 +198,6 @@ test "the override follows what other tabs do while it waits to be signed" {
   expect second.texts(css(".step h3 b")).has("C6")
 }
 
-test "0 minutes to make gets the range" {
-  tab = open_tab("/")
-  tab.click("Edit C6")
-  tab.type("Minutes to make", "0")
-  tab.click("Save")
-  expect tab.is_visible("Enter from 1 to 1440 minutes.")
-}
-
 test "each field of minutes gives the range for a number outside it, and takes both of its ends" {
   set_time_limit(120s)
   field = each("Minutes to make", "Minutes to check", "Minutes to undo")
@@ -247,7 +239,7 @@ test "a base that's typed but not picked stops a new card, until it's picked" {
     and on_card(tab, 6, ".blocked") == "Waits for C3 to be verified"
 }
 
-test "it stops an edit too, but blank space doesn't" {
+test "a base that's typed but not picked stops an edit, but blank space doesn't" {
   set_time_limit(120s)
   tab = open_five()
   tab.click("Edit C4")

@@ -43,7 +43,7 @@ test "a drag doesn't start a deferred card" {
   expect column(tab, "running") == "C4 C5" and tab.count(css("dialog")) == 0
 }
 
-test "nor does an override that was being signed when another tab deferred it" {
+test "an override doesn't start a card that another tab deferred while it was being signed" {
   (signing, other) = (open_tab("/"), open_tab("/"))
   signing.click("Override C7")
   signing.type("Approved by", "Ada")

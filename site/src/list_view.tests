@@ -108,7 +108,7 @@ test "there's no proposal if a must-go card needs all of the list" {
   expect not tab.is_visible("Defer as proposed")
 }
 
-test "nor if leaving off all the rest isn't enough" {
+test "there's no proposal if leaving off all that may be left off isn't enough" {
   tab = open_tab("/")
   tab.click("Must go tonight C7")
   expect advice(tab) == "Leaving off all that may be left off, it would still be 20 min over."

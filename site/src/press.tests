@@ -54,7 +54,7 @@ test "a tick that makes the card that would start late stops the press" {
   expect column(tab, "running") == "C1"
 }
 
-test "a tick that changes none of the cards doesn't" {
+test "a tick that changes none of its cards doesn't stop a press" {
   set_time_limit(120s)
   (tab, second) = (open_five(), open_tab("/"))
   hold(tab, start_all, Means.all[each(0..Means.all.size)], () => tick(second))
@@ -76,7 +76,7 @@ test "a card that another tab makes ready stops a press" {
   expect column(tab, "running") == "" and toast(tab).starts_with("Nothing was started")
 }
 
-test "so does another night whose ready cards have the same numbers" {
+test "another night stops a press, even if its ready cards have the same numbers" {
   set_time_limit(120s)
   (tab, second) = (open_five(), open_tab("/"))
   choose(second, "Open a saved night…")

@@ -8,7 +8,7 @@ fn proposing(ids: List<Int>, minutes_spare: Int, empties_list: Bool = false) -> 
 }
 
 // The bank opens at minute 600, and a change takes 30 minutes unless it says otherwise.
-test "of the fewest cards, it proposes those that leave the most to spare" {
+test "of the choices with the fewest cards, the proposal leaves the most to spare" {
   night = night_of(1, [
     waiting(1, 70),
     waiting(2, 10, on: [1]),
@@ -36,7 +36,7 @@ test "a must-go card protects its bases, but only while it's listed" {
     == proposing([2], 60)
 }
 
-test "on a large night, it finds the two slow cards that are each enough to spoil it" {
+test "on a large night, the proposal finds the two slow cards that each spoil the list" {
   changes = List.filled_by(60, at => waiting(at + 1, 10, make: if at % 30 == 6 { 480 } else { 20 }))
   expect advice_for(night_of(4, changes), 100) == proposing([7, 37], 320)
 }
@@ -83,7 +83,7 @@ fn plain_advice(night: Night) -> Advice {
   }
 }
 
-test "on a night of up to ten cards, it's the best of every choice" {
+test "on a night of up to ten cards, the proposal is the best of every choice" {
   set_time_limit(240s)
   var several = 0, hopeless = 0
   for seed in 0..300 {
@@ -97,7 +97,7 @@ test "on a night of up to ten cards, it's the best of every choice" {
   expect several >= 50 and hopeless >= 10
 }
 
-test "on a larger night, it's allowed, and it works" {
+test "on a night of over ten cards, the proposal is allowed, and is enough" {
   set_time_limit(240s)
   var proposed = 0
   for seed in 0..50 {

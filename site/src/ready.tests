@@ -46,7 +46,7 @@ fn has_first_turn(night: Night, id: Int) -> Bool {
   )
 }
 
-test "one press does what pressing Start on each ready card in its turn would" {
+test "Start all does what pressing Start on each ready card in its turn would" {
   set_time_limit(120s)
   var partial = 0
   for seed in 0..500 {
@@ -94,7 +94,7 @@ test "a must-go card is never left for the sake of cards that needn't go" {
   expect left >= 30
 }
 
-test "on a list that fits, one press starts each reversible ready card, and can be taken back" {
+test "on a list that fits, Start all starts each reversible ready card, and can be taken back" {
   set_time_limit(120s)
   for seed in 0..48 {
     before = with_spare(random_list(seed, 14 + seed % 24), 0)

@@ -66,7 +66,7 @@ fn random_night(seed: Int, size: Int) -> List<Change> {
   changes
 }
 
-test "it beats taking the longest undo first" {
+test "the search beats taking the longest undo first" {
   changes = [placed(1, 30), placed(2, 30), placed(3, 20), placed(4, 20), placed(5, 20)]
   expect plan_retreat(changes, 2, 0).length == 60
 }
@@ -77,7 +77,7 @@ test "a small retreat is as short as any could be" (sketches: List<Sketch>, crew
   expect plan_retreat(changes, crew, 0).length == best
 }
 
-test "so is one of seven changes with uneven times" {
+test "a retreat of seven changes with uneven times is as short as any could be" {
   set_time_limit(120s)
   for seed in 0..12 {
     changes = random_night(seed, 7)
@@ -85,13 +85,16 @@ test "so is one of seven changes with uneven times" {
   }
 }
 
-test "so is one with changes under way or irreversible" (scenes: List<Scene>, crew: FewEngineers) {
+test "a small retreat with changes under way or irreversible is as short as any could be" (
+  scenes: List<Scene>,
+  crew: FewEngineers,
+) {
   changes = handed_over(from_scenes(scenes[..min(scenes.size, 5)]), crew, scene_time)
   expect plan_retreat(changes, crew, scene_time).length
     == shortest_from_here(changes, crew, scene_time)
 }
 
-test "and so are those of seven such changes" {
+test "a retreat of seven changes, some under way or irreversible, is as short as any could be" {
   set_time_limit(120s)
   var mixed = 0, taken_over = 0
   for seed in 0..300 {
@@ -116,7 +119,9 @@ test "on ten changes, far more effort finds nothing better" {
   }
 }
 
-test "with no effort to spend, it still proposes a whole, safe order" (sketches: List<Sketch>) {
+test "with no effort to spend, the search still proposes a whole, safe order" (
+  sketches: List<Sketch>,
+) {
   changes = from_sketches(sketches).reversed()
   places = propose_order(changes, 2, 0, effort: 0)
   expect places.size == changes.size

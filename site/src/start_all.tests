@@ -40,7 +40,7 @@ test "one press starts all that's ready, and a reload, a tab and a copy show the
   }
 }
 
-test "one Take back returns them all to Waiting, and the log keeps both" {
+test "one Take back returns all that Start all started to Waiting, and the log keeps both" {
   tab = open_five()
   for step in [start_all, "Take back"] { tab.click(step) }
   expect tab.is_disabled("Take back")
@@ -84,7 +84,7 @@ test "the ready cards follow another tab, and each that's started can be backed 
   expect ready(tab) == "C1."
 }
 
-test "a list that doesn't fit stops no press" {
+test "a list that doesn't fit doesn't stop Start all" {
   tab = open_chain(95)
   expect fit(tab).starts_with("It's 5 min over.") and ready(tab) == "C1."
   tab.click(start_all)
@@ -112,7 +112,7 @@ test "thirty changes go in with three presses, and the button is never printed" 
   }
 }
 
-test "a press leaves a card that's late or irreversible waiting, and says so before and after" {
+test "Start all leaves a late or irreversible card waiting, and says so before and after" {
   tab = open_tab("/")
   expect ready(tab) == "C7, C6, and C8. This won't start C7 and C8, which would need an override."
   tab.click(start_all)
@@ -142,7 +142,7 @@ fn race(tab: BrowserTab, steps: [Str]) {
   tab.store(:local, "backout-clock", other.stored(:local, "backout-clock"), is_heard: false)
 }
 
-test "nothing is started if another tab changes which cards are ready just as it's pressed" {
+test "nothing is started if another tab changes which cards are ready just before Start all" {
   set_time_limit(120s)
   (steps, running, named) = each<(List<Str>, Str, Str)>(
     (["Defer C2"], "", "C1 and C3."),
@@ -157,7 +157,7 @@ test "nothing is started if another tab changes which cards are ready just as it
   expect column(tab, "running") == running and ready(tab) == named
 }
 
-test "nor if it only makes one more card ready" {
+test "nothing is started if another tab makes one more card ready just as Start all is pressed" {
   tab = open_five()
   tab.click("Start C1")
   race(tab, ["Verify C1"])
@@ -165,14 +165,14 @@ test "nor if it only makes one more card ready" {
   expect toast(tab).starts_with("Nothing was started.") and column(tab, "running") == ""
 }
 
-test "another tab's move that only changes the ready cards' order stops no press" {
+test "another tab's move that only changes the ready cards' order doesn't stop Start all" {
   tab = open_five()
   race(tab, ["Defer C4"])
   tab.click(start_all)
   expect column(tab, "running") == "C1 C2 C3" and deferred(tab) == "C4"
 }
 
-test "a press is judged as it's made, and starts no card that it was shown to leave" {
+test "Start all is judged as it's pressed, and starts no card that it was shown to leave" {
   (step, running) = each(("+5 min", ""), ("One engineer more", "C1 C2 C3 C4"))
   tab = open_six()
   race(tab, [step])
@@ -180,13 +180,13 @@ test "a press is judged as it's made, and starts no card that it was shown to le
   expect column(tab, "running") == running
 }
 
-test "for a keyboard, the focus goes to the first card that was started" {
+test "for a keyboard, the focus goes to the first card that Start all started" {
   tab = open_five()
   tab.press_in(start_all, "enter")
   expect tab.is_focused(css("#card-3"))
 }
 
-test "at no width does a second click on the spot defer the proposal" {
+test "at no width does a second click on Start all defer the proposal" {
   set_time_limit(120s)
   tab = open_chain(95)
   for width in 360..1000 by 40 {
@@ -232,7 +232,7 @@ fn open_must_go_on_a_base() -> BrowserTab {
   ])
 }
 
-test "a card that's under a must-go card has the first turn too" {
+test "a card that's under a listed must-go card has the first turn" {
   set_time_limit(120s)
   tab = open_must_go_on_a_base()
   tab.click(start_all)
@@ -242,7 +242,7 @@ test "a card that's under a must-go card has the first turn too" {
   expect column(tab, "waiting") == "C4" and headline(tab).starts_with("03:20")
 }
 
-test "but not if the must-go card is off the list" {
+test "a card has no first turn if the must-go card on top of it is off the list" {
   tab = open_must_go_on_a_base()
   for step in ["Defer C6", start_all] { tab.click(step) }
   expect column(tab, "running") == "C1 C2 C3 C4" and headline(tab).starts_with("03:20")

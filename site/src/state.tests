@@ -126,7 +126,7 @@ test "a press that's made just at another window's tick is kept" {
   }
 }
 
-test "so is a new night on the real clock" {
+test "a new night on the real clock that's begun just at another window's tick is kept" {
   tab = open_five()
   at_a_tick(tab, () => {
     choose(tab, "Begin a new night…")
@@ -164,7 +164,7 @@ test "whatever is done at another window's tick, the saved night is as that left
   expect clock(open_tab("/")) == clock(tab)
 }
 
-test "nor does a tick put the clock back" {
+test "another window's tick doesn't put back a clock that has just been moved further" {
   tab = open_five()
   at_a_tick(tab, () => tab.click("+5 min"))
   expect clock(tab) == "01:05" and clock(open_tab("/")) == "01:05"

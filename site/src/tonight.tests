@@ -20,7 +20,7 @@ test "the list is the waiting cards whose bases are verified, running or listed"
   expect ids(listed(board)) == [7, 8]
 }
 
-test "any other names the change that keeps it off, however far down that is" {
+test "a card that's off the list names the change that keeps it off, however far down that is" {
   expect left_off(board).map(it => (it.change.id, it.cause.id))
     == [(3, 3), (9, 3), (10, 3), (11, 6), (12, 5), (13, 4)]
 }
