@@ -1,8 +1,9 @@
 import test_tabs { BrowserTab, css, open_tab, role }
 
-import ./acting { sign_marking }
+import ./acting { move_clock_to, sign_marking }
 import ./reading { column, deadline, headline, log_rows, newest_entry, on_card }
-import ./tabs { open_five }
+import ./samples { for_good, placed, rehearsal_text }
+import ./tabs { open_five, open_with }
 
 with test_tabs
 
@@ -176,6 +177,38 @@ test "a marking that's signed for is logged and printed, and unmarking needs no 
   ]
   expect tab.texts(css(".corrections li"))
     == ["01:30 Edited C4 Switch to the new hub. From irreversible to 45 min to undo."]
+}
+
+test "marking a change that's already held needs an override, though nothing leaves the retreat" {
+  changes = [placed(1, 20), for_good(2, on: [1], stage: :running(60))]
+  tab = open_with(rehearsal_text(1, changes, 60))
+  expect headline(tab) == "Nothing to undo There's no retreat left. 2 changes can't be undone."
+  for step in ["Edit C1", "Irreversible", "Save"] { tab.click(step) }
+  expect tab.texts(css("dialog .alert"))
+    == ["This needs an override, though nothing more will leave the retreat."]
+  tab.type("Approved by", "Ada")
+  tab.type("Reason", "Audit")
+  tab.click("Record and save")
+  expect newest_entry(tab)
+    == "01:00 Edited with an override C1 A change From 20 min to undo to irreversible. "
+      + "Ada approved it, and another irreversible change already held it: “Audit”"
+}
+
+test "an undo that has overrun is still a step, and can't be marked irreversible" {
+  tab = open_with(rehearsal_text(1, [placed(1, 20)], 60))
+  tab.click("Back out C1")
+  move_clock_to(tab, "01:25")
+  expect on_card(tab, 1, ".activity") == "Undoing, 5 min over"
+    and headline(tab).starts_with("05:59")
+
+  logged = log_rows(tab)
+  for step in ["Edit C1", "Irreversible"] { tab.click(step) }
+  expect tab.texts(css("dialog .warning"))
+    == ["Its undo has begun, so it can't be marked irreversible."]
+  tab.click("Save")
+  expect tab.texts(css("dialog .danger")) == ["That can't be changed while the change is in place."]
+  tab.click("Cancel")
+  expect log_rows(tab) == logged and tab.texts(css(".step h3 b")) == ["C1"]
 }
 
 test "the override follows what other tabs do while it waits to be signed" {

@@ -2,6 +2,7 @@ import test_tabs { css, open_tab, wait }
 
 import ./acting { move_clock_to, sign_override, skip_through, tick }
 import ./reading { clock, deadline, headline, on_card }
+import ./tabs { open_fork }
 
 with test_tabs
 
@@ -16,6 +17,15 @@ test "the last safe moment follows the number of engineers" {
   // Alone, one engineer needs 45 + 30 + 35 + 40 + 15 minutes.
   tab.click("One engineer fewer")
   expect headline(tab).starts_with("03:15 in 1 h 45 min") and tab.is_disabled("One engineer fewer")
+}
+
+test "the crew stops at 20, and the page gives no last safe moment for a larger one" {
+  tab = open_fork()
+  for _ in 2..19 { tab.click("One engineer more") }
+  expect tab.texts(css(".crew, .crew + .aside")) == ["19", "05:20 with 18, 05:20 with 20"]
+  tab.click("One engineer more")
+  expect tab.texts(css(".crew, .crew + .aside")) == ["20", "05:20 with 19"]
+  expect tab.is_disabled("One engineer more")
 }
 
 test "a start is allowed at its deadline, and needs an override a minute later" {

@@ -4,7 +4,7 @@ import ./acting { move_clock_to }
 import ./reading {
   advice, clock, column, deadline, deferred, fit, headline, list_time, list_times, newest_entry,
 }
-import ./samples { for_good, night_text, rehearsal_text, waiting }
+import ./samples { for_good, night_text, placed, rehearsal_text, waiting }
 import ./tabs { open_chain, open_six, open_thirty, open_with }
 import ./times { wall_minute }
 
@@ -112,6 +112,16 @@ test "there's no proposal if leaving off all that may be left off isn't enough" 
   tab = open_tab("/")
   tab.click("Must go tonight C7")
   expect advice(tab) == "Leaving off all that may be left off, it would still be 20 min over."
+}
+
+test "if what's in place is over by itself, the page says by how much, with or without a proposal" {
+  tab = open_with(rehearsal_text(1, [placed(1, 60, stage: :running(280)), waiting(2, 10)], 280))
+  expect advice(tab)
+    == "Deferring C2 would empty the list, though what's in place would still be 10 min over."
+  tab.click("Must go tonight C2")
+  expect advice(tab) == "Leaving off all that may be left off, it would still be 20 min over."
+  expect tab.texts(css("#running-order tbody tr"))
+    == ["C2 A change (must go tonight) 04:40 04:20 (passed)"]
 }
 
 test "one press defers the proposal, and one Take back restores it" {

@@ -1,7 +1,9 @@
 import test_tabs { css, open_tab }
 
 import ./acting { sign_override }
-import ./reading { clock, column, headline, log_rows }
+import ./reading { clock, column, headline, log_rows, on_card }
+import ./samples { rehearsal_text, waiting }
+import ./tabs { open_with }
 
 with test_tabs
 
@@ -46,6 +48,18 @@ test "slips are taken back one at a time, and neither the clock nor the log goes
     "01:35 Taken back “Engineers set to 1” at 01:30",
   ]
   expect tab.texts(css(".overrides li"))[0].ends_with("The start was taken back.")
+}
+
+test "Take back reaches the last 50 moves, and no more" {
+  set_time_limit(120s)
+  tab = open_with(rehearsal_text(1, [waiting(1, 20)], 60))
+  for _ in 0..51 { tab.click("Must go tonight C1") }
+  for _ in 0..50 {
+    expect tab.is_enabled("Take back")
+    tab.click("Take back")
+  }
+
+  expect tab.is_disabled("Take back") and on_card(tab, 1, ".badge") == "Must go tonight"
 }
 
 test "one tab can't take back over another's work" {

@@ -1,7 +1,9 @@
 import test_tabs { css, open_tab, wait }
 
 import ./acting { sign_override }
-import ./reading { column, deadline, on_card, toast }
+import ./reading { column, deadline, newest_entry, on_card, toast }
+import ./samples { for_good, placed, rehearsal_text }
+import ./tabs { open_with }
 
 with test_tabs
 
@@ -66,6 +68,19 @@ test "an irreversible start names what it will hold, and then holds it" {
   expect deadline(tab, 8) == "No way back since 01:30"
   expect deadline(tab, 3) == "No way back since 01:30 Held by C8, which is irreversible."
   expect tab.is_visible("Back out C5") and not tab.is_visible("Back out C8")
+}
+
+test "a start that's both irreversible and late is warned of both, and logged with both" {
+  tab = open_with(rehearsal_text(1, [placed(1, 45), for_good(2, stage: :waiting)], 300))
+  tab.click("Override C2")
+  expect tab.texts(css("dialog .alert"))
+    == ["This change is irreversible.", "Its retreat would end 15 min after opening."]
+  tab.type("Approved by", "Ada")
+  tab.type("Reason", "Audit")
+  tab.click("Record and start")
+  expect newest_entry(tab)
+    == "05:00 Started with an override C2 A change Ada approved it, though it's irreversible, "
+      + "and its retreat would end 15 min after opening: “Audit”"
 }
 
 test "a drag is held to the same rules as a button" {

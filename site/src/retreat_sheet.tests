@@ -4,7 +4,7 @@ import ./acting {
   choose, move_clock_to, saved_copy, sign_marking, sign_override, skip_through, start_all,
 }
 import ./reading { clock, column, headline, log_rows }
-import ./tabs { open_five, open_with }
+import ./tabs { open_five, open_fork, open_with }
 
 with test_tabs
 
@@ -18,6 +18,15 @@ test "the sheet gives each undo its engineer, its times and what it waits for" {
     "C1 Add ISO 20022 columns", "Engineer 1, after step 4", "02:45–03:20 Begin by 05:25",
   ]
   expect tab.texts(css(".step button")) == ["Begin", "Begin"]
+}
+
+test "a step names each of the steps that it waits for" {
+  tab = open_fork()
+  expect tab.texts(css(".step .what > *")) == [
+    "C2 A change", "Engineer 1", "01:00–01:30 Begin by 05:20",
+    "C3 A change", "Engineer 2", "01:00–01:20 Begin by 05:30",
+    "C1 A change", "Engineer 1, after steps 1 and 2", "01:30–01:40 Begin by 05:50",
+  ]
 }
 
 test "a retreat that's called at the last safe moment and followed is over at opening" {
@@ -199,4 +208,24 @@ test "all night, the paper is as late as the screen, and marks just the times th
   }
 
   expect warnings > 0
+}
+
+test "once the bank has opened, the paper has no late warning, but marks the times that have passed" {
+  set_time_limit(120s)
+  tab = open_five()
+  tab.click(start_all)
+  move_clock_to(tab, "06:05")
+  expect tab.texts(css(".verdict h2")) == ["The bank opened at"]
+  expect headline(tab) == "06:00 0 verified, 0 backed out, 3 unfinished and 2 waiting."
+
+  tab.set_printing(true)
+  expect above_the_steps(tab)
+    == "Test (rehearsal), as of 06:05 on Jan 1, 1970. Opening is at 06:00. "
+      + "The retreat takes 45 min with 2 engineers, so the last safe moment is 05:15. "
+      + "Undo in this order. The times suppose that it's called at 06:05."
+  expect tab.texts(css(".step h3 b, .step .latest")) == [
+    "C2", "Begin by 05:30 (passed)",
+    "C3", "Begin by 05:15 (passed)",
+    "C1", "Begin by 05:40 (passed)",
+  ]
 }

@@ -5,7 +5,7 @@
 import test_tabs { BrowserTab, open_tab }
 
 import ./change { Change }
-import ./samples { night_text, rehearsal_text, waiting }
+import ./samples { night_text, placed, rehearsal_text, waiting }
 
 // A tab in a browser that has this text as its saved night.
 pub fn open_with(saved: Str) -> BrowserTab {
@@ -33,6 +33,11 @@ pub fn open_six() -> BrowserTab {
   open_with(
     rehearsal_text(1, List.filled_by(6, at => waiting(at + 1, 45, make: 40, check: 20)), 120)
   )
+}
+
+// Two engineers at 01:00. All three are verified, and C2 and C3 are both on C1.
+pub fn open_fork() -> BrowserTab {
+  open_with(rehearsal_text(2, [placed(1, 10), placed(2, 30, on: [1]), placed(3, 20, on: [1])], 60))
 }
 
 // C1, C2 on C1 and C3 on C2, for one engineer.
