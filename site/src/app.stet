@@ -29,9 +29,9 @@ claim never uses Storage.set except [
   state.change_night,
   state.take_back,
   state.reorder,
-  state.save_clock,
+  state.save_reading,
   state.replace_session,
-  state.plan_old_night,
+  state.save_missing_plans,
 ]
 
 // A command is given the time that the device's clock has just shown.

@@ -10,21 +10,26 @@ import ./night { Night, Refusal, afresh }
 // In a rehearsal the clock moves only when it's told to. On the real night it's the device's.
 pub type Timekeeping = rehearsal(now: Minute) | real
 
-// How far the rehearsal of one night has got. It's saved apart from the night, so that a tick never
-// has to write that.
+// How far the rehearsal of one night has got. state_clock.stet says why it's saved apart.
 pub data Reading { night_id: Text = "", now: Minute = 0 }
 
 // `card_order` has ids, from the top of a column down. A card that it leaves out comes last.
+//
+// `night_id` keeps a press or a reading that was meant for one night from counting for the next.
+// - It's a new UUID each time that the night is replaced, even by a copy of itself.
+// - It's "example …" for the example that a first visit shows. That isn't saved yet, so each tab
+//   has to come to the same id by itself. The id has the example's time, so the next day's is new.
+// - It's a hash of the saved text if an older build saved no id, since every tab agrees on that.
+// - It's empty while a night isn't on the board: in a saved copy, or just as it's made by `next`.
 pub type Session {
   pub readonly night: Night,
   pub readonly clock: Timekeeping,
   pub card_order: List<Int> = [],
   pub readonly is_example: Bool = false,
-  // It's new each time that the night is replaced, even by a copy of itself.
   pub readonly night_id: Text = "",
 }
   claim every method { @night_id == old @night_id }
-  claim every method except [obey, take_back, plan_old_night] { identical(@night, old @night) }
+  claim every method except [obey, take_back, make_missing_plans] { identical(@night, old @night) }
   // A clock can't be wound back to let a start through, or swapped for another kind.
   claim every method {
     if old @clock is :rehearsal(was) {
@@ -38,7 +43,7 @@ pub Timekeeping is Json
 pub Reading is Json
 pub Session is Json
 
-// An older build saved no id. Its night is known by its text, on which every tab agrees.
+// Reads the browser's saved night, which always gets an id.
 pub fn read_session(text: Str) -> Session? {
   session = try json.try_decode<Session>(text)
   if not session.night_id.is_empty() { return session }
@@ -50,6 +55,8 @@ pub fn Session.with_id(self, night_id: Str) -> Session { Session { ..self, night
 pub fn Session.example(night: Night, now: Minute) -> Session {
   Session { night, clock: :rehearsal(now), is_example: true, night_id: "example {now}" }
 }
+
+pub fn Session.place_of(self, id: Int) -> Size { @card_order.find(id) else @card_order.size }
 
 // Another night, in which nothing has happened yet.
 pub fn Session.next(
@@ -98,8 +105,8 @@ pub fn Session.take_back(edit self, receipt: Receipt, wall: Minute) {
   @night.take_back(receipt, now)
 }
 
-// A night that was saved without a plan, for its sheet or its list, gets one when it's opened.
-pub fn Session.plan_old_night(edit self, wall: Minute) {
+// A night that's new, or was saved by an older build, may lack a plan for its sheet or its list.
+pub fn Session.make_missing_plans(edit self, wall: Minute) {
   claim @night.is_planned() and @night.has_board_of(old @night) and @night.log == (old @night).log
   claim @night.is_list_planned()
   claim if (old @night).is_planned() { @night.plan == (old @night).plan }
@@ -120,8 +127,6 @@ pub fn Session.now(self, wall: Minute) -> Minute {
     :real => wall
   }
 }
-
-pub fn Session.place_of(self, id: Int) -> Size { @card_order.find(id) else @card_order.size }
 
 // Moves a rehearsal's clock on. Nothing moves the real one.
 pub fn Session.advance(edit self, minutes: Int) {

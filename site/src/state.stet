@@ -1,4 +1,4 @@
-// The session that's on the board, and what follows from it.
+// The session that's on the board, and what follows from it. state_clock.stet keeps its time.
 import json
 import page
 import storage
@@ -18,14 +18,12 @@ import ./summary { summarize }
 import ./times { next_dawn, wall_minute }
 import ./tonight
 
+part state_clock
+
 const saved_key = "backout-board"
 
-var wall = wall_minute()
 var example = example_session(next_dawn(wall_minute()))
 var history = undo.History<Receipt?>.new(max_steps: 50)
-
-// Where this tab last put a rehearsal's clock.
-var moved_to = Reading {}
 
 // Once another tab has changed the night, taking back would erase that tab's work too.
 live saved = storage.slot(
@@ -36,13 +34,10 @@ live saved = storage.slot(
   on.outside_change: @history.clear(),
 )
 
-// This isn't in :unsent, where each write also backs up the night, as this tab last heard of it.
-live clock = storage.slot("backout-clock", Reading {}, on.outside_change: hear_clock())
-
 // Whether this browser has a night that can't be read, either in the slot or set aside.
 pub var has_unreadable = false
 
-pub live session = caught_up(@saved.value, @clock.value)
+pub live session = caught_up(@saved.value, @saved_reading.value)
 pub live night = @session.night
 pub live night_id = @session.night_id
 pub live now = @session.now(@wall)
@@ -61,20 +56,6 @@ pub live advice = advice_for(@night, @now)
 pub live offer = offer_for(@night, @forecast, @now)
 pub live left_off = tonight.left_off(@night.changes)
 
-fn caught_up(take session: Session, reading: Reading) -> Session {
-  session.catch_up(reading)
-  session
-}
-
-task follow_the_clock {
-  run while @session.clock is :real
-
-  loop {
-    @wall = wall_minute()
-    await sleep(1s)
-  }
-}
-
 task look_for_unreadable {
   restart on @is_unreadable
 
@@ -88,78 +69,47 @@ pub fn unreadable_nights() -> List<Text> {
   keys.filter_map(key => Storage.get(:unsent, key))
 }
 
-// The plan is saved at once, so that a reload or another tab doesn't make a different one later.
-task plan_old_night {
+// A night from an older build may lack its plans. They're saved at once, so that a reload or
+// another tab doesn't make different ones later.
+task save_missing_plans {
   run while not (@night.is_planned() and @night.is_list_planned())
 
-  (minute, reading) = (wall_minute(), latest_reading())
-  @saved.change(it => {
-    it.catch_up(reading)
-    it.plan_old_night(minute)
-  })
+  minute = wall_minute()
+  change_caught_up(it => it.make_missing_plans(minute))
 }
 
 // Every change to the night goes through here. The clock is read afresh, since a tab that has been
 // asleep mustn't judge a start by the time at which it dozed off.
 pub fn change_night(command: Command, meant_for: Text? = none) {
-  (minute, reading) = (wall_minute(), latest_reading())
-  @wall = minute
-  receipt = @saved.change(it => {
-    it.catch_up(reading)
-    it.obey(command, minute, meant_for: meant_for)
-  })
-
+  minute = read_wall()
+  receipt = change_caught_up(it => it.obey(command, minute, meant_for: meant_for))
   if receipt is not none { @history.record(receipt) }
 }
 
 // Returns false if there's nothing to take back.
 pub fn take_back() -> Bool {
-  @saved.read_again()
-  reading = latest_reading()
+  hear_other_tabs()
   var latest: Receipt? = none
   @history.undo(edit latest)
   receipt = latest else return false
 
   minute = wall_minute()
-  @saved.change(it => {
-    it.catch_up(reading)
-    it.take_back(receipt, minute)
-  }) catch _ {
-    return false
-  }
-
+  change_caught_up(it => it.take_back(receipt, minute)) catch _ { return false }
   true
 }
 
+// The cards' order isn't judged or logged, so this has no need of the time.
 pub fn reorder(move: sortable.Move<Int>) {
   var ids = @standings.map(it => it.change.id)
   move.apply(edit ids, id => id)
   @saved.change(it => it.card_order = copy ids)
 }
 
-pub fn advance(minutes: Int) {
+// Reads what they've saved, without waiting to be told. If there's anything new, that clears the
+// history.
+fn hear_other_tabs() {
   @saved.read_again()
-  var later = caught_up(@saved.value, latest_reading())
-  later.advance(minutes)
-  if later.reading() is some(reading) { save_clock(reading) }
-}
-
-fn latest_reading() -> Reading {
-  @clock.read_again()
-  @clock.value
-}
-
-fn save_clock(reading: Reading) {
-  @moved_to = reading
-  @clock.set(reading)
-}
-
-// Another tab has moved the clock. If its tick crossed with a longer step here, that's saved again.
-fn hear_clock() {
-  @history.clear()
-  if @clock.value.night_id == @moved_to.night_id and @clock.value.now < @moved_to.now {
-    save_clock(@moved_to)
-  }
+  @saved_reading.read_again()
 }
 
 pub fn begin_night(name: Words, opening: Minute, clock: Timekeeping, keeps_cards: Bool) {
@@ -176,9 +126,8 @@ pub fn open_saved(text: Str) -> Bool {
 
 // It's planned before it's saved, or every tab that heard of it would plan it and save it again.
 fn replace_session(session: Session) {
-  @wall = wall_minute()
   var next = session.with_id(page.uuid())
-  next.plan_old_night(@wall)
+  next.make_missing_plans(read_wall())
   @saved.set(next)
   @history.clear()
 }

@@ -196,11 +196,16 @@ test "an older build's night keeps its time through reloads and moves, and passe
   }
 }
 
+// Another tab moves the clock from 01:05 to 01:10, and this one hasn't heard yet.
+fn move_clock_unheard(tab: BrowserTab) {
+  later = (tab.stored(:local, "backout-clock") else "").replace(`"now":65`, `"now":70`)
+  tab.store(:local, "backout-clock", later, is_heard: false)
+}
+
 test "a move is made at the time that another tab has set, even if this one hasn't heard" {
   (tab, second) = (open_five(), open_tab("/"))
   tab.click("+5 min")
-  later = (tab.stored(:local, "backout-clock") else "").replace(`"now":65`, `"now":70`)
-  tab.store(:local, "backout-clock", later, is_heard: false)
+  move_clock_unheard(tab)
   tab.click("Start C1")
   expect log_rows(second) == ["01:10 Started C1 Hub"] and clock(second) == "01:10"
 }
@@ -211,6 +216,14 @@ test "this tab's clock leaves Take back on offer, and another tab's doesn't" {
   expect newest_entry(tab).starts_with("01:05 Taken back") and tab.is_enabled("Take back")
   second.click("+5 min")
   expect tab.is_disabled("Take back")
+}
+
+test "Take back does nothing once another tab has moved the clock, even if this one hasn't heard" {
+  tab = open_five()
+  for step in ["Start C1", "+5 min"] { tab.click(step) }
+  move_clock_unheard(tab)
+  tab.click("Take back")
+  expect column(tab, "running") == "C1" and clock(tab) == "01:10" and tab.is_disabled("Take back")
 }
 
 test "with storage full, the clock still moves, and undoes no move" {
