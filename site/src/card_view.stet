@@ -4,7 +4,7 @@ import icons { Icon }
 import ./card_dialog { edit_card }
 import ./change { Card, Change }
 import ./columns { Move }
-import ./moves { Press }
+import ./moves
 import ./night { placed_above, unverified_base }
 import ./press { PressButton }
 import ./spotlight
@@ -167,12 +167,7 @@ view BackOutButton(standing: Standing) {
 }
 
 view MoveButton(id: Int, move: Move, label: Str, ...button) {
-  <PressButton
-    class="small {move.name}"
-    aria-label="{label} {tag(id)}"
-    press={Press { night_id: state.night_id, act: :card(id, move) }}
-    ...
-  >
+  <PressButton class="small {move.name}" aria-label="{label} {tag(id)}" act={:card(id, move)} ...>
     {label}
   </PressButton>
 }

@@ -68,9 +68,9 @@ pub fn start_by_is_true(night: Night, now: Minute, at: Size) -> ProofOnly<Bool> 
   )
 }
 
-// A press of "Start all that's ready" that was a slip costs nothing. This makes one and takes it
+// "Start all that's ready" costs nothing if it was a slip. This starts the cards and takes that
 // back, at any later time. Like the last, it's only here to be proved.
-pub fn press_can_be_taken_back(
+pub fn start_together_can_be_taken_back(
   night: Night,
   seen_ready: List<Int>,
   ids: List<Int>,

@@ -2,7 +2,6 @@
 // just below the last safe moment.
 import locale
 
-import ./moves { Press }
 import ./press { PressButton }
 import ./ready { Offer }
 import ./state
@@ -43,9 +42,7 @@ pub view Fit() {
 
 view ReadyView(offer: Offer) {
   <div class="ready">
-    <PressButton class="small" press={Press { night_id: state.night_id, act: :start_ready(offer) }}>
-      "Start all that's ready"
-    </PressButton>
+    <PressButton class="small" act={:start_ready(offer)}>"Start all that's ready"</PressButton>
     <p>
       <b>{tags(offer.ready)}</b> "."
       if offer.starting != offer.ready {
@@ -61,10 +58,7 @@ view AdviceView() {
     :defer(proposal) => {
       <div class="proposal">
         <p class="advice">{proposal_text(proposal)}</p>
-        <PressButton
-          class="small"
-          press={Press { night_id: state.night_id, act: :accept_proposal(proposal.ids) }}
-        >
+        <PressButton class="small" act={:accept_proposal(proposal.ids)}>
           "Defer as proposed"
         </PressButton>
       </div>

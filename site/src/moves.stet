@@ -1,4 +1,6 @@
-// What happens when a card's button is pressed, or the card is dropped.
+// The moves that the page asks for, by a button, a key or a drop, and what it says of each.
+//
+// A `night_id` here is that of the night which was on the screen, and no other takes the move.
 import extra/sortable
 import widgets/toasts
 
@@ -12,50 +14,8 @@ import ./wording { detail_text, refusal_text, started_text }
 // The card for which an override is being asked.
 pub var overriding: Int? = none
 
-// What a button does. A `step` is on the retreat's sheet.
-pub type Act =
-  | start_ready(Offer)
-  | accept_proposal(ids: List<Int>)
-  | card(id: Int, move: Move)
-  | step(id: Int, move: Move)
-
-// All that a button showed, which includes the night that it was in.
-pub data Press { night_id: Text, act: Act }
-
-pub fn Press.is_same_button(self, other: Press) -> Bool {
-  match (@act, other.act) {
-    (:start_ready(_), :start_ready(_)) | (:accept_proposal(_), :accept_proposal(_)) => true
-    else => @act == other.act
-  }
-}
-
-// The button goes with the move, so for a keyboard the focus follows the card. For a pointer, that
-// would only scroll the page out from under it.
-pub fn carry_out(press: Press, is_by_key: Bool) {
-  match press.act {
-    :start_ready(offer) => if start_ready(press.night_id, offer) and is_by_key {
-      Window.focus("card-{offer.starting[0]}")
-    }
-    :accept_proposal(ids) => accept_proposal(press.night_id, ids)
-    :card(id, move) => if move_card(press.night_id, id, move) and is_by_key {
-      Window.focus("card-{id}")
-    }
-    :step(id, move) => _ = move_card(press.night_id, id, move)
-  }
-}
-
-pub fn say_missed(press: Press) {
-  outcome = match press.act {
-    :start_ready(_) => "Nothing was started."
-    :accept_proposal(_) => "Nothing was deferred."
-    else => "Nothing was moved."
-  }
-
-  toasts.show("{outcome} The button had changed, or the press slid off it.", kind: :warning)
-}
-
 // Returns false, and says why, if the rules refuse the move.
-fn move_card(night_id: Text, id: Int, move: Move, override: Override? = none) -> Bool {
+pub fn move_card(night_id: Text, id: Int, move: Move, override: Override? = none) -> Bool {
   @overriding = none
   command: Command = match move {
     :start => :start(id, override)
@@ -80,7 +40,8 @@ fn move_card(night_id: Text, id: Int, move: Move, override: Override? = none) ->
   true
 }
 
-fn start_ready(night_id: Text, offer: Offer) -> Bool {
+// Returns whether they were started.
+pub fn start_ready(night_id: Text, offer: Offer) -> Bool {
   state.change_night(
     :start_together(offer.ready, offer.starting),
     meant_for: night_id,
@@ -96,7 +57,7 @@ fn start_ready(night_id: Text, offer: Offer) -> Bool {
   true
 }
 
-fn accept_proposal(night_id: Text, ids: List<Int>) {
+pub fn accept_proposal(night_id: Text, ids: List<Int>) {
   state.change_night(:accept_proposal(ids), meant_for: night_id) catch refusal {
     toasts.show("Nothing was deferred. {refusal_text(refusal)}", kind: :warning)
   }

@@ -370,8 +370,8 @@ test "taking back a start together brings back its plans, even if a shorter one 
   var night = night_in_retreat()
   id = night.add_card(card(:undo(5)), 0)
   before = copy night
-  press = receipt_for(edit night, :start_together([id], [id]), 40)
-  night.take_back(press, 40)
+  started = receipt_for(edit night, :start_together([id], [id]), 40)
+  night.take_back(started, 40)
   expect night.retreat(40).length == 110
   expect night == Night { ..before, log: night.log }
 }

@@ -1,4 +1,4 @@
-// The cards that are ready, and which of them one press would start.
+// The cards that are ready, and which of them "Start all that's ready" would start.
 import ./change { Minute }
 import ./forecast { Forecast, forecast_of }
 import ./night { Night, are_the_ready }
@@ -10,7 +10,7 @@ import ./tonight { listed }
 // Both have ids, in the running order.
 pub data Offer { ready: List<Int>, starting: List<Int> }
 
-// The ready cards that the press leaves waiting, since they'd need an override.
+// The ready cards that would be left waiting, since they'd need an override.
 pub fn Offer.held_back(self) -> List<Int> { @ready.filter(id => not @starting.has(id)) }
 
 pub fn offer_for(night: Night, forecast: Forecast, now: Minute) -> Offer {

@@ -5,7 +5,6 @@ import locale
 import ./columns { Move }
 import ./deadlines { latest_starts }
 import ./log { Entry, corrections, was_taken_back }
-import ./moves { Press }
 import ./press { PressButton }
 import ./spotlight
 import ./state
@@ -96,11 +95,7 @@ view StepView(number: Int, step: Step, latest: Int) {
 }
 
 view StepButton(id: Int, move: Move, label: Str) {
-  <PressButton
-    class="small"
-    aria-label="{label} undoing {tag(id)}"
-    press={Press { night_id: state.night_id, act: :step(id, move) }}
-  >
+  <PressButton class="small" aria-label="{label} undoing {tag(id)}" act={:step(id, move)}>
     {label}
   </PressButton>
 }

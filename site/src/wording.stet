@@ -104,7 +104,7 @@ pub fn held_back_text(offer: Offer) -> Text {
   "This won't start {tags(offer.held_back())}, which would need an override."
 }
 
-// What a press of "Start all that's ready" did.
+// What "Start all that's ready" did.
 pub fn started_text(offer: Offer) -> Text {
   started = "Started {tags(offer.starting)}."
   if offer.starting == offer.ready { return started }
