@@ -10,6 +10,8 @@ import ./night {
 }
 import ./scope { scope_of }
 
+part command_lemmas
+
 pub data Settings { name: Words, opening: Minute }
 
 pub fn settings_of(night: Night) -> Settings {
@@ -112,83 +114,6 @@ pub fn carry_out(edit night: Night, command: Command, now: Minute) -> Receipt? {
   if night.log.size > before.log.size { Receipt { before, after: night } } else { none }
 }
 
-fn is_out_of_date(command: Command, night: Night) -> Bool {
-  match command {
-    :rewrite_card(id, seen, _, _) | :remove_card(id, seen) =>
-      night.changes.any(change => change.id == id and change.card != seen)
-    :set_name_and_opening(seen, _) => seen != settings_of(night)
-    else => false
-  }
-}
-
-// What's written on a card, and the night's name and opening, only go by a command that saw them.
-spec fn loses_nothing_unseen(before: Night, after: Night, command: Command) -> Bool {
-  keeps_cards = every was in before.changes {
-    after.changes.any(change => change.id == was.id and change.card == was.card)
-      or (command is :rewrite_card(id, seen, _, _) | :remove_card(id, seen)
-        and (id, seen) == (was.id, was.card))
-  }
-
-  keeps_settings = (after.name, after.opening) == (before.name, before.opening)
-    or (command is :set_name_and_opening(seen, _)
-      and (seen.name, seen.opening) == (before.name, before.opening))
-  keeps_cards and keeps_settings
-}
-
-// No two cards share an id, so a change that's kept with its bases can't also have others.
-proof fn kept_changes_keep_bases(before: Night, after: Night) {
-  claim if drops_nothing(before.changes, after.changes) {
-    keeps_bases(before.changes, after.changes)
-  }
-}
-
-// A change only loses its way back by a command that has put an override in the log.
-spec fn gives_up_nothing_unsigned(before: Night, after: Night) -> Bool {
-  adds_override(before.log, after.log) or every kept in scope_of(after.changes).staying {
-    scope_of(before.changes).staying.any(was => was.id == kept.id)
-  }
-}
-
-// A change only stays under one that's irreversible, so no more stay unless more are marked.
-proof fn only_marking_gives_up(before: Night, after: Night) {
-  require keeps_bases(before.changes, after.changes)
-
-  claim if marks_nothing(before.changes, after.changes) { gives_up_nothing_unsigned(before, after) }
-
-  if marks_nothing(before.changes, after.changes) {
-    prove every at, kept in after.changes {
-      if scope_of(after.changes).staying.has(kept) {
-        scope_of(before.changes).staying.any(was => was.id == kept.id)
-      }
-    } by {
-      stayed_already(before, after, at)
-    }
-  }
-}
-
-proof fn stayed_already(before: Night, after: Night, at: Size) {
-  spec stayed = scope_of(before.changes).staying
-  spec staying = scope_of(after.changes).staying
-
-  require keeps_bases(before.changes, after.changes)
-    and marks_nothing(before.changes, after.changes)
-  require at < after.changes.size
-  require scope_of(before.changes) returns _ and scope_of(after.changes) returns _
-
-  claim if staying.has(after.changes[at]) { stayed.any(was => was.id == after.changes[at].id) }
-
-  decreases after.changes.size - at
-
-  if after.changes.find_where(it => staying.has(it) and it.is_built_on(after.changes[at]))
-      is some(above) {
-    stayed_already(before, after, above)
-    if stayed.first_where(it => it.id == after.changes[above].id) is some(holder) {
-      prove before.changes.has(holder) and holder.card.builds_on.has(after.changes[at].id)
-      prove before.changes.any(was => was.id == after.changes[at].id and was.is_in_place())
-    }
-  }
-}
-
 // What holds of every command, including any that's added later.
 pub spec fn keeps_the_rules(before: Night, after: Night, command: Command, now: Minute) -> Bool {
   starts_fairly = if command is :start(id, override) {
@@ -220,4 +145,34 @@ pub spec fn keeps_the_rules(before: Night, after: Night, command: Command, now: 
     and gives_up_nothing_unsigned(before, after)
     and holds_the_plan(before, after, now)
     and after.log.starts_with(before.log)
+}
+
+// A change only loses its way back by a command that has put an override in the log.
+spec fn gives_up_nothing_unsigned(before: Night, after: Night) -> Bool {
+  adds_override(before.log, after.log) or every kept in scope_of(after.changes).staying {
+    scope_of(before.changes).staying.any(was => was.id == kept.id)
+  }
+}
+
+// What's written on a card, and the night's name and opening, only go by a command that saw them.
+spec fn loses_nothing_unseen(before: Night, after: Night, command: Command) -> Bool {
+  keeps_cards = every was in before.changes {
+    after.changes.any(change => change.id == was.id and change.card == was.card)
+      or (command is :rewrite_card(id, seen, _, _) | :remove_card(id, seen)
+        and (id, seen) == (was.id, was.card))
+  }
+
+  keeps_settings = (after.name, after.opening) == (before.name, before.opening)
+    or (command is :set_name_and_opening(seen, _)
+      and (seen.name, seen.opening) == (before.name, before.opening))
+  keeps_cards and keeps_settings
+}
+
+fn is_out_of_date(command: Command, night: Night) -> Bool {
+  match command {
+    :rewrite_card(id, seen, _, _) | :remove_card(id, seen) =>
+      night.changes.any(change => change.id == id and change.card != seen)
+    :set_name_and_opening(seen, _) => seen != settings_of(night)
+    else => false
+  }
 }

@@ -1,4 +1,4 @@
-// A night of changes, and the moves that a card can make in it.
+// A night of changes, and the rules that every night keeps. Its parts have all that can change one.
 import json { Json }
 
 import ./build_order { has_every_base, sort_for_building }
@@ -19,9 +19,13 @@ import ./scope { leaving_with, scope_of }
 import ./timetable { carries_on }
 import ./tonight { with_list_in_place }
 
+part night_edits
 part night_list
+part night_moves
 part night_plan
 part night_ready
+part night_specs
+part night_take_back
 
 // Why a move wasn't made. The texts are the titles of the changes that are in the way.
 pub type Refusal =
@@ -109,44 +113,6 @@ pub fn placed_above(changes: [Change], change: Change) -> read Change? {
   changes.first_where(above => above.is_in_place() and above.is_built_on(change))
 }
 
-pub spec fn starts_nothing(before: [Change], after: [Change]) -> Bool {
-  every change in after {
-    if change.is_in_place() { before.any(was => was.id == change.id and was.is_in_place()) }
-  }
-}
-
-pub spec fn restores_nothing(before: [Change], after: [Change]) -> Bool {
-  every was in before {
-    every change in after {
-      if was.id == change.id and was.stage is :deferred { change.stage is :deferred }
-    }
-  }
-}
-
-pub spec fn marks_nothing(before: [Change], after: [Change]) -> Bool {
-  every change in after {
-    if change.is_in_place() and change.is_irreversible() {
-      before.any(was => was.id == change.id and was.is_in_place() and was.is_irreversible())
-    }
-  }
-}
-
-pub spec fn adds_override(before: [Entry], after: [Entry]) -> Bool {
-  after.size > before.size and after.last()?.override() is not none
-}
-
-pub spec fn drops_nothing(before: [Change], after: [Change]) -> Bool {
-  every was in before {
-    if was.is_in_place() {
-      after.any(
-        change => change.id == was.id
-          and change.is_in_place()
-          and change.card.builds_on == was.card.builds_on
-      )
-    }
-  }
-}
-
 // A night in which nothing has happened yet. Returns none if the changes don't fit together, or if
 // any of them isn't waiting.
 pub fn Night.of(name: Words, opening: Minute, crew: Crew, changes: [Change]) -> Night? {
@@ -157,304 +123,35 @@ pub fn Night.of(name: Words, opening: Minute, crew: Crew, changes: [Change]) -> 
   Night { name, opening, crew, changes }
 }
 
+// Another night for the same crew, with an empty log. Any cards that it keeps are waiting, and
+// none is marked must-go.
+pub fn afresh(night: Night, name: Words, opening: Minute, keeps_cards: Bool) -> Night {
+  claim result.is_unbegun()
+  claim result.changes.map(change => change.card)
+    == if keeps_cards { night.changes.map(change => change.card) } else { [] }
+
+  waiting = night.changes.map(change => Change { ..change, stage: :waiting, must_go: false })
+  Night {
+    name,
+    opening,
+    crew: night.crew,
+    changes: if keeps_cards { waiting } else { [] },
+    plan: [],
+    list_plan: [],
+  }
+}
+
 pub spec fn Night.is_unbegun(self) -> Bool {
   @log.is_empty() and every change in @changes { change.stage is :waiting }
 }
 
 pub fn Night.find(self, id: Int) -> read Change? { @changes.first_where(change => change.id == id) }
 
-pub fn Night.retreat(self, now: Minute) -> Retreat {
-  claim accounts_for(result, @changes)
-  claim every step in result.steps { step.engineer < @crew }
-  claim carries_on(result.steps)
-  claim if @is_planned() { follows(result.steps, @plan) }
+// Whether the cards, the crew and the opening are the same in both.
+pub fn Night.has_board_of(self, other: Night) -> Bool {
+  claim result == ((@changes, @crew, @opening) == (other.changes, other.crew, other.opening))
 
-  plan_retreat(@changes, @crew, now, held: @plan)
-}
-
-pub fn Night.is_planned(self) -> Bool { fits(@plan, scope_of(@changes).going, @crew) }
-
-// The retreat that there'd be with the whole list in place.
-pub fn Night.list_retreat(self, now: Minute) -> Retreat {
-  plan_retreat(with_list_in_place(@changes), @crew, now, held: @list_plan)
-}
-
-pub fn Night.is_list_planned(self) -> Bool {
-  fits(@list_plan, scope_of(with_list_in_place(@changes)).going, @crew)
-}
-
-// Each move and edit revises both plans. The clock never does, so between moves they hold.
-pub fn Night.revise_plan(edit self, now: Minute) {
-  claim identical(self, Night {
-    ..old self,
-    plan: revised(old @plan, @list_plan, @changes, @crew, now),
-    list_plan: @list_plan,
-  })
-
-  claim holds_the_plan(old self, self, now) and @is_planned()
-  claim holds_the_list_plan(old self, self, now) and @is_list_planned()
-
-  @revise_list_plan(now)
-  @plan = revised(@plan, @list_plan, @changes, @crew, now)
-}
-
-pub fn Night.revise_list_plan(edit self, now: Minute) {
-  claim identical(self, Night { ..old self, list_plan: @list_plan })
-  claim holds_the_list_plan(old self, self, now) and @is_list_planned()
-
-  @list_plan = revised(@list_plan, @plan, with_list_in_place(@changes), @crew, now)
-}
-
-// The plan has stayed, unless it no longer fits the board or the new one is strictly shorter.
-pub spec fn holds_the_plan(before: Night, after: Night, now: Minute) -> Bool {
-  is_fair_revision(before.plan, after.plan, after.changes, after.crew, now)
-}
-
-pub spec fn holds_the_list_plan(before: Night, after: Night, now: Minute) -> Bool {
-  is_fair_revision(
-    before.list_plan,
-    after.list_plan,
-    with_list_in_place(after.changes),
-    after.crew,
-    now,
-  )
-}
-
-// Starts a waiting change. An irreversible one has no retreat that could end in time, so it always
-// needs an override. An override that turns out not to be needed isn't recorded.
-pub fn Night.start(edit self, id: Int, now: Minute, override: Override? = none) {
-  claim if fails { identical(self, old self) }
-  claim if succeeds {
-    @opening == old @opening
-      and @crew == old @crew
-      and @changes == with_stage(old @changes, id, :running(now))
-      and @plan == revised(old @plan, old @list_plan, @changes, @crew, now)
-  }
-
-  // Either everything running could fail its check and still be undone by opening, or the log has
-  // an override for this start.
-  claim if succeeds {
-    @log.size == old @log.size + 1
-      and @log.last() is some(entry)
-      and entry.at == now
-      and entry.change_id == id
-      and (@is_safe_with(id, now) or (override is not none and entry.override() == override))
-  }
-
-  // The entry gives the very minutes by which that retreat would be late, and has the override
-  // just when one was needed.
-  claim every was in old @changes {
-    if succeeds and was.id == id {
-      minutes_late = max(0, all_checked_at(@changes, now) + @retreat(now).length - @opening)
-      is_irreversible = was.card.way_back is :irreversible
-      @log.last()?.event is some(:started(start))
-        and (start.minutes_late, start.is_irreversible) == (minutes_late, is_irreversible)
-        and start.override == (if minutes_late > 0 or is_irreversible { override } else { none })
-        and is_move(old self, self, was, :running(now), :started(start), now)
-    }
-  }
-
-  claim if succeeds {
-    any was in old @changes {
-      was.id == id and was.stage is :waiting and unverified_base(old @changes, was) is none
-    }
-  }
-
-  // A change that's ready is refused for no other reason.
-  claim every at, change in old @changes {
-    if change.id == id
-        and change.stage is :waiting
-        and unverified_base(old @changes, change) is none {
-      is_in_time = outlook_for(old @changes, old @plan, old @list_plan, at, @crew, now)
-          .retreat_ends()
-        <= @opening
-      succeeds == (override is not none or (is_in_time and not change.is_irreversible()))
-    }
-  }
-
-  at = @position(id)
-  change = @changes[at]
-  if change.stage is :deferred { fail Refusal.deferred }
-  if change.stage is not :waiting { fail Refusal.wrong_stage }
-  if unverified_base(@changes, change) is some(base) {
-    fail Refusal.base_not_verified(base.card.title)
-  }
-
-  minutes_late =
-    max(0, outlook_for(@changes, @plan, @list_plan, at, @crew, now).retreat_ends() - @opening)
-  is_irreversible = change.is_irreversible()
-  is_risky = minutes_late > 0 or is_irreversible
-  if is_risky and override is none { fail Refusal.needs_override }
-
-  start = Start { minutes_late, is_irreversible, override: if is_risky { override } else { none } }
-  @log.push(entry_about(change, :started(start), now))
-  @changes[at].stage = :running(now)
-
-  // The sheet's plan comes first here, since it has to be the one that the start was judged by.
-  @plan = revised(@plan, @list_plan, @changes, @crew, now)
-  @revise_list_plan(now)
-
-  // The board is now the one that the outlook was for.
-  prove @changes == with_started(old @changes, at, now)
-  prove minutes_late == max(0, all_checked_at(@changes, now) + @retreat(now).length - @opening)
-}
-
-pub spec fn Night.is_safe_with(self, id: Int, now: Minute) -> Bool {
-  all_checked_at(@changes, now) + @retreat(now).length <= @opening
-    and every change in @changes { change.id != id or not change.is_irreversible() }
-}
-
-pub fn Night.verify(edit self, id: Int, now: Minute) {
-  claim if fails { identical(self, old self) }
-  claim succeeds == any was in old @changes { was.id == id and was.stage is :running(_) }
-  claim every was in old @changes {
-    if was.id == id and was.stage is :running(since) {
-      is_move(old self, self, was, :verified(since, now), :verified, now)
-    }
-  }
-
-  at = @position(id)
-  :running(since) = @changes[at].stage else fail Refusal.wrong_stage
-  @log.push(entry_about(@changes[at], :verified, now))
-  @changes[at].stage = :verified(since, now)
-  @revise_plan(now)
-}
-
-// Begins an undo, or resumes one that was paused.
-pub fn Night.begin_undo(edit self, id: Int, now: Minute) {
-  claim if fails { identical(self, old self) }
-  claim every was in old @changes {
-    if succeeds and was.id == id {
-      @find(id)?.engineer() is some(engineer)
-        and is_free(old self, engineer)
-        and is_move(
-          old self,
-          self,
-          was,
-          :undoing(was.undo_timed_from(now), engineer),
-          :began_undo,
-          now,
-        )
-    }
-  }
-
-  // It goes to the engineer whom the sheet named, if that one is free.
-  claim every step in (old self).retreat(now).steps {
-    if succeeds and step.change.id == id and is_free(old self, step.engineer) {
-      @find(id)?.engineer() == step.engineer
-    }
-  }
-
-  // It's refused just when the change can't go, or there are as many undos as engineers.
-  claim succeeds
-    == (undos_under_way(old @changes) < @crew
-      and any was in old @changes { was.id == id and can_go(old @changes, was) })
-
-  at = @position(id)
-  change = @changes[at]
-  if change.stage is not :running(_) | :verified(_, _) | :paused(_) { fail Refusal.wrong_stage }
-  if change.is_irreversible() { fail Refusal.irreversible }
-  if placed_above(@changes, change) is some(above) { fail Refusal.still_built_on(above.card.title) }
-
-  engineer = @free_engineer(id, now) else fail Refusal.engineers_busy
-  @log.push(entry_about(change, :began_undo, now))
-  @changes[at].stage = :undoing(change.undo_timed_from(now), engineer)
-  @revise_plan(now)
-}
-
-pub spec fn is_free(night: Night, engineer: Size) -> Bool {
-  engineer < night.crew and every change in night.changes { change.engineer() != engineer }
-}
-
-pub spec fn undos_under_way(changes: [Change]) -> Int {
-  changes.count(change => change.stage is :undoing(_, _))
-}
-
-// It has been started and can be undone, and nothing is in place on top of it.
-pub spec fn can_go(changes: [Change], change: Change) -> Bool {
-  change.stage is :running(_) | :verified(_, _) | :paused(_)
-    and change.card.way_back is :undo(_)
-    and every above in changes { not (above.is_in_place() and above.is_built_on(change)) }
-}
-
-pub fn Night.finish_undo(edit self, id: Int, now: Minute) {
-  claim if fails { identical(self, old self) }
-  claim succeeds
-    == any was in old @changes { was.id == id and was.stage is :undoing(_, _) | :paused(_) }
-  claim every was in old @changes {
-    if succeeds and was.id == id {
-      is_move(old self, self, was, :backed_out(now), :backed_out, now)
-    }
-  }
-
-  at = @position(id)
-  if not @changes[at].is_partly_undone() { fail Refusal.wrong_stage }
-  @log.push(entry_about(@changes[at], :backed_out, now))
-  @changes[at].stage = :backed_out(now)
-  @revise_plan(now)
-}
-
-// Puts a change that was backed out in line for another try.
-pub fn Night.requeue(edit self, id: Int, now: Minute) {
-  claim if fails { identical(self, old self) }
-  claim succeeds == any was in old @changes { was.id == id and was.stage is :backed_out(_) }
-  claim every was in old @changes {
-    if succeeds and was.id == id { is_move(old self, self, was, :waiting, :requeued, now) }
-  }
-
-  at = @position(id)
-  if @changes[at].stage is not :backed_out(_) { fail Refusal.wrong_stage }
-  @log.push(entry_about(@changes[at], :requeued, now))
-  @changes[at].stage = :waiting
-  @revise_plan(now)
-}
-
-// One card has gone to a new stage, the log has one more entry to say so, and that's all.
-spec fn is_move(
-  before: Night,
-  after: Night,
-  moved: Change,
-  stage: Stage,
-  event: Event,
-  now: Minute,
-) -> Bool {
-  after.changes == with_stage(before.changes, moved.id, stage)
-    and logs_only(before, after, moved, event, now)
-}
-
-// The log has one more entry, which is about this card. The night's settings are as they were, and
-// so is its plan, unless that had to give way.
-spec fn logs_only(before: Night, after: Night, about: Change, event: Event, now: Minute) -> Bool {
-  after.log == before.log + [Entry { at: now, event, change_id: about.id, title: about.card.title }]
-    and (after.name, after.opening, after.crew) == (before.name, before.opening, before.crew)
-    and after.is_planned()
-    and holds_the_plan(before, after, now)
-}
-
-// The engineer whom the retreat names for this undo, or another if that one is busy.
-fn Night.free_engineer(self, id: Int, now: Minute) -> Size? {
-  claim (result is none) == (undos_under_way(@changes) >= @crew)
-  claim if result is some(engineer) { is_free(self, engineer) }
-  claim every step in @retreat(now).steps {
-    if result is not none and step.change.id == id and is_free(self, step.engineer) {
-      result == step.engineer
-    }
-  }
-
-  busy = @changes.filter_map(change => change.engineer())
-
-  // There's one busy engineer for each undo.
-  prove busy.size == undos_under_way(@changes)
-  if busy.size >= @crew { return none }
-  planned = @retreat(now).steps.first_where(step => step.change.id == id)?.engineer
-  if planned is some(engineer) and not busy.has(engineer) { return engineer }
-  for engineer in 0..@crew {
-    if not busy.has(engineer) { return engineer }
-  }
-
-  // This isn't reached, since fewer undos than engineers can't keep them all busy.
-  proof pigeonhole(range_list(0, @crew), engineer => engineer, busy.map(it => Int(it)))
-  none
+  @changes == other.changes and @crew == other.crew and @opening == other.opening
 }
 
 fn Night.position(self, id: Int) -> Size {

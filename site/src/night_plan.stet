@@ -1,287 +1,59 @@
-// Changes to the night itself: its cards, its crew and its opening time.
+// The night's two plans, the retreats that follow from them, and when they're revised.
 part of night
 
-// Adds a waiting card, and returns its id. No id that's in the log is ever used again.
-pub fn Night.add_card(edit self, card: Card, now: Minute) -> Int {
-  claim if fails { identical(self, old self) }
-  claim succeeds == every id in card.builds_on { (old @changes).any(base => base.id == id) }
-  claim if succeeds {
-    added = Change { id: result, card, stage: :waiting }
-    is_permutation(@changes, old @changes + [added])
-      and logs_only(old self, self, added, :added, now)
-  }
+pub fn Night.retreat(self, now: Minute) -> Retreat {
+  claim accounts_for(result, @changes)
+  claim every step in result.steps { step.engineer < @crew }
+  claim carries_on(result.steps)
+  claim if @is_planned() { follows(result.steps, @plan) }
 
-  claim if succeeds {
-    every entry in old @log { entry.change_id != result }
-  }
-
-  used = @changes.map(change => change.id) + @log.filter_map(entry => entry.change_id)
-  change = Change { id: unused_id(used), card }
-  @changes = arranged(copy @changes + [change])
-  @log.push(entry_about(change, :added, now))
-  @revise_plan(now)
-  change.id
+  plan_retreat(@changes, @crew, now, held: @plan)
 }
 
-// The next after the highest. A file may have used the highest there is, and then a gap is filled.
-fn unused_id(used: [Int]) -> Int {
-  claim not used.has(result)
+pub fn Night.is_planned(self) -> Bool { fits(@plan, scope_of(@changes).going, @crew) }
 
-  var id = (used.max() else 0).checked_add(1) else 1
-  while used.has(id) { id += 1 }
-  id
+// The retreat that there'd be with the whole list in place.
+pub fn Night.list_retreat(self, now: Minute) -> Retreat {
+  plan_retreat(with_list_in_place(@changes), @crew, now, held: @list_plan)
 }
 
-// Estimates can be corrected at any time, but what a started change was built on is history, and
-// giving up its way back needs an override. An override that isn't needed isn't recorded.
-pub fn Night.rewrite_card(edit self, id: Int, card: Card, now: Minute, override: Override? = none) {
-  claim if fails { identical(self, old self) }
-  claim if succeeds {
-    is_permutation(@changes, (old @changes).map(change => if change.id == id {
-      Change { ..change, card }
-    } else {
-      change
-    }))
-  }
-
-  claim if succeeds {
-    any was in old @changes {
-      was.id == id
-        and if card == was.card {
-          identical(self, old self)
-        } else {
-          @log.last()?.event is some(:edited(made))
-            and (made.from, made.to) == (estimates_of(was.card), estimates_of(card))
-            and made.marking?.override
-              == (if gives_up_way_back(was, card) { override } else { none })
-            and logs_only(old self, self, Change { ..was, card }, :edited(made), now)
-        }
-    }
-  }
-
-  // With the same bases, an edit is only refused if it calls an undo that has begun impossible, or
-  // gives up a way back with no override.
-  claim every was in old @changes {
-    if was.id == id and card.builds_on == was.card.builds_on {
-      fails
-        == ((was.stage is :undoing(_, _) | :paused(_) and card.way_back is :irreversible)
-          or (gives_up_way_back(was, card) and override is none))
-    }
-  }
-
-  at = @position(id)
-  was = copy @changes[at]
-  if card == was.card { return }
-  if was.is_in_place() and card.builds_on != was.card.builds_on { fail Refusal.already_started }
-
-  var rewritten = copy @changes
-  rewritten[at].card = card
-  prove rewritten
-    == @changes.map(change => if change.id == id { Change { ..change, card } } else { change })
-  sorted = arranged(rewritten)
-  var made = Edit { from: estimates_of(was.card), to: estimates_of(card) }
-  if gives_up_way_back(was, card) {
-    signed = override else fail Refusal.needs_override
-    made.marking = Marking { leaving: leaving_with(@changes, id), override: signed }
-  }
-
-  @changes = sorted
-  @log.push(entry_about(rewritten[at], :edited(made), now))
-  @revise_plan(now)
+pub fn Night.is_list_planned(self) -> Bool {
+  fits(@list_plan, scope_of(with_list_in_place(@changes)).going, @crew)
 }
 
-fn gives_up_way_back(was: Change, card: Card) -> Bool {
-  was.is_in_place() and not was.is_irreversible() and card.way_back is :irreversible
+// Each move and edit revises both plans. The clock never does, so between moves they hold.
+pub fn Night.revise_plan(edit self, now: Minute) {
+  claim identical(self, Night {
+    ..old self,
+    plan: revised(old @plan, @list_plan, @changes, @crew, now),
+    list_plan: @list_plan,
+  })
+
+  claim holds_the_plan(old self, self, now) and @is_planned()
+  claim holds_the_list_plan(old self, self, now) and @is_list_planned()
+
+  @revise_list_plan(now)
+  @plan = revised(@plan, @list_plan, @changes, @crew, now)
 }
 
-// A change that's in place can't be removed, since the retreat would then forget it.
-pub fn Night.remove_card(edit self, id: Int, now: Minute) {
-  claim if fails { identical(self, old self) }
-  claim succeeds == any was in old @changes {
-    was.id == id and not was.is_in_place() and not (old @changes).any(it => it.is_built_on(was))
-  }
+pub fn Night.revise_list_plan(edit self, now: Minute) {
+  claim identical(self, Night { ..old self, list_plan: @list_plan })
+  claim holds_the_list_plan(old self, self, now) and @is_list_planned()
 
-  claim every at, was in old @changes {
-    if succeeds and was.id == id {
-      @changes == (old @changes)[..at] + (old @changes)[at + 1..]
-        and logs_only(old self, self, was, :removed, now)
-    }
-  }
-
-  at = @position(id)
-  removed = copy @changes[at]
-  if removed.is_in_place() { fail Refusal.already_started }
-  if @changes.first_where(change => change.is_built_on(removed)) is some(above) {
-    fail Refusal.still_needed_by(above.card.title)
-  }
-
-  _ = @changes.remove(at)
-  @log.push(entry_about(removed, :removed, now))
-  @revise_plan(now)
+  @list_plan = revised(@list_plan, @plan, with_list_in_place(@changes), @crew, now)
 }
 
-pub fn Night.set_crew(edit self, crew: Crew, now: Minute) {
-  claim @crew == crew and (@name, @opening) == old (@name, @opening)
-  claim holds_the_plan(old self, self, now)
-  claim if crew == old @crew {
-    identical(self, old self)
-  } else {
-    @log == old @log + [Entry { at: now, event: :crew_set(crew) }]
-      and is_handover(old @changes, @changes, crew, now)
-  }
-
-  if crew == @crew { return }
-  @changes = handed_over(@changes, crew, now)
-  @crew = crew
-  @log.push(Entry { at: now, event: :crew_set(crew) })
-  @revise_plan(now)
+// The plan has stayed, unless it no longer fits the board or the new one is strictly shorter.
+pub spec fn holds_the_plan(before: Night, after: Night, now: Minute) -> Bool {
+  is_fair_revision(before.plan, after.plan, after.changes, after.crew, now)
 }
 
-pub fn Night.set_opening(edit self, opening: Minute, now: Minute) {
-  claim @opening == opening and (@name, @crew, @changes) == old (@name, @crew, @changes)
-  claim holds_the_plan(old self, self, now)
-  claim if opening == old @opening {
-    @log == old @log
-  } else {
-    @log == old @log + [Entry { at: now, event: :opening_moved(old @opening, opening) }]
-  }
-
-  if opening == @opening { return }
-  @log.push(Entry { at: now, event: :opening_moved(@opening, opening) })
-  @opening = opening
-  @revise_plan(now)
-}
-
-pub fn Night.rename(edit self, name: Words) {
-  claim identical(self, Night { ..old self, name })
-
-  @name = name
-}
-
-// Puts the board back as it was before a slip. The log keeps both the slip and this. It can bring
-// back a change that was backed out by mistake, but is no way to start one that's waiting.
-pub fn Night.take_back(edit self, receipt: Receipt, now: Minute) {
-  spec place = receipt.before.log.size
-  spec slip = receipt.after.log[place]
-
-  // The slip has to be in this night's log, and the board has to be just as the slip left it.
-  claim succeeds
-    == ((old @log).starts_with(receipt.after.log) and (old self).has_board_of(receipt.after))
-  claim if fails { identical(self, old self) } else { @changes == receipt.before.changes }
-  claim if succeeds {
-    @has_board_of(receipt.before)
-      and @name == old @name
-      and @log == old @log + [Entry { ..slip, at: now, event: :took_back(place) }]
-  }
-
-  claim every change in @changes {
-    if change.is_in_place() { has_started(old @changes, change.id) }
-  }
-
-  claim keeps_bases(old @changes, @changes)
-
-  // The plan from before the slip comes back too, unless the sheet's is strictly shorter.
-  claim if succeeds {
-    holds_the_plan(receipt.before, self, now) and (@is_planned() or not receipt.before.is_planned())
-  }
-
-  // After a start of all that's ready, the retreat has to be just as it was, so both plans always
-  // do.
-  claim if succeeds and slip.event is :started_together(_) {
-    (@plan, @list_plan) == (receipt.before.plan, receipt.before.list_plan)
-  }
-
-  // A change leaves the retreat only if the slip was its start. One comes back only if the slip
-  // was to confirm its undo, and then it's being undone again.
-  claim every was in old @changes {
-    if was.is_in_place() and not is_placed(@changes, was.id) { slip.starts(was.id) }
-  }
-
-  claim every change in @changes {
-    if change.is_in_place() and not is_placed(old @changes, change.id) {
-      slip.event is :backed_out
-        and slip.change_id == change.id
-        and change.stage is :undoing(_, _) | :paused(_)
-    }
-  }
-
-  if not @log.starts_with(receipt.after.log) or not @has_board_of(receipt.after) {
-    fail Refusal.wrong_stage
-  }
-
-  earlier = receipt.before
-  entry = Entry { ..@log[earlier.log.size], at: now, event: :took_back(earlier.log.size) }
-  (@changes, @crew, @opening) = (earlier.changes, earlier.crew, earlier.opening)
-  @log.push(entry)
-  if @log[earlier.log.size].event is :started_together(_) {
-    (@plan, @list_plan) = (earlier.plan, earlier.list_plan)
-  } else {
-    @plan = better_of(earlier.plan, @plan, @changes, @crew, now)
-    @list_plan = better_of(earlier.list_plan, @list_plan, with_list_in_place(@changes), @crew, now)
-  }
-}
-
-// Whether the cards, the crew and the opening are the same in both.
-pub fn Night.has_board_of(self, other: Night) -> Bool {
-  claim result == ((@changes, @crew, @opening) == (other.changes, other.crew, other.opening))
-
-  @changes == other.changes and @crew == other.crew and @opening == other.opening
-}
-
-pub spec fn is_placed(changes: [Change], id: Int) -> Bool {
-  changes.any(change => change.id == id and change.is_in_place())
-}
-
-// A change that's in place in both is built on the same changes in both.
-pub spec fn keeps_bases(before: [Change], after: [Change]) -> Bool {
-  every was in before {
-    every change in after {
-      if was.id == change.id and was.is_in_place() and change.is_in_place() {
-        was.card.builds_on == change.card.builds_on
-      }
-    }
-  }
-}
-
-spec fn has_started(changes: [Change], id: Int) -> Bool {
-  changes.any(change => change.id == id and change.stage is not :waiting | :deferred)
-}
-
-// Another night for the same crew, with an empty log. Any cards that it keeps are waiting, and
-// none is marked must-go.
-pub fn afresh(night: Night, name: Words, opening: Minute, keeps_cards: Bool) -> Night {
-  claim result.is_unbegun()
-  claim result.changes.map(change => change.card)
-    == if keeps_cards { night.changes.map(change => change.card) } else { [] }
-
-  waiting = night.changes.map(change => Change { ..change, stage: :waiting, must_go: false })
-  Night {
-    name,
-    opening,
-    crew: night.crew,
-    changes: if keeps_cards { waiting } else { [] },
-    plan: [],
-    list_plan: [],
-  }
-}
-
-// Sorts edited cards into build order, and refuses any that a night can't have.
-fn arranged(changes: [Change]) -> List<Change> {
-  claim if succeeds {
-    is_in_build_order(result)
-      and is_well_founded(result)
-      and has_every_base(result)
-      and is_permutation(result, changes)
-  }
-
-  claim if succeeds { has_every_base(changes) }
-  claim if is_in_build_order(changes) and has_every_base(changes) {
-    succeeds == is_well_founded(changes)
-  }
-
-  if not has_every_base(changes) { fail Refusal.gone }
-  sorted = sort_for_building(changes) else fail Refusal.circle
-  if not is_in_build_order(sorted) or not has_every_base(sorted) { fail Refusal.circle }
-  if not is_well_founded(sorted) { fail Refusal.already_started }
-  sorted
+pub spec fn holds_the_list_plan(before: Night, after: Night, now: Minute) -> Bool {
+  is_fair_revision(
+    before.list_plan,
+    after.list_plan,
+    with_list_in_place(after.changes),
+    after.crew,
+    now,
+  )
 }
