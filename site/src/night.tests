@@ -270,7 +270,7 @@ fn Night.duties(self, now: Minute) -> List<(Int, Int)> {
 // One engineer has C3 and C2, for 110 minutes. The other has begun C4, of 70, and then has C1.
 fn night_in_retreat() -> Night {
   var night = night_of(2, side_by_side([50, 20, 90, 70]))
-  night.revise_plan(0)
+  night.revise_plans(0)
   night.begin_undo(4, 0)
   night
 }
@@ -285,7 +285,7 @@ test "a move keeps the plan if another is only as short, and drops it for a shor
 
 test "an undo that's begun out of turn goes first, and the rest of the plan stays" {
   var night = night_of(2, side_by_side([30, 30, 30, 30]))
-  night.revise_plan(0)
+  night.revise_plans(0)
   expect night.duties(0) == [(4, 0), (3, 1), (2, 0), (1, 1)]
   night.begin_undo(1, 0)
   expect night.duties(0) == [(1, 1), (4, 0), (3, 1), (2, 0)]

@@ -19,7 +19,7 @@ pub fn Night.add_card(edit self, card: Card, now: Minute) -> Int {
   change = Change { id: unused_id(used), card }
   @changes = arranged(copy @changes + [change])
   @log.push(entry_about(change, :added, now))
-  @revise_plan(now)
+  @revise_plans(now)
   change.id
 }
 
@@ -87,7 +87,7 @@ pub fn Night.rewrite_card(edit self, id: Int, card: Card, now: Minute, override:
 
   @changes = sorted
   @log.push(entry_about(rewritten[at], :edited(made), now))
-  @revise_plan(now)
+  @revise_plans(now)
 }
 
 fn gives_up_way_back(was: Change, card: Card) -> Bool {
@@ -117,7 +117,7 @@ pub fn Night.remove_card(edit self, id: Int, now: Minute) {
 
   _ = @changes.remove(at)
   @log.push(entry_about(removed, :removed, now))
-  @revise_plan(now)
+  @revise_plans(now)
 }
 
 pub fn Night.set_crew(edit self, crew: Crew, now: Minute) {
@@ -134,7 +134,7 @@ pub fn Night.set_crew(edit self, crew: Crew, now: Minute) {
   @changes = handed_over(@changes, crew, now)
   @crew = crew
   @log.push(Entry { at: now, event: :crew_set(crew) })
-  @revise_plan(now)
+  @revise_plans(now)
 }
 
 pub fn Night.set_opening(edit self, opening: Minute, now: Minute) {
@@ -149,7 +149,7 @@ pub fn Night.set_opening(edit self, opening: Minute, now: Minute) {
   if opening == @opening { return }
   @log.push(Entry { at: now, event: :opening_moved(@opening, opening) })
   @opening = opening
-  @revise_plan(now)
+  @revise_plans(now)
 }
 
 pub fn Night.rename(edit self, name: Words) {

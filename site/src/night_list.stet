@@ -12,7 +12,7 @@ pub fn Night.defer(edit self, id: Int, now: Minute) {
   if @changes[at].stage is not :waiting { fail Refusal.wrong_stage }
   @log.push(entry_about(@changes[at], :deferred, now))
   @changes[at].stage = :deferred
-  @revise_plan(now)
+  @revise_plans(now)
 }
 
 // `ids` are the cards that she was shown. The clock or another tab may have changed the proposal
@@ -48,7 +48,7 @@ fn Night.defer_together(edit self, ids: [Int], now: Minute) {
   })
 
   @log.push(Entry { at: now, event: :deferred_together(cards.sorted_by(card => card.id)) })
-  @revise_plan(now)
+  @revise_plans(now)
 }
 
 // Just those cards have been deferred, and one entry in the log says so.
@@ -82,7 +82,7 @@ pub fn Night.restore(edit self, id: Int, now: Minute) {
   if @changes[at].stage is not :deferred { fail Refusal.wrong_stage }
   @log.push(entry_about(@changes[at], :restored, now))
   @changes[at].stage = :waiting
-  @revise_plan(now)
+  @revise_plans(now)
 }
 
 // A card can be marked at any stage, since one that's in place may yet be backed out.
@@ -108,5 +108,5 @@ pub fn Night.set_must_go(edit self, id: Int, must_go: Bool, now: Minute) {
   if @changes[at].must_go == must_go { return }
   @log.push(entry_about(@changes[at], :must_go_set(must_go), now))
   @changes[at].must_go = must_go
-  @revise_plan(now)
+  @revise_plans(now)
 }

@@ -70,10 +70,7 @@ pub fn Night.start(edit self, id: Int, now: Minute, override: Override? = none) 
   start = Start { minutes_late, is_irreversible, override: if is_risky { override } else { none } }
   @log.push(entry_about(change, :started(start), now))
   @changes[at].stage = :running(now)
-
-  // The sheet's plan comes first here, since it has to be the one that the start was judged by.
-  @plan = revised(@plan, @list_plan, @changes, @crew, now)
-  @revise_list_plan(now)
+  @revise_plans_as_judged(now)
 
   // The board is now the one that the outlook was for.
   prove @changes == with_started(old @changes, at, now)
@@ -98,7 +95,7 @@ pub fn Night.verify(edit self, id: Int, now: Minute) {
   :running(since) = @changes[at].stage else fail Refusal.wrong_stage
   @log.push(entry_about(@changes[at], :verified, now))
   @changes[at].stage = :verified(since, now)
-  @revise_plan(now)
+  @revise_plans(now)
 }
 
 // Begins an undo, or resumes one that was paused.
@@ -140,7 +137,7 @@ pub fn Night.begin_undo(edit self, id: Int, now: Minute) {
   engineer = @free_engineer(id, now) else fail Refusal.engineers_busy
   @log.push(entry_about(change, :began_undo, now))
   @changes[at].stage = :undoing(change.undo_timed_from(now), engineer)
-  @revise_plan(now)
+  @revise_plans(now)
 }
 
 pub spec fn is_free(night: Night, engineer: Size) -> Bool {
@@ -172,7 +169,7 @@ pub fn Night.finish_undo(edit self, id: Int, now: Minute) {
   if not @changes[at].is_partly_undone() { fail Refusal.wrong_stage }
   @log.push(entry_about(@changes[at], :backed_out, now))
   @changes[at].stage = :backed_out(now)
-  @revise_plan(now)
+  @revise_plans(now)
 }
 
 // Puts a change that was backed out in line for another try.
@@ -187,7 +184,7 @@ pub fn Night.requeue(edit self, id: Int, now: Minute) {
   if @changes[at].stage is not :backed_out(_) { fail Refusal.wrong_stage }
   @log.push(entry_about(@changes[at], :requeued, now))
   @changes[at].stage = :waiting
-  @revise_plan(now)
+  @revise_plans(now)
 }
 
 // The engineer whom the retreat names for this undo, or another if that one is busy.

@@ -21,8 +21,9 @@ pub fn Night.is_list_planned(self) -> Bool {
   fits(@list_plan, scope_of(with_list_in_place(@changes)).going, @crew)
 }
 
-// Each move and edit revises both plans. The clock never does, so between moves they hold.
-pub fn Night.revise_plan(edit self, now: Minute) {
+// Each move and edit revises both plans. The clock never does, so between moves they hold. The
+// list's goes first, so that the sheet can take the new one over if it's shorter.
+pub fn Night.revise_plans(edit self, now: Minute) {
   claim identical(self, Night {
     ..old self,
     plan: revised(old @plan, @list_plan, @changes, @crew, now),
@@ -34,6 +35,21 @@ pub fn Night.revise_plan(edit self, now: Minute) {
 
   @revise_list_plan(now)
   @plan = revised(@plan, @list_plan, @changes, @crew, now)
+}
+
+// A start revises them in the other order. It was judged by the plan that `outlook_after` made from
+// the two as they stood, so the sheet has to get that very one, before the list's can change.
+fn Night.revise_plans_as_judged(edit self, now: Minute) {
+  claim identical(self, Night {
+    ..old self,
+    plan: revised(old @plan, old @list_plan, @changes, @crew, now),
+    list_plan: @list_plan,
+  })
+
+  claim holds_the_plan(old self, self, now) and @is_planned() and @is_list_planned()
+
+  @plan = revised(@plan, @list_plan, @changes, @crew, now)
+  @revise_list_plan(now)
 }
 
 pub fn Night.revise_list_plan(edit self, now: Minute) {

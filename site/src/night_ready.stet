@@ -37,10 +37,7 @@ pub fn Night.start_together(edit self, seen_ready: [Int], ids: [Int], now: Minut
   cards = ids.map(id => Mention { id, title: @changes[@position(id)].card.title })
   @changes = @with_all_started(ids, now)
   @log.push(Entry { at: now, event: :started_together(cards) })
-
-  // As for one start, the sheet's plan has to be the one that they were judged by.
-  @plan = revised(@plan, @list_plan, @changes, @crew, now)
-  @revise_list_plan(now)
+  @revise_plans_as_judged(now)
 
   prove all_checked_at(@changes, now) + @retreat(now).length <= @opening
 }

@@ -30,14 +30,14 @@ pub fn offer_for(night: Night, forecast: Forecast, now: Minute) -> Offer {
     starting: if forecast.fits() {
       reversible
     } else {
-      in_time = with_those_in_time(night, [], in_turn(night, reversible), now)
+      in_time = with_those_in_time(night, [], must_go_first(night, reversible), now)
       reversible.filter(id => in_time.has(id))
     },
   }
 }
 
 // The first turns go to the cards that must go, or are under one on the list that must.
-fn in_turn(night: Night, ids: [Int]) -> List<Int> {
+fn must_go_first(night: Night, ids: [Int]) -> List<Int> {
   optional = optional_ids(listed(night.changes))
   ids.filter(id => not optional.has(id)) + ids.filter(id => optional.has(id))
 }

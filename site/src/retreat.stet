@@ -256,7 +256,7 @@ fn quickest_order(changes: [Change], crew: Crew, now: Minute) -> List<Change> {
   claim has_undos_first(result)
 
   places = propose_order(changes, crew, now)
-  proposed = changes.sorted_by(change => (turn(change), places.get(change.id) else 0))
+  proposed = changes.sorted_by(change => (under_way_rank(change), places.get(change.id) else 0))
   if is_in_undo_order(proposed) { proposed } else { with_undos_first(changes, crew) }
 }
 
@@ -265,17 +265,20 @@ fn with_undos_first(changes: [Change], crew: Crew) -> List<Change> {
   proved require every change in changes { change.is_in_place() }
   claim is_in_undo_order(result) and is_permutation(result, changes)
   claim every later in 0..result.size {
-    every earlier in 0..later { turn(result[earlier]) <= turn(result[later]) }
+    every earlier in 0..later {
+      under_way_rank(result[earlier]) <= under_way_rank(result[later])
+    }
   }
 
   // Nothing is built on an undo, so none is moved ahead of a change that has to go before it.
   prove every base in changes {
     every above in changes {
-      if above.is_built_on(base) { turn(above) <= turn(base) }
+      if above.is_built_on(base) { under_way_rank(above) <= under_way_rank(base) }
     }
   }
 
-  changes.sorted_by(change => turn(change))
+  changes.sorted_by(change => under_way_rank(change))
 }
 
-fn turn(change: Change) -> Int { change.engineer() else Int.max_value() }
+// Sorting by this puts the undos that are under way first, by engineer.
+fn under_way_rank(change: Change) -> Int { change.engineer() else Int.max_value() }

@@ -115,7 +115,7 @@ pub fn Session.make_missing_plans(edit self, wall: Minute) {
   }
 
   now = @now(wall)
-  if not @night.is_planned() { @night.revise_plan(now) }
+  if not @night.is_planned() { @night.revise_plans(now) }
   if not @night.is_list_planned() { @night.revise_list_plan(now) }
 }
 
