@@ -10,7 +10,7 @@ import ./press { PressButton }
 import ./spotlight
 import ./standing { Standing }
 import ./state
-import ./times { clock_text, tone_of }
+import ./times { clock_text, passed_mark, tone_of }
 import ./wording { Notice, activity_of, notice_for, off_list_text, tag }
 
 pub view CardView(standing: Standing) {
@@ -101,7 +101,7 @@ view ListTime(id: Int) {
   if state.forecast.slots.first_where(it => it.change.id == id) is some(slot) {
     <p class="list-time tone-{tone_of(slot.latest, slot.soonest).name}">
       "For the whole list, by " <strong>{clock_text(slot.latest)}</strong>
-      if slot.latest < state.now { " (passed)" }
+      {passed_mark(slot.latest, state.now)}
     </p>
   } else if state.left_off.first_where(it => it.change.id == id) is some(off) {
     <p class="list-time tone-settled">{off_list_text(off)}</p>

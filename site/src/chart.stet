@@ -1,6 +1,6 @@
 // Where things go on the timeline. Times are in minutes, until `percent` places them.
 import ./change { Change, Minute }
-import ./deadlines { last_safe_moment, latest_starts }
+import ./deadlines { is_retreat_late, latest_starts }
 import ./night { Night }
 import ./retreat { Retreat }
 import ./times { minute_of_day }
@@ -60,7 +60,7 @@ fn packed(bars: [Bar]) -> List<List<Bar>> {
 // retreat were called now, which shows how far past opening it would run.
 fn retreat_lanes(night: Night, retreat: Retreat, now: Minute) -> List<List<Bar>> {
   latest = latest_starts(retreat, night.opening)
-  is_in_time = now <= last_safe_moment(retreat, night.opening)
+  is_in_time = not is_retreat_late(retreat, night.opening, now)
 
   var lanes = List<List<Bar>>()
   for at, step in retreat.steps {

@@ -17,6 +17,13 @@ pub fn last_safe_moment(retreat: Retreat, opening: Minute) -> Int {
   opening - retreat.length
 }
 
+// Whether the retreat would end after opening, even if it were called now.
+pub fn is_retreat_late(retreat: Retreat, opening: Minute, now: Minute) -> Bool {
+  claim result == (now + retreat.length > opening)
+
+  now > last_safe_moment(retreat, opening)
+}
+
 // The last moment at which each step can begin, if it and those after it are to end by opening.
 pub fn latest_starts(retreat: Retreat, opening: Minute) -> List<Int> {
   spec steps = retreat.steps

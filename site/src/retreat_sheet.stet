@@ -8,7 +8,7 @@ import ./log { Entry, corrections, was_taken_back }
 import ./press { PressButton }
 import ./spotlight
 import ./state
-import ./times { clock_text, date_text, span_text, tone_of }
+import ./times { clock_text, date_text, passed_mark, span_text, tone_of }
 import ./timetable { Step }
 import ./wording { detail_text, event_text, loss_text, risk_text, tag }
 
@@ -22,7 +22,7 @@ pub view RetreatSheet() {
       <button class="small" on.click={Window.print()}><Icon name={icons.printer}/>"Print"</button>
     </header>
     <PaperHeading/>
-    if state.summary.is_late { <p class="on-paper late">{state.summary.sentence}</p> }
+    if state.summary.says_late { <p class="on-paper late">{state.summary.sentence}</p> }
     if @steps.is_empty() {
       <p class="lead">"There's nothing to undo."</p>
     } else {
@@ -73,8 +73,7 @@ view StepView(number: Int, step: Step, latest: Int) {
           <span>"Under way"</span>
         } else {
           <span class="latest tone-{tone_of(latest, state.now + step.start).name}">
-            "Begin by {clock_text(latest)}"
-            if latest < state.now { " (passed)" }
+            "Begin by {clock_text(latest)}{passed_mark(latest, state.now)}"
           </span>
         }
         if @is_paused { <span>"Partly undone"</span> }

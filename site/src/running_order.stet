@@ -2,23 +2,23 @@
 import fields
 import extra/data_table
 
-import ./change { Change }
+import ./change { Change, Minute }
 import ./forecast { Slot }
 import ./list_view { Fit }
 import ./state
-import ./times { clock_text, date_text }
+import ./times { clock_text, date_text, passed_mark }
 import ./wording { off_list_text, tag }
 
 data Line { id: Int, change: Text, soonest: Text, latest: Text }
 
 Line is fields.Fields
 
-fn line_for(slot: Slot, now: Int) -> Line {
+fn line_for(slot: Slot, now: Minute) -> Line {
   Line {
     id: slot.change.id,
     change: name_of(slot.change),
     soonest: clock_text(slot.soonest),
-    latest: clock_text(slot.latest) + if slot.latest < now { " (passed)" } else { "" },
+    latest: clock_text(slot.latest) + passed_mark(slot.latest, now),
   }
 }
 

@@ -1,18 +1,19 @@
 // The night in a sentence.
 import ./change { Minute }
-import ./deadlines { last_safe_moment }
+import ./deadlines { is_retreat_late, last_safe_moment }
 import ./night { Night }
 import ./retreat { Retreat }
 import ./times { Tone, clock_text, countdown_text, span_text, tone_of }
 
-// `is_late` is whether the sentence says that the retreat can no longer end by opening.
+// `says_late` is whether the sentence says that the retreat can no longer end by opening. Once the
+// bank has opened, it doesn't.
 pub data Summary {
   label: Text,
   figure: Text,
   countdown: Text = "",
   tone: Tone,
   sentence: Text,
-  is_late: Bool = false,
+  says_late: Bool = false,
 }
 
 pub fn summarize(night: Night, retreat: Retreat, now: Minute) -> Summary {
@@ -33,12 +34,12 @@ pub fn summarize(night: Night, retreat: Retreat, now: Minute) -> Summary {
 
 fn with_retreat(night: Night, retreat: Retreat, now: Minute) -> Summary {
   last_safe = last_safe_moment(retreat, night.opening)
-  late_by = now - last_safe
+  is_late = is_retreat_late(retreat, night.opening, now)
   changes = retreat.steps.size.with_noun("change", "changes")
   engineers = night.crew.with_noun("engineer", "engineers")
 
   // A good night passes this moment too, with everything verified, and that's no cause for alarm.
-  (tone, sentence) = if late_by <= 0 {
+  (tone, sentence) = if not is_late {
     (
       tone_of(last_safe, now),
       "Call the retreat by then, and {engineers} can undo {changes} by opening.",
@@ -46,7 +47,7 @@ fn with_retreat(night: Night, retreat: Retreat, now: Minute) -> Summary {
   } else if unfinished(night) == 0 {
     (:settled, "Everything in place is verified. It's too late to undo it all by opening.")
   } else {
-    (:late, "A full retreat would now end {span_text(late_by)} after opening.")
+    (:late, "A full retreat would now end {span_text(now - last_safe)} after opening.")
   }
 
   Summary {
@@ -55,7 +56,7 @@ fn with_retreat(night: Night, retreat: Retreat, now: Minute) -> Summary {
     countdown: countdown_text(last_safe, now),
     tone,
     sentence,
-    is_late: late_by > 0,
+    says_late: is_late,
   }
 }
 

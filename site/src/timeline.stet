@@ -2,6 +2,7 @@
 import icons { Icon }
 
 import ./chart { Bar, Chart, chart_of }
+import ./deadlines { is_retreat_late }
 import ./spotlight
 import ./state
 import ./times { clock_text, tone_of }
@@ -33,7 +34,7 @@ pub view Timeline() {
 view Markers(chart: Chart) {
   now = chart.percent(state.now)
   opening = chart.percent(state.night.opening)
-  is_late = state.now > state.last_safe
+  is_late = is_retreat_late(state.retreat, state.night.opening, state.now)
 
   <div class="daylight" style.left="{opening}%"><Icon name={icons.sunrise}/></div>
   if not state.retreat.steps.is_empty() and state.last_safe >= chart.from {

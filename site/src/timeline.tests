@@ -1,6 +1,6 @@
 import test_tabs { BrowserTab, css, open_tab }
 
-import ./acting { skip_through }
+import ./acting { skip_through, tick }
 import ./change { Crew }
 import ./samples { placed, rehearsal_text }
 import ./tabs { open_with }
@@ -37,6 +37,14 @@ test "the work and the retreat are drawn at their times" {
   expect drawn(tab, ".undo") == [(310, 355), (355, 385), (385, 420), (365, 405), (405, 420)]
   expect drawn(tab, ".spare") == [(150, 310)]
   expect [".now", ".safe", ".daylight"].map(marker => drawn(tab, marker)[0].0) == [150, 310, 420]
+}
+
+test "the timeline's two labels turn round a minute after the last safe moment" {
+  tab = open_tab("/")
+  skip_through(tab, ["01:40", "02:10", "04:10"])
+  expect tab.texts(css(".marker.leftward")) == ["Now"]
+  tick(tab)
+  expect tab.texts(css(".marker.leftward")) == ["Last safe moment to retreat"]
 }
 
 test "an undo that's under way is drawn where it is, and a late retreat runs past opening" {

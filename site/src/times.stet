@@ -60,6 +60,11 @@ pub fn countdown_text(deadline: Int, now: Minute) -> Text {
   if deadline > now { "in {span_text(deadline - now)}" } else { "{span_text(now - deadline)} ago" }
 }
 
+// What follows a time that has gone by. One that's due this very minute hasn't.
+pub fn passed_mark(deadline: Int, now: Minute) -> Str {
+  if deadline < now { " (passed)" } else { "" }
+}
+
 // How pressing something is, which decides its color.
 pub type Tone = calm | close | late | settled
 
@@ -74,4 +79,5 @@ pub fn tone_of(deadline: Int, soonest: Int) -> Tone { tone_for(deadline - soones
 
 expect [0, 59, 60, 61].map(span_text) == ["0 min", "59 min", "1 h", "1 h 1 min"]
 expect [99, 100, 175].map(at => countdown_text(at, 100)) == ["1 min ago", "now", "in 1 h 15 min"]
+expect [99, 100, 101].map(at => Text(passed_mark(at, 100))) == [" (passed)", "", ""]
 expect [99, 100, 130, 131].map(at => tone_of(at, 100)) == [Tone.late, :close, :close, :calm]
