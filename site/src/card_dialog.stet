@@ -9,7 +9,7 @@ import ./change { Card, Change, Minutes, WayBack, Words }
 import ./log { Override }
 import ./override_dialog { MarkingDialog }
 import ./state
-import ./wording { refusal_text, tag }
+import ./wording { card_name, refusal_text, tag }
 
 // An edit that needs an override is only kept here, until it's signed for or canceled.
 type Subject = new_card | existing(Change) | unsigned(id: Int, seen: Card, card: Card)
@@ -212,5 +212,5 @@ fn possible_bases(change: Change?) -> List<Change> {
 }
 
 fn option_for(change: Change) -> combobox.Option {
-  combobox.Option { value: "{change.id}", label: "{tag(change.id)} {change.card.title}" }
+  combobox.Option { value: "{change.id}", label: card_name(change.id, change.card.title) }
 }

@@ -7,10 +7,10 @@ import ./ready { Offer }
 import ./state
 import ./times { clock_text, tone_of }
 import ./tonight { missing_must_go }
-import ./wording { held_back_text, proposal_text, spare_text, tag, tags }
+import ./wording { card_name, held_back_text, proposal_text, spare_text, tags }
 
 pub view ListView() {
-  live missing = missing_must_go(state.night.changes).map(it => "{tag(it.id)} {it.card.title}")
+  live missing = missing_must_go(state.night.changes).map(it => card_name(it.id, it.card.title))
 
   <div class="tonight">
     <h2 class="eyebrow">"Tonight's list"</h2>

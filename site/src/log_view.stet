@@ -5,7 +5,7 @@ import extra/data_table
 import ./log { Entry, was_taken_back }
 import ./state
 import ./times { clock_text }
-import ./wording { detail_text, event_text, tag }
+import ./wording { card_name, detail_text, event_text }
 
 data Line {
   place: Int,
@@ -26,7 +26,7 @@ fn lines_of(log: [Entry]) -> List<Line> {
       place,
       time: clock_text(entry.at),
       event: event_text(entry.event),
-      change: if entry.change_id is some(id) { "{tag(id)} {entry.title}" } else { "" },
+      change: if entry.change_id is some(id) { card_name(id, entry.title) } else { "" },
       detail: detail_text(entry.event, log),
       is_override: entry.override() is not none,
       is_taken_back: was_taken_back(log, place),

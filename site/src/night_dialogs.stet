@@ -7,7 +7,7 @@ import ./command { Settings, settings_of }
 import ./session { Timekeeping }
 import ./state
 import ./times { minute_of, moment_of, next_dawn, wall_minute }
-import ./wording { refusal_text }
+import ./wording { refusal_text, replacing_warning }
 
 // How long before opening a rehearsal is first offered to begin.
 const usual_night = 420
@@ -110,7 +110,7 @@ pub view NewNightDialog(on.close) {
         <input type="checkbox" checked={edit @keeps_cards}/>
         "Keep the cards, and put them all in Waiting"
       </label>
-      <p class="alert warning">"This replaces the night that's on the board, and its log."</p>
+      <p class="alert warning">{replacing_warning}</p>
       if not @problem.is_empty() { <p class="alert danger" role="alert">{@problem}</p> }
       <footer>
         <button type="button" on.click={on.close()}>"Cancel"</button>

@@ -5,6 +5,7 @@ import uploads
 import widgets/dialog
 
 import ./state
+import ./wording { replacing_warning }
 
 // Whoever opens it gives it an id of its own.
 pub fn save_copy() {
@@ -33,7 +34,7 @@ pub view OpenDialog(on.close) {
   <dialog.Dialog aria-label="Open a saved night" on.close={on.close()}>
     <div class="stack">
       <h2>"Open a saved night"</h2>
-      <p class="alert warning">"This replaces the night that's on the board, and its log."</p>
+      <p class="alert warning">{replacing_warning}</p>
       <uploads.DropZone class="empty" on.files={if value.first() is some(file) { open(file) }}>
         <p>"Drop its file here, or"</p>
         <uploads.FileButton

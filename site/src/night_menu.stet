@@ -6,6 +6,7 @@ import widgets/menus
 import ./night_dialogs { NewNightDialog, SettingsDialog }
 import ./night_file { OpenDialog, save_copy, save_unreadable }
 import ./state
+import ./wording { replacing_warning }
 
 type Form = new_night | settings | open
 
@@ -40,7 +41,7 @@ action load_example() {
 
   is_sure = await dialog.confirm(
     "Load the example?",
-    detail: "This replaces the night that's on the board, and its log.",
+    detail: replacing_warning,
     accept: "Replace",
     is_destructive: true,
   )

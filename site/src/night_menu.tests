@@ -41,6 +41,12 @@ test "an empty night says what to do" {
   expect column(tab, "running") == "C4 C5"
 }
 
+test "each way to replace the night warns of that first" {
+  tab = open_tab("/")
+  choose(tab, each("Begin a new night…", "Open a saved night…", "Load the example"))
+  expect tab.is_visible("This replaces the night that's on the board, and its log.")
+}
+
 test "a night can't end before it begins, or lose its opening time" {
   tab = open_tab("/")
   choose(tab, "Begin a new night…")

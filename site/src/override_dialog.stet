@@ -7,12 +7,12 @@ import ./build_order { ids_below }
 import ./change { Change, Words }
 import ./log { Override }
 import ./moves
+import ./names { CardName }
 import ./outlook { Outlook }
 import ./scope { leaving_with }
 import ./standing { outlook_of }
 import ./state
 import ./times { clock_text, span_text }
-import ./wording { tag }
 
 pub view OverrideDialog(id: Int) {
   // The night in which it was asked for.
@@ -49,7 +49,7 @@ pub view MarkingDialog(id: Int, title: Str, problem: Str, on.sign: Override, on.
       <ul class="leaving">
         for other in @leaving {
           change = state.night.find(other) else continue
-          <li><b>{tag(other)}</b>" {change.card.title}"</li>
+          <li><CardName id={other} title={change.card.title}/></li>
         }
       </ul>
     }

@@ -32,7 +32,7 @@ q { font-style: italic }
   .on-paper, .tick { display: none }
   .lead, .who, .times, .how, small { color: var(--faint); font-size: .8rem; line-height: 1.4 }
   .how { color: #c3cbe4; white-space: pre-line }
-  .number, .what b { color: var(--undo) }
+  .number, .what :global(b) { color: var(--undo) }
   .under-way .number { background: var(--undo); color: #13132f }
   .lit { background: #221f4a; box-shadow: -.5rem 0 #221f4a, .5rem 0 #221f4a }
   .latest { color: var(--tone) }

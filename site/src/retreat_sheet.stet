@@ -5,10 +5,11 @@ import locale
 import ./columns { Move }
 import ./deadlines { latest_starts }
 import ./log { Entry, corrections, was_taken_back }
+import ./names { CardName, NightAsOf }
 import ./press { PressButton }
 import ./spotlight
 import ./state
-import ./times { clock_text, date_text, passed_mark, span_text, tone_of }
+import ./times { clock_text, passed_mark, span_text, tone_of }
 import ./timetable { Step }
 import ./wording { detail_text, event_text, loss_text, risk_text, tag }
 
@@ -41,14 +42,12 @@ pub view RetreatSheet() {
   </section>
 }
 
-// A printout leaves the page behind, so it has to say which night it's for, and how old it is.
 view PaperHeading() {
   night = state.night
 
   <p class="on-paper">
-    <strong>{night.name}</strong>
-    if state.session.clock is :rehearsal(_) { " (rehearsal)" }
-    ", as of {clock_text(state.now)} on {date_text(state.now)}. Opening is at {clock_text(night.opening)}."
+    <NightAsOf/>
+    " Opening is at {clock_text(night.opening)}."
     if not state.retreat.steps.is_empty() {
       " The retreat takes {span_text(state.retreat.length)} "
       "with {night.crew.with_noun("engineer", "engineers")}, so "
@@ -65,7 +64,7 @@ view StepView(number: Int, step: Step, latest: Int) {
   <li class="step" class.under-way={@is_under_way} class.lit={spotlight.is_lit(step.change.id)}>
     <span class="number">"{number}"</span>
     <div class="what">
-      <h3><b>{tag(step.change.id)}</b> " {@card.title}"</h3>
+      <h3><CardName id={step.change.id} title={@card.title}/></h3>
       <p class="who">"Engineer {step.engineer + 1}{waits_text(step)}"</p>
       <p class="times">
         <span>"{clock_text(state.now + step.start)}–{clock_text(state.now + step.end)}"</span>
@@ -120,8 +119,8 @@ view Staying() {
   <ul class="staying">
     for change in state.retreat.staying {
       <li>
-        <b>{tag(change.id)}</b>
-        " {change.card.title} "
+        <CardName id={change.id} title={change.card.title}/>
+        " "
         <small>
           if change.is_irreversible() {
             "is irreversible"
@@ -186,7 +185,7 @@ view Corrections() {
       detail = detail_text(entry.event, log)
       <li>
         "{clock_text(entry.at)} {event_text(entry.event)}"
-        if entry.change_id is some(id) { " " <b>{tag(id)}</b> " {entry.title}" }
+        if entry.change_id is some(id) { " " <CardName id={id} title={entry.title}/> }
         if not detail.is_empty() { ". {detail}" }
         if was_taken_back(log, at) { ". It was taken back" }
         "."

@@ -5,9 +5,10 @@ import extra/data_table
 import ./change { Change, Minute }
 import ./forecast { Slot }
 import ./list_view { Fit }
+import ./names { NightAsOf }
 import ./state
-import ./times { clock_text, date_text, passed_mark }
-import ./wording { off_list_text, tag }
+import ./times { clock_text, passed_mark }
+import ./wording { card_name, off_list_text }
 
 data Line { id: Int, change: Text, soonest: Text, latest: Text }
 
@@ -23,17 +24,15 @@ fn line_for(slot: Slot, now: Minute) -> Line {
 }
 
 fn name_of(change: Change) -> Text {
-  "{tag(change.id)} {change.card.title}" + if change.must_go { " (must go tonight)" } else { "" }
+  card_name(change.id, change.card.title) + if change.must_go { " (must go tonight)" } else { "" }
 }
 
 pub view RunningOrder() {
   <section id="running-order" class="running-order">
     <h2>"The running order"</h2>
     <p class="paper-lead">
-      <strong>{state.night.name}</strong>
-      if state.session.clock is :rehearsal(_) { " (rehearsal)" }
-      ", as of {clock_text(state.now)} on {date_text(state.now)}. "
-      "These are changes to start, and are no part of the retreat."
+      <NightAsOf/>
+      " These are changes to start, and are no part of the retreat."
     </p>
     <Fit/>
     if not state.forecast.slots.is_empty() { <Listed/> }

@@ -59,3 +59,13 @@ test "all of a long list is printed, and ties go by number" {
   tab.set_printing(true)
   expect order(tab)[1..] == List.filled_by(60, at => "C{at + 1} A change 00:00 03:00")
 }
+
+test "the running order's sheet says which night it's for, and how old it is" {
+  tab = open_tab("/")
+  expect tab.texts(css(".paper-lead")).is_empty()
+  tab.set_printing(true)
+  expect tab.texts(css(".paper-lead")) == [
+    "Payments cutover (rehearsal), as of 01:30 on Mar 2, 2027. "
+      + "These are changes to start, and are no part of the retreat.",
+  ]
+}

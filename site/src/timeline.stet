@@ -6,7 +6,7 @@ import ./deadlines { is_retreat_late }
 import ./spotlight
 import ./state
 import ./times { clock_text, tone_of }
-import ./wording { tag }
+import ./wording { card_name, tag }
 
 pub view Timeline() {
   live chart = chart_of(state.night, state.retreat, state.now)
@@ -65,7 +65,7 @@ view Lane(label: Str, bars: [Bar], chart: Chart) {
         class.overdue={bar.kind is not :verified and bar.end > state.night.opening}
         style.left="{chart.percent(bar.start)}%"
         style.width="{chart.percent(bar.end) - chart.percent(bar.start)}%"
-        data-tip="{tag(bar.id)} {bar.title}, {clock_text(bar.start)}–{clock_text(bar.end)}"
+        data-tip="{card_name(bar.id, bar.title)}, {clock_text(bar.start)}–{clock_text(bar.end)}"
       >
         <b>{tag(bar.id)}</b>
         <span>" {bar.title}"</span>

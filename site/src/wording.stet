@@ -15,6 +15,10 @@ pub fn tag(id: Int) -> Text { "C{id}" }
 
 pub fn tags(ids: [Int]) -> Text { locale.list(ids.map(tag)) }
 
+pub fn card_name(id: Int, title: Str) -> Text { "{tag(id)} {title}" }
+
+pub const replacing_warning = "This replaces the night that's on the board, and its log."
+
 // The deadline on a card, as in "Decide by", "04:10" and "in 2 h". `note` is a line below it.
 pub data Notice { label: Text, time: Text, countdown: Text = "", tone: Tone, note: Text = "" }
 
@@ -221,7 +225,7 @@ pub fn detail_text(event: Event, log: [Entry]) -> Text {
     :started(start) if start.override is some(override) =>
       "{override.by} approved it, though {risk_text(start)}: “{override.reason}”"
     :started_together(cards) | :deferred_together(cards) =>
-      locale.list(cards.map(card => "{tag(card.id)} {card.title}"))
+      locale.list(cards.map(card => card_name(card.id, card.title)))
     :edited(made) => edit_text(made)
     :rewritten(from, to) if from != to => way_back_change(from, to)
     :opening_moved(from, _) => "It was {clock_text(from)} on {date_text(from)}"
