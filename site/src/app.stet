@@ -7,6 +7,7 @@ import ./card_dialog { CardDialog }
 import ./example
 import ./headline { Headline }
 import ./help
+import ./keyboard
 import ./list_view { ListView }
 import ./log_view { LogView }
 import ./moves
@@ -56,7 +57,7 @@ view Page() {
   // allow(a11y): its click only ends a press that began on a button.
   <main
     class="page"
-    on.keydown={help.hear_key(event)}
+    on.keydown={keyboard.hear_key(event)}
     on.keyup={press.hear_key_up(event)}
     on.click={press.hear_click(event)}
   >

@@ -8,8 +8,9 @@ import ./build_order { ids_above }
 import ./change { Card, Change, Minutes, WayBack, Words }
 import ./log { Override }
 import ./override_dialog { MarkingDialog }
+import ./refusal_wording { refusal_text }
 import ./state
-import ./wording { card_name, refusal_text, tag }
+import ./wording { card_name, tag }
 
 // An edit that needs an override is only kept here, until it's signed for or canceled.
 type Subject = new_card | existing(Change) | unsigned(id: Int, seen: Card, card: Card)

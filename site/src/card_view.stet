@@ -2,8 +2,10 @@
 import icons { Icon }
 
 import ./card_dialog { edit_card }
+import ./card_wording { Notice, activity_of, notice_for }
 import ./change { Card, Change }
 import ./columns { Move }
+import ./list_wording { off_list_text }
 import ./moves
 import ./night { placed_above, unverified_base }
 import ./press { PressButton }
@@ -11,7 +13,7 @@ import ./spotlight
 import ./standing { Standing }
 import ./state
 import ./times { clock_text, passed_mark, tone_of }
-import ./wording { Notice, activity_of, notice_for, off_list_text, tag }
+import ./wording { tag }
 
 pub view CardView(standing: Standing) {
   live change = standing.change

@@ -1,31 +1,12 @@
-// The keyboard's shortcuts, and the sheet that explains the board's figures.
+// The sheet that explains the board's figures.
 import widgets/dialog
 import widgets/shortcuts
 
-import ./card_dialog { write_new_card }
-import ./moves
+import ./keyboard
 
-type Shortcut = add | take_back | help
-
-const commands = [
-  shortcuts.Command { id: Shortcut.add, label: "Add a change", keys: "n" },
-  shortcuts.Command { id: Shortcut.take_back, label: "Take back a slip", keys: "mod+z" },
-  shortcuts.Command { id: Shortcut.help, label: "How the board works", keys: "?" },
-]
-
-var listener = shortcuts.Listener()
 var is_open = false
 
 pub fn open_help() { @is_open = true }
-
-pub fn hear_key(key: KeyEvent) {
-  match @listener.press(key, commands) else return {
-    :add => write_new_card()
-    // There's no redo, so a key that's held mustn't run back through the night.
-    :take_back => if not key.repeat { moves.take_back() }
-    :help => open_help()
-  }
-}
 
 pub view HelpSheet() {
   if not @is_open { return }
@@ -41,7 +22,7 @@ pub view HelpSheet() {
         "backing it out would undo. The night is kept in this browser, and isn't sent anywhere."
       </p>
       <Terms/>
-      <shortcuts.Sheet commands={commands}/>
+      <shortcuts.Sheet commands={keyboard.commands}/>
     </div>
   </dialog.Sheet>
 }

@@ -2,12 +2,13 @@
 // just below the last safe moment.
 import locale
 
+import ./list_wording { held_back_text, proposal_text, spare_text }
 import ./press { PressButton }
 import ./ready { Offer }
 import ./state
 import ./times { clock_text, tone_of }
 import ./tonight { missing_must_go }
-import ./wording { card_name, held_back_text, proposal_text, spare_text, tags }
+import ./wording { card_name, tags }
 
 pub view ListView() {
   live missing = missing_must_go(state.night.changes).map(it => card_name(it.id, it.card.title))

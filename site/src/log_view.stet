@@ -3,9 +3,10 @@ import fields
 import extra/data_table
 
 import ./log { Entry, was_taken_back }
+import ./log_wording { detail_text, event_text }
 import ./state
 import ./times { clock_text }
-import ./wording { card_name, detail_text, event_text }
+import ./wording { card_name }
 
 data Line {
   place: Int,

@@ -6,10 +6,12 @@ import widgets/toasts
 
 import ./columns { Column, Move, move_for, way_on }
 import ./command { Command }
+import ./list_wording { started_text }
 import ./log { Override }
+import ./log_wording { detail_text }
 import ./ready { Offer }
+import ./refusal_wording { refusal_text }
 import ./state
-import ./wording { detail_text, refusal_text, started_text }
 
 // The card for which an override is being asked.
 pub var overriding: Int? = none

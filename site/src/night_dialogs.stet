@@ -4,10 +4,11 @@ import widgets/dialog
 
 import ./change { Minute, Words }
 import ./command { Settings, settings_of }
+import ./refusal_wording { refusal_text }
 import ./session { Timekeeping }
 import ./state
 import ./times { minute_of, moment_of, next_dawn, wall_minute }
-import ./wording { refusal_text, replacing_warning }
+import ./wording { replacing_warning }
 
 // How long before opening a rehearsal is first offered to begin.
 const usual_night = 420

@@ -5,13 +5,14 @@ import locale
 import ./columns { Move }
 import ./deadlines { latest_starts }
 import ./log { Entry, corrections, was_taken_back }
+import ./log_wording { detail_text, event_text, loss_text, risk_text }
 import ./names { CardName, NightAsOf }
 import ./press { PressButton }
 import ./spotlight
 import ./state
 import ./times { clock_text, passed_mark, span_text, tone_of }
 import ./timetable { Step }
-import ./wording { detail_text, event_text, loss_text, risk_text, tag }
+import ./wording { tag }
 
 pub view RetreatSheet() {
   live steps = state.retreat.steps

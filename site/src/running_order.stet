@@ -5,10 +5,11 @@ import extra/data_table
 import ./change { Change, Minute }
 import ./forecast { Slot }
 import ./list_view { Fit }
+import ./list_wording { off_list_text }
 import ./names { NightAsOf }
 import ./state
 import ./times { clock_text, passed_mark }
-import ./wording { card_name, off_list_text }
+import ./wording { card_name }
 
 data Line { id: Int, change: Text, soonest: Text, latest: Text }
 
