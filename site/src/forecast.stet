@@ -2,9 +2,8 @@
 import ./change { Change, Minute }
 import ./deadlines { last_safe_moment }
 import ./night { Night }
-import ./outlook { all_checked_at }
-import ./standing { ready_times }
 import ./tonight { listed }
+import ./work_times { all_checked_at, ready_times }
 
 // A listed change, with its soonest start and its list time.
 pub data Slot { change: Change, soonest: Int, latest: Int }

@@ -9,7 +9,7 @@ import ./change {
 import ./command { Receipt }
 import ./handover { handed_over, is_handover }
 import ./log { Edit, Entry, Event, Marking, Mention, Override, Start, estimates_of }
-import ./outlook { Outlook, all_checked_at, outlook_after, outlook_for, with_started }
+import ./outlook { Outlook, outlook_after, outlook_for, with_started }
 import ./plan { Duty, fits }
 import ./proposal { advice_for }
 import ./retreat {
@@ -18,6 +18,7 @@ import ./retreat {
 import ./scope { leaving_with, scope_of }
 import ./timetable { carries_on }
 import ./tonight { with_list_in_place }
+import ./work_times { all_checked_at }
 
 part night_edits
 part night_list

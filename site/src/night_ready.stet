@@ -32,6 +32,9 @@ pub fn Night.start_together(edit self, seen_ready: [Int], ids: [Int], now: Minut
 
   if not @has_just_ready(seen_ready) { fail Refusal.ready_changed }
   if not ids.all(id => seen_ready.has(id)) { fail Refusal.wrong_stage }
+
+  // The button sends no cards just when each that's ready would need an override, so that's what
+  // she's told.
   if ids.is_empty() or not @can_start_together(ids, now) { fail Refusal.needs_override }
 
   cards = ids.map(id => Mention { id, title: @changes[@position(id)].card.title })

@@ -2,6 +2,7 @@
 import ./change { Change, Crew, Minute, are_undos_unhindered, is_in_build_order, with_stage }
 import ./plan { Duty }
 import ./retreat { plan_retreat, revised }
+import ./work_times { all_checked_at }
 
 // `checked_at` is when this change, and all that's running already, will have been made and
 // checked. That's when she may learn that it has to go, so that's when its retreat would begin.
@@ -56,21 +57,4 @@ pub fn with_started(changes: [Change], at: Size, now: Minute) -> List<Change> {
   var started: List<Change> = copy changes
   started[at].stage = :running(now)
   started
-}
-
-pub fn all_checked_at(changes: [Change], now: Minute) -> Int {
-  claim result >= now and every change in changes {
-    if change.stage is :running(since) { result >= since + change.card.make + change.card.check }
-  }
-
-  claim result == now or any change in changes {
-    change.stage is :running(since) and result == since + change.card.make + change.card.check
-  }
-
-  var checked_at: Int = now
-  for change in changes {
-    if change.stage is :running(since) { checked_at = max(checked_at, since + change.card.work()) }
-  }
-
-  checked_at
 }

@@ -2,7 +2,7 @@
 import ./change { Change, Minute, is_in_build_order }
 import ./forecast { forecast_of }
 import ./night { Night, with_deferred }
-import ./tonight { listed }
+import ./tonight { listed, needed_ids }
 import ./trimming { cards_to_trim }
 
 // The cards to defer, by number, and what that would leave.
@@ -63,7 +63,7 @@ fn is_allowed(ids: [Int], list: [Change]) -> Bool {
 }
 
 // All that may be left off: the listed cards that neither must go, nor are under one that must.
-pub fn optional_ids(list: [Change]) -> List<Int> {
+fn optional_ids(list: [Change]) -> List<Int> {
   proved require is_in_build_order(list)
   claim is_allowed(result, list)
   claim every change in list {
@@ -72,29 +72,6 @@ pub fn optional_ids(list: [Change]) -> List<Int> {
       or list.any(above => above.is_built_on(change) and not result.has(above.id))
   }
 
-  var needed = List<Change>(), optional = List<Int>()
-  for at, change in reverse list {
-    invariant every id in optional {
-      any i in at..list.size { list[i].id == id }
-    }
-
-    invariant every kept in needed {
-      any i in at..list.size { list[i] == kept }
-    }
-
-    invariant every i in at..list.size { needed.has(list[i]) != optional.has(list[i].id) }
-    invariant every i in at..list.size {
-      needed.has(list[i]) == (list[i].must_go or needed.any(above => above.is_built_on(list[i])))
-    }
-
-    if change.must_go or needed.any(above => above.is_built_on(change)) {
-      needed.push(change)
-    } else {
-      optional.push(change.id)
-    }
-  }
-
-  prove every kept in needed { list.has(kept) and not optional.has(kept.id) }
-  prove every kept in needed { not optional.sorted().has(kept.id) }
-  optional.sorted()
+  needed = needed_ids(list)
+  list.map(change => change.id).filter(id => not needed.has(id)).sorted()
 }

@@ -2,10 +2,9 @@
 import ./change { Minute }
 import ./forecast { Forecast, forecast_of }
 import ./night { Night, are_the_ready }
-import ./outlook { all_checked_at }
-import ./proposal { optional_ids }
 import ./scope { scope_of }
-import ./tonight { listed }
+import ./tonight { listed, needed_ids }
+import ./work_times { all_checked_at }
 
 // Both have ids, in the running order.
 pub data Offer { ready: List<Int>, starting: List<Int> }
@@ -36,10 +35,9 @@ pub fn offer_for(night: Night, forecast: Forecast, now: Minute) -> Offer {
   }
 }
 
-// The first turns go to the cards that must go, or are under one on the list that must.
 fn must_go_first(night: Night, ids: [Int]) -> List<Int> {
-  optional = optional_ids(listed(night.changes))
-  ids.filter(id => not optional.has(id)) + ids.filter(id => optional.has(id))
+  needed = needed_ids(listed(night.changes))
+  ids.filter(id => needed.has(id)) + ids.filter(id => not needed.has(id))
 }
 
 // Adds each of `ids` in turn, if it's in time with those before it. Planning a retreat is slow, and

@@ -5,6 +5,7 @@ import ./deadlines { decision_deadlines, latest_starts }
 import ./night { Night, unverified_base }
 import ./outlook { Outlook, outlook_for }
 import ./retreat { Retreat, accounts_for }
+import ./work_times { ready_times }
 
 // What's ahead of a change that isn't in place. `start_by` is the last start that leaves time to
 // make it, check it and then undo everything. `ready_at` is the soonest that its bases could be
@@ -184,24 +185,6 @@ fn prospect(night: Night, at: Size, ready_at: Int, now: Minute) -> Prospect {
     last_safe,
     needs_override: change.is_irreversible() or outlook.retreat_ends() > night.opening,
   }
-}
-
-// The soonest that each change could start, by its id, if every estimate holds.
-pub fn ready_times(changes: [Change], now: Minute) -> Map<Int, Int> {
-  var ready = Map<Int, Int>(), verified = Map<Int, Int>()
-  for change in changes {
-    start = change.card.builds_on.filter_map(id => verified.get(id)).max() else now
-    ready[change.id] = start
-    verified[change.id] = match change.stage {
-      :verified(_, _) => now
-      :running(since) => max(now, since + change.card.work())
-      :undoing(_, _) | :paused(_) =>
-        max(start, now + change.minutes_to_undo(now)) + change.card.work()
-      :waiting | :deferred | :backed_out(_) => start + change.card.work()
-    }
-  }
-
-  ready
 }
 
 // The irreversible change that keeps this one in place. If there are several, it's the first to

@@ -105,6 +105,31 @@ pub fn left_off(changes: [Change]) -> List<LeftOff> {
   all.sorted_by(it => it.change.id)
 }
 
+// The listed cards that must go, or are anywhere under a listed one that must. They're never
+// proposed for deferring, and they go first if the ready cards can't all start.
+pub fn needed_ids(list: [Change]) -> Set<Int> {
+  proved require is_in_build_order(list)
+  claim every change in list {
+    result.has(change.id)
+      == (change.must_go or list.any(above => above.is_built_on(change) and result.has(above.id)))
+  }
+
+  var needed = List<Change>()
+  for at, change in reverse list {
+    invariant every kept in needed {
+      any i in at..list.size { list[i] == kept }
+    }
+
+    invariant every i in at..list.size {
+      needed.has(list[i]) == (list[i].must_go or needed.any(above => above.is_built_on(list[i])))
+    }
+
+    if change.must_go or needed.any(above => above.is_built_on(change)) { needed.push(change) }
+  }
+
+  Set.of(needed.map(change => change.id))
+}
+
 // The must-go cards that won't go in, as things stand.
 pub fn missing_must_go(changes: [Change]) -> List<Change> {
   proved require is_in_build_order(changes)

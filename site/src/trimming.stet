@@ -5,7 +5,7 @@
 import ./change { Crew, Minute }
 import ./forecast { forecast_of }
 import ./night { Night }
-import ./outlook { all_checked_at }
+import ./work_times { all_checked_at }
 
 // On a night of up to this many cards, every choice is considered.
 const small_night = 10
