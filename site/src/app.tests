@@ -1,6 +1,6 @@
 import test_tabs { css, open_tab }
 
-import ./reading { column, deadline, log_rows, on_card }
+import ./reading { clock, column, deadline, headline, log_rows, on_card }
 
 with test_tabs
 
@@ -31,6 +31,33 @@ test "every card shows its deadline" {
   expect deadline(tab, 9) == "Start by 02:55 in 1 h 25 min"
   expect deadline(tab, 7) == "Start by 01:10 20 min ago Too late to start without an override."
   expect deadline(tab, 8) == "Start by 03:50 in 2 h 20 min No way back, so it needs an override."
+}
+
+test "README.md's example runs as shown" {
+  set_time_limit(120s)
+  tab = open_tab("/")
+  if each(false, true) {
+    for step in ["Start C6", "+5 min", "Night", "Load the example", "Replace"] { tab.click(step) }
+  }
+
+  expect clock(tab) == "01:30" and column(tab, "running") == "C4 C5"
+  expect headline(tab).starts_with("04:10")
+  for step in ["Skip to 01:40", "Verify C5", "Skip to 02:10", "Verify C4"] { tab.click(step) }
+  expect deadline(tab, 9).starts_with("Start by 02:55")
+  tab.click("Start C9")
+  expect headline(tab).starts_with("03:45") and deadline(tab, 9).starts_with("Decide by 03:45")
+
+  tab.click("Print")
+  tab.set_printing(true)
+  expect tab.has_text(css(".on-paper"), "The retreat takes 2 h 15 min with 2 engineers")
+  expect tab.texts(css(".step .what > :not(.how)")) == [
+    "C9 Load new fraud rules", "Engineer 1", "02:10–02:35 Begin by 03:45",
+    "C4 Switch to the new hub", "Engineer 1, after step 1", "02:35–03:20 Begin by 04:10",
+    "C5 Upgrade authorization", "Engineer 2, after step 1", "02:35–03:15 Begin by 05:05",
+    "C3 Rotate certificates", "Engineer 2, after step 3", "03:15–03:30 Begin by 05:45",
+    "C2 Deploy ledger 8.2", "Engineer 1, after step 2", "03:20–03:50 Begin by 04:55",
+    "C1 Add ISO 20022 columns", "Engineer 1, after step 5", "03:50–04:25 Begin by 05:25",
+  ]
 }
 
 test "the shortcuts work, but not while she's typing" {
