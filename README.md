@@ -66,15 +66,14 @@ highest there is, it gets the lowest from 1 up that's unused.
 
 These rules are proved.
 
-- A card can start only when all its bases are verified, and no override changes that.
+- A change can only start, or be in place, on verified bases, and no override changes that. No changes
+  build on each other in a circle. For a new or edited card, both are checked on every call.
 - A change stays in place, on the same bases, until its undo is confirmed, its own start is taken back,
   or the whole night is replaced. So a backed-out card is in the retreat until it's confirmed undone.
 - Starting, verifying, backing out, confirming, trying again, deferring and restoring each move that one
   card, and write one entry in the log.
 - Moving, adding or removing a card is accepted whenever its conditions are met. What's refused changes
   nothing.
-- No move leaves a change in place on a base that isn't verified, or has changes build on each other in
-  a circle. For a new or edited card, that's checked on every call.
 
 The page asks for each move or edit by a **command**. It's only tested that each does what it's named
 for.
@@ -299,8 +298,7 @@ that's ready", "Defer as proposed", and the buttons that move one card, on the b
 They hold for a pointer, a finger or a key, and are only tested.
 
 - A press is for what the button showed when it went down. It's judged when it's let go, and then does
-  just that, or else does nothing and says so. So it does nothing if the proposal or the ready cards
-  have changed meanwhile, or if the cards that it would start have become late.
+  just that, or else does nothing and says so.
 - A tick of the clock that changes none of its cards doesn't stop it, even if the button moves from
   under it.
 - It never carries over to a night that has replaced its own, even a copy of the same one. Nor does a
@@ -368,7 +366,7 @@ isn't saved until a move or an edit. Until then, it begins afresh after each rea
   is never erased, and stays on offer as **Night → Save each unreadable night**.
 
 Each night that's read from a file or from the browser is checked, though its log is believed about how
-late a start was. It's refused if it breaks the rule above on bases and circles, gives an engineer two
+late a start was. It's refused if it breaks the rules above on bases and circles, gives an engineer two
 undos, has an undo whose engineer isn't in its crew, has a change in place whose start isn't in its log,
 or has a start that its log calls late or irreversible, with no override. It's proved that the board
 makes no night with those last four faults.
