@@ -98,7 +98,7 @@ pub fn take_back() -> Bool {
   true
 }
 
-// The cards' order isn't judged or logged, so this has no need of the time.
+// The cards' order isn't judged or logged, so this has no need to catch up with the clock.
 pub fn reorder(move: sortable.Move<Int>) {
   var ids = @standings.map(it => it.change.id)
   move.apply(edit ids, id => id)

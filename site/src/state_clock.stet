@@ -5,7 +5,7 @@
 // A rehearsal's time is saved in two places. The session has the time of its last move, and
 // `saved_reading` has how far the clock has been moved since. A tick only writes the reading, so it
 // can't save an old night over another tab's move. A reading has its night's id, so it counts for
-// no other night.
+// no other night. `Session` says where those ids come from.
 //
 // The time now is the later of the two. The page shows a session that's `caught_up` with the
 // reading, and whatever is judged or logged at a time is saved by `change_caught_up`.
